@@ -2,6 +2,8 @@
 
 import csv
 import system
+import time
+import ./spans { Span }
 
 pub data BadRow { line: Int, problem: LogLine }
 
@@ -40,4 +42,27 @@ pub fn filled_cell(row: csv.Reader, column: Str) -> Str {
   }
 
   text
+}
+
+// A time needs its offset, since a local time is ambiguous on the night that the clocks go back.
+pub fn time_cell(row: csv.Reader, column: Str) -> (Moment, time.Offset) {
+  text = filled_cell(row, column)
+  (timestamp, offset) = time.Timestamp.parse_zoned(text) catch _ {
+    fail BadRow {
+      line: row.line,
+      problem: "the {column} cell needs a time with a UTC offset, such as 2026-03-02T14:05:00-06:00",
+    }
+  }
+
+  (timestamp.moment(), offset)
+}
+
+pub fn span_cells(row: csv.Reader, from_column: Str, to_column: Str) -> Span {
+  (from, offset) = time_cell(row, from_column)
+  (to, _) = time_cell(row, to_column)
+  if to < from {
+    fail BadRow { line: row.line, problem: "it ends before it starts" }
+  }
+
+  Span { from, to, offset }
 }

@@ -2,6 +2,7 @@
 
 import ./agreement { Record }
 import ./spans { Span }
+import ./wiring { FuseId, MeterId, Wiring }
 
 // The times are in minutes from the start of 1970.
 pub fn span(from: Int, to: Int) -> Span {
@@ -10,3 +11,41 @@ pub fn span(from: Int, to: Int) -> Span {
 
 pub fn off(from: Int, to: Int) -> Record { Record { power: :off, span: span(from, to) } }
 pub fn on(from: Int, to: Int) -> Record { Record { power: :on, span: span(from, to) } }
+
+// The two CSV cells for a span.
+pub fn cells(from: Int, to: Int) -> Text { "{span(from, to).from},{span(from, to).to}" }
+
+// MAIN feeds EAST and WEST, and EAST feeds TAP. SPARE has nothing behind it.
+pub const map_text = """
+  kind,id,fed_by
+  fuse,MAIN,
+  fuse,EAST,MAIN
+  fuse,WEST,MAIN
+  fuse,TAP,EAST
+  fuse,SPARE,MAIN
+  transformer,E1,EAST
+  transformer,E2,EAST
+  transformer,T1,TAP
+  transformer,W1,WEST
+  meter,ann,W1
+  meter,bob,E1
+  """
+
+pub fn fuse(map: Wiring, name: Str) -> FuseId { map.find_fuse(name) else panic("no such fuse") }
+
+pub fn log_text(operations: [(Str, Int, Int)]) -> Text {
+  var text = "fuse,opened,closed\n"
+  for (name, opened, closed) in operations { text.add("{name},{cells(opened, closed)}\n") }
+  text
+}
+
+pub fn meter(map: Wiring, name: Str) -> MeterId { map.find_meter(name) else panic("no such meter") }
+
+pub fn records_text(name: Str, records: [Record]) -> Text {
+  var text = "meter,power,from,to\n"
+  for record in records {
+    text.add("{name},{record.power.name},{record.span.from},{record.span.to}\n")
+  }
+
+  text
+}

@@ -6,3 +6,29 @@ import time
 pub data Span { from: Moment, to: Moment, offset: time.Offset = 0 } where from <= to
 
 pub fn Span.length(self) -> Duration { @to - @from }
+
+// Spans that only touch don't overlap.
+pub fn Span.overlaps(self, other: Span) -> Bool { @from < other.to and other.from < @to }
+
+// Spans in order, with a gap between each and the next.
+pub type Timeline { pub readonly spans: List<Span> }
+
+// Joins the spans that overlap or touch. It never fills a gap, however small.
+pub fn Timeline.new(take spans: List<Span>) -> Timeline {
+  spans.sort_by(span => (span.from, span.to, span.offset))
+  var joined = List<Span>()
+  for span in spans {
+    if edit joined.last() is some(last) and span.from <= last.to {
+      last.to = max(last.to, span.to)
+    } else {
+      joined.push(span)
+    }
+  }
+
+  Timeline { spans: joined }
+}
+
+pub fn Timeline.overlaps(self, span: Span) -> Bool {
+  first_after = @spans.partition_point(earlier => earlier.to <= span.from)
+  @spans.get(first_after) is some(next) and next.overlaps(span)
+}

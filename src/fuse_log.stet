@@ -1,0 +1,74 @@
+// The recorded fuse operations, arranged by the places that each one cut off.
+//
+// The outages can't tell apart two transformers that are directly behind the same fuse, so a
+// place is named by that fuse.
+
+import ./agreement { ClockError }
+import ./rows { BadRow }
+import ./spans { Span }
+import ./wiring { FuseId, Wiring }
+
+pub data Operation { fuse: FuseId, open: Span }
+
+// Each list of operations is in order of opening.
+pub type Place {
+  // The operations of the place's own fuse and of those upstream.
+  pub readonly cuts: List<Span> = [],
+  // The fuse that made each of the cuts.
+  cut_by: List<FuseId> = [],
+  // This place and all those downstream.
+  beyond: List<FuseId> = [],
+}
+
+pub type FuseLog {
+  pub readonly operations: List<Operation>,
+  pub readonly places: SideTable<FuseId, Place>,
+}
+
+pub fn FuseLog.new(map: Wiring, take operations: List<Operation>) -> FuseLog {
+  operations.sort_by(each_one => (each_one.open.from, each_one.open.to, each_one.fuse))
+  operations.dedup_by(each_one => (each_one.open.from, each_one.open.to, each_one.fuse))
+
+  var places = SideTable<FuseId, Place>.filled(map.fuses, Place {})
+  for place: FuseId, _ in map.fuses {
+    for fuse in map.path(place) { places[fuse].beyond.push(place) }
+  }
+
+  for operation in operations {
+    for place in copy places[operation.fuse].beyond {
+      places[place].cuts.push(operation.open)
+      places[place].cut_by.push(operation.fuse)
+    }
+  }
+
+  FuseLog { operations, places }
+}
+
+// Returns the places whose cuts explain an outage. If there are none, it pairs with nothing.
+pub fn FuseLog.places_explaining(self, outage: Span, error: ClockError) -> Set<FuseId> {
+  // Only a place beyond a fuse that opened as the outage began is worth trying.
+  var places = Set<FuseId>()
+  first = @operations.partition_point(operation => outage.from - operation.open.from > error)
+  for operation in @operations[first..] {
+    if operation.open.from - outage.from > error { break }
+    for place in @places[operation.fuse].beyond {
+      if agreement.explains(@places[place].cuts, outage, error) { places.add(place) }
+    }
+  }
+
+  places
+}
+
+// An operation that can't be placed is refused and not skipped, because without it a correctly
+// drawn meter's outage could pair with some other fuse.
+pub fn read(text: Str, map: Wiring) -> FuseLog {
+  var operations = List<Operation>()
+  rows.for_each(text, ["fuse", "opened", "closed"], row => {
+    name = rows.filled_cell(row, "fuse")
+    fuse = map.find_fuse(name)
+      else fail BadRow { line: row.line, problem: "the map has no fuse named {name}" }
+    operations.push(Operation { fuse, open: rows.span_cells(row, "opened", "closed") })
+  })
+
+  FuseLog(map, operations)
+}

@@ -1,0 +1,53 @@
+import ./samples { fuse, log_text, map_text, span }
+
+fn places(operations: [(Str, Int, Int)], outage: Span) -> List<Text> {
+  map = wiring.read(map_text)
+  log = read(log_text(operations), map)
+  log.places_explaining(outage, 5m).map(place => copy map.fuses[place].name).sorted()
+}
+
+fn refusal(row: Str) -> Text {
+  _ = read("fuse,opened,closed\n{row}", wiring.read(map_text)) catch e {
+    return "{e.line}: {e.problem}"
+  }
+
+  "accepted"
+}
+
+test "a fuse cuts off every place beyond it" {
+  map = wiring.read(map_text)
+  log = read(log_text([("EAST", 300, 400), ("MAIN", 100, 200), ("EAST", 300, 400)]), map)
+  expect log.operations.size == 2
+  expect log.places[fuse(map, each("EAST", "TAP"))].cuts == [span(100, 200), span(300, 400)]
+  expect log.places[fuse(map, each("MAIN", "WEST"))].cuts == [span(100, 200)]
+}
+
+test "an outage pairs with the places beyond the fuse" {
+  expect places([("EAST", 100, 200)], span(each(95, 105), 200)) == ["EAST", "TAP"]
+  expect places([("EAST", 100, 200)], span(each(94, 106), 200)).is_empty()
+}
+
+test "two fuses that were open at the same times can't be told apart" {
+  expect places([("TAP", 100, 200), ("WEST", 102, 199)], span(101, 201)) == ["TAP", "WEST"]
+}
+
+test "a fuse that stayed open longer tells the places behind it from the rest" {
+  storm: [(Str, Int, Int)] = [("EAST", 100, 200), ("TAP", 150, 300)]
+  expect places(storm, span(100, 200)) == ["EAST"]
+  expect places(storm, span(100, 300)) == ["TAP"]
+}
+
+test "times with different offsets are compared as moments" {
+  map = wiring.read(map_text)
+  log = read("fuse,opened,closed\nTAP,1969-12-31T19:00:00-06:00,1970-01-01 02:00:00Z", map)
+  expect log.operations[0].open == Span { ..span(60, 120), offset: -360 }
+}
+
+test "a mistake in the log is refused with its line" {
+  expect refusal("NORTH,2026-03-02T14:00:00Z,2026-03-02T15:00:00Z")
+    == "2: the map has no fuse named NORTH"
+  expect refusal("TAP,2026-03-02T14:00:00Z,") == "2: the closed cell is empty"
+  expect refusal("TAP,2026-03-02T14:00:00Z,2026-03-02T13:59:59Z") == "2: it ends before it starts"
+  expect refusal("TAP,2026-03-02T14:00:00,2026-03-02T15:00:00Z")
+    == "2: the opened cell needs a time with a UTC offset, such as 2026-03-02T14:05:00-06:00"
+}

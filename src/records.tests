@@ -1,0 +1,36 @@
+import ./samples { cells, map_text, off, on, records_text, span }
+
+// Returns the records that were kept, and those that were set aside as contradictions.
+fn reconciled(reported: [Record]) -> (List<Record>, List<Record>) {
+  map = wiring.read(map_text)
+  records = read(records_text("ann", reported), map)
+  expect records.by_meter[samples.meter(map, "bob")].is_empty()
+  expect records.set_aside.all(aside => aside.meter == "ann" and aside.reason is :contradicted)
+  (records.by_meter[samples.meter(map, "ann")], records.set_aside.map(aside => aside.record))
+}
+
+fn read_row(row: Str) -> Records { read("meter,power,from,to\n{row}", wiring.read(map_text)) }
+
+test "repeated and split rows are joined, and silence between rows stays silence" {
+  expect reconciled([on(0, 15), off(90, 99), on(15, 30), off(60, 90), off(60, 90), on(31, 60)])
+    == ([off(60, 99), on(0, 30), on(31, 60)], [])
+}
+
+test "a contradiction costs the whole outage, and just the rows of power that it touches" {
+  expect reconciled([on(0, 60), on(60, 120), off(100, 150), off(150, 200), off(300, 400)])
+    == ([off(300, 400), on(0, 60)], [off(100, 200), on(60, 120)])
+}
+
+test "a record of an unknown meter, or with no end, is set aside" {
+  expect read_row("cy,OFF,{cells(1, 2)}").set_aside
+    == [SetAside { meter: "cy", record: off(1, 2), reason: :not_on_map }]
+  expect read_row("ann,off,{span(1, 2).from},").set_aside
+    == [SetAside { meter: "ann", record: off(1, 1), reason: :no_end }]
+}
+
+test "a row that can't be read is refused with its line" {
+  expect read_row("ann,dim,{cells(1, 2)}") fails BadRow { line: 2, .. }
+  expect read_row("\nann,off,yesterday,") fails BadRow { line: 3, .. }
+  expect read_row("ann,off,{span(1, 2).to},{span(1, 2).from}") fails BadRow { line: 2, .. }
+  expect read_row("ann,off") fails BadRow { line: 2, .. }
+}
