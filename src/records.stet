@@ -9,6 +9,8 @@ pub table Reason | text: Str {
   not_on_map     | "the meter isn't on the map"
   no_end         | "it has no end time"
   contradicted   | "the meter says both off and on"
+  too_brief      | "it's too brief to pair with an operation"
+  unpaired       | "it pairs with no fuse operation"
 }
 
 // A record that has no end is kept as the moment that it starts.

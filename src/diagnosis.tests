@@ -1,0 +1,65 @@
+import ./samples { log_text, map_text, off, on, records_text }
+
+// Ann is drawn on W1, behind WEST. Returns her verdict, and why any records were set aside.
+fn ann(operations: [(Str, Int, Int)], reported: [Record]) -> Text {
+  map = wiring.read(map_text)
+  log = fuse_log.read(log_text(operations), map)
+  all = survey(map, log, records.read(records_text("ann", reported), map), 5m)
+  expect all.meters[samples.meter(map, "bob")].verdict is :unchecked
+
+  diagnosis = all.meters[samples.meter(map, "ann")]
+  var text = match diagnosis.verdict {
+    :unchecked => "unchecked"
+    :consistent => "consistent"
+    :elsewhere(ids) => "on [{ids.map(id => copy map.transformers[id].name).join(" ")}]"
+  }
+
+  for aside in diagnosis.set_aside { text.add(", {aside.reason.name}") }
+  text
+}
+
+test "a meter that goes out with its own fuses is consistent" {
+  expect ann([("WEST", 100, 200), ("MAIN", 300, 400)], [off(103, 203), off(297, 398)])
+    == "consistent"
+  expect ann([("WEST", 100, 200), ("EAST", 100, 200)], [off(100, 200)]) == "consistent"
+}
+
+test "silence isn't power" {
+  expect ann([("WEST", 100, 200)], []) == "unchecked"
+
+  // It's not power even from a meter that was heard just before and just after.
+  expect ann([("WEST", 100, 200), ("MAIN", 300, 400)], [on(0, 99), on(201, 299), off(300, 400)])
+    == "consistent"
+
+  // Nor does it rule out a candidate: T1 stays though she didn't report TAP's outage.
+  expect ann([("EAST", 100, 200), ("TAP", 300, 400)], [off(100, 200)]) == "on [E1 E2 T1]"
+}
+
+test "each usable record narrows down the candidates" {
+  operations: [(Str, Int, Int)] = [("EAST", 100, 200), ("TAP", 300, 400)]
+  expect ann(operations, [off(100, 200), off(300, 400)]) == "on [T1]"
+  expect ann(operations, [off(100, 200), on(200, 500)]) == "on [E1 E2]"
+}
+
+test "power while its own fuse was open is enough to list a meter" {
+  expect ann([("WEST", 100, 200)], [on(0, 300)]) == "on [E1 E2 T1]"
+}
+
+test "an outage that pairs with two fuses leaves the transformers beyond either" {
+  expect ann([("WEST", 0, 50), ("TAP", 100, 200), ("SPARE", 101, 201)], [off(100, 200)])
+    == "on [T1]"
+  expect ann([("EAST", 100, 200), ("TAP", 101, 201)], [off(100, 200)]) == "on [E1 E2 T1]"
+}
+
+test "no transformer is proposed if none agrees with everything" {
+  expect ann([("WEST", 0, 50), ("EAST", 100, 200)], [off(0, 50), off(100, 200)]) == "on []"
+  expect ann([("SPARE", 100, 200)], [off(100, 200)]) == "on []"
+}
+
+test "an outage that can't be paired counts for nothing" {
+  expect ann([("EAST", 100, 200)], [off(100, 500)]) == "unchecked, unpaired"
+  expect ann([("EAST", 100, 104)], [off(100, 101)]) == "unchecked, too_brief"
+  expect ann([("EAST", 100, 200)], [off(100, 200), on(0, 300)])
+    == "unchecked, contradicted, contradicted"
+  expect ann([("TAP", 100, 200)], [off(100, 200), off(300, 400)]) == "on [T1], unpaired"
+}
