@@ -1,0 +1,108 @@
+// Writes the field check list.
+
+import printf
+import time
+import ./agreement { ClockError }
+import ./diagnosis { Survey }
+import ./fuse_log { FuseLog }
+import ./records { Reason }
+import ./wiring { MeterId, TransformerId, Wiring }
+
+// A longer list of candidates is written without their locations, several to a line.
+const max_located_candidates = 12
+const page_width = 100
+
+// Names and locations come from the input, so they mustn't be able to start a line of their own.
+fn add_line(edit page: Text, line: Str) { page.add("{printf.replace_control_chars(line)}\n") }
+
+fn located(name: Str, location: Str) -> Text {
+  if location.is_empty() { name } else { "{name} ({location})" }
+}
+
+fn describe_transformer(map: Wiring, id: TransformerId) -> Text {
+  transformer = map.transformers[id]
+  "{located(transformer.name, transformer.location)}, behind fuse {map.fuses[transformer.fuse].name}"
+}
+
+fn add_summary(edit page: Text, log: FuseLog, survey: Survey, error: ClockError) {
+  var listed = 0, consistent = 0, unchecked = 0
+  var set_aside = survey.strays.map(aside => aside.reason)
+  for meter in survey.meters {
+    match meter.verdict {
+      :elsewhere(_) => listed += 1
+      :consistent => consistent += 1
+      :unchecked => unchecked += 1
+    }
+
+    for aside in meter.set_aside { set_aside.push(aside.reason) }
+  }
+
+  add_line(edit page, "FIELD CHECK LIST")
+  add_line(edit page, "")
+  add_line(edit page, "Fuse operations: {log.operations.size}")
+  add_line(edit page, "Clock error allowed: {time.format_duration(error)}")
+  add_line(edit page, "Meters: {listed + consistent + unchecked}")
+  add_line(edit page, "  to check in the field: {listed}")
+  add_line(edit page, "  with nothing against the map: {consistent}")
+  add_line(edit page, "  unchecked, with no usable records: {unchecked}")
+  add_line(edit page, "Records set aside: {set_aside.size}")
+  for reason in Reason.all {
+    count = set_aside.count(given => given == reason)
+    if count > 0 { add_line(edit page, "  because {reason.text}: {count}") }
+  }
+}
+
+fn add_candidates_by_fuse(edit page: Text, map: Wiring, candidates: [TransformerId]) {
+  by_fuse = candidates.sorted_by(id => map.transformers[id].fuse)
+  for group in by_fuse.chunks_by(id => map.transformers[id].fuse) {
+    var line = "      behind fuse {map.fuses[map.transformers[group[0]].fuse].name}:"
+    for position, id in group {
+      name = map.transformers[id].name
+      if position > 0 { line.add(",") }
+      if position > 0 and line.size + name.size + 2 > page_width {
+        add_line(edit page, line)
+        line = "       "
+      }
+
+      line.add(" {name}")
+    }
+
+    add_line(edit page, line)
+  }
+}
+
+fn add_candidates(edit page: Text, map: Wiring, candidates: [TransformerId]) {
+  add_line(edit page, match candidates.size {
+    0 => "    No transformer on the map fits all of its records."
+    1 => "    Only this transformer fits:"
+    else => "    These {candidates.size} transformers fit equally well:"
+  })
+
+  if candidates.size > max_located_candidates {
+    return add_candidates_by_fuse(edit page, map, candidates)
+  }
+
+  for id in candidates { add_line(edit page, "      {describe_transformer(map, id)}") }
+}
+
+// Meters that are drawn near each other are listed together, so that one trip can cover them.
+fn in_visiting_order(map: Wiring) -> List<MeterId> {
+  var ids = List<MeterId>()
+  for id: MeterId, _ in map.meters { ids.push(id) }
+  ids.sorted_by(id => (map.transformers[map.meters[id].drawn_on].fuse, map.meters[id].drawn_on))
+}
+
+pub fn write(map: Wiring, log: FuseLog, survey: Survey, error: ClockError) -> Text {
+  var page = ""
+  add_summary(edit page, log, survey, error)
+  for id in in_visiting_order(map) {
+    :elsewhere(candidates) = survey.meters[id].verdict else continue
+    meter = map.meters[id]
+    add_line(edit page, "")
+    add_line(edit page, "[ ] Meter {located(meter.name, meter.location)}")
+    add_line(edit page, "    Drawn on {describe_transformer(map, meter.drawn_on)}")
+    add_candidates(edit page, map, candidates)
+  }
+
+  page
+}

@@ -1,0 +1,31 @@
+import ./samples { log_text, map_text, off, records_text }
+
+fn page(map_rows: Str, operations: [(Str, Int, Int)], reported: Str) -> Text {
+  map = wiring.read(map_rows)
+  log = fuse_log.read(log_text(operations), map)
+  write(map, log, diagnosis.survey(map, log, records.read(reported, map), 5m), 5m)
+}
+
+test "a long list of candidates is wrapped, and none is left out" {
+  names = List.filled_by(40, n => "X{n.zero_pad(2)}")
+  map_rows = map_text + names.map(name => "\ntransformer,{name},TAP").join("")
+  text = page(map_rows, [("EAST", 100, 200)], records_text("ann", [off(100, 200)]))
+  expect text.contains("""
+        These 43 transformers fit equally well:
+          behind fuse EAST: E1, E2
+          behind fuse TAP: T1, X00, X01, X02, X03, X04, X05, X06, X07, X08, X09, X10, X11, X12, X13,
+            X14, X15,
+    """)
+  expect names.all(name => text.count(name) == 1)
+}
+
+test "the list says when nothing fits" {
+  text = page(map_text, [("SPARE", 100, 200)], records_text("ann", [off(100, 200)]))
+  expect text.contains("WEST\n    No transformer on the map fits all of its records.\n")
+}
+
+test "a name can't forge a line" {
+  map_rows = "{map_text}\ntransformer,\"Z\n[ ] Meter\u{1b}\",SPARE"
+  text = page(map_rows, [("SPARE", 100, 200)], records_text("ann", [off(100, 200)]))
+  expect text.contains("      Z\u{fffd}[ ] Meter\u{fffd}, behind fuse SPARE\n")
+}

@@ -1,0 +1,50 @@
+// These tests run the real main on a simulated machine, with the files in example/.
+import server/scenarios { CommandResult, run_command, write_file }
+
+const map_file: [u8] = embed "../example/map.csv"
+const fuses_file: [u8] = embed "../example/fuses.csv"
+const meters_file: [u8] = embed "../example/meters.csv"
+const expected_list: Str = embed "../example/list.txt"
+
+fn with_example(scene: fn()) {
+  files: [(Str, [u8])] = [("map", map_file), ("fuses", fuses_file), ("meters", meters_file)]
+  scenarios.run(main, autostart: false, files: files, scene)
+}
+
+test "the example gives its field check list" with scenarios {
+  with_example(() => {
+    expect run_command("map fuses meters") == CommandResult { stdout: expected_list }
+  })
+}
+
+test "a smaller clock error leaves more outages unpaired" with scenarios {
+  with_example(() => {
+    page = run_command("map fuses meters --clock-error 2m").stdout
+    expect page.contains("pairs with no fuse operation: 2\n") and not page.contains("Meter 102")
+    expect page.contains("Meter 104")
+    expect run_command("map fuses meters --clock-error=-1s").exit_code == 2
+  })
+}
+
+test "with no records, nobody is listed and nobody is cleared" with scenarios {
+  with_example(() => {
+    write_file("meters", "\u{feff}meter,power,from,to\r\n")
+    result = run_command("map fuses meters")
+    expect result.exit_code == 0 and not result.stdout.contains("[ ]")
+    expect result.stdout.contains("against the map: 0\n  unchecked, with no usable records: 7\n")
+  })
+}
+
+test "a mistake names its file and line, and no list is written" with scenarios {
+  with_example(() => {
+    write_file("bad", "meter,power,from,to\n101,dim,,\n")
+    expect run_command("map fuses bad") == CommandResult {
+      exit_code: 1,
+      stderr: "wrong-branch: bad: line 2: power is dim, not off or on\n",
+    }
+
+    expect run_command("map none meters")
+      == CommandResult { exit_code: 2, stderr: "wrong-branch: none: no such file or folder\n" }
+    expect run_command("map fuses").exit_code == 2
+  })
+}
