@@ -18,13 +18,20 @@ pub fn is_near(a: Moment, b: Moment, error: ClockError) -> Bool { -error <= a - 
 // A blink this short could pass for the start or the end of any operation near it.
 pub fn is_too_brief(outage: Span, error: ClockError) -> Bool { outage.length() <= error * 2 }
 
-// Whether the span shares some time with the cut, however its clock is shifted within the error.
-pub fn surely_overlaps(span: Span, cut: Span, error: ClockError) -> Bool {
-  span.to - cut.from > error and cut.to - span.from > error
+// Whether from..=to shares some time with the cut, however it's shifted within the error.
+fn surely_overlaps(from: Moment, to: Moment, cut: Span, error: ClockError) -> Bool {
+  to - cut.from > error and cut.to - from > error
 }
 
-fn is_surely_during(moment: Moment, cut: Span, error: ClockError) -> Bool {
-  moment - cut.from > error and cut.to - moment > error
+// Whether the record shows that the meter had power during the cut. An outage shows that at its
+// ends, since a meter can't lose power, or get it back, while one of its fuses stays open.
+pub fn rules_out(record: Record, cut: Span, error: ClockError) -> Bool {
+  from = record.span.from
+  to = record.span.to
+  match record.power {
+    :on => surely_overlaps(from, to, cut, error)
+    :off => surely_overlaps(from, from, cut, error) or surely_overlaps(to, to, cut, error)
+  }
 }
 
 // Whether each cut that ends partway through the outage has another to take over from it. The end
@@ -40,15 +47,13 @@ fn is_unbroken(cuts: [Span], outage: Span, error: ClockError) -> Bool {
 pub fn explains(cuts: [Span], outage: Span, error: ClockError) -> Bool {
   cuts.any(cut => is_near(cut.from, outage.from, error))
     and cuts.any(cut => is_near(cut.to, outage.to, error))
-    // The meter can't have lost power, or got it back, while one of its fuses stayed open.
-    and not cuts.any(cut => is_surely_during(outage.from, cut, error))
-    and not cuts.any(cut => is_surely_during(outage.to, cut, error))
+    and not cuts.any(cut => rules_out(Record { power: :off, span: outage }, cut, error))
     and is_unbroken(cuts, outage, error)
 }
 
 pub fn agrees(cuts: [Span], record: Record, error: ClockError) -> Bool {
   match record.power {
     :off => explains(cuts, record.span, error)
-    :on => not cuts.any(cut => surely_overlaps(record.span, cut, error))
+    :on => not cuts.any(cut => rules_out(record, cut, error))
   }
 }

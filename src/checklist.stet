@@ -2,14 +2,18 @@
 
 import printf
 import time
-import ./agreement { ClockError }
+import ./agreement { ClockError, Record }
 import ./diagnosis { Survey }
-import ./fuse_log { FuseLog }
+import ./evidence { Clue, Evidence }
+import ./fuse_log { FuseLog, Operation }
 import ./records { Reason }
 import ./wiring { MeterId, TransformerId, Wiring }
 
 // A longer list of candidates is written without their locations, several to a line.
 const max_located_candidates = 12
+
+// A meter with power all year can rule out every fuse that operated, so the rest are just counted.
+const max_other_fuses = 6
 const page_width = 100
 
 // Names and locations come from the input, so they mustn't be able to start a line of their own.
@@ -85,6 +89,45 @@ fn add_candidates(edit page: Text, map: Wiring, candidates: [TransformerId]) {
   for id in candidates { add_line(edit page, "      {describe_transformer(map, id)}") }
 }
 
+fn describe_record(record: Record) -> Text {
+  match record.power {
+    :off => "Lost power {record.span.describe()}"
+    :on => "Had power {record.span.describe()}"
+  }
+}
+
+fn describe_operation(map: Wiring, operation: Operation) -> Text {
+  "fuse {map.fuses[operation.fuse].name} was open {operation.open.describe()}"
+}
+
+fn add_clues(edit page: Text, map: Wiring, heading: Str, clues: [Clue]) {
+  if not clues.is_empty() { add_line(edit page, "    {heading}") }
+  for clue in clues {
+    add_line(edit page, "      {describe_record(clue.record)}")
+    for operation in clue.paired_with {
+      add_line(edit page, "        when {describe_operation(map, operation)}")
+    }
+
+    for operation in clue.in_spite_of {
+      add_line(edit page, "        though its drawn {describe_operation(map, operation)}")
+    }
+  }
+}
+
+fn add_evidence(edit page: Text, map: Wiring, found: Evidence) {
+  add_clues(edit page, map, "Against the map:", found.against_map)
+  add_clues(edit page, map, "Its other paired outages:", found.other_outages)
+  if found.other_fuses.is_empty() { return }
+
+  add_line(edit page, "    Other fuses are ruled out, because it had power while:")
+  for operation in found.other_fuses.first_items(max_other_fuses) {
+    add_line(edit page, "      {describe_operation(map, operation)}")
+  }
+
+  more = found.other_fuses.size - max_other_fuses
+  if more > 0 { add_line(edit page, "      and {more} more") }
+}
+
 // Meters that are drawn near each other are listed together, so that one trip can cover them.
 fn in_visiting_order(map: Wiring) -> List<MeterId> {
   var ids = List<MeterId>()
@@ -102,6 +145,8 @@ pub fn write(map: Wiring, log: FuseLog, survey: Survey, error: ClockError) -> Te
     add_line(edit page, "[ ] Meter {located(meter.name, meter.location)}")
     add_line(edit page, "    Drawn on {describe_transformer(map, meter.drawn_on)}")
     add_candidates(edit page, map, candidates)
+    drawn = map.transformers[meter.drawn_on].fuse
+    add_evidence(edit page, map, evidence.gather(map, log, drawn, survey.meters[id].usable, error))
   }
 
   page

@@ -29,3 +29,12 @@ test "a name can't forge a line" {
   text = page(map_rows, [("SPARE", 100, 200)], records_text("ann", [off(100, 200)]))
   expect text.contains("      Z\u{fffd}[ ] Meter\u{fffd}, behind fuse SPARE\n")
 }
+
+test "a long list of other fuses is cut short, and says so" {
+  names = List.filled_by(8, n => "F{n}")
+  var operations: List<(Str, Int, Int)> = [("WEST", 100, 200)]
+  for name in names { operations.push((name, 100, 200)) }
+  map_rows = map_text + names.map(name => "\nfuse,{name},").join("")
+  text = page(map_rows, operations, records_text("ann", [samples.on(0, 300)]))
+  expect text.ends_with("fuse F5 was open 1970-01-01 01:40:00 to 03:20:00 UTC\n      and 2 more\n")
+}

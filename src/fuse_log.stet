@@ -20,15 +20,30 @@ pub type Place {
   beyond: List<FuseId> = [],
 }
 
+// Returns the operations that made those of this place's cuts that pass the test.
+pub fn Place.operations_where(self, is_wanted: fn(Span) -> Bool) -> List<Operation> {
+  var found = List<Operation>()
+  for position, cut in @cuts {
+    if is_wanted(cut) { found.push(Operation { fuse: @cut_by[position], open: cut }) }
+  }
+
+  found
+}
+
 pub type FuseLog {
   pub readonly operations: List<Operation>,
   pub readonly places: SideTable<FuseId, Place>,
 }
 
-pub fn FuseLog.new(map: Wiring, take operations: List<Operation>) -> FuseLog {
-  operations.sort_by(each_one => (each_one.open.from, each_one.open.to, each_one.fuse))
-  operations.dedup_by(each_one => (each_one.open.from, each_one.open.to, each_one.fuse))
+// Sorts operations by when they opened, and keeps one of any that's repeated.
+pub fn in_order(take operations: List<Operation>) -> List<Operation> {
+  operations.sort_by(operation => (operation.open.from, operation.open.to, operation.fuse))
+  operations.dedup_by(operation => (operation.open.from, operation.open.to, operation.fuse))
+  operations
+}
 
+pub fn FuseLog.new(map: Wiring, take logged: List<Operation>) -> FuseLog {
+  operations = in_order(logged)
   var places = SideTable<FuseId, Place>.filled(map.fuses, Place {})
   for place: FuseId, _ in map.fuses {
     for fuse in map.path(place) { places[fuse].beyond.push(place) }

@@ -10,6 +10,29 @@ pub fn Span.length(self) -> Duration { @to - @from }
 // Spans that only touch don't overlap.
 pub fn Span.overlaps(self, other: Span) -> Bool { @from < other.to and other.from < @to }
 
+pub fn Span.covers(self, other: Span) -> Bool { @from <= other.from and other.to <= @to }
+
+// Gives both ends in the offset of the start, and the second date only if it's another day.
+pub fn Span.describe(self) -> Text {
+  from = @from + @offset * 1m
+  to = @to + @offset * 1m
+  start = "{time.date(from)} {clock_time(from)}"
+  if from == to { return "{start} {zone_name(@offset)}" }
+  end_date = if time.date(to) == time.date(from) { "" } else { "{time.date(to)} " }
+  "{start} to {end_date}{clock_time(to)} {zone_name(@offset)}"
+}
+
+fn clock_time(moment: Moment) -> Text {
+  clock = time.time_of_day(moment)
+  "{clock.hour.zero_pad(2)}:{clock.minute.zero_pad(2)}:{clock.second.zero_pad(2)}"
+}
+
+fn zone_name(offset: time.Offset) -> Text {
+  if offset == 0 { return "UTC" }
+  sign = if offset < 0 { "-" } else { "+" }
+  "UTC{sign}{(offset.abs() / 60).zero_pad(2)}:{(offset.abs() % 60).zero_pad(2)}"
+}
+
 // Spans in order, with a gap between each and the next.
 pub type Timeline { pub readonly spans: List<Span> }
 

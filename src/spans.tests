@@ -27,3 +27,10 @@ test "a timeline has the moments of its spans and no others" (
   expect timeline.overlaps(between(probe))
     == timeline.spans.any(joined => joined.overlaps(between(probe)))
 }
+
+test "a span is shown in the offset that it was written in" {
+  expect span(60, 61).describe() == "1970-01-01 01:00:00 to 01:01:00 UTC"
+  expect Span { ..span(60, 600), offset: -210 }.describe()
+    == "1969-12-31 21:30:00 to 1970-01-01 06:30:00 UTC-03:30"
+  expect Span { ..span(60, 60), offset: 60 }.describe() == "1970-01-01 02:00:00 UTC+01:00"
+}

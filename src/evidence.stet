@@ -1,0 +1,98 @@
+// Picks out the records and fuse operations that support an entry on the field check list.
+
+import ./agreement { ClockError, Record }
+import ./diagnosis
+import ./fuse_log { FuseLog, Operation }
+import ./spans { Span }
+import ./wiring { FuseId, Wiring }
+
+pub data Clue {
+  record: Record,
+  // The operations that could have caused an outage, wherever they are on the map.
+  paired_with: List<Operation>,
+  // The operations that should have kept the meter dark, if it's where it's drawn.
+  in_spite_of: List<Operation>,
+}
+
+pub data Evidence {
+  against_map: List<Clue>,
+  other_outages: List<Clue>,
+  // One operation for each fuse that the outages would allow, but that a record of power rules out.
+  other_fuses: List<Operation>,
+}
+
+fn paired_operations(log: FuseLog, outage: Span, error: ClockError) -> List<Operation> {
+  padded = Span { from: outage.from - error, to: outage.to + error }
+  var paired = List<Operation>()
+  for place in log.places_explaining(outage, error) {
+    during = log.places[place].operations_where(cut => padded.covers(cut))
+
+    // A fuse that opened and closed while the line was already dead caused nothing.
+    paired.append(during.filter(inner => {
+      not during.any(outer => outer.open.covers(inner.open) and not inner.open.covers(outer.open))
+    }))
+  }
+
+  fuse_log.in_order(paired)
+}
+
+fn other_fuses(
+  map: Wiring,
+  log: FuseLog,
+  drawn: FuseId,
+  usable: [Record],
+  error: ClockError,
+) -> List<Operation> {
+  outages = usable.filter(record => record.power is :off)
+  powered = usable.filter(record => record.power is :on)
+
+  var in_question = SideTable<FuseId, Bool>.filled(map.fuses, false)
+  for place: FuseId, _ in map.fuses {
+    if not diagnosis.fits(log, place, outages, error) { continue }
+    for fuse in map.path(place) { in_question[fuse] = true }
+  }
+
+  // The drawn fuses' operations are already shown as being against the map.
+  for fuse in map.path(drawn) { in_question[fuse] = false }
+
+  var found = List<Operation>()
+  for operation in log.operations {
+    if not in_question[operation.fuse] { continue }
+    if powered.any(record => agreement.rules_out(record, operation.open, error)) {
+      found.push(operation)
+      in_question[operation.fuse] = false
+    }
+  }
+
+  found
+}
+
+pub fn gather(
+  map: Wiring,
+  log: FuseLog,
+  drawn: FuseId,
+  usable: [Record],
+  error: ClockError,
+) -> Evidence {
+  place = log.places[drawn]
+  var against_map = List<Clue>(), other_outages = List<Clue>()
+  for record in usable.sorted_by(each_one => each_one.span.from) {
+    clue = Clue {
+      record,
+      paired_with: if record.power is :off {
+        paired_operations(log, record.span, error)
+      } else {
+        []
+      },
+      in_spite_of: place.operations_where(cut => agreement.rules_out(record, cut, error)),
+    }
+
+    if not agreement.agrees(place.cuts, record, error) {
+      against_map.push(clue)
+    } else if record.power is :off {
+      other_outages.push(clue)
+    }
+  }
+
+  Evidence { against_map, other_outages, other_fuses: other_fuses(map, log, drawn, usable, error) }
+}
