@@ -7,7 +7,7 @@ Meters: 7
   with nothing against the map: 4
   unchecked, with no usable records: 1
 Records set aside: 2
-  because it's too brief to pair with an operation: 1
+  because it's too brief to pair: 1
   because it pairs with no fuse operation: 1
 
 [ ] Meter 102 (10 Creek Rd)

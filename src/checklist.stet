@@ -6,7 +6,7 @@ import ./agreement { ClockError, Record }
 import ./diagnosis { Survey }
 import ./evidence { Clue, Evidence }
 import ./fuse_log { FuseLog, Operation }
-import ./records { Reason }
+import ./records { Reason, SetAside }
 import ./wiring { MeterId, TransformerId, Wiring }
 
 // A longer list of candidates is written without their locations, several to a line.
@@ -30,17 +30,15 @@ fn describe_transformer(map: Wiring, id: TransformerId) -> Text {
 
 fn add_summary(edit page: Text, log: FuseLog, survey: Survey, error: ClockError) {
   var listed = 0, consistent = 0, unchecked = 0
-  var set_aside = survey.strays.map(aside => aside.reason)
   for meter in survey.meters {
     match meter.verdict {
       :elsewhere(_) => listed += 1
       :consistent => consistent += 1
       :unchecked => unchecked += 1
     }
-
-    for aside in meter.set_aside { set_aside.push(aside.reason) }
   }
 
+  set_aside = survey.set_aside()
   add_line(edit page, "FIELD CHECK LIST")
   add_line(edit page, "")
   add_line(edit page, "Fuse operations: {log.operations.size}")
@@ -51,7 +49,7 @@ fn add_summary(edit page: Text, log: FuseLog, survey: Survey, error: ClockError)
   add_line(edit page, "  unchecked, with no usable records: {unchecked}")
   add_line(edit page, "Records set aside: {set_aside.size}")
   for reason in Reason.all {
-    count = set_aside.count(given => given == reason)
+    count = set_aside.count(aside => aside.reason == reason)
     if count > 0 { add_line(edit page, "  because {reason.text}: {count}") }
   }
 }
@@ -128,6 +126,14 @@ fn add_evidence(edit page: Text, map: Wiring, found: Evidence) {
   if more > 0 { add_line(edit page, "      and {more} more") }
 }
 
+// An unpaired outage near a drawn fuse's operation suggests a wrong time, and not a wrong map.
+fn add_unpaired(edit page: Text, set_aside: [SetAside]) {
+  unpaired = set_aside.filter(aside => aside.reason is :unpaired)
+  if unpaired.is_empty() { return }
+  add_line(edit page, "    Not used, because they pair with no fuse operation:")
+  for aside in unpaired { add_line(edit page, "      {describe_record(aside.record)}") }
+}
+
 // Meters that are drawn near each other are listed together, so that one trip can cover them.
 fn in_visiting_order(map: Wiring) -> List<MeterId> {
   var ids = List<MeterId>()
@@ -138,15 +144,44 @@ fn in_visiting_order(map: Wiring) -> List<MeterId> {
 pub fn write(map: Wiring, log: FuseLog, survey: Survey, error: ClockError) -> Text {
   var page = ""
   add_summary(edit page, log, survey, error)
-  for id in in_visiting_order(map) {
-    :elsewhere(candidates) = survey.meters[id].verdict else continue
-    meter = map.meters[id]
-    add_line(edit page, "")
-    add_line(edit page, "[ ] Meter {located(meter.name, meter.location)}")
-    add_line(edit page, "    Drawn on {describe_transformer(map, meter.drawn_on)}")
-    add_candidates(edit page, map, candidates)
-    drawn = map.transformers[meter.drawn_on].fuse
-    add_evidence(edit page, map, evidence.gather(map, log, drawn, survey.meters[id].usable, error))
+  ids = in_visiting_order(map)
+  for neighbors in ids.chunks_by(id => map.meters[id].drawn_on) {
+    for id in neighbors {
+      found = survey.meters[id]
+      :elsewhere(candidates) = found.verdict else continue
+      meter = map.meters[id]
+      drawn = map.transformers[meter.drawn_on]
+      add_line(edit page, "")
+      add_line(edit page, "[ ] Meter {located(meter.name, meter.location)}")
+      add_line(edit page, "    Drawn on {describe_transformer(map, meter.drawn_on)}")
+      add_candidates(edit page, map, candidates)
+      if survey.could_be_together(map, log, neighbors, error) {
+        add_line(
+          edit page,
+          "    Or {drawn.name} itself is behind another fuse, with all of its meters.",
+        )
+      }
+
+      add_evidence(edit page, map, evidence.gather(map, log, drawn.fuse, found.usable, error))
+      add_unpaired(edit page, found.set_aside)
+    }
+  }
+
+  page
+}
+
+// Names the unchecked meters and the records that were set aside, which the summary only counts.
+pub fn write_details(map: Wiring, survey: Survey) -> Text {
+  var page = "\nUNCHECKED METERS\n"
+  for id: MeterId, meter in map.meters {
+    if survey.meters[id].verdict is :unchecked {
+      add_line(edit page, "  {located(meter.name, meter.location)}")
+    }
+  }
+
+  page.add("\nRECORDS SET ASIDE\n")
+  for aside in survey.set_aside().sorted_by(aside => (aside.meter[..], aside.record.span.from)) {
+    add_line(edit page, "  {aside.meter}: {describe_record(aside.record)}: {aside.reason.text}")
   }
 
   page

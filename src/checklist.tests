@@ -38,3 +38,21 @@ test "a long list of other fuses is cut short, and says so" {
   text = page(map_rows, operations, records_text("ann", [samples.on(0, 300)]))
   expect text.ends_with("fuse F5 was open 1970-01-01 01:40:00 to 03:20:00 UTC\n      and 2 more\n")
 }
+
+test "the transformer is suspected unless a neighbor's records hold it in place" {
+  map_rows = "{map_text}\nmeter,cy,W1"
+  operations: [(Str, Int, Int)] = [("EAST", 100, 200), ("MAIN", 300, 400), ("WEST", 500, 600)]
+  ann = records_text("ann", [off(100, 200)])
+  hint = "Or W1 itself is behind another fuse"
+  expect page(map_rows, operations, "{ann}cy,off,{samples.cells(300, 400)}").contains(hint)
+  expect not page(map_rows, operations, "{ann}cy,off,{samples.cells(500, 600)}").contains(hint)
+}
+
+test "an entry shows the unpaired outage that gives away a bad clock" {
+  reported = records_text("ann", [samples.on(0, 160), off(160, 260)])
+  expect page(map_text, [("WEST", 100, 200)], reported).ends_with("""
+        Not used, because they pair with no fuse operation:
+          Lost power 1970-01-01 02:40:00 to 04:20:00 UTC
+
+    """)
+}

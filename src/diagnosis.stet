@@ -93,3 +93,25 @@ pub fn survey(map: Wiring, log: FuseLog, reported: Records, error: ClockError) -
 
   Survey { meters, strays }
 }
+
+// Whether there's one place where all of these meters fit. If they share a transformer, then what's
+// drawn wrongly may be the transformer and not its meters.
+pub fn Survey.could_be_together(
+  self,
+  map: Wiring,
+  log: FuseLog,
+  ids: [MeterId],
+  error: ClockError,
+) -> Bool {
+  for place: FuseId, _ in map.fuses {
+    if ids.all(id => fits(log, place, @meters[id].usable, error)) { return true }
+  }
+
+  false
+}
+
+pub fn Survey.set_aside(self) -> List<SetAside> {
+  var all = copy @strays
+  for meter in @meters { all.extend(meter.set_aside) }
+  all
+}

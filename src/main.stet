@@ -12,10 +12,11 @@ import ./wiring
 
 // Lists the meters whose outages show that they aren't connected where the map draws them.
 data Options {
-  map: cli.File,                 // CSV with the columns kind, id, fed_by and optionally location
-  fuses: cli.File,               // CSV with the columns fuse, opened and closed
-  meters: cli.File,              // CSV with the columns meter, power (off or on), from and to
+  map: cli.File,  // CSV with the columns kind, id, fed_by and optionally location
+  fuses: cli.File,  // CSV with the columns fuse, opened and closed
+  meters: cli.File,  // CSV with the columns meter, power (off or on), from and to
   clock_error: ClockError = 5m,  // how far a meter's times may be from the fuse log's
+  details: Bool,  // also name each unchecked meter, and each record that was set aside
 }
 
 Options is cli.Cli { map as "MAP", fuses as "FUSES", meters as "METERS" }
@@ -43,7 +44,8 @@ fn run(options: Options) {
   log = load(options.fuses, text => fuse_log.read(text, map))
   reported = load(options.meters, text => records.read(text, map))
   survey = diagnosis.survey(map, log, reported, options.clock_error)
-  page = checklist.write(map, log, survey, options.clock_error)
+  var page = checklist.write(map, log, survey, options.clock_error)
+  if options.details { page.add(checklist.write_details(map, survey)) }
   io.with_stdout(add => add(page)) catch e {
     fail Failure { problem: :output_lost, message: "the list wasn't written: {e}" }
   }

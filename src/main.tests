@@ -48,3 +48,29 @@ test "a mistake names its file and line, and no list is written" with scenarios 
     expect run_command("map fuses").exit_code == 2
   })
 }
+
+test "--details names what the summary only counts" with scenarios {
+  with_example(() => {
+    write_file("more", concat([
+      meters_file,
+      """
+        999,on,2026-01-01T00:00:00Z,2026-01-02T00:00:00Z
+        202,off,2026-03-02T20:05:00Z,
+        """,
+    ]))
+    page = run_command("map fuses more --details").stdout
+    expect page.contains("Records set aside: 4\n")
+    expect page.ends_with("""
+
+      UNCHECKED METERS
+        202 (40 Ridge Rd)
+
+      RECORDS SET ASIDE
+        103: Lost power 2026-05-21 09:00:00 to 11:20:00 UTC-05:00: it pairs with no fuse operation
+        201: Lost power 2026-06-09 22:47:05 to 22:47:08 UTC-05:00: it's too brief to pair
+        202: Lost power 2026-03-02 20:05:00 UTC: it has no end time
+        999: Had power 2026-01-01 00:00:00 to 2026-01-02 00:00:00 UTC: the meter isn't on the map
+
+      """)
+  })
+}

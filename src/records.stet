@@ -9,7 +9,7 @@ pub table Reason | text: Str {
   not_on_map     | "the meter isn't on the map"
   no_end         | "it has no end time"
   contradicted   | "the meter says both off and on"
-  too_brief      | "it's too brief to pair with an operation"
+  too_brief      | "it's too brief to pair"
   unpaired       | "it pairs with no fuse operation"
 }
 
