@@ -8,7 +8,7 @@ import ./wiring { FuseId, Wiring }
 
 pub data Clue {
   record: Record,
-  // The operations that could have caused an outage, wherever they are on the map.
+  // The operations that could have caused an outage.
   paired_with: List<Operation>,
   // The operations that should have kept the meter dark, if it's where it's drawn.
   in_spite_of: List<Operation>,
@@ -21,10 +21,25 @@ pub data Evidence {
   other_fuses: List<Operation>,
 }
 
-fn paired_operations(log: FuseLog, outage: Span, error: ClockError) -> List<Operation> {
+// In a storm, far-off fuses match an outage by chance. They're left out once the meter's other
+// records have shown where it could be.
+fn likely_places(log: FuseLog, outage: Span, usable: [Record], error: ClockError) -> List<FuseId> {
+  explaining = log.places_explaining(outage, error).keys()
+  fitting = explaining.filter(place => diagnosis.fits(log, place, usable, error))
+  if fitting.is_empty() { explaining } else { fitting }
+}
+
+fn paired_operations(
+  log: FuseLog,
+  record: Record,
+  usable: [Record],
+  error: ClockError,
+) -> List<Operation> {
+  if record.power is :on { return [] }
+  outage = record.span
   padded = Span { from: outage.from - error, to: outage.to + error }
   var paired = List<Operation>()
-  for place in log.places_explaining(outage, error) {
+  for place in likely_places(log, outage, usable, error) {
     during = log.places[place].operations_where(cut => padded.covers(cut))
 
     // A fuse that opened and closed while the line was already dead caused nothing.
@@ -79,11 +94,7 @@ pub fn gather(
   for record in usable.sorted_by(each_one => each_one.span.from) {
     clue = Clue {
       record,
-      paired_with: if record.power is :off {
-        paired_operations(log, record.span, error)
-      } else {
-        []
-      },
+      paired_with: paired_operations(log, record, usable, error),
       in_spite_of: place.operations_where(cut => agreement.rules_out(record, cut, error)),
     }
 

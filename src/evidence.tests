@@ -37,3 +37,12 @@ test "power is shown against the drawn fuse, and once for each other fuse that i
   expect found.against_map[1].in_spite_of == [operation("WEST", 100, 200)]
   expect found.other_outages.is_empty() and found.other_fuses == [operation("TAP", 300, 400)]
 }
+
+test "a chance match is left out when the other outages show where the meter is" {
+  found = evidence_at(
+    "WEST",
+    [("EAST", 100, 200), ("SPARE", 101, 201), ("TAP", 300, 400)],
+    [off(100, 200), off(300, 400)],
+  )
+  expect found.against_map[0].paired_with == [operation("EAST", 100, 200)]
+}
