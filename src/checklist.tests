@@ -49,10 +49,10 @@ test "the transformer is suspected unless a neighbor's records hold it in place"
 }
 
 test "an entry shows the unpaired outage that gives away a bad clock" {
-  reported = records_text("ann", [samples.on(0, 160), off(160, 260)])
+  reported = records_text("ann", [samples.on(0, 220), off(220, 320)])
   expect page(map_text, [("WEST", 100, 200)], reported).ends_with("""
         Not used, because they pair with no fuse operation:
-          Lost power 1970-01-01 02:40:00 to 04:20:00 UTC
+          Lost power 1970-01-01 03:40:00 to 05:20:00 UTC
 
     """)
 }

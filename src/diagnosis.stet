@@ -3,6 +3,7 @@
 import ./agreement { ClockError, Record }
 import ./fuse_log { FuseLog }
 import ./records { Reason, Records, SetAside }
+import ./spans { Span }
 import ./wiring { FuseId, MeterId, TransformerId, Wiring }
 
 pub type Verdict =
@@ -18,14 +19,38 @@ pub data Survey {
   strays: List<SetAside>,
 }
 
-// An outage is usable if it pairs with the log anywhere at all, and not just where it's drawn.
-fn why_unusable(log: FuseLog, drawn: FuseId, record: Record, error: ClockError) -> Reason? {
-  if record.power is :on { return none }
-  if agreement.is_too_brief(record.span, error) { return :too_brief }
+// An outage may pair with the log anywhere at all, and not just where its meter is drawn.
+fn is_unpaired(log: FuseLog, drawn: FuseId, outage: Span, error: ClockError) -> Bool {
+  // Most meters are drawn correctly, so the first test usually saves the search.
+  not agreement.explains(log.places[drawn].cuts, outage, error)
+    and log.places_explaining(outage, error).is_empty()
+}
 
-  // Most meters are drawn correctly, so this usually saves the search.
-  if agreement.explains(log.places[drawn].cuts, record.span, error) { return none }
-  if log.places_explaining(record.span, error).is_empty() { :unpaired } else { none }
+// Returns the drawn place's cuts during which the meter did lose power, but at times that pair with
+// nothing. That points to a late entry in the log or a bad clock, more than to the map.
+fn mistimed_cuts(log: FuseLog, drawn: FuseId, reported: [Record], error: ClockError) -> List<Span> {
+  unpaired = reported.filter(record => {
+    record.power is :off
+      and not agreement.is_too_brief(record.span, error)
+      and is_unpaired(log, drawn, record.span, error)
+  })
+
+  log.places[drawn].cuts.filter(cut => unpaired.any(outage => outage.span.overlaps(cut)))
+}
+
+fn why_unusable(
+  log: FuseLog,
+  drawn: FuseId,
+  mistimed: [Span],
+  record: Record,
+  error: ClockError,
+) -> Reason? {
+  match record.power {
+    :off if agreement.is_too_brief(record.span, error) => :too_brief
+    :off if is_unpaired(log, drawn, record.span, error) => :unpaired
+    :on if mistimed.any(cut => agreement.rules_out(record, cut, error)) => :mistimed
+    :off | :on => none
+  }
 }
 
 pub fn fits(log: FuseLog, place: FuseId, usable: [Record], error: ClockError) -> Bool {
@@ -64,9 +89,10 @@ fn diagnose(
 ) -> Diagnosis {
   meter = map.meters[id]
   drawn = map.transformers[meter.drawn_on].fuse
+  mistimed = mistimed_cuts(log, drawn, reported, error)
   var usable = List<Record>(), set_aside = List<SetAside>()
   for record in reported {
-    match why_unusable(log, drawn, record, error) {
+    match why_unusable(log, drawn, mistimed, record, error) {
       some(reason) => set_aside.push(SetAside { meter: meter.name, record, reason })
       none => usable.push(record)
     }

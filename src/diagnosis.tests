@@ -63,3 +63,12 @@ test "an outage that can't be paired counts for nothing" {
     == "unchecked, contradicted, contradicted"
   expect ann([("TAP", 100, 200)], [off(100, 200), off(300, 400)]) == "on [T1], unpaired"
 }
+
+test "a fuse that was logged as closed too late doesn't put its meters on the list" {
+  reported = [on(0, 100), off(100, 200), on(200, 500)]
+  expect ann([("WEST", 100, 230)], reported) == "consistent, unpaired, mistimed"
+
+  // An unpaired outage at some other time is no excuse, and nor is a blink.
+  expect ann([("WEST", 300, 400)], reported) == "on [E1 E2 T1], unpaired"
+  expect ann([("WEST", 100, 200)], [off(100, 101), on(101, 500)]) == "on [E1 E2 T1], too_brief"
+}

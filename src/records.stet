@@ -11,6 +11,7 @@ pub table Reason | text: Str {
   contradicted   | "the meter says both off and on"
   too_brief      | "it's too brief to pair"
   unpaired       | "it pairs with no fuse operation"
+  mistimed       | "the meter and the log disagree on an outage's times"
 }
 
 // A record that has no end is kept as the moment that it starts.

@@ -109,12 +109,17 @@ fn model_agrees(cuts: [Cut], report: Report, error: Int) -> Bool {
 
 fn model_answer(storm: Storm, reports: [Report]) -> Answer {
   places = List.filled_by(fuse_count, place => place)
-  usable = reports.filter(report => {
-    not report.is_off
-      or (report.to - report.from > 2 * storm.error
-        and places.any(place => model_agrees(storm.cuts_at(place), report, storm.error)))
+  outages = reports.filter(report => report.is_off and report.to - report.from > 2 * storm.error)
+  paired = outages.filter(outage => {
+    places.any(place => model_agrees(storm.cuts_at(place), outage, storm.error))
   })
 
+  mistimed = storm.cuts_at(storm.drawn).filter(cut => {
+    outages.any(outage => not paired.has(outage) and outage.from < cut.to and cut.from < outage.to)
+  })
+
+  usable = paired
+    + reports.filter(report => not report.is_off and model_agrees(mistimed, report, storm.error))
   fitting = places.filter(place => {
     usable.all(report => model_agrees(storm.cuts_at(place), report, storm.error))
   })
