@@ -57,3 +57,90 @@ pub fn agrees(cuts: [Span], record: Record, error: ClockError) -> Bool {
     :on => not cuts.any(cut => rules_out(record, cut, error))
   }
 }
+
+// The rest checks those rules from the homeowner's side, against what really happened.
+
+// The meter's record of the span, with each end out by no more than the error.
+spec fn is_reported_as(real: Span, reported: Span, error: ClockError) -> Bool {
+  (reported.from.micros() - real.from.micros()).abs() <= error.micros()
+    and (reported.to.micros() - real.to.micros()).abs() <= error.micros()
+}
+
+// The place went dark at the start of the span, and stayed dark until its end.
+spec fn is_blackout(cuts: [Span], real: Span) -> Bool {
+  (any cut in cuts { cut.from == real.from })
+    and (any cut in cuts { cut.to == real.to })
+    and every cut in cuts {
+      cut.to < real.from
+        or real.to < cut.from
+        or (real.from <= cut.from
+          and cut.to <= real.to
+          and (cut.to == real.to or any next in cuts { next.from <= cut.to < next.to }))
+    }
+}
+
+// A meter's real outage agrees with its real place, however many fuses had a part in it.
+pub proof fn real_outage_agrees(cuts: [Span], real: Span, record: Record, error: ClockError) {
+  require is_blackout(cuts, real)
+  require record.power is :off and is_reported_as(real, record.span, error)
+  claim agrees(cuts, record, error)
+}
+
+// So does a time when it really had power.
+pub proof fn real_power_agrees(cuts: [Span], real: Span, record: Record, error: ClockError) {
+  require every cut in cuts { cut.to <= real.from or real.to <= cut.from }
+  require record.power is :on and is_reported_as(real, record.span, error)
+  claim agrees(cuts, record, error)
+}
+
+// No place agrees with a meter that had power while the place was dark, by more than the error.
+pub proof fn dark_place_is_refused(
+  cuts: [Span],
+  record: Record,
+  moment: Moment,
+  error: ClockError,
+) {
+  require record.power is :on and record.span.from <= moment <= record.span.to
+  require any cut in cuts {
+    cut.from.micros() + error.micros() < moment.micros() < cut.to.micros() - error.micros()
+  }
+
+  claim not agrees(cuts, record, error)
+}
+
+spec fn is_nearly_open(cut: Span, moment: Moment, error: ClockError) -> Bool {
+  cut.from.micros() - error.micros() <= moment.micros() <= cut.to.micros() + error.micros()
+}
+
+// No place agrees with a meter that was dark while the place had power, by more than the error.
+pub proof fn live_place_is_refused(
+  cuts: [Span],
+  record: Record,
+  moment: Moment,
+  error: ClockError,
+) {
+  require record.power is :off and record.span.from <= moment <= record.span.to
+  require every cut in cuts { not is_nearly_open(cut, moment, error) }
+  claim not agrees(cuts, record, error)
+
+  if agrees(cuts, record, error) {
+    if cuts.find_where(cut => is_near(cut.from, record.span.from, error)) is some(first) {
+      chain_reaches(cuts, record.span, first, moment, error)
+    }
+  }
+}
+
+// Follows the cuts from one to the next, until one lasts to the moment.
+proof fn chain_reaches(cuts: [Span], outage: Span, at: Int, moment: Moment, error: ClockError) {
+  require is_unbroken(cuts, outage, error) and 0 <= at < cuts.size and moment <= outage.to
+  require outage.from - cuts[at].to <= error and cuts[at].from - moment <= error
+  claim any cut in cuts { is_nearly_open(cut, moment, error) }
+  decreases moment.micros() - cuts[at].to.micros()
+
+  end = cuts[at].to
+  if moment - end > error {
+    if cuts.find_where(next => next.to > end and next.from - end <= error * 2) is some(next_at) {
+      chain_reaches(cuts, outage, next_at, moment, error)
+    }
+  }
+}
