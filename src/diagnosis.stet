@@ -4,7 +4,7 @@ import ./agreement { ClockError, Record }
 import ./fuse_log { FuseLog }
 import ./records { Reason, Records, SetAside }
 import ./spans { Span }
-import ./wiring { FuseId, MeterId, TransformerId, Wiring }
+import ./wiring { FuseId, MeterId, Transformer, TransformerId, Wiring }
 
 pub type Verdict =
   | unchecked                                   // It has no usable records.
@@ -53,7 +53,46 @@ fn why_unusable(
   }
 }
 
+spec fn agrees_with_all(log: FuseLog, place: FuseId, usable: [Record], error: ClockError) -> Bool {
+  every record in usable {
+    log.places.get(place) is some(there) and agreement.agrees(there.cuts, record, error)
+  }
+}
+
+// The candidates are all of the transformers that agree with every usable record, and no others.
+spec fn are_exact(
+  found: [TransformerId],
+  transformers: [Transformer],
+  log: FuseLog,
+  usable: [Record],
+  error: ClockError,
+) -> Bool {
+  (every id in found { Int(id) < transformers.size })
+    and every position, transformer in transformers {
+      (any id in found { Int(id) == position })
+        == agrees_with_all(log, transformer.fuse, usable, error)
+    }
+}
+
+spec fn is_right(
+  verdict: Verdict,
+  map: Wiring,
+  log: FuseLog,
+  drawn: FuseId,
+  usable: [Record],
+  error: ClockError,
+) -> Bool {
+  match verdict {
+    :unchecked => usable.size == 0
+    :consistent => usable.size > 0 and agrees_with_all(log, drawn, usable, error)
+    :elsewhere(found) => not agrees_with_all(log, drawn, usable, error)
+      and are_exact(found, map.transformers, log, usable, error)
+  }
+}
+
 pub fn fits(log: FuseLog, place: FuseId, usable: [Record], error: ClockError) -> Bool {
+  claim result == agrees_with_all(log, place, usable, error)
+
   usable.all(record => agreement.agrees(log.places[place].cuts, record, error))
 }
 
@@ -63,11 +102,22 @@ fn candidates(
   usable: [Record],
   error: ClockError,
 ) -> List<TransformerId> {
+  claim are_exact(result, map.transformers, log, usable, error)
+
   var does_fit = SideTable<FuseId, Bool>.filled(map.fuses, false)
-  for place: FuseId, _ in map.fuses { does_fit[place] = fits(log, place, usable, error) }
+  for place: FuseId, _ in map.fuses {
+    invariant does_fit.items.size == map.fuses.size
+    invariant every done: FuseId {
+      if Int(done) < place { does_fit[done] == agrees_with_all(log, done, usable, error) }
+    }
+
+    does_fit[place] = fits(log, place, usable, error)
+  }
 
   var found = List<TransformerId>()
   for id: TransformerId, transformer in map.transformers {
+    invariant are_exact(found, map.transformers[..id], log, usable, error)
+
     if does_fit[transformer.fuse] { found.push(id) }
   }
 
@@ -75,6 +125,8 @@ fn candidates(
 }
 
 fn judge(map: Wiring, log: FuseLog, drawn: FuseId, usable: [Record], error: ClockError) -> Verdict {
+  claim is_right(result, map, log, drawn, usable, error)
+
   if usable.is_empty() { return :unchecked }
   if fits(log, drawn, usable, error) { return :consistent }
   :elsewhere(candidates(map, log, usable, error))
@@ -87,6 +139,23 @@ fn diagnose(
   reported: [Record],
   error: ClockError,
 ) -> Diagnosis {
+  claim is_right(
+    result.verdict,
+    map,
+    log,
+    map.transformers[map.meters[id].drawn_on].fuse,
+    result.usable,
+    error,
+  )
+
+  // Nothing is assumed: the verdict rests only on what this meter reported.
+  claim every record in result.usable { reported.has(record) }
+
+  // Nothing is dropped quietly.
+  claim every record in reported {
+    result.usable.has(record) or any aside in result.set_aside { aside.record == record }
+  }
+
   meter = map.meters[id]
   drawn = map.transformers[meter.drawn_on].fuse
   mistimed = mistimed_cuts(log, drawn, reported, error)
