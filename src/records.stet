@@ -23,15 +23,28 @@ fn timeline(records: [Record], power: Power) -> Timeline {
   Timeline(records.filter(record => record.power == power).map(record => record.span))
 }
 
+spec fn had_power(records: [Record], moment: Moment) -> Bool {
+  any record in records {
+    record.power is :on and record.span.from <= moment <= record.span.to
+  }
+}
+
 // Joins the rows that describe one outage, or one stretch of power, and sets aside both sides of a
 // contradiction. The outages come first in the result, and each kind is in order of time.
 fn reconcile(meter: Str, reported: [Record], edit set_aside: List<SetAside>) -> List<Record> {
+  // Silence never turns into power.
+  claim every moment: Moment {
+    if had_power(result, moment) { had_power(reported, moment) }
+  }
+
   outages = timeline(reported, :off)
   powered = timeline(reported, :on)
 
   // An outage is judged whole, since a part of one might pair with the wrong fuse.
   var kept = List<Record>()
   for span in outages.spans {
+    invariant every earlier in kept { earlier.power is :off }
+
     record = Record { power: :off, span }
     if powered.overlaps(span) {
       set_aside.push(SetAside { meter, record, reason: :contradicted })
@@ -43,6 +56,8 @@ fn reconcile(meter: Str, reported: [Record], edit set_aside: List<SetAside>) -> 
   // Power is judged a row at a time, so that one bad hourly reading doesn't spoil a month of them.
   var undisputed = List<Span>()
   for record in reported {
+    invariant every span in undisputed { reported.has(Record { power: :on, span }) }
+
     if record.power is :off { continue }
     if outages.overlaps(record.span) {
       set_aside.push(SetAside { meter, record, reason: :contradicted })

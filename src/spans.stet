@@ -33,14 +33,26 @@ fn zone_name(offset: time.Offset) -> Text {
   "UTC{sign}{(offset.abs() / 60).zero_pad(2)}:{(offset.abs() % 60).zero_pad(2)}"
 }
 
+pub spec fn includes(spans: [Span], moment: Moment) -> Bool {
+  any span in spans { span.from <= moment <= span.to }
+}
+
 // Spans in order, with a gap between each and the next.
 pub type Timeline { pub readonly spans: List<Span> }
 
 // Joins the spans that overlap or touch. It never fills a gap, however small.
 pub fn Timeline.new(take spans: List<Span>) -> Timeline {
+  claim every moment: Moment {
+    if includes(result.spans, moment) { includes(old spans, moment) }
+  }
+
   spans.sort_by(span => (span.from, span.to, span.offset))
   var joined = List<Span>()
   for span in spans {
+    invariant every moment: Moment {
+      if includes(joined, moment) { includes(spans, moment) }
+    }
+
     if edit joined.last() is some(last) and span.from <= last.to {
       last.to = max(last.to, span.to)
     } else {
