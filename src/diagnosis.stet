@@ -132,6 +132,21 @@ fn judge(map: Wiring, log: FuseLog, drawn: FuseId, usable: [Record], error: Cloc
   :elsewhere(candidates(map, log, usable, error))
 }
 
+// The verdict is right for where the meter is drawn, and rests only on what that meter reported.
+spec fn is_sound(
+  found: Diagnosis,
+  map: Wiring,
+  log: FuseLog,
+  id: MeterId,
+  reported: [Record],
+  error: ClockError,
+) -> Bool {
+  map.meters.get(Int(id)) is some(meter)
+    and map.transformers.get(Int(meter.drawn_on)) is some(drawn)
+    and is_right(found.verdict, map, log, drawn.fuse, found.usable, error)
+    and every record in found.usable { reported.has(record) }
+}
+
 fn diagnose(
   map: Wiring,
   log: FuseLog,
@@ -139,17 +154,7 @@ fn diagnose(
   reported: [Record],
   error: ClockError,
 ) -> Diagnosis {
-  claim is_right(
-    result.verdict,
-    map,
-    log,
-    map.transformers[map.meters[id].drawn_on].fuse,
-    result.usable,
-    error,
-  )
-
-  // Nothing is assumed: the verdict rests only on what this meter reported.
-  claim every record in result.usable { reported.has(record) }
+  claim is_sound(result, map, log, id, reported, error)
 
   // Nothing is dropped quietly.
   claim every record in reported {
@@ -172,14 +177,34 @@ fn diagnose(
 }
 
 pub fn survey(map: Wiring, log: FuseLog, reported: Records, error: ClockError) -> Survey {
+  claim every id: MeterId {
+    if Int(id) < map.meters.size {
+      is_sound(result.meters[id], map, log, id, reported.by_meter[id], error)
+    }
+  }
+
   nothing = Diagnosis { usable: [], set_aside: [], verdict: :unchecked }
   var meters = SideTable<MeterId, Diagnosis>.filled(map.meters, nothing)
   for id: MeterId, _ in map.meters {
+    invariant meters.items.size == map.meters.size and id <= reported.by_meter.items.size
+    invariant every done: MeterId {
+      if Int(done) < id {
+        is_sound(meters[done], map, log, done, reported.by_meter[done], error)
+      }
+    }
+
     meters[id] = diagnose(map, log, id, reported.by_meter[id], error)
   }
 
   var strays = List<SetAside>()
   for aside in reported.set_aside {
+    invariant meters.items.size == map.meters.size
+    invariant every done: MeterId {
+      if Int(done) < map.meters.size {
+        is_sound(meters[done], map, log, done, reported.by_meter[done], error)
+      }
+    }
+
     match map.find_meter(aside.meter) {
       some(id) => meters[id].set_aside.push(aside)
       none => strays.push(aside)
