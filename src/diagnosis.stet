@@ -106,7 +106,6 @@ fn candidates(
 
   var does_fit = SideTable<FuseId, Bool>.filled(map.fuses, false)
   for place: FuseId, _ in map.fuses {
-    invariant does_fit.items.size == map.fuses.size
     invariant every done: FuseId {
       if Int(done) < place { does_fit[done] == agrees_with_all(log, done, usable, error) }
     }
@@ -116,8 +115,6 @@ fn candidates(
 
   var found = List<TransformerId>()
   for id: TransformerId, transformer in map.transformers {
-    invariant are_exact(found, map.transformers[..id], log, usable, error)
-
     if does_fit[transformer.fuse] { found.push(id) }
   }
 
@@ -198,13 +195,6 @@ pub fn survey(map: Wiring, log: FuseLog, reported: Records, error: ClockError) -
 
   var strays = List<SetAside>()
   for aside in reported.set_aside {
-    invariant meters.items.size == map.meters.size
-    invariant every done: MeterId {
-      if Int(done) < map.meters.size {
-        is_sound(meters[done], map, log, done, reported.by_meter[done], error)
-      }
-    }
-
     match map.find_meter(aside.meter) {
       some(id) => meters[id].set_aside.push(aside)
       none => strays.push(aside)

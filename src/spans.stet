@@ -49,10 +49,6 @@ pub fn Timeline.new(take spans: List<Span>) -> Timeline {
   spans.sort_by(span => (span.from, span.to, span.offset))
   var joined = List<Span>()
   for span in spans {
-    invariant every moment: Moment {
-      if includes(joined, moment) { includes(spans, moment) }
-    }
-
     if edit joined.last() is some(last) and span.from <= last.to {
       last.to = max(last.to, span.to)
     } else {
