@@ -19,3 +19,26 @@
    allowance, or because several fuses were open at once.
 5. Every meter with a usable record that contradicts the map is on the list, with that record.
 6. No input is dropped quietly: a row is used, counted as set aside, or refused with its line.
+
+## Other rules
+
+- An outage no longer than twice the clock error is too brief to pair, and is set aside.
+- Operations with a gap of up to twice the clock error can explain one outage, or two.
+- An outage also shows that the meter had power just before it and just after it.
+- A meter's rows of one kind are joined where they overlap or touch. A gap is never filled.
+- Where `off` and `on` overlap, the whole outage and the `on` rows that it overlaps are set aside.
+- If an unpaired outage overlaps an operation of a drawn fuse, a time is probably wrong. So the
+  meter's `on` records that contradict that operation are set aside.
+- A meter's record is set aside if it has no end, or if the meter isn't on the map. An operation is
+  refused if it has no end or its fuse isn't on the map, as skipping it could put good homes on the
+  list.
+- A repeated operation counts once, and so does a joined record.
+- The map is taken to have been the same throughout. A meter that was moved partway through may be
+  listed with no transformer that fits.
+- An entry says that the transformer itself may be behind another fuse, if there's one place where
+  all of that transformer's meters fit.
+- Entries are sorted by drawn fuse, transformer and meter, with names compared as text.
+- More than 12 candidates are listed without locations. Beyond 6, the other fuses that an entry's
+  `on` records rule out are only counted.
+- Column names, kinds, `off` and `on` may be in any case, but ids have to match exactly. Spaces around
+  a cell, other columns and empty rows are ignored. Each kind of thing on the map has its own ids.

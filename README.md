@@ -1,4 +1,72 @@
 # wrong-branch
 
-A command that compares a wiring map with meters' outage records, and lists the homes that must be
-connected somewhere other than where they're drawn. SPEC.md has the brief.
+Compares an electric cooperative's wiring map with its meters' outage records, and prints a field
+check list of the homes that aren't connected where they're drawn. Each entry names every
+transformer that the meter could really be on, with the outages that show it.
+
+    stet release -o out/wrong-branch
+    out/wrong-branch example/map.csv example/fuses.csv example/meters.csv
+
+That prints [example/list.txt](example/list.txt): a summary, and then entries like this one.
+
+    [ ] Meter 102 (10 Creek Rd)
+        Drawn on T1 (Creek Rd pole 4), behind fuse CREEK
+        These 2 transformers fit equally well:
+          T3 (Ridge Rd pole 2), behind fuse RIDGE
+          T4 (Ridge Rd pole 9), behind fuse RIDGE
+        Against the map:
+          Lost power 2026-03-02 14:02:10 to 16:37:10 UTC-06:00
+            when fuse RIDGE was open 2026-03-02 14:05:00 to 16:40:00 UTC-06:00
+        Other fuses are ruled out, because it had power while:
+          fuse MILL was open 2026-06-09 22:47:00 to 2026-06-10 01:15:00 UTC-05:00
+
+- `--clock-error 2m` says how far a meter's times may be from the fuse log's. It's 5m by default. If
+  many outages pair with nothing, it's probably too small, and the list will have good homes on it.
+- `--details` also names each unchecked meter, and each record that was set aside.
+
+It exits with 0 whether or not any meter is listed, 1 for a mistake in a file, 2 for a wrong option
+or a file that can't be read, and 3 if the list couldn't be written.
+
+## The three files
+
+They're CSV in UTF-8, with a header row. Times have a UTC offset, as in `2026-03-02T14:05:00-06:00`.
+
+| File | Columns | Each row is |
+|-|-|-|
+| map | `kind`, `id`, `fed_by`, optionally `location` | a `meter` fed by a transformer, a `transformer` fed by a fuse, or a `fuse` fed by another fuse or by nothing. Enter breakers and reclosers as fuses. |
+| fuses | `fuse`, `opened`, `closed` | one operation of a fuse |
+| meters | `meter`, `power`, `from`, `to` | a time when a meter's power was `off`, or `on` without a break |
+
+`on` rows are optional, but they're the only way to say that a meter had power through an operation.
+
+## How it decides
+
+An outage agrees with a transformer if fuses upstream of it opened as the outage began, closed as it
+ended, and kept it dark in between, all within the clock error. An `on` row agrees if none of those
+fuses was open. An outage that agrees with no place on the map is set aside. A meter is listed if a
+usable record disagrees with its drawn transformer. NOTES.md has the finer rules.
+
+Outages can't tell apart transformers that are directly behind the same fuse. And an outage with an
+unlogged cause can match some other fuse by chance, so an entry with one outage is the weakest.
+
+## What's proved and what's tested
+
+Proved, for every input:
+
+- A meter is listed exactly when one of its usable records disagrees with where it's drawn. Its
+  candidates are all of the transformers that agree with every usable record, and no others.
+- A verdict rests only on that meter's own records, and with no usable ones it's unchecked. Joining
+  its rows never gives it power at a moment that no `on` row covers.
+- A real outage, or a real time with power, agrees with the meter's real place, as long as the fuse
+  log is complete and the meter's times are within the clock error. That holds however many fuses
+  were open.
+- A place never agrees with an `on` record during which it was dark, or with an outage during which
+  it had power, at a moment that's more than the clock error from any operation's start or end.
+
+Only tested:
+
+- Reading the files, working out which operations cut off each place, and deciding which records are
+  usable. The verdicts are compared with the truth in 2,000 made-up storms, and with a slow model in
+  2,000 more.
+- Choosing the supporting outages, and printing the list and its counts.
+- Size: 100,000 meters, 10,000 operations and 1.5 million records take about 2 seconds and 160 MB.
