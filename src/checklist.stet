@@ -141,9 +141,18 @@ fn in_visiting_order(map: Wiring) -> List<MeterId> {
   ids.sorted_by(id => (map.transformers[map.meters[id].drawn_on].fuse, map.meters[id].drawn_on))
 }
 
-pub fn write(map: Wiring, log: FuseLog, survey: Survey, error: ClockError) -> Text {
+// Passes on one entry at a time, since bad input can put nearly every meter on the list.
+pub fn write<E>(
+  map: Wiring,
+  log: FuseLog,
+  survey: Survey,
+  error: ClockError,
+  emit: fn(Str) fails E,
+) {
   var page = ""
   add_summary(edit page, log, survey, error)
+  emit(page)
+
   ids = in_visiting_order(map)
   for neighbors in ids.chunks_by(id => map.meters[id].drawn_on) {
     for id in neighbors {
@@ -151,7 +160,7 @@ pub fn write(map: Wiring, log: FuseLog, survey: Survey, error: ClockError) -> Te
       :elsewhere(candidates) = found.verdict else continue
       meter = map.meters[id]
       drawn = map.transformers[meter.drawn_on]
-      add_line(edit page, "")
+      page = "\n"
       add_line(edit page, "[ ] Meter {located(meter.name, meter.location)}")
       add_line(edit page, "    Drawn on {describe_transformer(map, meter.drawn_on)}")
       add_candidates(edit page, map, candidates)
@@ -164,10 +173,9 @@ pub fn write(map: Wiring, log: FuseLog, survey: Survey, error: ClockError) -> Te
 
       add_evidence(edit page, map, evidence.gather(map, log, drawn.fuse, found.usable, error))
       add_unpaired(edit page, found.set_aside)
+      emit(page)
     }
   }
-
-  page
 }
 
 // Names the unchecked meters and the records that were set aside, which the summary only counts.

@@ -3,7 +3,10 @@ import ./samples { log_text, map_text, off, records_text }
 fn page(map_rows: Str, operations: [(Str, Int, Int)], reported: Str) -> Text {
   map = wiring.read(map_rows)
   log = fuse_log.read(log_text(operations), map)
-  write(map, log, diagnosis.survey(map, log, records.read(reported, map), 5m), 5m)
+  survey = diagnosis.survey(map, log, records.read(reported, map), 5m)
+  var text = ""
+  write(map, log, survey, 5m, piece => text.add(piece))
+  text
 }
 
 test "a long list of candidates is wrapped, and none is left out" {

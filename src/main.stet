@@ -44,9 +44,10 @@ fn run(options: Options) {
   log = load(options.fuses, text => fuse_log.read(text, map))
   reported = load(options.meters, text => records.read(text, map))
   survey = diagnosis.survey(map, log, reported, options.clock_error)
-  var page = checklist.write(map, log, survey, options.clock_error)
-  if options.details { page.add(checklist.write_details(map, survey)) }
-  io.with_stdout(add => add(page)) catch e {
+  io.with_stdout(add => {
+    checklist.write(map, log, survey, options.clock_error, text => add(text))
+    if options.details { add(checklist.write_details(map, survey)) }
+  }) catch e {
     fail Failure { problem: :output_lost, message: "the list wasn't written: {e}" }
   }
 }
