@@ -141,7 +141,7 @@ spec fn is_sound(
   map.meters.get(Int(id)) is some(meter)
     and map.transformers.get(Int(meter.drawn_on)) is some(drawn)
     and is_right(found.verdict, map, log, drawn.fuse, found.usable, error)
-    and every record in found.usable { reported.has(record) }
+    and records.adds_nothing(found.usable, reported)
 }
 
 fn diagnose(
@@ -154,15 +154,19 @@ fn diagnose(
   claim is_sound(result, map, log, id, reported, error)
 
   // Nothing is dropped quietly.
-  claim every record in reported {
-    result.usable.has(record) or any aside in result.set_aside { aside.record == record }
-  }
+  claim every row in reported { records.accounts_for(result.usable, result.set_aside, row) }
 
   meter = map.meters[id]
   drawn = map.transformers[meter.drawn_on].fuse
-  mistimed = mistimed_cuts(log, drawn, reported, error)
-  var usable = List<Record>(), set_aside = List<SetAside>()
-  for record in reported {
+  joined = records.reconcile(meter.name, reported)
+  mistimed = mistimed_cuts(log, drawn, joined.kept, error)
+  var usable = List<Record>(), set_aside = copy joined.set_aside
+  for at, record in joined.kept {
+    invariant joined.set_aside.is_prefix_of(set_aside)
+    invariant every done in joined.kept[..at] {
+      usable.has(done) or any aside in set_aside { aside.record == done }
+    }
+
     match why_unusable(log, drawn, mistimed, record, error) {
       some(reason) => set_aside.push(SetAside { meter: meter.name, record, reason })
       none => usable.push(record)

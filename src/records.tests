@@ -2,14 +2,20 @@ import ./samples { cells, map_text, off, on, records_text, span }
 
 // Returns the records that were kept, and those that were set aside as contradictions.
 fn reconciled(reported: [Record]) -> (List<Record>, List<Record>) {
-  map = wiring.read(map_text)
-  records = read(records_text("ann", reported), map)
-  expect records.by_meter[samples.meter(map, "bob")].is_empty()
-  expect records.set_aside.all(aside => aside.meter == "ann" and aside.reason is :contradicted)
-  (records.by_meter[samples.meter(map, "ann")], records.set_aside.map(aside => aside.record))
+  joined = reconcile("ann", reported)
+  expect joined.set_aside.all(aside => aside.meter == "ann" and aside.reason is :contradicted)
+  (joined.kept, joined.set_aside.map(aside => aside.record))
 }
 
 fn read_row(row: Str) -> Records { read("meter,power,from,to\n{row}", wiring.read(map_text)) }
+
+test "each row is filed under its own meter, as it was written" {
+  map = wiring.read(map_text)
+  written = [on(0, 15), off(90, 99), on(15, 30), off(90, 99)]
+  records = read(records_text("ann", written), map)
+  expect records.by_meter[samples.meter(map, "ann")] == written
+  expect records.by_meter[samples.meter(map, "bob")].is_empty() and records.set_aside.is_empty()
+}
 
 test "repeated and split rows are joined, and silence between rows stays silence" {
   expect reconciled([on(0, 15), off(90, 99), on(15, 30), off(60, 90), off(60, 90), on(31, 60)])

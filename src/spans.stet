@@ -46,9 +46,19 @@ pub fn Timeline.new(take spans: List<Span>) -> Timeline {
     if includes(result.spans, moment) { includes(old spans, moment) }
   }
 
+  // No span is lost.
+  claim every span in old spans {
+    any whole in result.spans { whole.covers(span) }
+  }
+
   spans.sort_by(span => (span.from, span.to, span.offset))
   var joined = List<Span>()
-  for span in spans {
+  for at, span in spans {
+    invariant every whole in joined { at > 0 and whole.from <= spans[at - 1].from }
+    invariant every done in spans[..at] {
+      any whole in joined { whole.covers(done) }
+    }
+
     if edit joined.last() is some(last) and span.from <= last.to {
       last.to = max(last.to, span.to)
     } else {
