@@ -26,6 +26,8 @@
 - Operations with a gap of up to twice the clock error can explain one outage, or two.
 - An outage also shows that the meter had power just before it and just after it.
 - A meter's rows of one kind are joined where they overlap or touch. A gap is never filled.
+  But two `on` rows stay apart if a brief operation of any fuse could have fallen between them, within
+  the clock error. So only a single row that runs through a blink shows that the meter kept its power.
 - Where `off` and `on` overlap, the whole outage and the `on` rows that it overlaps are set aside.
 - If an unpaired outage overlaps an operation of a drawn fuse, a time is probably wrong. So the
   meter's `on` records that contradict that operation are set aside.

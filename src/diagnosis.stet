@@ -158,7 +158,7 @@ fn diagnose(
 
   meter = map.meters[id]
   drawn = map.transformers[meter.drawn_on].fuse
-  joined = records.reconcile(meter.name, reported)
+  joined = records.reconcile(log, meter.name, reported, error)
   mistimed = mistimed_cuts(log, drawn, joined.kept, error)
   var usable = List<Record>(), set_aside = copy joined.set_aside
   for at, record in joined.kept {

@@ -72,3 +72,14 @@ test "a fuse that was logged as closed too late doesn't put its meters on the li
   expect ann([("WEST", 300, 400)], reported) == "on [E1 E2 T1], unpaired"
   expect ann([("WEST", 100, 200)], [off(100, 101), on(101, 500)]) == "on [E1 E2 T1], too_brief"
 }
+
+test "a blink between two rows of power doesn't list a meter, even if it was silent about it" {
+  expect ann([("WEST", 100, 101)], [on(0, each(100, 105)), on(each(96, 100), 300)]) == "consistent"
+
+  // Nor does it rule out a candidate.
+  expect ann([("TAP", 100, 101), ("EAST", 300, 400)], [on(0, 100), on(100, 300), off(300, 400)])
+    == "on [E1 E2 T1]"
+
+  // One row that runs through the blink is still against the map.
+  expect ann([("WEST", 100, 101)], [on(0, 106), on(106, 300)]) == "on [E1 E2 T1]"
+}

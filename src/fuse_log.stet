@@ -59,13 +59,18 @@ pub fn FuseLog.new(map: Wiring, take logged: List<Operation>) -> FuseLog {
   FuseLog { operations, places }
 }
 
+// Returns the operations that opened within the clock error of the moment.
+pub fn FuseLog.opened_near(self, moment: Moment, error: ClockError) -> [Operation] {
+  first = @operations.partition_point(operation => moment - operation.open.from > error)
+  later = @operations[first..]
+  later[..later.find_where(operation => operation.open.from - moment > error) else later.size]
+}
+
 // Returns the places whose cuts explain an outage. If there are none, it pairs with nothing.
 pub fn FuseLog.places_explaining(self, outage: Span, error: ClockError) -> Set<FuseId> {
   // Only a place beyond a fuse that opened as the outage began is worth trying.
   var places = Set<FuseId>()
-  first = @operations.partition_point(operation => outage.from - operation.open.from > error)
-  for operation in @operations[first..] {
-    if operation.open.from - outage.from > error { break }
+  for operation in @opened_near(outage.from, error) {
     for place in @places[operation.fuse].beyond {
       if agreement.explains(@places[place].cuts, outage, error) { places.add(place) }
     }

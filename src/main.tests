@@ -74,3 +74,21 @@ test "--details names what the summary only counts" with scenarios {
       """)
   })
 }
+
+test "a two-second blink that the meter rounds to nothing sends no crew" with scenarios {
+  with_example(() => {
+    write_file("fuses", "fuse,opened,closed\nMAIN,2026-04-18T06:12:00Z,2026-04-18T06:12:02Z")
+    write_file(
+      "meters",
+      """
+        meter,power,from,to
+        101,on,2026-04-18T00:00:00Z,2026-04-18T06:12:00Z
+        101,off,2026-04-18T06:12:00Z,2026-04-18T06:12:00Z
+        101,on,2026-04-18T06:12:00Z,2026-04-18T12:00:00Z
+        """,
+    )
+    page = run_command("map fuses meters").stdout
+    expect page.contains("in the field: 0\n  with nothing against the map: 1\n")
+    expect not page.contains("[ ]")
+  })
+}

@@ -1,6 +1,7 @@
 // What the meters remember, and the reasons that a record can't be used.
 
-import ./agreement { Power, Record }
+import ./agreement { ClockError, Power, Record }
+import ./fuse_log { FuseLog }
 import ./rows { BadRow }
 import ./spans { Span, Timeline }
 import ./wiring { MeterId, Wiring }
@@ -50,11 +51,57 @@ pub spec fn accounts_for(kept: [Record], set_aside: [SetAside], row: Record) -> 
     or any aside in set_aside { is_part_of(row, aside.record) }
 }
 
+fn shows_power(span: Span, cut: Span, error: ClockError) -> Bool {
+  agreement.rules_out(Record { power: :on, span }, cut, error)
+}
+
+// Each row's ends may be out by the clock error, so a brief operation can fall between two rows of
+// power that touch or overlap. Joined, they'd show power during it, though neither of them does.
+// Any fuse counts, since the meter may not be where it's drawn.
+fn could_hide_blink(log: FuseLog, first: Span, second: Span, error: ClockError) -> Bool {
+  both = Span { ..first, to: max(first.to, second.to) }
+  log.opened_near(first.to, error).any(operation => {
+    shows_power(both, operation.open, error)
+      and not shows_power(first, operation.open, error)
+      and not shows_power(second, operation.open, error)
+  })
+}
+
+// Joins the times with power that overlap or touch, unless that could hide a blink.
+fn join_power(log: FuseLog, take powered: List<Span>, error: ClockError) -> List<Span> {
+  claim every moment: Moment {
+    if spans.includes(result, moment) { spans.includes(old powered, moment) }
+  }
+
+  claim every span in old powered {
+    any whole in result { whole.covers(span) }
+  }
+
+  powered.sort_by(span => (span.from, span.to, span.offset))
+  var joined = List<Span>()
+  for at, span in powered {
+    invariant every whole in joined { at > 0 and whole.from <= powered[at - 1].from }
+    invariant every done in powered[..at] {
+      any whole in joined { whole.covers(done) }
+    }
+
+    if edit joined.last() is some(last)
+        and span.from <= last.to
+        and not could_hide_blink(log, last, span, error) {
+      last.to = max(last.to, span.to)
+    } else {
+      joined.push(span)
+    }
+  }
+
+  joined
+}
+
 pub data Reconciled { kept: List<Record>, set_aside: List<SetAside> }
 
 // Joins the rows that describe one outage, or one stretch of power, and sets aside both sides of a
 // contradiction. The outages come first in the result, and each kind is in order of time.
-pub fn reconcile(meter: Str, reported: [Record]) -> Reconciled {
+pub fn reconcile(log: FuseLog, meter: Str, reported: [Record], error: ClockError) -> Reconciled {
   claim adds_nothing(result.kept, reported)
   claim every row in reported { accounts_for(result.kept, result.set_aside, row) }
 
@@ -97,7 +144,7 @@ pub fn reconcile(meter: Str, reported: [Record]) -> Reconciled {
     }
   }
 
-  kept.append(Timeline(undisputed).spans.map(span => Record { power: :on, span }))
+  kept.append(join_power(log, undisputed, error).map(span => Record { power: :on, span }))
   Reconciled { kept, set_aside }
 }
 

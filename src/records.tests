@@ -1,8 +1,12 @@
-import ./samples { cells, map_text, off, on, records_text, span }
+import ./samples { cells, log_text, map_text, off, on, records_text, span }
 
 // Returns the records that were kept, and those that were set aside as contradictions.
-fn reconciled(reported: [Record]) -> (List<Record>, List<Record>) {
-  joined = reconcile("ann", reported)
+fn reconciled(
+  reported: [Record],
+  operations: [(Str, Int, Int)] = [],
+) -> (List<Record>, List<Record>) {
+  log = fuse_log.read(log_text(operations), wiring.read(map_text))
+  joined = reconcile(log, "ann", reported, 5m)
   expect joined.set_aside.all(aside => aside.meter == "ann" and aside.reason is :contradicted)
   (joined.kept, joined.set_aside.map(aside => aside.record))
 }
@@ -20,6 +24,13 @@ test "each row is filed under its own meter, as it was written" {
 test "repeated and split rows are joined, and silence between rows stays silence" {
   expect reconciled([on(0, 15), off(90, 99), on(15, 30), off(60, 90), off(60, 90), on(31, 60)])
     == ([off(60, 99), on(0, 30), on(31, 60)], [])
+}
+
+test "rows of power stay apart only where a logged blink could have fallen between them" {
+  halves = [on(0, 100), on(100, 200)]
+  expect reconciled(halves, [("TAP", each(95, 100), each(100, 105))]).0 == halves
+  expect reconciled(halves, [each(("TAP", 94, 105), ("TAP", 95, 106))]).0 == [on(0, 200)]
+  expect reconciled([on(0, 100), on(100, 105)], [("TAP", 100, 101)]).0 == [on(0, 105)]
 }
 
 test "a contradiction costs the whole outage, and just the rows of power that it touches" {
