@@ -89,6 +89,7 @@ test "a two-second blink that the meter rounds to nothing sends no crew" with sc
     )
     page = run_command("map fuses meters").stdout
     expect page.contains("in the field: 0\n  with nothing against the map: 1\n")
+    expect page.ends_with("Records set aside: 1\n  because it's too brief to pair: 1\n")
     expect not page.contains("[ ]")
   })
 }

@@ -21,8 +21,8 @@ pub data SetAside { meter: Text, record: Record, reason: Reason }
 // Each meter's rows are as they were written, and haven't been joined.
 pub data Records { by_meter: SideTable<MeterId, List<Record>>, set_aside: List<SetAside> }
 
-fn timeline(records: [Record], power: Power) -> Timeline {
-  Timeline(records.filter(record => record.power == power).map(record => record.span))
+fn spans_of(records: [Record], power: Power) -> List<Span> {
+  records.filter(record => record.power == power).map(record => record.span)
 }
 
 // Whether some record says that the power was off, or on, at the moment.
@@ -105,8 +105,8 @@ pub fn reconcile(log: FuseLog, meter: Str, reported: [Record], error: ClockError
   claim adds_nothing(result.kept, reported)
   claim every row in reported { accounts_for(result.kept, result.set_aside, row) }
 
-  outages = timeline(reported, :off)
-  powered = timeline(reported, :on)
+  outages = Timeline(spans_of(reported, :off))
+  is_disputed = outages.overlapped_by(spans_of(reported, :on))
 
   // An outage is judged whole, since a part of one might pair with the wrong fuse.
   var kept = List<Record>(), set_aside = List<SetAside>()
@@ -118,7 +118,7 @@ pub fn reconcile(log: FuseLog, meter: Str, reported: [Record], error: ClockError
     invariant every earlier in kept { earlier.power is :off }
 
     record = Record { power: :off, span }
-    if powered.overlaps(span) {
+    if is_disputed[at] {
       set_aside.push(SetAside { meter, record, reason: :contradicted })
     } else {
       kept.push(record)

@@ -38,6 +38,11 @@ test "a contradiction costs the whole outage, and just the rows of power that it
     == ([off(300, 400), on(0, 60)], [off(100, 200), on(60, 120)])
 }
 
+test "an outage with no length is contradicted only by a row of power that runs through it" {
+  expect reconciled([on(0, 60), off(60, 60), on(60, 120)]) == ([off(60, 60), on(0, 120)], [])
+  expect reconciled([on(0, 120), off(60, 60)]) == ([], [off(60, 60), on(0, 120)])
+}
+
 test "a record of an unknown meter, or with no end, is set aside" {
   expect read_row("cy,OFF,{cells(1, 2)}").set_aside
     == [SetAside { meter: "cy", record: off(1, 2), reason: :not_on_map }]

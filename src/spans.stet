@@ -69,7 +69,23 @@ pub fn Timeline.new(take spans: List<Span>) -> Timeline {
   Timeline { spans: joined }
 }
 
+fn Timeline.first_ending_after(self, moment: Moment) -> Int {
+  @spans.partition_point(earlier => earlier.to <= moment)
+}
+
 pub fn Timeline.overlaps(self, span: Span) -> Bool {
-  first_after = @spans.partition_point(earlier => earlier.to <= span.from)
-  @spans.get(first_after) is some(next) and next.overlaps(span)
+  @spans.get(@first_ending_after(span.from)) is some(next) and next.overlaps(span)
+}
+
+// Returns, for each of the timeline's spans, whether any one of the others overlaps it.
+pub fn Timeline.overlapped_by(self, others: [Span]) -> List<Bool> {
+  var is_overlapped = List.filled(@spans.size, false)
+  for other in others {
+    for at in @first_ending_after(other.from)..@spans.size {
+      if not @spans[at].overlaps(other) { break }
+      is_overlapped[at] = true
+    }
+  }
+
+  is_overlapped
 }

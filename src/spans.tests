@@ -26,6 +26,8 @@ test "a timeline has the moments of its spans and no others" (
 
   expect timeline.overlaps(between(probe))
     == timeline.spans.any(joined => joined.overlaps(between(probe)))
+  expect timeline.overlapped_by([between(probe)])
+    == timeline.spans.map(joined => joined.overlaps(between(probe)))
 }
 
 test "a span is shown in the offset that it was written in" {
