@@ -1,0 +1,179 @@
+// Makes up networks, storms, and what the meters remember of them. It calls none of the program's
+// code. Times are whole minutes, and fuses, transformers and meters are numbered from 0.
+
+import random { Rng }
+import ./samples { cells }
+
+pub const fuse_count = 6
+pub const meter_count = 3
+const last_minute = 120
+
+pub data Cut { from: Int, to: Int, fuse: Int }
+pub data Report { from: Int, to: Int, is_off: Bool }
+
+// The meter that's numbered meter_count isn't on the map.
+pub data Row { meter: Int, report: Report, has_end: Bool = true }
+
+pub data Storm {
+  upstream: List<Int?>,
+  // Each transformer's fuse. A fuse may have none, one or several.
+  fuse_of: List<Int>,
+  // Each meter's transformer on the map.
+  drawn_on: List<Int>,
+  cuts: List<Cut>,
+  error: Int,
+  rows: List<Row> = [],
+}
+
+pub Cut is Ordered
+pub Report is Ordered
+
+fn network_and_cuts(edit rng: Rng) -> Storm {
+  upstream: List<Int?> = List.filled_by(fuse_count, fuse => {
+    feeder = rng.below(fuse + 1)
+    if feeder == fuse { none } else { feeder }
+  })
+
+  // A third of the operations are blinks, which may have no length. Some are logged twice.
+  var cuts = List<Cut>()
+  for _ in 0..rng.below(11) {
+    from = rng.between(10, 79)
+    length = if rng.below(3) == 0 { rng.below(3) } else { rng.between(1, 25) }
+    cut = Cut { fuse: rng.below(fuse_count), from, to: from + length }
+    cuts.push(cut)
+    if rng.below(10) == 0 { cuts.push(cut) }
+  }
+
+  fuse_of = List.filled_by(rng.between(1, 24), _ => rng.below(fuse_count))
+  drawn_on = List.filled_by(meter_count, _ => rng.below(min(fuse_of.size, 4)))
+  Storm { upstream, fuse_of, drawn_on, cuts, error: rng.below(4) }
+}
+
+pub fn Storm.cuts_at(self, place: Int) -> List<Cut> {
+  own = @cuts.filter(cut => cut.fuse == place)
+  if @upstream[place] is some(feeder) { own + @cuts_at(feeder) } else { own }
+}
+
+// The stretches with and without power, if it's off for just these times. It looks at each half
+// minute, so that it sees an outage with no length.
+pub fn stretches(dark: [(Int, Int)], first: Int, last: Int) -> List<Report> {
+  var found = List<Report>()
+  for half in 2 * first..=2 * last {
+    is_off = dark.any(((from, to)) => 2 * from <= half <= 2 * to)
+    if edit found.last() is some(latest) and latest.is_off == is_off {
+      latest.to = half.ceil_div(2)
+    } else {
+      found.push(Report { is_off, from: half.floor_div(2), to: half.ceil_div(2) })
+    }
+  }
+
+  found
+}
+
+// What a meter at this place goes through, from one change of power to the next.
+fn Storm.truth_at(self, place: Int) -> List<Report> {
+  stretches(@cuts_at(place).map(cut => (cut.from, cut.to)), 0, last_minute)
+}
+
+// Moves each end by its own amount, and forgets a quarter of the stretches. One change of power
+// usually gets one time, but not always, and then `off` and `on` may overlap.
+fn remember(edit rng: Rng, truth: [Report], error: Int) -> List<Report> {
+  var remembered = List<Report>(), shift = 0
+  for real in truth {
+    if rng.below(8) == 0 { shift = rng.between(-error, error) }
+    from = real.from + shift
+    to = max(from, real.to + rng.between(-error, error))
+    shift = to - real.to
+    if rng.below(4) > 0 { remembered.push(Report { ..real, from, to }) }
+  }
+
+  remembered
+}
+
+// Writes each report whole, twice, with no end, or in two pieces that touch or overlap.
+fn Storm.add_rows(edit self, edit rng: Rng, meter: Int, reports: [Report]) {
+  for report in reports {
+    middle = rng.between(report.from, report.to)
+    whole = Row { meter, report }
+    start = Row { meter, report: Report { ..report, to: middle } }
+    @rows.append(match rng.below(12) {
+      0 => [whole, whole]
+      1 => [Row { meter, report: Report { ..report, to: report.from }, has_end: false }]
+      2 | 3 => [start, Row { meter, report: Report { ..report, from: middle } }]
+      4 => [
+        start,
+        Row { meter, report: Report { ..report, from: rng.between(report.from, middle) } },
+      ]
+      else => [whole]
+    })
+  }
+
+  rng.shuffle(edit @rows)
+}
+
+// Every meter's times are within the clock error. Also returns each one's real transformer.
+pub fn honest_storm(edit rng: Rng) -> (Storm, List<Int>) {
+  var storm = network_and_cuts(edit rng)
+  really_on = storm.drawn_on.map(drawn => {
+    if rng.below(2) == 0 { drawn } else { rng.below(storm.fuse_of.size) }
+  })
+
+  for meter, transformer in really_on {
+    reports = remember(edit rng, storm.truth_at(storm.fuse_of[transformer]), storm.error)
+    storm.add_rows(edit rng, meter, reports)
+  }
+
+  (storm, really_on)
+}
+
+// The meters are moved partway through, may have bad clocks, and may invent a row. One of them
+// isn't on the map.
+pub fn wild_storm(edit rng: Rng) -> Storm {
+  var storm = network_and_cuts(edit rng)
+  for meter in 0..=meter_count {
+    moved_at = rng.below(last_minute)
+    before = storm.truth_at(rng.below(fuse_count)).filter(report => report.to < moved_at)
+    after = storm.truth_at(rng.below(fuse_count)).filter(report => report.from > moved_at)
+    error = rng.below(5)
+    var reports = remember(edit rng, before + after, error)
+    if rng.below(3) == 0 {
+      from = rng.below(last_minute)
+      reports.push(Report { is_off: rng.below(2) == 0, from, to: from + rng.below(15) })
+    }
+
+    storm.add_rows(edit rng, meter, reports)
+  }
+
+  storm
+}
+
+// These names sort as their numbers do, and are long enough that a list of them has to be wrapped.
+pub fn transformer_name(number: Int) -> Text { "pole-mounted-{number.zero_pad(5)}" }
+
+pub fn Storm.map_text(self) -> Text {
+  var text = "kind,id,fed_by\n"
+  for meter, drawn in reverse @drawn_on { text.add("meter,M{meter},{transformer_name(drawn)}\n") }
+  for number, fuse in @fuse_of { text.add("transformer,{transformer_name(number)},F{fuse}\n") }
+  for fuse, upstream in @upstream {
+    feeder = if upstream is some(number) { "F{number}" } else { "" }
+    text.add("fuse,F{fuse},{feeder}\n")
+  }
+
+  text
+}
+
+pub fn Storm.log_text(self) -> Text {
+  "fuse,opened,closed\n" + @cuts.map(cut => "F{cut.fuse},{cells(cut.from, cut.to)}\n").join("")
+}
+
+pub fn Storm.records_text(self) -> Text {
+  var text = "meter,power,from,to\n"
+  for row in @rows {
+    span = samples.span(row.report.from, row.report.to)
+    power = if row.report.is_off { "off" } else { "on" }
+    to = if row.has_end { "{span.to}" } else { "" }
+    text.add("M{row.meter},{power},{span.from},{to}\n")
+  }
+
+  text
+}

@@ -1,0 +1,132 @@
+// A slow model of the rules in README.md and NOTES.md. It calls none of the program's code.
+
+import ./made_up { Cut, Report, Storm, fuse_count, meter_count }
+import ./records { Reason }
+
+pub type Answer = unchecked | consistent | elsewhere(transformers: List<Int>)
+pub data Aside { report: Report, reason: Reason }
+
+// The lists are sorted.
+pub data Finding { answer: Answer, usable: List<Report>, set_aside: List<Aside> }
+
+pub fn in_order(set_aside: [Aside]) -> List<Aside> {
+  set_aside.sorted_by(aside => (aside.report, Int(aside.reason)))
+}
+
+// Whether some error of the meter's clock would put from..to clear of the cut.
+fn could_miss(from: Int, to: Int, cut: Cut, error: Int) -> Bool {
+  for shift in -error..=error {
+    if to + shift <= cut.from or cut.to <= from + shift { return true }
+  }
+
+  false
+}
+
+// Whether the meter needn't have had power during the cut.
+pub fn allows(report: Report, cut: Cut, error: Int) -> Bool {
+  if not report.is_off { return could_miss(report.from, report.to, cut, error) }
+  could_miss(report.from, report.from, cut, error) and could_miss(report.to, report.to, cut, error)
+}
+
+pub fn agrees(cuts: [Cut], report: Report, error: Int) -> Bool {
+  if not cuts.all(cut => allows(report, cut, error)) { return false }
+  if not report.is_off { return true }
+
+  for minute in report.from..report.to {
+    if not cuts.any(cut => cut.from - error <= minute < cut.to + error) { return false }
+  }
+
+  cuts.any(cut => (cut.from - report.from).abs() <= error)
+    and cuts.any(cut => (cut.to - report.to).abs() <= error)
+}
+
+pub fn places_that_fit(storm: Storm, reports: [Report]) -> List<Int> {
+  List.filled_by(fuse_count, place => Int(place)).filter(place => {
+    cuts = storm.cuts_at(place)
+    reports.all(report => agrees(cuts, report, storm.error))
+  })
+}
+
+fn join_outages(rows: [Report]) -> List<Report> {
+  first = rows.map(row => row.from).min() else return []
+  last = rows.map(row => row.to).max() else return []
+  made_up.stretches(rows.map(row => (row.from, row.to)), first, last).filter(found => found.is_off)
+}
+
+// Joining mustn't rule out an operation that the two rows allow when they're apart.
+fn join_power(storm: Storm, sorted: [Report]) -> List<Report> {
+  [first, second, ..] = sorted else return copy sorted
+  both = Report { ..first, to: max(first.to, second.to) }
+  is_harmless = storm.cuts.all(cut => {
+    allows(both, cut, storm.error)
+      == (allows(first, cut, storm.error) and allows(second, cut, storm.error))
+  })
+
+  if second.from <= first.to and is_harmless { return join_power(storm, [both] + sorted[2..]) }
+  [first] + join_power(storm, sorted[1..])
+}
+
+fn overlaps(report: Report, from: Int, to: Int) -> Bool { report.from < to and from < report.to }
+
+fn answer_for(storm: Storm, drawn: Int, usable: [Report]) -> Answer {
+  if usable.is_empty() { return :unchecked }
+  fitting = places_that_fit(storm, usable)
+  if fitting.has(drawn) { return :consistent }
+  transformers = List.filled_by(storm.fuse_of.size, number => Int(number))
+  :elsewhere(transformers.filter(number => fitting.has(storm.fuse_of[number])))
+}
+
+pub fn finding(storm: Storm, meter: Int) -> Finding {
+  var ended = List<Report>(), usable = List<Report>(), set_aside = List<Aside>()
+  for row in storm.rows.filter(row => row.meter == meter) {
+    if meter == meter_count {
+      set_aside.push(Aside { report: row.report, reason: :not_on_map })
+    } else if not row.has_end {
+      set_aside.push(Aside { report: row.report, reason: :no_end })
+    } else {
+      ended.push(row.report)
+    }
+  }
+
+  if ended.is_empty() {
+    return Finding { answer: :unchecked, usable, set_aside: in_order(set_aside) }
+  }
+
+  drawn = storm.fuse_of[storm.drawn_on[meter]]
+  outages = join_outages(ended.filter(report => report.is_off))
+  powered = ended.filter(report => not report.is_off)
+
+  var mistimed = List<Cut>()
+  for report in outages {
+    if powered.any(row => overlaps(report, row.from, row.to)) {
+      set_aside.push(Aside { report, reason: :contradicted })
+    } else if report.to - report.from <= 2 * storm.error {
+      set_aside.push(Aside { report, reason: :too_brief })
+    } else if places_that_fit(storm, [report]).is_empty() {
+      set_aside.push(Aside { report, reason: :unpaired })
+      mistimed.append(storm.cuts_at(drawn).filter(cut => overlaps(report, cut.from, cut.to)))
+    } else {
+      usable.push(report)
+    }
+  }
+
+  var undisputed = List<Report>()
+  for report in powered.sorted() {
+    if outages.any(outage => overlaps(report, outage.from, outage.to)) {
+      set_aside.push(Aside { report, reason: :contradicted })
+    } else {
+      undisputed.push(report)
+    }
+  }
+
+  for report in join_power(storm, undisputed) {
+    if agrees(mistimed, report, storm.error) {
+      usable.push(report)
+    } else {
+      set_aside.push(Aside { report, reason: :mistimed })
+    }
+  }
+
+  answer = answer_for(storm, drawn, usable)
+  Finding { answer, usable: usable.sorted(), set_aside: in_order(set_aside) }
+}
