@@ -44,7 +44,7 @@ fn network_and_cuts(edit rng: Rng) -> Storm {
     if rng.below(10) == 0 { cuts.push(cut) }
   }
 
-  fuse_of = List.filled_by(rng.between(1, 24), _ => rng.below(fuse_count))
+  fuse_of = List.filled_by(rng.between(1, 36), _ => rng.below(fuse_count))
   drawn_on = List.filled_by(meter_count, _ => rng.below(min(fuse_of.size, 4)))
   Storm { upstream, fuse_of, drawn_on, cuts, error: rng.below(4) }
 }

@@ -1,0 +1,187 @@
+// Runs the real main on made-up storms, reads the list back as a crew would, and compares it with
+// the slow model.
+
+import random
+import server/scenarios { run_command, write_file }
+import ./made_up { Cut, Report, Storm, meter_count, transformer_name }
+import ./main as program
+import ./model { Finding }
+import ./records { Reason }
+import ./samples
+
+// A line of the page, with the lines that are indented below it.
+data Item { text: Text, below: List<Item> }
+
+fn indent(line: Str) -> Int { line.size - line.trim_start().size }
+
+fn outline(lines: [Str]) -> List<Item> {
+  first = lines.first() else return []
+  rest = lines[1..]
+  end = rest.find_where(line => indent(line) <= indent(first)) else rest.size
+  [Item { text: first.trim(), below: outline(rest[..end]) }] + outline(rest[end..])
+}
+
+fn texts(items: [Item]) -> List<Text> { items.map(item => copy item.text) }
+
+fn under(items: [Item], heading: Str) -> List<Item> {
+  items.filter(item => item.text == heading).flat_map(item => copy item.below)
+}
+
+fn record_line(report: Report) -> Text {
+  verb = if report.is_off { "Lost" } else { "Had" }
+  "{verb} power {samples.span(report.from, report.to).describe()}"
+}
+
+fn cut_line(cut: Cut) -> Text {
+  "fuse F{cut.fuse} was open {samples.span(cut.from, cut.to).describe()}"
+}
+
+fn transformer_line(storm: Storm, number: Int) -> Text {
+  "{transformer_name(number)}, behind fuse F{storm.fuse_of[number]}"
+}
+
+fn distinct(cuts: [Cut]) -> List<Cut> { Set.of(cuts).keys().sorted() }
+
+// Reads either form of the candidates, and returns a line for each as the short form has it.
+fn candidate_lines(items: [Item]) -> List<Text> {
+  items.flat_map(item => {
+    (fuse, some(start)) = item.text.cut(':') else return [copy item.text] + texts(item.below)
+    names = start + texts(item.below).join("")
+    names.split(',').map(name => "{name.trim()}, {fuse}")
+  })
+}
+
+// Rules 2 and 3.
+fn check_candidates(storm: Storm, printed: Item, fitting: [Int]) {
+  expect printed.text == match fitting.size {
+    0 => "No transformer on the map fits all of its records."
+    1 => "Only this transformer fits:"
+    else => "These {fitting.size} transformers fit equally well:"
+  }
+
+  expect candidate_lines(printed.below).sorted()
+    == fitting.map(number => transformer_line(storm, number))
+}
+
+// Each record has every drawn fuse that it contradicts. An outage has operations that were logged
+// during it, which between them account for all of it.
+fn check_clues(storm: Storm, drawn: [Cut], printed: [Item], reports: [Report]) {
+  expect texts(printed).sorted() == reports.map(record_line).sorted()
+  for report in reports {
+    lines = texts(under(printed, record_line(report)))
+    causes = distinct(storm.cuts).filter(cut => lines.has("when {cut_line(cut)}"))
+    contradicted = distinct(drawn).filter(cut => not model.allows(report, cut, storm.error))
+    expect lines
+      == causes.map(cut => "when {cut_line(cut)}")
+        + contradicted.map(cut => "though its drawn {cut_line(cut)}")
+    expect if report.is_off { model.agrees(causes, report, storm.error) } else { causes.is_empty() }
+  }
+}
+
+fn check_entry(storm: Storm, findings: [Finding], meter: Int, entry: [Item]) {
+  found = findings[meter]
+  :elsewhere(fitting) = found.answer else panic("only a listed meter has an entry")
+  transformer = storm.drawn_on[meter]
+  expect entry[0].text == "Drawn on {transformer_line(storm, transformer)}"
+  check_candidates(storm, entry[1], fitting)
+
+  // Rule 5.
+  drawn = storm.cuts_at(storm.fuse_of[transformer])
+  against = found.usable.filter(report => not model.agrees(drawn, report, storm.error))
+  check_clues(storm, drawn, under(entry, "Against the map:"), against)
+  others = found.usable.filter(report => report.is_off and not against.has(report))
+  check_clues(storm, drawn, under(entry, "Its other paired outages:"), others)
+
+  unpaired = found.set_aside.filter(aside => aside.reason is :unpaired)
+  expect texts(under(entry, "Not used, because they pair with no fuse operation:"))
+    == unpaired.map(aside => record_line(aside.report))
+
+  // Rule 1: the list says that it had power only during operations that an `on` record rules out.
+  powered = found.usable.filter(report => not report.is_off)
+  survived =
+    storm.cuts.filter(cut => powered.any(report => not model.allows(report, cut, storm.error)))
+  for line in texts(under(entry, "Other fuses are ruled out, because it had power while:")) {
+    expect survived.map(cut_line).has(line)
+  }
+
+  var shared_records = List<Report>()
+  for neighbor, drawn_on in storm.drawn_on {
+    if drawn_on == transformer { shared_records.extend(findings[neighbor].usable) }
+  }
+
+  hint = "Or {transformer_name(transformer)} itself is behind another fuse, with all of its meters."
+  expect texts(entry).has(hint) == not model.places_that_fit(storm, shared_records).is_empty()
+}
+
+// Rule 6.
+fn check_set_aside(findings: [Finding], page: [Item]) {
+  all = findings.flat_map(found => copy found.set_aside)
+  var counts = List<Text>(), details = List<Text>()
+  for reason in Reason.all {
+    count = all.count(aside => aside.reason == reason)
+    if count > 0 { counts.push("because {reason.text}: {count}") }
+  }
+
+  for meter, found in findings {
+    for aside in found.set_aside {
+      details.push("M{meter}: {record_line(aside.report)}: {aside.reason.text}")
+    }
+  }
+
+  expect page[4].text == "Records set aside: {all.size}" and texts(page[4].below) == counts
+  expect texts(under(page, "RECORDS SET ASIDE")).sorted() == details.sorted()
+}
+
+fn check_page(storm: Storm, page: [Item]) {
+  findings = List.filled_by(meter_count + 1, meter => model.finding(storm, meter))
+  meters = List.filled_by(meter_count, meter => Int(meter))
+  unchecked = meters.filter(meter => findings[meter].answer is :unchecked)
+  listed = meters
+    .filter(meter => findings[meter].answer is :elsewhere(_))
+    .sorted_by(meter => (storm.fuse_of[storm.drawn_on[meter]], storm.drawn_on[meter]))
+
+  expect page[1].text == "Fuse operations: {distinct(storm.cuts).size}"
+  expect texts(under(page, "Meters: {meter_count}")) == [
+    "to check in the field: {listed.size}",
+    "with nothing against the map: {meter_count - listed.size - unchecked.size}",
+    "unchecked, with no usable records: {unchecked.size}",
+  ]
+
+  expect texts(under(page, "UNCHECKED METERS")) == unchecked.map(meter => "M{meter}")
+  check_set_aside(findings, page)
+
+  entries = page.filter(item => item.text.starts_with("[ ]"))
+  expect texts(entries) == listed.map(meter => "[ ] Meter M{meter}")
+  for position, meter in listed { check_entry(storm, findings, meter, entries[position].below) }
+}
+
+test "the printed list has exactly the model's meters, transformers, records and counts"
+    with scenarios {
+  set_time_limit(120s)
+  scenarios.run(program.main, autostart: false, () => {
+    var rng = random.new(3), pages = ""
+    for number in 0..1000 {
+      storm = if number % 2 == 0 {
+        made_up.wild_storm(edit rng)
+      } else {
+        made_up.honest_storm(edit rng).0
+      }
+
+      write_file("map", storm.map_text())
+      write_file("fuses", storm.log_text())
+      write_file("meters", storm.records_text())
+      result = run_command("map fuses meters --details --clock-error {storm.error}m")
+      expect result.exit_code == 0 and result.stderr == ""
+      check_page(storm, outline(result.stdout.lines().filter(line => not line.is_empty())))
+      pages.add(result.stdout)
+    }
+
+    // Each form of an entry was seen often. The last is a list of candidates that was wrapped.
+    forms: [Str] = [
+      "No transformer", "Only this", "These 12 ", "These 13 ", "itself is", "though its",
+      "Its other", "Other fuses", "Not used", ",\n",
+    ]
+
+    expect forms.filter(form => pages.count(form) < 10) == []
+  })
+}
