@@ -34,9 +34,34 @@ pub type FuseLog {
   pub readonly operations: List<Operation>,
   pub readonly places: SideTable<FuseId, Place>,
 }
+  claim is_in_order(@operations)
+  // Each of a place's cuts is a logged operation of a fuse that the place is beyond.
+  claim are_logged(@places.items, @operations)
+
+spec fn is_in_order(operations: [Operation]) -> Bool {
+  every later in 0..operations.size {
+    every earlier in 0..later { operations[earlier].open.from <= operations[later].open.from }
+  }
+}
+
+spec fn is_beyond(places: [Place], position: Int, fuse: FuseId) -> Bool {
+  places.get(Int(fuse)) is some(upstream) and any id in upstream.beyond { Int(id) == position }
+}
+
+spec fn are_logged(places: [Place], operations: [Operation]) -> Bool {
+  every position, place in places {
+    every cut in place.cuts {
+      any operation in operations {
+        operation.open == cut and is_beyond(places, position, operation.fuse)
+      }
+    }
+  }
+}
 
 // Sorts operations by when they opened, and keeps one of any that's repeated.
 pub fn in_order(take operations: List<Operation>) -> List<Operation> {
+  claim is_in_order(result)
+
   operations.sort_by(operation => (operation.open.from, operation.open.to, operation.fuse))
   operations.dedup_by(operation => (operation.open.from, operation.open.to, operation.fuse))
   operations
@@ -61,17 +86,42 @@ pub fn FuseLog.new(map: Wiring, take logged: List<Operation>) -> FuseLog {
 
 // Returns the operations that opened within the clock error of the moment.
 pub fn FuseLog.opened_near(self, moment: Moment, error: ClockError) -> [Operation] {
+  claim every operation in @operations {
+    if agreement.is_near(operation.open.from, moment, error) { result.has(operation) }
+  }
+
   first = @operations.partition_point(operation => moment - operation.open.from > error)
   later = @operations[first..]
   later[..later.find_where(operation => operation.open.from - moment > error) else later.size]
 }
 
+pub spec fn FuseLog.explains_at(self, place: FuseId, outage: Span, error: ClockError) -> Bool {
+  @places.get(place) is some(there) and agreement.explains(there.cuts, outage, error)
+}
+
 // Returns the places whose cuts explain an outage. If there are none, it pairs with nothing.
 pub fn FuseLog.places_explaining(self, outage: Span, error: ClockError) -> Set<FuseId> {
+  claim every place: FuseId { result.has(place) == @explains_at(place, outage, error) }
+
   // Only a place beyond a fuse that opened as the outage began is worth trying.
   var places = Set<FuseId>()
-  for operation in @opened_near(outage.from, error) {
-    for place in @places[operation.fuse].beyond {
+  opened = @opened_near(outage.from, error)
+  for at, operation in opened {
+    invariant every found in places { @explains_at(found, outage, error) }
+    invariant every done in opened[..at] {
+      every tried in @places[done.fuse].beyond {
+        if @explains_at(tried, outage, error) { places.has(tried) }
+      }
+    }
+
+    spec before = places
+    beyond = @places[operation.fuse].beyond
+    for position, place in beyond {
+      invariant every id: FuseId {
+        places.has(id)
+          == (before.has(id) or (beyond[..position].has(id) and @explains_at(id, outage, error)))
+      }
+
       if agreement.explains(@places[place].cuts, outage, error) { places.add(place) }
     }
   }

@@ -37,13 +37,30 @@ pub spec fn includes(spans: [Span], moment: Moment) -> Bool {
   any span in spans { span.from <= moment <= span.to }
 }
 
-// Spans in order, with a gap between each and the next.
+pub spec fn goes_on_from(spans: [Span], moment: Moment) -> Bool {
+  any span in spans { span.from <= moment < span.to }
+}
+
 pub type Timeline { pub readonly spans: List<Span> }
+  // The spans are in order, with a gap between each and the next.
+  claim every later in 0..@spans.size {
+    every earlier in 0..later { @spans[earlier].to < @spans[later].from }
+  }
 
 // Joins the spans that overlap or touch. It never fills a gap, however small.
 pub fn Timeline.new(take spans: List<Span>) -> Timeline {
   claim every moment: Moment {
     if includes(result.spans, moment) { includes(old spans, moment) }
+  }
+
+  claim every moment: Moment {
+    if goes_on_from(result.spans, moment) { goes_on_from(old spans, moment) }
+  }
+
+  // No end is invented.
+  claim every whole in result.spans {
+    (any span in old spans { span.from == whole.from })
+      and any span in old spans { span.to == whole.to }
   }
 
   // No span is lost.
@@ -54,6 +71,10 @@ pub fn Timeline.new(take spans: List<Span>) -> Timeline {
   spans.sort_by(span => (span.from, span.to, span.offset))
   var joined = List<Span>()
   for at, span in spans {
+    invariant every later in 0..joined.size {
+      every earlier in 0..later { joined[earlier].to < joined[later].from }
+    }
+
     invariant every whole in joined { at > 0 and whole.from <= spans[at - 1].from }
     invariant every done in spans[..at] {
       any whole in joined { whole.covers(done) }
@@ -70,18 +91,39 @@ pub fn Timeline.new(take spans: List<Span>) -> Timeline {
 }
 
 fn Timeline.first_ending_after(self, moment: Moment) -> Int {
+  claim 0 <= result <= @spans.size
+  claim every at, span in @spans { (span.to <= moment) == (at < result) }
+
   @spans.partition_point(earlier => earlier.to <= moment)
 }
 
 pub fn Timeline.overlaps(self, span: Span) -> Bool {
+  claim result == any whole in @spans { whole.overlaps(span) }
+
   @spans.get(@first_ending_after(span.from)) is some(next) and next.overlaps(span)
 }
 
 // Returns, for each of the timeline's spans, whether any one of the others overlaps it.
 pub fn Timeline.overlapped_by(self, others: [Span]) -> List<Bool> {
+  claim result.size == @spans.size
+  claim every at, span in @spans {
+    result[at] == any other in others { span.overlaps(other) }
+  }
+
   var is_overlapped = List.filled(@spans.size, false)
-  for other in others {
+  for done, other in others {
+    invariant is_overlapped.size == @spans.size
+    invariant every position, span in @spans {
+      is_overlapped[position] == any earlier in others[..done] { span.overlaps(earlier) }
+    }
+
+    spec before = is_overlapped
     for at in @first_ending_after(other.from)..@spans.size {
+      invariant is_overlapped.size == @spans.size
+      invariant every position, span in @spans {
+        is_overlapped[position] == (before[position] or (position < at and span.overlaps(other)))
+      }
+
       if not @spans[at].overlaps(other) { break }
       is_overlapped[at] = true
     }
