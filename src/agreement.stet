@@ -67,7 +67,7 @@ spec fn is_reported_as(real: Span, reported: Span, error: ClockError) -> Bool {
 }
 
 // The place went dark at the start of the span, and stayed dark until its end.
-spec fn is_blackout(cuts: [Span], real: Span) -> Bool {
+pub spec fn is_blackout(cuts: [Span], real: Span) -> Bool {
   (any cut in cuts { cut.from == real.from })
     and (any cut in cuts { cut.to == real.to })
     and every cut in cuts {

@@ -4,6 +4,7 @@ import ./agreement { ClockError, Record }
 import ./fuse_log { FuseLog }
 import ./records { Reason, Records, SetAside }
 import ./spans { Span }
+import ./truth
 import ./wiring { FuseId, MeterId, Transformer, TransformerId, Wiring }
 
 pub type Verdict =
@@ -144,6 +145,49 @@ spec fn is_sound(
     and records.adds_nothing(found.usable, reported)
 }
 
+// A correctly drawn meter isn't listed, and a listed meter's real transformer is a candidate, if
+// its rows are true of that transformer.
+spec fn is_fair(
+  verdict: Verdict,
+  map: Wiring,
+  log: FuseLog,
+  id: MeterId,
+  reported: [Record],
+  error: ClockError,
+) -> Bool {
+  opaque
+  :elsewhere(found) = verdict else return true
+  every position, real in map.transformers {
+    if log.places.get(real.fuse) is some(place) and truth.is_true_of(place.cuts, reported, error) {
+      (any candidate in found { Int(candidate) == position })
+        and map.meters.get(Int(id)) is some(meter)
+        and Int(meter.drawn_on) != position
+    }
+  }
+}
+
+proof fn right_verdict_is_fair(
+  verdict: Verdict,
+  map: Wiring,
+  log: FuseLog,
+  id: MeterId,
+  usable: [Record],
+  reported: [Record],
+  error: ClockError,
+) {
+  require every record in usable { records.is_faithful(log, record, reported, error) }
+  require map.meters.get(Int(id)) is some(meter)
+    and map.transformers.get(Int(meter.drawn_on)) is some(drawn)
+    and is_right(verdict, map, log, drawn.fuse, usable, error)
+  claim is_fair(verdict, map, log, id, reported, error)
+
+  prove every real in map.transformers {
+    if log.places.get(real.fuse) is some(place) and truth.is_true_of(place.cuts, reported, error) {
+      agrees_with_all(log, real.fuse, usable, error)
+    }
+  }
+}
+
 fn diagnose(
   map: Wiring,
   log: FuseLog,
@@ -152,6 +196,7 @@ fn diagnose(
   error: ClockError,
 ) -> Diagnosis {
   claim is_sound(result, map, log, id, reported, error)
+  claim is_fair(result.verdict, map, log, id, reported, error)
 
   // Nothing is dropped quietly.
   claim every row in reported { records.accounts_for(result.usable, result.set_aside, row) }
@@ -162,6 +207,7 @@ fn diagnose(
   mistimed = mistimed_cuts(log, drawn, joined.kept, error)
   var usable = List<Record>(), set_aside = copy joined.set_aside
   for at, record in joined.kept {
+    invariant every used in usable { records.is_faithful(log, used, reported, error) }
     invariant joined.set_aside.is_prefix_of(set_aside)
     invariant every done in joined.kept[..at] {
       usable.has(done) or any aside in set_aside { aside.record == done }
@@ -174,6 +220,7 @@ fn diagnose(
   }
 
   verdict = judge(map, log, drawn, usable, error)
+  proof right_verdict_is_fair(verdict, map, log, id, usable, reported, error)
   Diagnosis { usable, set_aside, verdict }
 }
 
@@ -181,6 +228,7 @@ pub fn survey(map: Wiring, log: FuseLog, reported: Records, error: ClockError) -
   claim every id: MeterId {
     if Int(id) < map.meters.size {
       is_sound(result.meters[id], map, log, id, reported.by_meter[id], error)
+        and is_fair(result.meters[id].verdict, map, log, id, reported.by_meter[id], error)
     }
   }
 
@@ -191,6 +239,7 @@ pub fn survey(map: Wiring, log: FuseLog, reported: Records, error: ClockError) -
     invariant every done: MeterId {
       if Int(done) < id {
         is_sound(meters[done], map, log, done, reported.by_meter[done], error)
+          and is_fair(meters[done].verdict, map, log, done, reported.by_meter[done], error)
       }
     }
 

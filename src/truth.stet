@@ -1,0 +1,120 @@
+// What it means for all of a meter's rows to be true of a place. This is only used in proofs.
+
+import ./agreement { ClockError, Record }
+import ./spans { Span }
+
+spec fn is_within(piece: Span, real: Span, error: ClockError) -> Bool {
+  real.from.micros() - error.micros() <= piece.from.micros()
+    and piece.to.micros() <= real.to.micros() + error.micros()
+}
+
+spec fn is_reported_at(real: Moment, reported: Moment, error: ClockError) -> Bool {
+  (reported.micros() - real.micros()).abs() <= error.micros()
+}
+
+// An outage may be written in pieces. Each end of a piece is the outage's own, within the clock
+// error, or else another `off` row carries on from it.
+spec fn is_piece_of(piece: Span, real: Span, rows: [Record], error: ClockError) -> Bool {
+  is_within(piece, real, error)
+    and (is_reported_at(real.from, piece.from, error) or any row in rows {
+      row.power is :off and row.span.from < piece.from <= row.span.to
+    })
+    and (is_reported_at(real.to, piece.to, error) or any row in rows {
+      row.power is :off and row.span.from <= piece.to < row.span.to
+    })
+}
+
+spec fn is_live(cuts: [Span], real: Span) -> Bool {
+  every cut in cuts { cut.to <= real.from or real.to <= cut.from }
+}
+
+spec fn was_dark(cuts: [Span], piece: Span, rows: [Record], error: ClockError) -> Bool {
+  any real: Span {
+    agreement.is_blackout(cuts, real) and is_piece_of(piece, real, rows, error)
+  }
+}
+
+spec fn was_live(cuts: [Span], piece: Span, error: ClockError) -> Bool {
+  any real: Span { is_live(cuts, real) and is_within(piece, real, error) }
+}
+
+// Each row tells of something that happened at the place with these cuts, and each of its ends may
+// be out by the clock error. Rows may repeat or overlap, and whole outages may be left out.
+pub spec fn is_true_of(cuts: [Span], rows: [Record], error: ClockError) -> Bool {
+  every row in rows {
+    match row.power {
+      :off => was_dark(cuts, row.span, rows, error)
+      :on => was_live(cuts, row.span, error)
+    }
+  }
+}
+
+// For example, a meter that rounds a blink down to nothing still tells the truth.
+pub proof fn rounded_blink_is_true(before: Span, blink: Span, after: Span, error: ClockError) {
+  require before.to == blink.from and after.from == blink.from and blink.length() <= error
+  require blink.to <= after.to
+  claim is_true_of(
+    [blink],
+    [
+      Record { power: :on, span: before },
+      Record { power: :off, span: Span { from: blink.from, to: blink.from } },
+      Record { power: :on, span: after },
+    ],
+    error,
+  )
+
+  prove agreement.is_blackout([blink], blink)
+  prove is_live([blink], before) and is_within(before, before, error)
+
+  restored = Span { from: blink.to, to: after.to }
+  prove is_live([blink], restored) and is_within(after, restored, error)
+}
+
+// The outage is some `off` rows with no gap among them, and no other `off` row touches it.
+pub spec fn is_joined_outage(outage: Span, rows: [Record]) -> Bool {
+  (any row in rows { row.power is :off and row.span.from == outage.from })
+    and (any row in rows { row.power is :off and row.span.to == outage.to })
+    and (every moment: Moment {
+      if outage.from <= moment < outage.to { is_off_from(rows, moment) }
+    })
+    and every row in rows {
+      if row.power is :off and row.span.from <= outage.to and outage.from <= row.span.to {
+        outage.from <= row.span.from and row.span.to <= outage.to
+      }
+    }
+}
+
+spec fn is_off_from(rows: [Record], moment: Moment) -> Bool {
+  any row in rows { row.power is :off and row.span.from <= moment < row.span.to }
+}
+
+pub proof fn true_power_agrees(cuts: [Span], rows: [Record], error: ClockError) {
+  require is_true_of(cuts, rows, error)
+  claim every row in rows {
+    every cut in cuts {
+      row.power is :off or not agreement.rules_out(row, cut, error)
+    }
+  }
+}
+
+// That holds even if the clock error has run several real outages together.
+pub proof fn joined_outage_agrees(cuts: [Span], rows: [Record], outage: Span, error: ClockError) {
+  require is_true_of(cuts, rows, error) and is_joined_outage(outage, rows)
+  claim agreement.explains(cuts, outage, error)
+
+  prove any real: Span {
+    agreement.is_blackout(cuts, real) and is_reported_at(real.from, outage.from, error)
+  }
+
+  prove any real: Span {
+    agreement.is_blackout(cuts, real) and is_reported_at(real.to, outage.to, error)
+  }
+
+  prove every cut in cuts {
+    if outage.from - cut.to <= error and outage.to - cut.to > error {
+      any next in cuts { next.to > cut.to and next.from - cut.to <= error * 2 }
+    }
+  } by {
+    prove is_off_from(rows, cut.to + error)
+  }
+}
