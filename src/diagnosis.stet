@@ -20,8 +20,56 @@ pub data Survey {
   strays: List<SetAside>,
 }
 
+spec fn pairs_nowhere(log: FuseLog, outage: Span, error: ClockError) -> Bool {
+  every place: FuseId { not log.explains_at(place, outage, error) }
+}
+
+spec fn is_blink(outage: Span, error: ClockError) -> Bool {
+  outage.to.micros() - outage.from.micros() <= 2 * error.micros()
+}
+
+// The meter lost power during the cut, for more than a blink, at times that pair with nothing.
+spec fn is_mistimed(cut: Span, log: FuseLog, reported: [Record], error: ClockError) -> Bool {
+  any outage: Span {
+    truth.is_joined_outage(outage, reported)
+      and outage.overlaps(cut)
+      and not is_blink(outage, error)
+      and pairs_nowhere(log, outage, error)
+  }
+}
+
+// The reason that's given for setting a record aside is true.
+spec fn is_excused(
+  aside: SetAside,
+  log: FuseLog,
+  drawn: FuseId,
+  reported: [Record],
+  error: ClockError,
+) -> Bool {
+  opaque
+  record = aside.record
+  is_outage = record.power is :off and truth.is_joined_outage(record.span, reported)
+  match aside.reason {
+    :not_on_map | :no_end => false  // Only the reader gives these.
+    :contradicted => records.is_contradicted(record, reported)
+    :too_brief => is_outage and is_blink(record.span, error)
+    :unpaired => is_outage and pairs_nowhere(log, record.span, error)
+    :mistimed => record.power is :on
+      and records.adds_nothing(record, reported)
+      and log.places.get(drawn) is some(place)
+      and any cut in place.cuts {
+        agreement.rules_out(record, cut, error) and is_mistimed(cut, log, reported, error)
+      }
+  }
+}
+
 // An outage may pair with the log anywhere at all, and not just where its meter is drawn.
 fn is_unpaired(log: FuseLog, drawn: FuseId, outage: Span, error: ClockError) -> Bool {
+  claim result == pairs_nowhere(log, outage, error)
+
+  prove log.explains_at(drawn, outage, error)
+    == (log.places.get(drawn) is some(place) and agreement.explains(place.cuts, outage, error))
+
   // Most meters are drawn correctly, so the first test usually saves the search.
   not agreement.explains(log.places[drawn].cuts, outage, error)
     and log.places_explaining(outage, error).is_empty()
@@ -30,6 +78,15 @@ fn is_unpaired(log: FuseLog, drawn: FuseId, outage: Span, error: ClockError) -> 
 // Returns the drawn place's cuts during which the meter did lose power, but at times that pair with
 // nothing. That points to a late entry in the log or a bad clock, more than to the map.
 fn mistimed_cuts(log: FuseLog, drawn: FuseId, reported: [Record], error: ClockError) -> List<Span> {
+  claim every cut in result {
+    log.places[drawn].cuts.has(cut) and any outage in reported {
+      outage.power is :off
+        and outage.span.overlaps(cut)
+        and not is_blink(outage.span, error)
+        and pairs_nowhere(log, outage.span, error)
+    }
+  }
+
   unpaired = reported.filter(record => {
     record.power is :off
       and not agreement.is_too_brief(record.span, error)
@@ -142,7 +199,7 @@ spec fn is_sound(
   map.meters.get(Int(id)) is some(meter)
     and map.transformers.get(Int(meter.drawn_on)) is some(drawn)
     and is_right(found.verdict, map, log, drawn.fuse, found.usable, error)
-    and records.adds_nothing(found.usable, reported)
+    and every record in found.usable { records.adds_nothing(record, reported) }
 }
 
 // A correctly drawn meter isn't listed, and a listed meter's real transformer is a candidate, if
@@ -188,6 +245,57 @@ proof fn right_verdict_is_fair(
   }
 }
 
+// Nothing is dropped quietly: each row is used, or else is set aside for a true reason.
+spec fn is_complete(
+  usable: [Record],
+  set_aside: [SetAside],
+  map: Wiring,
+  log: FuseLog,
+  id: MeterId,
+  reported: [Record],
+  error: ClockError,
+) -> Bool {
+  map.meters.get(Int(id)) is some(meter)
+    and map.transformers.get(Int(meter.drawn_on)) is some(drawn)
+    and every row in reported {
+      (any record in usable { records.is_part_of(row, record) }) or any aside in set_aside {
+        records.is_part_of(row, aside.record)
+          and is_excused(aside, log, drawn.fuse, reported, error)
+      }
+    }
+}
+
+// All that's claimed of one meter's diagnosis, given its rows as they were written.
+spec fn keeps_the_rules(
+  found: Diagnosis,
+  map: Wiring,
+  log: FuseLog,
+  id: MeterId,
+  reported: [Record],
+  error: ClockError,
+) -> Bool {
+  opaque
+  is_sound(found, map, log, id, reported, error)
+    and is_fair(found.verdict, map, log, id, reported, error)
+    and is_complete(found.usable, found.set_aside, map, log, id, reported, error)
+}
+
+proof fn still_keeps_the_rules(
+  was: Diagnosis,
+  now: Diagnosis,
+  map: Wiring,
+  log: FuseLog,
+  id: MeterId,
+  reported: [Record],
+  error: ClockError,
+) {
+  require keeps_the_rules(was, map, log, id, reported, error)
+  require now.usable == was.usable
+    and now.verdict == was.verdict
+    and was.set_aside.is_prefix_of(now.set_aside)
+  claim keeps_the_rules(now, map, log, id, reported, error)
+}
+
 fn diagnose(
   map: Wiring,
   log: FuseLog,
@@ -195,11 +303,7 @@ fn diagnose(
   reported: [Record],
   error: ClockError,
 ) -> Diagnosis {
-  claim is_sound(result, map, log, id, reported, error)
-  claim is_fair(result.verdict, map, log, id, reported, error)
-
-  // Nothing is dropped quietly.
-  claim every row in reported { records.accounts_for(result.usable, result.set_aside, row) }
+  claim keeps_the_rules(result, map, log, id, reported, error)
 
   meter = map.meters[id]
   drawn = map.transformers[meter.drawn_on].fuse
@@ -208,6 +312,7 @@ fn diagnose(
   var usable = List<Record>(), set_aside = copy joined.set_aside
   for at, record in joined.kept {
     invariant every used in usable { records.is_faithful(log, used, reported, error) }
+    invariant every aside in set_aside { is_excused(aside, log, drawn, reported, error) }
     invariant joined.set_aside.is_prefix_of(set_aside)
     invariant every done in joined.kept[..at] {
       usable.has(done) or any aside in set_aside { aside.record == done }
@@ -224,12 +329,53 @@ fn diagnose(
   Diagnosis { usable, set_aside, verdict }
 }
 
+// Files each row that the reader set aside under its meter, and returns those that have none.
+fn file_set_aside(
+  edit meters: SideTable<MeterId, Diagnosis>,
+  map: Wiring,
+  set_aside: [SetAside],
+) -> List<SetAside> {
+  claim only_sets_more_aside(old meters.items, meters.items)
+  claim every aside in set_aside { is_filed(aside, map, meters.items, result) }
+
+  var strays = List<SetAside>()
+  for at, aside in set_aside {
+    invariant only_sets_more_aside(old meters.items, meters.items)
+    invariant every done in set_aside[..at] { is_filed(done, map, meters.items, strays) }
+
+    match map.find_meter(aside.meter) {
+      some(id) => meters[id].set_aside.push(aside)
+      none => strays.push(aside)
+    }
+  }
+
+  strays
+}
+
+spec fn only_sets_more_aside(before: [Diagnosis], after: [Diagnosis]) -> Bool {
+  before.size == after.size and every at, was in before {
+    after[at].usable == was.usable
+      and after[at].verdict == was.verdict
+      and was.set_aside.is_prefix_of(after[at].set_aside)
+  }
+}
+
+spec fn is_filed(aside: SetAside, map: Wiring, meters: [Diagnosis], strays: [SetAside]) -> Bool {
+  match map.find_meter(aside.meter) {
+    some(id) => meters.get(Int(id)) is some(found) and found.set_aside.has(aside)
+    none => strays.has(aside)
+  }
+}
+
 pub fn survey(map: Wiring, log: FuseLog, reported: Records, error: ClockError) -> Survey {
   claim every id: MeterId {
     if Int(id) < map.meters.size {
-      is_sound(result.meters[id], map, log, id, reported.by_meter[id], error)
-        and is_fair(result.meters[id].verdict, map, log, id, reported.by_meter[id], error)
+      keeps_the_rules(result.meters[id], map, log, id, reported.by_meter[id], error)
     }
+  }
+
+  claim every aside in reported.set_aside {
+    is_filed(aside, map, result.meters.items, result.strays)
   }
 
   nothing = Diagnosis { usable: [], set_aside: [], verdict: :unchecked }
@@ -238,20 +384,21 @@ pub fn survey(map: Wiring, log: FuseLog, reported: Records, error: ClockError) -
     invariant meters.items.size == map.meters.size and id <= reported.by_meter.items.size
     invariant every done: MeterId {
       if Int(done) < id {
-        is_sound(meters[done], map, log, done, reported.by_meter[done], error)
-          and is_fair(meters[done].verdict, map, log, done, reported.by_meter[done], error)
+        keeps_the_rules(meters[done], map, log, done, reported.by_meter[done], error)
       }
     }
 
     meters[id] = diagnose(map, log, id, reported.by_meter[id], error)
   }
 
-  var strays = List<SetAside>()
-  for aside in reported.set_aside {
-    match map.find_meter(aside.meter) {
-      some(id) => meters[id].set_aside.push(aside)
-      none => strays.push(aside)
+  spec diagnosed = meters
+  strays = file_set_aside(edit meters, map, reported.set_aside)
+  prove every id: MeterId {
+    if Int(id) < map.meters.size {
+      keeps_the_rules(meters[id], map, log, id, reported.by_meter[id], error)
     }
+  } by {
+    still_keeps_the_rules(diagnosed[id], meters[id], map, log, id, reported.by_meter[id], error)
   }
 
   Survey { meters, strays }

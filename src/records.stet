@@ -34,11 +34,9 @@ pub spec fn says(records: [Record], power: Power, moment: Moment) -> Bool {
 }
 
 // Silence never turns into power, or into an outage.
-pub spec fn adds_nothing(records: [Record], reported: [Record]) -> Bool {
-  every record in records {
-    every moment: Moment {
-      if record.span.from <= moment <= record.span.to { says(reported, record.power, moment) }
-    }
+pub spec fn adds_nothing(record: Record, reported: [Record]) -> Bool {
+  every moment: Moment {
+    if record.span.from <= moment <= record.span.to { says(reported, record.power, moment) }
   }
 }
 
@@ -172,12 +170,30 @@ proof fn power_is_faithful(
   }
 }
 
+pub spec fn is_contradicted(record: Record, reported: [Record]) -> Bool {
+  match record.power {
+    :off => truth.is_joined_outage(record.span, reported)
+      and any row in reported { row.power is :on and record.span.overlaps(row.span) }
+    :on => reported.has(record) and any outage: Span {
+      truth.is_joined_outage(outage, reported) and outage.overlaps(record.span)
+    }
+  }
+}
+
 pub data Reconciled { kept: List<Record>, set_aside: List<SetAside> }
 
 // Joins the rows that describe one outage, or one stretch of power, and sets aside both sides of a
 // contradiction. The outages come first in the result, and each kind is in order of time.
 pub fn reconcile(log: FuseLog, meter: Str, reported: [Record], error: ClockError) -> Reconciled {
-  claim adds_nothing(result.kept, reported)
+  claim every record in result.kept { adds_nothing(record, reported) }
+  claim every record in result.kept {
+    record.power is :on or truth.is_joined_outage(record.span, reported)
+  }
+
+  claim every aside in result.set_aside {
+    aside.reason is :contradicted and is_contradicted(aside.record, reported)
+  }
+
   claim every record in result.kept { is_faithful(log, record, reported, error) }
   claim every row in reported { accounts_for(result.kept, result.set_aside, row) }
 
@@ -187,6 +203,10 @@ pub fn reconcile(log: FuseLog, meter: Str, reported: [Record], error: ClockError
   // An outage is judged whole, since a part of one might pair with the wrong fuse.
   var kept = List<Record>(), set_aside = List<SetAside>()
   for at, span in outages.spans {
+    invariant every aside in set_aside {
+      aside.reason is :contradicted and is_contradicted(aside.record, reported)
+    }
+
     invariant every done in outages.spans[..at] {
       accounts_for(kept, set_aside, Record { power: :off, span: done })
     }
@@ -207,6 +227,10 @@ pub fn reconcile(log: FuseLog, meter: Str, reported: [Record], error: ClockError
   // Power is judged a row at a time, so that one bad hourly reading doesn't spoil a month of them.
   var undisputed = List<Span>()
   for at, record in reported {
+    invariant every aside in set_aside {
+      aside.reason is :contradicted and is_contradicted(aside.record, reported)
+    }
+
     invariant every position, row in reported {
       if row.power is :off or position < at {
         accounts_for(kept, set_aside, row) or (row.power is :on and undisputed.has(row.span))

@@ -72,6 +72,7 @@ pub proof fn rounded_blink_is_true(before: Span, blink: Span, after: Span, error
 
 // The outage is some `off` rows with no gap among them, and no other `off` row touches it.
 pub spec fn is_joined_outage(outage: Span, rows: [Record]) -> Bool {
+  opaque
   (any row in rows { row.power is :off and row.span.from == outage.from })
     and (any row in rows { row.power is :off and row.span.to == outage.to })
     and (every moment: Moment {
