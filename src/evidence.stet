@@ -89,9 +89,24 @@ pub fn gather(
   usable: [Record],
   error: ClockError,
 ) -> Evidence {
+  // Every usable record that contradicts the map is shown as against it, and no other is.
+  claim every record: Record {
+    (any clue in result.against_map { clue.record == record })
+      == (usable.has(record) and not agreement.agrees(log.places[drawn].cuts, record, error))
+  }
+
   place = log.places[drawn]
   var against_map = List<Clue>(), other_outages = List<Clue>()
-  for record in usable.sorted_by(each_one => each_one.span.from) {
+  by_time = usable.sorted_by(each_one => each_one.span.from)
+  for at, record in by_time {
+    invariant every shown in against_map {
+      usable.has(shown.record) and not agreement.agrees(place.cuts, shown.record, error)
+    }
+
+    invariant every done in by_time[..at] {
+      agreement.agrees(place.cuts, done, error) or any shown in against_map { shown.record == done }
+    }
+
     clue = Clue {
       record,
       paired_with: paired_operations(log, record, usable, error),
