@@ -58,27 +58,170 @@ spec fn are_logged(places: [Place], operations: [Operation]) -> Bool {
   }
 }
 
+// The offset that a time was written in makes no difference.
+spec fn is_same_time(a: Span, b: Span) -> Bool { a.from == b.from and a.to == b.to }
+
+spec fn has_the_same(operations: [Operation], logged: [Operation]) -> Bool {
+  (every kept in operations { logged.has(kept) }) and every operation in logged {
+    any kept in operations {
+      kept.fuse == operation.fuse and is_same_time(kept.open, operation.open)
+    }
+  }
+}
+
 // Sorts operations by when they opened, and keeps one of any that's repeated.
 pub fn in_order(take operations: List<Operation>) -> List<Operation> {
   claim is_in_order(result)
+  claim has_the_same(result, old operations)
 
   operations.sort_by(operation => (operation.open.from, operation.open.to, operation.fuse))
   operations.dedup_by(operation => (operation.open.from, operation.open.to, operation.fuse))
   operations
 }
 
-pub fn FuseLog.new(map: Wiring, take logged: List<Operation>) -> FuseLog {
-  operations = in_order(logged)
-  var places = SideTable<FuseId, Place>.filled(map.fuses, Place {})
-  for place: FuseId, _ in map.fuses {
-    for fuse in map.path(place) { places[fuse].beyond.push(place) }
+// Returns the places with no cuts yet.
+fn lay_out(map: Wiring) -> SideTable<FuseId, Place> {
+  claim result.items.size == map.fuses.size
+  claim every place in result.items { place.cuts.size == 0 }
+  claim every fuse: FuseId {
+    every place: FuseId {
+      if Int(fuse) < map.fuses.size and Int(place) < map.fuses.size {
+        result[fuse].beyond.has(place) == map.path(place).has(fuse)
+      }
+    }
   }
 
-  for operation in operations {
-    for place in copy places[operation.fuse].beyond {
-      places[place].cuts.push(operation.open)
-      places[place].cut_by.push(operation.fuse)
+  var places = SideTable<FuseId, Place>.filled(map.fuses, Place {})
+  for place: FuseId, _ in map.fuses {
+    invariant places.items.size == map.fuses.size
+    invariant every there in places.items { there.cuts.size == 0 }
+    invariant every upstream: FuseId {
+      every done: FuseId {
+        if Int(upstream) < map.fuses.size {
+          places[upstream].beyond.has(done) == (Int(done) < place and map.path(done).has(upstream))
+        }
+      }
     }
+
+    spec before = places
+    path = map.path(place)
+    for at, fuse in path {
+      invariant places.items.size == map.fuses.size
+      invariant every there in places.items { there.cuts.size == 0 }
+      invariant every upstream: FuseId {
+        every id: FuseId {
+          if Int(upstream) < map.fuses.size {
+            places[upstream].beyond.has(id)
+              == (before[upstream].beyond.has(id) or (id == place and path[..at].has(upstream)))
+          }
+        }
+      }
+
+      places[fuse].beyond.push(place)
+    }
+  }
+
+  places
+}
+
+// The cuts are the operations of these fuses: all of them, and no others.
+spec fn are_cuts_of(cuts: [Span], fuses: [FuseId], logged: [Operation]) -> Bool {
+  opaque
+  (every cut in cuts {
+    any operation in logged { operation.open == cut and fuses.has(operation.fuse) }
+  })
+    and every operation in logged {
+      if fuses.has(operation.fuse) {
+        any cut in cuts { is_same_time(cut, operation.open) }
+      }
+    }
+}
+
+proof fn repeats_make_no_difference(
+  cuts: [Span],
+  fuses: [FuseId],
+  operations: [Operation],
+  logged: [Operation],
+) {
+  require are_cuts_of(cuts, fuses, operations) and has_the_same(operations, logged)
+  claim are_cuts_of(cuts, fuses, logged)
+}
+
+fn cut_off(edit places: SideTable<FuseId, Place>, operation: Operation) {
+  claim is_cut_off(old places, places, (old places)[operation.fuse].beyond, operation.open)
+
+  beyond = copy places[operation.fuse].beyond
+  for at, place in beyond {
+    invariant is_cut_off(old places, places, beyond[..at], operation.open)
+
+    places[place].cuts.push(operation.open)
+    places[place].cut_by.push(operation.fuse)
+  }
+}
+
+spec fn is_cut_off(
+  before: SideTable<FuseId, Place>,
+  after: SideTable<FuseId, Place>,
+  dark: [FuseId],
+  open: Span,
+) -> Bool {
+  before.items.size == after.items.size and every place: FuseId {
+    if Int(place) < before.items.size {
+      after[place].beyond == before[place].beyond and every cut: Span {
+        after[place].cuts.has(cut)
+          == (before[place].cuts.has(cut) or (cut == open and dark.has(place)))
+      }
+    }
+  }
+}
+
+pub fn FuseLog.new(map: Wiring, take logged: List<Operation>) -> FuseLog {
+  // A place is cut off by just the fuses between it and the substation.
+  claim every place: FuseId {
+    if Int(place) < map.fuses.size {
+      are_cuts_of(result.places[place].cuts, map.path(place), old logged)
+    }
+  }
+
+  operations = in_order(logged)
+  var places = lay_out(map)
+  spec laid_out = places
+  for at, operation in operations {
+    invariant places.items.size == map.fuses.size
+    invariant every place: FuseId {
+      if Int(place) < map.fuses.size {
+        places[place].beyond == laid_out[place].beyond and every cut: Span {
+          places[place].cuts.has(cut) == any done in operations[..at] {
+            done.open == cut and is_beyond(laid_out.items, Int(place), done.fuse)
+          }
+        }
+      }
+    }
+
+    cut_off(edit places, operation)
+  }
+
+  prove every place: FuseId {
+    if Int(place) < map.fuses.size {
+      every operation in operations {
+        if is_beyond(laid_out.items, Int(place), operation.fuse) {
+          places[place].cuts.has(operation.open)
+        }
+      }
+    }
+  }
+
+  prove every place: FuseId {
+    if Int(place) < map.fuses.size { are_cuts_of(places[place].cuts, map.path(place), old logged) }
+  } by {
+    prove every fuse in map.path(place) { Int(fuse) < map.fuses.size }
+    prove every fuse in map.path(place) { is_beyond(laid_out.items, Int(place), fuse) }
+    prove every operation in operations {
+      if map.path(place).has(operation.fuse) { places[place].cuts.has(operation.open) }
+    }
+
+    prove are_cuts_of(places[place].cuts, map.path(place), operations)
+    repeats_make_no_difference(places[place].cuts, map.path(place), operations, old logged)
   }
 
   FuseLog { operations, places }

@@ -24,8 +24,17 @@ pub fn Wiring.find_meter(self, name: Str) -> MeterId? { try @meter_ids.get(name)
 
 // Returns this fuse and every fuse between it and the substation, nearest first.
 pub fn Wiring.path(self, fuse: FuseId) -> List<FuseId> {
+  claim result.size > 0 and result[0] == fuse
+  claim every step in result { Int(step) < @fuses.size }
+  claim every position, step in result { @fuses[step].upstream == result.get(position + 1) }
+
   var path: List<FuseId> = [fuse], at = fuse
   while @fuses[at].upstream is some(next) {
+    invariant path.size > 0 and path[0] == fuse and path[path.size - 1] == at
+    invariant every position in 0..path.size - 1 {
+      @fuses.get(Int(path[position])) is some(step) and step.upstream == path[position + 1]
+    }
+
     path.push(next)
     at = next
   }
