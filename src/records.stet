@@ -1,5 +1,6 @@
 // What the meters remember, and the reasons that a record can't be used.
 
+import csv
 import ./agreement { ClockError, Power, Record }
 import ./fuse_log { FuseLog }
 import ./rows { BadRow }
@@ -259,24 +260,56 @@ pub fn reconcile(log: FuseLog, meter: Str, reported: [Record], error: ClockError
   Reconciled { kept, set_aside }
 }
 
+data Row { meter: Str, record: Record, has_end: Bool }
+
+fn parse_row(cells: csv.Reader) -> Row {
+  meter = rows.filled_cell(cells, "meter")
+  word = rows.filled_cell(cells, "power")
+  power = Power.from_name(word.lower_ascii())
+    else fail BadRow { line: cells.line, problem: "power is {word}, not off or on" }
+  has_end = not rows.cell(cells, "to").is_empty()
+  span = rows.span_cells(cells, "from", if has_end { "to" } else { "from" })
+  Row { meter, record: Record { power, span }, has_end }
+}
+
+spec fn Records.has(self, map: Wiring, row: Row) -> Bool {
+  if row.has_end and map.find_meter(row.meter) is some(id) {
+    return @by_meter.get(id) is some(written) and written.has(row.record)
+  }
+
+  any aside in @set_aside { aside.meter == row.meter and aside.record == row.record }
+}
+
+fn Records.add(edit self, map: Wiring, row: Row) {
+  Row { meter, record, has_end } = row
+  match map.find_meter(meter) {
+    none => @set_aside.push(SetAside { meter, record, reason: :not_on_map })
+    some(id) if has_end => @by_meter[id].push(record)
+    some(_) => @set_aside.push(SetAside { meter, record, reason: :no_end })
+  }
+}
+
 pub fn read(text: Str, map: Wiring) -> Records {
-  var by_meter = SideTable<MeterId, List<Record>>.filled(map.meters, [])
-  var set_aside = List<SetAside>()
-  rows.for_each(text, ["meter", "power", "from", "to"], row => {
-    meter = rows.filled_cell(row, "meter")
-    word = rows.filled_cell(row, "power")
-    power = Power.from_name(word.lower_ascii())
-      else fail BadRow { line: row.line, problem: "power is {word}, not off or on" }
-    has_end = not rows.cell(row, "to").is_empty()
-    span = rows.span_cells(row, "from", if has_end { "to" } else { "from" })
-    record = Record { power, span }
+  // Each row that was parsed is filed under its meter, or is set aside.
+  claim if succeeds {
+    every parse_row(_) returned row { result.has(map, row) }
+  }
 
-    match map.find_meter(meter) {
-      none => set_aside.push(SetAside { meter, record, reason: :not_on_map })
-      some(id) if has_end => by_meter[id].push(record)
-      some(_) => set_aside.push(SetAside { meter, record, reason: :no_end })
+  // A meter gets no rows but its own.
+  claim if succeeds {
+    every position, written in result.by_meter.items {
+      every record in written {
+        any parse_row(_) returned row {
+          row.record == record
+            and row.has_end
+            and map.find_meter(row.meter) is some(id)
+            and Int(id) == position
+        }
+      }
     }
-  })
+  }
 
-  Records { by_meter, set_aside }
+  var records = Records { by_meter: SideTable.filled(map.meters, []), set_aside: [] }
+  rows.for_each(text, ["meter", "power", "from", "to"], cells => records.add(map, parse_row(cells)))
+  records
 }
