@@ -67,9 +67,6 @@ spec fn is_excused(
 fn is_unpaired(log: FuseLog, drawn: FuseId, outage: Span, error: ClockError) -> Bool {
   claim result == pairs_nowhere(log, outage, error)
 
-  prove log.explains_at(drawn, outage, error)
-    == (log.places.get(drawn) is some(place) and agreement.explains(place.cuts, outage, error))
-
   // Most meters are drawn correctly, so the first test usually saves the search.
   not agreement.explains(log.places[drawn].cuts, outage, error)
     and log.places_explaining(outage, error).is_empty()
@@ -237,12 +234,6 @@ proof fn right_verdict_is_fair(
     and map.transformers.get(Int(meter.drawn_on)) is some(drawn)
     and is_right(verdict, map, log, drawn.fuse, usable, error)
   claim is_fair(verdict, map, log, id, reported, error)
-
-  prove every real in map.transformers {
-    if log.places.get(real.fuse) is some(place) and truth.is_true_of(place.cuts, reported, error) {
-      agrees_with_all(log, real.fuse, usable, error)
-    }
-  }
 }
 
 // Nothing is dropped quietly: each row is used, or else is set aside for a true reason.
@@ -280,22 +271,6 @@ spec fn keeps_the_rules(
     and is_complete(found.usable, found.set_aside, map, log, id, reported, error)
 }
 
-proof fn still_keeps_the_rules(
-  was: Diagnosis,
-  now: Diagnosis,
-  map: Wiring,
-  log: FuseLog,
-  id: MeterId,
-  reported: [Record],
-  error: ClockError,
-) {
-  require keeps_the_rules(was, map, log, id, reported, error)
-  require now.usable == was.usable
-    and now.verdict == was.verdict
-    and was.set_aside.is_prefix_of(now.set_aside)
-  claim keeps_the_rules(now, map, log, id, reported, error)
-}
-
 fn diagnose(
   map: Wiring,
   log: FuseLog,
@@ -311,9 +286,7 @@ fn diagnose(
   mistimed = mistimed_cuts(log, drawn, joined.kept, error)
   var usable = List<Record>(), set_aside = copy joined.set_aside
   for at, record in joined.kept {
-    invariant every used in usable { records.is_faithful(log, used, reported, error) }
     invariant every aside in set_aside { is_excused(aside, log, drawn, reported, error) }
-    invariant joined.set_aside.is_prefix_of(set_aside)
     invariant every done in joined.kept[..at] {
       usable.has(done) or any aside in set_aside { aside.record == done }
     }
@@ -339,10 +312,7 @@ fn file_set_aside(
   claim every aside in set_aside { is_filed(aside, map, meters.items, result) }
 
   var strays = List<SetAside>()
-  for at, aside in set_aside {
-    invariant only_sets_more_aside(old meters.items, meters.items)
-    invariant every done in set_aside[..at] { is_filed(done, map, meters.items, strays) }
-
+  for aside in set_aside {
     match map.find_meter(aside.meter) {
       some(id) => meters[id].set_aside.push(aside)
       none => strays.push(aside)
@@ -391,15 +361,7 @@ pub fn survey(map: Wiring, log: FuseLog, reported: Records, error: ClockError) -
     meters[id] = diagnose(map, log, id, reported.by_meter[id], error)
   }
 
-  spec diagnosed = meters
   strays = file_set_aside(edit meters, map, reported.set_aside)
-  prove every id: MeterId {
-    if Int(id) < map.meters.size {
-      keeps_the_rules(meters[id], map, log, id, reported.by_meter[id], error)
-    }
-  } by {
-    still_keeps_the_rules(diagnosed[id], meters[id], map, log, id, reported.by_meter[id], error)
-  }
 
   Survey { meters, strays }
 }

@@ -93,8 +93,6 @@ fn lay_out(map: Wiring) -> SideTable<FuseId, Place> {
 
   var places = SideTable<FuseId, Place>.filled(map.fuses, Place {})
   for place: FuseId, _ in map.fuses {
-    invariant places.items.size == map.fuses.size
-    invariant every there in places.items { there.cuts.size == 0 }
     invariant every upstream: FuseId {
       every done: FuseId {
         if Int(upstream) < map.fuses.size {
@@ -106,8 +104,6 @@ fn lay_out(map: Wiring) -> SideTable<FuseId, Place> {
     spec before = places
     path = map.path(place)
     for at, fuse in path {
-      invariant places.items.size == map.fuses.size
-      invariant every there in places.items { there.cuts.size == 0 }
       invariant every upstream: FuseId {
         every id: FuseId {
           if Int(upstream) < map.fuses.size {
@@ -151,9 +147,7 @@ fn cut_off(edit places: SideTable<FuseId, Place>, operation: Operation) {
   claim is_cut_off(old places, places, (old places)[operation.fuse].beyond, operation.open)
 
   beyond = copy places[operation.fuse].beyond
-  for at, place in beyond {
-    invariant is_cut_off(old places, places, beyond[..at], operation.open)
-
+  for place in beyond {
     places[place].cuts.push(operation.open)
     places[place].cut_by.push(operation.fuse)
   }
@@ -187,7 +181,6 @@ pub fn FuseLog.new(map: Wiring, take logged: List<Operation>) -> FuseLog {
   var places = lay_out(map)
   spec laid_out = places
   for at, operation in operations {
-    invariant places.items.size == map.fuses.size
     invariant every place: FuseId {
       if Int(place) < map.fuses.size {
         places[place].beyond == laid_out[place].beyond and every cut: Span {
@@ -202,20 +195,8 @@ pub fn FuseLog.new(map: Wiring, take logged: List<Operation>) -> FuseLog {
   }
 
   prove every place: FuseId {
-    if Int(place) < map.fuses.size {
-      every operation in operations {
-        if is_beyond(laid_out.items, Int(place), operation.fuse) {
-          places[place].cuts.has(operation.open)
-        }
-      }
-    }
-  }
-
-  prove every place: FuseId {
     if Int(place) < map.fuses.size { are_cuts_of(places[place].cuts, map.path(place), old logged) }
   } by {
-    prove every fuse in map.path(place) { Int(fuse) < map.fuses.size }
-    prove every fuse in map.path(place) { is_beyond(laid_out.items, Int(place), fuse) }
     prove every operation in operations {
       if map.path(place).has(operation.fuse) { places[place].cuts.has(operation.open) }
     }

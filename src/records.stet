@@ -98,7 +98,6 @@ fn join_power(log: FuseLog, take powered: List<Span>, error: ClockError) -> List
   powered.sort_by(span => (span.from, span.to, span.offset))
   var joined = List<Span>()
   for at, span in powered {
-    invariant every whole in joined { shows_no_more(log, whole, powered, error) }
     invariant every whole in joined { at > 0 and whole.from <= powered[at - 1].from }
     invariant every done in powered[..at] {
       any whole in joined { whole.covers(done) }
@@ -162,6 +161,7 @@ proof fn power_is_faithful(
   require shows_no_more(log, span, pieces, error)
   claim is_faithful(log, Record { power: :on, span }, reported, error)
 
+  // Each cut is a logged operation that no true row rules out, so the joined rows don't either.
   prove every place in log.places.items {
     if truth.is_true_of(place.cuts, reported, error) {
       every cut in place.cuts { not shows_power(span, cut, error) }
@@ -204,10 +204,6 @@ pub fn reconcile(log: FuseLog, meter: Str, reported: [Record], error: ClockError
   // An outage is judged whole, since a part of one might pair with the wrong fuse.
   var kept = List<Record>(), set_aside = List<SetAside>()
   for at, span in outages.spans {
-    invariant every aside in set_aside {
-      aside.reason is :contradicted and is_contradicted(aside.record, reported)
-    }
-
     invariant every done in outages.spans[..at] {
       accounts_for(kept, set_aside, Record { power: :off, span: done })
     }
@@ -228,17 +224,11 @@ pub fn reconcile(log: FuseLog, meter: Str, reported: [Record], error: ClockError
   // Power is judged a row at a time, so that one bad hourly reading doesn't spoil a month of them.
   var undisputed = List<Span>()
   for at, record in reported {
-    invariant every aside in set_aside {
-      aside.reason is :contradicted and is_contradicted(aside.record, reported)
-    }
-
     invariant every position, row in reported {
       if row.power is :off or position < at {
         accounts_for(kept, set_aside, row) or (row.power is :on and undisputed.has(row.span))
       }
     }
-
-    invariant every span in undisputed { reported.has(Record { power: :on, span }) }
 
     if record.power is :off { continue }
     if outages.overlaps(record.span) {

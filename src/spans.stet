@@ -71,10 +71,6 @@ pub fn Timeline.new(take spans: List<Span>) -> Timeline {
   spans.sort_by(span => (span.from, span.to, span.offset))
   var joined = List<Span>()
   for at, span in spans {
-    invariant every later in 0..joined.size {
-      every earlier in 0..later { joined[earlier].to < joined[later].from }
-    }
-
     invariant every whole in joined { at > 0 and whole.from <= spans[at - 1].from }
     invariant every done in spans[..at] {
       any whole in joined { whole.covers(done) }
@@ -111,15 +107,9 @@ pub fn Timeline.overlapped_by(self, others: [Span]) -> List<Bool> {
   }
 
   var is_overlapped = List.filled(@spans.size, false)
-  for done, other in others {
-    invariant is_overlapped.size == @spans.size
-    invariant every position, span in @spans {
-      is_overlapped[position] == any earlier in others[..done] { span.overlaps(earlier) }
-    }
-
+  for other in others {
     spec before = is_overlapped
     for at in @first_ending_after(other.from)..@spans.size {
-      invariant is_overlapped.size == @spans.size
       invariant every position, span in @spans {
         is_overlapped[position] == (before[position] or (position < at and span.overlaps(other)))
       }

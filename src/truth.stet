@@ -103,14 +103,7 @@ pub proof fn joined_outage_agrees(cuts: [Span], rows: [Record], outage: Span, er
   require is_true_of(cuts, rows, error) and is_joined_outage(outage, rows)
   claim agreement.explains(cuts, outage, error)
 
-  prove any real: Span {
-    agreement.is_blackout(cuts, real) and is_reported_at(real.from, outage.from, error)
-  }
-
-  prove any real: Span {
-    agreement.is_blackout(cuts, real) and is_reported_at(real.to, outage.to, error)
-  }
-
+  // A cut that ends partway through ends during some row, whose real outage has the next cut.
   prove every cut in cuts {
     if outage.from - cut.to <= error and outage.to - cut.to > error {
       any next in cuts { next.to > cut.to and next.from - cut.to <= error * 2 }
