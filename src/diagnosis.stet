@@ -1,11 +1,13 @@
 // Compares each meter with the map, and narrows down where the inconsistent ones could be.
 
+part survey_rules
+
 import ./agreement { ClockError, Record }
 import ./fuse_log { FuseLog }
+import ./joining
 import ./records { Reason, Records, SetAside }
 import ./spans { Span }
-import ./truth
-import ./wiring { FuseId, MeterId, Transformer, TransformerId, Wiring }
+import ./wiring { FuseId, MeterId, TransformerId, Wiring }
 
 pub type Verdict =
   | unchecked                                   // It has no usable records.
@@ -18,49 +20,6 @@ pub data Survey {
   meters: SideTable<MeterId, Diagnosis>,
   // The records of meters that the map doesn't have.
   strays: List<SetAside>,
-}
-
-spec fn pairs_nowhere(log: FuseLog, outage: Span, error: ClockError) -> Bool {
-  every place: FuseId { not log.explains_at(place, outage, error) }
-}
-
-spec fn is_blink(outage: Span, error: ClockError) -> Bool {
-  outage.to.micros() - outage.from.micros() <= 2 * error.micros()
-}
-
-// The meter lost power during the cut, for more than a blink, at times that pair with nothing.
-spec fn is_mistimed(cut: Span, log: FuseLog, reported: [Record], error: ClockError) -> Bool {
-  any outage: Span {
-    truth.is_joined_outage(outage, reported)
-      and outage.overlaps(cut)
-      and not is_blink(outage, error)
-      and pairs_nowhere(log, outage, error)
-  }
-}
-
-// The reason that's given for setting a record aside is true.
-spec fn is_excused(
-  aside: SetAside,
-  log: FuseLog,
-  drawn: FuseId,
-  reported: [Record],
-  error: ClockError,
-) -> Bool {
-  opaque
-  record = aside.record
-  is_outage = record.power is :off and truth.is_joined_outage(record.span, reported)
-  match aside.reason {
-    :not_on_map | :no_end => false  // Only the reader gives these.
-    :contradicted => records.is_contradicted(record, reported)
-    :too_brief => is_outage and is_blink(record.span, error)
-    :unpaired => is_outage and pairs_nowhere(log, record.span, error)
-    :mistimed => record.power is :on
-      and records.adds_nothing(record, reported)
-      and log.places.get(drawn) is some(place)
-      and any cut in place.cuts {
-        agreement.rules_out(record, cut, error) and is_mistimed(cut, log, reported, error)
-      }
-  }
 }
 
 // An outage may pair with the log anywhere at all, and not just where its meter is drawn.
@@ -108,43 +67,6 @@ fn why_unusable(
   }
 }
 
-spec fn agrees_with_all(log: FuseLog, place: FuseId, usable: [Record], error: ClockError) -> Bool {
-  every record in usable {
-    log.places.get(place) is some(there) and agreement.agrees(there.cuts, record, error)
-  }
-}
-
-// The candidates are all of the transformers that agree with every usable record, and no others.
-spec fn are_exact(
-  found: [TransformerId],
-  transformers: [Transformer],
-  log: FuseLog,
-  usable: [Record],
-  error: ClockError,
-) -> Bool {
-  (every id in found { Int(id) < transformers.size })
-    and every position, transformer in transformers {
-      (any id in found { Int(id) == position })
-        == agrees_with_all(log, transformer.fuse, usable, error)
-    }
-}
-
-spec fn is_right(
-  verdict: Verdict,
-  map: Wiring,
-  log: FuseLog,
-  drawn: FuseId,
-  usable: [Record],
-  error: ClockError,
-) -> Bool {
-  match verdict {
-    :unchecked => usable.size == 0
-    :consistent => usable.size > 0 and agrees_with_all(log, drawn, usable, error)
-    :elsewhere(found) => not agrees_with_all(log, drawn, usable, error)
-      and are_exact(found, map.transformers, log, usable, error)
-  }
-}
-
 pub fn fits(log: FuseLog, place: FuseId, usable: [Record], error: ClockError) -> Bool {
   claim result == agrees_with_all(log, place, usable, error)
 
@@ -184,93 +106,6 @@ fn judge(map: Wiring, log: FuseLog, drawn: FuseId, usable: [Record], error: Cloc
   :elsewhere(candidates(map, log, usable, error))
 }
 
-// The verdict is right for where the meter is drawn, and rests only on what that meter reported.
-spec fn is_sound(
-  found: Diagnosis,
-  map: Wiring,
-  log: FuseLog,
-  id: MeterId,
-  reported: [Record],
-  error: ClockError,
-) -> Bool {
-  map.meters.get(Int(id)) is some(meter)
-    and map.transformers.get(Int(meter.drawn_on)) is some(drawn)
-    and is_right(found.verdict, map, log, drawn.fuse, found.usable, error)
-    and every record in found.usable { records.adds_nothing(record, reported) }
-}
-
-// A correctly drawn meter isn't listed, and a listed meter's real transformer is a candidate, if
-// its rows are true of that transformer.
-spec fn is_fair(
-  verdict: Verdict,
-  map: Wiring,
-  log: FuseLog,
-  id: MeterId,
-  reported: [Record],
-  error: ClockError,
-) -> Bool {
-  opaque
-  :elsewhere(found) = verdict else return true
-  every position, real in map.transformers {
-    if log.places.get(real.fuse) is some(place) and truth.is_true_of(place.cuts, reported, error) {
-      (any candidate in found { Int(candidate) == position })
-        and map.meters.get(Int(id)) is some(meter)
-        and Int(meter.drawn_on) != position
-    }
-  }
-}
-
-proof fn right_verdict_is_fair(
-  verdict: Verdict,
-  map: Wiring,
-  log: FuseLog,
-  id: MeterId,
-  usable: [Record],
-  reported: [Record],
-  error: ClockError,
-) {
-  require every record in usable { records.is_faithful(log, record, reported, error) }
-  require map.meters.get(Int(id)) is some(meter)
-    and map.transformers.get(Int(meter.drawn_on)) is some(drawn)
-    and is_right(verdict, map, log, drawn.fuse, usable, error)
-  claim is_fair(verdict, map, log, id, reported, error)
-}
-
-// Nothing is dropped quietly: each row is used, or else is set aside for a true reason.
-spec fn is_complete(
-  usable: [Record],
-  set_aside: [SetAside],
-  map: Wiring,
-  log: FuseLog,
-  id: MeterId,
-  reported: [Record],
-  error: ClockError,
-) -> Bool {
-  map.meters.get(Int(id)) is some(meter)
-    and map.transformers.get(Int(meter.drawn_on)) is some(drawn)
-    and every row in reported {
-      (any record in usable { records.is_part_of(row, record) }) or any aside in set_aside {
-        records.is_part_of(row, aside.record)
-          and is_excused(aside, log, drawn.fuse, reported, error)
-      }
-    }
-}
-
-// All that's claimed of one meter's diagnosis, given its rows as they were written.
-spec fn keeps_the_rules(
-  found: Diagnosis,
-  map: Wiring,
-  log: FuseLog,
-  id: MeterId,
-  reported: [Record],
-  error: ClockError,
-) -> Bool {
-  opaque
-  is_sound(found, map, log, id, reported, error)
-    and is_fair(found.verdict, map, log, id, reported, error)
-    and is_complete(found.usable, found.set_aside, map, log, id, reported, error)
-}
-
 fn diagnose(
   map: Wiring,
   log: FuseLog,
@@ -282,7 +117,7 @@ fn diagnose(
 
   meter = map.meters[id]
   drawn = map.transformers[meter.drawn_on].fuse
-  joined = records.reconcile(log, meter.name, reported, error)
+  joined = joining.reconcile(log, meter.name, reported, error)
   mistimed = mistimed_cuts(log, drawn, joined.kept, error)
   var usable = List<Record>(), set_aside = copy joined.set_aside
   for at, record in joined.kept {
@@ -322,21 +157,6 @@ fn file_set_aside(
   strays
 }
 
-spec fn only_sets_more_aside(before: [Diagnosis], after: [Diagnosis]) -> Bool {
-  before.size == after.size and every at, was in before {
-    after[at].usable == was.usable
-      and after[at].verdict == was.verdict
-      and was.set_aside.is_prefix_of(after[at].set_aside)
-  }
-}
-
-spec fn is_filed(aside: SetAside, map: Wiring, meters: [Diagnosis], strays: [SetAside]) -> Bool {
-  match map.find_meter(aside.meter) {
-    some(id) => meters.get(Int(id)) is some(found) and found.set_aside.has(aside)
-    none => strays.has(aside)
-  }
-}
-
 pub fn survey(map: Wiring, log: FuseLog, reported: Records, error: ClockError) -> Survey {
   claim every id: MeterId {
     if Int(id) < map.meters.size {
@@ -362,7 +182,6 @@ pub fn survey(map: Wiring, log: FuseLog, reported: Records, error: ClockError) -
   }
 
   strays = file_set_aside(edit meters, map, reported.set_aside)
-
   Survey { meters, strays }
 }
 

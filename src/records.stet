@@ -1,11 +1,8 @@
 // What the meters remember, and the reasons that a record can't be used.
 
 import csv
-import ./agreement { ClockError, Power, Record }
-import ./fuse_log { FuseLog }
+import ./agreement { Power, Record }
 import ./rows { BadRow }
-import ./spans { Span, Timeline }
-import ./truth
 import ./wiring { MeterId, Wiring }
 
 pub table Reason | text: Str {
@@ -22,233 +19,6 @@ pub data SetAside { meter: Text, record: Record, reason: Reason }
 
 // Each meter's rows are as they were written, and haven't been joined.
 pub data Records { by_meter: SideTable<MeterId, List<Record>>, set_aside: List<SetAside> }
-
-fn spans_of(records: [Record], power: Power) -> List<Span> {
-  records.filter(record => record.power == power).map(record => record.span)
-}
-
-// Whether some record says that the power was off, or on, at the moment.
-pub spec fn says(records: [Record], power: Power, moment: Moment) -> Bool {
-  any record in records {
-    record.power == power and record.span.from <= moment <= record.span.to
-  }
-}
-
-// Silence never turns into power, or into an outage.
-pub spec fn adds_nothing(record: Record, reported: [Record]) -> Bool {
-  every moment: Moment {
-    if record.span.from <= moment <= record.span.to { says(reported, record.power, moment) }
-  }
-}
-
-pub spec fn is_part_of(row: Record, whole: Record) -> Bool {
-  row.power == whole.power and whole.span.from <= row.span.from and row.span.to <= whole.span.to
-}
-
-// All of the row is in a record that was kept, or in one that was set aside.
-pub spec fn accounts_for(kept: [Record], set_aside: [SetAside], row: Record) -> Bool {
-  (any record in kept { is_part_of(row, record) })
-    or any aside in set_aside { is_part_of(row, aside.record) }
-}
-
-fn shows_power(span: Span, cut: Span, error: ClockError) -> Bool {
-  agreement.rules_out(Record { power: :on, span }, cut, error)
-}
-
-// Each row's ends may be out by the clock error, so a brief operation can fall between two rows of
-// power that touch or overlap. Joined, they'd show power during it, though neither of them does.
-// Any fuse counts, since the meter may not be where it's drawn.
-fn could_hide_blink(log: FuseLog, first: Span, second: Span, error: ClockError) -> Bool {
-  claim result or every operation in log.operations {
-    if second.from <= first.to
-        and shows_power(Span { ..first, to: max(first.to, second.to) }, operation.open, error) {
-      shows_power(first, operation.open, error) or shows_power(second, operation.open, error)
-    }
-  }
-
-  both = Span { ..first, to: max(first.to, second.to) }
-  log.opened_near(first.to, error).any(operation => {
-    shows_power(both, operation.open, error)
-      and not shows_power(first, operation.open, error)
-      and not shows_power(second, operation.open, error)
-  })
-}
-
-spec fn shows_no_more(log: FuseLog, whole: Span, pieces: [Span], error: ClockError) -> Bool {
-  every operation in log.operations {
-    if shows_power(whole, operation.open, error) {
-      any piece in pieces { shows_power(piece, operation.open, error) }
-    }
-  }
-}
-
-// Joins the times with power that overlap or touch, unless that could hide a blink.
-fn join_power(log: FuseLog, take powered: List<Span>, error: ClockError) -> List<Span> {
-  claim every moment: Moment {
-    if spans.includes(result, moment) { spans.includes(old powered, moment) }
-  }
-
-  claim every span in old powered {
-    any whole in result { whole.covers(span) }
-  }
-
-  // Joining rules out no operation that the rows allow.
-  claim every whole in result { shows_no_more(log, whole, old powered, error) }
-
-  powered.sort_by(span => (span.from, span.to, span.offset))
-  var joined = List<Span>()
-  for at, span in powered {
-    invariant every whole in joined { at > 0 and whole.from <= powered[at - 1].from }
-    invariant every done in powered[..at] {
-      any whole in joined { whole.covers(done) }
-    }
-
-    if edit joined.last() is some(last)
-        and span.from <= last.to
-        and not could_hide_blink(log, last, span, error) {
-      last.to = max(last.to, span.to)
-    } else {
-      joined.push(span)
-    }
-  }
-
-  joined
-}
-
-fn join_outages(reported: [Record]) -> Timeline {
-  claim every outage in result.spans { truth.is_joined_outage(outage, reported) }
-  claim every row in reported {
-    if row.power is :off {
-      any outage in result.spans { outage.covers(row.span) }
-    }
-  }
-
-  Timeline(spans_of(reported, :off))
-}
-
-// If the rows are true of a place, then the record agrees with that place.
-pub spec fn is_faithful(
-  log: FuseLog,
-  record: Record,
-  reported: [Record],
-  error: ClockError,
-) -> Bool {
-  opaque
-  every place in log.places.items {
-    if truth.is_true_of(place.cuts, reported, error) { agreement.agrees(place.cuts, record, error) }
-  }
-}
-
-proof fn outage_is_faithful(log: FuseLog, span: Span, reported: [Record], error: ClockError) {
-  require truth.is_joined_outage(span, reported)
-  claim is_faithful(log, Record { power: :off, span }, reported, error)
-
-  prove every place in log.places.items {
-    if truth.is_true_of(place.cuts, reported, error) { agreement.explains(place.cuts, span, error) }
-  } by {
-    truth.joined_outage_agrees(place.cuts, reported, span, error)
-  }
-}
-
-proof fn power_is_faithful(
-  log: FuseLog,
-  span: Span,
-  pieces: [Span],
-  reported: [Record],
-  error: ClockError,
-) {
-  require every piece in pieces { reported.has(Record { power: :on, span: piece }) }
-  require shows_no_more(log, span, pieces, error)
-  claim is_faithful(log, Record { power: :on, span }, reported, error)
-
-  // Each cut is a logged operation that no true row rules out, so the joined rows don't either.
-  prove every place in log.places.items {
-    if truth.is_true_of(place.cuts, reported, error) {
-      every cut in place.cuts { not shows_power(span, cut, error) }
-    }
-  } by {
-    truth.true_power_agrees(place.cuts, reported, error)
-  }
-}
-
-pub spec fn is_contradicted(record: Record, reported: [Record]) -> Bool {
-  match record.power {
-    :off => truth.is_joined_outage(record.span, reported)
-      and any row in reported { row.power is :on and record.span.overlaps(row.span) }
-    :on => reported.has(record) and any outage: Span {
-      truth.is_joined_outage(outage, reported) and outage.overlaps(record.span)
-    }
-  }
-}
-
-pub data Reconciled { kept: List<Record>, set_aside: List<SetAside> }
-
-// Joins the rows that describe one outage, or one stretch of power, and sets aside both sides of a
-// contradiction. The outages come first in the result, and each kind is in order of time.
-pub fn reconcile(log: FuseLog, meter: Str, reported: [Record], error: ClockError) -> Reconciled {
-  claim every record in result.kept { adds_nothing(record, reported) }
-  claim every record in result.kept {
-    record.power is :on or truth.is_joined_outage(record.span, reported)
-  }
-
-  claim every aside in result.set_aside {
-    aside.reason is :contradicted and is_contradicted(aside.record, reported)
-  }
-
-  claim every record in result.kept { is_faithful(log, record, reported, error) }
-  claim every row in reported { accounts_for(result.kept, result.set_aside, row) }
-
-  outages = join_outages(reported)
-  is_disputed = outages.overlapped_by(spans_of(reported, :on))
-
-  // An outage is judged whole, since a part of one might pair with the wrong fuse.
-  var kept = List<Record>(), set_aside = List<SetAside>()
-  for at, span in outages.spans {
-    invariant every done in outages.spans[..at] {
-      accounts_for(kept, set_aside, Record { power: :off, span: done })
-    }
-
-    invariant every earlier in kept {
-      earlier.power is :off and is_faithful(log, earlier, reported, error)
-    }
-
-    record = Record { power: :off, span }
-    if is_disputed[at] {
-      set_aside.push(SetAside { meter, record, reason: :contradicted })
-    } else {
-      proof outage_is_faithful(log, span, reported, error)
-      kept.push(record)
-    }
-  }
-
-  // Power is judged a row at a time, so that one bad hourly reading doesn't spoil a month of them.
-  var undisputed = List<Span>()
-  for at, record in reported {
-    invariant every position, row in reported {
-      if row.power is :off or position < at {
-        accounts_for(kept, set_aside, row) or (row.power is :on and undisputed.has(row.span))
-      }
-    }
-
-    if record.power is :off { continue }
-    if outages.overlaps(record.span) {
-      set_aside.push(SetAside { meter, record, reason: :contradicted })
-    } else {
-      undisputed.push(record.span)
-    }
-  }
-
-  spec pieces = undisputed
-  powered = join_power(log, undisputed, error)
-  prove every span in powered {
-    is_faithful(log, Record { power: :on, span }, reported, error)
-  } by {
-    power_is_faithful(log, span, pieces, reported, error)
-  }
-
-  kept.append(powered.map(span => Record { power: :on, span }))
-  Reconciled { kept, set_aside }
-}
 
 data Row { meter: Str, record: Record, has_end: Bool }
 
