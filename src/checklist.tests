@@ -34,12 +34,15 @@ test "a name can't forge a line" {
 }
 
 test "a long list of other fuses is cut short, and says so" {
-  names = List.filled_by(8, n => "F{n}")
+  more = each(1, 2)
+  names = List.filled_by(6 + more, n => "F{n}")
   var operations: List<(Str, Int, Int)> = [("WEST", 100, 200)]
   for name in names { operations.push((name, 100, 200)) }
   map_rows = map_text + names.map(name => "\nfuse,{name},").join("")
   text = page(map_rows, operations, records_text("ann", [samples.on(0, 300)]))
-  expect text.ends_with("fuse F5 was open 1970-01-01 01:40:00 to 03:20:00 UTC\n      and 2 more\n")
+  expect text.ends_with(
+    "fuse F5 was open 1970-01-01 01:40:00 to 03:20:00 UTC\n      and {more} more\n"
+  )
 }
 
 test "the transformer is suspected unless a neighbor's records hold it in place" {

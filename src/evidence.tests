@@ -46,3 +46,8 @@ test "a chance match is left out when the other outages show where the meter is"
   )
   expect found.against_map[0].paired_with == [operation("EAST", 100, 200)]
 }
+
+test "an operation that began as the outage ended isn't shown as its cause" {
+  found = evidence_at("WEST", [("EAST", 100, 200), ("EAST", 202, 300)], [off(100, 200)])
+  expect found.against_map[0].paired_with == [operation("EAST", 100, 200)]
+}

@@ -23,3 +23,14 @@ test "a row that can't be read is refused with its line" {
   expect read_row("ann,off,{span(1, 2).to},{span(1, 2).from}") fails BadRow { line: 2, .. }
   expect read_row("ann,off") fails BadRow { line: 2, .. }
 }
+
+test "an empty row in the middle of a file doesn't hide the rows below it" {
+  expect read_row("cy,on,{cells(1, 2)}\n, ,,\n\ncy,on,{cells(3, 4)}").set_aside
+      .map(aside => aside.record)
+    == [on(1, 2), on(3, 4)]
+}
+
+test "a fraction of a second is kept, so that rounding can't close a gap" {
+  records = read_row("cy,on,1970-01-01T00:00:00.25Z,1970-01-01T00:00:00.75Z")
+  expect records.set_aside[0].record.span.length() == 500ms
+}
