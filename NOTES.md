@@ -9,6 +9,9 @@
   Any other could be a broken service drop, a blink or a bad clock, so it's set aside and counted.
 - **What does "fit equally well" mean?** Here a transformer either agrees with everything or is
   out. Nothing is ranked, not even by how near the times are.
+- **Can a meter report only part of an outage?** Here it can't: where its `off` rows stop, the power
+  is taken to have come back. If meters do lose pieces, a piece could pair with another fuse by
+  chance, and put a correctly drawn home on the list.
 
 ## Rules that must always hold
 
@@ -29,12 +32,14 @@
   But two `on` rows stay apart if a brief operation of any fuse could have fallen between them, within
   the clock error. So only a single row that runs through a blink shows that the meter kept its power.
 - Where `off` and `on` overlap, the whole outage and the `on` rows that it overlaps are set aside.
+  Rows that only touch don't overlap, even if the outage between two `on` rows has no length.
 - If an unpaired outage overlaps an operation of a drawn fuse, a time is probably wrong. So the
   meter's `on` records that contradict that operation are set aside.
 - A meter's record is set aside if it has no end, or if the meter isn't on the map. An operation is
   refused if it has no end or its fuse isn't on the map, as skipping it could put good homes on the
   list.
-- A repeated operation counts once, and so does a joined record.
+- A repeated operation counts once, and so does a joined record. Rows that are set aside before
+  joining (unended, not on the map, or a contradicted `on`) count each time that they appear.
 - The map is taken to have been the same throughout. A meter that was moved partway through may be
   listed with no transformer that fits.
 - An entry says that the transformer itself may be behind another fuse, if there's one place where
