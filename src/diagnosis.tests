@@ -73,6 +73,12 @@ test "a fuse that was logged as closed too late doesn't put its meters on the li
   expect ann([("WEST", 100, 200)], [off(100, 101), on(101, 500)]) == "on [E1 E2 T1], too_brief"
 }
 
+test "one late entry in the log doesn't cost a meter its later rows of power" {
+  reported = [off(100, 200), on(200, 300), on(300, 400), on(400, 500)]
+  expect ann([("WEST", 100, 230), ("WEST", 420, 480)], reported)
+    == "on [E1 E2 T1], unpaired, mistimed"
+}
+
 test "a blink between two rows of power doesn't list a meter, even if it was silent about it" {
   expect ann([("WEST", 100, 101)], [on(0, each(100, 105)), on(each(96, 100), 300)]) == "consistent"
 
