@@ -28,6 +28,11 @@ pub spec fn is_part_of(row: Record, whole: Record) -> Bool {
   row.power == whole.power and whole.span.from <= row.span.from and row.span.to <= whole.span.to
 }
 
+// An outage is judged whole, and power is judged a row at a time.
+pub spec fn is_judged_as(row: Record, record: Record) -> Bool {
+  if row.power is :off { is_part_of(row, record) } else { row == record }
+}
+
 // All of the row is in a record that was kept, or in one that was set aside.
 pub spec fn accounts_for(kept: [Record], set_aside: [SetAside], row: Record) -> Bool {
   (any record in kept { is_part_of(row, record) })

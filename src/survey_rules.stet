@@ -114,7 +114,8 @@ proof fn right_verdict_is_fair(
   claim is_fair(verdict, map, log, id, reported, error)
 }
 
-// Nothing is dropped quietly: each row is used, or else is set aside for a true reason.
+// Nothing is dropped quietly: each row is used, or else is set aside for a true reason. An outage
+// stands or falls whole, but a row of power is never lost because of the rows next to it.
 spec fn is_complete(
   usable: [Record],
   set_aside: [SetAside],
@@ -128,7 +129,7 @@ spec fn is_complete(
     and map.transformers.get(Int(meter.drawn_on)) is some(drawn)
     and every row in reported {
       (any record in usable { joining.is_part_of(row, record) }) or any aside in set_aside {
-        joining.is_part_of(row, aside.record)
+        joining.is_judged_as(row, aside.record)
           and is_excused(aside, log, drawn.fuse, reported, error)
       }
     }
@@ -151,7 +152,7 @@ spec fn is_excused(
     :too_brief => is_outage and is_blink(record.span, error)
     :unpaired => is_outage and pairs_nowhere(log, record.span, error)
     :mistimed => record.power is :on
-      and joining.adds_nothing(record, reported)
+      and reported.has(record)
       and log.places.get(drawn) is some(place)
       and any cut in place.cuts {
         agreement.rules_out(record, cut, error) and is_mistimed(cut, log, reported, error)
