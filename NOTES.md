@@ -34,12 +34,12 @@
 - Where `off` and `on` overlap, the whole outage and the `on` rows that it overlaps are set aside.
   Rows that only touch don't overlap, even if the outage between two `on` rows has no length.
 - If an unpaired outage overlaps an operation of a drawn fuse, a time is probably wrong. So the
-  meter's `on` records that contradict that operation are set aside.
+  meter's `on` rows that contradict that operation are set aside. The rows next to them are kept.
 - A meter's record is set aside if it has no end, or if the meter isn't on the map. An operation is
   refused if it has no end or its fuse isn't on the map, as skipping it could put good homes on the
   list.
 - A repeated operation counts once, and so does a joined record. Rows that are set aside before
-  joining (unended, not on the map, or a contradicted `on`) count each time that they appear.
+  joining (unended, not on the map, or any `on` row) count each time that they appear.
 - The map is taken to have been the same throughout. A meter that was moved partway through may be
   listed with no transformer that fits.
 - An entry says that the transformer itself may be behind another fuse, if there's one place where

@@ -119,19 +119,20 @@ fn diagnose(
   drawn = map.transformers[meter.drawn_on].fuse
   joined = joining.reconcile(log, meter.name, reported, error)
   mistimed = mistimed_cuts(log, drawn, joined.kept, error)
-  var usable = List<Record>(), set_aside = copy joined.set_aside
+  var passed = List<Record>(), set_aside = copy joined.set_aside
   for at, record in joined.kept {
     invariant every aside in set_aside { is_excused(aside, log, drawn, reported, error) }
     invariant every done in joined.kept[..at] {
-      usable.has(done) or any aside in set_aside { aside.record == done }
+      passed.has(done) or any aside in set_aside { aside.record == done }
     }
 
     match why_unusable(log, drawn, mistimed, record, error) {
       some(reason) => set_aside.push(SetAside { meter: meter.name, record, reason })
-      none => usable.push(record)
+      none => passed.push(record)
     }
   }
 
+  usable = joining.join_power(log, passed, error)
   verdict = judge(map, log, drawn, usable, error)
   proof right_verdict_is_fair(verdict, map, log, id, usable, reported, error)
   Diagnosis { usable, set_aside, verdict }

@@ -33,10 +33,10 @@ pub spec fn is_judged_as(row: Record, record: Record) -> Bool {
   if row.power is :off { is_part_of(row, record) } else { row == record }
 }
 
-// All of the row is in a record that was kept, or in one that was set aside.
+// The row, or the outage that it's part of, was kept or was set aside.
 pub spec fn accounts_for(kept: [Record], set_aside: [SetAside], row: Record) -> Bool {
-  (any record in kept { is_part_of(row, record) })
-    or any aside in set_aside { is_part_of(row, aside.record) }
+  (any record in kept { is_judged_as(row, record) })
+    or any aside in set_aside { is_judged_as(row, aside.record) }
 }
 
 fn shows_power(span: Span, cut: Span, error: ClockError) -> Bool {
@@ -71,7 +71,7 @@ spec fn shows_no_more(log: FuseLog, whole: Span, pieces: [Span], error: ClockErr
 }
 
 // Joins the times with power that overlap or touch, unless that could hide a blink.
-fn join_power(log: FuseLog, take powered: List<Span>, error: ClockError) -> List<Span> {
+fn join_unless_blinked(log: FuseLog, take powered: List<Span>, error: ClockError) -> List<Span> {
   claim every moment: Moment {
     if spans.includes(result, moment) { spans.includes(old powered, moment) }
   }
@@ -101,6 +101,41 @@ fn join_power(log: FuseLog, take powered: List<Span>, error: ClockError) -> List
   }
 
   joined
+}
+
+// Power is joined only once its rows have been judged, so that one bad hourly reading doesn't spoil
+// a month of them. The outages come first in the result.
+pub fn join_power(log: FuseLog, judged: [Record], error: ClockError) -> List<Record> {
+  claim every record in result { adds_nothing(record, judged) }
+  claim every row in judged {
+    any record in result { is_part_of(row, record) }
+  }
+
+  // Joining rules out no place that the rows allow.
+  claim every place in log.places.items {
+    if every row in judged { agreement.agrees(place.cuts, row, error) } {
+      every record in result { agreement.agrees(place.cuts, record, error) }
+    }
+  }
+
+  spec pieces = spans_of(judged, :on)
+  powered = join_unless_blinked(log, spans_of(judged, :on), error)
+
+  // Each cut is a logged operation that no row rules out, so the joined rows don't either.
+  prove every piece in pieces { judged.has(Record { power: :on, span: piece }) }
+  prove every place in log.places.items {
+    if every row in judged { agreement.agrees(place.cuts, row, error) } {
+      every span in powered {
+        every cut in place.cuts { not shows_power(span, cut, error) }
+      }
+    }
+  } by {
+    prove every piece in pieces {
+      every cut in place.cuts { not shows_power(piece, cut, error) }
+    }
+  }
+
+  judged.filter(record => record.power is :off) + powered.map(span => Record { power: :on, span })
 }
 
 fn join_outages(reported: [Record]) -> Timeline {
@@ -138,22 +173,12 @@ proof fn outage_is_faithful(log: FuseLog, span: Span, reported: [Record], error:
   }
 }
 
-proof fn power_is_faithful(
-  log: FuseLog,
-  span: Span,
-  pieces: [Span],
-  reported: [Record],
-  error: ClockError,
-) {
-  require every piece in pieces { reported.has(Record { power: :on, span: piece }) }
-  require shows_no_more(log, span, pieces, error)
-  claim is_faithful(log, Record { power: :on, span }, reported, error)
+proof fn power_is_faithful(log: FuseLog, row: Record, reported: [Record], error: ClockError) {
+  require row.power is :on and reported.has(row)
+  claim is_faithful(log, row, reported, error)
 
-  // Each cut is a logged operation that no true row rules out, so the joined rows don't either.
   prove every place in log.places.items {
-    if truth.is_true_of(place.cuts, reported, error) {
-      every cut in place.cuts { not shows_power(span, cut, error) }
-    }
+    if truth.is_true_of(place.cuts, reported, error) { agreement.agrees(place.cuts, row, error) }
   } by {
     truth.true_power_agrees(place.cuts, reported, error)
   }
@@ -171,12 +196,15 @@ pub spec fn is_contradicted(record: Record, reported: [Record]) -> Bool {
 
 pub data Reconciled { kept: List<Record>, set_aside: List<SetAside> }
 
-// Joins the rows that describe one outage, or one stretch of power, and sets aside both sides of a
-// contradiction. The outages come first in the result, and each kind is in order of time.
+// Joins the rows that describe one outage, and sets aside both sides of a contradiction. Rows of
+// power are kept as they were written.
 pub fn reconcile(log: FuseLog, meter: Str, reported: [Record], error: ClockError) -> Reconciled {
   claim every record in result.kept { adds_nothing(record, reported) }
   claim every record in result.kept {
-    record.power is :on or truth.is_joined_outage(record.span, reported)
+    match record.power {
+      :off => truth.is_joined_outage(record.span, reported)
+      :on => reported.has(record)
+    }
   }
 
   claim every aside in result.set_aside {
@@ -209,31 +237,19 @@ pub fn reconcile(log: FuseLog, meter: Str, reported: [Record], error: ClockError
     }
   }
 
-  // Power is judged a row at a time, so that one bad hourly reading doesn't spoil a month of them.
-  var undisputed = List<Span>()
   for at, record in reported {
     invariant every position, row in reported {
-      if row.power is :off or position < at {
-        accounts_for(kept, set_aside, row) or (row.power is :on and undisputed.has(row.span))
-      }
+      if row.power is :off or position < at { accounts_for(kept, set_aside, row) }
     }
 
     if record.power is :off { continue }
     if outages.overlaps(record.span) {
       set_aside.push(SetAside { meter, record, reason: :contradicted })
     } else {
-      undisputed.push(record.span)
+      proof power_is_faithful(log, record, reported, error)
+      kept.push(record)
     }
   }
 
-  spec pieces = undisputed
-  powered = join_power(log, undisputed, error)
-  prove every span in powered {
-    is_faithful(log, Record { power: :on, span }, reported, error)
-  } by {
-    power_is_faithful(log, span, pieces, reported, error)
-  }
-
-  kept.append(powered.map(span => Record { power: :on, span }))
   Reconciled { kept, set_aside }
 }

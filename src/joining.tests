@@ -9,7 +9,7 @@ fn reconciled(
   log = fuse_log.read(log_text(operations), wiring.read(map_text))
   joined = reconcile(log, "ann", reported, 5m)
   expect joined.set_aside.all(aside => aside.meter == "ann" and aside.reason is :contradicted)
-  (joined.kept, joined.set_aside.map(aside => aside.record))
+  (join_power(log, joined.kept, 5m), joined.set_aside.map(aside => aside.record))
 }
 
 test "repeated and split rows are joined, and silence between rows stays silence" {

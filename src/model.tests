@@ -114,19 +114,14 @@ pub fn finding(storm: Storm, meter: Int) -> Finding {
   for report in powered.sorted() {
     if outages.any(outage => overlaps(report, outage.from, outage.to)) {
       set_aside.push(Aside { report, reason: :contradicted })
+    } else if not agrees(mistimed, report, storm.error) {
+      set_aside.push(Aside { report, reason: :mistimed })
     } else {
       undisputed.push(report)
     }
   }
 
-  for report in join_power(storm, undisputed) {
-    if agrees(mistimed, report, storm.error) {
-      usable.push(report)
-    } else {
-      set_aside.push(Aside { report, reason: :mistimed })
-    }
-  }
-
+  usable.append(join_power(storm, undisputed))
   answer = answer_for(storm, drawn, usable)
   Finding { answer, usable: usable.sorted(), set_aside: in_order(set_aside) }
 }
