@@ -1,5 +1,6 @@
 // These tests run the real main on a simulated machine, with the files in example/.
 import server/scenarios { CommandResult, run_command, write_file }
+import ./samples { log_text, off, on, records_text }
 
 const map_file: [u8] = embed "../example/map.csv"
 const fuses_file: [u8] = embed "../example/fuses.csv"
@@ -91,5 +92,41 @@ test "a two-second blink that the meter rounds to nothing sends no crew" with sc
     expect page.contains("in the field: 0\n  with nothing against the map: 1\n")
     expect page.ends_with("Records set aside: 1\n  because it's too brief to pair: 1\n")
     expect not page.contains("[ ]")
+  })
+}
+
+test "an outage whose last row has no end isn't taken to have ended" with scenarios {
+  with_example(() => {
+    write_file("fuses", log_text([("CREEK", 100, 400), ("RIDGE", 100, 200)]))
+    write_file("meters", records_text("101", [off(100, 200)], unended: [(:off, each(199, 200))]))
+    page = run_command("map fuses meters").stdout
+    expect page.ends_with("Records set aside: 2\n  because it has no end time: 2\n")
+  })
+}
+
+test "a row with no end still contradicts one that runs through its start" with scenarios {
+  with_example(() => {
+    write_file("fuses", log_text([("CREEK", 100, 200), ("RIDGE", 100, 400)]))
+    write_file(
+      "meters",
+      each(
+        records_text("101", [on(0, 500)], unended: [(:off, 100)]),
+        records_text("101", [off(100, 400)], unended: [(:on, 200)]),
+      ),
+    )
+    page = run_command("map fuses meters").stdout
+    expect page.ends_with("no end time: 1\n  because the meter says both off and on: 1\n")
+  })
+}
+
+test "an outage is still used if it was also written before it had ended" with scenarios {
+  with_example(() => {
+    write_file("fuses", log_text([("RIDGE", 100, 200)]))
+    write_file("meters", records_text("101", [on(0, 100), off(100, 200)], unended: [
+      (:off, 100),
+      (:on, 200),
+    ]))
+    page = run_command("map fuses meters").stdout
+    expect page.contains("Records set aside: 2\n  because it has no end time: 2\n\n[ ] Meter 101")
   })
 }

@@ -1,6 +1,6 @@
 // Short ways to write the values that several modules' tests use.
 
-import ./agreement { Record }
+import ./agreement { Power, Record }
 import ./spans { Span }
 import ./wiring { FuseId, MeterId, Wiring }
 
@@ -41,11 +41,12 @@ pub fn log_text(operations: [(Str, Int, Int)]) -> Text {
 
 pub fn meter(map: Wiring, name: Str) -> MeterId { map.find_meter(name) else panic("no such meter") }
 
-pub fn records_text(name: Str, records: [Record]) -> Text {
+pub fn records_text(name: Str, records: [Record], unended: [(Power, Int)] = []) -> Text {
   var text = "meter,power,from,to\n"
   for record in records {
     text.add("{name},{record.power.name},{record.span.from},{record.span.to}\n")
   }
 
+  for (power, from) in unended { text.add("{name},{power.name},{span(from, from).from},\n") }
   text
 }
