@@ -5,7 +5,7 @@ part survey_rules
 import ./agreement { ClockError, Record }
 import ./fuse_log { FuseLog }
 import ./joining
-import ./records { Reason, Records, SetAside }
+import ./records { Reason, Records, Reported, SetAside }
 import ./spans { Span }
 import ./wiring { FuseId, MeterId, TransformerId, Wiring }
 
@@ -110,7 +110,7 @@ fn diagnose(
   map: Wiring,
   log: FuseLog,
   id: MeterId,
-  reported: [Record],
+  reported: Reported,
   error: ClockError,
 ) -> Diagnosis {
   claim keeps_the_rules(result, map, log, id, reported, error)
@@ -138,26 +138,6 @@ fn diagnose(
   Diagnosis { usable, set_aside, verdict }
 }
 
-// Files each row that the reader set aside under its meter, and returns those that have none.
-fn file_set_aside(
-  edit meters: SideTable<MeterId, Diagnosis>,
-  map: Wiring,
-  set_aside: [SetAside],
-) -> List<SetAside> {
-  claim only_sets_more_aside(old meters.items, meters.items)
-  claim every aside in set_aside { is_filed(aside, map, meters.items, result) }
-
-  var strays = List<SetAside>()
-  for aside in set_aside {
-    match map.find_meter(aside.meter) {
-      some(id) => meters[id].set_aside.push(aside)
-      none => strays.push(aside)
-    }
-  }
-
-  strays
-}
-
 pub fn survey(map: Wiring, log: FuseLog, reported: Records, error: ClockError) -> Survey {
   claim every id: MeterId {
     if Int(id) < map.meters.size {
@@ -165,9 +145,7 @@ pub fn survey(map: Wiring, log: FuseLog, reported: Records, error: ClockError) -
     }
   }
 
-  claim every aside in reported.set_aside {
-    is_filed(aside, map, result.meters.items, result.strays)
-  }
+  claim result.strays == reported.strays
 
   nothing = Diagnosis { usable: [], set_aside: [], verdict: :unchecked }
   var meters = SideTable<MeterId, Diagnosis>.filled(map.meters, nothing)
@@ -182,8 +160,7 @@ pub fn survey(map: Wiring, log: FuseLog, reported: Records, error: ClockError) -
     meters[id] = diagnose(map, log, id, reported.by_meter[id], error)
   }
 
-  strays = file_set_aside(edit meters, map, reported.set_aside)
-  Survey { meters, strays }
+  Survey { meters, strays: reported.strays }
 }
 
 // Whether there's one place where all of these meters fit. If they share a transformer, then what's

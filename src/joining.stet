@@ -2,7 +2,7 @@
 
 import ./agreement { ClockError, Power, Record }
 import ./fuse_log { FuseLog }
-import ./records { SetAside }
+import ./records { Reported, SetAside }
 import ./spans { Span, Timeline }
 import ./truth
 
@@ -153,7 +153,7 @@ fn join_outages(reported: [Record]) -> Timeline {
 pub spec fn is_faithful(
   log: FuseLog,
   record: Record,
-  reported: [Record],
+  reported: Reported,
   error: ClockError,
 ) -> Bool {
   opaque
@@ -162,8 +162,8 @@ pub spec fn is_faithful(
   }
 }
 
-proof fn outage_is_faithful(log: FuseLog, span: Span, reported: [Record], error: ClockError) {
-  require truth.is_joined_outage(span, reported)
+proof fn outage_is_faithful(log: FuseLog, span: Span, reported: Reported, error: ClockError) {
+  require truth.is_joined_outage(span, reported.ended)
   claim is_faithful(log, Record { power: :off, span }, reported, error)
 
   prove every place in log.places.items {
@@ -173,8 +173,8 @@ proof fn outage_is_faithful(log: FuseLog, span: Span, reported: [Record], error:
   }
 }
 
-proof fn power_is_faithful(log: FuseLog, row: Record, reported: [Record], error: ClockError) {
-  require row.power is :on and reported.has(row)
+proof fn power_is_faithful(log: FuseLog, row: Record, reported: Reported, error: ClockError) {
+  require row.power is :on and reported.ended.has(row)
   claim is_faithful(log, row, reported, error)
 
   prove every place in log.places.items {
@@ -184,12 +184,12 @@ proof fn power_is_faithful(log: FuseLog, row: Record, reported: [Record], error:
   }
 }
 
-pub spec fn is_contradicted(record: Record, reported: [Record]) -> Bool {
+pub spec fn is_contradicted(record: Record, reported: Reported) -> Bool {
   match record.power {
-    :off => truth.is_joined_outage(record.span, reported)
-      and any row in reported { row.power is :on and record.span.overlaps(row.span) }
-    :on => reported.has(record) and any outage: Span {
-      truth.is_joined_outage(outage, reported) and outage.overlaps(record.span)
+    :off => truth.is_joined_outage(record.span, reported.ended)
+      and any row in reported.ended { row.power is :on and record.span.overlaps(row.span) }
+    :on => reported.ended.has(record) and any outage: Span {
+      truth.is_joined_outage(outage, reported.ended) and outage.overlaps(record.span)
     }
   }
 }
@@ -198,27 +198,36 @@ pub data Reconciled { kept: List<Record>, set_aside: List<SetAside> }
 
 // Joins the rows that describe one outage, and sets aside both sides of a contradiction. Rows of
 // power are kept as they were written.
-pub fn reconcile(log: FuseLog, meter: Str, reported: [Record], error: ClockError) -> Reconciled {
-  claim every record in result.kept { adds_nothing(record, reported) }
+pub fn reconcile(log: FuseLog, meter: Str, reported: Reported, error: ClockError) -> Reconciled {
+  claim every record in result.kept { adds_nothing(record, reported.ended) }
   claim every record in result.kept {
     match record.power {
-      :off => truth.is_joined_outage(record.span, reported)
-      :on => reported.has(record)
+      :off => truth.is_joined_outage(record.span, reported.ended)
+      :on => reported.ended.has(record)
     }
   }
 
   claim every aside in result.set_aside {
-    aside.reason is :contradicted and is_contradicted(aside.record, reported)
+    match aside.reason {
+      :no_end => reported.unended.has(aside.record)
+      :contradicted => is_contradicted(aside.record, reported)
+      else => false
+    }
   }
 
   claim every record in result.kept { is_faithful(log, record, reported, error) }
-  claim every row in reported { accounts_for(result.kept, result.set_aside, row) }
+  claim every row in reported.ended { accounts_for(result.kept, result.set_aside, row) }
+  claim every row in reported.unended {
+    any aside in result.set_aside { aside.record == row and aside.reason is :no_end }
+  }
 
-  outages = join_outages(reported)
-  is_disputed = outages.overlapped_by(spans_of(reported, :on))
+  outages = join_outages(reported.ended)
+  is_disputed = outages.overlapped_by(spans_of(reported.ended, :on))
+
+  var kept = List<Record>()
+  var set_aside = reported.unended.map(record => SetAside { meter, record, reason: :no_end })
 
   // An outage is judged whole, since a part of one might pair with the wrong fuse.
-  var kept = List<Record>(), set_aside = List<SetAside>()
   for at, span in outages.spans {
     invariant every done in outages.spans[..at] {
       accounts_for(kept, set_aside, Record { power: :off, span: done })
@@ -237,8 +246,8 @@ pub fn reconcile(log: FuseLog, meter: Str, reported: [Record], error: ClockError
     }
   }
 
-  for at, record in reported {
-    invariant every position, row in reported {
+  for at, record in reported.ended {
+    invariant every position, row in reported.ended {
       if row.power is :off or position < at { accounts_for(kept, set_aside, row) }
     }
 

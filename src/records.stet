@@ -14,11 +14,14 @@ pub table Reason | text: Str {
   mistimed       | "the meter and the log disagree on an outage's times"
 }
 
-// A record that has no end is kept as the moment that it starts.
 pub data SetAside { meter: Text, record: Record, reason: Reason }
 
-// Each meter's rows are as they were written, and haven't been joined.
-pub data Records { by_meter: SideTable<MeterId, List<Record>>, set_aside: List<SetAside> }
+// One meter's rows as they were written. A row that has no end is kept as the moment that it
+// starts.
+pub data Reported { ended: List<Record> = [], unended: List<Record> = [] }
+
+// The strays are the rows of meters that the map doesn't have.
+pub data Records { by_meter: SideTable<MeterId, Reported>, strays: List<SetAside> }
 
 data Row { meter: Str, record: Record, has_end: Bool }
 
@@ -32,20 +35,24 @@ fn parse_row(cells: csv.Reader) -> Row {
   Row { meter, record: Record { power, span }, has_end }
 }
 
+spec fn Reported.has(self, record: Record, has_end: Bool) -> Bool {
+  if has_end { @ended.has(record) } else { @unended.has(record) }
+}
+
 spec fn Records.has(self, map: Wiring, row: Row) -> Bool {
-  if row.has_end and map.find_meter(row.meter) is some(id) {
-    return @by_meter.get(id) is some(written) and written.has(row.record)
+  if map.find_meter(row.meter) is some(id) {
+    return @by_meter.get(id) is some(written) and written.has(row.record, row.has_end)
   }
 
-  any aside in @set_aside { aside.meter == row.meter and aside.record == row.record }
+  any aside in @strays { aside.meter == row.meter and aside.record == row.record }
 }
 
 fn Records.add(edit self, map: Wiring, row: Row) {
   Row { meter, record, has_end } = row
   match map.find_meter(meter) {
-    none => @set_aside.push(SetAside { meter, record, reason: :not_on_map })
-    some(id) if has_end => @by_meter[id].push(record)
-    some(_) => @set_aside.push(SetAside { meter, record, reason: :no_end })
+    none => @strays.push(SetAside { meter, record, reason: :not_on_map })
+    some(id) if has_end => @by_meter[id].ended.push(record)
+    some(id) => @by_meter[id].unended.push(record)
   }
 }
 
@@ -58,18 +65,22 @@ pub fn read(text: Str, map: Wiring) -> Records {
   // A meter gets no rows but its own.
   claim if succeeds {
     every position, written in result.by_meter.items {
-      every record in written {
-        any parse_row(_) returned row {
-          row.record == record
-            and row.has_end
-            and map.find_meter(row.meter) is some(id)
-            and Int(id) == position
+      every record: Record {
+        every has_end: Bool {
+          if written.has(record, has_end) {
+            any parse_row(_) returned row {
+              row.record == record
+                and row.has_end == has_end
+                and map.find_meter(row.meter) is some(id)
+                and Int(id) == position
+            }
+          }
         }
       }
     }
   }
 
-  var records = Records { by_meter: SideTable.filled(map.meters, []), set_aside: [] }
+  var records = Records { by_meter: SideTable.filled(map.meters, Reported {}), strays: [] }
   rows.for_each(text, ["meter", "power", "from", "to"], cells => records.add(map, parse_row(cells)))
   records
 }

@@ -6,15 +6,15 @@ test "each row is filed under its own meter, as it was written" {
   map = wiring.read(map_text)
   written = [on(0, 15), off(90, 99), on(15, 30), off(90, 99)]
   records = read(records_text("ann", written), map)
-  expect records.by_meter[samples.meter(map, "ann")] == written
-  expect records.by_meter[samples.meter(map, "bob")].is_empty() and records.set_aside.is_empty()
+  expect records.by_meter[samples.meter(map, "ann")] == Reported { ended: written }
+  expect records.by_meter[samples.meter(map, "bob")] == Reported {} and records.strays.is_empty()
 }
 
-test "a record of an unknown meter, or with no end, is set aside" {
-  expect read_row("cy,OFF,{cells(1, 2)}").set_aside
+test "a row of an unknown meter is set aside, and one with no end is kept apart" {
+  expect read_row("cy,OFF,{cells(1, 2)}").strays
     == [SetAside { meter: "cy", record: off(1, 2), reason: :not_on_map }]
-  expect read_row("ann,off,{span(1, 2).from},").set_aside
-    == [SetAside { meter: "ann", record: off(1, 1), reason: :no_end }]
+  expect read_row("ann,off,{span(1, 2).from},").by_meter.items
+    == [Reported { unended: [off(1, 1)] }, Reported {}]
 }
 
 test "a row that can't be read is refused with its line" {
@@ -25,12 +25,12 @@ test "a row that can't be read is refused with its line" {
 }
 
 test "an empty row in the middle of a file doesn't hide the rows below it" {
-  expect read_row("cy,on,{cells(1, 2)}\n, ,,\n\ncy,on,{cells(3, 4)}").set_aside
+  expect read_row("cy,on,{cells(1, 2)}\n, ,,\n\ncy,on,{cells(3, 4)}").strays
       .map(aside => aside.record)
     == [on(1, 2), on(3, 4)]
 }
 
 test "a fraction of a second is kept, so that rounding can't close a gap" {
   records = read_row("cy,on,1970-01-01T00:00:00.25Z,1970-01-01T00:00:00.75Z")
-  expect records.set_aside[0].record.span.length() == 500ms
+  expect records.strays[0].record.span.length() == 500ms
 }

@@ -5,7 +5,7 @@ part of diagnosis
 import ./agreement { ClockError, Record }
 import ./fuse_log { FuseLog }
 import ./joining
-import ./records { SetAside }
+import ./records { Reported, SetAside }
 import ./spans { Span }
 import ./truth
 import ./wiring { FuseId, MeterId, Transformer, TransformerId, Wiring }
@@ -16,7 +16,7 @@ spec fn keeps_the_rules(
   map: Wiring,
   log: FuseLog,
   id: MeterId,
-  reported: [Record],
+  reported: Reported,
   error: ClockError,
 ) -> Bool {
   opaque
@@ -31,13 +31,13 @@ spec fn is_sound(
   map: Wiring,
   log: FuseLog,
   id: MeterId,
-  reported: [Record],
+  reported: Reported,
   error: ClockError,
 ) -> Bool {
   map.meters.get(Int(id)) is some(meter)
     and map.transformers.get(Int(meter.drawn_on)) is some(drawn)
     and is_right(found.verdict, map, log, drawn.fuse, found.usable, error)
-    and every record in found.usable { joining.adds_nothing(record, reported) }
+    and every record in found.usable { joining.adds_nothing(record, reported.ended) }
 }
 
 spec fn is_right(
@@ -84,7 +84,7 @@ spec fn is_fair(
   map: Wiring,
   log: FuseLog,
   id: MeterId,
-  reported: [Record],
+  reported: Reported,
   error: ClockError,
 ) -> Bool {
   opaque
@@ -104,7 +104,7 @@ proof fn right_verdict_is_fair(
   log: FuseLog,
   id: MeterId,
   usable: [Record],
-  reported: [Record],
+  reported: Reported,
   error: ClockError,
 ) {
   require every record in usable { joining.is_faithful(log, record, reported, error) }
@@ -122,12 +122,15 @@ spec fn is_complete(
   map: Wiring,
   log: FuseLog,
   id: MeterId,
-  reported: [Record],
+  reported: Reported,
   error: ClockError,
 ) -> Bool {
   map.meters.get(Int(id)) is some(meter)
     and map.transformers.get(Int(meter.drawn_on)) is some(drawn)
-    and every row in reported {
+    and (every row in reported.unended {
+      any aside in set_aside { aside.record == row and aside.reason is :no_end }
+    })
+    and every row in reported.ended {
       (any record in usable { joining.is_part_of(row, record) }) or any aside in set_aside {
         joining.is_judged_as(row, aside.record)
           and is_excused(aside, log, drawn.fuse, reported, error)
@@ -140,22 +143,23 @@ spec fn is_excused(
   aside: SetAside,
   log: FuseLog,
   drawn: FuseId,
-  reported: [Record],
+  reported: Reported,
   error: ClockError,
 ) -> Bool {
   opaque
   record = aside.record
-  is_outage = record.power is :off and truth.is_joined_outage(record.span, reported)
+  is_outage = record.power is :off and truth.is_joined_outage(record.span, reported.ended)
   match aside.reason {
-    :not_on_map | :no_end => false  // Only the reader gives these.
+    :not_on_map => false  // Only the reader gives this.
+    :no_end => reported.unended.has(record)
     :contradicted => joining.is_contradicted(record, reported)
     :too_brief => is_outage and is_blink(record.span, error)
     :unpaired => is_outage and pairs_nowhere(log, record.span, error)
     :mistimed => record.power is :on
-      and reported.has(record)
+      and reported.ended.has(record)
       and log.places.get(drawn) is some(place)
       and any cut in place.cuts {
-        agreement.rules_out(record, cut, error) and is_mistimed(cut, log, reported, error)
+        agreement.rules_out(record, cut, error) and is_mistimed(cut, log, reported.ended, error)
       }
   }
 }
@@ -175,20 +179,5 @@ spec fn is_mistimed(cut: Span, log: FuseLog, reported: [Record], error: ClockErr
       and outage.overlaps(cut)
       and not is_blink(outage, error)
       and pairs_nowhere(log, outage, error)
-  }
-}
-
-spec fn is_filed(aside: SetAside, map: Wiring, meters: [Diagnosis], strays: [SetAside]) -> Bool {
-  match map.find_meter(aside.meter) {
-    some(id) => meters.get(Int(id)) is some(found) and found.set_aside.has(aside)
-    none => strays.has(aside)
-  }
-}
-
-spec fn only_sets_more_aside(before: [Diagnosis], after: [Diagnosis]) -> Bool {
-  before.size == after.size and every at, was in before {
-    after[at].usable == was.usable
-      and after[at].verdict == was.verdict
-      and was.set_aside.is_prefix_of(after[at].set_aside)
   }
 }

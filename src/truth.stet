@@ -1,6 +1,7 @@
 // What it means for all of a meter's rows to be true of a place. This is only used in proofs.
 
 import ./agreement { ClockError, Record }
+import ./records { Reported }
 import ./spans { Span }
 
 spec fn is_within(piece: Span, real: Span, error: ClockError) -> Bool {
@@ -40,10 +41,10 @@ spec fn was_live(cuts: [Span], piece: Span, error: ClockError) -> Bool {
 
 // Each row tells of something that happened at the place with these cuts, and each of its ends may
 // be out by the clock error. Rows may repeat or overlap, and whole outages may be left out.
-pub spec fn is_true_of(cuts: [Span], rows: [Record], error: ClockError) -> Bool {
-  every row in rows {
+pub spec fn is_true_of(cuts: [Span], rows: Reported, error: ClockError) -> Bool {
+  every row in rows.ended {
     match row.power {
-      :off => was_dark(cuts, row.span, rows, error)
+      :off => was_dark(cuts, row.span, rows.ended, error)
       :on => was_live(cuts, row.span, error)
     }
   }
@@ -55,11 +56,13 @@ pub proof fn rounded_blink_is_true(before: Span, blink: Span, after: Span, error
   require blink.to <= after.to
   claim is_true_of(
     [blink],
-    [
-      Record { power: :on, span: before },
-      Record { power: :off, span: Span { from: blink.from, to: blink.from } },
-      Record { power: :on, span: after },
-    ],
+    Reported {
+      ended: [
+        Record { power: :on, span: before },
+        Record { power: :off, span: Span { from: blink.from, to: blink.from } },
+        Record { power: :on, span: after },
+      ],
+    },
     error,
   )
 
@@ -89,9 +92,9 @@ spec fn is_off_from(rows: [Record], moment: Moment) -> Bool {
   any row in rows { row.power is :off and row.span.from <= moment < row.span.to }
 }
 
-pub proof fn true_power_agrees(cuts: [Span], rows: [Record], error: ClockError) {
+pub proof fn true_power_agrees(cuts: [Span], rows: Reported, error: ClockError) {
   require is_true_of(cuts, rows, error)
-  claim every row in rows {
+  claim every row in rows.ended {
     every cut in cuts {
       row.power is :off or not agreement.rules_out(row, cut, error)
     }
@@ -99,8 +102,8 @@ pub proof fn true_power_agrees(cuts: [Span], rows: [Record], error: ClockError) 
 }
 
 // That holds even if the clock error has run several real outages together.
-pub proof fn joined_outage_agrees(cuts: [Span], rows: [Record], outage: Span, error: ClockError) {
-  require is_true_of(cuts, rows, error) and is_joined_outage(outage, rows)
+pub proof fn joined_outage_agrees(cuts: [Span], rows: Reported, outage: Span, error: ClockError) {
+  require is_true_of(cuts, rows, error) and is_joined_outage(outage, rows.ended)
   claim agreement.explains(cuts, outage, error)
 
   // A cut that ends partway through ends during some row, whose real outage has the next cut.
@@ -109,6 +112,6 @@ pub proof fn joined_outage_agrees(cuts: [Span], rows: [Record], outage: Span, er
       any next in cuts { next.to > cut.to and next.from - cut.to <= error * 2 }
     }
   } by {
-    prove is_off_from(rows, cut.to + error)
+    prove is_off_from(rows.ended, cut.to + error)
   }
 }
