@@ -90,20 +90,27 @@ fn remember(edit rng: Rng, truth: [Report], error: Int) -> List<Report> {
   remembered
 }
 
-// Writes each report whole, twice, with no end, or in two pieces that touch or overlap.
+fn Row.without_end(self) -> Row {
+  Row { ..self, report: Report { ..@report, to: @report.from }, has_end: false }
+}
+
+// Writes each report whole, twice, with no end, or in two pieces that touch or overlap. The
+// repeat, or the second piece, may have no end.
 fn Storm.add_rows(edit self, edit rng: Rng, meter: Int, reports: [Report]) {
   for report in reports {
     middle = rng.between(report.from, report.to)
     whole = Row { meter, report }
     start = Row { meter, report: Report { ..report, to: middle } }
-    @rows.append(match rng.below(12) {
+    touching = Row { meter, report: Report { ..report, from: middle } }
+    overlapping = Row { meter, report: Report { ..report, from: rng.between(report.from, middle) } }
+    @rows.append(match rng.below(16) {
       0 => [whole, whole]
-      1 => [Row { meter, report: Report { ..report, to: report.from }, has_end: false }]
-      2 | 3 => [start, Row { meter, report: Report { ..report, from: middle } }]
-      4 => [
-        start,
-        Row { meter, report: Report { ..report, from: rng.between(report.from, middle) } },
-      ]
+      1 => [whole.without_end()]
+      2 => [whole, whole.without_end()]
+      3 | 4 => [start, touching]
+      5 => [start, touching.without_end()]
+      6 => [start, overlapping]
+      7 => [start, overlapping.without_end()]
       else => [whole]
     })
   }

@@ -77,11 +77,13 @@ fn answer_for(storm: Storm, drawn: Int, usable: [Report]) -> Answer {
 }
 
 pub fn finding(storm: Storm, meter: Int) -> Finding {
-  var ended = List<Report>(), usable = List<Report>(), set_aside = List<Aside>()
+  var ended = List<Report>(), unended = List<Report>()
+  var usable = List<Report>(), set_aside = List<Aside>()
   for row in storm.rows.filter(row => row.meter == meter) {
     if meter == meter_count {
       set_aside.push(Aside { report: row.report, reason: :not_on_map })
     } else if not row.has_end {
+      unended.push(row.report)
       set_aside.push(Aside { report: row.report, reason: :no_end })
     } else {
       ended.push(row.report)
@@ -96,15 +98,21 @@ pub fn finding(storm: Storm, meter: Int) -> Finding {
   outages = join_outages(ended.filter(report => report.is_off))
   powered = ended.filter(report => not report.is_off)
 
+  // A row with no end speaks for the moment that it starts.
+  said_off = outages + unended.filter(report => report.is_off)
+  said_on = powered + unended.filter(report => not report.is_off)
+
   var mistimed = List<Cut>()
   for report in outages {
-    if powered.any(row => overlaps(report, row.from, row.to)) {
+    if said_on.any(row => overlaps(report, row.from, row.to)) {
       set_aside.push(Aside { report, reason: :contradicted })
     } else if report.to - report.from <= 2 * storm.error {
       set_aside.push(Aside { report, reason: :too_brief })
     } else if places_that_fit(storm, [report]).is_empty() {
       set_aside.push(Aside { report, reason: :unpaired })
       mistimed.append(storm.cuts_at(drawn).filter(cut => overlaps(report, cut.from, cut.to)))
+    } else if unended.any(row => row.is_off and report.from < row.from <= report.to) {
+      set_aside.push(Aside { report, reason: :no_end })
     } else {
       usable.push(report)
     }
@@ -112,7 +120,7 @@ pub fn finding(storm: Storm, meter: Int) -> Finding {
 
   var undisputed = List<Report>()
   for report in powered.sorted() {
-    if outages.any(outage => overlaps(report, outage.from, outage.to)) {
+    if said_off.any(outage => overlaps(report, outage.from, outage.to)) {
       set_aside.push(Aside { report, reason: :contradicted })
     } else if not agrees(mistimed, report, storm.error) {
       set_aside.push(Aside { report, reason: :mistimed })

@@ -13,14 +13,19 @@ spec fn is_reported_at(real: Moment, reported: Moment, error: ClockError) -> Boo
   (reported.micros() - real.micros()).abs() <= error.micros()
 }
 
+// An `off` row with no end starts during the span, or as it stops, so the outage may have gone on.
+pub spec fn is_left_open(span: Span, rows: Reported) -> Bool {
+  any row in rows.unended { row.power is :off and span.from < row.span.from <= span.to }
+}
+
 // An outage may be written in pieces. Each end of a piece is the outage's own, within the clock
-// error, or else another `off` row carries on from it.
-spec fn is_piece_of(piece: Span, real: Span, rows: [Record], error: ClockError) -> Bool {
+// error, or else another `off` row carries on from it. That row needn't have an end.
+spec fn is_piece_of(piece: Span, real: Span, rows: Reported, error: ClockError) -> Bool {
   is_within(piece, real, error)
-    and (is_reported_at(real.from, piece.from, error) or any row in rows {
+    and (is_reported_at(real.from, piece.from, error) or any row in rows.ended {
       row.power is :off and row.span.from < piece.from <= row.span.to
     })
-    and (is_reported_at(real.to, piece.to, error) or any row in rows {
+    and (is_reported_at(real.to, piece.to, error) or is_left_open(piece, rows) or any row in rows.ended {
       row.power is :off and row.span.from <= piece.to < row.span.to
     })
 }
@@ -29,7 +34,7 @@ spec fn is_live(cuts: [Span], real: Span) -> Bool {
   every cut in cuts { cut.to <= real.from or real.to <= cut.from }
 }
 
-spec fn was_dark(cuts: [Span], piece: Span, rows: [Record], error: ClockError) -> Bool {
+spec fn was_dark(cuts: [Span], piece: Span, rows: Reported, error: ClockError) -> Bool {
   any real: Span {
     agreement.is_blackout(cuts, real) and is_piece_of(piece, real, rows, error)
   }
@@ -44,7 +49,7 @@ spec fn was_live(cuts: [Span], piece: Span, error: ClockError) -> Bool {
 pub spec fn is_true_of(cuts: [Span], rows: Reported, error: ClockError) -> Bool {
   every row in rows.ended {
     match row.power {
-      :off => was_dark(cuts, row.span, rows.ended, error)
+      :off => was_dark(cuts, row.span, rows, error)
       :on => was_live(cuts, row.span, error)
     }
   }
