@@ -38,6 +38,9 @@
 - A meter's record is set aside if it has no end, or if the meter isn't on the map. An operation is
   refused if it has no end or its fuse isn't on the map, as skipping it could put good homes on the
   list.
+- A row with no end still contradicts a row of the other kind that runs through its start. And an
+  outage has no end if an unended `off` row starts during it, or just as it stops. One that starts
+  just as it starts is only an earlier copy, and the outage is used.
 - A repeated operation counts once, and so does a joined record. Rows that are set aside before
   joining (unended, not on the map, or any `on` row) count each time that they appear.
 - The map is taken to have been the same throughout. A meter that was moved partway through may be

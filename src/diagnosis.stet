@@ -52,16 +52,23 @@ fn mistimed_cuts(log: FuseLog, drawn: FuseId, reported: [Record], error: ClockEr
   log.places[drawn].cuts.filter(cut => unpaired.any(outage => outage.span.overlaps(cut)))
 }
 
+// A row with no end that starts just as the outage does is only an earlier copy of it.
+fn carries_on(unended: Record, outage: Span) -> Bool {
+  unended.power is :off and outage.from < unended.span.from <= outage.to
+}
+
 fn why_unusable(
   log: FuseLog,
   drawn: FuseId,
   mistimed: [Span],
+  unended: [Record],
   record: Record,
   error: ClockError,
 ) -> Reason? {
   match record.power {
     :off if agreement.is_too_brief(record.span, error) => :too_brief
     :off if is_unpaired(log, drawn, record.span, error) => :unpaired
+    :off if unended.any(row => carries_on(row, record.span)) => :no_end
     :on if mistimed.any(cut => agreement.rules_out(record, cut, error)) => :mistimed
     :off | :on => none
   }
@@ -117,7 +124,7 @@ fn diagnose(
 
   meter = map.meters[id]
   drawn = map.transformers[meter.drawn_on].fuse
-  joined = joining.reconcile(log, meter.name, reported, error)
+  joined = joining.reconcile(meter.name, reported)
   mistimed = mistimed_cuts(log, drawn, joined.kept, error)
   var passed = List<Record>(), set_aside = copy joined.set_aside
   for at, record in joined.kept {
@@ -126,9 +133,12 @@ fn diagnose(
       passed.has(done) or any aside in set_aside { aside.record == done }
     }
 
-    match why_unusable(log, drawn, mistimed, record, error) {
+    match why_unusable(log, drawn, mistimed, reported.unended, record, error) {
       some(reason) => set_aside.push(SetAside { meter: meter.name, record, reason })
-      none => passed.push(record)
+      none => {
+        proof joining.whole_record_is_faithful(log, record, reported, error)
+        passed.push(record)
+      }
     }
   }
 

@@ -162,51 +162,60 @@ pub spec fn is_faithful(
   }
 }
 
-proof fn outage_is_faithful(log: FuseLog, span: Span, reported: Reported, error: ClockError) {
-  require truth.is_joined_outage(span, reported.ended)
-  claim is_faithful(log, Record { power: :off, span }, reported, error)
-
-  prove every place in log.places.items {
-    if truth.is_true_of(place.cuts, reported, error) { agreement.explains(place.cuts, span, error) }
-  } by {
-    truth.joined_outage_agrees(place.cuts, reported, span, error)
+// The record is one of the meter's rows of power, or all the ended rows of one of its outages.
+pub spec fn is_as_reported(record: Record, reported: Reported) -> Bool {
+  match record.power {
+    :off => truth.is_joined_outage(record.span, reported.ended)
+    :on => reported.ended.has(record)
   }
 }
 
-proof fn power_is_faithful(log: FuseLog, row: Record, reported: Reported, error: ClockError) {
-  require row.power is :on and reported.ended.has(row)
-  claim is_faithful(log, row, reported, error)
+pub proof fn whole_record_is_faithful(
+  log: FuseLog,
+  record: Record,
+  reported: Reported,
+  error: ClockError,
+) {
+  require is_as_reported(record, reported)
+  require record.power is :on or not truth.is_left_open(record.span, reported)
+  claim is_faithful(log, record, reported, error)
 
   prove every place in log.places.items {
-    if truth.is_true_of(place.cuts, reported, error) { agreement.agrees(place.cuts, row, error) }
+    if truth.is_true_of(place.cuts, reported, error) { agreement.agrees(place.cuts, record, error) }
   } by {
-    truth.true_power_agrees(place.cuts, reported, error)
+    match record.power {
+      :off => truth.joined_outage_agrees(place.cuts, reported, record.span, error)
+      :on => truth.true_power_agrees(place.cuts, reported, error)
+    }
   }
+}
+
+spec fn has_outage_during(rows: [Record], span: Span) -> Bool {
+  any outage: Span {
+    truth.is_joined_outage(outage, rows) and outage.overlaps(span)
+  }
+}
+
+spec fn has_power_during(rows: [Record], span: Span) -> Bool {
+  any row in rows { row.power is :on and span.overlaps(row.span) }
 }
 
 pub spec fn is_contradicted(record: Record, reported: Reported) -> Bool {
-  match record.power {
-    :off => truth.is_joined_outage(record.span, reported.ended)
-      and any row in reported.ended { row.power is :on and record.span.overlaps(row.span) }
-    :on => reported.ended.has(record) and any outage: Span {
-      truth.is_joined_outage(outage, reported.ended) and outage.overlaps(record.span)
-    }
+  span = record.span
+  is_as_reported(record, reported) and match record.power {
+    :off => has_power_during(reported.ended, span) or has_power_during(reported.unended, span)
+    :on => has_outage_during(reported.ended, span) or has_outage_during(reported.unended, span)
   }
 }
 
 pub data Reconciled { kept: List<Record>, set_aside: List<SetAside> }
 
 // Joins the rows that describe one outage, and sets aside both sides of a contradiction. Rows of
-// power are kept as they were written.
-pub fn reconcile(log: FuseLog, meter: Str, reported: Reported, error: ClockError) -> Reconciled {
+// power are kept as they were written. A row with no end is set aside, but it still contradicts
+// what runs through its start.
+pub fn reconcile(meter: Str, reported: Reported) -> Reconciled {
   claim every record in result.kept { adds_nothing(record, reported.ended) }
-  claim every record in result.kept {
-    match record.power {
-      :off => truth.is_joined_outage(record.span, reported.ended)
-      :on => reported.ended.has(record)
-    }
-  }
-
+  claim every record in result.kept { is_as_reported(record, reported) }
   claim every aside in result.set_aside {
     match aside.reason {
       :no_end => reported.unended.has(aside.record)
@@ -215,14 +224,15 @@ pub fn reconcile(log: FuseLog, meter: Str, reported: Reported, error: ClockError
     }
   }
 
-  claim every record in result.kept { is_faithful(log, record, reported, error) }
   claim every row in reported.ended { accounts_for(result.kept, result.set_aside, row) }
   claim every row in reported.unended {
     any aside in result.set_aside { aside.record == row and aside.reason is :no_end }
   }
 
   outages = join_outages(reported.ended)
-  is_disputed = outages.overlapped_by(spans_of(reported.ended, :on))
+  unended_outages = join_outages(reported.unended)
+  is_disputed =
+    outages.overlapped_by(spans_of(reported.ended, :on) + spans_of(reported.unended, :on))
 
   var kept = List<Record>()
   var set_aside = reported.unended.map(record => SetAside { meter, record, reason: :no_end })
@@ -233,15 +243,10 @@ pub fn reconcile(log: FuseLog, meter: Str, reported: Reported, error: ClockError
       accounts_for(kept, set_aside, Record { power: :off, span: done })
     }
 
-    invariant every earlier in kept {
-      earlier.power is :off and is_faithful(log, earlier, reported, error)
-    }
-
     record = Record { power: :off, span }
     if is_disputed[at] {
       set_aside.push(SetAside { meter, record, reason: :contradicted })
     } else {
-      proof outage_is_faithful(log, span, reported, error)
       kept.push(record)
     }
   }
@@ -252,10 +257,9 @@ pub fn reconcile(log: FuseLog, meter: Str, reported: Reported, error: ClockError
     }
 
     if record.power is :off { continue }
-    if outages.overlaps(record.span) {
+    if outages.overlaps(record.span) or unended_outages.overlaps(record.span) {
       set_aside.push(SetAside { meter, record, reason: :contradicted })
     } else {
-      proof power_is_faithful(log, record, reported, error)
       kept.push(record)
     }
   }

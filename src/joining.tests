@@ -7,7 +7,7 @@ fn reconciled(
   operations: [(Str, Int, Int)] = [],
 ) -> (List<Record>, List<Record>) {
   log = fuse_log.read(log_text(operations), wiring.read(map_text))
-  joined = reconcile(log, "ann", Reported { ended: reported }, 5m)
+  joined = reconcile("ann", Reported { ended: reported })
   expect joined.set_aside.all(aside => aside.meter == "ann" and aside.reason is :contradicted)
   (join_power(log, joined.kept, 5m), joined.set_aside.map(aside => aside.record))
 }

@@ -110,7 +110,8 @@ fn Storm.add_rows(edit self, edit rng: Rng, meter: Int, reports: [Report]) {
       3 | 4 => [start, touching]
       5 => [start, touching.without_end()]
       6 => [start, overlapping]
-      7 => [start, overlapping.without_end()]
+      // Pieces that started together would read as case 2, and tell of a shorter outage.
+      7 if overlapping.report.from > report.from => [start, overlapping.without_end()]
       else => [whole]
     })
   }

@@ -151,7 +151,8 @@ spec fn is_excused(
   is_outage = record.power is :off and truth.is_joined_outage(record.span, reported.ended)
   match aside.reason {
     :not_on_map => false  // Only the reader gives this.
-    :no_end => reported.unended.has(record)
+    :no_end =>
+      reported.unended.has(record) or (is_outage and truth.is_left_open(record.span, reported))
     :contradicted => joining.is_contradicted(record, reported)
     :too_brief => is_outage and is_blink(record.span, error)
     :unpaired => is_outage and pairs_nowhere(log, record.span, error)

@@ -25,9 +25,11 @@ spec fn is_piece_of(piece: Span, real: Span, rows: Reported, error: ClockError) 
     and (is_reported_at(real.from, piece.from, error) or any row in rows.ended {
       row.power is :off and row.span.from < piece.from <= row.span.to
     })
-    and (is_reported_at(real.to, piece.to, error) or is_left_open(piece, rows) or any row in rows.ended {
-      row.power is :off and row.span.from <= piece.to < row.span.to
-    })
+    and (is_reported_at(real.to, piece.to, error)
+      or is_left_open(piece, rows)
+      or any row in rows.ended {
+        row.power is :off and row.span.from <= piece.to < row.span.to
+      })
 }
 
 spec fn is_live(cuts: [Span], real: Span) -> Bool {
@@ -109,6 +111,7 @@ pub proof fn true_power_agrees(cuts: [Span], rows: Reported, error: ClockError) 
 // That holds even if the clock error has run several real outages together.
 pub proof fn joined_outage_agrees(cuts: [Span], rows: Reported, outage: Span, error: ClockError) {
   require is_true_of(cuts, rows, error) and is_joined_outage(outage, rows.ended)
+  require not is_left_open(outage, rows)
   claim agreement.explains(cuts, outage, error)
 
   // A cut that ends partway through ends during some row, whose real outage has the next cut.
