@@ -41,3 +41,6 @@ def check(title, fuses, meters, days, length):
 
 
 check("many outages of one breaker", fuses=500, meters=20, days=300, length=HOUR)
+check("many blinks of one recloser", fuses=500, meters=10, days=3000, length=2)
+check("many meters on one transformer", fuses=10, meters=5000, days=30, length=HOUR)
+check("many fuses behind one breaker", fuses=20_000, meters=10, days=10, length=HOUR)
