@@ -58,6 +58,24 @@ pub fn agrees(cuts: [Span], record: Record, error: ClockError) -> Bool {
   }
 }
 
+pub spec fn is_nearby(cut: Span, span: Span, error: ClockError) -> Bool {
+  span.from - cut.to <= error and cut.from - span.to <= error
+}
+
+pub proof fn only_nearby_cuts_matter(
+  cuts: [Span],
+  fewer: [Span],
+  record: Record,
+  error: ClockError,
+) {
+  require every cut in fewer { cuts.has(cut) }
+  require every cut in cuts {
+    if is_nearby(cut, record.span, error) { fewer.has(cut) }
+  }
+
+  claim agrees(fewer, record, error) == agrees(cuts, record, error)
+}
+
 // The rest checks those rules from the homeowner's side, against what really happened.
 
 // The meter's record of the span, with each end out by no more than the error.

@@ -155,6 +155,8 @@ pub fn write<E>(
 
   ids = in_visiting_order(map)
   for neighbors in ids.chunks_by(id => map.meters[id].drawn_on) {
+    if not neighbors.any(id => survey.meters[id].verdict is :elsewhere(_)) { continue }
+    could_be_together = survey.could_be_together(map, log, neighbors, error)
     for id in neighbors {
       found = survey.meters[id]
       :elsewhere(candidates) = found.verdict else continue
@@ -164,7 +166,7 @@ pub fn write<E>(
       add_line(edit page, "[ ] Meter {located(meter.name, meter.location)}")
       add_line(edit page, "    Drawn on {describe_transformer(map, meter.drawn_on)}")
       add_candidates(edit page, map, candidates)
-      if survey.could_be_together(map, log, neighbors, error) {
+      if could_be_together {
         add_line(
           edit page,
           "    Or {drawn.name} itself is behind another fuse, with all of its meters.",

@@ -27,7 +27,7 @@ fn is_unpaired(log: FuseLog, drawn: FuseId, outage: Span, error: ClockError) -> 
   claim result == pairs_nowhere(log, outage, error)
 
   // Most meters are drawn correctly, so the first test usually saves the search.
-  not agreement.explains(log.places[drawn].cuts, outage, error)
+  not log.places[drawn].agrees(Record { power: :off, span: outage }, error)
     and log.places_explaining(outage, error).is_empty()
 }
 
@@ -77,16 +77,19 @@ fn why_unusable(
 pub fn fits(log: FuseLog, place: FuseId, usable: [Record], error: ClockError) -> Bool {
   claim result == agrees_with_all(log, place, usable, error)
 
-  usable.all(record => agreement.agrees(log.places[place].cuts, record, error))
+  usable.all(record => log.places[place].agrees(record, error))
 }
 
-fn candidates(
+pub fn places_that_fit(
   map: Wiring,
   log: FuseLog,
   usable: [Record],
   error: ClockError,
-) -> List<TransformerId> {
-  claim are_exact(result, map.transformers, log, usable, error)
+) -> SideTable<FuseId, Bool> {
+  claim result.items.size == map.fuses.size
+  claim every place: FuseId {
+    if Int(place) < map.fuses.size { result[place] == agrees_with_all(log, place, usable, error) }
+  }
 
   var does_fit = SideTable<FuseId, Bool>.filled(map.fuses, false)
   for place: FuseId, _ in map.fuses {
@@ -97,6 +100,18 @@ fn candidates(
     does_fit[place] = fits(log, place, usable, error)
   }
 
+  does_fit
+}
+
+fn candidates(
+  map: Wiring,
+  log: FuseLog,
+  usable: [Record],
+  error: ClockError,
+) -> List<TransformerId> {
+  claim are_exact(result, map.transformers, log, usable, error)
+
+  does_fit = places_that_fit(map, log, usable, error)
   var found = List<TransformerId>()
   for id: TransformerId, transformer in map.transformers {
     if does_fit[transformer.fuse] { found.push(id) }

@@ -23,24 +23,30 @@ pub data Evidence {
 
 // In a storm, far-off fuses match an outage by chance. They're left out once the meter's other
 // records have shown where it could be.
-fn likely_places(log: FuseLog, outage: Span, usable: [Record], error: ClockError) -> List<FuseId> {
+fn likely_places(
+  log: FuseLog,
+  outage: Span,
+  does_fit: SideTable<FuseId, Bool>,
+  error: ClockError,
+) -> List<FuseId> {
   explaining = log.places_explaining(outage, error).keys()
-  fitting = explaining.filter(place => diagnosis.fits(log, place, usable, error))
+  fitting = explaining.filter(place => does_fit[place])
   if fitting.is_empty() { explaining } else { fitting }
 }
 
 fn paired_operations(
   log: FuseLog,
   record: Record,
-  usable: [Record],
+  does_fit: SideTable<FuseId, Bool>,
   error: ClockError,
 ) -> List<Operation> {
   if record.power is :on { return [] }
   outage = record.span
   padded = Span { from: outage.from - error, to: outage.to + error }
   var paired = List<Operation>()
-  for place in likely_places(log, outage, usable, error) {
-    during = log.places[place].operations_where(cut => padded.covers(cut))
+  for place in likely_places(log, outage, does_fit, error) {
+    during = log.places[place].operations_around(outage, error)
+      .filter(operation => padded.covers(operation.open))
 
     // A fuse that opened and closed while the line was already dead caused nothing.
     paired.append(during.filter(inner => {
@@ -96,6 +102,7 @@ pub fn gather(
   }
 
   place = log.places[drawn]
+  does_fit = diagnosis.places_that_fit(map, log, usable, error)
   var against_map = List<Clue>(), other_outages = List<Clue>()
   by_time = usable.sorted_by(each_one => each_one.span.from)
   for at, record in by_time {
@@ -109,11 +116,12 @@ pub fn gather(
 
     clue = Clue {
       record,
-      paired_with: paired_operations(log, record, usable, error),
-      in_spite_of: place.operations_where(cut => agreement.rules_out(record, cut, error)),
+      paired_with: paired_operations(log, record, does_fit, error),
+      in_spite_of: place.operations_around(record.span, error)
+        .filter(operation => agreement.rules_out(record, operation.open, error)),
     }
 
-    if not agreement.agrees(place.cuts, record, error) {
+    if not place.agrees(record, error) {
       against_map.push(clue)
     } else if record.power is :off {
       other_outages.push(clue)

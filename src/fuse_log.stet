@@ -3,7 +3,7 @@
 // The outages can't tell apart two transformers that are directly behind the same fuse, so a
 // place is named by that fuse.
 
-import ./agreement { ClockError }
+import ./agreement { ClockError, Record }
 import ./rows { BadRow }
 import ./spans { Span }
 import ./wiring { FuseId, Wiring }
@@ -16,18 +16,53 @@ pub type Place {
   pub readonly cuts: List<Span> = [],
   // The fuse that made each of the cuts.
   cut_by: List<FuseId> = [],
+  longest_cut: Duration = 0s,
   // This place and all those downstream.
   beyond: List<FuseId> = [],
 }
+  claim every later in 0..@cuts.size {
+    every earlier in 0..later { @cuts[earlier].from <= @cuts[later].from }
+  }
+  claim every cut in @cuts { cut.length() <= @longest_cut }
 
-// Returns the operations that made those of this place's cuts that pass the test.
-pub fn Place.operations_where(self, is_wanted: fn(Span) -> Bool) -> List<Operation> {
-  var found = List<Operation>()
-  for position, cut in @cuts {
-    if is_wanted(cut) { found.push(Operation { fuse: @cut_by[position], open: cut }) }
+fn Place.add(edit self, operation: Operation) {
+  claim @beyond == old @beyond
+  claim every cut: Span {
+    @cuts.has(cut) == ((old @cuts).has(cut) or cut == operation.open)
   }
 
-  found
+  at = @cuts.partition_point(cut => cut.from <= operation.open.from)
+  @cuts.insert(at, operation.open)
+  @cut_by.insert(at, operation.fuse)
+  @longest_cut = max(@longest_cut, operation.open.length())
+}
+
+// Returns the start and end of a run of cuts that has all those within the clock error of the span.
+fn Place.cuts_around(self, span: Span, error: ClockError) -> (Int, Int) {
+  claim 0 <= result.0 <= result.1 <= @cuts.size
+  claim every at, cut in @cuts {
+    if agreement.is_nearby(cut, span, error) { result.0 <= at < result.1 }
+  }
+
+  end = @cuts.partition_point(cut => cut.from - span.to <= error)
+  start = @cuts[..end].partition_point(cut => span.from - cut.from - @longest_cut > error)
+  (start, end)
+}
+
+// This takes little longer for a place with years of cuts, as it only reads those near the record.
+pub fn Place.agrees(self, record: Record, error: ClockError) -> Bool {
+  claim result == agreement.agrees(@cuts, record, error)
+
+  (start, end) = @cuts_around(record.span, error)
+  proof agreement.only_nearby_cuts_matter(@cuts, @cuts[start..end], record, error)
+  agreement.agrees(@cuts[start..end], record, error)
+}
+
+// Returns the operations that cut this place off within the clock error of the span, and perhaps
+// some earlier ones.
+pub fn Place.operations_around(self, span: Span, error: ClockError) -> List<Operation> {
+  (start, end) = @cuts_around(span, error)
+  List.filled_by(end - start, n => Operation { fuse: @cut_by[start + n], open: @cuts[start + n] })
 }
 
 pub type FuseLog {
@@ -147,10 +182,7 @@ fn cut_off(edit places: SideTable<FuseId, Place>, operation: Operation) {
   claim is_cut_off(old places, places, (old places)[operation.fuse].beyond, operation.open)
 
   beyond = copy places[operation.fuse].beyond
-  for place in beyond {
-    places[place].cuts.push(operation.open)
-    places[place].cut_by.push(operation.fuse)
-  }
+  for place in beyond { places[place].add(operation) }
 }
 
 spec fn is_cut_off(
@@ -205,6 +237,19 @@ pub fn FuseLog.new(map: Wiring, take logged: List<Operation>) -> FuseLog {
     repeats_make_no_difference(places[place].cuts, map.path(place), operations, old logged)
   }
 
+  prove every position, place in places.items {
+    every cut in place.cuts {
+      any operation in operations {
+        operation.open == cut and is_beyond(places.items, position, operation.fuse)
+      }
+    }
+  } by {
+    prove places[FuseId(position)].cuts.has(cut)
+    prove any operation in operations {
+      operation.open == cut and is_beyond(laid_out.items, position, operation.fuse)
+    }
+  }
+
   FuseLog { operations, places }
 }
 
@@ -246,7 +291,7 @@ pub fn FuseLog.places_explaining(self, outage: Span, error: ClockError) -> Set<F
           == (before.has(id) or (beyond[..position].has(id) and @explains_at(id, outage, error)))
       }
 
-      if agreement.explains(@places[place].cuts, outage, error) { places.add(place) }
+      if @places[place].agrees(Record { power: :off, span: outage }, error) { places.add(place) }
     }
   }
 
