@@ -1,3 +1,5 @@
+import random { Rng }
+
 // Returns each row's line and its cells in the columns a and b.
 fn read_back(text: Str) -> List<(Int, Text, Text)> {
   var found = List<(Int, Text, Text)>()
@@ -13,4 +15,49 @@ test "two other columns may have the same name" {
 
 test "spaces around a quoted cell are ignored" {
   expect read_back("a, b\n1, \"8 Creek Rd, rear\"") == [(2, "1", "8 Creek Rd, rear")]
+}
+
+test "a file that could be read two ways is still refused" {
+  expect read_back(each("a,b,A\n1,2,3", "a,b,b\n1,2,3")) fails BadRow { line: 1, .. }
+  expect read_back(each("a,b\n1", "a,b\n1,2,3", "a,b\n1,2,")) fails BadRow { line: 2, .. }
+}
+
+fn one_of(edit rng: Rng, choices: [Text]) -> Text { choices[rng.below(choices.size)] }
+
+fn untidy_line(edit rng: Rng, cells: [Text]) -> Text {
+  spaces: List<Text> = ["", "", " ", "\t "]
+  written = cells.map(value => {
+    is_quoted = value.has(',') or value.has('"') or value.has('\n') or rng.below(4) == 0
+    inner = if is_quoted { "\"" + value.replace("\"", "\"\"") + "\"" } else { copy value }
+    one_of(edit rng, spaces) + inner + one_of(edit rng, spaces)
+  })
+
+  written.join(",") + one_of(edit rng, ["\n", "\r\n"])
+}
+
+test "spaces, other columns and empty rows never change what's read" (seed: u64) {
+  var rng = random.new(seed)
+  var names: List<Text> = ["a", "B"]
+  for _ in 0..rng.below(4) { names.push(one_of(edit rng, ["", "note", "Note"])) }
+  rng.shuffle(edit names)
+  (some(a), some(b)) = (names.find("a"), names.find("B")) else panic("they were only shuffled")
+
+  var text = one_of(edit rng, ["", "\u{feff}"]), expected = List<(Int, Text, Text)>()
+  for position in 0..=rng.below(4) {
+    for _ in 0..rng.below(3) {
+      empty = List<Text>.filled(rng.below(7), "")
+      text.add(untidy_line(edit rng, empty))
+    }
+
+    if position == 0 {
+      text.add(untidy_line(edit rng, names))
+      continue
+    }
+
+    cells = names.map(_ => one_of(edit rng, ["7", "é x", "Elm Rd, rear", "12\" pole", "x\n \ny"]))
+    expected.push((text.count("\n") + 1, cells[a], cells[b]))
+    text.add(untidy_line(edit rng, cells))
+  }
+
+  expect read_back(text) == expected
 }
