@@ -52,3 +52,4 @@
   `on` records rule out are only counted.
 - Column names, kinds, `off` and `on` may be in any case, but ids have to match exactly. Spaces around
   a cell, other columns and empty rows are ignored. Each kind of thing on the map has its own ids.
+- A file is refused if a column that's read appears twice, or a row has too few or too many cells.

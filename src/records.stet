@@ -1,8 +1,7 @@
 // What the meters remember, and the reasons that a record can't be used.
 
-import csv
 import ./agreement { Power, Record }
-import ./rows { BadRow }
+import ./rows { BadRow, Cells }
 import ./wiring { MeterId, Wiring }
 
 pub table Reason | text: Str {
@@ -25,7 +24,7 @@ pub data Records { by_meter: SideTable<MeterId, Reported>, strays: List<SetAside
 
 data Row { meter: Str, record: Record, has_end: Bool }
 
-fn parse_row(cells: csv.Reader) -> Row {
+fn parse_row(cells: Cells) -> Row {
   meter = rows.filled_cell(cells, "meter")
   word = rows.filled_cell(cells, "power")
   power = Power.from_name(word.lower_ascii())

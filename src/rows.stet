@@ -7,35 +7,73 @@ import ./spans { Span }
 
 pub data BadRow { line: Int, problem: LogLine }
 
+type Header { line: Int, names: List<Text>, repeated: List<Text> }
+
+// The cells of one row, with one for each name in the header.
+pub type Cells { pub readonly line: Int, header: read Header, texts: [Text] }
+
 // Column names may be in any order and any case, and columns that aren't required are let through.
-pub fn for_each<E>(text: Str, required: [Str], handle: fn(csv.Reader) fails E) {
-  var row = open(text) catch e { fail from_parse_error(e) }
+pub fn for_each<E>(text: Str, required: [Str], handle: fn(Cells) fails E) {
+  // Trimming around quotes makes a copy of the file, which one without quotes is spared.
+  has_quotes = text.has('"')
+  leniency = csv.Leniency { trim_around_quotes: true }
+  trimmed: Text = if has_quotes { csv.repair(text, ',', leniency) } else { "" }
+  var reader = csv.reader(if has_quotes { trimmed[..] } else { text }, ',')
+  header = read_header(edit reader)
   for name in required {
-    if not row.names.any(found => found == name) {
-      fail BadRow { line: row.line, problem: "there's no column named {name}" }
+    if not header.names.any(found => found == name) {
+      fail BadRow { line: header.line, problem: "there's no column named {name}" }
     }
   }
 
-  while (row.next() catch e { fail from_parse_error(e) }) {
-    // Spreadsheets save rows of empty cells below the data.
-    if row.row.any(text_of_cell => not text_of_cell.is_blank()) { handle(row) }
+  while next_filled_row(edit reader) {
+    if reader.row.size != header.names.size {
+      fail BadRow {
+        line: reader.line,
+        problem: "a row has a different number of cells than the header",
+      }
+    }
+
+    handle(Cells { line: reader.line, header, texts: reader.row })
   }
 }
 
-fn open(text: Str) -> csv.Reader {
-  var reader = csv.named_reader(text, ',')
-  reader.rename_columns(name => name.trim().lower_ascii())
-  reader
+fn read_header(edit reader: csv.Reader) -> Header {
+  if not next_filled_row(edit reader) { return Header { line: 1, names: [], repeated: [] } }
+  names = reader.row.map(name => name.trim().lower_ascii())
+  var seen = Set<Text>(), repeated = Set<Text>()
+  for name in names {
+    if seen.has(name) { repeated.add(name) } else { seen.add(name) }
+  }
+
+  Header { line: reader.line, names, repeated: repeated.keys() }
+}
+
+// An empty row may have any number of cells. Spreadsheets save many, and a line of spaces has one.
+fn next_filled_row(edit reader: csv.Reader) -> Bool {
+  while (reader.next() catch e { fail from_parse_error(e) }) {
+    if reader.row.any(text => not text.is_blank()) { return true }
+  }
+
+  false
 }
 
 fn from_parse_error(e: csv.ParseError) -> BadRow {
   BadRow { line: e.line, problem: system.unquoted_line("{e.kind.message()}") }
 }
 
-// A column that the file doesn't have reads as empty.
-pub fn cell(row: csv.Reader, column: Str) -> Str { (row.get(column) else "").trim() }
+// A column that the file doesn't have reads as empty. A name may only be repeated if it's never
+// read.
+pub fn cell(row: Cells, column: Str) -> Str {
+  if row.header.repeated.any(name => name == column) {
+    fail BadRow { line: row.header.line, problem: "two columns are named {column}" }
+  }
 
-pub fn filled_cell(row: csv.Reader, column: Str) -> Str {
+  position = row.header.names.find_where(name => name == column) else return ""
+  row.texts[position].trim()
+}
+
+pub fn filled_cell(row: Cells, column: Str) -> Str {
   text = cell(row, column)
   if text.is_empty() {
     fail BadRow { line: row.line, problem: "the {column} cell is empty" }
@@ -45,7 +83,7 @@ pub fn filled_cell(row: csv.Reader, column: Str) -> Str {
 }
 
 // A time needs its offset, since a local time is ambiguous on the night that the clocks go back.
-pub fn time_cell(row: csv.Reader, column: Str) -> (Moment, time.Offset) {
+pub fn time_cell(row: Cells, column: Str) -> (Moment, time.Offset) {
   text = filled_cell(row, column)
   (timestamp, offset) = time.Timestamp.parse_zoned(text) catch _ {
     fail BadRow {
@@ -57,7 +95,7 @@ pub fn time_cell(row: csv.Reader, column: Str) -> (Moment, time.Offset) {
   (timestamp.moment(), offset)
 }
 
-pub fn span_cells(row: csv.Reader, from_column: Str, to_column: Str) -> Span {
+pub fn span_cells(row: Cells, from_column: Str, to_column: Str) -> Span {
   (from, offset) = time_cell(row, from_column)
   (to, _) = time_cell(row, to_column)
   if to < from {
