@@ -92,13 +92,7 @@ pub fn places_that_fit(
   }
 
   var does_fit = SideTable<FuseId, Bool>.filled(map.fuses, false)
-  for place: FuseId, _ in map.fuses {
-    invariant every done: FuseId {
-      if Int(done) < place { does_fit[done] == agrees_with_all(log, done, usable, error) }
-    }
-
-    does_fit[place] = fits(log, place, usable, error)
-  }
+  for place: FuseId, _ in map.fuses { does_fit[place] = fits(log, place, usable, error) }
 
   does_fit
 }
@@ -175,13 +169,6 @@ pub fn survey(map: Wiring, log: FuseLog, reported: Records, error: ClockError) -
   nothing = Diagnosis { usable: [], set_aside: [], verdict: :unchecked }
   var meters = SideTable<MeterId, Diagnosis>.filled(map.meters, nothing)
   for id: MeterId, _ in map.meters {
-    invariant meters.items.size == map.meters.size and id <= reported.by_meter.items.size
-    invariant every done: MeterId {
-      if Int(done) < id {
-        keeps_the_rules(meters[done], map, log, done, reported.by_meter[done], error)
-      }
-    }
-
     meters[id] = diagnose(map, log, id, reported.by_meter[id], error)
   }
 

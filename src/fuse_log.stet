@@ -54,6 +54,8 @@ pub fn Place.agrees(self, record: Record, error: ClockError) -> Bool {
   claim result == agreement.agrees(@cuts, record, error)
 
   (start, end) = @cuts_around(record.span, error)
+
+  // A cut that's further off than the clock error can neither explain a record nor contradict it.
   proof agreement.only_nearby_cuts_matter(@cuts, @cuts[start..end], record, error)
   agreement.agrees(@cuts[start..end], record, error)
 }
@@ -245,9 +247,6 @@ pub fn FuseLog.new(map: Wiring, take logged: List<Operation>) -> FuseLog {
     }
   } by {
     prove places[FuseId(position)].cuts.has(cut)
-    prove any operation in operations {
-      operation.open == cut and is_beyond(laid_out.items, position, operation.fuse)
-    }
   }
 
   FuseLog { operations, places }
