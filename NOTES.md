@@ -7,11 +7,26 @@
   this one, was silent about this one.
 - **Which outages are "usable"?** Here, those that pair with logged fuse operations at both ends.
   Any other could be a broken service drop, a blink or a bad clock, so it's set aside and counted.
+  That includes every outage of up to 10 minutes by default, even one that matches the log exactly,
+  and one that an `on` row overlaps by just a second. Using those would find more errors, and more
+  chance matches.
 - **What does "fit equally well" mean?** Here a transformer either agrees with everything or is
   out. Nothing is ranked, not even by how near the times are.
 - **Can a meter report only part of an outage?** Here it can't: where its `off` rows stop, the power
   is taken to have come back. If meters do lose pieces, a piece could pair with another fuse by
-  chance, and put a correctly drawn home on the list.
+  chance, and put a correctly drawn home on the list. So could rows that stop at 14:59:59 and go on at
+  15:00:00, since they count as two outages. The alternative is to join `off` rows across short gaps.
+- **Can the order of the log's own times be trusted?** Here it can't, within twice the clock error.
+  Say that a tap's fuse is logged as opening 4 minutes before its feeder closed, and stayed open for
+  hours. A meter whose power came back with the feeder still fits that tap, so it isn't listed if it's
+  drawn there, and the tap's transformers are candidates if it's listed. Trusting the order would rule
+  the tap out, but would list good homes when a time in the log is a few minutes off.
+- **How far should a wrong time in the log be forgiven?** Here, only for a meter's drawn fuses, and only
+  if it has an unpaired outage during the operation. If its outage was brief, unended or contradicted,
+  a fuse that was logged as closing late still lists a good home. If the fuse is a listed meter's real
+  one, its real transformer is ruled out. Forgiving more would set more `on` rows aside.
+- **Should part of a long `on` row be used?** Here a row is set aside whole, so one row for a whole
+  month loses that month's evidence, where daily rows lose a day's. The alternative is to trim it.
 
 ## Rules that must always hold
 
@@ -26,7 +41,7 @@
 ## Other rules
 
 - An outage no longer than twice the clock error is too brief to pair, and is set aside.
-- Operations with a gap of up to twice the clock error can explain one outage, or two.
+- Operations with a gap or an overlap of up to twice the clock error can explain one outage, or two.
 - An outage also shows that the meter had power just before it and just after it.
 - A meter's rows of one kind are joined where they overlap or touch. A gap is never filled.
   But two `on` rows stay apart if a brief operation of any fuse could have fallen between them, within

@@ -58,31 +58,36 @@ that the list is printed from. They cover every run that finishes, but don't sho
 Proved:
 
 - **A correctly drawn meter is never listed, and a listed meter's real transformer is among its
-  candidates,** as long as the log and the map's fuses and transformers are right, and the meter's
-  rows are true. Each end of a row may be out by the clock error, and any number of fuses may be
-  open. Rows may be repeated, split or missing, but an outage that's reported has to be reported in
-  full, since a part of one can pair with the wrong fuse ([src/truth.stet](src/truth.stet)).
+  candidates,** as long as the log is right and has the cause of every outage, the map's fuses and
+  transformers are right, and the meter's rows are true. Each end of a row may be out by the clock
+  error, and any number of fuses may be open. Rows may be repeated, split or missing. But a part of an
+  outage can pair with the wrong fuse, so one that's reported has to be reported from its start, and
+  either to its end or to a later row that has no end ([src/truth.stet](src/truth.stet)).
 - **A meter is listed exactly when one of its usable records disagrees with where it's drawn.** Its
   candidates are all of the transformers that agree with every usable record, and no others. With no
   usable records it's unchecked. Its evidence against the map is exactly the records that disagree.
 - **Silence never turns into power, or into an outage.** Each moment of a usable record is in one of
   that meter's own rows, of the same kind.
 - **No meter's row is dropped.** All of it is in a usable record, or in one that was set aside. And
-  it's only left out as contradicted, too brief, unpaired or mistimed if that's so.
+  it's only left out as unended, contradicted, too brief, unpaired or mistimed if that's so. An `on`
+  row is never lost because of the `on` rows next to it.
 - **A place is cut off by the logged operations of the fuses between it and the substation:** all of
   them, and no others.
 - A place never agrees with an `on` record during which it was dark, or with an outage during which
   it had power, at a moment that's more than the clock error from any operation's start or end.
+  So where two operations overlap only briefly, a place can agree with a meter whose power came back
+  between them. NOTES.md asks whether that's wanted.
 
 Only tested:
 
 - Parsing the files, looking up names, refusing mistakes, and passing each step's result to the next.
-- That every record which should be set aside is, that rows are set aside as unended or not on the
-  map only when they are, and that `on` rows are joined wherever they may be. The whole survey is
-  compared with a slow model in 4,000 made-up storms, and in half of them with the truth too. They
-  have several meters and transformers, blinks, and split, repeated, contradictory, unended and
-  zero-length rows.
+- That every record which should be set aside is, that rows are set aside as not on the map only when
+  they aren't on it, and that `on` rows are joined wherever they may be. The whole survey is compared
+  with a slow model in 4,000 made-up storms, and in half of them with the truth too. They have several
+  meters and transformers, blinks, and split, repeated, contradictory, unended and zero-length rows.
 - The printed list. For 1,000 more storms it's read back, and has to have exactly the model's meters,
   transformers, records and counts. The operations shown with an outage have to account for it, but
   which are chosen, and which other fuses are shown as ruled out, is checked only on fixed cases.
-- Size: 100,000 meters, 10,000 operations and 1.5 million records take about 2 seconds and 160 MB.
+- Size: 100,000 meters, 10,000 operations and 1.5 million records take about 3 seconds and 160 MB.
+  A file with quotes in it is held in memory twice. Hundreds of outages behind one breaker, or
+  thousands of meters on one transformer, take seconds too.
