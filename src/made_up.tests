@@ -1,12 +1,11 @@
 // Makes up networks, storms, and what the meters remember of them. It calls none of the program's
-// code. Times are whole minutes, and fuses, transformers and meters are numbered from 0.
+// code. Times are whole ticks, and fuses, transformers and meters are numbered from 0.
 
 import random { Rng }
-import ./samples { cells }
 
 pub const fuse_count = 6
 pub const meter_count = 3
-const last_minute = 120
+const last_tick = 120
 
 pub data Cut { from: Int, to: Int, fuse: Int }
 pub data Report { from: Int, to: Int, is_off: Bool }
@@ -22,13 +21,17 @@ pub data Storm {
   drawn_on: List<Int>,
   cuts: List<Cut>,
   error: Int,
+  tick: Duration,
   rows: List<Row> = [],
 }
 
 pub Cut is Ordered
 pub Report is Ordered
 
-fn network_and_cuts(edit rng: Rng) -> Storm {
+// The whole ticks in a second.
+pub fn Storm.second(self) -> Int { 1s / @tick }
+
+fn network_and_cuts(edit rng: Rng, tick: Duration) -> Storm {
   upstream: List<Int?> = List.filled_by(fuse_count, fuse => {
     feeder = rng.below(fuse + 1)
     if feeder == fuse { none } else { feeder }
@@ -46,7 +49,7 @@ fn network_and_cuts(edit rng: Rng) -> Storm {
 
   fuse_of = List.filled_by(rng.between(1, 36), _ => rng.below(fuse_count))
   drawn_on = List.filled_by(meter_count, _ => rng.below(min(fuse_of.size, 4)))
-  Storm { upstream, fuse_of, drawn_on, cuts, error: rng.below(4) }
+  Storm { upstream, fuse_of, drawn_on, cuts, error: rng.below(4), tick }
 }
 
 pub fn Storm.cuts_at(self, place: Int) -> List<Cut> {
@@ -55,7 +58,7 @@ pub fn Storm.cuts_at(self, place: Int) -> List<Cut> {
 }
 
 // The stretches with and without power, if it's off for just these times. It looks at each half
-// minute, so that it sees an outage with no length.
+// tick, so that it sees an outage with no length.
 pub fn stretches(dark: [(Int, Int)], first: Int, last: Int) -> List<Report> {
   var found = List<Report>()
   for half in 2 * first..=2 * last {
@@ -72,7 +75,7 @@ pub fn stretches(dark: [(Int, Int)], first: Int, last: Int) -> List<Report> {
 
 // What a meter at this place goes through, from one change of power to the next.
 fn Storm.truth_at(self, place: Int) -> List<Report> {
-  stretches(@cuts_at(place).map(cut => (cut.from, cut.to)), 0, last_minute)
+  stretches(@cuts_at(place).map(cut => (cut.from, cut.to)), 0, last_tick)
 }
 
 // Moves each end by its own amount, and forgets a quarter of the stretches. One change of power
@@ -94,21 +97,22 @@ fn Row.without_end(self) -> Row {
   Row { ..self, report: Report { ..@report, to: @report.from }, has_end: false }
 }
 
-// Writes each report whole, twice, with no end, or in two pieces that touch or overlap. The
-// repeat, or the second piece, may have no end.
-fn Storm.add_rows(edit self, edit rng: Rng, meter: Int, reports: [Report]) {
+// Writes each report whole, twice, with no end, or in two pieces that overlap or are at most
+// max_gap apart. The repeat, or the second piece, may have no end.
+fn Storm.add_rows(edit self, edit rng: Rng, meter: Int, reports: [Report], max_gap: Int = 0) {
   for report in reports {
     middle = rng.between(report.from, report.to)
     whole = Row { meter, report }
     start = Row { meter, report: Report { ..report, to: middle } }
-    touching = Row { meter, report: Report { ..report, from: middle } }
+    resumed = rng.between(middle, min(middle + max_gap, report.to))
+    rest = Row { meter, report: Report { ..report, from: resumed } }
     overlapping = Row { meter, report: Report { ..report, from: rng.between(report.from, middle) } }
     @rows.append(match rng.below(16) {
       0 => [whole, whole]
       1 => [whole.without_end()]
       2 => [whole, whole.without_end()]
-      3 | 4 => [start, touching]
-      5 => [start, touching.without_end()]
+      3 | 4 => [start, rest]
+      5 => [start, rest.without_end()]
       6 => [start, overlapping]
       // Pieces that started together would read as case 2, and tell of a shorter outage.
       7 if overlapping.report.from > report.from => [start, overlapping.without_end()]
@@ -119,9 +123,32 @@ fn Storm.add_rows(edit self, edit rng: Rng, meter: Int, reports: [Report]) {
   rng.shuffle(edit @rows)
 }
 
+// Cuts each ended `off` row in two with up to a second missing, unless an `on` row is there.
+pub fn Storm.with_outages_cut(self, edit rng: Rng) -> Storm {
+  var rows = List<Row>()
+  for row in @rows {
+    stop = rng.between(row.report.from, row.report.to)
+    resumed = rng.between(stop, min(stop + @second(), row.report.to))
+    has_power = @rows.any(other => {
+      Report { from, to, is_off } = other.report
+      other.meter == row.meter and not is_off and from < resumed and stop < to
+    })
+
+    if row.report.is_off and row.has_end and not has_power {
+      rows.push(Row { ..row, report: Report { ..row.report, to: stop } })
+      rows.push(Row { ..row, report: Report { ..row.report, from: resumed } })
+    } else {
+      rows.push(row)
+    }
+  }
+
+  rng.shuffle(edit rows)
+  Storm { ..self, rows }
+}
+
 // Every meter's times are within the clock error. Also returns each one's real transformer.
-pub fn honest_storm(edit rng: Rng) -> (Storm, List<Int>) {
-  var storm = network_and_cuts(edit rng)
+pub fn honest_storm(edit rng: Rng, tick: Duration = 1m) -> (Storm, List<Int>) {
+  var storm = network_and_cuts(edit rng, tick)
   really_on = storm.drawn_on.map(drawn => {
     if rng.below(2) == 0 { drawn } else { rng.below(storm.fuse_of.size) }
   })
@@ -134,22 +161,22 @@ pub fn honest_storm(edit rng: Rng) -> (Storm, List<Int>) {
   (storm, really_on)
 }
 
-// The meters are moved partway through, may have bad clocks, and may invent a row. One of them
-// isn't on the map.
-pub fn wild_storm(edit rng: Rng) -> Storm {
-  var storm = network_and_cuts(edit rng)
+// The meters are moved partway through, may have bad clocks, and may invent a row or lose up to two
+// seconds of one. One of them isn't on the map.
+pub fn wild_storm(edit rng: Rng, tick: Duration = 1m) -> Storm {
+  var storm = network_and_cuts(edit rng, tick)
   for meter in 0..=meter_count {
-    moved_at = rng.below(last_minute)
+    moved_at = rng.below(last_tick)
     before = storm.truth_at(rng.below(fuse_count)).filter(report => report.to < moved_at)
     after = storm.truth_at(rng.below(fuse_count)).filter(report => report.from > moved_at)
     error = rng.below(5)
     var reports = remember(edit rng, before + after, error)
     if rng.below(3) == 0 {
-      from = rng.below(last_minute)
+      from = rng.below(last_tick)
       reports.push(Report { is_off: rng.below(2) == 0, from, to: from + rng.below(15) })
     }
 
-    storm.add_rows(edit rng, meter, reports)
+    storm.add_rows(edit rng, meter, reports, max_gap: 2 * storm.second())
   }
 
   storm
@@ -170,17 +197,19 @@ pub fn Storm.map_text(self) -> Text {
   text
 }
 
+fn Storm.moment(self, ticks: Int) -> Moment { Moment.epoch() + ticks * @tick }
+
 pub fn Storm.log_text(self) -> Text {
-  "fuse,opened,closed\n" + @cuts.map(cut => "F{cut.fuse},{cells(cut.from, cut.to)}\n").join("")
+  lines = @cuts.map(cut => "F{cut.fuse},{@moment(cut.from)},{@moment(cut.to)}\n")
+  "fuse,opened,closed\n" + lines.join("")
 }
 
 pub fn Storm.records_text(self) -> Text {
   var text = "meter,power,from,to\n"
   for row in @rows {
-    span = samples.span(row.report.from, row.report.to)
     power = if row.report.is_off { "off" } else { "on" }
-    to = if row.has_end { "{span.to}" } else { "" }
-    text.add("M{row.meter},{power},{span.from},{to}\n")
+    to = if row.has_end { "{@moment(row.report.to)}" } else { "" }
+    text.add("M{row.meter},{power},{@moment(row.report.from)},{to}\n")
   }
 
   text

@@ -32,8 +32,8 @@ pub fn agrees(cuts: [Cut], report: Report, error: Int) -> Bool {
   if not cuts.all(cut => allows(report, cut, error)) { return false }
   if not report.is_off { return true }
 
-  for minute in report.from..report.to {
-    if not cuts.any(cut => cut.from - error <= minute < cut.to + error) { return false }
+  for tick in report.from..report.to {
+    if not cuts.any(cut => cut.from - error <= tick < cut.to + error) { return false }
   }
 
   cuts.any(cut => (cut.from - report.from).abs() <= error)
@@ -47,10 +47,24 @@ pub fn places_that_fit(storm: Storm, reports: [Report]) -> List<Int> {
   })
 }
 
-fn join_outages(rows: [Report]) -> List<Report> {
-  first = rows.map(row => row.from).min() else return []
-  last = rows.map(row => row.to).max() else return []
-  made_up.stretches(rows.map(row => (row.from, row.to)), first, last).filter(found => found.is_off)
+// An `off` row runs on to any other that starts within a second, unless an `on` row is in between.
+fn join_outages(storm: Storm, ended: [Report], unended: [Report]) -> List<Report> {
+  rows = ended + unended
+  var dark = List<(Int, Int)>()
+  for row in ended.filter(report => report.is_off) {
+    dark.push((row.from, row.to))
+    for next in rows.filter(
+      report => report.is_off and 0 < report.from - row.to <= storm.second()
+    ) {
+      if not rows.any(other => not other.is_off and overlaps(other, row.to, next.from)) {
+        dark.push((row.from, next.from))
+      }
+    }
+  }
+
+  first = dark.map(((from, _)) => from).min() else return []
+  last = dark.map(((_, to)) => to).max() else return []
+  made_up.stretches(dark, first, last).filter(found => found.is_off)
 }
 
 // Joining mustn't rule out an operation that the two rows allow when they're apart.
@@ -95,7 +109,7 @@ pub fn finding(storm: Storm, meter: Int) -> Finding {
   }
 
   drawn = storm.fuse_of[storm.drawn_on[meter]]
-  outages = join_outages(ended.filter(report => report.is_off))
+  outages = join_outages(storm, ended, unended)
   powered = ended.filter(report => not report.is_off)
 
   // A row with no end speaks for the moment that it starts.

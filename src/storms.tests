@@ -4,28 +4,29 @@ import random
 import ./agreement { Record }
 import ./diagnosis
 import ./fuse_log
-import ./made_up { Report, Storm }
+import ./made_up { Report, Storm, meter_count }
 import ./model { Answer, Aside, Finding }
 import ./records { Reason, SetAside }
 import ./wiring
 
-fn as_report(record: Record) -> Report {
-  from = record.span.from.seconds() / 60
-  Report { is_off: record.power is :off, from, to: record.span.to.seconds() / 60 }
+fn as_report(record: Record, tick: Duration) -> Report {
+  from = (record.span.from - Moment.epoch()) / tick
+  Report { is_off: record.power is :off, from, to: (record.span.to - Moment.epoch()) / tick }
 }
 
-fn as_asides(set_aside: [SetAside]) -> List<Aside> {
+fn as_asides(set_aside: [SetAside], tick: Duration) -> List<Aside> {
   model.in_order(set_aside.map(aside => Aside {
-    report: as_report(aside.record),
+    report: as_report(aside.record, tick),
     reason: aside.reason,
   }))
 }
 
 // What the program finds for each meter, and last for the one that isn't on the map.
 fn program_findings(storm: Storm) -> List<Finding> {
+  tick = storm.tick
   map = wiring.read(storm.map_text())
   log = fuse_log.read(storm.log_text(), map)
-  survey = diagnosis.survey(map, log, records.read(storm.records_text(), map), storm.error * 1m)
+  survey = diagnosis.survey(map, log, records.read(storm.records_text(), map), storm.error * tick)
   on_map = survey.meters.items.map(found => {
     answer: Answer = match found.verdict {
       :unchecked => :unchecked
@@ -33,11 +34,11 @@ fn program_findings(storm: Storm) -> List<Finding> {
       :elsewhere(ids) => :elsewhere(ids.map(id => Int(id)))
     }
 
-    usable = found.usable.map(as_report).sorted()
-    Finding { answer, usable, set_aside: as_asides(found.set_aside) }
+    usable = found.usable.map(record => as_report(record, tick)).sorted()
+    Finding { answer, usable, set_aside: as_asides(found.set_aside, tick) }
   })
 
-  on_map + [Finding { answer: :unchecked, usable: [], set_aside: as_asides(survey.strays) }]
+  on_map + [Finding { answer: :unchecked, usable: [], set_aside: as_asides(survey.strays, tick) }]
 }
 
 test "a correctly drawn meter is never listed, and a listed one's real transformer is named" {
@@ -59,12 +60,45 @@ test "a correctly drawn meter is never listed, and a listed one's real transform
   expect listed > 600
 }
 
+test "that holds for outages that are cut too, if the clock error has a second to spare" {
+  set_time_limit(120s)
+  tick = each(1s, 500ms)
+  var rng = random.new(4), listed = 0
+  for _ in 0..1000 {
+    (whole, really_on) = made_up.honest_storm(edit rng, tick)
+    storm = Storm { ..whole.with_outages_cut(edit rng), error: whole.error + whole.second() }
+    findings = program_findings(storm)
+    for meter, real in really_on {
+      if findings[meter].answer is :elsewhere(candidates) {
+        expect real != storm.drawn_on[meter] and candidates.has(real)
+        listed += 1
+      }
+    }
+  }
+
+  expect listed > 200
+}
+
+test "cutting up to a second out of an outage's rows changes nothing that's found" {
+  set_time_limit(120s)
+  tick = each(1s, 500ms)
+  var rng = random.new(5)
+  for _ in 0..1000 {
+    storm = made_up.wild_storm(edit rng, tick)
+    cut = storm.with_outages_cut(edit rng)
+
+    // The rows of a meter that isn't on the map are never joined.
+    expect program_findings(cut)[..meter_count] == program_findings(storm)[..meter_count]
+  }
+}
+
 test "the survey matches the model, even for a meter that was moved or has a bad clock" {
   set_time_limit(120s)
+  tick = each(1m, 1s, 500ms)
   var rng = random.new(2), with_none = 0, with_one = 0, with_several = 0
   var reasons = List<Reason>()
   for _ in 0..2000 {
-    storm = made_up.wild_storm(edit rng)
+    storm = made_up.wild_storm(edit rng, tick)
     for meter, found in program_findings(storm) {
       expect found == model.finding(storm, meter)
       reasons.append(found.set_aside.map(aside => aside.reason))
