@@ -18,15 +18,37 @@ pub spec fn is_left_open(span: Span, rows: Reported) -> Bool {
   any row in rows.unended { row.power is :off and span.from < row.span.from <= span.to }
 }
 
+// The meter's `off` rows stop at `from`, and another starts at `to`, at most a second later. That
+// row needn't have an end. No `on` row overlaps the gap.
+pub spec fn is_short_gap(from: Moment, to: Moment, rows: Reported) -> Bool {
+  opaque
+  0 < to.micros() - from.micros() <= 1s.micros()
+    and (any row in rows.ended { row.power is :off and row.span.to == from })
+    and ((any row in rows.ended { row.power is :off and row.span.from == to })
+      or any row in rows.unended { row.power is :off and row.span.from == to })
+    and (every row in rows.ended { row.span.to <= from or to <= row.span.from })
+    and every row in rows.unended {
+      row.power is :off or row.span.to <= from or to <= row.span.from
+    }
+}
+
 // An outage may be written in pieces. Each end of a piece is the outage's own, within the clock
-// error, or else another `off` row carries on from it. That row needn't have an end.
+// error, or else another `off` row carries on from it, at once or after a short gap. That row
+// needn't have an end. A short gap counts as part of the piece before it, so against the clock
+// error, since the rows can't show whether the power came back.
 spec fn is_piece_of(piece: Span, real: Span, rows: Reported, error: ClockError) -> Bool {
   is_within(piece, real, error)
-    and (is_reported_at(real.from, piece.from, error) or any row in rows.ended {
-      row.power is :off and row.span.from < piece.from <= row.span.to
+    and (every next: Moment {
+      if is_short_gap(piece.to, next, rows) { next.micros() <= real.to.micros() + error.micros() }
     })
+    and (is_reported_at(real.from, piece.from, error)
+      or (any stop: Moment { is_short_gap(stop, piece.from, rows) })
+      or any row in rows.ended {
+        row.power is :off and row.span.from < piece.from <= row.span.to
+      })
     and (is_reported_at(real.to, piece.to, error)
       or is_left_open(piece, rows)
+      or (any next: Moment { is_short_gap(piece.to, next, rows) })
       or any row in rows.ended {
         row.power is :off and row.span.from <= piece.to < row.span.to
       })
