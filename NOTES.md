@@ -12,10 +12,6 @@
   chance matches.
 - **What does "fit equally well" mean?** Here a transformer either agrees with everything or is
   out. Nothing is ranked, not even by how near the times are.
-- **Can a meter report only part of an outage?** Here it can't: where its `off` rows stop, the power
-  is taken to have come back. If meters do lose pieces, a piece could pair with another fuse by
-  chance, and put a correctly drawn home on the list. So could rows that stop at 14:59:59 and go on at
-  15:00:00, since they count as two outages. The alternative is to join `off` rows across short gaps.
 - **Can the order of the log's own times be trusted?** Here it can't, within twice the clock error.
   Say that a tap's fuse is logged as opening 4 minutes before its feeder closed, and stayed open for
   hours. A meter whose power came back with the feeder still fits that tap, so it isn't listed if it's
@@ -30,22 +26,31 @@
 
 ## Rules that must always hold
 
-1. A meter that reported nothing is never assumed to have had power.
+1. A meter that reported nothing is never assumed to have had power. Nor is a gap in a meter's rows
+   ever taken for power.
 2. A proposed transformer agrees with every usable record of that meter.
 3. When several transformers fit, all of them are listed and none is chosen.
 4. No crew is sent to a correctly drawn home because its meter's clock was off by no more than the
-   allowance, or because several fuses were open at once.
+   allowance, or because several fuses were open at once. A gap that's filled between two `off` rows
+   counts against the allowance.
 5. Every meter with a usable record that contradicts the map is on the list, with that record.
 6. No input is dropped quietly: a row is used, counted as set aside, or refused with its line.
+7. Cutting an outage's row in two, with up to a second missing between the pieces and no `on` row
+   there, never changes whether its meter is listed, or its candidates.
 
 ## Other rules
 
 - An outage no longer than twice the clock error is too brief to pair, and is set aside.
 - Operations with a gap or an overlap of up to twice the clock error can explain one outage, or two.
 - An outage also shows that the meter had power just before it and just after it.
-- A meter's rows of one kind are joined where they overlap or touch. A gap is never filled.
-  But two `on` rows stay apart if a brief operation of any fuse could have fallen between them, within
-  the clock error. So only a single row that runs through a blink shows that the meter kept its power.
+- Where a meter's `off` rows stop at most a second before another starts, they're read as running on
+  to that start, unless one of its `on` rows overlaps the gap. After any other stop, the outage is
+  taken to be over. No other gap is filled.
+- An unended row is read as the moment that it starts. So an `on` one overlaps a gap only if it starts
+  strictly inside it. An `off` one never runs on to the next row, or keeps a gap from being filled.
+- A meter's rows of one kind are joined where they overlap or touch. But two `on` rows stay apart if
+  a brief operation of any fuse could have fallen between them, within the clock error. So only a
+  single row that runs through a blink shows that the meter kept its power.
 - Where `off` and `on` overlap, the whole outage and the `on` rows that it overlaps are set aside.
   Rows that only touch don't overlap, even if the outage between two `on` rows has no length.
 - If an unpaired outage overlaps an operation of a drawn fuse, a time is probably wrong. So the
@@ -54,8 +59,8 @@
   refused if it has no end or its fuse isn't on the map, as skipping it could put good homes on the
   list.
 - A row with no end still contradicts a row of the other kind that runs through its start. And an
-  outage has no end if an unended `off` row starts during it, or just as it stops. One that starts
-  just as it starts is only an earlier copy, and the outage is used.
+  outage has no end if an unended `off` row starts during it, or just as it stops, once its gaps are
+  filled. One that starts just as it starts is only an earlier copy, and the outage is used.
 - A repeated operation counts once, and so does a joined record. Rows that are set aside before
   joining (unended, not on the map, or any `on` row) count each time that they appear.
 - The map is taken to have been the same throughout. A meter that was moved partway through may be

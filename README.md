@@ -46,6 +46,11 @@ ended, and kept it dark in between, all within the clock error. An `on` row agre
 fuses was open. An outage that agrees with no place on the map is set aside. A meter is listed if a
 usable record disagrees with its drawn transformer. NOTES.md has the finer rules.
 
+`off` rows that are at most a second apart are one outage, unless an `on` row overlaps the gap. So an
+export may stop at 23:59:59 and go on at 00:00:00. The rows can't show whether the power really came
+back for that second, so **it counts against the clock error:** by default, a meter that has such a
+gap between two real outages is only sure to be judged fairly if its times are within 4m59s.
+
 Outages can't tell apart transformers that are directly behind the same fuse. And an outage with an
 unlogged cause can match some other fuse by chance, so an entry with one outage is the weakest.
 
@@ -62,12 +67,15 @@ Proved:
   transformers are right, and the meter's rows are true. Each end of a row may be out by the clock
   error, and any number of fuses may be open. Rows may be repeated, split or missing. But a part of an
   outage can pair with the wrong fuse, so one that's reported has to be reported from its start, and
-  either to its end or to a later row that has no end ([src/truth.stet](src/truth.stet)).
+  either to its end or to a later row that has no end. Up to a second may be missing between its rows,
+  if no `on` row is there. A row before any such gap has to be within the clock error when it's read
+  as running on through it ([src/truth.stet](src/truth.stet)).
 - **A meter is listed exactly when one of its usable records disagrees with where it's drawn.** Its
   candidates are all of the transformers that agree with every usable record, and no others. With no
   usable records it's unchecked. Its evidence against the map is exactly the records that disagree.
-- **Silence never turns into power, or into an outage.** Each moment of a usable record is in one of
-  that meter's own rows, of the same kind.
+- **Silence never turns into power.** Each moment of a usable record is in one of that meter's own
+  rows, of the same kind. The one exception is for an outage: a gap of up to a second between two
+  `off` rows, which no `on` row overlaps.
 - **No meter's row is dropped.** All of it is in a usable record, or in one that was set aside. And
   it's only left out as unended, contradicted, too brief, unpaired or mistimed if that's so. An `on`
   row is never lost because of the `on` rows next to it.
@@ -83,8 +91,9 @@ Only tested:
 - Parsing the files, looking up names, refusing mistakes, and passing each step's result to the next.
 - That every record which should be set aside is, that rows are set aside as not on the map only when
   they aren't on it, and that `on` rows are joined wherever they may be. The whole survey is compared
-  with a slow model in 4,000 made-up storms, and in half of them with the truth too. They have several
-  meters and transformers, blinks, and split, repeated, contradictory, unended and zero-length rows.
+  with a slow model in 8,000 made-up storms, and with the truth in 4,000. They have several meters and
+  transformers, blinks, and split, cut, repeated, contradictory, unended and zero-length rows.
+- That cutting up to a second out of an outage's rows changes nothing that's found, in 2,000 storms.
 - The printed list. For 1,000 more storms it's read back, and has to have exactly the model's meters,
   transformers, records and counts. The operations shown with an outage have to account for it, but
   which are chosen, and which other fuses are shown as ruled out, is checked only on fixed cases.

@@ -6,6 +6,9 @@ import ./records { Reported, SetAside }
 import ./spans { Span, Timeline }
 import ./truth
 
+// An export may stop an outage at 23:59:59, and go on with it at 00:00:00.
+const max_gap = 1s
+
 fn spans_of(records: [Record], power: Power) -> List<Span> {
   records.filter(record => record.power == power).map(record => record.span)
 }
@@ -17,10 +20,23 @@ pub spec fn says(records: [Record], power: Power, moment: Moment) -> Bool {
   }
 }
 
-// Silence never turns into power, or into an outage.
-pub spec fn adds_nothing(record: Record, reported: [Record]) -> Bool {
+spec fn adds_nothing(record: Record, records: [Record]) -> Bool {
   every moment: Moment {
-    if record.span.from <= moment <= record.span.to { says(reported, record.power, moment) }
+    if record.span.from <= moment <= record.span.to { says(records, record.power, moment) }
+  }
+}
+
+// Silence never turns into power. It only turns into an outage in a short gap between `off` rows.
+pub spec fn keeps_silence(record: Record, reported: Reported) -> Bool {
+  every moment: Moment {
+    if record.span.from <= moment <= record.span.to {
+      says(reported.ended, record.power, moment)
+        or (record.power is :off and any from: Moment {
+          any to: Moment {
+            from < moment <= to and truth.is_short_gap(from, to, reported)
+          }
+        })
+    }
   }
 }
 
@@ -138,15 +154,60 @@ pub fn join_power(log: FuseLog, judged: [Record], error: ClockError) -> List<Rec
   judged.filter(record => record.power is :off) + powered.map(span => Record { power: :on, span })
 }
 
-fn join_outages(reported: [Record]) -> Timeline {
+// Returns the gaps that an outage is read as running on through. Some may be repeated.
+fn short_gaps(reported: Reported) -> List<Span> {
+  claim every gap in result { truth.is_short_gap(gap.from, gap.to, reported) }
+  claim every from: Moment {
+    every to: Moment {
+      if truth.is_short_gap(from, to, reported) {
+        any gap in result { gap.from == from and gap.to == to }
+      }
+    }
+  }
+
+  ended = spans_of(reported.ended, :off)
+  starting = ended + spans_of(reported.unended, :off)
+  near = spans.gaps_before(starting, ended, max_gap)
+
+  prove every from: Moment {
+    every to: Moment {
+      if truth.is_short_gap(from, to, reported) {
+        any gap in near { gap.from == from and gap.to == to }
+      }
+    }
+  } by {
+    prove any span in ended { span.to == from }
+    prove any span in starting { span.from == to }
+    prove every span in ended { span.to <= from or to <= span.from }
+  }
+
+  // An unended `off` row in the gap doesn't keep the outage from being judged whole.
+  spans.clear_of(near, reported.ended.map(row => row.span) + spans_of(reported.unended, :on))
+}
+
+fn join_outages(reported: Reported) -> Timeline {
   claim every outage in result.spans { truth.is_joined_outage(outage, reported) }
-  claim every row in reported {
+  claim every outage in result.spans {
+    keeps_silence(Record { power: :off, span: outage }, reported)
+  }
+
+  claim every row in reported.ended {
     if row.power is :off {
       any outage in result.spans { outage.covers(row.span) }
     }
   }
 
-  Timeline(spans_of(reported, :off))
+  Timeline(spans_of(reported.ended, :off) + short_gaps(reported))
+}
+
+// The moments at which the `off` rows with no end start.
+fn unended_starts(reported: Reported) -> Timeline {
+  claim every start in result.spans {
+    start.from == start.to
+      and any row in reported.unended { row.power is :off and row.span.from == start.from }
+  }
+
+  Timeline(spans_of(reported.unended, :off).map(span => Span { ..span, to: span.from }))
 }
 
 // If the rows are true of a place, then the record agrees with that place.
@@ -165,7 +226,7 @@ pub spec fn is_faithful(
 // The record is one of the meter's rows of power, or all the ended rows of one of its outages.
 pub spec fn is_as_reported(record: Record, reported: Reported) -> Bool {
   match record.power {
-    :off => truth.is_joined_outage(record.span, reported.ended)
+    :off => truth.is_joined_outage(record.span, reported)
     :on => reported.ended.has(record)
   }
 }
@@ -190,10 +251,10 @@ pub proof fn whole_record_is_faithful(
   }
 }
 
-spec fn has_outage_during(rows: [Record], span: Span) -> Bool {
-  any outage: Span {
+spec fn has_outage_during(rows: Reported, span: Span) -> Bool {
+  (any outage: Span {
     truth.is_joined_outage(outage, rows) and outage.overlaps(span)
-  }
+  }) or any row in rows.unended { row.power is :off and span.from < row.span.from < span.to }
 }
 
 spec fn has_power_during(rows: [Record], span: Span) -> Bool {
@@ -204,7 +265,7 @@ pub spec fn is_contradicted(record: Record, reported: Reported) -> Bool {
   span = record.span
   is_as_reported(record, reported) and match record.power {
     :off => has_power_during(reported.ended, span) or has_power_during(reported.unended, span)
-    :on => has_outage_during(reported.ended, span) or has_outage_during(reported.unended, span)
+    :on => has_outage_during(reported, span)
   }
 }
 
@@ -214,7 +275,7 @@ pub data Reconciled { kept: List<Record>, set_aside: List<SetAside> }
 // power are kept as they were written. A row with no end is set aside, but it still contradicts
 // what runs through its start.
 pub fn reconcile(meter: Str, reported: Reported) -> Reconciled {
-  claim every record in result.kept { adds_nothing(record, reported.ended) }
+  claim every record in result.kept { keeps_silence(record, reported) }
   claim every record in result.kept { is_as_reported(record, reported) }
   claim every aside in result.set_aside {
     match aside.reason {
@@ -229,8 +290,8 @@ pub fn reconcile(meter: Str, reported: Reported) -> Reconciled {
     any aside in result.set_aside { aside.record == row and aside.reason is :no_end }
   }
 
-  outages = join_outages(reported.ended)
-  unended_outages = join_outages(reported.unended)
+  outages = join_outages(reported)
+  unended_outages = unended_starts(reported)
   is_disputed =
     outages.overlapped_by(spans_of(reported.ended, :on) + spans_of(reported.unended, :on))
 

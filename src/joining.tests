@@ -33,3 +33,36 @@ test "an outage with no length is contradicted only by a row of power that runs 
   expect reconciled([on(0, 60), off(60, 60), on(60, 120)]) == ([off(60, 60), on(0, 120)], [])
   expect reconciled([on(0, 120), off(60, 60)]) == ([], [off(60, 60), on(0, 120)])
 }
+
+fn at_ms(power: Power, from: Int, to: Int) -> Record {
+  Record { power, span: Span { from: Moment.from_ms(from), to: Moment.from_ms(to) } }
+}
+
+// The outages that are kept.
+fn outages(ended: [Record], unended: [Record] = []) -> List<Record> {
+  reconcile("ann", Reported { ended, unended }).kept.filter(record => record.power is :off)
+}
+
+test "a gap between outages is filled if it's a second at most, and no row of power overlaps it" {
+  pieces = [at_ms(:off, 0, 5000), at_ms(:off, 6000, 9000)]
+  expect outages(pieces) == [at_ms(:off, 0, 9000)]
+  expect outages(pieces + [at_ms(:on, each(5000, 5500), 5500)]) == pieces
+  expect outages(pieces, [at_ms(:on, 5500, 5500)]) == pieces
+
+  apart = [at_ms(:off, 0, 5000), at_ms(:off, 6001, 9000)]
+  expect outages(apart) == apart
+}
+
+test "a moment of power at the edge of a short gap contradicts the whole outage" {
+  edge = each(5000, 6000)
+  expect outages([at_ms(:off, 0, 5000), at_ms(:off, 6000, 9000)], [at_ms(:on, edge, edge)]) == []
+}
+
+test "an outage runs on to a row with no end, which itself runs on to nothing" {
+  first = at_ms(:off, 0, 5000)
+  unended = [at_ms(:off, 5500, 5500)]
+  expect outages([first], unended) == [at_ms(:off, 0, 5500)]
+  expect outages([first, at_ms(:off, 6000, 9000)], unended) == [at_ms(:off, 0, 9000)]
+  expect outages([first, at_ms(:off, 6500, 9000)], unended)
+    == [at_ms(:off, 0, 5500), at_ms(:off, 6500, 9000)]
+}

@@ -121,3 +121,39 @@ pub fn Timeline.overlapped_by(self, others: [Span]) -> List<Bool> {
 
   is_overlapped
 }
+
+// Returns, for each of the later spans, the gap since the last of the earlier ones to end before
+// it, unless that's longer than max_gap.
+pub fn gaps_before(later: [Span], earlier: [Span], max_gap: Duration) -> List<Span> {
+  claim every gap in result {
+    0s < gap.length() <= max_gap
+      and (any span in earlier { span.to == gap.from })
+      and any span in later { span.from == gap.to }
+  }
+
+  claim every next in later {
+    every span in earlier {
+      if 0s < next.from - span.to <= max_gap {
+        any gap in result { span.to <= gap.from and gap.to == next.from }
+      }
+    }
+  }
+
+  stops = earlier.map(span => span.to).sorted()
+  later.filter_map(next => {
+    stop = try stops[..stops.partition_point(moment => moment < next.from)].last()
+    if next.from - stop <= max_gap { Span { from: stop, to: next.from } } else { none }
+  })
+}
+
+// Returns the gaps that none of the spans overlaps.
+pub fn clear_of(gaps: [Span], take spans: List<Span>) -> List<Span> {
+  require every gap in gaps { gap.from < gap.to }
+  claim every gap: Span {
+    result.has(gap) == (gaps.has(gap) and not any span in old spans { span.overlaps(gap) })
+  }
+
+  if gaps.is_empty() { return [] }
+  timeline = Timeline(spans)
+  gaps.filter(gap => not timeline.overlaps(gap))
+}

@@ -37,7 +37,7 @@ spec fn is_sound(
   map.meters.get(Int(id)) is some(meter)
     and map.transformers.get(Int(meter.drawn_on)) is some(drawn)
     and is_right(found.verdict, map, log, drawn.fuse, found.usable, error)
-    and every record in found.usable { joining.adds_nothing(record, reported.ended) }
+    and every record in found.usable { joining.keeps_silence(record, reported) }
 }
 
 spec fn is_right(
@@ -148,7 +148,7 @@ spec fn is_excused(
 ) -> Bool {
   opaque
   record = aside.record
-  is_outage = record.power is :off and truth.is_joined_outage(record.span, reported.ended)
+  is_outage = record.power is :off and truth.is_joined_outage(record.span, reported)
   match aside.reason {
     :not_on_map => false  // Only the reader gives this.
     :no_end =>
@@ -160,7 +160,7 @@ spec fn is_excused(
       and reported.ended.has(record)
       and log.places.get(drawn) is some(place)
       and any cut in place.cuts {
-        agreement.rules_out(record, cut, error) and is_mistimed(cut, log, reported.ended, error)
+        agreement.rules_out(record, cut, error) and is_mistimed(cut, log, reported, error)
       }
   }
 }
@@ -174,7 +174,7 @@ spec fn pairs_nowhere(log: FuseLog, outage: Span, error: ClockError) -> Bool {
 }
 
 // The meter lost power during the cut, for more than a blink, at times that pair with nothing.
-spec fn is_mistimed(cut: Span, log: FuseLog, reported: [Record], error: ClockError) -> Bool {
+spec fn is_mistimed(cut: Span, log: FuseLog, reported: Reported, error: ClockError) -> Bool {
   any outage: Span {
     truth.is_joined_outage(outage, reported)
       and outage.overlaps(cut)

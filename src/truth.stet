@@ -102,15 +102,40 @@ pub proof fn rounded_blink_is_true(before: Span, blink: Span, after: Span, error
   prove is_live([blink], restored) and is_within(after, restored, error)
 }
 
-// The outage is some `off` rows with no gap among them, and no other `off` row touches it.
-pub spec fn is_joined_outage(outage: Span, rows: [Record]) -> Bool {
+// So does one whose export stops an outage at 23:59:59, and goes on with it at 00:00:00.
+pub proof fn cut_outage_is_true(before: Span, after: Span, error: ClockError) {
+  require 0s < after.from - before.to <= 1s
+  claim is_true_of(
+    [Span { from: before.from, to: after.to }],
+    Reported { ended: [Record { power: :off, span: before }, Record { power: :off, span: after }] },
+    error,
+  )
+
+  spec real = Span { from: before.from, to: after.to }
+  spec rows = Reported {
+    ended: [Record { power: :off, span: before }, Record { power: :off, span: after }],
+  }
+
+  prove agreement.is_blackout([real], real) and is_short_gap(before.to, after.from, rows)
+  prove is_piece_of(before, real, rows, error) and is_piece_of(after, real, rows, error)
+}
+
+// The outage is some ended `off` rows and the short gaps that follow them, with nothing else
+// missing. No other such row or gap touches it.
+pub spec fn is_joined_outage(outage: Span, rows: Reported) -> Bool {
   opaque
-  (any row in rows { row.power is :off and row.span.from == outage.from })
-    and (any row in rows { row.power is :off and row.span.to == outage.to })
+  (any row in rows.ended { row.power is :off and row.span.from == outage.from })
+    and ((any row in rows.ended { row.power is :off and row.span.to == outage.to })
+      or any stop: Moment { outage.from <= stop and is_short_gap(stop, outage.to, rows) })
     and (every moment: Moment {
-      if outage.from <= moment < outage.to { is_off_from(rows, moment) }
+      if outage.from <= moment < outage.to {
+        is_off_from(rows.ended, moment) or is_in_short_gap(rows, moment)
+      }
     })
-    and every row in rows {
+    and (every other: Moment {
+      not is_short_gap(other, outage.from, rows) and not is_short_gap(outage.to, other, rows)
+    })
+    and every row in rows.ended {
       if row.power is :off and row.span.from <= outage.to and outage.from <= row.span.to {
         outage.from <= row.span.from and row.span.to <= outage.to
       }
@@ -119,6 +144,12 @@ pub spec fn is_joined_outage(outage: Span, rows: [Record]) -> Bool {
 
 spec fn is_off_from(rows: [Record], moment: Moment) -> Bool {
   any row in rows { row.power is :off and row.span.from <= moment < row.span.to }
+}
+
+spec fn is_in_short_gap(rows: Reported, moment: Moment) -> Bool {
+  any from: Moment {
+    any to: Moment { from <= moment < to and is_short_gap(from, to, rows) }
+  }
 }
 
 pub proof fn true_power_agrees(cuts: [Span], rows: Reported, error: ClockError) {
@@ -132,7 +163,7 @@ pub proof fn true_power_agrees(cuts: [Span], rows: Reported, error: ClockError) 
 
 // That holds even if the clock error has run several real outages together.
 pub proof fn joined_outage_agrees(cuts: [Span], rows: Reported, outage: Span, error: ClockError) {
-  require is_true_of(cuts, rows, error) and is_joined_outage(outage, rows.ended)
+  require is_true_of(cuts, rows, error) and is_joined_outage(outage, rows)
   require not is_left_open(outage, rows)
   claim agreement.explains(cuts, outage, error)
 
@@ -142,6 +173,6 @@ pub proof fn joined_outage_agrees(cuts: [Span], rows: Reported, outage: Span, er
       any next in cuts { next.to > cut.to and next.from - cut.to <= error * 2 }
     }
   } by {
-    prove is_off_from(rows.ended, cut.to + error)
+    prove is_off_from(rows.ended, cut.to + error) or is_in_short_gap(rows, cut.to + error)
   }
 }
