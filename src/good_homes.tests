@@ -140,3 +140,82 @@ test "a second between two rows of power isn't taken for power" with scenarios {
   list = summary(operations: 1, listed: 0, cleared: 1, set_aside: 0, error: "0s")
   check_list(["CREEK,2026-03-02T23:59:59Z,2026-03-03T00:00:00Z"], meters, list, "--clock-error 0s")
 }
+
+// It really closed at 15:30.
+const closed_late: [Str] = ["CREEK,2026-03-02T14:00:00Z,2026-03-02T16:00:00Z"]
+
+test "an outage that's unended or contradicted casts doubt on a late closing time" with scenarios {
+  meters: [Str] = [
+    "101,off,2026-03-02T14:00:00Z,",
+    "101,on,2026-03-02T15:30:00Z,2026-03-02T23:00:00Z",
+    "102,on,2026-03-02T00:00:00Z,2026-03-02T14:00:01Z",
+    "102,off,2026-03-02T14:00:00Z,2026-03-02T15:30:00Z",
+    "102,on,2026-03-02T15:30:00Z,2026-03-02T23:00:00Z",
+    "102,on,2026-03-02T23:00:00Z,2026-03-03T23:00:00Z",
+  ]
+
+  list = """
+    {summary(operations: 1, listed: 0, cleared: 1, set_aside: 5)}
+      because it has no end time: 1
+      because the meter says both off and on: 2
+      because the meter and the log disagree on an outage's times: 2
+
+    UNCHECKED METERS
+      101
+      103
+
+    RECORDS SET ASIDE
+      101: Lost power 2026-03-02 14:00:00 UTC: it has no end time
+      101: Had power 2026-03-02 15:30:00 to 23:00:00 UTC: the meter and the log disagree on an outage's times
+      102: Had power 2026-03-02 00:00:00 to 14:00:01 UTC: the meter says both off and on
+      102: Lost power 2026-03-02 14:00:00 to 15:30:00 UTC: the meter says both off and on
+      102: Had power 2026-03-02 15:30:00 to 23:00:00 UTC: the meter and the log disagree on an outage's times
+    """
+
+  check_list(closed_late, meters, list, "--details")
+}
+
+test "a row with no end casts no doubt from more than the clock error before" with scenarios {
+  meters: [Str] = [
+    "101,off,2026-03-02T13:55:00Z,",
+    "101,on,2026-03-02T15:30:00Z,2026-03-02T23:00:00Z",
+    "102,off,2026-03-02T13:54:59Z,",
+    "102,on,2026-03-02T15:30:00Z,2026-03-02T23:00:00Z",
+  ]
+
+  check_list(closed_late, meters, """
+    {summary(operations: 1, listed: 1, cleared: 0, set_aside: 3)}
+      because it has no end time: 2
+      because the meter and the log disagree on an outage's times: 1
+
+    {behind_ridge(102)}
+          Had power 2026-03-02 15:30:00 to 23:00:00 UTC
+            though its drawn fuse CREEK was open 2026-03-02 14:00:00 to 16:00:00 UTC
+    """)
+}
+
+test "a blink casts no doubt, even if it's contradicted or has an earlier copy" with scenarios {
+  meters: [Str] = [
+    "101,off,2026-03-02T14:00:00Z,",
+    "101,off,2026-03-02T14:00:00Z,2026-03-02T14:00:03Z",
+    "101,on,2026-03-02T14:00:03Z,2026-03-02T23:00:00Z",
+    "102,on,2026-03-02T00:00:00Z,2026-03-02T14:00:01Z",
+    "102,off,2026-03-02T14:00:00Z,2026-03-02T14:00:03Z",
+    "102,on,2026-03-02T14:00:03Z,2026-03-02T23:00:00Z",
+  ]
+
+  check_list(closed_late, meters, """
+    {summary(operations: 1, listed: 2, cleared: 0, set_aside: 4)}
+      because it has no end time: 1
+      because the meter says both off and on: 2
+      because it's too brief to pair: 1
+
+    {behind_ridge(101)}
+          Had power 2026-03-02 14:00:03 to 23:00:00 UTC
+            though its drawn fuse CREEK was open 2026-03-02 14:00:00 to 16:00:00 UTC
+
+    {behind_ridge(102)}
+          Had power 2026-03-02 14:00:03 to 23:00:00 UTC
+            though its drawn fuse CREEK was open 2026-03-02 14:00:00 to 16:00:00 UTC
+    """)
+}
