@@ -119,6 +119,12 @@ fn join_unless_blinked(log: FuseLog, take powered: List<Span>, error: ClockError
   joined
 }
 
+pub spec fn shows_no_power(records: [Record], cut: Span, error: ClockError) -> Bool {
+  every record in records {
+    record.power is :off or not agreement.rules_out(record, cut, error)
+  }
+}
+
 // Power is joined only once its rows have been judged, so that one bad hourly reading doesn't spoil
 // a month of them. The outages come first in the result.
 pub fn join_power(log: FuseLog, judged: [Record], error: ClockError) -> List<Record> {

@@ -82,6 +82,8 @@ fn join_power(storm: Storm, sorted: [Report]) -> List<Report> {
 
 fn overlaps(report: Report, from: Int, to: Int) -> Bool { report.from < to and from < report.to }
 
+fn is_brief(storm: Storm, outage: Report) -> Bool { outage.to - outage.from <= 2 * storm.error }
+
 fn answer_for(storm: Storm, drawn: Int, usable: [Report]) -> Answer {
   if usable.is_empty() { return :unchecked }
   fitting = places_that_fit(storm, usable)
@@ -116,21 +118,26 @@ pub fn finding(storm: Storm, meter: Int) -> Finding {
   said_off = outages + unended.filter(report => report.is_off)
   said_on = powered + unended.filter(report => not report.is_off)
 
-  var mistimed = List<Cut>()
   for report in outages {
     if said_on.any(row => overlaps(report, row.from, row.to)) {
       set_aside.push(Aside { report, reason: :contradicted })
-    } else if report.to - report.from <= 2 * storm.error {
+    } else if is_brief(storm, report) {
       set_aside.push(Aside { report, reason: :too_brief })
     } else if places_that_fit(storm, [report]).is_empty() {
       set_aside.push(Aside { report, reason: :unpaired })
-      mistimed.append(storm.cuts_at(drawn).filter(cut => overlaps(report, cut.from, cut.to)))
     } else if unended.any(row => row.is_off and report.from < row.from <= report.to) {
       set_aside.push(Aside { report, reason: :no_end })
     } else {
       usable.push(report)
     }
   }
+
+  spoiled = outages.filter(outage => not usable.has(outage) and not is_brief(storm, outage))
+  went_dark = unended.filter(row => row.is_off and outages.all(outage => outage.from != row.from))
+  mistimed = storm.cuts_at(drawn).filter(cut => {
+    spoiled.any(outage => overlaps(outage, cut.from, cut.to))
+      or went_dark.any(row => cut.from - storm.error <= row.from < cut.to)
+  })
 
   var undisputed = List<Report>()
   for report in powered.sorted() {

@@ -23,6 +23,7 @@ spec fn keeps_the_rules(
   is_sound(found, map, log, id, reported, error)
     and is_fair(found.verdict, map, log, id, reported, error)
     and is_complete(found.usable, found.set_aside, map, log, id, reported, error)
+    and is_forgiving(found.usable, map, log, id, reported, error)
 }
 
 // The verdict is right for where the meter is drawn, and rests only on what that meter reported.
@@ -138,6 +139,24 @@ spec fn is_complete(
     }
 }
 
+// No meter is listed for having had power during an operation whose times its own rows put in
+// doubt.
+spec fn is_forgiving(
+  usable: [Record],
+  map: Wiring,
+  log: FuseLog,
+  id: MeterId,
+  reported: Reported,
+  error: ClockError,
+) -> Bool {
+  map.meters.get(Int(id)) is some(meter)
+    and map.transformers.get(Int(meter.drawn_on)) is some(drawn)
+    and log.places.get(drawn.fuse) is some(place)
+    and every cut in place.cuts {
+      if is_mistimed(cut, log, reported, error) { joining.shows_no_power(usable, cut, error) }
+    }
+}
+
 // The reason that's given for setting a record aside is true.
 spec fn is_excused(
   aside: SetAside,
@@ -173,12 +192,31 @@ spec fn pairs_nowhere(log: FuseLog, outage: Span, error: ClockError) -> Bool {
   every place: FuseId { not log.explains_at(place, outage, error) }
 }
 
-// The meter lost power during the cut, for more than a blink, at times that pair with nothing.
-spec fn is_mistimed(cut: Span, log: FuseLog, reported: Reported, error: ClockError) -> Bool {
+spec fn is_spoiled(outage: Span, log: FuseLog, reported: Reported, error: ClockError) -> Bool {
+  pairs_nowhere(log, outage, error)
+    or truth.is_left_open(outage, reported)
+    or joining.is_contradicted(Record { power: :off, span: outage }, reported)
+}
+
+spec fn is_earlier_copy(row: Record, reported: Reported) -> Bool {
   any outage: Span {
+    truth.is_joined_outage(outage, reported) and outage.from == row.span.from
+  }
+}
+
+// The meter lost power during the cut, in an outage that can't be used and is more than a blink, or
+// in a row with no end.
+spec fn is_mistimed(cut: Span, log: FuseLog, reported: Reported, error: ClockError) -> Bool {
+  opaque
+  (any outage: Span {
     truth.is_joined_outage(outage, reported)
       and outage.overlaps(cut)
       and not is_blink(outage, error)
-      and pairs_nowhere(log, outage, error)
-  }
+      and is_spoiled(outage, log, reported, error)
+  })
+    or any row in reported.unended {
+      row.power is :off
+        and cut.from.micros() - error.micros() <= row.span.from.micros() < cut.to.micros()
+        and not is_earlier_copy(row, reported)
+    }
 }
