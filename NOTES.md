@@ -17,10 +17,9 @@
   hours. A meter whose power came back with the feeder still fits that tap, so it isn't listed if it's
   drawn there, and the tap's transformers are candidates if it's listed. Trusting the order would rule
   the tap out, but would list good homes when a time in the log is a few minutes off.
-- **How far should a wrong time in the log be forgiven?** Here, only for a meter's drawn fuses, and only
-  if it has an unpaired outage during the operation. If its outage was brief, unended or contradicted,
-  a fuse that was logged as closing late still lists a good home. If the fuse is a listed meter's real
-  one, its real transformer is ruled out. Forgiving more would set more `on` rows aside.
+- **How far should a wrong time in the log be forgiven?** Here, only for a meter's drawn fuses. If its
+  outage was brief, a fuse that was logged as closing late still lists a good home. If the fuse is a
+  listed meter's real one, its real transformer is ruled out.
 - **Should part of a long `on` row be used?** Here a row is set aside whole, so one row for a whole
   month loses that month's evidence, where daily rows lose a day's. The alternative is to trim it.
 
@@ -53,8 +52,12 @@
   single row that runs through a blink shows that the meter kept its power.
 - Where `off` and `on` overlap, the whole outage and the `on` rows that it overlaps are set aside.
   Rows that only touch don't overlap, even if the outage between two `on` rows has no length.
-- If an unpaired outage overlaps an operation of a drawn fuse, a time is probably wrong. So the
-  meter's `on` rows that contradict that operation are set aside. The rows next to them are kept.
+- Two things cast doubt on the times of a drawn fuse's operation. One is a set-aside outage that
+  overlaps it and is longer than twice the clock error. The other is an unended `off` row that starts
+  before it closes, and no earlier than the clock error before it opens. An earlier copy doesn't count,
+  even if its outage is set aside.
+- The meter's `on` rows that contradict an operation in doubt are set aside, and the rows next to them
+  are kept. A record that's already set aside keeps its reason.
 - A meter's record is set aside if it has no end, or if the meter isn't on the map. An operation is
   refused if it has no end or its fuse isn't on the map, as skipping it could put good homes on the
   list.

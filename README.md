@@ -43,8 +43,10 @@ They're CSV in UTF-8, with a header row. Times have a UTC offset, as in `2026-03
 
 An outage agrees with a transformer if fuses upstream of it opened as the outage began, closed as it
 ended, and kept it dark in between, all within the clock error. An `on` row agrees if none of those
-fuses was open. An outage that agrees with no place on the map is set aside. A meter is listed if a
-usable record disagrees with its drawn transformer. NOTES.md has the finer rules.
+fuses was open. An outage that agrees with no place on the map is set aside. If a meter went dark with
+a drawn fuse but that record can't be used, the log may have closed the fuse late, so the `on` rows
+that contradict the operation are set aside too. A meter is listed if a usable record disagrees with
+its drawn transformer. NOTES.md has the finer rules.
 
 `off` rows that are at most a second apart are one outage, unless an `on` row overlaps the gap. So an
 export may stop at 23:59:59 and go on at 00:00:00. The rows can't show whether the power really came
@@ -79,6 +81,10 @@ Proved:
 - **No meter's row is dropped.** All of it is in a usable record, or in one that was set aside. And
   it's only left out as unended, contradicted, too brief, unpaired or mistimed if that's so. An `on`
   row is never lost because of the `on` rows next to it.
+- **No meter is listed for having had power during a drawn fuse's operation, if its rows cast doubt on
+  that operation's times.** An outage does if it overlaps the operation, is longer than twice the clock
+  error, and is unpaired, contradicted or without an end. So does an `off` row with no end that starts
+  during the operation or within the clock error before it, unless it's an outage's earlier copy.
 - **A place is cut off by the logged operations of the fuses between it and the substation:** all of
   them, and no others.
 - A place never agrees with an `on` record during which it was dark, or with an outage during which
@@ -89,7 +95,7 @@ Proved:
 Only tested:
 
 - Parsing the files, looking up names, refusing mistakes, and passing each step's result to the next.
-- That every record which should be set aside is, that rows are set aside as not on the map only when
+- That every other record which should be set aside is, that rows are set aside as not on the map only when
   they aren't on it, and that `on` rows are joined wherever they may be. The whole survey is compared
   with a slow model in 8,000 made-up storms, and with the truth in 4,000. They have several meters and
   transformers, blinks, and split, cut, repeated, contradictory, unended and zero-length rows.

@@ -4,7 +4,7 @@ part survey_rules
 
 import ./agreement { ClockError, Record }
 import ./fuse_log { FuseLog }
-import ./joining
+import ./joining { Reconciled }
 import ./records { Reason, Records, Reported, SetAside }
 import ./spans { Span }
 import ./wiring { FuseId, MeterId, TransformerId, Wiring }
@@ -31,30 +31,22 @@ fn is_unpaired(log: FuseLog, drawn: FuseId, outage: Span, error: ClockError) -> 
     and log.places_explaining(outage, error).is_empty()
 }
 
-// Returns the drawn place's cuts during which the meter did lose power, but at times that pair with
-// nothing. That points to a late entry in the log or a bad clock, more than to the map.
-fn mistimed_cuts(log: FuseLog, drawn: FuseId, reported: [Record], error: ClockError) -> List<Span> {
-  claim every cut in result {
-    log.places[drawn].cuts.has(cut) and any outage in reported {
-      outage.power is :off
-        and outage.span.overlaps(cut)
-        and not is_blink(outage.span, error)
-        and pairs_nowhere(log, outage.span, error)
-    }
-  }
-
-  unpaired = reported.filter(record => {
-    record.power is :off
-      and not agreement.is_too_brief(record.span, error)
-      and is_unpaired(log, drawn, record.span, error)
-  })
-
-  log.places[drawn].cuts.filter(cut => unpaired.any(outage => outage.span.overlaps(cut)))
-}
-
 // A row with no end that starts just as the outage does is only an earlier copy of it.
 fn carries_on(unended: Record, outage: Span) -> Bool {
   unended.power is :off and outage.from < unended.span.from <= outage.to
+}
+
+fn why_outage_is_unusable(
+  log: FuseLog,
+  drawn: FuseId,
+  unended: [Record],
+  outage: Span,
+  error: ClockError,
+) -> Reason? {
+  if agreement.is_too_brief(outage, error) { return :too_brief }
+  if is_unpaired(log, drawn, outage, error) { return :unpaired }
+  if unended.any(row => carries_on(row, outage)) { return :no_end }
+  none
 }
 
 fn why_unusable(
@@ -66,12 +58,64 @@ fn why_unusable(
   error: ClockError,
 ) -> Reason? {
   match record.power {
-    :off if agreement.is_too_brief(record.span, error) => :too_brief
-    :off if is_unpaired(log, drawn, record.span, error) => :unpaired
-    :off if unended.any(row => carries_on(row, record.span)) => :no_end
+    :off => why_outage_is_unusable(log, drawn, unended, record.span, error)
     :on if mistimed.any(cut => agreement.rules_out(record, cut, error)) => :mistimed
-    :off | :on => none
+    :on => none
   }
+}
+
+// Returns the outages that are set aside for any reason, apart from blinks.
+fn spoiled_outages(
+  log: FuseLog,
+  drawn: FuseId,
+  joined: Reconciled,
+  reported: Reported,
+  error: ClockError,
+) -> List<Span> {
+  proved require joining.lists_outages(joined, reported)
+  claim every outage: Span {
+    result.has(outage)
+      == (joined.outages.has(outage)
+        and not is_blink(outage, error)
+        and is_spoiled(outage, log, reported, error))
+  }
+
+  var spoiled = List<Span>()
+  for at, span in joined.outages {
+    if agreement.is_too_brief(span, error) { continue }
+    if joined.is_disputed[at]
+        or why_outage_is_unusable(log, drawn, reported.unended, span, error) is not none {
+      spoiled.push(span)
+    }
+  }
+
+  spoiled
+}
+
+// Returns the drawn place's cuts during which the meter did lose power, but in a record that can't
+// be used. Power during one of them points to a late entry in the log or a bad clock, more than to
+// the map.
+fn mistimed_cuts(
+  log: FuseLog,
+  drawn: FuseId,
+  joined: Reconciled,
+  reported: Reported,
+  error: ClockError,
+) -> List<Span> {
+  proved require joining.lists_outages(joined, reported)
+  claim every cut: Span {
+    result.has(cut) == (log.places[drawn].cuts.has(cut) and is_mistimed(cut, log, reported, error))
+  }
+
+  spoiled = spoiled_outages(log, drawn, joined, reported, error)
+  unended = reported.unended.filter(row => {
+    row.power is :off and not joined.outages.any(outage => outage.from == row.span.from)
+  })
+
+  log.places[drawn].cuts.filter(cut => {
+    spoiled.any(outage => outage.overlaps(cut))
+      or unended.any(row => row.span.from < cut.to and cut.from - row.span.from <= error)
+  })
 }
 
 pub fn fits(log: FuseLog, place: FuseId, usable: [Record], error: ClockError) -> Bool {
@@ -134,7 +178,7 @@ fn diagnose(
   meter = map.meters[id]
   drawn = map.transformers[meter.drawn_on].fuse
   joined = joining.reconcile(meter.name, reported)
-  mistimed = mistimed_cuts(log, drawn, joined.kept, error)
+  mistimed = mistimed_cuts(log, drawn, joined, reported, error)
   var passed = List<Record>(), set_aside = copy joined.set_aside
   for at, record in joined.kept {
     invariant every aside in set_aside { is_excused(aside, log, drawn, reported, error) }

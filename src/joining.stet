@@ -140,6 +140,12 @@ pub fn join_power(log: FuseLog, judged: [Record], error: ClockError) -> List<Rec
     }
   }
 
+  claim every place in log.places.items {
+    every cut in place.cuts {
+      if shows_no_power(judged, cut, error) { shows_no_power(result, cut, error) }
+    }
+  }
+
   spec pieces = spans_of(judged, :on)
   powered = join_unless_blinked(log, spans_of(judged, :on), error)
 
@@ -191,6 +197,14 @@ fn short_gaps(reported: Reported) -> List<Span> {
   spans.clear_of(near, reported.ended.map(row => row.span) + spans_of(reported.unended, :on))
 }
 
+spec fn has_every_outage(outages: [Span], reported: Reported) -> Bool {
+  every outage: Span {
+    if truth.is_joined_outage(outage, reported) {
+      any span in outages { span.from == outage.from and span.to == outage.to }
+    }
+  }
+}
+
 fn join_outages(reported: Reported) -> Timeline {
   claim every outage in result.spans { truth.is_joined_outage(outage, reported) }
   claim every outage in result.spans {
@@ -203,7 +217,22 @@ fn join_outages(reported: Reported) -> Timeline {
     }
   }
 
-  Timeline(spans_of(reported.ended, :off) + short_gaps(reported))
+  claim has_every_outage(result.spans, reported)
+
+  outages = Timeline(spans_of(reported.ended, :off) + short_gaps(reported))
+  prove every outage in outages.spans { truth.is_joined_outage(outage, reported) }
+  prove every outage: Span {
+    if truth.is_joined_outage(outage, reported) {
+      any span in outages.spans { span.from == outage.from and span.to == outage.to }
+    }
+  } by {
+    prove any span in outages.spans { span.from <= outage.from <= span.to }
+    if outages.spans.find_where(span => span.from <= outage.from <= span.to) is some(at) {
+      truth.touching_outages_are_one(outage, outages.spans[at], reported)
+    }
+  }
+
+  outages
 }
 
 // The moments at which the `off` rows with no end start.
@@ -267,6 +296,16 @@ spec fn has_power_during(rows: [Record], span: Span) -> Bool {
   any row in rows { row.power is :on and span.overlaps(row.span) }
 }
 
+fn overlapped_by_power(outages: Timeline, reported: Reported) -> List<Bool> {
+  claim result.size == outages.spans.size
+  claim every at, span in outages.spans {
+    result[at]
+      == (has_power_during(reported.ended, span) or has_power_during(reported.unended, span))
+  }
+
+  outages.overlapped_by(spans_of(reported.ended, :on) + spans_of(reported.unended, :on))
+}
+
 pub spec fn is_contradicted(record: Record, reported: Reported) -> Bool {
   span = record.span
   is_as_reported(record, reported) and match record.power {
@@ -275,7 +314,23 @@ pub spec fn is_contradicted(record: Record, reported: Reported) -> Bool {
   }
 }
 
-pub data Reconciled { kept: List<Record>, set_aside: List<SetAside> }
+pub data Reconciled {
+  kept: List<Record>,
+  set_aside: List<SetAside>,
+  // Each of the meter's outages, and whether it was set aside as contradicted.
+  outages: List<Span>,
+  is_disputed: List<Bool>,
+}
+
+pub spec fn lists_outages(joined: Reconciled, reported: Reported) -> Bool {
+  opaque
+  joined.is_disputed.size == joined.outages.size
+    and (every at, span in joined.outages {
+      truth.is_joined_outage(span, reported)
+        and joined.is_disputed[at] == is_contradicted(Record { power: :off, span }, reported)
+    })
+    and has_every_outage(joined.outages, reported)
+}
 
 // Joins the rows that describe one outage, and sets aside both sides of a contradiction. Rows of
 // power are kept as they were written. A row with no end is set aside, but it still contradicts
@@ -291,6 +346,7 @@ pub fn reconcile(meter: Str, reported: Reported) -> Reconciled {
     }
   }
 
+  claim lists_outages(result, reported)
   claim every row in reported.ended { accounts_for(result.kept, result.set_aside, row) }
   claim every row in reported.unended {
     any aside in result.set_aside { aside.record == row and aside.reason is :no_end }
@@ -298,8 +354,7 @@ pub fn reconcile(meter: Str, reported: Reported) -> Reconciled {
 
   outages = join_outages(reported)
   unended_outages = unended_starts(reported)
-  is_disputed =
-    outages.overlapped_by(spans_of(reported.ended, :on) + spans_of(reported.unended, :on))
+  is_disputed = overlapped_by_power(outages, reported)
 
   var kept = List<Record>()
   var set_aside = reported.unended.map(record => SetAside { meter, record, reason: :no_end })
@@ -331,5 +386,5 @@ pub fn reconcile(meter: Str, reported: Reported) -> Reconciled {
     }
   }
 
-  Reconciled { kept, set_aside }
+  Reconciled { kept, set_aside, outages: outages.spans, is_disputed }
 }

@@ -132,8 +132,12 @@ pub spec fn is_joined_outage(outage: Span, rows: Reported) -> Bool {
         is_off_from(rows.ended, moment) or is_in_short_gap(rows, moment)
       }
     })
-    and (every other: Moment {
-      not is_short_gap(other, outage.from, rows) and not is_short_gap(outage.to, other, rows)
+    and (every from: Moment {
+      every to: Moment {
+        if is_short_gap(from, to, rows) and from <= outage.to and outage.from <= to {
+          outage.from <= from and to <= outage.to
+        }
+      }
     })
     and every row in rows.ended {
       if row.power is :off and row.span.from <= outage.to and outage.from <= row.span.to {
@@ -149,6 +153,30 @@ spec fn is_off_from(rows: [Record], moment: Moment) -> Bool {
 spec fn is_in_short_gap(rows: Reported, moment: Moment) -> Bool {
   any from: Moment {
     any to: Moment { from <= moment < to and is_short_gap(from, to, rows) }
+  }
+}
+
+// There's just one way to join the rows.
+pub proof fn touching_outages_are_one(a: Span, b: Span, rows: Reported) {
+  require is_joined_outage(a, rows) and is_joined_outage(b, rows)
+  require a.from <= b.to and b.from <= a.to
+  claim a.from == b.from and a.to == b.to
+
+  outage_covers(a, b, rows)
+  outage_covers(b, a, rows)
+}
+
+proof fn outage_covers(a: Span, b: Span, rows: Reported) {
+  require is_joined_outage(a, rows) and is_joined_outage(b, rows)
+  require a.from <= b.to and b.from <= a.to
+  claim a.covers(b)
+
+  if b.from < a.from {
+    prove is_off_from(rows.ended, a.from - 1us) or is_in_short_gap(rows, a.from - 1us)
+  }
+
+  if a.to < b.to {
+    prove is_off_from(rows.ended, a.to) or is_in_short_gap(rows, a.to)
   }
 }
 
