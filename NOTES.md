@@ -2,26 +2,7 @@
 
 ## Open questions about the spec
 
-- **What shows that a meter had power?** The spec only says that silence doesn't. Here it takes a
-  record that says so, and those records are optional. A meter that reported other outages, but not
-  this one, was silent about this one.
-- **Which outages are "usable"?** Here, those that pair with logged fuse operations at both ends.
-  Any other could be a broken service drop, a blink or a bad clock, so it's set aside and counted.
-  That includes every outage of up to 10 minutes by default, even one that matches the log exactly,
-  and one that an `on` row overlaps by just a second. Using those would find more errors, and more
-  chance matches.
-- **What does "fit equally well" mean?** Here a transformer either agrees with everything or is
-  out. Nothing is ranked, not even by how near the times are.
-- **Can the order of the log's own times be trusted?** Here it can't, within twice the clock error.
-  Say that a tap's fuse is logged as opening 4 minutes before its feeder closed, and stayed open for
-  hours. A meter whose power came back with the feeder still fits that tap, so it isn't listed if it's
-  drawn there, and the tap's transformers are candidates if it's listed. Trusting the order would rule
-  the tap out, but would list good homes when a time in the log is a few minutes off.
-- **How far should a wrong time in the log be forgiven?** Here, only for a meter's drawn fuses. If its
-  outage was brief, a fuse that was logged as closing late still lists a good home. If the fuse is a
-  listed meter's real one, its real transformer is ruled out.
-- **Should part of a long `on` row be used?** Here a row is set aside whole, so one row for a whole
-  month loses that month's evidence, where daily rows lose a day's. The alternative is to trim it.
+None.
 
 ## Rules that must always hold
 
@@ -39,9 +20,16 @@
 
 ## Other rules
 
-- An outage no longer than twice the clock error is too brief to pair, and is set aside.
+- Silence never shows power. An `on` row does, and an outage shows it just before and just after. A
+  meter that reported other outages, but not this one, was silent about this one.
+- An outage is usable only if it pairs with logged operations at both ends. Any other is set aside.
+- A transformer either agrees with every usable record or is out. Nothing is ranked, not even by how
+  near the times are.
+- An outage no longer than twice the clock error is too brief to pair, and is set aside, even if it
+  matches the log exactly.
+- The order of the log's times isn't trusted within twice the clock error. So if a tap's fuse is logged
+  as opening just before its feeder closed, a meter that came back with the feeder still fits the tap.
 - Operations with a gap or an overlap of up to twice the clock error can explain one outage, or two.
-- An outage also shows that the meter had power just before it and just after it.
 - Where a meter's `off` rows stop at most a second before another starts, they're read as running on
   to that start, unless one of its `on` rows overlaps the gap. After any other stop, the outage is
   taken to be over. No other gap is filled.
@@ -58,6 +46,11 @@
   even if its outage is set aside.
 - The meter's `on` rows that contradict an operation in doubt are set aside, and the rows next to them
   are kept. A record that's already set aside keeps its reason.
+- A brief outage casts no doubt, since a blink followed by power is just what a home on the next tap
+  sees.
+- Doubt stays with the drawn fuses. So a late closing time for another fuse can rule out a listed
+  meter's real transformer.
+- An `on` row is set aside whole, and never trimmed.
 - A meter's record is set aside if it has no end, or if the meter isn't on the map. An operation is
   refused if it has no end or its fuse isn't on the map, as skipping it could put good homes on the
   list.

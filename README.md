@@ -90,7 +90,7 @@ Proved:
 - A place never agrees with an `on` record during which it was dark, or with an outage during which
   it had power, at a moment that's more than the clock error from any operation's start or end.
   So where two operations overlap only briefly, a place can agree with a meter whose power came back
-  between them. NOTES.md asks whether that's wanted.
+  between them.
 
 Only tested:
 
