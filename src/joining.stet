@@ -157,10 +157,6 @@ pub fn join_power(log: FuseLog, judged: [Record], error: ClockError) -> List<Rec
         every cut in place.cuts { not shows_power(span, cut, error) }
       }
     }
-  } by {
-    prove every piece in pieces {
-      every cut in place.cuts { not shows_power(piece, cut, error) }
-    }
   }
 
   judged.filter(record => record.power is :off) + powered.map(span => Record { power: :on, span })
@@ -190,7 +186,6 @@ fn short_gaps(reported: Reported) -> List<Span> {
   } by {
     prove any span in ended { span.to == from }
     prove any span in starting { span.from == to }
-    prove every span in ended { span.to <= from or to <= span.from }
   }
 
   // An unended `off` row in the gap doesn't keep the outage from being judged whole.

@@ -110,14 +110,6 @@ pub proof fn cut_outage_is_true(before: Span, after: Span, error: ClockError) {
     Reported { ended: [Record { power: :off, span: before }, Record { power: :off, span: after }] },
     error,
   )
-
-  spec real = Span { from: before.from, to: after.to }
-  spec rows = Reported {
-    ended: [Record { power: :off, span: before }, Record { power: :off, span: after }],
-  }
-
-  prove agreement.is_blackout([real], real) and is_short_gap(before.to, after.from, rows)
-  prove is_piece_of(before, real, rows, error) and is_piece_of(after, real, rows, error)
 }
 
 // The outage is some ended `off` rows and the short gaps that follow them, with nothing else
@@ -171,12 +163,9 @@ proof fn outage_covers(a: Span, b: Span, rows: Reported) {
   require a.from <= b.to and b.from <= a.to
   claim a.covers(b)
 
+  // If b started first, one of its rows or gaps would touch a without being part of it.
   if b.from < a.from {
     prove is_off_from(rows.ended, a.from - 1us) or is_in_short_gap(rows, a.from - 1us)
-  }
-
-  if a.to < b.to {
-    prove is_off_from(rows.ended, a.to) or is_in_short_gap(rows, a.to)
   }
 }
 
