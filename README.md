@@ -81,7 +81,7 @@ Proved:
 - **No meter's row is dropped.** All of it is in a usable record, or in one that was set aside. And
   it's only left out as unended, contradicted, too brief, unpaired or mistimed if that's so. An `on`
   row is never lost because of the `on` rows next to it.
-- **No meter is listed for having had power during a drawn fuse's operation, if its rows cast doubt on
+- **No `on` row is used that contradicts a drawn fuse's operation, if the meter's rows cast doubt on
   that operation's times.** An outage does if it overlaps the operation, is longer than twice the clock
   error, and is unpaired, contradicted or without an end. So does an `off` row with no end that starts
   during the operation or within the clock error before it, unless it's an outage's earlier copy.
@@ -95,10 +95,10 @@ Proved:
 Only tested:
 
 - Parsing the files, looking up names, refusing mistakes, and passing each step's result to the next.
-- That every other record which should be set aside is, that rows are set aside as not on the map only when
-  they aren't on it, and that `on` rows are joined wherever they may be. The whole survey is compared
-  with a slow model in 8,000 made-up storms, and with the truth in 4,000. They have several meters and
-  transformers, blinks, and split, cut, repeated, contradictory, unended and zero-length rows.
+- That every other record which should be set aside is, that rows are set aside as not on the map only
+  when they aren't on it, and that `on` rows are joined wherever they may be. The whole survey is
+  compared with a slow model in 8,000 made-up storms, and with the truth in 4,000. They have several
+  meters and transformers, blinks, and split, cut, repeated, contradictory, unended and zero-length rows.
 - That cutting up to a second out of an outage's rows changes nothing that's found, in 2,000 storms.
 - The printed list. For 1,000 more storms it's read back, and has to have exactly the model's meters,
   transformers, records and counts. The operations shown with an outage have to account for it, but

@@ -253,7 +253,7 @@ pub spec fn is_faithful(
   }
 }
 
-// The record is one of the meter's rows of power, or all the ended rows of one of its outages.
+// The record is one of the meter's rows of power, or the whole of one of its outages.
 pub spec fn is_as_reported(record: Record, reported: Reported) -> Bool {
   match record.power {
     :off => truth.is_joined_outage(record.span, reported)
@@ -317,6 +317,7 @@ pub data Reconciled {
   is_disputed: List<Bool>,
 }
 
+// It has all of the outages that the rows describe and no others, and says which are contradicted.
 pub spec fn lists_outages(joined: Reconciled, reported: Reported) -> Bool {
   opaque
   joined.is_disputed.size == joined.outages.size

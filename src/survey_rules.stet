@@ -139,8 +139,7 @@ spec fn is_complete(
     }
 }
 
-// No meter is listed for having had power during an operation whose times its own rows put in
-// doubt.
+// No `on` row is held against the map for an operation whose times the meter's rows put in doubt.
 spec fn is_forgiving(
   usable: [Record],
   map: Wiring,
