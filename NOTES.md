@@ -17,6 +17,12 @@ None.
 6. No input is dropped quietly: a row is used, counted as set aside, or refused with its line.
 7. Cutting an outage's row in two, with up to a second missing between the pieces and no `on` row
    there, never changes whether its meter is listed, or its candidates.
+8. Checking the log never adds a meter to the field list, or takes a candidate from one that stays.
+9. Every meter that it takes off the list is counted as waiting, and none waits unless an operation is
+   disputed.
+10. A silent meter never counts for or against an operation.
+
+With `--check-log`, rules 2, 3 and 5 go by the undisputed operations and the records that stay usable.
 
 ## Other rules
 
@@ -69,3 +75,23 @@ None.
 - Column names, kinds, `off` and `on` may be in any case, but ids have to match exactly. Spaces around
   a cell, other columns and empty rows are ignored. Each kind of thing on the map has its own ids.
 - A file is refused if a column that's read appears twice, or a row has too few or too many cells.
+
+### With `--check-log`
+
+- Each operation is judged once, by the whole log and the records as they stand without the option.
+  Disputing one never changes the count for another.
+- Set-aside records count, unless they have no end, the meter says both off and on, or it isn't on the
+  map. An outage that goes on in an unended row has no end, even if the reason that's given for it is
+  that it's too brief or unpaired. A too-brief outage can count for an operation, but never against.
+- An outage may belong to a disputed operation through any place that it agrees with, even a fuse that
+  directly feeds no transformer.
+- Records aren't joined or paired again without the disputed operations. One that's already set aside
+  keeps its reason, even an `on` row that was set aside over an operation that's now disputed.
+- A waiting meter is counted only as that, even if it has no usable records left. A meter that wasn't
+  listed, and has none left, is unchecked.
+- `yes` on any copy confirms an operation, whatever UTC offset that copy is written in.
+- The count of fuse operations includes the disputed ones. Both new counts are printed even if they're
+  0, and so is the heading `WAITING METERS` with `--details`. `LOG CHECKS` is left out if it's empty.
+- Log checks are sorted by opening, closing and fuse name. Each has a line, in name order, for each
+  fuse that directly feeds transformers that are against. It shows one of their records that counted
+  against: an outage if there is one, then the first by meter name, start and end.
