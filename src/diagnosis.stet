@@ -14,6 +14,9 @@ pub type Verdict =
   | consistent                                  // Nothing that it reported is against the map.
   | elsewhere(candidates: List<TransformerId>)  // There may be several of these, or none.
 
+// One meter's records, before any verdict is drawn from them.
+pub data Sifted { usable: List<Record>, set_aside: List<SetAside> }
+
 pub data Diagnosis { usable: List<Record>, set_aside: List<SetAside>, verdict: Verdict }
 
 pub data Survey {
@@ -166,17 +169,21 @@ fn judge(map: Wiring, log: FuseLog, drawn: FuseId, usable: [Record], error: Cloc
   :elsewhere(candidates(map, log, usable, error))
 }
 
-fn diagnose(
+// Joins a meter's rows into records, and sets aside those that can't be used.
+pub fn sift(
   map: Wiring,
   log: FuseLog,
   id: MeterId,
   reported: Reported,
   error: ClockError,
-) -> Diagnosis {
-  claim keeps_the_rules(result, map, log, id, reported, error)
+) -> Sifted {
+  claim every record in result.usable { joining.keeps_silence(record, reported) }
+  claim every record in result.usable { joining.is_faithful(log, record, reported, error) }
+  claim is_complete(result.usable, result.set_aside, map, log, id, reported, error)
+  claim is_forgiving(result.usable, map, log, id, reported, error)
 
   meter = map.meters[id]
-  drawn = map.transformers[meter.drawn_on].fuse
+  drawn = map.drawn_place(id)
   joined = joining.reconcile(meter.name, reported)
   mistimed = mistimed_cuts(log, drawn, joined, reported, error)
   var passed = List<Record>(), set_aside = copy joined.set_aside
@@ -195,8 +202,20 @@ fn diagnose(
     }
   }
 
-  usable = joining.join_power(log, passed, error)
-  verdict = judge(map, log, drawn, usable, error)
+  Sifted { usable: joining.join_power(log, passed, error), set_aside }
+}
+
+fn diagnose(
+  map: Wiring,
+  log: FuseLog,
+  id: MeterId,
+  reported: Reported,
+  error: ClockError,
+) -> Diagnosis {
+  claim keeps_the_rules(result, map, log, id, reported, error)
+
+  Sifted { usable, set_aside } = sift(map, log, id, reported, error)
+  verdict = judge(map, log, map.drawn_place(id), usable, error)
   proof right_verdict_is_fair(verdict, map, log, id, usable, reported, error)
   Diagnosis { usable, set_aside, verdict }
 }

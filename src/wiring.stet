@@ -22,6 +22,9 @@ pub type Wiring {
 pub fn Wiring.find_fuse(self, name: Str) -> FuseId? { try @fuse_ids.get(name) }
 pub fn Wiring.find_meter(self, name: Str) -> MeterId? { try @meter_ids.get(name) }
 
+// The fuse that directly feeds the transformer that the meter is drawn on.
+pub fn Wiring.drawn_place(self, id: MeterId) -> FuseId { @transformers[@meters[id].drawn_on].fuse }
+
 // Returns this fuse and every fuse between it and the substation, nearest first.
 pub fn Wiring.path(self, fuse: FuseId) -> List<FuseId> {
   claim result.size > 0 and result[0] == fuse
