@@ -4,11 +4,14 @@
 // place is named by that fuse.
 
 import ./agreement { ClockError, Record }
-import ./rows { BadRow }
+import ./rows { BadRow, Cells }
 import ./spans { Span }
 import ./wiring { FuseId, Wiring }
 
 pub data Operation { fuse: FuseId, open: Span }
+
+// Copies of an operation have the same key, whatever offset they're written in.
+fn Operation.key(self) -> (Moment, Moment, FuseId) { (@open.from, @open.to, @fuse) }
 
 // Each list of operations is in order of opening.
 pub type Place {
@@ -111,8 +114,8 @@ pub fn in_order(take operations: List<Operation>) -> List<Operation> {
   claim is_in_order(result)
   claim has_the_same(result, old operations)
 
-  operations.sort_by(operation => (operation.open.from, operation.open.to, operation.fuse))
-  operations.dedup_by(operation => (operation.open.from, operation.open.to, operation.fuse))
+  operations.sort_by(operation => operation.key())
+  operations.dedup_by(operation => operation.key())
   operations
 }
 
@@ -297,16 +300,45 @@ pub fn FuseLog.places_explaining(self, outage: Span, error: ClockError) -> Set<F
   places
 }
 
+// The operations that the office has vouched for.
+pub type Confirmed { keys: Set<(Moment, Moment, FuseId)> }
+
+pub fn Confirmed.has(self, operation: Operation) -> Bool { @keys.has(operation.key()) }
+
+const columns: [Str] = ["fuse", "opened", "closed"]
+
 // An operation that can't be placed is refused and not skipped, because without it a correctly
 // drawn meter's outage could pair with some other fuse.
+fn parse_operation(row: Cells, map: Wiring) -> Operation {
+  name = rows.filled_cell(row, "fuse")
+  fuse = map.find_fuse(name)
+    else fail BadRow { line: row.line, problem: "the map has no fuse named {name}" }
+  Operation { fuse, open: rows.span_cells(row, "opened", "closed") }
+}
+
+fn parse_confirmed(row: Cells) -> Bool {
+  word = rows.cell(row, "confirmed")
+  match word.lower_ascii() {
+    "yes" => true
+    "no" | "" => false
+    else => fail BadRow { line: row.line, problem: "confirmed is {word}, not yes, no or empty" }
+  }
+}
+
 pub fn read(text: Str, map: Wiring) -> FuseLog {
   var operations = List<Operation>()
-  rows.for_each(text, ["fuse", "opened", "closed"], row => {
-    name = rows.filled_cell(row, "fuse")
-    fuse = map.find_fuse(name)
-      else fail BadRow { line: row.line, problem: "the map has no fuse named {name}" }
-    operations.push(Operation { fuse, open: rows.span_cells(row, "opened", "closed") })
+  rows.for_each(text, columns, row => operations.push(parse_operation(row, map)))
+  FuseLog(map, operations)
+}
+
+// Reads the `confirmed` column too, which `read` ignores like any other.
+pub fn read_with_confirmed(text: Str, map: Wiring) -> (FuseLog, Confirmed) {
+  var operations = List<Operation>(), confirmed = Confirmed { keys: Set() }
+  rows.for_each(text, columns, row => {
+    operation = parse_operation(row, map)
+    operations.push(operation)
+    if parse_confirmed(row) { confirmed.keys.add(operation.key()) }
   })
 
-  FuseLog(map, operations)
+  (FuseLog(map, operations), confirmed)
 }

@@ -51,3 +51,35 @@ test "a mistake in the log is refused with its line" {
   expect refusal("TAP,2026-03-02T14:00:00,2026-03-02T15:00:00Z")
     == "2: the opened cell needs a time with a UTC offset, such as 2026-03-02T14:05:00-06:00"
 }
+
+// Whether each operation is confirmed.
+fn confirmations(lines: [Str], header: Str = "fuse,opened,closed,Confirmed") -> List<Bool> {
+  (log, confirmed) = read_with_confirmed("{header}\n{lines.join("\n")}", wiring.read(map_text))
+  log.operations.map(operation => confirmed.has(operation))
+}
+
+const tap = "TAP,2026-03-02T14:00:00Z,2026-03-02T15:00:00Z"
+
+test "only yes confirms an operation, and the column is optional" {
+  expect confirmations(["{tap},{each("yes", "YES", " Yes ")}"]) == [true]
+  expect confirmations(["{tap},{each("no", "NO", "", " ")}"]) == [false]
+  expect confirmations([tap], header: "fuse,opened,closed") == [false]
+}
+
+test "yes on any copy confirms an operation, in any offset, and confirms no other" {
+  local = "TAP,2026-03-02T08:00:00-06:00,2026-03-02T09:00:00-06:00"
+  expect confirmations(["{tap},", "{local},yes", "{tap},no"]) == [true]
+  expect confirmations([
+    "EAST,2026-03-02T14:00:00Z,2026-03-02T15:00:00Z,",
+    "{tap},yes",
+    "TAP,2026-03-02T14:00:00Z,2026-03-02T15:00:01Z,",
+  ]) == [false, true, false]
+}
+
+test "a mistake in the confirmed column is refused only if the column is read" {
+  expect confirmations(["{tap},yes", "{tap},y"]) fails BadRow { line: 3, .. }
+
+  header = "fuse,opened,closed,confirmed,confirmed"
+  expect confirmations(["{tap},yes,yes"], header) fails BadRow { line: 1, .. }
+  expect read("{header}\n{tap},y,n", wiring.read(map_text)).operations.size == 1
+}
