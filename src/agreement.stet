@@ -58,7 +58,8 @@ pub fn agrees(cuts: [Span], record: Record, error: ClockError) -> Bool {
   }
 }
 
-pub spec fn is_nearby(cut: Span, span: Span, error: ClockError) -> Bool {
+// Whether they overlap, or are at most the clock error apart.
+pub fn is_nearby(cut: Span, span: Span, error: ClockError) -> Bool {
   span.from - cut.to <= error and cut.from - span.to <= error
 }
 

@@ -35,7 +35,7 @@ fn is_unpaired(log: FuseLog, drawn: FuseId, outage: Span, error: ClockError) -> 
 }
 
 // A row with no end that starts just as the outage does is only an earlier copy of it.
-fn carries_on(unended: Record, outage: Span) -> Bool {
+pub fn carries_on(unended: Record, outage: Span) -> Bool {
   unended.power is :off and outage.from < unended.span.from <= outage.to
 }
 

@@ -1,0 +1,64 @@
+// Finds the logged operations that one meter's records are for or against.
+
+import ./agreement { ClockError, Record }
+import ./diagnosis
+import ./fuse_log { FuseLog, Operation }
+import ./records { Reported, SetAside }
+import ./spans { Span }
+import ./wiring { FuseId, MeterId, Wiring }
+
+pub data Vote { operation: Operation, is_for: Bool, meter: MeterId, record: Record }
+
+fn still_counts(aside: SetAside, unended: [Record]) -> Bool {
+  match aside.reason {
+    :not_on_map | :no_end | :contradicted => false
+    // An outage is given these reasons first, even if it has no end.
+    :too_brief | :unpaired => not unended.any(row => diagnosis.carries_on(row, aside.record.span))
+    :mistimed => true
+  }
+}
+
+// Returns the operations, of any fuse, that opened as the outage began and closed as it ended.
+fn matching(log: FuseLog, outage: Span, error: ClockError) -> List<Operation> {
+  log.opened_near(outage.from, error)
+    .filter(operation => agreement.is_near(operation.open.to, outage.to, error))
+}
+
+fn of_record(
+  log: FuseLog,
+  drawn: FuseId,
+  meter: MeterId,
+  record: Record,
+  error: ClockError,
+) -> List<Vote> {
+  span = record.span
+  is_for = log.places[drawn].agrees(record, error)
+  near = log.places[drawn].operations_around(span, error)
+    .filter(operation => agreement.is_nearby(operation.open, span, error))
+  operations: List<Operation> = match record.power {
+    :on => near.filter(operation => agreement.rules_out(record, operation.open, error))
+    :off if is_for => near
+    :off if agreement.is_too_brief(span, error) => []
+    :off => near + matching(log, span, error)
+  }
+
+  operations.map(operation => Vote { operation, is_for, meter, record })
+}
+
+// A meter may have several votes on one operation, and they needn't be on the same side.
+pub fn of_meter(
+  map: Wiring,
+  log: FuseLog,
+  id: MeterId,
+  reported: Reported,
+  error: ClockError,
+) -> List<Vote> {
+  sifted = diagnosis.sift(map, log, id, reported, error)
+  set_aside = sifted.set_aside.filter(aside => still_counts(aside, reported.unended))
+  var votes = List<Vote>()
+  for record in sifted.usable + set_aside.map(aside => aside.record) {
+    votes.append(of_record(log, map.drawn_place(id), id, record, error))
+  }
+
+  votes
+}
