@@ -134,13 +134,6 @@ fn add_unpaired(edit page: Text, set_aside: [SetAside]) {
   for aside in unpaired { add_line(edit page, "      {describe_record(aside.record)}") }
 }
 
-// Meters that are drawn near each other are listed together, so that one trip can cover them.
-fn in_visiting_order(map: Wiring) -> List<MeterId> {
-  var ids = List<MeterId>()
-  for id: MeterId, _ in map.meters { ids.push(id) }
-  ids.sorted_by(id => (map.transformers[map.meters[id].drawn_on].fuse, map.meters[id].drawn_on))
-}
-
 // Passes on one entry at a time, since bad input can put nearly every meter on the list.
 pub fn write<E>(
   map: Wiring,
@@ -153,7 +146,8 @@ pub fn write<E>(
   add_summary(edit page, log, survey, error)
   emit(page)
 
-  ids = in_visiting_order(map)
+  // Meters that are drawn near each other are listed together, so that one trip can cover them.
+  ids = map.meters_by_transformer()
   for neighbors in ids.chunks_by(id => map.meters[id].drawn_on) {
     if not neighbors.any(id => survey.meters[id].verdict is :elsewhere(_)) { continue }
     could_be_together = survey.could_be_together(map, log, neighbors, error)

@@ -10,7 +10,7 @@ const last_tick = 120
 pub data Cut { from: Int, to: Int, fuse: Int }
 pub data Report { from: Int, to: Int, is_off: Bool }
 
-// The meter that's numbered meter_count isn't on the map.
+// A meter whose number is past the end of `drawn_on` isn't on the map.
 pub data Row { meter: Int, report: Report, has_end: Bool = true }
 
 pub data Storm {
@@ -23,6 +23,7 @@ pub data Storm {
   error: Int,
   tick: Duration,
   rows: List<Row> = [],
+  confirmed: List<Cut> = [],
 }
 
 pub Cut is Ordered
@@ -31,7 +32,7 @@ pub Report is Ordered
 // The whole ticks in a second.
 pub fn Storm.second(self) -> Int { 1s / @tick }
 
-fn network_and_cuts(edit rng: Rng, tick: Duration) -> Storm {
+fn network_and_cuts(edit rng: Rng, tick: Duration, meters: Size) -> Storm {
   upstream: List<Int?> = List.filled_by(fuse_count, fuse => {
     feeder = rng.below(fuse + 1)
     if feeder == fuse { none } else { feeder }
@@ -48,7 +49,7 @@ fn network_and_cuts(edit rng: Rng, tick: Duration) -> Storm {
   }
 
   fuse_of = List.filled_by(rng.between(1, 36), _ => rng.below(fuse_count))
-  drawn_on = List.filled_by(meter_count, _ => rng.below(min(fuse_of.size, 4)))
+  drawn_on = List.filled_by(meters, _ => rng.below(min(fuse_of.size, meters + 1)))
   Storm { upstream, fuse_of, drawn_on, cuts, error: rng.below(4), tick }
 }
 
@@ -147,8 +148,12 @@ pub fn Storm.with_outages_cut(self, edit rng: Rng) -> Storm {
 }
 
 // Every meter's times are within the clock error. Also returns each one's real transformer.
-pub fn honest_storm(edit rng: Rng, tick: Duration = 1m) -> (Storm, List<Int>) {
-  var storm = network_and_cuts(edit rng, tick)
+pub fn honest_storm(
+  edit rng: Rng,
+  tick: Duration = 1m,
+  meters: Size = meter_count,
+) -> (Storm, List<Int>) {
+  var storm = network_and_cuts(edit rng, tick, meters)
   really_on = storm.drawn_on.map(drawn => {
     if rng.below(2) == 0 { drawn } else { rng.below(storm.fuse_of.size) }
   })
@@ -163,9 +168,9 @@ pub fn honest_storm(edit rng: Rng, tick: Duration = 1m) -> (Storm, List<Int>) {
 
 // The meters are moved partway through, may have bad clocks, and may invent a row or lose up to two
 // seconds of one. One of them isn't on the map.
-pub fn wild_storm(edit rng: Rng, tick: Duration = 1m) -> Storm {
-  var storm = network_and_cuts(edit rng, tick)
-  for meter in 0..=meter_count {
+pub fn wild_storm(edit rng: Rng, tick: Duration = 1m, meters: Size = meter_count) -> Storm {
+  var storm = network_and_cuts(edit rng, tick, meters)
+  for meter in 0..=meters {
     moved_at = rng.below(last_tick)
     before = storm.truth_at(rng.below(fuse_count)).filter(report => report.to < moved_at)
     after = storm.truth_at(rng.below(fuse_count)).filter(report => report.from > moved_at)
@@ -182,12 +187,38 @@ pub fn wild_storm(edit rng: Rng, tick: Duration = 1m) -> Storm {
   storm
 }
 
+// There are enough meters to dispute an operation, and some operations are logged under the wrong
+// fuse or as closing late. Some are confirmed, rightly or not.
+pub fn mislogged_storm(edit rng: Rng, tick: Duration = 1m) -> Storm {
+  var storm = if rng.below(3) == 0 {
+    wild_storm(edit rng, tick, meters: 16)
+  } else {
+    honest_storm(edit rng, tick, meters: 16).0
+  }
+
+  for edit cut in storm.cuts {
+    match rng.below(8) {
+      0 => cut.fuse = rng.below(fuse_count)
+      1 => cut.to += rng.below(15)
+      else => {}
+    }
+  }
+
+  storm.confirmed = storm.cuts.filter(_ => rng.below(6) == 0)
+  storm
+}
+
 // These names sort as their numbers do, and are long enough that a list of them has to be wrapped.
 pub fn transformer_name(number: Int) -> Text { "pole-mounted-{number.zero_pad(5)}" }
 
+pub fn meter_name(number: Int) -> Text { "M{number.zero_pad(2)}" }
+
 pub fn Storm.map_text(self) -> Text {
   var text = "kind,id,fed_by\n"
-  for meter, drawn in reverse @drawn_on { text.add("meter,M{meter},{transformer_name(drawn)}\n") }
+  for meter, drawn in reverse @drawn_on {
+    text.add("meter,{meter_name(meter)},{transformer_name(drawn)}\n")
+  }
+
   for number, fuse in @fuse_of { text.add("transformer,{transformer_name(number)},F{fuse}\n") }
   for fuse, upstream in @upstream {
     feeder = if upstream is some(number) { "F{number}" } else { "" }
@@ -200,8 +231,12 @@ pub fn Storm.map_text(self) -> Text {
 fn Storm.moment(self, ticks: Int) -> Moment { Moment.epoch() + ticks * @tick }
 
 pub fn Storm.log_text(self) -> Text {
-  lines = @cuts.map(cut => "F{cut.fuse},{@moment(cut.from)},{@moment(cut.to)}\n")
-  "fuse,opened,closed\n" + lines.join("")
+  lines = @cuts.map(cut => {
+    answer = if @confirmed.has(cut) { "yes" } else { "" }
+    "F{cut.fuse},{@moment(cut.from)},{@moment(cut.to)},{answer}\n"
+  })
+
+  "fuse,opened,closed,confirmed\n" + lines.join("")
 }
 
 pub fn Storm.records_text(self) -> Text {
@@ -209,7 +244,7 @@ pub fn Storm.records_text(self) -> Text {
   for row in @rows {
     power = if row.report.is_off { "off" } else { "on" }
     to = if row.has_end { "{@moment(row.report.to)}" } else { "" }
-    text.add("M{row.meter},{power},{@moment(row.report.from)},{to}\n")
+    text.add("{meter_name(row.meter)},{power},{@moment(row.report.from)},{to}\n")
   }
 
   text

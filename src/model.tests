@@ -1,6 +1,6 @@
 // A slow model of the rules in README.md and NOTES.md. It calls none of the program's code.
 
-import ./made_up { Cut, Report, Storm, fuse_count, meter_count }
+import ./made_up { Cut, Report, Storm, fuse_count }
 import ./records { Reason }
 
 pub type Answer = unchecked | consistent | elsewhere(transformers: List<Int>)
@@ -82,7 +82,7 @@ fn join_power(storm: Storm, sorted: [Report]) -> List<Report> {
 
 fn overlaps(report: Report, from: Int, to: Int) -> Bool { report.from < to and from < report.to }
 
-fn is_brief(storm: Storm, outage: Report) -> Bool { outage.to - outage.from <= 2 * storm.error }
+pub fn is_brief(storm: Storm, outage: Report) -> Bool { outage.to - outage.from <= 2 * storm.error }
 
 fn answer_for(storm: Storm, drawn: Int, usable: [Report]) -> Answer {
   if usable.is_empty() { return :unchecked }
@@ -96,7 +96,7 @@ pub fn finding(storm: Storm, meter: Int) -> Finding {
   var ended = List<Report>(), unended = List<Report>()
   var usable = List<Report>(), set_aside = List<Aside>()
   for row in storm.rows.filter(row => row.meter == meter) {
-    if meter == meter_count {
+    if meter == storm.drawn_on.size {
       set_aside.push(Aside { report: row.report, reason: :not_on_map })
     } else if not row.has_end {
       unended.push(row.report)

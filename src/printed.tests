@@ -3,7 +3,7 @@
 
 import random
 import server/scenarios { run_command, write_file }
-import ./made_up { Cut, Report, Storm, meter_count, transformer_name }
+import ./made_up { Cut, Report, Storm, meter_count, meter_name, transformer_name }
 import ./main as program
 import ./model { Finding }
 import ./records { Reason }
@@ -124,7 +124,7 @@ fn check_set_aside(findings: [Finding], page: [Item]) {
 
   for meter, found in findings {
     for aside in found.set_aside {
-      details.push("M{meter}: {record_line(aside.report)}: {aside.reason.text}")
+      details.push("{meter_name(meter)}: {record_line(aside.report)}: {aside.reason.text}")
     }
   }
 
@@ -147,11 +147,11 @@ fn check_page(storm: Storm, page: [Item]) {
     "unchecked, with no usable records: {unchecked.size}",
   ]
 
-  expect texts(under(page, "UNCHECKED METERS")) == unchecked.map(meter => "M{meter}")
+  expect texts(under(page, "UNCHECKED METERS")) == unchecked.map(meter_name)
   check_set_aside(findings, page)
 
   entries = page.filter(item => item.text.starts_with("[ ]"))
-  expect texts(entries) == listed.map(meter => "[ ] Meter M{meter}")
+  expect texts(entries) == listed.map(meter => "[ ] Meter {meter_name(meter)}")
   for position, meter in listed { check_entry(storm, findings, meter, entries[position].below) }
 }
 

@@ -3,8 +3,10 @@
 import random
 import ./agreement { Record }
 import ./diagnosis
+import ./disputes { Dispute }
 import ./fuse_log
-import ./made_up { Report, Storm, meter_count }
+import ./log_model { LogCheck, Line }
+import ./made_up { Cut, Report, Storm, meter_count }
 import ./model { Answer, Aside, Finding }
 import ./records { Reason, SetAside }
 import ./wiring
@@ -113,4 +115,39 @@ test "the survey matches the model, even for a meter that was moved or has a bad
 
   expect with_none > 100 and with_one > 100 and with_several > 100
   for reason in Reason.all { expect reasons.count(given => given == reason) > 20 }
+}
+
+fn as_log_check(dispute: Dispute, tick: Duration) -> LogCheck {
+  Dispute { operation, tally } = dispute
+  open = as_report(Record { power: :off, span: operation.open }, tick)
+  lines = tally.objections.map((fuse, objection) => Line {
+    fuse: Int(fuse),
+    transformers: objection.transformers,
+    meter: Int(objection.example.meter),
+    report: as_report(objection.example.record, tick),
+  })
+
+  LogCheck {
+    cut: Cut { fuse: Int(operation.fuse), from: open.from, to: open.to },
+    against: tally.against,
+    in_favor: tally.in_favor,
+    lines: lines.sorted_by(line => line.fuse),
+  }
+}
+
+test "the disputed operations, their counts and their examples match the model" {
+  set_time_limit(120s)
+  tick = each(1m, 500ms)
+  var rng = random.new(6), disputed = 0
+  for _ in 0..500 {
+    storm = made_up.mislogged_storm(edit rng, tick)
+    map = wiring.read(storm.map_text())
+    (log, confirmed) = fuse_log.read_with_confirmed(storm.log_text(), map)
+    reported = records.read(storm.records_text(), map)
+    found = disputes.find(map, log, confirmed, reported, storm.error * tick)
+    expect found.map(dispute => as_log_check(dispute, tick)) == log_model.log_checks(storm)
+    disputed += found.size
+  }
+
+  expect disputed > 300
 }

@@ -25,6 +25,13 @@ pub fn Wiring.find_meter(self, name: Str) -> MeterId? { try @meter_ids.get(name)
 // The fuse that directly feeds the transformer that the meter is drawn on.
 pub fn Wiring.drawn_place(self, id: MeterId) -> FuseId { @transformers[@meters[id].drawn_on].fuse }
 
+// Returns every meter, sorted by drawn fuse, then transformer, then name.
+pub fn Wiring.meters_by_transformer(self) -> List<MeterId> {
+  var ids = List<MeterId>()
+  for id: MeterId, _ in @meters { ids.push(id) }
+  ids.sorted_by(id => (@drawn_place(id), @meters[id].drawn_on))
+}
+
 // Returns this fuse and every fuse between it and the substation, nearest first.
 pub fn Wiring.path(self, fuse: FuseId) -> List<FuseId> {
   claim result.size > 0 and result[0] == fuse
