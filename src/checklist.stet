@@ -29,10 +29,11 @@ fn describe_transformer(map: Wiring, id: TransformerId) -> Text {
 }
 
 fn add_summary(edit page: Text, log: FuseLog, survey: Survey, error: ClockError) {
-  var listed = 0, consistent = 0, unchecked = 0
+  var listed = 0, waiting = 0, consistent = 0, unchecked = 0
   for meter in survey.meters {
     match meter.verdict {
       :elsewhere(_) => listed += 1
+      :waiting => waiting += 1
       :consistent => consistent += 1
       :unchecked => unchecked += 1
     }
@@ -43,7 +44,7 @@ fn add_summary(edit page: Text, log: FuseLog, survey: Survey, error: ClockError)
   add_line(edit page, "")
   add_line(edit page, "Fuse operations: {log.operations.size}")
   add_line(edit page, "Clock error allowed: {time.format_duration(error)}")
-  add_line(edit page, "Meters: {listed + consistent + unchecked}")
+  add_line(edit page, "Meters: {listed + waiting + consistent + unchecked}")
   add_line(edit page, "  to check in the field: {listed}")
   add_line(edit page, "  with nothing against the map: {consistent}")
   add_line(edit page, "  unchecked, with no usable records: {unchecked}")

@@ -13,6 +13,7 @@ pub type Verdict =
   | unchecked                                   // It has no usable records.
   | consistent                                  // Nothing that it reported is against the map.
   | elsewhere(candidates: List<TransformerId>)  // There may be several of these, or none.
+  | waiting                                     // Checking the log took it off the list.
 
 // One meter's records, before any verdict is drawn from them.
 pub data Sifted { usable: List<Record>, set_aside: List<SetAside> }
@@ -161,7 +162,13 @@ fn candidates(
   found
 }
 
-fn judge(map: Wiring, log: FuseLog, drawn: FuseId, usable: [Record], error: ClockError) -> Verdict {
+pub fn judge(
+  map: Wiring,
+  log: FuseLog,
+  drawn: FuseId,
+  usable: [Record],
+  error: ClockError,
+) -> Verdict {
   claim is_right(result, map, log, drawn, usable, error)
 
   if usable.is_empty() { return :unchecked }

@@ -11,6 +11,7 @@ fn ann(operations: [(Str, Int, Int)], reported: [Record]) -> Text {
   var text = match diagnosis.verdict {
     :unchecked => "unchecked"
     :consistent => "consistent"
+    :waiting => "waiting"
     :elsewhere(ids) => "on [{ids.map(id => copy map.transformers[id].name).join(" ")}]"
   }
 

@@ -63,6 +63,11 @@ pub fn Place.agrees(self, record: Record, error: ClockError) -> Bool {
   agreement.agrees(@cuts[start..end], record, error)
 }
 
+pub fn Place.is_cut_near(self, span: Span, error: ClockError) -> Bool {
+  (start, end) = @cuts_around(span, error)
+  @cuts[start..end].any(cut => agreement.is_nearby(cut, span, error))
+}
+
 // Returns the operations that cut this place off within the clock error of the span, and perhaps
 // some earlier ones.
 pub fn Place.operations_around(self, span: Span, error: ClockError) -> List<Operation> {
@@ -255,6 +260,16 @@ pub fn FuseLog.new(map: Wiring, take logged: List<Operation>) -> FuseLog {
   FuseLog { operations, places }
 }
 
+pub fn FuseLog.without(self, dropped: [Operation]) -> FuseLog {
+  is_dropped = Set.of(dropped)
+  operations = @operations.filter(operation => not is_dropped.has(operation))
+  var places =
+    SideTable<FuseId, Place>.filled_by(@places.items, place => Place { beyond: place.beyond })
+  for operation in operations { cut_off(edit places, operation) }
+
+  FuseLog { operations, places }
+}
+
 // Returns the operations that opened within the clock error of the moment.
 pub fn FuseLog.opened_near(self, moment: Moment, error: ClockError) -> [Operation] {
   claim every operation in @operations {
@@ -298,6 +313,17 @@ pub fn FuseLog.places_explaining(self, outage: Span, error: ClockError) -> Set<F
   }
 
   places
+}
+
+// Whether the log explains the outage at some place that one of the suspects cut off near that
+// time.
+pub fn FuseLog.explains_behind(self, suspects: FuseLog, outage: Span, error: ClockError) -> Bool {
+  suspects.operations.any(operation => {
+    agreement.is_nearby(operation.open, outage, error)
+      and @places[operation.fuse].beyond.any(place => {
+        @places[place].agrees(Record { power: :off, span: outage }, error)
+      })
+  })
 }
 
 // The operations that the office has vouched for.

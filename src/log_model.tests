@@ -1,7 +1,7 @@
 // A slow model of --check-log, from the words in README.md. It calls none of the program's code.
 
 import ./made_up { Cut, Report, Storm }
-import ./model
+import ./model { Aside, Finding }
 
 // The transformers behind one fuse that are against an operation, and the record that's shown.
 pub data Line { fuse: Int, transformers: Int, meter: Int, report: Report }
@@ -72,4 +72,27 @@ pub fn log_checks(storm: Storm) -> List<LogCheck> {
     .filter(cut => not storm.confirmed.has(cut))
     .map(cut => count(storm, counted, cut))
     .filter(check => check.against >= 3 and 3 * check.against > check.in_favor)
+}
+
+pub fn undisputed(storm: Storm, checks: [LogCheck]) -> Storm {
+  Storm { ..storm, cuts: storm.cuts.filter(cut => checks.all(check => check.cut != cut)) }
+}
+
+pub fn finding(storm: Storm, checks: [LogCheck], meter: Int) -> Finding {
+  before = model.finding(storm, meter)
+  transformer = storm.drawn_on.get(meter) else return before
+  drawn = storm.fuse_of[transformer]
+  in_dispute = before.usable.filter(report => {
+    places = [drawn] + model.places_that_fit(storm, [report])
+    report.is_off and checks.any(check => {
+      is_near(storm, report, check.cut)
+        and places.any(place => is_behind(storm, place, check.cut.fuse))
+    })
+  })
+
+  usable = before.usable.filter(report => not in_dispute.has(report))
+  set_aside = before.set_aside + in_dispute.map(report => Aside { report, reason: :disputed })
+  var answer = model.answer_for(undisputed(storm, checks), drawn, usable)
+  if before.answer is :elsewhere(_) and answer is not :elsewhere(_) { answer = :waiting }
+  Finding { answer, usable, set_aside: model.in_order(set_aside) }
 }

@@ -3,7 +3,7 @@
 import ./made_up { Cut, Report, Storm, fuse_count }
 import ./records { Reason }
 
-pub type Answer = unchecked | consistent | elsewhere(transformers: List<Int>)
+pub type Answer = unchecked | consistent | elsewhere(transformers: List<Int>) | waiting
 pub data Aside { report: Report, reason: Reason }
 
 // The lists are sorted.
@@ -84,7 +84,7 @@ fn overlaps(report: Report, from: Int, to: Int) -> Bool { report.from < to and f
 
 pub fn is_brief(storm: Storm, outage: Report) -> Bool { outage.to - outage.from <= 2 * storm.error }
 
-fn answer_for(storm: Storm, drawn: Int, usable: [Report]) -> Answer {
+pub fn answer_for(storm: Storm, drawn: Int, usable: [Report]) -> Answer {
   if usable.is_empty() { return :unchecked }
   fitting = places_that_fit(storm, usable)
   if fitting.has(drawn) { return :consistent }

@@ -11,6 +11,7 @@ pub table Reason | text: Str {
   too_brief      | "it's too brief to pair"
   unpaired       | "it pairs with no fuse operation"
   mistimed       | "the meter and the log disagree on an outage's times"
+  disputed       | "it may belong to a disputed operation"
 }
 
 pub data SetAside { meter: Text, record: Record, reason: Reason }

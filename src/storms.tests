@@ -2,9 +2,10 @@
 
 import random
 import ./agreement { Record }
-import ./diagnosis
+import ./diagnosis { Survey }
 import ./disputes { Dispute }
 import ./fuse_log
+import ./log_check
 import ./log_model { LogCheck, Line }
 import ./made_up { Cut, Report, Storm, meter_count }
 import ./model { Answer, Aside, Finding }
@@ -24,15 +25,12 @@ fn as_asides(set_aside: [SetAside], tick: Duration) -> List<Aside> {
 }
 
 // What the program finds for each meter, and last for the one that isn't on the map.
-fn program_findings(storm: Storm) -> List<Finding> {
-  tick = storm.tick
-  map = wiring.read(storm.map_text())
-  log = fuse_log.read(storm.log_text(), map)
-  survey = diagnosis.survey(map, log, records.read(storm.records_text(), map), storm.error * tick)
+fn as_findings(survey: Survey, tick: Duration) -> List<Finding> {
   on_map = survey.meters.items.map(found => {
     answer: Answer = match found.verdict {
       :unchecked => :unchecked
       :consistent => :consistent
+      :waiting => :waiting
       :elsewhere(ids) => :elsewhere(ids.map(id => Int(id)))
     }
 
@@ -41,6 +39,13 @@ fn program_findings(storm: Storm) -> List<Finding> {
   })
 
   on_map + [Finding { answer: :unchecked, usable: [], set_aside: as_asides(survey.strays, tick) }]
+}
+
+fn program_findings(storm: Storm) -> List<Finding> {
+  map = wiring.read(storm.map_text())
+  log = fuse_log.read(storm.log_text(), map)
+  reported = records.read(storm.records_text(), map)
+  as_findings(diagnosis.survey(map, log, reported, storm.error * storm.tick), storm.tick)
 }
 
 test "a correctly drawn meter is never listed, and a listed one's real transformer is named" {
@@ -114,7 +119,9 @@ test "the survey matches the model, even for a meter that was moved or has a bad
   }
 
   expect with_none > 100 and with_one > 100 and with_several > 100
-  for reason in Reason.all { expect reasons.count(given => given == reason) > 20 }
+  for reason in Reason.all.filter(reason => reason is not :disputed) {
+    expect reasons.count(given => given == reason) > 20
+  }
 }
 
 fn as_log_check(dispute: Dispute, tick: Duration) -> LogCheck {
@@ -135,19 +142,71 @@ fn as_log_check(dispute: Dispute, tick: Duration) -> LogCheck {
   }
 }
 
-test "the disputed operations, their counts and their examples match the model" {
+// What the program finds with --check-log.
+fn checked_findings(storm: Storm) -> (List<LogCheck>, List<Finding>) {
+  tick = storm.tick
+  map = wiring.read(storm.map_text())
+  (log, confirmed) = fuse_log.read_with_confirmed(storm.log_text(), map)
+  reported = records.read(storm.records_text(), map)
+  checked = log_check.survey(map, log, confirmed, reported, storm.error * tick)
+  (checked.disputes.map(dispute => as_log_check(dispute, tick)), as_findings(checked.survey, tick))
+}
+
+test "the disputed operations, and the survey without them, match the model" {
   set_time_limit(120s)
   tick = each(1m, 500ms)
-  var rng = random.new(6), disputed = 0
-  for _ in 0..500 {
+  var rng = random.new(6), disputed = 0, set_aside = 0
+  for _ in 0..1000 {
     storm = made_up.mislogged_storm(edit rng, tick)
-    map = wiring.read(storm.map_text())
-    (log, confirmed) = fuse_log.read_with_confirmed(storm.log_text(), map)
-    reported = records.read(storm.records_text(), map)
-    found = disputes.find(map, log, confirmed, reported, storm.error * tick)
-    expect found.map(dispute => as_log_check(dispute, tick)) == log_model.log_checks(storm)
-    disputed += found.size
+    (checks, findings) = checked_findings(storm)
+    expect checks == log_model.log_checks(storm)
+    disputed += checks.size
+    for meter, found in findings {
+      expect found == log_model.finding(storm, checks, meter)
+      set_aside += found.set_aside.count(aside => aside.reason is :disputed)
+    }
   }
 
-  expect disputed > 300
+  expect disputed > 300 and set_aside > 1000
+}
+
+test "checking the log lists nobody new and drops no candidate, and those that it spares wait" {
+  set_time_limit(120s)
+  var rng = random.new(7), waiting = 0, widened = 0, untouched = 0
+  for _ in 0..1000 {
+    storm = made_up.mislogged_storm(edit rng)
+    (checks, findings) = checked_findings(storm)
+    for meter, before in program_findings(storm) {
+      match (before.answer, findings[meter].answer) {
+        (:elsewhere(had), :elsewhere(has)) => {
+          expect had.all(candidate => has.has(candidate))
+          if has.size > had.size { widened += 1 }
+        }
+        (:elsewhere(_), after) => {
+          expect after is :waiting
+          waiting += 1
+        }
+        (_, after) => expect after is :consistent | :unchecked
+      }
+
+      if checks.is_empty() {
+        expect findings[meter] == before
+        untouched += 1
+      }
+    }
+  }
+
+  expect waiting > 1000 and widened > 100 and untouched > 1000
+}
+
+test "cutting an outage's rows changes nothing that checking the log finds either" {
+  set_time_limit(120s)
+  var rng = random.new(8)
+  for _ in 0..500 {
+    storm = made_up.mislogged_storm(edit rng, 500ms)
+    (checks, findings) = checked_findings(storm)
+    (cut_checks, cut_findings) = checked_findings(storm.with_outages_cut(edit rng))
+    on_map = storm.drawn_on.size
+    expect cut_checks == checks and cut_findings[..on_map] == findings[..on_map]
+  }
 }

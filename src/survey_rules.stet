@@ -54,6 +54,7 @@ spec fn is_right(
     :consistent => usable.size > 0 and agrees_with_all(log, drawn, usable, error)
     :elsewhere(found) => not agrees_with_all(log, drawn, usable, error)
       and are_exact(found, map.transformers, log, usable, error)
+    :waiting => false  // Only the log check gives this.
   }
 }
 
@@ -169,6 +170,7 @@ spec fn is_excused(
   is_outage = record.power is :off and truth.is_joined_outage(record.span, reported)
   match aside.reason {
     :not_on_map => false  // Only the reader gives this.
+    :disputed => false    // Only the log check gives this.
     :no_end =>
       reported.unended.has(record) or (is_outage and truth.is_left_open(record.span, reported))
     :contradicted => joining.is_contradicted(record, reported)

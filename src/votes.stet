@@ -14,7 +14,7 @@ fn still_counts(aside: SetAside, unended: [Record]) -> Bool {
     :not_on_map | :no_end | :contradicted => false
     // An outage is given these reasons first, even if it has no end.
     :too_brief | :unpaired => not unended.any(row => diagnosis.carries_on(row, aside.record.span))
-    :mistimed => true
+    :mistimed | :disputed => true
   }
 }
 

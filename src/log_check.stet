@@ -1,0 +1,64 @@
+// Surveys the meters as if the disputed operations, and their outages, had never been recorded.
+
+import ./agreement { ClockError, Record }
+import ./diagnosis { Diagnosis, Sifted, Survey, Verdict }
+import ./disputes { Dispute }
+import ./fuse_log { Confirmed, FuseLog }
+import ./records { Records, Reported, SetAside }
+import ./wiring { FuseId, MeterId, Wiring }
+
+// The survey's verdicts go by the undisputed operations, so its evidence has to as well.
+pub data Checked { disputes: List<Dispute>, undisputed: FuseLog, survey: Survey }
+
+data Logs { whole: read FuseLog, disputed: read FuseLog, undisputed: read FuseLog }
+
+fn is_in_dispute(logs: Logs, drawn: FuseId, record: Record, error: ClockError) -> Bool {
+  if record.power is :on { return false }
+  logs.disputed.places[drawn].is_cut_near(record.span, error)
+    or logs.whole.explains_behind(logs.disputed, record.span, error)
+}
+
+fn diagnose(
+  map: Wiring,
+  logs: Logs,
+  id: MeterId,
+  reported: Reported,
+  error: ClockError,
+) -> Diagnosis {
+  drawn = map.drawn_place(id)
+  sifted = diagnosis.sift(map, logs.whole, id, reported, error)
+  var usable = List<Record>(), set_aside = copy sifted.set_aside
+  for record in sifted.usable {
+    if is_in_dispute(logs, drawn, record, error) {
+      set_aside.push(SetAside { meter: map.meters[id].name, record, reason: :disputed })
+    } else {
+      usable.push(record)
+    }
+  }
+
+  verdict = diagnosis.judge(map, logs.undisputed, drawn, usable, error)
+  is_waiting =
+    verdict is not :elsewhere(_) and not diagnosis.fits(logs.whole, drawn, sifted.usable, error)
+  Diagnosis { usable, set_aside, verdict: if is_waiting { :waiting } else { verdict } }
+}
+
+pub fn survey(
+  map: Wiring,
+  log: FuseLog,
+  confirmed: Confirmed,
+  reported: Records,
+  error: ClockError,
+) -> Checked {
+  found = disputes.find(map, log, confirmed, reported, error)
+  undisputed = log.without(found.map(dispute => dispute.operation))
+  disputed = log.without(undisputed.operations)
+  logs = Logs { whole: log, disputed, undisputed }
+
+  nothing = Diagnosis { usable: [], set_aside: [], verdict: :unchecked }
+  var meters = SideTable<MeterId, Diagnosis>.filled(map.meters, nothing)
+  for id: MeterId, _ in map.meters {
+    meters[id] = diagnose(map, logs, id, reported.by_meter[id], error)
+  }
+
+  Checked { disputes: found, undisputed, survey: Survey { meters, strays: reported.strays } }
+}
