@@ -3,7 +3,8 @@
 import printf
 import time
 import ./agreement { ClockError, Record }
-import ./diagnosis { Survey }
+import ./diagnosis { Survey, Verdict }
+import ./disputes { Dispute, Objection }
 import ./evidence { Clue, Evidence }
 import ./fuse_log { FuseLog, Operation }
 import ./records { Reason, SetAside }
@@ -28,7 +29,13 @@ fn describe_transformer(map: Wiring, id: TransformerId) -> Text {
   "{located(transformer.name, transformer.location)}, behind fuse {map.fuses[transformer.fuse].name}"
 }
 
-fn add_summary(edit page: Text, log: FuseLog, survey: Survey, error: ClockError) {
+fn add_summary(
+  edit page: Text,
+  log: FuseLog,
+  survey: Survey,
+  disputed: [Dispute]?,
+  error: ClockError,
+) {
   var listed = 0, waiting = 0, consistent = 0, unchecked = 0
   for meter in survey.meters {
     match meter.verdict {
@@ -42,10 +49,13 @@ fn add_summary(edit page: Text, log: FuseLog, survey: Survey, error: ClockError)
   set_aside = survey.set_aside()
   add_line(edit page, "FIELD CHECK LIST")
   add_line(edit page, "")
-  add_line(edit page, "Fuse operations: {log.operations.size}")
+  disputed_count = disputed?.size else 0
+  add_line(edit page, "Fuse operations: {log.operations.size + disputed_count}")
+  if disputed is not none { add_line(edit page, "  disputed: {disputed_count}") }
   add_line(edit page, "Clock error allowed: {time.format_duration(error)}")
   add_line(edit page, "Meters: {listed + waiting + consistent + unchecked}")
   add_line(edit page, "  to check in the field: {listed}")
+  if disputed is not none { add_line(edit page, "  waiting on the log: {waiting}") }
   add_line(edit page, "  with nothing against the map: {consistent}")
   add_line(edit page, "  unchecked, with no usable records: {unchecked}")
   add_line(edit page, "Records set aside: {set_aside.size}")
@@ -135,16 +145,32 @@ fn add_unpaired(edit page: Text, set_aside: [SetAside]) {
   for aside in unpaired { add_line(edit page, "      {describe_record(aside.record)}") }
 }
 
-// Passes on one entry at a time, since bad input can put nearly every meter on the list.
+fn log_check_entry(map: Wiring, dispute: Dispute) -> Text {
+  tally = dispute.tally
+  var page = "\n"
+  add_line(edit page, "[ ] The log says {describe_operation(map, dispute.operation)}")
+  add_line(edit page, "    Transformers against: {tally.against}, for: {tally.in_favor}")
+  for fuse in tally.objections.keys().sorted() {
+    Objection { transformers, example } = tally.objections[fuse]
+    shown = "meter {map.meters[example.meter].name}: {describe_record(example.record)}"
+    add_line(edit page, "    {transformers} behind fuse {map.fuses[fuse].name}, such as {shown}")
+  }
+
+  page
+}
+
+// Passes on one entry at a time, since bad input can put nearly every meter on the list. The log
+// leaves out the disputed operations, which are none if it wasn't checked.
 pub fn write<E>(
   map: Wiring,
   log: FuseLog,
   survey: Survey,
+  disputed: [Dispute]?,
   error: ClockError,
   emit: fn(Str) fails E,
 ) {
   var page = ""
-  add_summary(edit page, log, survey, error)
+  add_summary(edit page, log, survey, disputed, error)
   emit(page)
 
   // Meters that are drawn near each other are listed together, so that one trip can cover them.
@@ -173,16 +199,29 @@ pub fn write<E>(
       emit(page)
     }
   }
+
+  checks = disputed else return
+  if not checks.is_empty() { emit("\nLOG CHECKS\n") }
+  for dispute in checks { emit(log_check_entry(map, dispute)) }
 }
 
-// Names the unchecked meters and the records that were set aside, which the summary only counts.
-pub fn write_details(map: Wiring, survey: Survey) -> Text {
-  var page = "\nUNCHECKED METERS\n"
+fn add_meters(edit page: Text, map: Wiring, survey: Survey, heading: Str, verdict: Verdict) {
+  page.add("\n{heading}\n")
   for id: MeterId, meter in map.meters {
-    if survey.meters[id].verdict is :unchecked {
+    if survey.meters[id].verdict == verdict {
       add_line(edit page, "  {located(meter.name, meter.location)}")
     }
   }
+}
+
+// Names the meters and the records that the summary only counts.
+pub fn write_details(map: Wiring, survey: Survey, is_log_checked: Bool) -> Text {
+  var page = ""
+  if is_log_checked {
+    add_meters(edit page, map, survey, "WAITING METERS", :waiting)
+  }
+
+  add_meters(edit page, map, survey, "UNCHECKED METERS", :unchecked)
 
   page.add("\nRECORDS SET ASIDE\n")
   for aside in survey.set_aside().sorted_by(aside => (aside.meter[..], aside.record.span.from)) {

@@ -4,19 +4,22 @@ import cli
 import io
 import ./agreement { ClockError }
 import ./checklist
-import ./diagnosis
-import ./fuse_log
+import ./diagnosis { Survey }
+import ./disputes { Dispute }
+import ./fuse_log { FuseLog }
+import ./log_check
 import ./records
 import ./rows { BadRow }
-import ./wiring
+import ./wiring { Wiring }
 
 // Lists the meters whose outages show that they aren't connected where the map draws them.
 data Options {
   map: cli.File,  // CSV with the columns kind, id, fed_by and optionally location
-  fuses: cli.File,  // CSV with the columns fuse, opened and closed
+  fuses: cli.File,  // CSV with the columns fuse, opened, closed and optionally confirmed
   meters: cli.File,  // CSV with the columns meter, power (off or on), from and to
   clock_error: ClockError = 5m,  // how far a meter's times may be from the fuse log's
-  details: Bool,  // also name each unchecked meter, and each record that was set aside
+  check_log: Bool,  // send operations that the records dispute to the office, and don't use them
+  details: Bool,  // also name each waiting or unchecked meter, and each record that was set aside
 }
 
 Options is cli.Cli { map as "MAP", fuses as "FUSES", meters as "METERS" }
@@ -39,16 +42,26 @@ fn load<T: Owned>(file: cli.File, parse: fn(Str) -> T fails BadRow) -> T {
   }
 }
 
-fn run(options: Options) {
-  map = load(options.map, text => wiring.read(text))
-  log = load(options.fuses, text => fuse_log.read(text, map))
-  reported = load(options.meters, text => records.read(text, map))
-  survey = diagnosis.survey(map, log, reported, options.clock_error)
+fn print(options: Options, map: Wiring, log: FuseLog, survey: Survey, disputed: [Dispute]?) {
   io.with_stdout(add => {
-    checklist.write(map, log, survey, options.clock_error, text => add(text))
-    if options.details { add(checklist.write_details(map, survey)) }
+    checklist.write(map, log, survey, disputed, options.clock_error, text => add(text))
+    if options.details { add(checklist.write_details(map, survey, options.check_log)) }
   }) catch e {
     fail Failure { problem: :output_lost, message: "the list wasn't written: {e}" }
+  }
+}
+
+fn run(options: Options) {
+  map = load(options.map, text => wiring.read(text))
+  if options.check_log {
+    (log, confirmed) = load(options.fuses, text => fuse_log.read_with_confirmed(text, map))
+    reported = load(options.meters, text => records.read(text, map))
+    checked = log_check.survey(map, log, confirmed, reported, options.clock_error)
+    print(options, map, checked.undisputed, checked.survey, checked.disputes)
+  } else {
+    log = load(options.fuses, text => fuse_log.read(text, map))
+    reported = load(options.meters, text => records.read(text, map))
+    print(options, map, log, diagnosis.survey(map, log, reported, options.clock_error), none)
   }
 }
 
