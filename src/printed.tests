@@ -3,7 +3,8 @@
 
 import random
 import server/scenarios { run_command, write_file }
-import ./made_up { Cut, Report, Storm, meter_count, meter_name, transformer_name }
+import ./log_model { LogCheck }
+import ./made_up { Cut, Report, Storm, meter_name, transformer_name }
 import ./main as program
 import ./model { Finding }
 import ./records { Reason }
@@ -132,27 +133,68 @@ fn check_set_aside(findings: [Finding], page: [Item]) {
   expect texts(under(page, "RECORDS SET ASIDE")).sorted() == details.sorted()
 }
 
-fn check_page(storm: Storm, page: [Item]) {
-  findings = List.filled_by(meter_count + 1, meter => model.finding(storm, meter))
-  meters = List.filled_by(meter_count, meter => Int(meter))
+fn log_check_lines(check: LogCheck) -> List<Text> {
+  ["Transformers against: {check.against}, for: {check.in_favor}"] + check.lines.map(line => {
+    example = "{meter_name(line.meter)}: {record_line(line.report)}"
+    "{line.transformers} behind fuse F{line.fuse}, such as meter {example}"
+  })
+}
+
+fn check_page(storm: Storm, page: [Item], is_log_checked: Bool) {
+  checks: List<LogCheck> = if is_log_checked { log_model.log_checks(storm) } else { [] }
+  meters = List.filled_by(storm.drawn_on.size, meter => Int(meter))
+  findings = List.filled_by(meters.size + 1, meter => log_model.finding(storm, checks, meter))
   unchecked = meters.filter(meter => findings[meter].answer is :unchecked)
+  waiting = meters.filter(meter => findings[meter].answer is :waiting)
   listed = meters
     .filter(meter => findings[meter].answer is :elsewhere(_))
     .sorted_by(meter => (storm.fuse_of[storm.drawn_on[meter]], storm.drawn_on[meter]))
 
-  expect page[1].text == "Fuse operations: {distinct(storm.cuts).size}"
-  expect texts(under(page, "Meters: {meter_count}")) == [
+  var operation_counts = List<Text>()
+  var meter_counts: List<Text> = [
     "to check in the field: {listed.size}",
-    "with nothing against the map: {meter_count - listed.size - unchecked.size}",
+    "with nothing against the map: {meters.size - listed.size - waiting.size - unchecked.size}",
     "unchecked, with no usable records: {unchecked.size}",
   ]
 
+  var headings = listed.map(meter => "[ ] Meter {meter_name(meter)}")
+  if is_log_checked {
+    operation_counts.push("disputed: {checks.size}")
+    meter_counts.insert(1, "waiting on the log: {waiting.size}")
+    if not checks.is_empty() { headings.push("LOG CHECKS") }
+    headings.append(checks.map(check => "[ ] The log says {cut_line(check.cut)}"))
+    headings.push("WAITING METERS")
+  }
+
+  expect page[1].text == "Fuse operations: {distinct(storm.cuts).size}"
+  expect texts(page[1].below) == operation_counts
+  expect texts(under(page, "Meters: {meters.size}")) == meter_counts
+  expect texts(page[5..]) == headings + ["UNCHECKED METERS", "RECORDS SET ASIDE"]
+  expect texts(under(page, "WAITING METERS")) == waiting.map(meter_name)
   expect texts(under(page, "UNCHECKED METERS")) == unchecked.map(meter_name)
   check_set_aside(findings, page)
 
-  entries = page.filter(item => item.text.starts_with("[ ]"))
-  expect texts(entries) == listed.map(meter => "[ ] Meter {meter_name(meter)}")
-  for position, meter in listed { check_entry(storm, findings, meter, entries[position].below) }
+  undisputed = log_model.undisputed(storm, checks)
+  for position, meter in listed {
+    check_entry(undisputed, findings, meter, page[5 + position].below)
+  }
+
+  for check in checks {
+    expect texts(under(page, "[ ] The log says {cut_line(check.cut)}")) == log_check_lines(check)
+  }
+}
+
+// Returns the page.
+fn run_and_check(storm: Storm, is_log_checked: Bool) -> Text {
+  write_file("map", storm.map_text())
+  write_file("fuses", storm.log_text())
+  write_file("meters", storm.records_text())
+  option = if is_log_checked { "--check-log" } else { "" }
+  result = run_command("map fuses meters --details --clock-error {storm.error}m {option}")
+  expect result.exit_code == 0 and result.stderr == ""
+  lines = result.stdout.lines().filter(line => not line.is_empty())
+  check_page(storm, outline(lines), is_log_checked)
+  result.stdout
 }
 
 test "the printed list has exactly the model's meters, transformers, records and counts"
@@ -167,13 +209,7 @@ test "the printed list has exactly the model's meters, transformers, records and
         made_up.honest_storm(edit rng).0
       }
 
-      write_file("map", storm.map_text())
-      write_file("fuses", storm.log_text())
-      write_file("meters", storm.records_text())
-      result = run_command("map fuses meters --details --clock-error {storm.error}m")
-      expect result.exit_code == 0 and result.stderr == ""
-      check_page(storm, outline(result.stdout.lines().filter(line => not line.is_empty())))
-      pages.add(result.stdout)
+      pages.add(run_and_check(storm, is_log_checked: false))
     }
 
     // Each form of an entry was seen often. The last is a list of candidates that was wrapped.
@@ -182,6 +218,21 @@ test "the printed list has exactly the model's meters, transformers, records and
       "Its other", "Other fuses", "Not used", ",\n",
     ]
 
+    expect forms.filter(form => pages.count(form) < 10) == []
+  })
+}
+
+test "so does the list with --check-log, whose evidence has no disputed operation" with scenarios {
+  set_time_limit(120s)
+  scenarios.run(program.main, autostart: false, () => {
+    var rng = random.new(9), pages = ""
+    for _ in 0..300 {
+      pages.add(run_and_check(made_up.mislogged_storm(edit rng), is_log_checked: true))
+    }
+
+    forms: [Str] = [
+      "disputed: 0", "disputed: 2", "may belong", "itself is", "though its", "Other fuses",
+    ]
     expect forms.filter(form => pages.count(form) < 10) == []
   })
 }
