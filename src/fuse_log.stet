@@ -21,7 +21,7 @@ pub type Place {
   cut_by: List<FuseId> = [],
   longest_cut: Duration = 0s,
   // This place and all those downstream.
-  beyond: List<FuseId> = [],
+  pub readonly beyond: List<FuseId> = [],
 }
   claim every later in 0..@cuts.size {
     every earlier in 0..later { @cuts[earlier].from <= @cuts[later].from }
@@ -313,17 +313,6 @@ pub fn FuseLog.places_explaining(self, outage: Span, error: ClockError) -> Set<F
   }
 
   places
-}
-
-// Whether the log explains the outage at some place that one of the suspects cut off near that
-// time.
-pub fn FuseLog.explains_behind(self, suspects: FuseLog, outage: Span, error: ClockError) -> Bool {
-  suspects.operations.any(operation => {
-    agreement.is_nearby(operation.open, outage, error)
-      and @places[operation.fuse].beyond.any(place => {
-        @places[place].agrees(Record { power: :off, span: outage }, error)
-      })
-  })
 }
 
 // The operations that the office has vouched for.

@@ -1,6 +1,7 @@
 // Surveys the meters as if the disputed operations, and their outages, had never been recorded.
 
 import ./agreement { ClockError, Record }
+import ./branches { Branch }
 import ./diagnosis { Diagnosis, Sifted, Survey, Verdict }
 import ./disputes { Dispute }
 import ./fuse_log { Confirmed, FuseLog }
@@ -10,12 +11,28 @@ import ./wiring { FuseId, MeterId, Wiring }
 // The survey's verdicts go by the undisputed operations, so its evidence has to as well.
 pub data Checked { disputes: List<Dispute>, undisputed: FuseLog, survey: Survey }
 
-data Logs { whole: read FuseLog, disputed: read FuseLog, undisputed: read FuseLog }
+// The branches are the whole log's.
+data Logs {
+  whole: read FuseLog,
+  disputed: read FuseLog,
+  undisputed: read FuseLog,
+  branches: SideTable<FuseId, Branch>,
+}
 
 fn is_in_dispute(logs: Logs, drawn: FuseId, record: Record, error: ClockError) -> Bool {
   if record.power is :on { return false }
-  logs.disputed.places[drawn].is_cut_near(record.span, error)
-    or logs.whole.explains_behind(logs.disputed, record.span, error)
+  outage = record.span
+  if logs.disputed.places[drawn].is_cut_near(outage, error) { return true }
+
+  // A place that agrees is beyond a fuse that opened as the outage began. And it needn't be tried
+  // unless its own fuse operated near that time, since it would see just what its feeder saw.
+  logs.whole.opened_near(outage.from, error).any(first => {
+    logs.branches[first.fuse].around(outage, error).any(operation => {
+      agreement.is_nearby(operation.open, outage, error)
+        and logs.disputed.places[operation.fuse].is_cut_near(outage, error)
+        and logs.whole.places[operation.fuse].agrees(record, error)
+    })
+  })
 }
 
 fn diagnose(
@@ -52,7 +69,7 @@ pub fn survey(
   found = disputes.find(map, log, confirmed, reported, error)
   undisputed = log.without(found.map(dispute => dispute.operation))
   disputed = log.without(undisputed.operations)
-  logs = Logs { whole: log, disputed, undisputed }
+  logs = Logs { whole: log, disputed, undisputed, branches: branches.of(log) }
 
   nothing = Diagnosis { usable: [], set_aside: [], verdict: :unchecked }
   var meters = SideTable<MeterId, Diagnosis>.filled(map.meters, nothing)
