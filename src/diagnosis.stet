@@ -212,6 +212,20 @@ pub fn sift(
   Sifted { usable: joining.join_power(log, passed, error), set_aside }
 }
 
+pub fn sift_all(
+  map: Wiring,
+  log: FuseLog,
+  reported: Records,
+  error: ClockError,
+) -> SideTable<MeterId, Sifted> {
+  var meters = SideTable<MeterId, Sifted>.filled(map.meters, Sifted { usable: [], set_aside: [] })
+  for id: MeterId, _ in map.meters {
+    meters[id] = sift(map, log, id, reported.by_meter[id], error)
+  }
+
+  meters
+}
+
 fn diagnose(
   map: Wiring,
   log: FuseLog,

@@ -1,6 +1,7 @@
 // Counts the transformers for and against each logged operation, and finds those that are disputed.
 
 import ./agreement { ClockError }
+import ./diagnosis { Sifted }
 import ./fuse_log { Confirmed, FuseLog, Operation }
 import ./records { Records }
 import ./votes { Vote }
@@ -29,11 +30,12 @@ fn transformer_votes(
   log: FuseLog,
   meters: [MeterId],
   reported: Records,
+  sifted: SideTable<MeterId, Sifted>,
   error: ClockError,
 ) -> Map<Operation, Vote> {
   var leading = Map<Operation, Vote>()
   for id in meters {
-    for vote in votes.of_meter(map, log, id, reported.by_meter[id], error) {
+    for vote in votes.of_meter(map, log, id, reported.by_meter[id], sifted[id], error) {
       edit leader = leading.get_or_insert(vote.operation, vote)
       if outranks(vote, leader) { leader = vote }
     }
@@ -63,12 +65,13 @@ pub fn find(
   log: FuseLog,
   confirmed: Confirmed,
   reported: Records,
+  sifted: SideTable<MeterId, Sifted>,
   error: ClockError,
 ) -> List<Dispute> {
   var tallies = Map<Operation, Tally>()
   ids = map.meters_by_transformer()
   for neighbors in ids.chunks_by(id => map.meters[id].drawn_on) {
-    for operation, vote in transformer_votes(map, log, neighbors, reported, error) {
+    for operation, vote in transformer_votes(map, log, neighbors, reported, sifted, error) {
       tallies.get_or_insert(operation, Tally {}).add(map.drawn_place(vote.meter), vote)
     }
   }

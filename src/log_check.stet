@@ -5,7 +5,7 @@ import ./branches { Branch }
 import ./diagnosis { Diagnosis, Sifted, Survey, Verdict }
 import ./disputes { Dispute }
 import ./fuse_log { Confirmed, FuseLog }
-import ./records { Records, Reported, SetAside }
+import ./records { Records, SetAside }
 import ./wiring { FuseId, MeterId, Wiring }
 
 // The survey's verdicts go by the undisputed operations, so its evidence has to as well.
@@ -35,15 +35,8 @@ fn is_in_dispute(logs: Logs, drawn: FuseId, record: Record, error: ClockError) -
   })
 }
 
-fn diagnose(
-  map: Wiring,
-  logs: Logs,
-  id: MeterId,
-  reported: Reported,
-  error: ClockError,
-) -> Diagnosis {
+fn diagnose(map: Wiring, logs: Logs, id: MeterId, sifted: Sifted, error: ClockError) -> Diagnosis {
   drawn = map.drawn_place(id)
-  sifted = diagnosis.sift(map, logs.whole, id, reported, error)
   var usable = List<Record>(), set_aside = copy sifted.set_aside
   for record in sifted.usable {
     if is_in_dispute(logs, drawn, record, error) {
@@ -66,16 +59,17 @@ pub fn survey(
   reported: Records,
   error: ClockError,
 ) -> Checked {
-  found = disputes.find(map, log, confirmed, reported, error)
+  // The plain survey isn't made first, since a wrong log can give most meters a long list of
+  // candidates.
+  sifted = diagnosis.sift_all(map, log, reported, error)
+  found = disputes.find(map, log, confirmed, reported, sifted, error)
   undisputed = log.without(found.map(dispute => dispute.operation))
   disputed = log.without(undisputed.operations)
   logs = Logs { whole: log, disputed, undisputed, branches: branches.of(log) }
 
   nothing = Diagnosis { usable: [], set_aside: [], verdict: :unchecked }
   var meters = SideTable<MeterId, Diagnosis>.filled(map.meters, nothing)
-  for id: MeterId, _ in map.meters {
-    meters[id] = diagnose(map, logs, id, reported.by_meter[id], error)
-  }
+  for id: MeterId, _ in map.meters { meters[id] = diagnose(map, logs, id, sifted[id], error) }
 
   Checked { disputes: found, undisputed, survey: Survey { meters, strays: reported.strays } }
 }

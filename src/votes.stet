@@ -1,7 +1,7 @@
 // Finds the logged operations that one meter's records are for or against.
 
 import ./agreement { ClockError, Record }
-import ./diagnosis
+import ./diagnosis { Sifted }
 import ./fuse_log { FuseLog, Operation }
 import ./records { Reported, SetAside }
 import ./spans { Span }
@@ -51,9 +51,9 @@ pub fn of_meter(
   log: FuseLog,
   id: MeterId,
   reported: Reported,
+  sifted: Sifted,
   error: ClockError,
 ) -> List<Vote> {
-  sifted = diagnosis.sift(map, log, id, reported, error)
   set_aside = sifted.set_aside.filter(aside => still_counts(aside, reported.unended))
   var votes = List<Vote>()
   for record in sifted.usable + set_aside.map(aside => aside.record) {

@@ -5,8 +5,9 @@ import ./samples { log_text, map_text, off, on, records_text }
 fn ann(operations: [(Str, Int, Int)], ended: [Record], unended: [(Power, Int)] = []) -> Text {
   map = wiring.read(map_text)
   id = samples.meter(map, "ann")
-  reported = records.read(records_text("ann", ended, unended), map)
-  votes = of_meter(map, fuse_log.read(log_text(operations), map), id, reported.by_meter[id], 5m)
+  reported = records.read(records_text("ann", ended, unended), map).by_meter[id]
+  log = fuse_log.read(log_text(operations), map)
+  votes = of_meter(map, log, id, reported, diagnosis.sift(map, log, id, reported, 5m), 5m)
   sides = votes.map(vote => {
     "{if vote.is_for { "for" } else { "against" }} {map.fuses[vote.operation.fuse].name}"
   })
