@@ -1,6 +1,7 @@
 #!/usr/bin/env python3
 # Runs the built program on a large cooperative with planted errors, and checks the list.
 # It has 100,000 meters, 40,000 transformers, 4,000 fuses and 10,000 operations, half in storms.
+# Then 3% of the operations are logged under the wrong fuse, and it's run with --check-log.
 import os
 import random
 import re
@@ -77,3 +78,21 @@ for entry in entries:
 planted = sum(a != b for a, b in zip(real, drawn))
 assert len(entries) > 0.9 * planted, f"only {len(entries)} of {planted} errors were found"
 print(f"{rows:,} records took {seconds:.1f} s, and showed {len(entries)} of {planted} errors")
+
+with open("fuses") as right, open("wrong", "w") as out:
+    out.write(next(right))
+    for line in right:
+        fuse, times = line.split(",", 1)
+        out.write(f"F{rng.randrange(FUSES)},{times}" if rng.random() < 0.03 else line)
+
+began = time.monotonic()
+command = [os.environ["PROGRAM"], "map", "wrong", "meters", "--check-log"]
+page = subprocess.check_output(command, text=True, timeout=30)
+seconds = time.monotonic() - began
+
+listed = [int(meter) for meter in re.findall(r"^\[ \] Meter M(\d+)", page, re.MULTILINE)]
+good = sum(real[meter] == drawn[meter] for meter in listed)
+waiting = int(re.search(r"waiting on the log: (\d+)", page)[1])
+assert len(listed) - good > 0.9 * planted, f"only {len(listed) - good} errors are still listed"
+assert good < 0.02 * waiting, f"{good} good homes are listed, and only {waiting} wait"
+print(f"--check-log took {seconds:.1f} s, with {good} good homes listed and {waiting:,} waiting")
