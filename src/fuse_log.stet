@@ -64,6 +64,8 @@ pub fn Place.agrees(self, record: Record, error: ClockError) -> Bool {
 }
 
 pub fn Place.is_cut_near(self, span: Span, error: ClockError) -> Bool {
+  claim result == any cut in @cuts { agreement.is_nearby(cut, span, error) }
+
   (start, end) = @cuts_around(span, error)
   @cuts[start..end].any(cut => agreement.is_nearby(cut, span, error))
 }
@@ -82,6 +84,70 @@ pub type FuseLog {
   claim is_in_order(@operations)
   // Each of a place's cuts is a logged operation of a fuse that the place is beyond.
   claim are_logged(@places.items, @operations)
+  // And each such operation is one of its cuts.
+  claim are_all_cut(@places, @operations)
+  claim is_tree(@places)
+
+pub spec fn feeds(places: SideTable<FuseId, Place>, fuse: FuseId, place: FuseId) -> Bool {
+  places.get(fuse) is some(upstream) and upstream.beyond.has(place)
+}
+
+pub spec fn is_cut(places: SideTable<FuseId, Place>, place: FuseId, cut: Span) -> Bool {
+  places.get(place) is some(there) and there.cuts.has(cut)
+}
+
+spec fn are_all_cut(places: SideTable<FuseId, Place>, operations: [Operation]) -> Bool {
+  opaque
+  every operation in operations {
+    every place: FuseId {
+      if feeds(places, operation.fuse, place) { is_cut(places, place, operation.open) }
+    }
+  }
+}
+
+pub spec fn are_in_line(
+  places: SideTable<FuseId, Place>,
+  place: FuseId,
+  feeder: FuseId,
+  other: FuseId,
+) -> Bool {
+  if feeds(places, feeder, place) {
+    Int(place) < places.items.size
+      and (if feeds(places, other, feeder) { feeds(places, other, place) })
+      and if feeds(places, other, place) {
+        feeds(places, other, feeder) or feeds(places, feeder, other)
+      }
+  }
+}
+
+// The limit on its size says that every place has an id.
+spec fn is_tree(places: SideTable<FuseId, Place>) -> Bool {
+  opaque
+  places.items.size <= 1 << 32 and every place: FuseId {
+    every feeder: FuseId {
+      every other: FuseId { are_in_line(places, place, feeder, other) }
+    }
+  }
+}
+
+pub spec fn are_wired_alike(a: SideTable<FuseId, Place>, b: SideTable<FuseId, Place>) -> Bool {
+  a.items.size == b.items.size and every place: FuseId {
+    if Int(place) < a.items.size { a[place].beyond == b[place].beyond }
+  }
+}
+
+proof fn cuts_leave_the_tree(a: SideTable<FuseId, Place>, b: SideTable<FuseId, Place>) {
+  require is_tree(a) and are_wired_alike(a, b)
+  claim is_tree(b)
+
+  prove every place: FuseId {
+    every feeder: FuseId {
+      every other: FuseId { are_in_line(b, place, feeder, other) }
+    }
+  } by {
+    prove are_in_line(a, place, feeder, other)
+  }
+}
 
 spec fn is_in_order(operations: [Operation]) -> Bool {
   every later in 0..operations.size {
@@ -136,6 +202,8 @@ fn lay_out(map: Wiring) -> SideTable<FuseId, Place> {
     }
   }
 
+  claim is_tree(result)
+
   var places = SideTable<FuseId, Place>.filled(map.fuses, Place {})
   for place: FuseId, _ in map.fuses {
     invariant every upstream: FuseId {
@@ -159,6 +227,16 @@ fn lay_out(map: Wiring) -> SideTable<FuseId, Place> {
       }
 
       places[fuse].beyond.push(place)
+    }
+  }
+
+  prove every place: FuseId {
+    every feeder: FuseId {
+      every other: FuseId { are_in_line(places, place, feeder, other) }
+    }
+  } by {
+    if feeds(places, feeder, place) and Int(other) < map.fuses.size {
+      wiring.feeders_are_in_line(map, map.path(place), map.path(feeder), map.path(other))
     }
   }
 
@@ -211,20 +289,15 @@ spec fn is_cut_off(
   }
 }
 
-pub fn FuseLog.new(map: Wiring, take logged: List<Operation>) -> FuseLog {
-  // A place is cut off by just the fuses between it and the substation.
-  claim every place: FuseId {
-    if Int(place) < map.fuses.size {
-      are_cuts_of(result.places[place].cuts, map.path(place), old logged)
-    }
-  }
+fn FuseLog.of(take places: SideTable<FuseId, Place>, take operations: List<Operation>) -> FuseLog {
+  proved require is_in_order(operations) and is_tree(places)
+  proved require every place in places.items { place.cuts.size == 0 }
+  claim result.operations == old operations and are_wired_alike(old places, result.places)
 
-  operations = in_order(logged)
-  var places = lay_out(map)
   spec laid_out = places
   for at, operation in operations {
     invariant every place: FuseId {
-      if Int(place) < map.fuses.size {
+      if Int(place) < laid_out.items.size {
         places[place].beyond == laid_out[place].beyond and every cut: Span {
           places[place].cuts.has(cut) == any done in operations[..at] {
             done.open == cut and is_beyond(laid_out.items, Int(place), done.fuse)
@@ -234,17 +307,6 @@ pub fn FuseLog.new(map: Wiring, take logged: List<Operation>) -> FuseLog {
     }
 
     cut_off(edit places, operation)
-  }
-
-  prove every place: FuseId {
-    if Int(place) < map.fuses.size { are_cuts_of(places[place].cuts, map.path(place), old logged) }
-  } by {
-    prove every operation in operations {
-      if map.path(place).has(operation.fuse) { places[place].cuts.has(operation.open) }
-    }
-
-    prove are_cuts_of(places[place].cuts, map.path(place), operations)
-    repeats_make_no_difference(places[place].cuts, map.path(place), operations, old logged)
   }
 
   prove every position, place in places.items {
@@ -257,17 +319,64 @@ pub fn FuseLog.new(map: Wiring, take logged: List<Operation>) -> FuseLog {
     prove places[FuseId(position)].cuts.has(cut)
   }
 
+  prove every operation in operations {
+    every place: FuseId {
+      if feeds(places, operation.fuse, place) { is_cut(places, place, operation.open) }
+    }
+  } by {
+    prove are_in_line(laid_out, place, operation.fuse, place)
+    prove is_beyond(laid_out.items, Int(place), operation.fuse)
+  }
+
+  proof cuts_leave_the_tree(laid_out, places)
   FuseLog { operations, places }
 }
 
-pub fn FuseLog.without(self, dropped: [Operation]) -> FuseLog {
-  is_dropped = Set.of(dropped)
-  operations = @operations.filter(operation => not is_dropped.has(operation))
-  var places =
-    SideTable<FuseId, Place>.filled_by(@places.items, place => Place { beyond: place.beyond })
-  for operation in operations { cut_off(edit places, operation) }
+pub proof fn cuts_are_exact(log: FuseLog, place: FuseId) {
+  claim every cut: Span {
+    is_cut(log.places, place, cut) == any operation in log.operations {
+      operation.open == cut and feeds(log.places, operation.fuse, place)
+    }
+  }
+}
 
-  FuseLog { operations, places }
+pub fn FuseLog.new(map: Wiring, take logged: List<Operation>) -> FuseLog {
+  // A place is cut off by just the fuses between it and the substation.
+  claim every place: FuseId {
+    if Int(place) < map.fuses.size {
+      are_cuts_of(result.places[place].cuts, map.path(place), old logged)
+    }
+  }
+
+  log = FuseLog.of(lay_out(map), in_order(logged))
+  prove every place: FuseId {
+    if Int(place) < map.fuses.size {
+      are_cuts_of(log.places[place].cuts, map.path(place), old logged)
+    }
+  } by {
+    cuts_are_exact(log, place)
+    prove every operation in log.operations {
+      if map.path(place).has(operation.fuse) { log.places[place].cuts.has(operation.open) }
+    }
+
+    prove are_cuts_of(log.places[place].cuts, map.path(place), log.operations)
+    repeats_make_no_difference(log.places[place].cuts, map.path(place), log.operations, old logged)
+  }
+
+  log
+}
+
+pub fn FuseLog.without(self, dropped: [Operation]) -> FuseLog {
+  claim are_wired_alike(@places, result.places)
+  claim every operation: Operation {
+    result.operations.has(operation) == (@operations.has(operation) and not dropped.has(operation))
+  }
+
+  is_dropped = Set.of(dropped)
+  places =
+    SideTable<FuseId, Place>.filled_by(@places.items, place => Place { beyond: place.beyond })
+  proof cuts_leave_the_tree(@places, places)
+  FuseLog.of(places, @operations.filter(operation => not is_dropped.has(operation)))
 }
 
 // Returns the operations that opened within the clock error of the moment.

@@ -52,6 +52,37 @@ pub fn Wiring.path(self, fuse: FuseId) -> List<FuseId> {
   path
 }
 
+pub spec fn Wiring.is_path(self, path: [FuseId]) -> Bool {
+  path.size > 0 and every position, step in path {
+    @fuses.get(Int(step)) is some(fuse) and fuse.upstream == path.get(position + 1)
+  }
+}
+
+// Once two paths meet, they go on together.
+proof fn paths_merge(map: Wiring, a: [FuseId], in_a: Int, b: [FuseId], in_b: Int) {
+  require map.is_path(a) and map.is_path(b)
+  require 0 <= in_a < a.size and 0 <= in_b < b.size and a[in_a] == b[in_b]
+  claim every later in in_a..a.size { b.has(a[later]) }
+  decreases a.size - in_a
+
+  if in_a + 1 < a.size { paths_merge(map, a, in_a + 1, b, in_b + 1) }
+}
+
+// What feeds a place's feeder feeds the place. And of any two that feed it, one feeds the other.
+pub proof fn feeders_are_in_line(map: Wiring, place: [FuseId], feeder: [FuseId], other: [FuseId]) {
+  require map.is_path(place) and map.is_path(feeder) and map.is_path(other)
+  require place.has(feeder[0])
+  claim if feeder.has(other[0]) { place.has(other[0]) }
+  claim if place.has(other[0]) { feeder.has(other[0]) or other.has(feeder[0]) }
+
+  if place.find(feeder[0]) is some(at) {
+    paths_merge(map, place, at, feeder, 0)
+    paths_merge(map, feeder, 0, place, at)
+  }
+
+  if place.find(other[0]) is some(at) { paths_merge(map, place, at, other, 0) }
+}
+
 type Kind = fuse | transformer | meter
 
 // A row of the map, before the name in fed_by has been looked up.
