@@ -218,6 +218,13 @@ pub fn sift_all(
   reported: Records,
   error: ClockError,
 ) -> SideTable<MeterId, Sifted> {
+  claim result.items.size == map.meters.size
+  claim every id: MeterId {
+    if Int(id) < map.meters.size {
+      reported.by_meter.get(id) is some(rows) and result[id] == sift(map, log, id, rows, error)
+    }
+  }
+
   var meters = SideTable<MeterId, Sifted>.filled(map.meters, Sifted { usable: [], set_aside: [] })
   for id: MeterId, _ in map.meters {
     meters[id] = sift(map, log, id, reported.by_meter[id], error)
@@ -234,6 +241,7 @@ fn diagnose(
   error: ClockError,
 ) -> Diagnosis {
   claim keeps_the_rules(result, map, log, id, reported, error)
+  claim result.rests_on(sift(map, log, id, reported, error))
 
   Sifted { usable, set_aside } = sift(map, log, id, reported, error)
   verdict = judge(map, log, map.drawn_place(id), usable, error)
@@ -245,9 +253,11 @@ pub fn survey(map: Wiring, log: FuseLog, reported: Records, error: ClockError) -
   claim every id: MeterId {
     if Int(id) < map.meters.size {
       keeps_the_rules(result.meters[id], map, log, id, reported.by_meter[id], error)
+        and result.meters[id].rests_on(sift(map, log, id, reported.by_meter[id], error))
     }
   }
 
+  claim result.meters.items.size == map.meters.size
   claim result.strays == reported.strays
 
   nothing = Diagnosis { usable: [], set_aside: [], verdict: :unchecked }

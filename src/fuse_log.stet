@@ -149,7 +149,7 @@ proof fn cuts_leave_the_tree(a: SideTable<FuseId, Place>, b: SideTable<FuseId, P
   }
 }
 
-spec fn is_in_order(operations: [Operation]) -> Bool {
+pub spec fn is_in_order(operations: [Operation]) -> Bool {
   every later in 0..operations.size {
     every earlier in 0..later { operations[earlier].open.from <= operations[later].open.from }
   }
@@ -392,6 +392,52 @@ pub fn FuseLog.opened_near(self, moment: Moment, error: ClockError) -> [Operatio
 
 pub spec fn FuseLog.explains_at(self, place: FuseId, outage: Span, error: ClockError) -> Bool {
   @places.get(place) is some(there) and agreement.explains(there.cuts, outage, error)
+}
+
+// Of some operations that cut a place off, there's one whose fuse all of the others feed.
+pub proof fn one_feeder_is_last(log: FuseLog, place: FuseId, operations: [Operation]) {
+  require operations.size > 0
+  require every operation in operations { feeds(log.places, operation.fuse, place) }
+  claim any last in operations {
+    every other in operations { feeds(log.places, other.fuse, last.fuse) }
+  }
+
+  first = operations[0].fuse
+  rest = operations[1..]
+  prove are_in_line(log.places, place, first, first)
+  if rest.size > 0 {
+    one_feeder_is_last(log, place, rest)
+    if rest.find_where(last => rest.all(other => feeds(log.places, other.fuse, last.fuse)))
+        is some(at) {
+      prove are_in_line(log.places, place, first, rest[at].fuse)
+      prove every other in rest { are_in_line(log.places, first, rest[at].fuse, other.fuse) }
+    }
+  }
+}
+
+// A feeder explains what the place does, if no fuse after it operated near the outage.
+pub proof fn last_feeder_explains(
+  log: FuseLog,
+  place: FuseId,
+  last: FuseId,
+  outage: Span,
+  error: ClockError,
+) {
+  require log.explains_at(place, outage, error) and feeds(log.places, last, place)
+  require every operation in log.operations {
+    if agreement.is_nearby(operation.open, outage, error)
+        and feeds(log.places, operation.fuse, place) {
+      feeds(log.places, operation.fuse, last)
+    }
+  }
+
+  claim log.explains_at(last, outage, error)
+
+  cuts_are_exact(log, place)
+  cuts_are_exact(log, last)
+  prove every operation in log.operations { are_in_line(log.places, place, last, operation.fuse) }
+  record = Record { power: :off, span: outage }
+  agreement.only_nearby_cuts_matter(log.places[place].cuts, log.places[last].cuts, record, error)
 }
 
 // Returns the places whose cuts explain an outage. If there are none, it pairs with nothing.

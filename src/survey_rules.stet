@@ -26,6 +26,10 @@ spec fn keeps_the_rules(
     and is_forgiving(found.usable, map, log, id, reported, error)
 }
 
+pub spec fn Diagnosis.rests_on(self, sifted: Sifted) -> Bool {
+  @usable == sifted.usable and @set_aside == sifted.set_aside
+}
+
 // The verdict is right for where the meter is drawn, and rests only on what that meter reported.
 spec fn is_sound(
   found: Diagnosis,
@@ -41,7 +45,7 @@ spec fn is_sound(
     and every record in found.usable { joining.keeps_silence(record, reported) }
 }
 
-spec fn is_right(
+pub spec fn is_right(
   verdict: Verdict,
   map: Wiring,
   log: FuseLog,
@@ -59,7 +63,7 @@ spec fn is_right(
 }
 
 // The candidates are all of the transformers that agree with every usable record, and no others.
-spec fn are_exact(
+pub spec fn are_exact(
   found: [TransformerId],
   transformers: [Transformer],
   log: FuseLog,
@@ -73,7 +77,12 @@ spec fn are_exact(
     }
 }
 
-spec fn agrees_with_all(log: FuseLog, place: FuseId, usable: [Record], error: ClockError) -> Bool {
+pub spec fn agrees_with_all(
+  log: FuseLog,
+  place: FuseId,
+  usable: [Record],
+  error: ClockError,
+) -> Bool {
   every record in usable {
     log.places.get(place) is some(there) and agreement.agrees(there.cuts, record, error)
   }
