@@ -184,7 +184,7 @@ pub fn sift(
   reported: Reported,
   error: ClockError,
 ) -> Sifted {
-  claim every record in result.usable { joining.keeps_silence(record, reported) }
+  claim result.keeps_silence(reported)
   claim every record in result.usable { joining.is_faithful(log, record, reported, error) }
   claim is_complete(result.usable, result.set_aside, map, log, id, reported, error)
   claim is_forgiving(result.usable, map, log, id, reported, error)
@@ -218,6 +218,7 @@ pub fn sift_all(
   reported: Records,
   error: ClockError,
 ) -> SideTable<MeterId, Sifted> {
+  claim all_keep_silence(result, reported)
   claim result.items.size == map.meters.size
   claim every id: MeterId {
     if Int(id) < map.meters.size {

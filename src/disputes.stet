@@ -33,6 +33,16 @@ fn transformer_votes(
   sifted: SideTable<MeterId, Sifted>,
   error: ClockError,
 ) -> Map<Operation, Vote> {
+  proved require diagnosis.all_keep_silence(sifted, reported)
+
+  // A meter that's silent about an operation never puts its transformer on either side.
+  claim every operation, vote in result {
+    vote.operation == operation
+      and meters.has(vote.meter)
+      and reported.by_meter.get(vote.meter) is some(rows)
+      and vote.rests_on(rows, error)
+  }
+
   var leading = Map<Operation, Vote>()
   for id in meters {
     for vote in votes.of_meter(map, log, id, reported.by_meter[id], sifted[id], error) {
@@ -68,6 +78,11 @@ pub fn find(
   sifted: SideTable<MeterId, Sifted>,
   error: ClockError,
 ) -> List<Dispute> {
+  proved require diagnosis.all_keep_silence(sifted, reported)
+  claim every dispute in result {
+    log.operations.has(dispute.operation) and not confirmed.has(dispute.operation)
+  }
+
   var tallies = Map<Operation, Tally>()
   ids = map.meters_by_transformer()
   for neighbors in ids.chunks_by(id => map.meters[id].drawn_on) {

@@ -5,7 +5,7 @@ part of diagnosis
 import ./agreement { ClockError, Record }
 import ./fuse_log { FuseLog }
 import ./joining
-import ./records { Reported, SetAside }
+import ./records { Records, Reported, SetAside }
 import ./spans { Span }
 import ./truth
 import ./wiring { FuseId, MeterId, Transformer, TransformerId, Wiring }
@@ -28,6 +28,22 @@ spec fn keeps_the_rules(
 
 pub spec fn Diagnosis.rests_on(self, sifted: Sifted) -> Bool {
   @usable == sifted.usable and @set_aside == sifted.set_aside
+}
+
+// Even a record that's set aside is made of the meter's own rows, if it can count toward a dispute.
+pub spec fn Sifted.keeps_silence(self, reported: Reported) -> Bool {
+  (every record in @usable { joining.keeps_silence(record, reported) })
+    and every aside in @set_aside {
+      aside.reason is :no_end | :contradicted or joining.keeps_silence(aside.record, reported)
+    }
+}
+
+pub spec fn all_keep_silence(meters: SideTable<MeterId, Sifted>, reported: Records) -> Bool {
+  every id: MeterId {
+    if meters.get(id) is some(sifted) and reported.by_meter.get(id) is some(rows) {
+      sifted.keeps_silence(rows)
+    }
+  }
 }
 
 // The verdict is right for where the meter is drawn, and rests only on what that meter reported.

@@ -3,11 +3,20 @@
 import ./agreement { ClockError, Record }
 import ./diagnosis { Sifted }
 import ./fuse_log { FuseLog, Operation }
+import ./joining
 import ./records { Reported, SetAside }
 import ./spans { Span }
 import ./wiring { FuseId, MeterId, Wiring }
 
 pub data Vote { operation: Operation, is_for: Bool, meter: MeterId, record: Record }
+
+// The vote's record is near the operation, and is made of these rows and not of the silence between
+// them.
+pub spec fn Vote.rests_on(self, reported: Reported, error: ClockError) -> Bool {
+  opaque
+  agreement.is_nearby(@operation.open, @record.span, error)
+    and joining.keeps_silence(@record, reported)
+}
 
 fn still_counts(aside: SetAside, unended: [Record]) -> Bool {
   match aside.reason {
@@ -31,6 +40,12 @@ fn of_record(
   record: Record,
   error: ClockError,
 ) -> List<Vote> {
+  claim every vote in result {
+    vote.meter == meter
+      and vote.record == record
+      and agreement.is_nearby(vote.operation.open, record.span, error)
+  }
+
   span = record.span
   is_for = log.places[drawn].agrees(record, error)
   near = log.places[drawn].operations_around(span, error)
@@ -54,6 +69,9 @@ pub fn of_meter(
   sifted: Sifted,
   error: ClockError,
 ) -> List<Vote> {
+  proved require sifted.keeps_silence(reported)
+  claim every vote in result { vote.meter == id and vote.rests_on(reported, error) }
+
   set_aside = sifted.set_aside.filter(aside => still_counts(aside, reported.unended))
   var votes = List<Vote>()
   for record in sifted.usable + set_aside.map(aside => aside.record) {
