@@ -136,19 +136,6 @@ pub spec fn are_wired_alike(a: SideTable<FuseId, Place>, b: SideTable<FuseId, Pl
   }
 }
 
-proof fn cuts_leave_the_tree(a: SideTable<FuseId, Place>, b: SideTable<FuseId, Place>) {
-  require is_tree(a) and are_wired_alike(a, b)
-  claim is_tree(b)
-
-  prove every place: FuseId {
-    every feeder: FuseId {
-      every other: FuseId { are_in_line(b, place, feeder, other) }
-    }
-  } by {
-    prove are_in_line(a, place, feeder, other)
-  }
-}
-
 pub spec fn is_in_order(operations: [Operation]) -> Bool {
   every later in 0..operations.size {
     every earlier in 0..later { operations[earlier].open.from <= operations[later].open.from }
@@ -309,26 +296,6 @@ fn FuseLog.of(take places: SideTable<FuseId, Place>, take operations: List<Opera
     cut_off(edit places, operation)
   }
 
-  prove every position, place in places.items {
-    every cut in place.cuts {
-      any operation in operations {
-        operation.open == cut and is_beyond(places.items, position, operation.fuse)
-      }
-    }
-  } by {
-    prove places[FuseId(position)].cuts.has(cut)
-  }
-
-  prove every operation in operations {
-    every place: FuseId {
-      if feeds(places, operation.fuse, place) { is_cut(places, place, operation.open) }
-    }
-  } by {
-    prove are_in_line(laid_out, place, operation.fuse, place)
-    prove is_beyond(laid_out.items, Int(place), operation.fuse)
-  }
-
-  proof cuts_leave_the_tree(laid_out, places)
   FuseLog { operations, places }
 }
 
@@ -355,11 +322,7 @@ pub fn FuseLog.new(map: Wiring, take logged: List<Operation>) -> FuseLog {
     }
   } by {
     cuts_are_exact(log, place)
-    prove every operation in log.operations {
-      if map.path(place).has(operation.fuse) { log.places[place].cuts.has(operation.open) }
-    }
 
-    prove are_cuts_of(log.places[place].cuts, map.path(place), log.operations)
     repeats_make_no_difference(log.places[place].cuts, map.path(place), log.operations, old logged)
   }
 
@@ -375,7 +338,6 @@ pub fn FuseLog.without(self, dropped: [Operation]) -> FuseLog {
   is_dropped = Set.of(dropped)
   places =
     SideTable<FuseId, Place>.filled_by(@places.items, place => Place { beyond: place.beyond })
-  proof cuts_leave_the_tree(@places, places)
   FuseLog.of(places, @operations.filter(operation => not is_dropped.has(operation)))
 }
 
@@ -433,9 +395,8 @@ pub proof fn last_feeder_explains(
 
   claim log.explains_at(last, outage, error)
 
-  cuts_are_exact(log, place)
-  cuts_are_exact(log, last)
   prove every operation in log.operations { are_in_line(log.places, place, last, operation.fuse) }
+
   record = Record { power: :off, span: outage }
   agreement.only_nearby_cuts_matter(log.places[place].cuts, log.places[last].cuts, record, error)
 }

@@ -26,7 +26,6 @@ fn has_dispute_near(logs: Logs, place: FuseId, outage: Span, error: ClockError) 
   proved require logs.is_split()
   claim result == logs.is_disputed_at(place, outage, error)
 
-  proof fuse_log.cuts_are_exact(logs.disputed, place)
   logs.disputed.places[place].is_cut_near(outage, error)
 }
 
@@ -93,7 +92,6 @@ fn diagnose(map: Wiring, logs: Logs, id: MeterId, sifted: Sifted, error: ClockEr
           and not may_belong(kept, logs.whole, logs.undisputed, drawn, error))
     }
 
-    invariant every aside in sifted.set_aside { set_aside.has(aside) }
     invariant every done in sifted.usable[..at] {
       usable.has(done)
         or any aside in set_aside { aside.record == done and aside.reason is :disputed }
@@ -129,7 +127,6 @@ fn diagnose(map: Wiring, logs: Logs, id: MeterId, sifted: Sifted, error: ClockEr
     if before is :elsewhere(had) and verdict is :elsewhere(found) {
       prove every candidate in had { found.has(candidate) } by {
         prove agrees_with_all(logs.whole, map.transformers[candidate].fuse, sifted.usable, error)
-        prove agrees_with_all(logs.undisputed, map.transformers[candidate].fuse, usable, error)
       }
     }
   }

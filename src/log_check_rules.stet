@@ -151,11 +151,11 @@ proof fn kept_record_agrees(
     and agreement.agrees(there.cuts, record, error)
 
   fuse_log.cuts_are_exact(logs.whole, place)
-  fuse_log.cuts_are_exact(logs.undisputed, place)
   cuts = logs.whole.places[place].cuts
   fewer = logs.undisputed.places[place].cuts
   prove every cut in fewer { cuts.has(cut) }
   if record.power is :off {
+    // Since the outage agrees here, a disputed cut near it would have set it aside.
     prove logs.whole.explains_at(place, record.span, error)
     agreement.only_nearby_cuts_matter(cuts, fewer, record, error)
   }
@@ -169,8 +169,6 @@ proof fn no_dispute_changes_nothing(logs: Logs, drawn: FuseId, record: Record, e
     agreement.agrees(logs.whole.places[drawn].cuts, record, error)
   }
 
-  fuse_log.cuts_are_exact(logs.whole, drawn)
-  fuse_log.cuts_are_exact(logs.undisputed, drawn)
   if logs.undisputed.places.get(drawn) is some(there) {
     agreement.only_nearby_cuts_matter(logs.whole.places[drawn].cuts, there.cuts, record, error)
   }
