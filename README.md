@@ -22,7 +22,9 @@ That prints [example/list.txt](example/list.txt): a summary, and then entries li
 
 - `--clock-error 2m` says how far a meter's times may be from the fuse log's. It's 5m by default. If
   many outages pair with nothing, it's probably too small, and the list will have good homes on it.
-- `--details` also names each unchecked meter, and each record that was set aside.
+- `--check-log` sends logged operations that the records dispute to the office, and sends no crew
+  because of them. See [Checking the log](#checking-the-log).
+- `--details` also names each waiting or unchecked meter, and each record that was set aside.
 
 It exits with 0 whether or not any meter is listed, 1 for a mistake in a file, 2 for a wrong option
 or a file that can't be read, and 3 if the list couldn't be written.
@@ -34,7 +36,7 @@ They're CSV in UTF-8, with a header row. Times have a UTC offset, as in `2026-03
 | File | Columns | Each row is |
 |-|-|-|
 | map | `kind`, `id`, `fed_by`, optionally `location` | a `meter` fed by a transformer, a `transformer` fed by a fuse, or a `fuse` fed by another fuse or by nothing. Enter breakers and reclosers as fuses. |
-| fuses | `fuse`, `opened`, `closed` | one operation of a fuse |
+| fuses | `fuse`, `opened`, `closed`, optionally `confirmed` | one operation of a fuse. `confirmed` is `yes`, `no` or empty, in any case, and is only read with `--check-log`. |
 | meters | `meter`, `power`, `from`, `to` | a time when a meter's power was `off`, or `on` without a break |
 
 `on` rows are optional, but they're the only way to say that a meter had power through an operation.
@@ -56,13 +58,43 @@ gap between two real outages is only sure to be judged fairly if its times are w
 Outages can't tell apart transformers that are directly behind the same fuse. And an outage with an
 unlogged cause can match some other fuse by chance, so an entry with one outage is the weakest.
 
+## Checking the log
+
+One operation that's logged under the wrong fuse can put every home behind two fuses on the list. With
+`--check-log`, each operation is first compared with the records. An outage is *near* an operation if
+they overlap or are at most the clock error apart.
+
+- A meter that's drawn behind the fuse is **for** the operation if a near outage agrees with its drawn
+  transformer. It's **against** if a near outage disagrees, or an `on` record contradicts the operation.
+- A meter that's drawn elsewhere is **against** if an outage disagrees with its drawn transformer, and
+  matches both of the operation's ends within the clock error.
+
+A transformer is for if any of its meters is, and otherwise against if any is. The operation is
+**disputed** if at least three are against, and they're more than a quarter of those for or against.
+It's then printed after the field entries, under `LOG CHECKS`.
+
+    [ ] The log says fuse CREEK was open 2026-03-02 14:00:00 to 16:00:00 UTC
+        Transformers against: 5, for: 0
+        3 behind fuse CREEK, such as meter 101: Had power 2026-03-02 08:00:00 to 20:00:00 UTC
+        2 behind fuse RIDGE, such as meter 201: Lost power 2026-03-02 14:01:00 to 16:01:00 UTC
+
+An outage is set aside if it's near a disputed operation whose fuse is upstream of its drawn
+transformer, or of any place that it agrees with. The field list comes from the remaining records and
+the undisputed operations. A meter that this takes off the list is counted as **waiting**.
+
+**The records can't settle whether the log or the map is wrong.** Three transformers that are drawn
+behind the wrong fuse can dispute a true entry, just as a mistake in the log would. So the office has to
+check each one, and then correct it, or put `yes` in its `confirmed` column, and run the command again.
+A confirmed operation is never disputed. A wrong entry that too few transformers speak against is still
+used, and can still put good homes on the list.
+
 ## What's proved and what's tested
 
 The proofs start from the parsed map, operations and rows. They end at the verdicts and the evidence
 that the list is printed from. They cover every run that finishes, but don't show that it will.
 [src/survey_rules.stet](src/survey_rules.stet) has the exact rules for a verdict.
 
-Proved:
+Proved, of the list without `--check-log`:
 
 - **A correctly drawn meter is never listed, and a listed meter's real transformer is among its
   candidates,** as long as the log is right and has the cause of every outage, the map's fuses and
@@ -92,6 +124,19 @@ Proved:
   So where two operations overlap only briefly, a place can agree with a meter whose power came back
   between them.
 
+Proved with `--check-log` ([src/log_check_rules.stet](src/log_check_rules.stet)):
+
+- **Checking the log never adds a meter to the list, or takes a candidate from one that stays on it.**
+- **The waiting meters are exactly those that it takes off the list,** and there are none unless an
+  operation is disputed.
+- It sets aside exactly the usable outages that may belong to a disputed operation, and records that
+  were already set aside keep their reasons. Who's listed, and their candidates, then follow exactly
+  from the remaining records and the undisputed operations.
+- **A silent meter never counts for or against an operation.** The record that speaks for a
+  transformer is near that operation, and is made of its meter's own rows, apart from the gaps of up to
+  a second above. Grouping meters by transformer, choosing a side and adding up are only tested.
+- A confirmed operation is never disputed.
+
 Only tested:
 
 - Parsing the files, looking up names, refusing mistakes, and passing each step's result to the next.
@@ -103,6 +148,10 @@ Only tested:
 - The printed list. For 1,000 more storms it's read back, and has to have exactly the model's meters,
   transformers, records and counts. The operations shown with an outage have to account for it, but
   which are chosen, and which other fuses are shown as ruled out, is checked only on fixed cases.
+- Which operations are disputed, with their counts and examples. They and the survey that follows are
+  compared with a slow model in 2,000 storms whose logs have mistakes, and the printed list is read
+  back in 300. In 500 more, cutting an outage's rows changes nothing.
 - Size: 100,000 meters, 10,000 operations and 1.5 million records take about 3 seconds and 160 MB.
   A file with quotes in it is held in memory twice. Hundreds of outages behind one breaker, or
-  thousands of meters on one transformer, take seconds too.
+  thousands of meters on one transformer, take seconds too. With 3% of those operations under the wrong
+  fuse, `--check-log` takes about 4 seconds and 210 MB.
