@@ -129,9 +129,9 @@ Proved with `--check-log` ([src/log_check_rules.stet](src/log_check_rules.stet))
 - **Checking the log never adds a meter to the list, or takes a candidate from one that stays on it.**
 - **The waiting meters are exactly those that it takes off the list,** and there are none unless an
   operation is disputed.
-- It sets aside exactly the usable outages that may belong to a disputed operation, and records that
-  were already set aside keep their reasons. Who's listed, and their candidates, then follow exactly
-  from the remaining records and the undisputed operations.
+- The records that stop being usable are exactly the outages that may belong to a disputed operation.
+  Each is set aside for that reason, and those already set aside keep theirs. Who's listed, and their
+  candidates, then follow exactly from the remaining records and the undisputed operations.
 - **A silent meter never counts for or against an operation.** The record that speaks for a
   transformer is near that operation, and is made of its meter's own rows, apart from the gaps of up to
   a second above. Grouping meters by transformer, choosing a side and adding up are only tested.
