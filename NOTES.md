@@ -2,7 +2,13 @@
 
 ## Open questions about the spec
 
-None.
+- With `--since`, a fuse can open just before the start time, and a fast meter clock can put its outage
+  just after. That operation is left out, so the outage may pair with another fuse's, and list a
+  correctly drawn home against rule 4. Such an outage is set aside as from before the start time (see
+  "With `--since`"). Should it have a reason of its own?
+- If that meter is drawn wrongly, the outage is still used, as the ticket asks, so its candidates can
+  miss its real transformer. Should an outage be set aside whenever a left-out operation of any fuse
+  could have caused it?
 
 ## Rules that must always hold
 
@@ -21,8 +27,13 @@ None.
 9. Every meter that it takes off the list is counted as waiting, and none waits unless an operation is
    disputed.
 10. A silent meter never counts for or against an operation.
+11. No meter is listed because of an operation or an outage that began before the start time.
+12. A start time that's earlier than everything in the files changes nothing but the summary's two
+    lines about it.
 
 With `--check-log`, rules 2, 3 and 5 go by the undisputed operations and the records that stay usable.
+With `--since`, they go by the operations and records that remain, and rules 8 and 9 compare lists that
+have the same start time. Rule 4 still goes by the whole log.
 
 ## Other rules
 
@@ -65,8 +76,8 @@ With `--check-log`, rules 2, 3 and 5 go by the undisputed operations and the rec
   filled. One that starts just as it starts is only an earlier copy, and the outage is used.
 - A repeated operation counts once, and so does a joined record. Rows that are set aside before
   joining (unended, not on the map, or any `on` row) count each time that they appear.
-- The map is taken to have been the same throughout. A meter that was moved partway through may be
-  listed with no transformer that fits.
+- The map is taken to have been the same throughout, or since the start time if there is one. A meter
+  that was moved partway through may be listed with no transformer that fits.
 - An entry says that the transformer itself may be behind another fuse, if there's one place where
   all of that transformer's meters fit.
 - Entries are sorted by drawn fuse, transformer and meter, with names compared as text.
@@ -95,3 +106,18 @@ With `--check-log`, rules 2, 3 and 5 go by the undisputed operations and the rec
 - Log checks are sorted by opening, closing and fuse name. Each has a line, in name order, for each
   fuse that directly feeds transformers that are against. It shows one of their records that counted
   against: an outage if there is one, then the first by meter name, start and end.
+
+### With `--since`
+
+- Times are compared with the start time as they're written, with no allowance for clock error.
+- There's one exception, for rule 4. An outage that would otherwise be usable is set aside as from
+  before the start time if it agrees with its drawn transformer by the whole log, but not by the
+  operations that remain. If it pairs with none of those, it's set aside as unpaired, like any other.
+- `off` rows are joined first, so an outage that began before the start time is set aside whole. It gets
+  that reason even if it goes on in an unended row. Only that row keeps "it has no end time".
+- `on` rows are compared with the start time one by one, before they're joined. An operation that's left
+  out doesn't keep two of them apart.
+- An outage from before the start time casts doubt on a remaining operation that it overlaps, like any
+  other that's set aside. An unended row still contradicts and casts doubt, however old it is.
+- With `--check-log` too, "the whole log" above is the operations that remain.
+- A fraction of a second in the start time counts, but isn't shown.
