@@ -6,6 +6,7 @@
 import ./agreement { ClockError, Record }
 import ./rows { BadRow, Cells }
 import ./spans { Span }
+import ./start_time { StartTime }
 import ./wiring { FuseId, Wiring }
 
 pub data Operation { fuse: FuseId, open: Span }
@@ -77,9 +78,13 @@ pub fn Place.operations_around(self, span: Span, error: ClockError) -> List<Oper
   List.filled_by(end - start, n => Operation { fuse: @cut_by[start + n], open: @cuts[start + n] })
 }
 
+// Where a log was cut short. `left_out` counts the operations that opened before that time.
+pub data Start { time: StartTime, left_out: Size }
+
 pub type FuseLog {
   pub readonly operations: List<Operation>,
   pub readonly places: SideTable<FuseId, Place>,
+  pub readonly start: Start?,
 }
   claim is_in_order(@operations)
   // Each of a place's cuts is a logged operation of a fuse that the place is beyond.
@@ -276,7 +281,11 @@ spec fn is_cut_off(
   }
 }
 
-fn FuseLog.of(take places: SideTable<FuseId, Place>, take operations: List<Operation>) -> FuseLog {
+fn FuseLog.of(
+  take places: SideTable<FuseId, Place>,
+  take operations: List<Operation>,
+  take start: Start?,
+) -> FuseLog {
   proved require is_in_order(operations) and is_tree(places)
   proved require every place in places.items { place.cuts.size == 0 }
   claim result.operations == old operations and are_wired_alike(old places, result.places)
@@ -296,7 +305,7 @@ fn FuseLog.of(take places: SideTable<FuseId, Place>, take operations: List<Opera
     cut_off(edit places, operation)
   }
 
-  FuseLog { operations, places }
+  FuseLog { operations, places, start }
 }
 
 pub proof fn cuts_are_exact(log: FuseLog, place: FuseId) {
@@ -315,7 +324,7 @@ pub fn FuseLog.new(map: Wiring, take logged: List<Operation>) -> FuseLog {
     }
   }
 
-  log = FuseLog.of(lay_out(map), in_order(logged))
+  log = FuseLog.of(lay_out(map), in_order(logged), none)
   prove every place: FuseId {
     if Int(place) < map.fuses.size {
       are_cuts_of(log.places[place].cuts, map.path(place), old logged)
@@ -329,6 +338,10 @@ pub fn FuseLog.new(map: Wiring, take logged: List<Operation>) -> FuseLog {
   log
 }
 
+fn FuseLog.uncut_places(self) -> SideTable<FuseId, Place> {
+  SideTable<FuseId, Place>.filled_by(@places.items, place => Place { beyond: place.beyond })
+}
+
 pub fn FuseLog.without(self, dropped: [Operation]) -> FuseLog {
   claim are_wired_alike(@places, result.places)
   claim every operation: Operation {
@@ -336,9 +349,16 @@ pub fn FuseLog.without(self, dropped: [Operation]) -> FuseLog {
   }
 
   is_dropped = Set.of(dropped)
-  places =
-    SideTable<FuseId, Place>.filled_by(@places.items, place => Place { beyond: place.beyond })
-  FuseLog.of(places, @operations.filter(operation => not is_dropped.has(operation)))
+  kept = @operations.filter(operation => not is_dropped.has(operation))
+  FuseLog.of(@uncut_places(), kept, @start)
+}
+
+// Leaves out the operations that opened before the start time, if there is one.
+pub fn FuseLog.since(take self, start_time: StartTime?) -> FuseLog {
+  time = start_time else return self
+  kept = @operations.filter(operation => operation.open.from >= time.moment)
+  start = Start { time, left_out: @operations.size - kept.size }
+  FuseLog.of(@uncut_places(), kept, start)
 }
 
 // Returns the operations that opened within the clock error of the moment.

@@ -2,12 +2,15 @@
 
 import ./agreement { Power, Record }
 import ./spans { Span }
+import ./start_time { StartTime }
 import ./wiring { FuseId, MeterId, Wiring }
 
 // The times are in minutes from the start of 1970.
 pub fn span(from: Int, to: Int) -> Span {
   Span { from: Moment.epoch() + from * 1m, to: Moment.epoch() + to * 1m }
 }
+
+pub fn start_at(minute: Int) -> StartTime { StartTime { moment: span(minute, minute).from } }
 
 pub fn off(from: Int, to: Int) -> Record { Record { power: :off, span: span(from, to) } }
 pub fn on(from: Int, to: Int) -> Record { Record { power: :on, span: span(from, to) } }
