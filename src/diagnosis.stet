@@ -40,6 +40,20 @@ pub fn carries_on(unended: Record, outage: Span) -> Bool {
   unended.power is :off and outage.from < unended.span.from <= outage.to
 }
 
+fn is_before_start(log: FuseLog, record: Record) -> Bool {
+  start = log.start else return false
+  match record.power {
+    :off => record.span.from < start.time.moment
+    :on => record.span.to <= start.time.moment
+  }
+}
+
+// The start time outranks a contradiction, but a row with no end keeps its reason.
+fn with_start_first(log: FuseLog, aside: SetAside) -> SetAside {
+  is_old = aside.reason is :contradicted and is_before_start(log, aside.record)
+  SetAside { ..aside, reason: if is_old { :before_start } else { aside.reason } }
+}
+
 fn why_outage_is_unusable(
   log: FuseLog,
   drawn: FuseId,
@@ -47,6 +61,7 @@ fn why_outage_is_unusable(
   outage: Span,
   error: ClockError,
 ) -> Reason? {
+  if is_before_start(log, Record { power: :off, span: outage }) { return :before_start }
   if agreement.is_too_brief(outage, error) { return :too_brief }
   if is_unpaired(log, drawn, outage, error) { return :unpaired }
   if unended.any(row => carries_on(row, outage)) { return :no_end }
@@ -63,6 +78,7 @@ fn why_unusable(
 ) -> Reason? {
   match record.power {
     :off => why_outage_is_unusable(log, drawn, unended, record.span, error)
+    :on if is_before_start(log, record) => :before_start
     :on if mistimed.any(cut => agreement.rules_out(record, cut, error)) => :mistimed
     :on => none
   }
@@ -193,7 +209,8 @@ pub fn sift(
   drawn = map.drawn_place(id)
   joined = joining.reconcile(meter.name, reported)
   mistimed = mistimed_cuts(log, drawn, joined, reported, error)
-  var passed = List<Record>(), set_aside = copy joined.set_aside
+  var passed = List<Record>()
+  var set_aside = joined.set_aside.map(aside => with_start_first(log, aside))
   for at, record in joined.kept {
     invariant every aside in set_aside { is_excused(aside, log, drawn, reported, error) }
     invariant every done in joined.kept[..at] {

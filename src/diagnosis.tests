@@ -1,9 +1,9 @@
 import ./samples { log_text, map_text, off, on, records_text }
 
 // Ann is drawn on W1, behind WEST. Returns her verdict, and why any records were set aside.
-fn ann(operations: [(Str, Int, Int)], reported: [Record]) -> Text {
+fn ann(operations: [(Str, Int, Int)], reported: [Record], since: Int? = none) -> Text {
   map = wiring.read(map_text)
-  log = fuse_log.read(log_text(operations), map)
+  log = fuse_log.read(log_text(operations), map).since(since.map(samples.start_at))
   all = survey(map, log, records.read(records_text("ann", reported), map), 5m)
   expect all.meters[samples.meter(map, "bob")].verdict is :unchecked
 
@@ -89,4 +89,26 @@ test "a blink between two rows of power doesn't list a meter, even if it was sil
 
   // One row that runs through the blink is still against the map.
   expect ann([("WEST", 100, 101)], [on(0, 106), on(106, 300)]) == "on [E1 E2 T1]"
+}
+
+test "an outage is from before the start time by when it began, and power by when it ended" {
+  expect ann([("EAST", 100, 200)], [off(100, 200)], since: 100) == "on [E1 E2 T1]"
+  expect ann([("EAST", 100, 200)], [off(99, 200)], since: 100) == "unchecked, before_start"
+  expect ann([("EAST", 100, 200)], [off(50, 100), off(100, 200)], since: 100)
+    == "unchecked, before_start"
+  expect ann([], [on(0, 100), on(100, 101)], since: 100) == "consistent, before_start"
+}
+
+test "power that runs past the start time is held against just the operations that remain" {
+  expect ann([("WEST", 99, 200)], [on(0, 300)], since: 100) == "consistent"
+  expect ann([("WEST", 100, 101), ("TAP", 50, 60)], [on(0, 300)], since: 100) == "on [E1 E2 T1]"
+  expect ann([("WEST", 100, 200)], [on(0, 300), off(10, 50)], since: 100)
+    == "unchecked, before_start, contradicted"
+}
+
+test "an outage from before the start time still casts doubt on a fuse that was closed too late" {
+  expect ann([("WEST", 100, 230)], [off(98, 200), on(200, 500)], since: 100)
+    == "unchecked, before_start, mistimed"
+  expect ann([("WEST", 100, 230)], [off(98, 101), on(101, 500)], since: 100)
+    == "on [E1 E2 T1], before_start"
 }

@@ -22,7 +22,8 @@ fn counted_records(storm: Storm) -> List<(Int, Report)> {
   for meter in 0..storm.drawn_on.size {
     found = model.finding(storm, meter)
     unended = storm.rows.filter(row => row.meter == meter and row.report.is_off and not row.has_end)
-    set_aside = found.set_aside.filter(aside => aside.reason is not :no_end | :contradicted)
+    set_aside =
+      found.set_aside.filter(aside => aside.reason is not :before_start | :no_end | :contradicted)
     for report in found.usable + set_aside.map(aside => aside.report) {
       goes_on = report.is_off and unended.any(row => report.from < row.report.from <= report.to)
       if not goes_on { counted.push((meter, report)) }
@@ -64,8 +65,9 @@ fn count(storm: Storm, counted: [(Int, Report)], cut: Cut) -> LogCheck {
   LogCheck { cut, against: lines.sum(line => line.transformers), in_favor: in_favor.size, lines }
 }
 
-pub fn log_checks(storm: Storm) -> List<LogCheck> {
-  counted = counted_records(storm)
+pub fn log_checks(whole: Storm) -> List<LogCheck> {
+  storm = whole.remaining()
+  counted = counted_records(whole)
   Set.of(storm.cuts)
     .keys()
     .sorted()
@@ -78,8 +80,9 @@ pub fn undisputed(storm: Storm, checks: [LogCheck]) -> Storm {
   Storm { ..storm, cuts: storm.cuts.filter(cut => checks.all(check => check.cut != cut)) }
 }
 
-pub fn finding(storm: Storm, checks: [LogCheck], meter: Int) -> Finding {
-  before = model.finding(storm, meter)
+pub fn finding(whole: Storm, checks: [LogCheck], meter: Int) -> Finding {
+  storm = whole.remaining()
+  before = model.finding(whole, meter)
   transformer = storm.drawn_on.get(meter) else return before
   drawn = storm.fuse_of[transformer]
   in_dispute = before.usable.filter(report => {

@@ -24,6 +24,7 @@ pub data Storm {
   tick: Duration,
   rows: List<Row> = [],
   confirmed: List<Cut> = [],
+  since: Int? = none,
 }
 
 pub Cut is Ordered
@@ -56,6 +57,22 @@ fn network_and_cuts(edit rng: Rng, tick: Duration, meters: Size) -> Storm {
 pub fn Storm.cuts_at(self, place: Int) -> List<Cut> {
   own = @cuts.filter(cut => cut.fuse == place)
   if @upstream[place] is some(feeder) { own + @cuts_at(feeder) } else { own }
+}
+
+// The same storm, without the operations that opened before its start time.
+pub fn Storm.remaining(self) -> Storm {
+  since = @since else return self
+  Storm { ..self, cuts: @cuts.filter(cut => cut.from >= since) }
+}
+
+// Half of the start times are within a tick of a fuse's opening, where the clock error matters
+// most.
+pub fn Storm.with_start(self, edit rng: Rng) -> Storm {
+  if rng.below(2) == 0 and rng.choice(@cuts) is some(cut) {
+    return Storm { ..self, since: cut.from + rng.between(-1, 1) }
+  }
+
+  Storm { ..self, since: rng.below(last_tick) }
 }
 
 // The stretches with and without power, if it's off for just these times. It looks at each half

@@ -92,7 +92,8 @@ pub fn answer_for(storm: Storm, drawn: Int, usable: [Report]) -> Answer {
   :elsewhere(transformers.filter(number => fitting.has(storm.fuse_of[number])))
 }
 
-pub fn finding(storm: Storm, meter: Int) -> Finding {
+pub fn finding(whole: Storm, meter: Int) -> Finding {
+  storm = whole.remaining()
   var ended = List<Report>(), unended = List<Report>()
   var usable = List<Report>(), set_aside = List<Aside>()
   for row in storm.rows.filter(row => row.meter == meter) {
@@ -119,7 +120,9 @@ pub fn finding(storm: Storm, meter: Int) -> Finding {
   said_on = powered + unended.filter(report => not report.is_off)
 
   for report in outages {
-    if said_on.any(row => overlaps(report, row.from, row.to)) {
+    if storm.since is some(since) and report.from < since {
+      set_aside.push(Aside { report, reason: :before_start })
+    } else if said_on.any(row => overlaps(report, row.from, row.to)) {
       set_aside.push(Aside { report, reason: :contradicted })
     } else if is_brief(storm, report) {
       set_aside.push(Aside { report, reason: :too_brief })
@@ -141,7 +144,9 @@ pub fn finding(storm: Storm, meter: Int) -> Finding {
 
   var undisputed = List<Report>()
   for report in powered.sorted() {
-    if said_off.any(outage => overlaps(report, outage.from, outage.to)) {
+    if storm.since is some(since) and report.to <= since {
+      set_aside.push(Aside { report, reason: :before_start })
+    } else if said_off.any(outage => overlaps(report, outage.from, outage.to)) {
       set_aside.push(Aside { report, reason: :contradicted })
     } else if not agrees(mistimed, report, storm.error) {
       set_aside.push(Aside { report, reason: :mistimed })

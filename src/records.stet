@@ -5,6 +5,7 @@ import ./rows { BadRow, Cells }
 import ./wiring { MeterId, Wiring }
 
 pub table Reason | text: Str {
+  before_start   | "it's from before the start time"
   not_on_map     | "the meter isn't on the map"
   no_end         | "it has no end time"
   contradicted   | "the meter says both off and on"

@@ -10,6 +10,7 @@ import ./log_model { LogCheck, Line }
 import ./made_up { Cut, Report, Storm, meter_count }
 import ./model { Answer, Aside, Finding }
 import ./records { Reason, SetAside }
+import ./start_time { StartTime }
 import ./wiring
 
 fn as_report(record: Record, tick: Duration) -> Report {
@@ -41,9 +42,13 @@ fn as_findings(survey: Survey, tick: Duration) -> List<Finding> {
   on_map + [Finding { answer: :unchecked, usable: [], set_aside: as_asides(survey.strays, tick) }]
 }
 
+fn start_of(storm: Storm) -> StartTime? {
+  storm.since.map(since => StartTime { moment: Moment.epoch() + since * storm.tick })
+}
+
 fn program_findings(storm: Storm) -> List<Finding> {
   map = wiring.read(storm.map_text())
-  log = fuse_log.read(storm.log_text(), map)
+  log = fuse_log.read(storm.log_text(), map).since(start_of(storm))
   reported = records.read(storm.records_text(), map)
   as_findings(diagnosis.survey(map, log, reported, storm.error * storm.tick), storm.tick)
 }
@@ -119,7 +124,7 @@ test "the survey matches the model, even for a meter that was moved or has a bad
   }
 
   expect with_none > 100 and with_one > 100 and with_several > 100
-  for reason in Reason.all.filter(reason => reason is not :disputed) {
+  for reason in Reason.all.filter(reason => reason is not :before_start | :disputed) {
     expect reasons.count(given => given == reason) > 20
   }
 }
@@ -146,7 +151,8 @@ fn as_log_check(dispute: Dispute, tick: Duration) -> LogCheck {
 fn checked_findings(storm: Storm) -> (List<LogCheck>, List<Finding>) {
   tick = storm.tick
   map = wiring.read(storm.map_text())
-  (log, confirmed) = fuse_log.read_with_confirmed(storm.log_text(), map)
+  (whole, confirmed) = fuse_log.read_with_confirmed(storm.log_text(), map)
+  log = whole.since(start_of(storm))
   reported = records.read(storm.records_text(), map)
   checked = log_check.survey(map, log, confirmed, reported, storm.error * tick)
   (checked.disputes.map(dispute => as_log_check(dispute, tick)), as_findings(checked.survey, tick))
@@ -208,5 +214,48 @@ test "cutting an outage's rows changes nothing that checking the log finds eithe
     (cut_checks, cut_findings) = checked_findings(storm.with_outages_cut(edit rng))
     on_map = storm.drawn_on.size
     expect cut_checks == checks and cut_findings[..on_map] == findings[..on_map]
+  }
+}
+
+test "the survey from a start time matches the model" {
+  set_time_limit(120s)
+  tick = each(1m, 500ms)
+  var rng = random.new(10), listed = 0, reasons = List<Reason>()
+  for _ in 0..2000 {
+    storm = made_up.wild_storm(edit rng, tick).with_start(edit rng)
+    for meter, found in program_findings(storm) {
+      expect found == model.finding(storm, meter)
+      reasons.append(found.set_aside.map(aside => aside.reason))
+      if found.answer is :elsewhere(_) { listed += 1 }
+    }
+  }
+
+  expect listed > 500
+  for reason in Reason.all.filter(reason => reason is not :disputed) {
+    expect reasons.count(given => given == reason) > 20
+  }
+}
+
+test "so do the disputed operations from a start time, and the survey without them" {
+  set_time_limit(120s)
+  var rng = random.new(11), disputed = 0
+  for _ in 0..1000 {
+    storm = made_up.mislogged_storm(edit rng).with_start(edit rng)
+    (checks, findings) = checked_findings(storm)
+    expect checks == log_model.log_checks(storm)
+    disputed += checks.size
+    for meter, found in findings { expect found == log_model.finding(storm, checks, meter) }
+  }
+
+  expect disputed > 100
+}
+
+test "cutting an outage's rows changes nothing, even if the start time is between the pieces" {
+  set_time_limit(120s)
+  var rng = random.new(12)
+  for _ in 0..1000 {
+    storm = made_up.wild_storm(edit rng, 500ms).with_start(edit rng)
+    cut = storm.with_outages_cut(edit rng)
+    expect program_findings(cut)[..meter_count] == program_findings(storm)[..meter_count]
   }
 }

@@ -34,7 +34,8 @@ pub spec fn Diagnosis.rests_on(self, sifted: Sifted) -> Bool {
 pub spec fn Sifted.keeps_silence(self, reported: Reported) -> Bool {
   (every record in @usable { joining.keeps_silence(record, reported) })
     and every aside in @set_aside {
-      aside.reason is :no_end | :contradicted or joining.keeps_silence(aside.record, reported)
+      aside.reason is :before_start | :no_end | :contradicted
+        or joining.keeps_silence(aside.record, reported)
     }
 }
 
@@ -196,6 +197,7 @@ spec fn is_excused(
   match aside.reason {
     :not_on_map => false  // Only the reader gives this.
     :disputed => false    // Only the log check gives this.
+    :before_start => joining.is_as_reported(record, reported) and is_old(record, log)
     :no_end =>
       reported.unended.has(record) or (is_outage and truth.is_left_open(record.span, reported))
     :contradicted => joining.is_contradicted(record, reported)
@@ -210,6 +212,15 @@ spec fn is_excused(
   }
 }
 
+spec fn is_old(record: Record, log: FuseLog) -> Bool {
+  log.start is some(start)
+    and if record.power is :off {
+      record.span.from < start.time.moment
+    } else {
+      record.span.to <= start.time.moment
+    }
+}
+
 spec fn is_blink(outage: Span, error: ClockError) -> Bool {
   outage.to.micros() - outage.from.micros() <= 2 * error.micros()
 }
@@ -219,7 +230,8 @@ spec fn pairs_nowhere(log: FuseLog, outage: Span, error: ClockError) -> Bool {
 }
 
 spec fn is_spoiled(outage: Span, log: FuseLog, reported: Reported, error: ClockError) -> Bool {
-  pairs_nowhere(log, outage, error)
+  is_old(Record { power: :off, span: outage }, log)
+    or pairs_nowhere(log, outage, error)
     or truth.is_left_open(outage, reported)
     or joining.is_contradicted(Record { power: :off, span: outage }, reported)
 }

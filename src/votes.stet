@@ -20,7 +20,7 @@ pub spec fn Vote.rests_on(self, reported: Reported, error: ClockError) -> Bool {
 
 fn still_counts(aside: SetAside, unended: [Record]) -> Bool {
   match aside.reason {
-    :not_on_map | :no_end | :contradicted => false
+    :before_start | :not_on_map | :no_end | :contradicted => false
     // An outage is given these reasons first, even if it has no end.
     :too_brief | :unpaired => not unended.any(row => diagnosis.carries_on(row, aside.record.span))
     :mistimed | :disputed => true
