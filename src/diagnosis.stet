@@ -54,6 +54,14 @@ fn with_start_first(log: FuseLog, aside: SetAside) -> SetAside {
   SetAside { ..aside, reason: if is_old { :before_start } else { aside.reason } }
 }
 
+// A fast clock can put an outage after the start time though its fuse opened before it. With that
+// operation left out, the outage could pair with some other fuse, and list a good home.
+fn needs_left_out_operation(log: FuseLog, drawn: FuseId, outage: Span, error: ClockError) -> Bool {
+  start = log.start else return false
+  record = Record { power: :off, span: outage }
+  not log.places[drawn].agrees(record, error) and start.whole_places[drawn].agrees(record, error)
+}
+
 fn why_outage_is_unusable(
   log: FuseLog,
   drawn: FuseId,
@@ -65,6 +73,7 @@ fn why_outage_is_unusable(
   if agreement.is_too_brief(outage, error) { return :too_brief }
   if is_unpaired(log, drawn, outage, error) { return :unpaired }
   if unended.any(row => carries_on(row, outage)) { return :no_end }
+  if needs_left_out_operation(log, drawn, outage, error) { return :before_start }
   none
 }
 
@@ -97,7 +106,7 @@ fn spoiled_outages(
     result.has(outage)
       == (joined.outages.has(outage)
         and not is_blink(outage, error)
-        and is_spoiled(outage, log, reported, error))
+        and is_spoiled(outage, log, drawn, reported, error))
   }
 
   var spoiled = List<Span>()
@@ -124,7 +133,8 @@ fn mistimed_cuts(
 ) -> List<Span> {
   proved require joining.lists_outages(joined, reported)
   claim every cut: Span {
-    result.has(cut) == (log.places[drawn].cuts.has(cut) and is_mistimed(cut, log, reported, error))
+    result.has(cut)
+      == (log.places[drawn].cuts.has(cut) and is_mistimed(cut, log, drawn, reported, error))
   }
 
   spoiled = spoiled_outages(log, drawn, joined, reported, error)

@@ -112,3 +112,17 @@ test "an outage from before the start time still casts doubt on a fuse that was 
   expect ann([("WEST", 100, 230)], [off(98, 101), on(101, 500)], since: 100)
     == "on [E1 E2 T1], before_start"
 }
+
+test "a fast clock doesn't list a meter whose own fuse opened just before the start time" {
+  expect ann([("WEST", 98, 200), ("EAST", 101, 201)], [off(each(100, 103), 203)], since: 100)
+    == "unchecked, before_start"
+
+  // Any other outage is judged by the operations that remain.
+  expect ann([("WEST", 98, 200), ("EAST", 101, 201)], [off(104, 203)], since: 100)
+    == "on [E1 E2 T1]"
+  expect ann([("WEST", 98, 150), ("EAST", 101, 201)], [off(101, 203)], since: 100)
+    == "on [E1 E2 T1]"
+  expect ann([("WEST", 98, 200), ("MAIN", 101, 201)], [off(101, 203)], since: 100) == "consistent"
+  expect ann([("WEST", 98, 200)], [off(101, 203)], since: 100) == "unchecked, unpaired"
+  expect ann([("EAST", 98, 200), ("TAP", 101, 201)], [off(101, 203)], since: 100) == "on [T1]"
+}

@@ -78,8 +78,14 @@ pub fn Place.operations_around(self, span: Span, error: ClockError) -> List<Oper
   List.filled_by(end - start, n => Operation { fuse: @cut_by[start + n], open: @cuts[start + n] })
 }
 
-// Where a log was cut short. `left_out` counts the operations that opened before that time.
-pub data Start { time: StartTime, left_out: Size }
+// Where a log was cut short.
+pub data Start {
+  time: StartTime,
+  // How many operations opened before that time.
+  left_out: Size,
+  // The places with all of their cuts, including those that were left out.
+  whole_places: Frozen<SideTable<FuseId, Place>>,
+}
 
 pub type FuseLog {
   pub readonly operations: List<Operation>,
@@ -357,8 +363,9 @@ pub fn FuseLog.without(self, dropped: [Operation]) -> FuseLog {
 pub fn FuseLog.since(take self, start_time: StartTime?) -> FuseLog {
   time = start_time else return self
   kept = @operations.filter(operation => operation.open.from >= time.moment)
-  start = Start { time, left_out: @operations.size - kept.size }
-  FuseLog.of(@uncut_places(), kept, start)
+  places = @uncut_places()
+  start = Start { time, left_out: @operations.size - kept.size, whole_places: Frozen.of(@places) }
+  FuseLog.of(places, kept, start)
 }
 
 // Returns the operations that opened within the clock error of the moment.

@@ -259,3 +259,32 @@ test "cutting an outage's rows changes nothing, even if the start time is betwee
     expect program_findings(cut)[..meter_count] == program_findings(storm)[..meter_count]
   }
 }
+
+test "a correctly drawn meter is never listed, even if the start time is just after a fuse opened" {
+  set_time_limit(120s)
+  var rng = random.new(13), listed = 0, spared = 0
+  for _ in 0..2000 {
+    (whole, really_on) = made_up.honest_storm(edit rng, meters: 8)
+    for since in whole.cuts.map(cut => cut.from + 1) {
+      storm = Storm { ..whole, since }
+      findings = program_findings(storm)
+      for meter, real in really_on {
+        found = findings[meter]
+        expect found == model.finding(storm, meter)
+        spared += found.set_aside.count(aside => {
+          aside.reason is :before_start and aside.report.is_off and aside.report.from >= since
+        })
+
+        :elsewhere(candidates) = found.answer else continue
+        expect real != storm.drawn_on[meter]
+        listed += 1
+
+        // Its real transformer is named too, unless one of its fuses opened just before the start.
+        expect candidates.has(real)
+          or storm.cuts_at(storm.fuse_of[real]).any(cut => since - storm.error <= cut.from < since)
+      }
+    }
+  }
+
+  expect listed > 2000 and spared > 10
+}

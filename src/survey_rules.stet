@@ -179,7 +179,9 @@ spec fn is_forgiving(
     and map.transformers.get(Int(meter.drawn_on)) is some(drawn)
     and log.places.get(drawn.fuse) is some(place)
     and every cut in place.cuts {
-      if is_mistimed(cut, log, reported, error) { joining.shows_no_power(usable, cut, error) }
+      if is_mistimed(cut, log, drawn.fuse, reported, error) {
+        joining.shows_no_power(usable, cut, error)
+      }
     }
 }
 
@@ -197,7 +199,8 @@ spec fn is_excused(
   match aside.reason {
     :not_on_map => false  // Only the reader gives this.
     :disputed => false    // Only the log check gives this.
-    :before_start => joining.is_as_reported(record, reported) and is_old(record, log)
+    :before_start => joining.is_as_reported(record, reported)
+      and (is_old(record, log) or (is_outage and may_be_old(record.span, log, drawn, error)))
     :no_end =>
       reported.unended.has(record) or (is_outage and truth.is_left_open(record.span, reported))
     :contradicted => joining.is_contradicted(record, reported)
@@ -207,7 +210,7 @@ spec fn is_excused(
       and reported.ended.has(record)
       and log.places.get(drawn) is some(place)
       and any cut in place.cuts {
-        agreement.rules_out(record, cut, error) and is_mistimed(cut, log, reported, error)
+        agreement.rules_out(record, cut, error) and is_mistimed(cut, log, drawn, reported, error)
       }
   }
 }
@@ -221,6 +224,14 @@ spec fn is_old(record: Record, log: FuseLog) -> Bool {
     }
 }
 
+// The drawn place explains the outage, but only with an operation that was left out.
+spec fn may_be_old(outage: Span, log: FuseLog, drawn: FuseId, error: ClockError) -> Bool {
+  log.start is some(start)
+    and start.whole_places.get(drawn) is some(place)
+    and agreement.explains(place.cuts, outage, error)
+    and not log.explains_at(drawn, outage, error)
+}
+
 spec fn is_blink(outage: Span, error: ClockError) -> Bool {
   outage.to.micros() - outage.from.micros() <= 2 * error.micros()
 }
@@ -229,8 +240,15 @@ spec fn pairs_nowhere(log: FuseLog, outage: Span, error: ClockError) -> Bool {
   every place: FuseId { not log.explains_at(place, outage, error) }
 }
 
-spec fn is_spoiled(outage: Span, log: FuseLog, reported: Reported, error: ClockError) -> Bool {
+spec fn is_spoiled(
+  outage: Span,
+  log: FuseLog,
+  drawn: FuseId,
+  reported: Reported,
+  error: ClockError,
+) -> Bool {
   is_old(Record { power: :off, span: outage }, log)
+    or may_be_old(outage, log, drawn, error)
     or pairs_nowhere(log, outage, error)
     or truth.is_left_open(outage, reported)
     or joining.is_contradicted(Record { power: :off, span: outage }, reported)
@@ -244,13 +262,19 @@ spec fn is_earlier_copy(row: Record, reported: Reported) -> Bool {
 
 // The meter lost power during the cut, in an outage that can't be used and is more than a blink, or
 // in a row with no end.
-spec fn is_mistimed(cut: Span, log: FuseLog, reported: Reported, error: ClockError) -> Bool {
+spec fn is_mistimed(
+  cut: Span,
+  log: FuseLog,
+  drawn: FuseId,
+  reported: Reported,
+  error: ClockError,
+) -> Bool {
   opaque
   (any outage: Span {
     truth.is_joined_outage(outage, reported)
       and outage.overlaps(cut)
       and not is_blink(outage, error)
-      and is_spoiled(outage, log, reported, error)
+      and is_spoiled(outage, log, drawn, reported, error)
   })
     or any row in reported.unended {
       row.power is :off
