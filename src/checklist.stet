@@ -49,8 +49,11 @@ fn add_summary(
   set_aside = survey.set_aside()
   add_line(edit page, "FIELD CHECK LIST")
   add_line(edit page, "")
+  if log.start is some(start) { add_line(edit page, "Start time: {start.time.describe()}") }
+  left_out = log.start?.left_out else 0
   disputed_count = disputed?.size else 0
-  add_line(edit page, "Fuse operations: {log.operations.size + disputed_count}")
+  add_line(edit page, "Fuse operations: {log.operations.size + left_out + disputed_count}")
+  if log.start is not none { add_line(edit page, "  before the start time: {left_out}") }
   if disputed is not none { add_line(edit page, "  disputed: {disputed_count}") }
   add_line(edit page, "Clock error allowed: {time.format_duration(error)}")
   add_line(edit page, "Meters: {listed + waiting + consistent + unchecked}")

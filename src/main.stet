@@ -10,6 +10,7 @@ import ./fuse_log { FuseLog }
 import ./log_check
 import ./records
 import ./rows { BadRow }
+import ./start_time { StartTime }
 import ./wiring { Wiring }
 
 // Lists the meters whose outages show that they aren't connected where the map draws them.
@@ -18,11 +19,14 @@ data Options {
   fuses: cli.File,  // CSV with the columns fuse, opened, closed and optionally confirmed
   meters: cli.File,  // CSV with the columns meter, power (off or on), from and to
   clock_error: ClockError = 5m,  // how far a meter's times may be from the fuse log's
+  since: StartTime?,  // start the check from this time, such as 2026-04-01T00:00:00-05:00
   check_log: Bool,  // send operations that the records dispute to the office, and don't use them
   details: Bool,  // also name each waiting or unchecked meter, and each record that was set aside
 }
 
-Options is cli.Cli { map as "MAP", fuses as "FUSES", meters as "METERS" }
+Options is cli.Cli {
+  map as "MAP", fuses as "FUSES", meters as "METERS", since as "--since TIME"
+}
 
 table Problem | exit_code: u8 {
   bad_input   | 1
@@ -54,12 +58,13 @@ fn print(options: Options, map: Wiring, log: FuseLog, survey: Survey, disputed: 
 fn run(options: Options) {
   map = load(options.map, text => wiring.read(text))
   if options.check_log {
-    (log, confirmed) = load(options.fuses, text => fuse_log.read_with_confirmed(text, map))
+    (whole, confirmed) = load(options.fuses, text => fuse_log.read_with_confirmed(text, map))
+    log = whole.since(options.since)
     reported = load(options.meters, text => records.read(text, map))
     checked = log_check.survey(map, log, confirmed, reported, options.clock_error)
     print(options, map, checked.undisputed, checked.survey, checked.disputes)
   } else {
-    log = load(options.fuses, text => fuse_log.read(text, map))
+    log = load(options.fuses, text => fuse_log.read(text, map)).since(options.since)
     reported = load(options.meters, text => records.read(text, map))
     print(options, map, log, diagnosis.survey(map, log, reported, options.clock_error), none)
   }
