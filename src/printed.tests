@@ -151,6 +151,11 @@ fn check_page(storm: Storm, page: [Item], is_log_checked: Bool) {
     .sorted_by(meter => (storm.fuse_of[storm.drawn_on[meter]], storm.drawn_on[meter]))
 
   var operation_counts = List<Text>()
+  if storm.since is some(since) {
+    left_out = distinct(storm.cuts).count(cut => cut.from < since)
+    operation_counts.push("before the start time: {left_out}")
+  }
+
   var meter_counts: List<Text> = [
     "to check in the field: {listed.size}",
     "with nothing against the map: {meters.size - listed.size - waiting.size - unchecked.size}",
@@ -174,7 +179,7 @@ fn check_page(storm: Storm, page: [Item], is_log_checked: Bool) {
   expect texts(under(page, "UNCHECKED METERS")) == unchecked.map(meter_name)
   check_set_aside(findings, page)
 
-  undisputed = log_model.undisputed(storm, checks)
+  undisputed = log_model.undisputed(storm.remaining(), checks)
   for position, meter in listed {
     check_entry(undisputed, findings, meter, page[5 + position].below)
   }
@@ -184,17 +189,28 @@ fn check_page(storm: Storm, page: [Item], is_log_checked: Bool) {
   }
 }
 
-// Returns the page.
-fn run_and_check(storm: Storm, is_log_checked: Bool) -> Text {
+fn printed_page(storm: Storm, is_log_checked: Bool) -> Text {
   write_file("map", storm.map_text())
   write_file("fuses", storm.log_text())
   write_file("meters", storm.records_text())
   option = if is_log_checked { "--check-log" } else { "" }
-  result = run_command("map fuses meters --details --clock-error {storm.error}m {option}")
+  since = storm.since.map(minute => "--since {samples.start_at(minute)}") else ""
+  result = run_command("map fuses meters --details --clock-error {storm.error}m {option} {since}")
   expect result.exit_code == 0 and result.stderr == ""
-  lines = result.stdout.lines().filter(line => not line.is_empty())
-  check_page(storm, outline(lines), is_log_checked)
   result.stdout
+}
+
+// Returns the page.
+fn run_and_check(storm: Storm, is_log_checked: Bool) -> Text {
+  page = printed_page(storm, is_log_checked)
+  var items = outline(page.lines().filter(line => not line.is_empty()))
+  if storm.since is some(since) {
+    start = items.remove(1)
+    expect start == Item { text: "Start time: {samples.span(since, since).describe()}", below: [] }
+  }
+
+  check_page(storm, items, is_log_checked)
+  page
 }
 
 test "the printed list has exactly the model's meters, transformers, records and counts"
@@ -234,5 +250,53 @@ test "so does the list with --check-log, whose evidence has no disputed operatio
       "disputed: 0", "disputed: 2", "may belong", "itself is", "though its", "Other fuses",
     ]
     expect forms.filter(form => pages.count(form) < 10) == []
+  })
+}
+
+test "so does the list with --since, whose evidence has nothing from before it" with scenarios {
+  set_time_limit(120s)
+  scenarios.run(program.main, autostart: false, () => {
+    var rng = random.new(14), pages = ""
+    for number in 0..400 {
+      storm = made_up.mislogged_storm(edit rng).with_start(edit rng)
+      pages.add(run_and_check(storm, is_log_checked: number % 2 == 0))
+    }
+
+    forms: [Str] = [
+      "  before the start time: 0",
+      "  before the start time: 2",
+      "because it's from before",
+      "LOG CHECKS",
+      "though its",
+      "Other fuses",
+      "Not used",
+    ]
+    expect forms.filter(form => pages.count(form) < 10) == []
+  })
+}
+
+// Rule 12.
+test "a start time just before everything in the files changes nothing but its two lines"
+    with scenarios {
+  set_time_limit(120s)
+  scenarios.run(program.main, autostart: false, () => {
+    var rng = random.new(15)
+    for number in 0..400 {
+      var storm = made_up.mislogged_storm(edit rng)
+
+      // Without the first rows of power, the earliest thing is often an operation or an outage.
+      if rng.below(2) == 0 {
+        storm.rows.retain(row => row.report.is_off or row.report.from > 5)
+      }
+
+      starts = storm.cuts.map(cut => cut.from) + storm.rows.map(row => row.report.from)
+      since = (starts.min() else 0) - 1
+      is_log_checked = number % 2 == 0
+
+      var lines = printed_page(storm, is_log_checked).lines().map(line => "{line}\n")
+      lines.insert(2, "Start time: {samples.span(since, since).describe()}\n")
+      lines.insert(4, "  before the start time: 0\n")
+      expect printed_page(Storm { ..storm, since }, is_log_checked) == lines.join("")
+    }
   })
 }

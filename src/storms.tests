@@ -288,3 +288,29 @@ test "a correctly drawn meter is never listed, even if the start time is just af
 
   expect listed > 2000 and spared > 10
 }
+
+// Rule 11.
+test "a listed meter is still listed once all that began before the start time is deleted" {
+  set_time_limit(120s)
+  var rng = random.new(16), listed = 0
+  for _ in 0..2000 {
+    storm = made_up.wild_storm(edit rng).with_start(edit rng)
+    since = storm.since else panic("it was given a start time")
+    findings = program_findings(storm)
+    var trimmed = storm.remaining()
+    trimmed.rows.retain(row => {
+      not (row.report.is_off and findings[row.meter].set_aside.any(aside => {
+        Report { from, to, is_off } = aside.report
+        is_off and from < since and from <= row.report.from <= to
+      }))
+    })
+
+    for meter, after in program_findings(trimmed) {
+      if findings[meter].answer is not :elsewhere(_) { continue }
+      expect after.answer is :elsewhere(_)
+      listed += 1
+    }
+  }
+
+  expect listed > 500
+}
