@@ -1,6 +1,7 @@
 #!/usr/bin/env python3
 # Runs the built program on a large cooperative with planted errors, and checks the list.
 # It has 100,000 meters, 40,000 transformers, 4,000 fuses and 10,000 operations, half in storms.
+# It's run again with --since, from the middle of a storm.
 # Then 3% of the operations are logged under the wrong fuse, and it's run with --check-log.
 import os
 import random
@@ -78,6 +79,19 @@ for entry in entries:
 planted = sum(a != b for a, b in zip(real, drawn))
 assert len(entries) > 0.9 * planted, f"only {len(entries)} of {planted} errors were found"
 print(f"{rows:,} records took {seconds:.1f} s, and showed {len(entries)} of {planted} errors")
+
+began = time.monotonic()
+since = stamp(sorted(storms)[4] + 3 * 3600)
+command = [os.environ["PROGRAM"], "--since", since, "map", "fuses", "meters"]
+page = subprocess.check_output(command, text=True, timeout=30)
+seconds = time.monotonic() - began
+
+listed = [int(meter) for meter in re.findall(r"^\[ \] Meter M(\d+)", page, re.MULTILINE)]
+assert all(real[meter] != drawn[meter] for meter in listed), "--since listed a good home"
+assert len(listed) > 0.9 * planted, f"--since found only {len(listed)} of {planted} errors"
+shown = re.findall(r"(?:Lost power|was open) (\S+) (\S+)", page)
+assert min(f"{day}T{clock}Z" for day, clock in shown) >= since, "the evidence is too old"
+print(f"--since took {seconds:.1f} s, and showed {len(listed)} errors")
 
 with open("fuses") as right, open("wrong", "w") as out:
     out.write(next(right))
