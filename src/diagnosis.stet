@@ -1,6 +1,6 @@
 // Compares each meter with the map, and narrows down where the inconsistent ones could be.
 
-part survey_rules
+part start_rules, survey_rules
 
 import ./agreement { ClockError, Record }
 import ./fuse_log { FuseLog }
@@ -214,6 +214,7 @@ pub fn sift(
   claim every record in result.usable { joining.is_faithful(log, record, reported, error) }
   claim is_complete(result.usable, result.set_aside, map, log, id, reported, error)
   claim is_forgiving(result.usable, map, log, id, reported, error)
+  claim starts_afresh(result.usable, result.set_aside, log, reported)
 
   meter = map.meters[id]
   drawn = map.drawn_place(id)
@@ -223,6 +224,7 @@ pub fn sift(
   var set_aside = joined.set_aside.map(aside => with_start_first(log, aside))
   for at, record in joined.kept {
     invariant every aside in set_aside { is_excused(aside, log, drawn, reported, error) }
+    invariant starts_afresh(passed, set_aside, log, reported)
     invariant every done in joined.kept[..at] {
       passed.has(done) or any aside in set_aside { aside.record == done }
     }

@@ -98,6 +98,13 @@ pub type FuseLog {
   // And each such operation is one of its cuts.
   claim are_all_cut(@places, @operations)
   claim is_tree(@places)
+  claim are_since(@start, @operations)
+
+spec fn are_since(start: Start?, operations: [Operation]) -> Bool {
+  if start is some(given) {
+    every operation in operations { given.time.moment <= operation.open.from }
+  }
+}
 
 pub spec fn feeds(places: SideTable<FuseId, Place>, fuse: FuseId, place: FuseId) -> Bool {
   places.get(fuse) is some(upstream) and upstream.beyond.has(place)
@@ -292,9 +299,10 @@ fn FuseLog.of(
   take operations: List<Operation>,
   take start: Start?,
 ) -> FuseLog {
-  proved require is_in_order(operations) and is_tree(places)
+  proved require is_in_order(operations) and is_tree(places) and are_since(start, operations)
   proved require every place in places.items { place.cuts.size == 0 }
   claim result.operations == old operations and are_wired_alike(old places, result.places)
+  claim identical(result.start, old start)
 
   spec laid_out = places
   for at, operation in operations {
@@ -349,7 +357,7 @@ fn FuseLog.uncut_places(self) -> SideTable<FuseId, Place> {
 }
 
 pub fn FuseLog.without(self, dropped: [Operation]) -> FuseLog {
-  claim are_wired_alike(@places, result.places)
+  claim are_wired_alike(@places, result.places) and identical(result.start, @start)
   claim every operation: Operation {
     result.operations.has(operation) == (@operations.has(operation) and not dropped.has(operation))
   }
@@ -361,6 +369,18 @@ pub fn FuseLog.without(self, dropped: [Operation]) -> FuseLog {
 
 // Leaves out the operations that opened before the start time, if there is one.
 pub fn FuseLog.since(take self, start_time: StartTime?) -> FuseLog {
+  claim are_wired_alike(old @places, result.places)
+  claim if start_time is none { identical(result, old self) }
+  claim if start_time is some(given) {
+    result.start is some(made)
+      and made.time == given
+      and made.left_out == (old @operations).count(operation => operation.open.from < given.moment)
+      and every operation: Operation {
+        result.operations.has(operation)
+          == ((old @operations).has(operation) and given.moment <= operation.open.from)
+      }
+  }
+
   time = start_time else return self
   kept = @operations.filter(operation => operation.open.from >= time.moment)
   places = @uncut_places()

@@ -96,6 +96,10 @@ fn join_unless_blinked(log: FuseLog, take powered: List<Span>, error: ClockError
     any whole in result { whole.covers(span) }
   }
 
+  claim every whole in result {
+    any span in old powered { whole.covers(span) }
+  }
+
   // Joining rules out no operation that the rows allow.
   claim every whole in result { shows_no_more(log, whole, old powered, error) }
 
@@ -129,6 +133,12 @@ pub spec fn shows_no_power(records: [Record], cut: Span, error: ClockError) -> B
 // a month of them. The outages come first in the result.
 pub fn join_power(log: FuseLog, judged: [Record], error: ClockError) -> List<Record> {
   claim every record in result { adds_nothing(record, judged) }
+  claim every record in result {
+    any row in judged {
+      if record.power is :off { row == record } else { is_part_of(row, record) }
+    }
+  }
+
   claim every row in judged {
     any record in result { is_part_of(row, record) }
   }

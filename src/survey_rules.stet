@@ -24,6 +24,7 @@ spec fn keeps_the_rules(
     and is_fair(found.verdict, map, log, id, reported, error)
     and is_complete(found.usable, found.set_aside, map, log, id, reported, error)
     and is_forgiving(found.usable, map, log, id, reported, error)
+    and starts_afresh(found.usable, found.set_aside, log, reported)
 }
 
 pub spec fn Diagnosis.rests_on(self, sifted: Sifted) -> Bool {
@@ -213,23 +214,6 @@ spec fn is_excused(
         agreement.rules_out(record, cut, error) and is_mistimed(cut, log, drawn, reported, error)
       }
   }
-}
-
-spec fn is_old(record: Record, log: FuseLog) -> Bool {
-  log.start is some(start)
-    and if record.power is :off {
-      record.span.from < start.time.moment
-    } else {
-      record.span.to <= start.time.moment
-    }
-}
-
-// The drawn place explains the outage, but only with an operation that was left out.
-spec fn may_be_old(outage: Span, log: FuseLog, drawn: FuseId, error: ClockError) -> Bool {
-  log.start is some(start)
-    and start.whole_places.get(drawn) is some(place)
-    and agreement.explains(place.cuts, outage, error)
-    and not log.explains_at(drawn, outage, error)
 }
 
 spec fn is_blink(outage: Span, error: ClockError) -> Bool {

@@ -1,0 +1,41 @@
+// What's claimed of a survey that has a start time. Nothing here is built into the program.
+
+part of diagnosis
+
+import ./agreement { ClockError, Record }
+import ./fuse_log { FuseLog }
+import ./records { Reported, SetAside }
+import ./spans { Span }
+import ./wiring { FuseId }
+
+spec fn is_old(record: Record, log: FuseLog) -> Bool {
+  log.start is some(start)
+    and if record.power is :off {
+      record.span.from < start.time.moment
+    } else {
+      record.span.to <= start.time.moment
+    }
+}
+
+// The drawn place explains the outage, but only with an operation that was left out.
+spec fn may_be_old(outage: Span, log: FuseLog, drawn: FuseId, error: ClockError) -> Bool {
+  log.start is some(start)
+    and start.whole_places.get(drawn) is some(place)
+    and agreement.explains(place.cuts, outage, error)
+    and not log.explains_at(drawn, outage, error)
+}
+
+// No record from before the start time is used, and only a row with no end is given another reason.
+spec fn starts_afresh(
+  usable: [Record],
+  set_aside: [SetAside],
+  log: FuseLog,
+  reported: Reported,
+) -> Bool {
+  (every record in usable { not is_old(record, log) }) and every aside in set_aside {
+    if is_old(aside.record, log) {
+      aside.reason is :before_start
+        or (aside.reason is :no_end and reported.unended.has(aside.record))
+    }
+  }
+}
