@@ -215,6 +215,7 @@ pub fn sift(
   claim is_complete(result.usable, result.set_aside, map, log, id, reported, error)
   claim is_forgiving(result.usable, map, log, id, reported, error)
   claim starts_afresh(result.usable, result.set_aside, log, reported)
+  claim fits_where_it_must(result.usable, log, map.drawn_place(id), reported, error)
 
   meter = map.meters[id]
   drawn = map.drawn_place(id)
@@ -225,6 +226,7 @@ pub fn sift(
   for at, record in joined.kept {
     invariant every aside in set_aside { is_excused(aside, log, drawn, reported, error) }
     invariant starts_afresh(passed, set_aside, log, reported)
+    invariant fits_where_it_must(passed, log, drawn, reported, error)
     invariant every done in joined.kept[..at] {
       passed.has(done) or any aside in set_aside { aside.record == done }
     }
@@ -233,6 +235,7 @@ pub fn sift(
       some(reason) => set_aside.push(SetAside { meter: meter.name, record, reason })
       none => {
         proof joining.whole_record_is_faithful(log, record, reported, error)
+        proof usable_record_fits(log, drawn, record, reported, error)
         passed.push(record)
       }
     }

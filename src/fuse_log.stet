@@ -367,18 +367,24 @@ pub fn FuseLog.without(self, dropped: [Operation]) -> FuseLog {
   FuseLog.of(@uncut_places(), kept, @start)
 }
 
+pub spec fn FuseLog.is_since(self, whole: FuseLog, time: StartTime) -> Bool {
+  are_wired_alike(whole.places, @places)
+    and @start is some(start)
+    and start.time == time
+    and start.left_out == whole.operations.count(operation => operation.open.from < time.moment)
+    and identical(start.whole_places.items, whole.places.items)
+    and every operation: Operation {
+      @operations.has(operation)
+        == (whole.operations.has(operation) and time.moment <= operation.open.from)
+    }
+}
+
 // Leaves out the operations that opened before the start time, if there is one.
 pub fn FuseLog.since(take self, start_time: StartTime?) -> FuseLog {
-  claim are_wired_alike(old @places, result.places)
-  claim if start_time is none { identical(result, old self) }
   claim if start_time is some(given) {
-    result.start is some(made)
-      and made.time == given
-      and made.left_out == (old @operations).count(operation => operation.open.from < given.moment)
-      and every operation: Operation {
-        result.operations.has(operation)
-          == ((old @operations).has(operation) and given.moment <= operation.open.from)
-      }
+    result.is_since(old self, given)
+  } else {
+    identical(result, old self)
   }
 
   time = start_time else return self

@@ -4,9 +4,12 @@ part of diagnosis
 
 import ./agreement { ClockError, Record }
 import ./fuse_log { FuseLog }
-import ./records { Reported, SetAside }
+import ./joining
+import ./records { Records, Reported, SetAside }
 import ./spans { Span }
-import ./wiring { FuseId }
+import ./start_time { StartTime }
+import ./truth
+import ./wiring { FuseId, MeterId, TransformerId, Wiring }
 
 spec fn is_old(record: Record, log: FuseLog) -> Bool {
   log.start is some(start)
@@ -36,6 +39,160 @@ spec fn starts_afresh(
     if is_old(aside.record, log) {
       aside.reason is :before_start
         or (aside.reason is :no_end and reported.unended.has(aside.record))
+    }
+  }
+}
+
+// The rows are true of the place by the whole log. And it's the drawn place, or else each of its
+// cuts that was left out had ended more than the clock error before the start time.
+spec fn must_fit(
+  log: FuseLog,
+  real: FuseId,
+  drawn: FuseId,
+  reported: Reported,
+  error: ClockError,
+) -> Bool {
+  opaque
+  log.start is some(start)
+    and start.whole_places.get(real) is some(whole)
+    and log.places.get(real) is some(place)
+    and truth.is_true_of(whole.cuts, reported, error)
+    and (every cut in place.cuts { whole.cuts.has(cut) })
+    and (real == drawn or every cut in whole.cuts {
+      place.cuts.has(cut) or cut.to.micros() + error.micros() < start.time.moment.micros()
+    })
+}
+
+spec fn fits_where_it_must(
+  usable: [Record],
+  log: FuseLog,
+  drawn: FuseId,
+  reported: Reported,
+  error: ClockError,
+) -> Bool {
+  every real: FuseId {
+    if must_fit(log, real, drawn, reported, error) { agrees_with_all(log, real, usable, error) }
+  }
+}
+
+// A listed meter isn't drawn on a transformer that it must fit, and has each one as a candidate.
+spec fn is_fair_from_start(
+  verdict: Verdict,
+  map: Wiring,
+  log: FuseLog,
+  id: MeterId,
+  reported: Reported,
+  error: ClockError,
+) -> Bool {
+  :elsewhere(found) = verdict else return true
+  map.meters.get(Int(id)) is some(meter)
+    and map.transformers.get(Int(meter.drawn_on)) is some(drawn)
+    and every position, real in map.transformers {
+      if must_fit(log, real.fuse, drawn.fuse, reported, error) {
+        real.fuse != drawn.fuse and any candidate in found { Int(candidate) == position }
+      }
+    }
+}
+
+proof fn usable_record_fits(
+  log: FuseLog,
+  drawn: FuseId,
+  record: Record,
+  reported: Reported,
+  error: ClockError,
+) {
+  require joining.is_as_reported(record, reported) and not is_old(record, log)
+  require record.power is :on
+    or not (truth.is_left_open(record.span, reported) or may_be_old(record.span, log, drawn, error))
+  claim every real: FuseId {
+    if must_fit(log, real, drawn, reported, error) {
+      log.places.get(real) is some(place) and agreement.agrees(place.cuts, record, error)
+    }
+  } by {
+    if log.start is some(start) {
+      cuts = start.whole_places[real].cuts
+      match record.power {
+        :off => truth.joined_outage_agrees(cuts, reported, record.span, error)
+        :on => truth.true_power_agrees(cuts, reported, error)
+      }
+
+      if record.power is :off and real != drawn {
+        agreement.only_nearby_cuts_matter(cuts, log.places[real].cuts, record, error)
+      }
+    }
+  }
+}
+
+// One of the cuts began before the start time, and lasted to within the clock error of it.
+spec fn is_cut_at_start(cuts: [Span], time: StartTime, error: ClockError) -> Bool {
+  any cut in cuts {
+    cut.from < time.moment and time.moment.micros() - cut.to.micros() <= error.micros()
+  }
+}
+
+proof fn true_place_must_fit(
+  log: FuseLog,
+  whole: FuseLog,
+  time: StartTime,
+  real: FuseId,
+  reported: Reported,
+  error: ClockError,
+) {
+  require log.is_since(whole, time)
+  require whole.places.get(real) is some(place) and truth.is_true_of(place.cuts, reported, error)
+  claim every drawn: FuseId {
+    if real == drawn or not is_cut_at_start(whole.places[real].cuts, time, error) {
+      must_fit(log, real, drawn, reported, error)
+    }
+  }
+
+  fuse_log.cuts_are_exact(whole, real)
+  fuse_log.cuts_are_exact(log, real)
+  prove every cut in log.places[real].cuts { whole.places[real].cuts.has(cut) }
+  prove every cut in whole.places[real].cuts {
+    log.places[real].cuts.has(cut) or cut.from < time.moment
+  }
+}
+
+// Whatever the start time, a correctly drawn meter isn't listed if its rows are true by the whole
+// log. A listed meter's real transformer is a candidate, if none of its fuses was open at the start
+// time or within the clock error before it.
+pub proof fn start_time_is_fair(
+  map: Wiring,
+  log: FuseLog,
+  whole: FuseLog,
+  time: StartTime,
+  reported: Records,
+  id: MeterId,
+  real: TransformerId,
+  error: ClockError,
+) {
+  require log.is_since(whole, time) and Int(id) < map.meters.size
+  require map.transformers.get(Int(real)) is some(transformer)
+    and whole.places.get(transformer.fuse) is some(place)
+    and reported.by_meter.get(id) is some(rows)
+    and truth.is_true_of(place.cuts, rows, error)
+  claim if survey(map, log, reported, error) returns surveyed
+      and surveyed.meters[id].verdict is :elsewhere(found) {
+    real != map.meters[id].drawn_on
+      and (found.has(real)
+        or is_cut_at_start(whole.places[map.transformers[real].fuse].cuts, time, error))
+  }
+
+  true_place_must_fit(log, whole, time, map.transformers[real].fuse, reported.by_meter[id], error)
+  if survey(map, log, reported, error) returns all {
+    prove keeps_the_rules(all.meters[id], map, log, id, reported.by_meter[id], error)
+    prove is_fair_from_start(all.meters[id].verdict, map, log, id, reported.by_meter[id], error)
+    if all.meters[id].verdict is :elsewhere(listed) {
+      drawn = map.transformers[map.meters[id].drawn_on].fuse
+      fuse = map.transformers[real].fuse
+      prove if fuse == drawn or not is_cut_at_start(whole.places[fuse].cuts, time, error) {
+        must_fit(log, fuse, drawn, reported.by_meter[id], error)
+      }
+
+      prove if must_fit(log, fuse, drawn, reported.by_meter[id], error) {
+        fuse != drawn and listed.has(real)
+      }
     }
   }
 }

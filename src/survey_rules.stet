@@ -25,6 +25,7 @@ spec fn keeps_the_rules(
     and is_complete(found.usable, found.set_aside, map, log, id, reported, error)
     and is_forgiving(found.usable, map, log, id, reported, error)
     and starts_afresh(found.usable, found.set_aside, log, reported)
+    and is_fair_from_start(found.verdict, map, log, id, reported, error)
 }
 
 pub spec fn Diagnosis.rests_on(self, sifted: Sifted) -> Bool {
