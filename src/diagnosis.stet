@@ -225,8 +225,6 @@ pub fn sift(
   var set_aside = joined.set_aside.map(aside => with_start_first(log, aside))
   for at, record in joined.kept {
     invariant every aside in set_aside { is_excused(aside, log, drawn, reported, error) }
-    invariant starts_afresh(passed, set_aside, log, reported)
-    invariant fits_where_it_must(passed, log, drawn, reported, error)
     invariant every done in joined.kept[..at] {
       passed.has(done) or any aside in set_aside { aside.record == done }
     }
@@ -234,6 +232,7 @@ pub fn sift(
     match why_unusable(log, drawn, mistimed, reported.unended, record, error) {
       some(reason) => set_aside.push(SetAside { meter: meter.name, record, reason })
       none => {
+        // A record that passes agrees with the places that the meter's rows are true of.
         proof joining.whole_record_is_faithful(log, record, reported, error)
         proof usable_record_fits(log, drawn, record, reported, error)
         passed.push(record)

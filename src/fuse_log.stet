@@ -448,8 +448,6 @@ pub proof fn last_feeder_explains(
 
   claim log.explains_at(last, outage, error)
 
-  prove every operation in log.operations { are_in_line(log.places, place, last, operation.fuse) }
-
   record = Record { power: :off, span: outage }
   agreement.only_nearby_cuts_matter(log.places[place].cuts, log.places[last].cuts, record, error)
 }

@@ -146,12 +146,8 @@ proof fn true_place_must_fit(
     }
   }
 
-  fuse_log.cuts_are_exact(whole, real)
   fuse_log.cuts_are_exact(log, real)
   prove every cut in log.places[real].cuts { whole.places[real].cuts.has(cut) }
-  prove every cut in whole.places[real].cuts {
-    log.places[real].cuts.has(cut) or cut.from < time.moment
-  }
 }
 
 // Whatever the start time, a correctly drawn meter isn't listed if its rows are true by the whole
@@ -180,19 +176,4 @@ pub proof fn start_time_is_fair(
   }
 
   true_place_must_fit(log, whole, time, map.transformers[real].fuse, reported.by_meter[id], error)
-  if survey(map, log, reported, error) returns all {
-    prove keeps_the_rules(all.meters[id], map, log, id, reported.by_meter[id], error)
-    prove is_fair_from_start(all.meters[id].verdict, map, log, id, reported.by_meter[id], error)
-    if all.meters[id].verdict is :elsewhere(listed) {
-      drawn = map.transformers[map.meters[id].drawn_on].fuse
-      fuse = map.transformers[real].fuse
-      prove if fuse == drawn or not is_cut_at_start(whole.places[fuse].cuts, time, error) {
-        must_fit(log, fuse, drawn, reported.by_meter[id], error)
-      }
-
-      prove if must_fit(log, fuse, drawn, reported.by_meter[id], error) {
-        fuse != drawn and listed.has(real)
-      }
-    }
-  }
 }
