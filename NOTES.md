@@ -119,5 +119,6 @@ have the same start time. Rule 4 still goes by the whole log.
   out doesn't keep two of them apart.
 - An outage from before the start time casts doubt on a remaining operation that it overlaps, like any
   other that's set aside. An unended row still contradicts and casts doubt, however old it is.
-- With `--check-log` too, "the whole log" above is the operations that remain.
+- With `--check-log` too, each operation is judged by the operations that remain. So an outage that's
+  unpaired because its operation was left out can count against another that it's near.
 - A fraction of a second in the start time counts, but isn't shown.

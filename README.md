@@ -22,6 +22,8 @@ That prints [example/list.txt](example/list.txt): a summary, and then entries li
 
 - `--clock-error 2m` says how far a meter's times may be from the fuse log's. It's 5m by default. If
   many outages pair with nothing, it's probably too small, and the list will have good homes on it.
+- `--since 2026-04-01T00:00:00-05:00` starts the check from that time, which needs a UTC offset. See
+  [Starting from a given time](#starting-from-a-given-time).
 - `--check-log` sends logged operations that the records dispute to the office, and sends no crew
   because of them. See [Checking the log](#checking-the-log).
 - `--details` also names each waiting or unchecked meter, and each record that was set aside.
@@ -57,6 +59,24 @@ gap between two real outages is only sure to be judged fairly if its times are w
 
 Outages can't tell apart transformers that are directly behind the same fuse. And an outage with an
 unlogged cause can match some other fuse by chance, so an entry with one outage is the weakest.
+
+## Starting from a given time
+
+Use `--since` once repairs have moved homes to other transformers. Older records describe wiring that's
+gone, and can list a home that's now drawn correctly. **Choose a time after the last such repair, with
+no fuse open then or within the clock error before.** The files needn't be trimmed, though a mistake
+in them is refused however old its row is.
+
+Operations that opened before that time are left out, and the summary counts them. An outage that began
+before it is set aside, and so is an `on` row that ended at or before it. That reason outranks the
+others, except for a row with no end or a meter that isn't on the map. An `on` row that runs past the
+start time isn't trimmed, and is still set aside if an old outage overlaps it. Verdicts, candidates,
+evidence and log checks come from what remains, so a later start leaves more meters unchecked.
+
+If a fuse opened just before the start time, a fast clock can put its outage just after, where it may
+pair with some other fuse. That outage is set aside too if the left-out operation explains it where the
+meter is drawn, so no crew goes to a good home. But for a meter that's drawn wrongly it's used, and the
+candidates can then miss the real transformer. A quiet start time avoids that.
 
 ## Checking the log
 
@@ -94,7 +114,7 @@ The proofs start from the parsed map, operations and rows. They end at the verdi
 that the list is printed from. They cover every run that finishes, but don't show that it will.
 [src/survey_rules.stet](src/survey_rules.stet) has the exact rules for a verdict.
 
-Proved, of the list without `--check-log`:
+Proved, of the list without `--check-log`. With `--since`, the log here is the operations that remain.
 
 - **A correctly drawn meter is never listed, and a listed meter's real transformer is among its
   candidates,** as long as the log is right and has the cause of every outage, the map's fuses and
@@ -111,12 +131,13 @@ Proved, of the list without `--check-log`:
   rows, of the same kind. The one exception is for an outage: a gap of up to a second between two
   `off` rows, which no `on` row overlaps.
 - **No meter's row is dropped.** All of it is in a usable record, or in one that was set aside. And
-  it's only left out as unended, contradicted, too brief, unpaired or mistimed if that's so. An `on`
-  row is never lost because of the `on` rows next to it.
+  it's only left out as unended, contradicted, too brief, unpaired or mistimed if that's so, or as from
+  before the start time in the cases above. An `on` row is never lost because of the `on` rows next to it.
 - **No `on` row is used that contradicts a drawn fuse's operation, if the meter's rows cast doubt on
   that operation's times.** An outage does if it overlaps the operation, is longer than twice the clock
-  error, and is unpaired, contradicted or without an end. So does an `off` row with no end that starts
-  during the operation or within the clock error before it, unless it's an outage's earlier copy.
+  error, and is unpaired, contradicted, without an end or from before the start time. So does an `off`
+  row with no end that starts during the operation or within the clock error before it, unless it's an
+  outage's earlier copy.
 - **A place is cut off by the logged operations of the fuses between it and the substation:** all of
   them, and no others.
 - A place never agrees with an `on` record during which it was dark, or with an outage during which
@@ -137,6 +158,17 @@ Proved with `--check-log` ([src/log_check_rules.stet](src/log_check_rules.stet))
   a second above. Grouping meters by transformer, choosing a side and adding up are only tested.
 - A confirmed operation is never disputed.
 
+Proved with `--since` ([src/start_rules.stet](src/start_rules.stet)):
+
+- **No verdict rests on an operation or an outage that began before the start time,** going by the
+  times in the files, or on a record of power that ended by then. The operations that are left out, and
+  counted, are exactly those that opened before it. A meter on the map has no other reason given for
+  such a record, unless it's a row with no end.
+- **No start time puts a correctly drawn meter on the list,** on the terms above for the whole log and
+  all of the meter's rows. And a listed meter's real transformer is among its candidates, if each of its
+  fuses' left-out operations closed more than the clock error before the start time. Those terms leave
+  out a meter that was moved before the start time, which is only tested.
+
 Only tested:
 
 - Parsing the files, looking up names, refusing mistakes, and passing each step's result to the next.
@@ -151,7 +183,11 @@ Only tested:
 - Which operations are disputed, with their counts and examples. They and the survey that follows are
   compared with a slow model in 2,000 storms whose logs have mistakes, and the printed list is read
   back in 300. In 500 more, cutting an outage's rows changes nothing.
+- That a start time before everything changes only its two lines, in 400 storms. That a record from
+  before the start time has no vote, and the rest of `--since`: it's compared with the slow model in
+  7,000 storms, many with meters that were moved, and the printed list is read back in 400.
 - Size: 100,000 meters, 10,000 operations and 1.5 million records take about 3 seconds and 160 MB.
   A file with quotes in it is held in memory twice. Hundreds of outages behind one breaker, or
   thousands of meters on one transformer, take seconds too. With 3% of those operations under the wrong
-  fuse, `--check-log` takes about 4 seconds and 210 MB.
+  fuse, `--check-log` takes about 4 seconds and 210 MB. `--since` takes about as long as a plain run,
+  and up to 280 MB if it sets every record aside.
