@@ -114,35 +114,40 @@ The proofs start from the parsed map, operations and rows. They end at the verdi
 that the list is printed from. They cover every run that finishes, but don't show that it will.
 [src/survey_rules.stet](src/survey_rules.stet) has the exact rules for a verdict.
 
+A *record* is a meter's row, or several that were joined. It's *usable* unless it was set aside.
+
 Proved, of the list without `--check-log`. With `--since`, the log here is the operations that remain.
 
-- **A correctly drawn meter is never listed, and a listed meter's real transformer is among its
-  candidates,** as long as the log is right and has the cause of every outage, the map's fuses and
-  transformers are right, and the meter's rows are true. Each end of a row may be out by the clock
-  error, and any number of fuses may be open. Rows may be repeated, split or missing. But a part of an
-  outage can pair with the wrong fuse, so one that's reported has to be reported from its start, and
-  either to its end or to a later row that has no end. Up to a second may be missing between its rows,
-  if no `on` row is there. A row before any such gap has to be within the clock error when it's read
-  as running on through it ([src/truth.stet](src/truth.stet)).
+- **If the files are otherwise true, a correctly drawn meter is never listed, and a listed meter's real
+  transformer is among its candidates.** That needs all of these ([src/truth.stet](src/truth.stet)):
+  - The map's fuses and transformers are right. So is the log, and it has the cause of every outage.
+    Any number of fuses may be open at once.
+  - The meter's rows are true, with each end within the clock error. They may be repeated or split, and
+    `on` rows and whole outages may be missing.
+  - No outage is reported only in part, since a part can pair with the wrong fuse. Its rows run without
+    a break from its start, either to its end or to a later row that has no end. A row with no end
+    covers only the moment that it starts, so it doesn't lead on to the next day's row.
+  - A gap of up to a second isn't a break, if no `on` row is there. The row before it is read as running
+    on through the gap, and still has to be within the clock error.
 - **A meter is listed exactly when one of its usable records disagrees with where it's drawn.** Its
   candidates are all of the transformers that agree with every usable record, and no others. With no
   usable records it's unchecked. Its evidence against the map is exactly the records that disagree.
-- **Silence never turns into power.** Each moment of a usable record is in one of that meter's own
-  rows, of the same kind. The one exception is for an outage: a gap of up to a second between two
-  `off` rows, which no `on` row overlaps.
-- **No meter's row is dropped.** All of it is in a usable record, or in one that was set aside. And
-  it's only left out as unended, contradicted, too brief, unpaired or mistimed if that's so, or as from
-  before the start time in the cases above. An `on` row is never lost because of the `on` rows next to it.
-- **No `on` row is used that contradicts a drawn fuse's operation, if the meter's rows cast doubt on
-  that operation's times.** An outage does if it overlaps the operation, is longer than twice the clock
-  error, and is unpaired, contradicted, without an end or from before the start time. So does an `off`
-  row with no end that starts during the operation or within the clock error before it, unless it's an
-  outage's earlier copy.
-- **A place is cut off by the logged operations of the fuses between it and the substation:** all of
-  them, and no others.
-- A place never agrees with an `on` record during which it was dark, or with an outage during which
-  it had power, at a moment that's more than the clock error from any operation's start or end.
-  So where two operations overlap only briefly, a place can agree with a meter whose power came back
+- **Silence never turns into a record of power.** Each moment of a usable record is in one of that
+  meter's own rows, of the same kind, or in one of those gaps of up to a second within an outage. But an
+  outage is taken to show power just before and just after it, even if the export only cut it short.
+- **No meter's row is dropped.** All of it is in a usable record, or in one that was set aside, and the
+  rule for the reason that's given does apply to it. An `on` row is never lost because of the `on` rows
+  next to it.
+- **An `on` row isn't used against a drawn fuse's operation whose times are in doubt.** A set-aside outage
+  of that meter casts doubt if it overlaps the operation, and is longer than twice the clock error. So
+  does an `off` row with no end that starts during the operation or within the clock error before it,
+  unless an ended outage starts at the same moment. The meter's other outages are still used, so a late
+  closing time can still list a good home.
+- **A transformer is judged by the logged operations of the fuses between it and the substation:** all
+  of them, and no others.
+- **A transformer never agrees with a record of power while it was dark, or with an outage while it had
+  power.** That covers the moments that are more than the clock error from any operation's start or
+  end. So where two operations overlap only briefly, it can agree with a meter whose power came back
   between them.
 
 Proved with `--check-log` ([src/log_check_rules.stet](src/log_check_rules.stet)):
@@ -153,21 +158,24 @@ Proved with `--check-log` ([src/log_check_rules.stet](src/log_check_rules.stet))
 - The records that stop being usable are exactly the outages that may belong to a disputed operation.
   Each is set aside for that reason, and those already set aside keep theirs. Who's listed, and their
   candidates, then follow exactly from the remaining records and the undisputed operations.
-- **A silent meter never counts for or against an operation.** The record that speaks for a
-  transformer is near that operation, and is made of its meter's own rows, apart from the gaps of up to
-  a second above. Grouping meters by transformer, choosing a side and adding up are only tested.
+- **A silent meter never counts for or against an operation.** A meter only counts through a record
+  that's near the operation, and is made of its own rows, apart from the gaps of up to a second above.
+  Grouping meters by transformer, choosing a side and adding up are only tested.
 - A confirmed operation is never disputed.
 
 Proved with `--since` ([src/start_rules.stet](src/start_rules.stet)):
 
-- **No verdict rests on an operation or an outage that began before the start time,** going by the
-  times in the files, or on a record of power that ended by then. The operations that are left out, and
-  counted, are exactly those that opened before it. A meter on the map has no other reason given for
-  such a record, unless it's a row with no end.
-- **No start time puts a correctly drawn meter on the list,** on the terms above for the whole log and
-  all of the meter's rows. And a listed meter's real transformer is among its candidates, if each of its
-  fuses' left-out operations closed more than the clock error before the start time. Those terms leave
-  out a meter that was moved before the start time, which is only tested.
+- **No meter is listed because of an operation or an outage that began before the start time,** or a
+  record of power that ended by then. That goes by the times in the files, so an outage whose early
+  part is missing can count as new. An old outage can still keep a wrongly drawn meter off the list, by
+  getting its `on` row set aside.
+- The operations that are left out, and counted, are exactly those that opened before the start time.
+  Old records are set aside as from before it, except for a row with no end or a meter that isn't on
+  the map.
+- **No start time lists a correctly drawn meter that was never moved,** if the files are true as above,
+  old rows included. On the same terms, a listed meter's real transformer is among its candidates,
+  unless a fuse that feeds it was open at the start time or within the clock error before. For a meter
+  that was moved before the start time, which is what the option is for, both are only tested.
 
 Only tested:
 
