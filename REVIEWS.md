@@ -87,3 +87,90 @@ These were seen too, and the owner has already settled them or README.md warns o
 - A late closing time for a wrongly drawn meter's real fuse can leave it with no candidates.
 - An outage whose cause is unlogged, or logged as opening late, can match another fuse by chance.
 - A meter that came back with its feeder still fits a tap that opened just before the feeder closed.
+
+## 2027-01-08, a second review, at 30493e2
+
+One more bug, also a slow run. No wrong answer was found. The code hasn't changed since the review
+above, so its bugs and questions stand, and the numbers here carry on from them.
+
+Tried:
+
+- The whole printed page, against a separate model, in 20,000 small storms with wrong logs and untrue
+  rows. That covers the operations shown as evidence, the fuses ruled out, the "Or ... itself" line, log
+  checks, `confirmed`, `--since` and `--details`. The runs were shared between `stet build` and
+  `stet release`, and none differed. The model was written after reading the code, so it would catch a
+  slip, but not a bad rule.
+- Those files had shuffled rows and columns, padded and multi-line cells, and names such as `01`, `kind`
+  and `a,b`. A mistake that was planted among the meters' rows was always refused with the right line.
+- The example files cut short at every byte, and damaged at random 12,000 times. Nothing panicked.
+  Escapes and line breaks in an address, odd file names, and malformed options were handled too.
+- A 4.4 GB meters file, with and without quotes. A year of daily `on` rows for 12,000 meters, a tap left
+  open for years, and storms that open 1,500 fuses in ten minutes. None took over 20 s.
+
+### Bug
+
+`python3 blinks.py BLINKS WRONG` writes the input. It has 100,000 meters with one outage each, and 2% are
+drawn wrongly. Each of 4,000 fuses opens once, and WRONG percent are logged under another fuse. Each of
+the 40 breakers above them has BLINKS two-second blinks in 1,000 days, none of them near an outage.
+
+```python
+import random, sys, time
+blinks, wrong = map(int, sys.argv[1:])
+pick = random.Random(1).randrange
+def span(day, start, end):
+    return ",".join(time.strftime("%FT%TZ", time.gmtime(1672531200 + day * 86400 + s))
+                    for s in (start, end))
+def save(name, *lines): open(name, "w").write("\n".join(lines) + "\n")
+save("map", "kind,id,fed_by", *(f"fuse,B{n}," for n in range(40)),
+     *(f"fuse,F{n},B{n % 40}" for n in range(4000)),
+     *(f"transformer,T{n},F{n % 4000}" for n in range(40000)),
+     *(f"meter,M{n},T{n % 40000}" for n in range(100000)))
+blown = [span(n // 4, n % 4 * 7200, n % 4 * 7200 + 3600) for n in range(4000)]
+save("meters", "meter,power,from,to",
+     *(f"M{n},off,{blown[(n + (pick(100) < 2)) % 4000]}" for n in range(100000)))
+save("fuses", "fuse,opened,closed",
+     *(f"F{(n + 40 * (pick(100) < wrong)) % 4000},{blown[n]}" for n in range(4000)),
+     *(f"B{n % 40},{span(pick(1000), 40000 + n, 40002 + n)}" for n in range(40 * blinks)))
+```
+
+3. **Logged recloser blinks that change no entry make a run of a second take 100.** `blinks.py 500 3`
+   took 101 s with `tmp/main map fuses meters`, and `blinks.py 0 3` took 1.3 s. They print the same 4,844
+   entries, 3 MB in all, and differ only in the count of operations. `stet release` is no faster. With a
+   true log and about one blink a week, `blinks.py 150 0` took 18 s, against 0.6 s with no blinks. That
+   has 10,000 operations and 100,000 records, and README.md gives about 3 s for as many operations and
+   15 times the records. All of these should take seconds.
+
+   test/size.py's files show it too, with the `on` rows removed. A plain run on its `wrong` log took
+   31 s, and 158 s once each feeder had about 100 blinks in the three years.
+
+### For the owner to decide
+
+These follow the written rules too, and all were run. The map and meter are as in the review above.
+
+8. **Should an entry warn when its candidate is itself in doubt?** MILL is open 14:00 to 16:00, and 101
+   is `off` then. Meters 102 and 301 are `on` all day. 101's entry says that only T5 fits, though T5's
+   one drawn meter had power. The next entry says that T5 may be behind another fuse. Likewise, if both
+   of T2's meters go dark with MILL, T2 still isn't offered for 101.
+9. **Should README.md warn that a larger `--clock-error` can list more good homes?** It only warns of
+   one that's too small. CREEK is logged 14:00 to 16:00, though it closed at 14:30. The meter is `off`
+   14:00 to 14:30, and `on` after. It isn't listed by default. With `--clock-error 15m` it is, and the
+   entry doesn't mention the outage.
+10. **Should an unended outage that began earlier cast doubt?** CREEK is logged 14:00 to 16:00. The meter
+    is `off` from 13:54 with no end, and `on` 15:30 to 20:00. It's listed, and the entry never says that
+    it went dark. If the outage ends at 15:30, it isn't listed.
+11. **Should an overlap of a second spoil an outage?** The meter is really behind MILL, which is open
+    14:00 to 16:00. It's `on` until 14:00:01, `off` 14:00 to 16:00, and `on` after. Every time is within
+    the clock error, yet it's counted as having "nothing against the map". The outage is lost too if an
+    earlier, unended copy of it starts at 14:00:00.4.
+12. **Should `--since` be able to make `--check-log` dispute a true entry?** Add a third transformer
+    behind CREEK. MAIN is open 14:28 to 16:00, and CREEK 15:00 to 18:00. A meter on each of the three is
+    `off` 14:31 to 18:03. All three files are true, but with `--since` at 14:30, CREEK is disputed, 3 to 0.
+    NOTES.md names this gap.
+13. **Should a few wrongly drawn meters be enough to dispute an entry?** On test/size.py's files, where
+    the log and every transformer are right and 1% of meters are drawn wrongly, `--check-log` sends 64
+    true operations to the office. It sets aside 22,469 outages, though no meter comes off the list.
+14. **Should a map that doesn't end in a line break get a warning?** If it's cut short so that
+    `meter,302,T12` becomes `meter,302,T1`, that good home is listed, and the exit code is 0.
+15. **Should a byte that isn't UTF-8 be refused with its line?** One `ñ` in an address, saved as
+    Windows-1252, gives only "it isn't UTF-8 text", with exit code 2. Other mistakes in a file give
+    their line, and 1.
