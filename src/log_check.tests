@@ -499,3 +499,157 @@ test "anything else in the confirmed column is refused with its line" with scena
     expect run_command("map fuses meters").stdout.contains("to check in the field: 3\n  with")
   })
 }
+
+const two_taps = """
+  kind,id,fed_by
+  fuse,MAIN,
+  fuse,CREEK,MAIN
+  fuse,RIDGE,MAIN
+  transformer,T1,CREEK
+  transformer,T2,CREEK
+  transformer,T3,CREEK
+  transformer,T4,CREEK
+  transformer,T5,CREEK
+  transformer,T6,RIDGE
+  transformer,T7,RIDGE
+  meter,101,T1
+  meter,102,T2
+  meter,103,T3
+  meter,104,T4
+  meter,105,T5
+  meter,106,T6
+  meter,107,T7
+  """
+
+// MAIN blinked as RIDGE opened.
+const blink_and_outage = """
+  101,off,2026-03-02T14:00:00Z,2026-03-02T14:00:02Z
+  101,on,2026-03-02T14:00:02Z,2026-03-02T20:00:00Z
+  102,off,2026-03-02T14:00:00Z,2026-03-02T14:00:02Z
+  102,on,2026-03-02T14:00:02Z,2026-03-02T20:00:00Z
+  103,off,2026-03-02T14:00:00Z,2026-03-02T14:00:02Z
+  103,on,2026-03-02T14:00:02Z,2026-03-02T20:00:00Z
+  104,off,2026-03-02T14:00:00Z,2026-03-02T14:00:02Z
+  104,on,2026-03-02T14:00:02Z,2026-03-02T20:00:00Z
+  105,off,2026-03-02T14:00:00Z,2026-03-02T14:00:02Z
+  105,on,2026-03-02T14:00:02Z,2026-03-02T20:00:00Z
+  106,off,2026-03-02T14:00:00Z,2026-03-02T16:00:00Z
+  107,off,2026-03-02T14:00:00Z,2026-03-02T16:00:00Z
+  """
+
+test "a logged blink doesn't hide an operation that's under the wrong fuse" with scenarios {
+  fuses = """
+    fuse,opened,closed
+    MAIN,2026-03-02T14:00:00Z,2026-03-02T14:00:02Z
+    CREEK,2026-03-02T14:00:00Z,2026-03-02T16:00:00Z
+    """
+
+  list = """
+    FIELD CHECK LIST
+
+    Fuse operations: 2
+      disputed: 1
+    Clock error allowed: 5m0s
+    Meters: 7
+      to check in the field: 0
+      waiting on the log: 7
+      with nothing against the map: 0
+      unchecked, with no usable records: 0
+    Records set aside: 7
+      because it's too brief to pair: 5
+      because it may belong to a disputed operation: 2
+
+    LOG CHECKS
+
+    [ ] The log says fuse CREEK was open 2026-03-02 14:00:00 to 16:00:00 UTC
+        Transformers against: 7, for: 0
+        5 behind fuse CREEK, such as meter 101: Had power 2026-03-02 14:00:02 to 20:00:00 UTC
+        2 behind fuse RIDGE, such as meter 106: Lost power 2026-03-02 14:00:00 to 16:00:00 UTC
+    """
+
+  check_list(fuses, blink_and_outage, list, two_taps)
+}
+
+test "nor does it dispute one that's under the right fuse" with scenarios {
+  fuses = """
+    fuse,opened,closed
+    MAIN,2026-03-02T14:00:00Z,2026-03-02T14:00:02Z
+    RIDGE,2026-03-02T14:00:00Z,2026-03-02T16:00:00Z
+    """
+
+  list = """
+    FIELD CHECK LIST
+
+    Fuse operations: 2
+      disputed: 0
+    Clock error allowed: 5m0s
+    Meters: 7
+      to check in the field: 0
+      waiting on the log: 0
+      with nothing against the map: 7
+      unchecked, with no usable records: 0
+    Records set aside: 5
+      because it's too brief to pair: 5
+    """
+
+  check_list(fuses, blink_and_outage, list, two_taps)
+}
+
+test "a long outage isn't for an operation that opened as it ended" with scenarios {
+  map = """
+    kind,id,fed_by
+    fuse,MAIN,
+    fuse,CREEK,MAIN
+    fuse,RIDGE,MAIN
+    transformer,T1,CREEK
+    transformer,T2,CREEK
+    transformer,T3,CREEK
+    transformer,T4,CREEK
+    transformer,T5,CREEK
+    meter,101,T1
+    meter,102,T2
+    meter,103,T3
+    meter,104,T4
+    meter,105,T5
+    """
+
+  fuses = """
+    fuse,opened,closed
+    MAIN,2026-03-02T12:00:00Z,2026-03-02T14:00:00Z
+    CREEK,2026-03-02T14:02:00Z,2026-03-02T16:00:00Z
+    """
+
+  meters = """
+    101,off,2026-03-02T12:00:00Z,2026-03-02T14:00:00Z
+    101,on,2026-03-02T14:00:00Z,2026-03-02T20:00:00Z
+    102,off,2026-03-02T12:00:00Z,2026-03-02T14:00:00Z
+    102,on,2026-03-02T14:00:00Z,2026-03-02T20:00:00Z
+    103,off,2026-03-02T12:00:00Z,2026-03-02T14:00:00Z
+    103,on,2026-03-02T14:00:00Z,2026-03-02T20:00:00Z
+    104,off,2026-03-02T12:00:00Z,2026-03-02T14:00:00Z
+    105,off,2026-03-02T14:07:00Z,2026-03-02T15:55:00Z
+    """
+
+  list = """
+    FIELD CHECK LIST
+
+    Fuse operations: 2
+      disputed: 1
+    Clock error allowed: 5m0s
+    Meters: 5
+      to check in the field: 0
+      waiting on the log: 3
+      with nothing against the map: 0
+      unchecked, with no usable records: 2
+    Records set aside: 5
+      because it may belong to a disputed operation: 5
+
+    LOG CHECKS
+
+    [ ] The log says fuse CREEK was open 2026-03-02 14:02:00 to 16:00:00 UTC
+        Transformers against: 3, for: 1
+        3 behind fuse CREEK, such as meter 101: Had power 2026-03-02 14:00:00 to 20:00:00 UTC
+    """
+
+  check_list(fuses, meters, list, map)
+}
