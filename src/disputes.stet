@@ -43,6 +43,8 @@ fn transformer_votes(
       and vote.rests_on(rows, error)
   }
 
+  claim every _, vote in result { vote.is_borne_out(error) }
+
   var leading = Map<Operation, Vote>()
   for id in meters {
     for vote in votes.of_meter(map, log, id, reported.by_meter[id], sifted[id], error) {

@@ -18,6 +18,15 @@ pub spec fn Vote.rests_on(self, reported: Reported, error: ClockError) -> Bool {
     and joining.keeps_silence(@record, reported)
 }
 
+// A meter is only for an operation if it was dark for all of it, within the clock error.
+pub spec fn Vote.is_borne_out(self, error: ClockError) -> Bool {
+  if @is_for {
+    @record.power is :off
+      and @record.span.from.micros() <= @operation.open.from.micros() + error.micros()
+      and @record.span.to.micros() >= @operation.open.to.micros() - error.micros()
+  }
+}
+
 fn still_counts(aside: SetAside, unended: [Record]) -> Bool {
   match aside.reason {
     :before_start | :not_on_map | :no_end | :contradicted => false
@@ -44,6 +53,7 @@ fn of_record(
     vote.meter == meter
       and vote.record == record
       and agreement.is_nearby(vote.operation.open, record.span, error)
+      and vote.is_borne_out(error)
   }
 
   span = record.span
@@ -71,6 +81,7 @@ pub fn of_meter(
 ) -> List<Vote> {
   proved require sifted.keeps_silence(reported)
   claim every vote in result { vote.meter == id and vote.rests_on(reported, error) }
+  claim every vote in result { vote.is_borne_out(error) }
 
   set_aside = sifted.set_aside.filter(aside => still_counts(aside, reported.unended))
   var votes = List<Vote>()
