@@ -30,6 +30,8 @@
 11. No meter is listed because of an operation or an outage that began before the start time.
 12. A start time that's earlier than everything in the files changes nothing but the summary's two
     lines about it.
+13. A meter never counts for an operation unless one of its outages spans that operation, within the
+    clock error.
 
 With `--check-log`, rules 2, 3 and 5 go by the undisputed operations and the records that stay usable.
 With `--since`, they go by the operations and records that remain, and rules 8 and 9 compare lists that
@@ -93,7 +95,8 @@ have the same start time. Rule 4 still goes by the whole log.
   Disputing one never changes the count for another.
 - Set-aside records count, unless they have no end, the meter says both off and on, or it isn't on the
   map. An outage that goes on in an unended row has no end, even if the reason that's given for it is
-  that it's too brief or unpaired. A too-brief outage can count for an operation, but never against.
+  that it's too brief or unpaired. A too-brief outage can count for an operation that it spans, but
+  never against one.
 - An outage may belong to a disputed operation through any place that it agrees with, even a fuse that
   directly feeds no transformer.
 - Records aren't joined or paired again without the disputed operations. One that's already set aside

@@ -84,8 +84,10 @@ One operation that's logged under the wrong fuse can put every home behind two f
 `--check-log`, each operation is first compared with the records. An outage is *near* an operation if
 they overlap or are at most the clock error apart.
 
-- A meter that's drawn behind the fuse is **for** the operation if a near outage agrees with its drawn
-  transformer. It's **against** if a near outage disagrees, or an `on` record contradicts the operation.
+- A meter that's drawn behind the fuse is **for** the operation if an outage agrees with its drawn
+  transformer and *spans* the operation: it starts at most the clock error after the opening, and ends at
+  most the clock error before the closing. Any other outage that agrees counts neither way. The meter is
+  **against** if a near outage disagrees, or an `on` record contradicts the operation.
 - A meter that's drawn elsewhere is **against** if an outage disagrees with its drawn transformer, and
   matches both of the operation's ends within the clock error.
 
@@ -160,7 +162,8 @@ Proved with `--check-log` ([src/log_check_rules.stet](src/log_check_rules.stet))
   candidates, then follow exactly from the remaining records and the undisputed operations.
 - **A silent meter never counts for or against an operation.** A meter only counts through a record
   that's near the operation, and is made of its own rows, apart from the gaps of up to a second above.
-  Grouping meters by transformer, choosing a side and adding up are only tested.
+- **A meter never counts for an operation unless one of its outages spans it.** The rest of choosing a
+  side, grouping meters by transformer and adding up are only tested.
 - A confirmed operation is never disputed.
 
 Proved with `--since` ([src/start_rules.stet](src/start_rules.stet)):

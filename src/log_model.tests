@@ -45,7 +45,8 @@ fn count(storm: Storm, counted: [(Int, Report)], cut: Cut) -> LogCheck {
     } else if not report.is_off {
       if not model.allows(report, cut, storm.error) { against.push((meter, report)) }
     } else if is_near(storm, report, cut) {
-      if agrees { in_favor.add(storm.drawn_on[meter]) }
+      spans_it = report.from <= cut.from + storm.error and report.to >= cut.to - storm.error
+      if agrees and spans_it { in_favor.add(storm.drawn_on[meter]) }
       if is_stray_outage { against.push((meter, report)) }
     }
   }

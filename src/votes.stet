@@ -42,6 +42,11 @@ fn matching(log: FuseLog, outage: Span, error: ClockError) -> List<Operation> {
     .filter(operation => agreement.is_near(operation.open.to, outage.to, error))
 }
 
+// A blink as a fuse opens, or an outage that ends just before, says nothing of that operation.
+fn lasts_through(outage: Span, cut: Span, error: ClockError) -> Bool {
+  outage.from - cut.from <= error and cut.to - outage.to <= error
+}
+
 fn of_record(
   log: FuseLog,
   drawn: FuseId,
@@ -62,7 +67,7 @@ fn of_record(
     .filter(operation => agreement.is_nearby(operation.open, span, error))
   operations: List<Operation> = match record.power {
     :on => near.filter(operation => agreement.rules_out(record, operation.open, error))
-    :off if is_for => near
+    :off if is_for => near.filter(operation => lasts_through(span, operation.open, error))
     :off if agreement.is_too_brief(span, error) => []
     :off => near + matching(log, span, error)
   }

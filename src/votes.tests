@@ -20,10 +20,17 @@ test "a meter that's silent about an operation has no vote on it" {
   expect ann([("WEST", 100, 200)], [on(0, 105), on(195, 300), off(300, 400)]) == ""
 }
 
-test "an outage that agrees with the map is for each drawn fuse's operation that it's near" {
+test "an outage that agrees with the map is for each drawn fuse's operation that it spans" {
   expect ann([("MAIN", 100, 200), ("EAST", 100, 200)], [off(100, 200)]) == "for MAIN"
-  expect ann([("MAIN", 100, 200), ("WEST", 205, 300)], [off(100, 200)]) == "for MAIN, for WEST"
-  expect ann([("MAIN", 100, 200), ("WEST", 206, 300)], [off(100, 200)]) == "for MAIN"
+  expect ann([("MAIN", 100, 200), ("WEST", each(95, 150), each(160, 205))], [off(100, 200)])
+    == "for MAIN, for WEST"
+}
+
+test "it counts neither way for one that it's only near, whether it's brief or long" {
+  expect ann([("MAIN", 100, 200), ("WEST", each(205, 206), 300)], [off(100, 200)]) == "for MAIN"
+  expect ann([("MAIN", 100, 200), ("WEST", 94, 100), ("WEST", 200, 206)], [off(100, 200)])
+    == "for MAIN"
+  expect ann([("MAIN", 100, 101), ("WEST", 100, 200)], [off(100, 101)]) == "for MAIN"
 }
 
 test "an outage that disagrees is against those that it's near, though it pairs with nothing" {
