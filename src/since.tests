@@ -37,17 +37,17 @@ const spring_meters = """
 
 const april = "--since 2026-04-01T00:00:00Z"
 
-fn check_run(fuses: Str, meters: Str, options: Str, expected: CommandResult) {
+fn check_run(fuses: Str, meters: Str, options: Str, expected: CommandResult, map: Str = map_text) {
   scenarios.run(program.main, autostart: false, () => {
-    write_file("map", map_text)
+    write_file("map", map)
     write_file("fuses", "fuse,opened,closed\n{fuses}")
     write_file("meters", "meter,power,from,to\n{meters}")
     expect run_command("map fuses meters {options}") == expected
   })
 }
 
-fn check_list(fuses: Str, meters: Str, options: Str, list: Str) {
-  check_run(fuses, meters, options, CommandResult { stdout: "{list}\n" })
+fn check_list(fuses: Str, meters: Str, options: Str, list: Str, map: Str = map_text) {
+  check_run(fuses, meters, options, CommandResult { stdout: "{list}\n" }, map)
 }
 
 test "records of wiring that's gone list no meter, and rule out no candidate" with scenarios {
@@ -308,6 +308,83 @@ test "an operation that's left out isn't disputed" with scenarios {
     """
 
   check_list(fuses, meters, "{april} --check-log", list)
+}
+
+const three_taps = """
+  kind,id,fed_by
+  fuse,MAIN,
+  fuse,CREEK,MAIN
+  fuse,RIDGE,MAIN
+  fuse,MILL,MAIN
+  transformer,T1,CREEK
+  transformer,T2,RIDGE
+  transformer,T3,MILL
+  meter,101,T1
+  """
+
+const midnight = "--since 2026-03-03T00:00:00Z"
+const just_after_midnight = "101,off,2026-03-03T00:01:00Z,2026-03-03T02:03:00Z"
+
+test "an outage is set aside if a fuse elsewhere opened just before the start time" with scenarios {
+  fuses = """
+    RIDGE,2026-03-02T23:58:00Z,2026-03-03T02:00:00Z
+    MILL,2026-03-03T00:03:00Z,2026-03-03T02:02:00Z
+    """
+
+  list = """
+    FIELD CHECK LIST
+
+    Start time: 2026-03-03 00:00:00 UTC
+    Fuse operations: 2
+      before the start time: 1
+    Clock error allowed: 5m0s
+    Meters: 1
+      to check in the field: 0
+      with nothing against the map: 0
+      unchecked, with no usable records: 1
+    Records set aside: 1
+      because it's from before the start time: 1
+
+    UNCHECKED METERS
+      101
+
+    RECORDS SET ASIDE
+      101: Lost power 2026-03-03 00:01:00 to 02:03:00 UTC: it's from before the start time
+    """
+
+  check_list(fuses, just_after_midnight, "{midnight} --details", list, three_taps)
+}
+
+test "it's used if that fuse opened a second too early to explain it" with scenarios {
+  fuses = """
+    RIDGE,2026-03-02T23:55:59Z,2026-03-03T02:00:00Z
+    MILL,2026-03-03T00:03:00Z,2026-03-03T02:02:00Z
+    """
+
+  list = """
+    FIELD CHECK LIST
+
+    Start time: 2026-03-03 00:00:00 UTC
+    Fuse operations: 2
+      before the start time: 1
+    Clock error allowed: 5m0s
+    Meters: 1
+      to check in the field: 1
+      with nothing against the map: 0
+      unchecked, with no usable records: 0
+    Records set aside: 0
+
+    [ ] Meter 101
+        Drawn on T1, behind fuse CREEK
+        Only this transformer fits:
+          T3, behind fuse MILL
+        Or T1 itself is behind another fuse, with all of its meters.
+        Against the map:
+          Lost power 2026-03-03 00:01:00 to 02:03:00 UTC
+            when fuse MILL was open 2026-03-03 00:03:00 to 02:02:00 UTC
+    """
+
+  check_list(fuses, just_after_midnight, midnight, list, three_taps)
 }
 
 test "a start time without a UTC offset is a wrong option" with scenarios {
