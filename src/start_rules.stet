@@ -150,9 +150,8 @@ proof fn true_place_must_fit(
   prove every cut in log.places[real].cuts { whole.places[real].cuts.has(cut) }
 }
 
-// Whatever the start time, a correctly drawn meter isn't listed if its rows are true by the whole
-// log. A listed meter's real transformer is a candidate, if none of its fuses was open at the start
-// time or within the clock error before it.
+// Whatever the start time, if a meter's rows are true by the whole log, then it's only listed if
+// it's drawn wrongly, and its real transformer is a candidate.
 pub proof fn start_time_is_fair(
   map: Wiring,
   log: FuseLog,
@@ -170,9 +169,7 @@ pub proof fn start_time_is_fair(
     and truth.is_true_of(place.cuts, rows, error)
   claim if survey(map, log, reported, error) returns surveyed
       and surveyed.meters[id].verdict is :elsewhere(found) {
-    real != map.meters[id].drawn_on
-      and (found.has(real)
-        or is_cut_at_start(whole.places[map.transformers[real].fuse].cuts, time, error))
+    real != map.meters[id].drawn_on and found.has(real)
   }
 
   true_place_must_fit(log, whole, time, map.transformers[real].fuse, reported.by_meter[id], error)

@@ -260,7 +260,7 @@ test "cutting an outage's rows changes nothing, even if the start time is betwee
   }
 }
 
-test "a correctly drawn meter is never listed, even if the start time is just after a fuse opened" {
+test "a start time just after a fuse opened lists no good home, and loses no real transformer" {
   set_time_limit(120s)
   var rng = random.new(13), listed = 0, spared = 0
   for _ in 0..2000 {
@@ -276,12 +276,8 @@ test "a correctly drawn meter is never listed, even if the start time is just af
         })
 
         :elsewhere(candidates) = found.answer else continue
-        expect real != storm.drawn_on[meter]
+        expect real != storm.drawn_on[meter] and candidates.has(real)
         listed += 1
-
-        // Its real transformer is named too, unless one of its fuses opened just before the start.
-        expect candidates.has(real)
-          or storm.cuts_at(storm.fuse_of[real]).any(cut => since - storm.error <= cut.from < since)
       }
     }
   }
