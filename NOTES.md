@@ -2,13 +2,7 @@
 
 ## Open questions about the spec
 
-- With `--since`, a fuse can open just before the start time, and a fast meter clock can put its outage
-  just after. That operation is left out, so the outage may pair with another fuse's, and list a
-  correctly drawn home against rule 4. Such an outage is set aside as from before the start time (see
-  "With `--since`"). Should it have a reason of its own?
-- If that meter is drawn wrongly, the outage is still used, as the ticket asks, so its candidates can
-  miss its real transformer. Should an outage be set aside whenever a left-out operation of any fuse
-  could have caused it?
+None.
 
 ## Rules that must always hold
 
@@ -32,10 +26,12 @@
     lines about it.
 13. A meter never counts for an operation unless one of its outages spans that operation, within the
     clock error.
+14. If the files are otherwise true and a listed meter was never moved, its real transformer is among
+    its candidates, whatever the start time.
 
 With `--check-log`, rules 2, 3 and 5 go by the undisputed operations and the records that stay usable.
 With `--since`, they go by the operations and records that remain, and rules 8 and 9 compare lists that
-have the same start time. Rule 4 still goes by the whole log.
+have the same start time. Rules 4 and 14 still go by the whole log.
 
 ## Other rules
 
@@ -113,9 +109,10 @@ have the same start time. Rule 4 still goes by the whole log.
 ### With `--since`
 
 - Times are compared with the start time as they're written, with no allowance for clock error.
-- There's one exception, for rule 4. An outage that would otherwise be usable is set aside as from
-  before the start time if it agrees with its drawn transformer by the whole log, but not by the
-  operations that remain. If it pairs with none of those, it's set aside as unpaired, like any other.
+- There's one exception, for rules 4 and 14. An outage that would otherwise be usable is set aside as
+  from before the start time if any place agrees with it by the whole log, but not by the operations
+  that remain. That place may be a fuse that directly feeds no transformer. If the outage pairs with
+  none of the operations that remain, it's set aside as unpaired, like any other.
 - `off` rows are joined first, so an outage that began before the start time is set aside whole. It gets
   that reason even if it goes on in an unended row. Only that row keeps "it has no end time".
 - `on` rows are compared with the start time one by one, before they're joined. An operation that's left

@@ -74,9 +74,8 @@ start time isn't trimmed, and is still set aside if an old outage overlaps it. V
 evidence and log checks come from what remains, so a later start leaves more meters unchecked.
 
 If a fuse opened just before the start time, a fast clock can put its outage just after, where it may
-pair with some other fuse. That outage is set aside too if the left-out operation explains it where the
-meter is drawn, so no crew goes to a good home. But for a meter that's drawn wrongly it's used, and the
-candidates can then miss the real transformer. A quiet start time avoids that.
+pair with some other fuse. So an outage is set aside too if any place on the map agrees with it by the
+whole log, but not by the operations that remain. A quiet start time loses no outage that way.
 
 ## Checking the log
 
@@ -176,9 +175,9 @@ Proved with `--since` ([src/start_rules.stet](src/start_rules.stet)):
   Old records are set aside as from before it, except for a row with no end or a meter that isn't on
   the map.
 - **No start time lists a correctly drawn meter that was never moved,** if the files are true as above,
-  old rows included. On the same terms, a listed meter's real transformer is among its candidates,
-  unless a fuse that feeds it was open at the start time or within the clock error before. For a meter
-  that was moved before the start time, which is what the option is for, both are only tested.
+  old rows included. On the same terms, **a listed meter's real transformer is among its candidates,
+  whatever the start time.** For a meter that was moved before the start time, which is what the option
+  is for, both are only tested.
 
 Only tested:
 

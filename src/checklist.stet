@@ -6,7 +6,7 @@ import ./agreement { ClockError, Record }
 import ./diagnosis { Survey, Verdict }
 import ./disputes { Dispute, Objection }
 import ./evidence { Clue, Evidence }
-import ./fuse_log { FuseLog, Operation }
+import ./fuse_log { FuseLog, Operation, Start }
 import ./records { Reason, SetAside }
 import ./wiring { MeterId, TransformerId, Wiring }
 
@@ -32,6 +32,7 @@ fn describe_transformer(map: Wiring, id: TransformerId) -> Text {
 fn add_summary(
   edit page: Text,
   log: FuseLog,
+  start: Start?,
   survey: Survey,
   disputed: [Dispute]?,
   error: ClockError,
@@ -49,11 +50,11 @@ fn add_summary(
   set_aside = survey.set_aside()
   add_line(edit page, "FIELD CHECK LIST")
   add_line(edit page, "")
-  if log.start is some(start) { add_line(edit page, "Start time: {start.time.describe()}") }
-  left_out = log.start?.left_out else 0
+  if start is some(given) { add_line(edit page, "Start time: {given.time.describe()}") }
+  left_out = start?.left_out.size else 0
   disputed_count = disputed?.size else 0
   add_line(edit page, "Fuse operations: {log.operations.size + left_out + disputed_count}")
-  if log.start is not none { add_line(edit page, "  before the start time: {left_out}") }
+  if start is not none { add_line(edit page, "  before the start time: {left_out}") }
   if disputed is not none { add_line(edit page, "  disputed: {disputed_count}") }
   add_line(edit page, "Clock error allowed: {time.format_duration(error)}")
   add_line(edit page, "Meters: {listed + waiting + consistent + unchecked}")
@@ -163,17 +164,19 @@ fn log_check_entry(map: Wiring, dispute: Dispute) -> Text {
 }
 
 // Passes on one entry at a time, since bad input can put nearly every meter on the list. The log
-// leaves out the disputed operations, which are none if it wasn't checked.
+// leaves out the operations from before the start, and the disputed ones, which are none if it
+// wasn't checked.
 pub fn write<E>(
   map: Wiring,
   log: FuseLog,
+  start: Start?,
   survey: Survey,
   disputed: [Dispute]?,
   error: ClockError,
   emit: fn(Str) fails E,
 ) {
   var page = ""
-  add_summary(edit page, log, survey, disputed, error)
+  add_summary(edit page, log, start, survey, disputed, error)
   emit(page)
 
   // Meters that are drawn near each other are listed together, so that one trip can cover them.

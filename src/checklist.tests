@@ -5,7 +5,7 @@ fn page(map_rows: Str, operations: [(Str, Int, Int)], reported: Str) -> Text {
   log = fuse_log.read(log_text(operations), map)
   survey = diagnosis.survey(map, log, records.read(reported, map), 5m)
   var text = ""
-  write(map, log, survey, none, 5m, piece => text.add(piece))
+  write(map, log, none, survey, none, 5m, piece => text.add(piece))
   text
 }
 

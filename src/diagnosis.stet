@@ -54,14 +54,6 @@ fn with_start_first(log: FuseLog, aside: SetAside) -> SetAside {
   SetAside { ..aside, reason: if is_old { :before_start } else { aside.reason } }
 }
 
-// A fast clock can put an outage after the start time though its fuse opened before it. With that
-// operation left out, the outage could pair with some other fuse, and list a good home.
-fn needs_left_out_operation(log: FuseLog, drawn: FuseId, outage: Span, error: ClockError) -> Bool {
-  start = log.start else return false
-  record = Record { power: :off, span: outage }
-  not log.places[drawn].agrees(record, error) and start.whole_places[drawn].agrees(record, error)
-}
-
 fn why_outage_is_unusable(
   log: FuseLog,
   drawn: FuseId,
@@ -73,7 +65,7 @@ fn why_outage_is_unusable(
   if agreement.is_too_brief(outage, error) { return :too_brief }
   if is_unpaired(log, drawn, outage, error) { return :unpaired }
   if unended.any(row => carries_on(row, outage)) { return :no_end }
-  if needs_left_out_operation(log, drawn, outage, error) { return :before_start }
+  if log.needs_left_out_operation(outage, error) { return :before_start }
   none
 }
 
@@ -106,7 +98,7 @@ fn spoiled_outages(
     result.has(outage)
       == (joined.outages.has(outage)
         and not is_blink(outage, error)
-        and is_spoiled(outage, log, drawn, reported, error))
+        and is_spoiled(outage, log, reported, error))
   }
 
   var spoiled = List<Span>()
@@ -133,8 +125,7 @@ fn mistimed_cuts(
 ) -> List<Span> {
   proved require joining.lists_outages(joined, reported)
   claim every cut: Span {
-    result.has(cut)
-      == (log.places[drawn].cuts.has(cut) and is_mistimed(cut, log, drawn, reported, error))
+    result.has(cut) == (log.places[drawn].cuts.has(cut) and is_mistimed(cut, log, reported, error))
   }
 
   spoiled = spoiled_outages(log, drawn, joined, reported, error)
@@ -215,7 +206,7 @@ pub fn sift(
   claim is_complete(result.usable, result.set_aside, map, log, id, reported, error)
   claim is_forgiving(result.usable, map, log, id, reported, error)
   claim starts_afresh(result.usable, result.set_aside, log, reported)
-  claim fits_where_it_must(result.usable, log, map.drawn_place(id), reported, error)
+  claim fits_where_it_must(result.usable, log, reported, error)
 
   meter = map.meters[id]
   drawn = map.drawn_place(id)
@@ -234,7 +225,7 @@ pub fn sift(
       none => {
         // A record that passes agrees with the places that the meter's rows are true of.
         proof joining.whole_record_is_faithful(log, record, reported, error)
-        proof usable_record_fits(log, drawn, record, reported, error)
+        proof usable_record_fits(log, record, reported, error)
         passed.push(record)
       }
     }

@@ -124,5 +124,21 @@ test "a fast clock doesn't list a meter whose own fuse opened just before the st
     == "on [E1 E2 T1]"
   expect ann([("WEST", 98, 200), ("MAIN", 101, 201)], [off(101, 203)], since: 100) == "consistent"
   expect ann([("WEST", 98, 200)], [off(101, 203)], since: 100) == "unchecked, unpaired"
-  expect ann([("EAST", 98, 200), ("TAP", 101, 201)], [off(101, 203)], since: 100) == "on [T1]"
+}
+
+test "nor does it take a candidate from a meter that's drawn elsewhere" {
+  expect ann([(each("EAST", "SPARE"), 98, 200), ("TAP", 101, 201)], [off(101, 203)], since: 100)
+    == "unchecked, before_start"
+
+  // A much older operation counts too, if it's the link between two others.
+  linked: [(Str, Int, Int)] = [
+    ("EAST", 0, 104),
+    ("TAP", 100, 101),
+    ("TAP", 113, 200),
+    ("WEST", 100, 200),
+  ]
+  expect ann(linked, [off(100, 200)], since: 100) == "unchecked, before_start"
+
+  // One that no place needs makes no difference.
+  expect ann([("MAIN", 98, 99), ("EAST", 101, 201)], [off(101, 203)], since: 100) == "on [E1 E2 T1]"
 }

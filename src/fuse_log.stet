@@ -81,10 +81,10 @@ pub fn Place.operations_around(self, span: Span, error: ClockError) -> List<Oper
 // Where a log was cut short.
 pub data Start {
   time: StartTime,
-  // How many operations opened before that time.
-  left_out: Size,
-  // The places with all of their cuts, including those that were left out.
-  whole_places: Frozen<SideTable<FuseId, Place>>,
+  // The operations that opened before that time, in order of closing.
+  left_out: List<Operation>,
+  // The log as it was before they were left out.
+  whole: Frozen<FuseLog>,
 }
 
 pub type FuseLog {
@@ -99,11 +99,32 @@ pub type FuseLog {
   claim are_all_cut(@places, @operations)
   claim is_tree(@places)
   claim are_since(@start, @operations)
+  claim is_rest_of_whole(@start, @places, @operations)
 
 spec fn are_since(start: Start?, operations: [Operation]) -> Bool {
   if start is some(given) {
     every operation in operations { given.time.moment <= operation.open.from }
   }
+}
+
+// The whole log has the same wiring, and its only other operations are those that were left out.
+spec fn is_rest_of_whole(
+  start: Start?,
+  places: SideTable<FuseId, Place>,
+  operations: [Operation],
+) -> Bool {
+  opaque
+  given = start else return true
+  are_wired_alike(given.whole.places, places)
+    and (every operation in operations { given.whole.operations.has(operation) })
+    and (every operation in given.whole.operations {
+      operations.has(operation) or given.left_out.has(operation)
+    })
+    and every later in 0..given.left_out.size {
+      every earlier in 0..later {
+        given.left_out[earlier].open.to <= given.left_out[later].open.to
+      }
+    }
 }
 
 pub spec fn feeds(places: SideTable<FuseId, Place>, fuse: FuseId, place: FuseId) -> Bool {
@@ -300,6 +321,7 @@ fn FuseLog.of(
   take start: Start?,
 ) -> FuseLog {
   proved require is_in_order(operations) and is_tree(places) and are_since(start, operations)
+  proved require is_rest_of_whole(start, places, operations)
   proved require every place in places.items { place.cuts.size == 0 }
   claim result.operations == old operations and are_wired_alike(old places, result.places)
   claim identical(result.start, old start)
@@ -356,23 +378,25 @@ fn FuseLog.uncut_places(self) -> SideTable<FuseId, Place> {
   SideTable<FuseId, Place>.filled_by(@places.items, place => Place { beyond: place.beyond })
 }
 
+// The result has no start, since it's no longer all that remains of a whole log.
 pub fn FuseLog.without(self, dropped: [Operation]) -> FuseLog {
-  claim are_wired_alike(@places, result.places) and identical(result.start, @start)
+  claim are_wired_alike(@places, result.places)
   claim every operation: Operation {
     result.operations.has(operation) == (@operations.has(operation) and not dropped.has(operation))
   }
 
   is_dropped = Set.of(dropped)
   kept = @operations.filter(operation => not is_dropped.has(operation))
-  FuseLog.of(@uncut_places(), kept, @start)
+  FuseLog.of(@uncut_places(), kept, none)
 }
 
 pub spec fn FuseLog.is_since(self, whole: FuseLog, time: StartTime) -> Bool {
   are_wired_alike(whole.places, @places)
     and @start is some(start)
     and start.time == time
-    and start.left_out == whole.operations.count(operation => operation.open.from < time.moment)
-    and identical(start.whole_places.items, whole.places.items)
+    and start.left_out.size
+      == whole.operations.count(operation => operation.open.from < time.moment)
+    and identical(start.whole.places.items, whole.places.items)
     and every operation: Operation {
       @operations.has(operation)
         == (whole.operations.has(operation) and time.moment <= operation.open.from)
@@ -389,9 +413,11 @@ pub fn FuseLog.since(take self, start_time: StartTime?) -> FuseLog {
 
   time = start_time else return self
   kept = @operations.filter(operation => operation.open.from >= time.moment)
+  left_out = @operations
+    .filter(operation => operation.open.from < time.moment)
+    .sorted_by(operation => operation.open.to)
   places = @uncut_places()
-  start = Start { time, left_out: @operations.size - kept.size, whole_places: Frozen.of(@places) }
-  FuseLog.of(places, kept, start)
+  FuseLog.of(places, kept, Start { time, left_out, whole: Frozen.of(self) })
 }
 
 // Returns the operations that opened within the clock error of the moment.
@@ -480,6 +506,65 @@ pub fn FuseLog.places_explaining(self, outage: Span, error: ClockError) -> Set<F
   }
 
   places
+}
+
+// The place explains the outage, but only with an operation that was left out.
+pub spec fn FuseLog.only_whole_explains_at(
+  self,
+  place: FuseId,
+  outage: Span,
+  error: ClockError,
+) -> Bool {
+  @start is some(start)
+    and start.whole.explains_at(place, outage, error)
+    and not @explains_at(place, outage, error)
+}
+
+proof fn left_out_operation_is_near(log: FuseLog, place: FuseId, outage: Span, error: ClockError) {
+  require log.only_whole_explains_at(place, outage, error)
+  claim log.start is some(start) and any operation in start.left_out {
+    agreement.is_nearby(operation.open, outage, error)
+      and not agreement.rules_out(Record { power: :off, span: outage }, operation.open, error)
+  }
+
+  if log.start is some(start) {
+    cuts_are_exact(log, place)
+    cuts_are_exact(start.whole, place)
+    cuts = start.whole.places[place].cuts
+    fewer = log.places[place].cuts
+    prove every cut in fewer { cuts.has(cut) }
+    if every cut in cuts {
+      if agreement.is_nearby(cut, outage, error) { fewer.has(cut) }
+    } {
+      agreement.only_nearby_cuts_matter(cuts, fewer, Record { power: :off, span: outage }, error)
+    }
+  }
+}
+
+// A fast clock can put an outage after the start time though its fuse opened before it. With that
+// operation left out, the outage could pair with some other fuse, and rule out its real place.
+pub fn FuseLog.needs_left_out_operation(self, outage: Span, error: ClockError) -> Bool {
+  claim result == any place: FuseId { @only_whole_explains_at(place, outage, error) }
+
+  start = @start else return false
+  record = Record { power: :off, span: outage }
+  prove every place: FuseId {
+    if @only_whole_explains_at(place, outage, error) {
+      any operation in start.left_out {
+        agreement.is_nearby(operation.open, outage, error)
+          and not agreement.rules_out(record, operation.open, error)
+      }
+    }
+  } by {
+    left_out_operation_is_near(self, place, outage, error)
+  }
+
+  // Most outages are too late for any of those operations to have a part in, which saves the
+  // search.
+  first = start.left_out.partition_point(operation => outage.from - operation.open.to > error)
+  start.left_out[first..].any(operation => not agreement.rules_out(record, operation.open, error))
+    and start.whole.places_explaining(outage, error)
+      .any(place => not @places[place].agrees(record, error))
 }
 
 // The operations that the office has vouched for.

@@ -28,8 +28,7 @@ test "an operation is left out if it opened before the start time, and a repeate
   log = whole.since(start_at(100))
   expect log.operations == [Operation { fuse: fuse(map, "EAST"), open: span(100, 150) }]
   expect log.places[fuse(map, "TAP")].cuts == [span(100, 150)]
-  expect log.start?.left_out == 1
-  expect log.without(log.operations).start?.left_out == 1
+  expect log.start?.left_out.size == 1
 
   expect whole.since(none).operations == whole.operations and whole.since(none).start is none
 }

@@ -6,7 +6,7 @@ import ./agreement { ClockError }
 import ./checklist
 import ./diagnosis { Survey }
 import ./disputes { Dispute }
-import ./fuse_log { FuseLog }
+import ./fuse_log { FuseLog, Start }
 import ./log_check
 import ./records
 import ./rows { BadRow }
@@ -46,9 +46,16 @@ fn load<T: Owned>(file: cli.File, parse: fn(Str) -> T fails BadRow) -> T {
   }
 }
 
-fn print(options: Options, map: Wiring, log: FuseLog, survey: Survey, disputed: [Dispute]?) {
+fn print(
+  options: Options,
+  map: Wiring,
+  log: FuseLog,
+  start: Start?,
+  survey: Survey,
+  disputed: [Dispute]?,
+) {
   io.with_stdout(add => {
-    checklist.write(map, log, survey, disputed, options.clock_error, text => add(text))
+    checklist.write(map, log, start, survey, disputed, options.clock_error, text => add(text))
     if options.details { add(checklist.write_details(map, survey, options.check_log)) }
   }) catch e {
     fail Failure { problem: :output_lost, message: "the list wasn't written: {e}" }
@@ -62,11 +69,12 @@ fn run(options: Options) {
     log = whole.since(options.since)
     reported = load(options.meters, text => records.read(text, map))
     checked = log_check.survey(map, log, confirmed, reported, options.clock_error)
-    print(options, map, checked.undisputed, checked.survey, checked.disputes)
+    print(options, map, checked.undisputed, log.start, checked.survey, checked.disputes)
   } else {
     log = load(options.fuses, text => fuse_log.read(text, map)).since(options.since)
     reported = load(options.meters, text => records.read(text, map))
-    print(options, map, log, diagnosis.survey(map, log, reported, options.clock_error), none)
+    survey = diagnosis.survey(map, log, reported, options.clock_error)
+    print(options, map, log, log.start, survey, none)
   }
 }
 

@@ -130,8 +130,8 @@ pub fn finding(whole: Storm, meter: Int) -> Finding {
       set_aside.push(Aside { report, reason: :unpaired })
     } else if unended.any(row => row.is_off and report.from < row.from <= report.to) {
       set_aside.push(Aside { report, reason: :no_end })
-    } else if agrees(whole.cuts_at(drawn), report, storm.error)
-        and not agrees(storm.cuts_at(drawn), report, storm.error) {
+    } else if places_that_fit(whole, [report])
+        .any(place => not agrees(storm.cuts_at(place), report, storm.error)) {
       set_aside.push(Aside { report, reason: :before_start })
     } else {
       usable.push(report)

@@ -20,12 +20,9 @@ spec fn is_old(record: Record, log: FuseLog) -> Bool {
     }
 }
 
-// The drawn place explains the outage, but only with an operation that was left out.
-spec fn may_be_old(outage: Span, log: FuseLog, drawn: FuseId, error: ClockError) -> Bool {
-  log.start is some(start)
-    and start.whole_places.get(drawn) is some(place)
-    and agreement.explains(place.cuts, outage, error)
-    and not log.explains_at(drawn, outage, error)
+// Some place explains the outage, but only with an operation that was left out.
+spec fn may_be_old(outage: Span, log: FuseLog, error: ClockError) -> Bool {
+  any place: FuseId { log.only_whole_explains_at(place, outage, error) }
 }
 
 // No record from before the start time is used, and only a row with no end is given another reason.
@@ -43,35 +40,24 @@ spec fn starts_afresh(
   }
 }
 
-// The rows are true of the place by the whole log. And it's the drawn place, or else each of its
-// cuts that was left out had ended more than the clock error before the start time.
-spec fn must_fit(
-  log: FuseLog,
-  real: FuseId,
-  drawn: FuseId,
-  reported: Reported,
-  error: ClockError,
-) -> Bool {
+// The rows are true of the place by the whole log.
+spec fn must_fit(log: FuseLog, real: FuseId, reported: Reported, error: ClockError) -> Bool {
   opaque
   log.start is some(start)
-    and start.whole_places.get(real) is some(whole)
+    and start.whole.places.get(real) is some(whole)
     and log.places.get(real) is some(place)
     and truth.is_true_of(whole.cuts, reported, error)
-    and (every cut in place.cuts { whole.cuts.has(cut) })
-    and (real == drawn or every cut in whole.cuts {
-      place.cuts.has(cut) or cut.to.micros() + error.micros() < start.time.moment.micros()
-    })
+    and every cut in place.cuts { whole.cuts.has(cut) }
 }
 
 spec fn fits_where_it_must(
   usable: [Record],
   log: FuseLog,
-  drawn: FuseId,
   reported: Reported,
   error: ClockError,
 ) -> Bool {
   every real: FuseId {
-    if must_fit(log, real, drawn, reported, error) { agrees_with_all(log, real, usable, error) }
+    if must_fit(log, real, reported, error) { agrees_with_all(log, real, usable, error) }
   }
 }
 
@@ -88,45 +74,30 @@ spec fn is_fair_from_start(
   map.meters.get(Int(id)) is some(meter)
     and map.transformers.get(Int(meter.drawn_on)) is some(drawn)
     and every position, real in map.transformers {
-      if must_fit(log, real.fuse, drawn.fuse, reported, error) {
+      if must_fit(log, real.fuse, reported, error) {
         real.fuse != drawn.fuse and any candidate in found { Int(candidate) == position }
       }
     }
 }
 
-proof fn usable_record_fits(
-  log: FuseLog,
-  drawn: FuseId,
-  record: Record,
-  reported: Reported,
-  error: ClockError,
-) {
+proof fn usable_record_fits(log: FuseLog, record: Record, reported: Reported, error: ClockError) {
   require joining.is_as_reported(record, reported) and not is_old(record, log)
   require record.power is :on
-    or not (truth.is_left_open(record.span, reported) or may_be_old(record.span, log, drawn, error))
+    or not (truth.is_left_open(record.span, reported) or may_be_old(record.span, log, error))
   claim every real: FuseId {
-    if must_fit(log, real, drawn, reported, error) {
+    if must_fit(log, real, reported, error) {
       log.places.get(real) is some(place) and agreement.agrees(place.cuts, record, error)
     }
   } by {
     if log.start is some(start) {
-      cuts = start.whole_places[real].cuts
+      cuts = start.whole.places[real].cuts
       match record.power {
         :off => truth.joined_outage_agrees(cuts, reported, record.span, error)
         :on => truth.true_power_agrees(cuts, reported, error)
       }
 
-      if record.power is :off and real != drawn {
-        agreement.only_nearby_cuts_matter(cuts, log.places[real].cuts, record, error)
-      }
+      prove record.power is :on or not log.only_whole_explains_at(real, record.span, error)
     }
-  }
-}
-
-// One of the cuts began before the start time, and lasted to within the clock error of it.
-spec fn is_cut_at_start(cuts: [Span], time: StartTime, error: ClockError) -> Bool {
-  any cut in cuts {
-    cut.from < time.moment and time.moment.micros() - cut.to.micros() <= error.micros()
   }
 }
 
@@ -140,11 +111,7 @@ proof fn true_place_must_fit(
 ) {
   require log.is_since(whole, time)
   require whole.places.get(real) is some(place) and truth.is_true_of(place.cuts, reported, error)
-  claim every drawn: FuseId {
-    if real == drawn or not is_cut_at_start(whole.places[real].cuts, time, error) {
-      must_fit(log, real, drawn, reported, error)
-    }
-  }
+  claim must_fit(log, real, reported, error)
 
   fuse_log.cuts_are_exact(log, real)
   prove every cut in log.places[real].cuts { whole.places[real].cuts.has(cut) }

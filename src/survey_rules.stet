@@ -181,9 +181,7 @@ spec fn is_forgiving(
     and map.transformers.get(Int(meter.drawn_on)) is some(drawn)
     and log.places.get(drawn.fuse) is some(place)
     and every cut in place.cuts {
-      if is_mistimed(cut, log, drawn.fuse, reported, error) {
-        joining.shows_no_power(usable, cut, error)
-      }
+      if is_mistimed(cut, log, reported, error) { joining.shows_no_power(usable, cut, error) }
     }
 }
 
@@ -202,7 +200,7 @@ spec fn is_excused(
     :not_on_map => false  // Only the reader gives this.
     :disputed => false    // Only the log check gives this.
     :before_start => joining.is_as_reported(record, reported)
-      and (is_old(record, log) or (is_outage and may_be_old(record.span, log, drawn, error)))
+      and (is_old(record, log) or (is_outage and may_be_old(record.span, log, error)))
     :no_end =>
       reported.unended.has(record) or (is_outage and truth.is_left_open(record.span, reported))
     :contradicted => joining.is_contradicted(record, reported)
@@ -212,7 +210,7 @@ spec fn is_excused(
       and reported.ended.has(record)
       and log.places.get(drawn) is some(place)
       and any cut in place.cuts {
-        agreement.rules_out(record, cut, error) and is_mistimed(cut, log, drawn, reported, error)
+        agreement.rules_out(record, cut, error) and is_mistimed(cut, log, reported, error)
       }
   }
 }
@@ -225,15 +223,10 @@ spec fn pairs_nowhere(log: FuseLog, outage: Span, error: ClockError) -> Bool {
   every place: FuseId { not log.explains_at(place, outage, error) }
 }
 
-spec fn is_spoiled(
-  outage: Span,
-  log: FuseLog,
-  drawn: FuseId,
-  reported: Reported,
-  error: ClockError,
-) -> Bool {
+spec fn is_spoiled(outage: Span, log: FuseLog, reported: Reported, error: ClockError) -> Bool {
+  opaque
   is_old(Record { power: :off, span: outage }, log)
-    or may_be_old(outage, log, drawn, error)
+    or may_be_old(outage, log, error)
     or pairs_nowhere(log, outage, error)
     or truth.is_left_open(outage, reported)
     or joining.is_contradicted(Record { power: :off, span: outage }, reported)
@@ -247,19 +240,13 @@ spec fn is_earlier_copy(row: Record, reported: Reported) -> Bool {
 
 // The meter lost power during the cut, in an outage that can't be used and is more than a blink, or
 // in a row with no end.
-spec fn is_mistimed(
-  cut: Span,
-  log: FuseLog,
-  drawn: FuseId,
-  reported: Reported,
-  error: ClockError,
-) -> Bool {
+spec fn is_mistimed(cut: Span, log: FuseLog, reported: Reported, error: ClockError) -> Bool {
   opaque
   (any outage: Span {
     truth.is_joined_outage(outage, reported)
       and outage.overlaps(cut)
       and not is_blink(outage, error)
-      and is_spoiled(outage, log, drawn, reported, error)
+      and is_spoiled(outage, log, reported, error)
   })
     or any row in reported.unended {
       row.power is :off
