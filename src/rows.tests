@@ -61,3 +61,32 @@ test "spaces, other columns and empty rows never change what's read" (seed: u64)
 
   expect read_back(text) == expected
 }
+
+// Rule 6. The marks may be in any column, in the header, in rows that are otherwise empty, or next
+// to cells that are quoted properly.
+test "a file with ditto marks is refused on the line of the first" (seed: u64) {
+  var rng = random.new(seed)
+  var cells: List<List<Text>> = [["note", "a", "b", "cause"]]
+  for _ in 0..rng.between(1, 5) {
+    values: List<Text> = if rng.below(4) == 0 {
+      [""]
+    } else {
+      ["7", "", "x, y", "6\" limb", "x\ny"]
+    }
+
+    cells.push(List.filled_by(4, _ => one_of(edit rng, values)))
+  }
+
+  first = rng.below(cells.size)
+  for row in first..cells.size {
+    if row == first or rng.below(4) > 0 { cells[row][rng.below(4)] = "DITTO" }
+  }
+
+  text = one_of(edit rng, ["", "\u{feff}"]) + cells.map(row => untidy_line(edit rng, row)).join("")
+  _ = read_back(text.replace("DITTO", "\"")) catch e {
+    expect e.line == text.cut_text("DITTO").0.count("\n") + 1
+    return
+  }
+
+  panic("it was accepted")
+}
