@@ -84,6 +84,7 @@ have the same start time. Rules 4 and 14 still go by the whole log.
 - Column names, kinds, `off` and `on` may be in any case, but ids have to match exactly. Spaces around
   a cell, other columns and empty rows are ignored. Each kind of thing on the map has its own ids.
 - A file is refused if a column that's read appears twice, or a row has too few or too many cells.
+- A tab after a ditto mark counts as a space. The mark is refused even in the header or an empty row.
 
 ### With `--check-log`
 

@@ -43,6 +43,11 @@ They're CSV in UTF-8, with a header row. Times have a UTC offset, as in `2026-03
 
 `on` rows are optional, but they're the only way to say that a meter had power through an operation.
 
+Don't use ditto marks (`"`), since CSV reads all that's between two of them as one cell. A quoted cell
+that holds a line break is refused, with the line where it opens, if its opening quote is followed, apart
+from spaces, by a comma or the line's end. **Other stray quotes can still pair up across rows,** as
+`"ice` and `wind"` would, and then hide a row with no warning.
+
 ## How it decides
 
 An outage agrees with a transformer if fuses upstream of it opened as the outage began, closed as it

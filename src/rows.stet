@@ -18,15 +18,17 @@ pub fn for_each<E>(text: Str, required: [Str], handle: fn(Cells) fails E) {
   has_quotes = text.has('"')
   leniency = csv.Leniency { trim_around_quotes: true }
   trimmed: Text = if has_quotes { csv.repair(text, ',', leniency) } else { "" }
-  var reader = csv.reader(if has_quotes { trimmed[..] } else { text }, ',')
-  header = read_header(edit reader)
+  strict = if has_quotes { trimmed[..] } else { text }
+  ditto_line = find_ditto_line(strict)
+  var reader = csv.reader(strict, ',')
+  header = read_header(edit reader, ditto_line)
   for name in required {
     if not header.names.any(found => found == name) {
       fail BadRow { line: header.line, problem: "there's no column named {name}" }
     }
   }
 
-  while next_filled_row(edit reader) {
+  while next_filled_row(edit reader, ditto_line) {
     if reader.row.size != header.names.size {
       fail BadRow {
         line: reader.line,
@@ -38,8 +40,11 @@ pub fn for_each<E>(text: Str, required: [Str], handle: fn(Cells) fails E) {
   }
 }
 
-fn read_header(edit reader: csv.Reader) -> Header {
-  if not next_filled_row(edit reader) { return Header { line: 1, names: [], repeated: [] } }
+fn read_header(edit reader: csv.Reader, ditto_line: Int?) -> Header {
+  if not next_filled_row(edit reader, ditto_line) {
+    return Header { line: 1, names: [], repeated: [] }
+  }
+
   names = reader.row.map(name => name.trim().lower_ascii())
   var seen = Set<Text>(), repeated = Set<Text>()
   for name in names {
@@ -50,12 +55,56 @@ fn read_header(edit reader: csv.Reader) -> Header {
 }
 
 // An empty row may have any number of cells. Spreadsheets save many, and a line of spaces has one.
-fn next_filled_row(edit reader: csv.Reader) -> Bool {
-  while (reader.next() catch e { fail from_parse_error(e) }) {
+fn next_filled_row(edit reader: csv.Reader, ditto_line: Int?) -> Bool {
+  while next_row(edit reader, ditto_line) {
     if reader.row.any(text => not text.is_blank()) { return true }
   }
 
   false
+}
+
+// A ditto mark is only refused once the reader has passed its line, so an earlier mistake comes
+// first.
+fn next_row(edit reader: csv.Reader, ditto_line: Int?) -> Bool {
+  has_row = reader.next() catch e {
+    if ditto_line is some(line) and line < e.line { fail ditto_mark(line) }
+    fail from_parse_error(e)
+  }
+
+  if ditto_line is some(line) and line < reader.line + reader.row.sum(text => text.count("\n")) {
+    fail ditto_mark(line)
+  }
+
+  has_row
+}
+
+// Finds the first quote that looks like a whole cell, but opens one with a line break in it. Two
+// ditto marks do that, and hide all that's between them.
+fn find_ditto_line(text: Str) -> Int? {
+  var rest = text
+  loop {
+    opened = try rest.cut('"').1
+    end = try find_closing_quote(opened)
+    if opened[..end].cut('\n') is (first_line, some(_)) and first_line.cut(',').0.is_blank() {
+      return text[..text.size - opened.size].count("\n") + 1
+    }
+
+    rest = opened[end + 1..]
+  }
+}
+
+// A doubled quote is part of the cell.
+fn find_closing_quote(text: [u8]) -> Int? {
+  var at = try text.find('"')
+  while text[at + 1..].starts_with("\"") { at += 2 + try text[at + 2..].find('"') }
+  at
+}
+
+fn ditto_mark(line: Int) -> BadRow {
+  BadRow {
+    line,
+    problem: "a lone quote, such as a ditto mark, runs this cell on into the next line",
+  }
 }
 
 fn from_parse_error(e: csv.ParseError) -> BadRow {

@@ -22,6 +22,23 @@ test "a file that could be read two ways is still refused" {
   expect read_back(each("a,b\n1", "a,b\n1,2,3", "a,b\n1,2,")) fails BadRow { line: 2, .. }
 }
 
+test "a ditto mark is refused even if it hides nothing, but a mistake before it comes first" {
+  expect read_back(each("a,b\n\"\n\"\n1,2", "a,b\n1,\"\n2,\"ice, wind\"")) fails BadRow {
+    line: 2,
+    ..,
+  }
+
+  expect read_back("a,b\n{each("1", "1,6\" limb")}\n2,\"\n3,\"") fails BadRow { line: 2, .. }
+}
+
+test "other stray quotes can still pair up across rows" {
+  expect read_back("a,b\n1,\"ice\n2,wind\"") == [(2, "1", "ice\n2,wind")]
+}
+
+test "a doubled quote is no ditto mark" {
+  expect read_back("a,b\n1,\"\"\",\n6\"\"\nx\"") == [(2, "1", "\",\n6\"\nx")]
+}
+
 fn one_of(edit rng: Rng, choices: [Text]) -> Text { choices[rng.below(choices.size)] }
 
 fn untidy_line(edit rng: Rng, cells: [Text]) -> Text {
@@ -83,7 +100,9 @@ test "a file with ditto marks is refused on the line of the first" (seed: u64) {
   }
 
   text = one_of(edit rng, ["", "\u{feff}"]) + cells.map(row => untidy_line(edit rng, row)).join("")
-  _ = read_back(text.replace("DITTO", "\"")) catch e {
+
+  // A mark is one quote, even where untidy_line chose to quote its cell.
+  _ = read_back(text.replace("\"DITTO\"", "DITTO").replace("DITTO", "\"")) catch e {
     expect e.line == text.cut_text("DITTO").0.count("\n") + 1
     return
   }
