@@ -1,7 +1,7 @@
 // Finds the operations at or beyond a fuse that are near a given time, without visiting each place.
 
 import ./agreement { ClockError }
-import ./fuse_log { FuseLog, Operation }
+import ./fuse_log { Operation, Place }
 import ./spans { Span }
 import ./wiring { FuseId }
 
@@ -28,30 +28,34 @@ pub fn Branch.around(self, span: Span, error: ClockError) -> [Operation] {
   opened[opened.partition_point(past => span.from - past.open.from - @longest > error)..]
 }
 
-pub spec fn are_of(branches: SideTable<FuseId, Branch>, log: FuseLog) -> Bool {
+pub spec fn are_of(
+  branches: SideTable<FuseId, Branch>,
+  places: SideTable<FuseId, Place>,
+  operations: [Operation],
+) -> Bool {
   opaque
   every fuse: FuseId {
-    every operation in log.operations {
-      if fuse_log.feeds(log.places, fuse, operation.fuse) {
+    every operation in operations {
+      if fuse_log.feeds(places, fuse, operation.fuse) {
         branches.get(fuse) is some(branch) and branch.operations.has(operation)
       }
     }
   }
 }
 
-pub fn of(log: FuseLog) -> SideTable<FuseId, Branch> {
-  claim are_of(result, log)
+pub fn of(places: SideTable<FuseId, Place>, operations: [Operation]) -> SideTable<FuseId, Branch> {
+  claim are_of(result, places, operations)
 
-  var own = SideTable<FuseId, List<Operation>>.filled(log.places.items, [])
-  for at, operation in log.operations {
-    invariant every done in log.operations[..at] {
+  var own = SideTable<FuseId, List<Operation>>.filled(places.items, [])
+  for at, operation in operations {
+    invariant every done in operations[..at] {
       own.get(done.fuse) is some(listed) and listed.has(done)
     }
 
     own[operation.fuse].push(operation)
   }
 
-  SideTable<FuseId, Branch>.filled_by(log.places.items, place => {
+  SideTable<FuseId, Branch>.filled_by(places.items, place => {
     Branch(place.beyond.flat_map(fuse => copy own[fuse]))
   })
 }

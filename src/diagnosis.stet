@@ -32,7 +32,7 @@ fn is_unpaired(log: FuseLog, drawn: FuseId, outage: Span, error: ClockError) -> 
 
   // Most meters are drawn correctly, so the first test usually saves the search.
   not log.places[drawn].agrees(Record { power: :off, span: outage }, error)
-    and log.places_explaining(outage, error).is_empty()
+    and not log.explains_anywhere(outage, error)
 }
 
 // A row with no end that starts just as the outage does is only an earlier copy of it.

@@ -3,7 +3,10 @@
 // The outages can't tell apart two transformers that are directly behind the same fuse, so a
 // place is named by that fuse.
 
+part place_search
+
 import ./agreement { ClockError, Record }
+import ./branches { Branch }
 import ./rows { BadRow, Cells }
 import ./spans { Span }
 import ./start_time { StartTime }
@@ -91,6 +94,7 @@ pub type FuseLog {
   pub readonly operations: List<Operation>,
   pub readonly places: SideTable<FuseId, Place>,
   pub readonly start: Start?,
+  branches: SideTable<FuseId, Branch>,
 }
   claim is_in_order(@operations)
   // Each of a place's cuts is a logged operation of a fuse that the place is beyond.
@@ -98,6 +102,7 @@ pub type FuseLog {
   // And each such operation is one of its cuts.
   claim are_all_cut(@places, @operations)
   claim is_tree(@places)
+  claim branches.are_of(@branches, @places, @operations)
   claim are_since(@start, @operations)
   claim is_rest_of_whole(@start, @places, @operations)
 
@@ -341,7 +346,7 @@ fn FuseLog.of(
     cut_off(edit places, operation)
   }
 
-  FuseLog { operations, places, start }
+  FuseLog { branches: branches.of(places, operations), operations, places, start }
 }
 
 pub proof fn cuts_are_exact(log: FuseLog, place: FuseId) {
@@ -436,7 +441,7 @@ pub spec fn FuseLog.explains_at(self, place: FuseId, outage: Span, error: ClockE
 }
 
 // Of some operations that cut a place off, there's one whose fuse all of the others feed.
-pub proof fn one_feeder_is_last(log: FuseLog, place: FuseId, operations: [Operation]) {
+proof fn one_feeder_is_last(log: FuseLog, place: FuseId, operations: [Operation]) {
   require operations.size > 0
   require every operation in operations { feeds(log.places, operation.fuse, place) }
   claim any last in operations {
@@ -454,28 +459,6 @@ pub proof fn one_feeder_is_last(log: FuseLog, place: FuseId, operations: [Operat
       prove every other in rest { are_in_line(log.places, first, rest[at].fuse, other.fuse) }
     }
   }
-}
-
-// A feeder explains what the place does, if no fuse after it operated near the outage.
-pub proof fn last_feeder_explains(
-  log: FuseLog,
-  place: FuseId,
-  last: FuseId,
-  outage: Span,
-  error: ClockError,
-) {
-  require log.explains_at(place, outage, error) and feeds(log.places, last, place)
-  require every operation in log.operations {
-    if agreement.is_nearby(operation.open, outage, error)
-        and feeds(log.places, operation.fuse, place) {
-      feeds(log.places, operation.fuse, last)
-    }
-  }
-
-  claim log.explains_at(last, outage, error)
-
-  record = Record { power: :off, span: outage }
-  agreement.only_nearby_cuts_matter(log.places[place].cuts, log.places[last].cuts, record, error)
 }
 
 // Returns the places whose cuts explain an outage. If there are none, it pairs with nothing.
@@ -506,65 +489,6 @@ pub fn FuseLog.places_explaining(self, outage: Span, error: ClockError) -> Set<F
   }
 
   places
-}
-
-// The place explains the outage, but only with an operation that was left out.
-pub spec fn FuseLog.only_whole_explains_at(
-  self,
-  place: FuseId,
-  outage: Span,
-  error: ClockError,
-) -> Bool {
-  @start is some(start)
-    and start.whole.explains_at(place, outage, error)
-    and not @explains_at(place, outage, error)
-}
-
-proof fn left_out_operation_is_near(log: FuseLog, place: FuseId, outage: Span, error: ClockError) {
-  require log.only_whole_explains_at(place, outage, error)
-  claim log.start is some(start) and any operation in start.left_out {
-    agreement.is_nearby(operation.open, outage, error)
-      and not agreement.rules_out(Record { power: :off, span: outage }, operation.open, error)
-  }
-
-  if log.start is some(start) {
-    cuts_are_exact(log, place)
-    cuts_are_exact(start.whole, place)
-    cuts = start.whole.places[place].cuts
-    fewer = log.places[place].cuts
-    prove every cut in fewer { cuts.has(cut) }
-    if every cut in cuts {
-      if agreement.is_nearby(cut, outage, error) { fewer.has(cut) }
-    } {
-      agreement.only_nearby_cuts_matter(cuts, fewer, Record { power: :off, span: outage }, error)
-    }
-  }
-}
-
-// A fast clock can put an outage after the start time though its fuse opened before it. With that
-// operation left out, the outage could pair with some other fuse, and rule out its real place.
-pub fn FuseLog.needs_left_out_operation(self, outage: Span, error: ClockError) -> Bool {
-  claim result == any place: FuseId { @only_whole_explains_at(place, outage, error) }
-
-  start = @start else return false
-  record = Record { power: :off, span: outage }
-  prove every place: FuseId {
-    if @only_whole_explains_at(place, outage, error) {
-      any operation in start.left_out {
-        agreement.is_nearby(operation.open, outage, error)
-          and not agreement.rules_out(record, operation.open, error)
-      }
-    }
-  } by {
-    left_out_operation_is_near(self, place, outage, error)
-  }
-
-  // Most outages are too late for any of those operations to have a part in, which saves the
-  // search.
-  first = start.left_out.partition_point(operation => outage.from - operation.open.to > error)
-  start.left_out[first..].any(operation => not agreement.rules_out(record, operation.open, error))
-    and start.whole.places_explaining(outage, error)
-      .any(place => not @places[place].agrees(record, error))
 }
 
 // The operations that the office has vouched for.

@@ -3,7 +3,6 @@
 part log_check_rules
 
 import ./agreement { ClockError, Record }
-import ./branches { Branch }
 import ./diagnosis { Diagnosis, Sifted, Survey, Verdict }
 import ./disputes { Dispute }
 import ./fuse_log { Confirmed, FuseLog }
@@ -14,13 +13,7 @@ import ./wiring { FuseId, MeterId, Wiring }
 // The survey's verdicts go by the undisputed operations, so its evidence has to as well.
 pub data Checked { disputes: List<Dispute>, undisputed: FuseLog, survey: Survey }
 
-// The branches are the whole log's.
-data Logs {
-  whole: read FuseLog,
-  disputed: read FuseLog,
-  undisputed: read FuseLog,
-  branches: SideTable<FuseId, Branch>,
-}
+data Logs { whole: read FuseLog, disputed: read FuseLog, undisputed: read FuseLog }
 
 fn has_dispute_near(logs: Logs, place: FuseId, outage: Span, error: ClockError) -> Bool {
   proved require logs.is_split()
@@ -36,22 +29,9 @@ fn agrees_where_disputed(logs: Logs, outage: Span, error: ClockError) -> Bool {
     logs.is_disputed_at(place, outage, error) and logs.whole.explains_at(place, outage, error)
   }
 
-  prove every place: FuseId {
-    if logs.is_disputed_at(place, outage, error) and logs.whole.explains_at(place, outage, error) {
-      logs.is_found_by_search(outage, error)
-    }
-  } by {
-    search_misses_nothing(logs, place, outage, error)
-  }
-
-  // A place that agrees is beyond a fuse that opened as the outage began. And it needn't be tried
-  // unless its own fuse operated near that time, since it would see just what its feeder saw.
-  logs.whole.opened_near(outage.from, error).any(first => {
-    logs.branches[first.fuse].around(outage, error).any(operation => {
-      agreement.is_nearby(operation.open, outage, error)
-        and has_dispute_near(logs, operation.fuse, outage, error)
-        and logs.whole.places[operation.fuse].agrees(Record { power: :off, span: outage }, error)
-    })
+  logs.whole.stand_ins(outage, error).any(place => {
+    has_dispute_near(logs, place, outage, error)
+      and logs.whole.places[place].agrees(Record { power: :off, span: outage }, error)
   })
 }
 
@@ -196,7 +176,7 @@ pub fn survey(
     disputed.operations.has(disputed.operations[0]) and found.size > 0
   }
 
-  logs = Logs { whole: log, disputed, undisputed, branches: branches.of(log) }
+  logs = Logs { whole: log, disputed, undisputed }
 
   nothing = Diagnosis { usable: [], set_aside: [], verdict: :unchecked }
   var meters = SideTable<MeterId, Diagnosis>.filled(map.meters, nothing)

@@ -3,7 +3,6 @@
 part of log_check
 
 import ./agreement { ClockError, Record }
-import ./branches
 import ./diagnosis { Diagnosis, Sifted, Verdict, agrees_with_all }
 import ./fuse_log { FuseLog, Operation }
 import ./spans { Span }
@@ -69,7 +68,6 @@ spec fn is_judged_again(
 spec fn Logs.is_split(self) -> Bool {
   fuse_log.are_wired_alike(@whole.places, @disputed.places)
     and fuse_log.are_wired_alike(@whole.places, @undisputed.places)
-    and branches.are_of(@branches, @whole)
     and (every operation in @undisputed.operations { @whole.operations.has(operation) })
     and every operation: Operation {
       @disputed.operations.has(operation)
@@ -81,58 +79,6 @@ spec fn Logs.is_disputed_at(self, place: FuseId, outage: Span, error: ClockError
   any operation in @disputed.operations {
     agreement.is_nearby(operation.open, outage, error)
       and fuse_log.feeds(@whole.places, operation.fuse, place)
-  }
-}
-
-// What agrees_where_disputed looks for, at the few places that it tries.
-spec fn Logs.is_found_by_search(self, outage: Span, error: ClockError) -> Bool {
-  any first in @whole.operations {
-    agreement.is_near(first.open.from, outage.from, error)
-      and @branches.get(first.fuse) is some(branch)
-      and any operation in branch.operations {
-        agreement.is_nearby(operation.open, outage, error)
-          and @is_disputed_at(operation.fuse, outage, error)
-          and @whole.explains_at(operation.fuse, outage, error)
-      }
-  }
-}
-
-proof fn search_misses_nothing(logs: Logs, place: FuseId, outage: Span, error: ClockError) {
-  require logs.is_split()
-  require logs.is_disputed_at(place, outage, error) and logs.whole.explains_at(place, outage, error)
-  claim logs.is_found_by_search(outage, error)
-
-  log = logs.whole
-  near = log.operations.filter(operation => {
-    agreement.is_nearby(operation.open, outage, error)
-      and fuse_log.feeds(log.places, operation.fuse, place)
-  })
-
-  // The last of those fuses before the place has the same cuts near the outage.
-  fuse_log.one_feeder_is_last(log, place, near)
-  if near.find_where(
-    operation => near.all(other => fuse_log.feeds(log.places, other.fuse, operation.fuse))
-  ) is some(at) {
-    last = near[at].fuse
-    fuse_log.last_feeder_explains(log, place, last, outage, error)
-    fuse_log.cuts_are_exact(log, place)
-    prove every operation in logs.disputed.operations {
-      if agreement.is_nearby(operation.open, outage, error)
-          and fuse_log.feeds(log.places, operation.fuse, place) {
-        near.has(operation) and fuse_log.feeds(log.places, operation.fuse, last)
-      }
-    } by {
-      prove log.operations.has(operation)
-    }
-
-    prove logs.is_disputed_at(last, outage, error)
-    prove every first in near {
-      logs.branches.get(first.fuse) is some(branch) and branch.operations.has(near[at])
-    } by {
-      prove log.operations.has(near[at]) and fuse_log.feeds(log.places, first.fuse, last)
-    }
-
-    prove any first in near { agreement.is_near(first.open.from, outage.from, error) }
   }
 }
 

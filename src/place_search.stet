@@ -1,0 +1,187 @@
+// Finds the places that records agree with, without trying every record at every place. A breaker
+// may feed thousands of places, but at any one time most of them see the same operations.
+
+part of fuse_log
+
+import ./agreement { ClockError, Record }
+import ./spans { Span }
+import ./wiring { FuseId }
+
+// Each operation near the span cut off both places, or neither.
+pub spec fn FuseLog.are_alike(self, a: FuseId, b: FuseId, span: Span, error: ClockError) -> Bool {
+  Int(a) < @places.items.size and Int(b) < @places.items.size and every operation in @operations {
+    if agreement.is_nearby(operation.open, span, error) {
+      feeds(@places, operation.fuse, a) == feeds(@places, operation.fuse, b)
+    }
+  }
+}
+
+proof fn alike_places_agree(log: FuseLog, a: FuseId, b: FuseId, record: Record, error: ClockError) {
+  require log.are_alike(a, b, record.span, error)
+  claim agreement.agrees(log.places[a].cuts, record, error)
+    == agreement.agrees(log.places[b].cuts, record, error)
+
+  cuts_are_exact(log, a)
+  cuts_are_exact(log, b)
+  near = log.places[a].cuts.filter(cut => agreement.is_nearby(cut, record.span, error))
+  agreement.only_nearby_cuts_matter(log.places[a].cuts, near, record, error)
+  agreement.only_nearby_cuts_matter(log.places[b].cuts, near, record, error)
+}
+
+// A place can only explain an outage if it's beyond such an operation's fuse.
+fn could_have_begun(operation: Operation, outage: Span, error: ClockError) -> Bool {
+  agreement.is_near(operation.open.from, outage.from, error)
+    and not agreement.rules_out(Record { power: :off, span: outage }, operation.open, error)
+}
+
+// The fuse operated near the outage, and is at or beyond one that could have begun it.
+spec fn FuseLog.is_stand_in(self, fuse: FuseId, outage: Span, error: ClockError) -> Bool {
+  (any own in @operations {
+    own.fuse == fuse and agreement.is_nearby(own.open, outage, error)
+  })
+    and any first in @operations {
+      could_have_begun(first, outage, error) and feeds(@places, first.fuse, fuse)
+    }
+}
+
+proof fn place_has_stand_in(log: FuseLog, place: FuseId, outage: Span, error: ClockError) {
+  require log.explains_at(place, outage, error)
+  claim any last: FuseId {
+    log.is_stand_in(last, outage, error)
+      and log.are_alike(place, last, outage, error)
+      and log.explains_at(last, outage, error)
+  }
+
+  near = log.operations.filter(operation => {
+    agreement.is_nearby(operation.open, outage, error) and feeds(log.places, operation.fuse, place)
+  })
+
+  cuts_are_exact(log, place)
+  prove any first in near { could_have_begun(first, outage, error) }
+
+  // The last of those fuses before the place has the same cuts near the outage.
+  one_feeder_is_last(log, place, near)
+  if near.find_where(operation => near.all(other => feeds(log.places, other.fuse, operation.fuse)))
+      is some(at) {
+    last = near[at].fuse
+    prove every operation in log.operations { are_in_line(log.places, place, last, operation.fuse) }
+    prove log.are_alike(place, last, outage, error)
+    alike_places_agree(log, place, last, Record { power: :off, span: outage }, error)
+    prove log.is_stand_in(last, outage, error)
+  }
+}
+
+// Returns the fuses at or beyond this one that operated near the span.
+fn FuseLog.operated_beyond(self, fuse: FuseId, span: Span, error: ClockError) -> List<FuseId> {
+  claim every operation in @operations {
+    if feeds(@places, fuse, operation.fuse) and agreement.is_nearby(operation.open, span, error) {
+      result.has(operation.fuse)
+    }
+  }
+
+  @branches[fuse].around(span, error)
+    .filter(operation => agreement.is_nearby(operation.open, span, error))
+    .map(operation => operation.fuse)
+}
+
+// Returns the few places that are worth trying for an outage, perhaps with repeats. Each place that
+// explains it saw the same operations as one of these.
+pub fn FuseLog.stand_ins(self, outage: Span, error: ClockError) -> List<FuseId> {
+  claim every place: FuseId {
+    if @explains_at(place, outage, error) {
+      any tried in result {
+        @are_alike(place, tried, outage, error) and @explains_at(tried, outage, error)
+      }
+    }
+  } by {
+    place_has_stand_in(self, place, outage, error)
+  }
+
+  found = @opened_near(outage.from, error)
+    .filter(first => could_have_begun(first, outage, error))
+    .flat_map(first => @operated_beyond(first.fuse, outage, error))
+  prove every fuse: FuseId {
+    if @is_stand_in(fuse, outage, error) { found.has(fuse) }
+  }
+
+  found
+}
+
+pub fn FuseLog.explains_anywhere(self, outage: Span, error: ClockError) -> Bool {
+  claim result == any place: FuseId { @explains_at(place, outage, error) }
+
+  record = Record { power: :off, span: outage }
+  @stand_ins(outage, error).any(place => @places[place].agrees(record, error))
+}
+
+// The place explains the outage, but only with an operation that was left out.
+pub spec fn FuseLog.only_whole_explains_at(
+  self,
+  place: FuseId,
+  outage: Span,
+  error: ClockError,
+) -> Bool {
+  @start is some(start)
+    and start.whole.explains_at(place, outage, error)
+    and not @explains_at(place, outage, error)
+}
+
+proof fn left_out_operation_is_near(log: FuseLog, place: FuseId, outage: Span, error: ClockError) {
+  require log.only_whole_explains_at(place, outage, error)
+  claim log.start is some(start) and any operation in start.left_out {
+    agreement.is_nearby(operation.open, outage, error)
+      and not agreement.rules_out(Record { power: :off, span: outage }, operation.open, error)
+  }
+
+  if log.start is some(start) {
+    cuts_are_exact(log, place)
+    cuts_are_exact(start.whole, place)
+    cuts = start.whole.places[place].cuts
+    fewer = log.places[place].cuts
+    prove every cut in fewer { cuts.has(cut) }
+    if every cut in cuts {
+      if agreement.is_nearby(cut, outage, error) { fewer.has(cut) }
+    } {
+      agreement.only_nearby_cuts_matter(cuts, fewer, Record { power: :off, span: outage }, error)
+    }
+  }
+}
+
+// A fast clock can put an outage after the start time though its fuse opened before it. With that
+// operation left out, the outage could pair with some other fuse, and rule out its real place.
+pub fn FuseLog.needs_left_out_operation(self, outage: Span, error: ClockError) -> Bool {
+  claim result == any place: FuseId { @only_whole_explains_at(place, outage, error) }
+
+  start = @start else return false
+  record = Record { power: :off, span: outage }
+  prove every place: FuseId {
+    if @only_whole_explains_at(place, outage, error) {
+      any operation in start.left_out {
+        agreement.is_nearby(operation.open, outage, error)
+          and not agreement.rules_out(record, operation.open, error)
+      }
+    }
+  } by {
+    left_out_operation_is_near(self, place, outage, error)
+  }
+
+  // Most outages are too late for any of those operations to have a part in, which saves the
+  // search.
+  first = start.left_out.partition_point(operation => outage.from - operation.open.to > error)
+  near = start.left_out[first..]
+  if near.all(operation => agreement.rules_out(record, operation.open, error)) { return false }
+
+  prove every place: FuseId {
+    every tried: FuseId {
+      if start.whole.are_alike(place, tried, outage, error) {
+        @explains_at(place, outage, error) == @explains_at(tried, outage, error)
+      }
+    }
+  } by {
+    alike_places_agree(self, place, tried, record, error)
+  }
+
+  start.whole.stand_ins(outage, error).any(place => {
+    start.whole.places[place].agrees(record, error) and not @places[place].agrees(record, error)
+  })
+}
