@@ -42,3 +42,4 @@ def check(title, meters, days, late):
 
 
 check("late closing times", meters=100_000, days=10, late=20 * MINUTE)
+check("hundreds of outages", meters=1000, days=300, late=0)
