@@ -193,8 +193,7 @@ Only tested:
   meters and transformers, blinks, and split, cut, repeated, contradictory, unended and zero-length rows.
 - That cutting up to a second out of an outage's rows changes nothing that's found, in 2,000 storms.
 - The printed list. For 1,000 more storms it's read back, and has to have exactly the model's meters,
-  transformers, records and counts. The operations shown with an outage have to account for it, but
-  which are chosen, and which other fuses are shown as ruled out, is checked only on fixed cases.
+  transformers, records and counts, and the operations that it shows as evidence.
 - Which operations are disputed, with their counts and examples. They and the survey that follows are
   compared with a slow model in 2,000 storms whose logs have mistakes, and the printed list is read
   back in 300. In 500 more, cutting an outage's rows changes nothing.

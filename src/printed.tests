@@ -64,9 +64,32 @@ fn check_candidates(storm: Storm, printed: Item, fitting: [Int]) {
     == fitting.map(number => transformer_line(storm, number))
 }
 
+// At each place that fits the meter, or else just the outage, these are the operations during it
+// that weren't inside a longer one.
+fn likely_causes(storm: Storm, usable: [Report], outage: Report) -> List<Cut> {
+  fitting = model.places_that_fit(storm, usable)
+  places = if fitting.is_empty() { model.places_that_fit(storm, [outage]) } else { fitting }
+  distinct(places.flat_map(place => {
+    during = storm.cuts_at(place)
+      .filter(cut => outage.from - storm.error <= cut.from and cut.to <= outage.to + storm.error)
+    during.filter(cut => not during.any(other => {
+      other.from <= cut.from and cut.to <= other.to and other.to - other.from > cut.to - cut.from
+    }))
+  }))
+}
+
+// For each fuse that the outages allow, apart from the drawn ones, the first operation that the
+// meter had power through.
+fn other_fuses(storm: Storm, drawn: [Cut], usable: [Report], survived: [Cut]) -> List<Cut> {
+  allowed = model.places_that_fit(storm, usable.filter(report => report.is_off))
+    .flat_map(place => storm.cuts_at(place))
+  cuts = distinct(survived).filter(cut => allowed.has(cut) and not drawn.has(cut))
+  cuts.filter(cut => not cuts.any(other => other.fuse == cut.fuse and other < cut))
+}
+
 // Each record has every drawn fuse that it contradicts. An outage has operations that were logged
 // during it, which between them account for all of it.
-fn check_clues(storm: Storm, drawn: [Cut], printed: [Item], reports: [Report]) {
+fn check_clues(storm: Storm, drawn: [Cut], usable: [Report], printed: [Item], reports: [Report]) {
   expect texts(printed).sorted() == reports.map(record_line).sorted()
   for report in reports {
     lines = texts(under(printed, record_line(report)))
@@ -76,6 +99,7 @@ fn check_clues(storm: Storm, drawn: [Cut], printed: [Item], reports: [Report]) {
       == causes.map(cut => "when {cut_line(cut)}")
         + contradicted.map(cut => "though its drawn {cut_line(cut)}")
     expect if report.is_off { model.agrees(causes, report, storm.error) } else { causes.is_empty() }
+    if report.is_off { expect causes == likely_causes(storm, usable, report) }
   }
 }
 
@@ -89,9 +113,9 @@ fn check_entry(storm: Storm, findings: [Finding], meter: Int, entry: [Item]) {
   // Rule 5.
   drawn = storm.cuts_at(storm.fuse_of[transformer])
   against = found.usable.filter(report => not model.agrees(drawn, report, storm.error))
-  check_clues(storm, drawn, under(entry, "Against the map:"), against)
+  check_clues(storm, drawn, found.usable, under(entry, "Against the map:"), against)
   others = found.usable.filter(report => report.is_off and not against.has(report))
-  check_clues(storm, drawn, under(entry, "Its other paired outages:"), others)
+  check_clues(storm, drawn, found.usable, under(entry, "Its other paired outages:"), others)
 
   unpaired = found.set_aside.filter(aside => aside.reason is :unpaired)
   expect texts(under(entry, "Not used, because they pair with no fuse operation:"))
@@ -101,9 +125,8 @@ fn check_entry(storm: Storm, findings: [Finding], meter: Int, entry: [Item]) {
   powered = found.usable.filter(report => not report.is_off)
   survived =
     storm.cuts.filter(cut => powered.any(report => not model.allows(report, cut, storm.error)))
-  for line in texts(under(entry, "Other fuses are ruled out, because it had power while:")) {
-    expect survived.map(cut_line).has(line)
-  }
+  expect texts(under(entry, "Other fuses are ruled out, because it had power while:"))
+    == other_fuses(storm, drawn, found.usable, survived).map(cut_line)
 
   var shared_records = List<Report>()
   for neighbor, drawn_on in storm.drawn_on {

@@ -21,6 +21,10 @@ MISTAKES = {
 }
 
 
+def swap_first(fuse, opened, closed):
+    return (fuse + (opened < DAY)) % BREAKERS, opened, closed
+
+
 def stamp(seconds):
     return time.strftime("%Y-%m-%dT%H:%M:%SZ", time.gmtime(1_500_000_000 + seconds))
 
@@ -30,7 +34,7 @@ def save(name, *lines):
         out.writelines(f"{line}\n" for line in lines)
 
 
-# Each day the breakers blink and then open for an hour. Later, one other fuse opens.
+# Each day the breakers blink and then open for an hour or two. Later, one other fuse opens.
 def write_files(meters, misdrawn, days, mistake):
     paths = []
     for n in range(FUSES):
@@ -50,7 +54,7 @@ def write_files(meters, misdrawn, days, mistake):
     happened, logged = [], []
     for start in range(0, days * DAY, DAY):
         for fuse in range(BREAKERS):
-            happened.append((fuse, start + 2 * MINUTE, start + HOUR))
+            happened.append((fuse, start + 2 * MINUTE, start + (fuse + 1) * HOUR))
             logged += [(fuse, start - MINUTE, start - MINUTE + 2), mistake(*happened[-1])]
         happened.append((rng.randrange(BREAKERS, FUSES), start + 5 * HOUR, start + 6 * HOUR))
         logged.append(happened[-1])
@@ -86,3 +90,7 @@ def check(title, **shape):
 
 for name, mistake in MISTAKES.items():
     check(f"many meters, {name}", meters=20_000, misdrawn=10, days=2, mistake=mistake)
+
+# A listed meter may fit many places, few or none.
+for name, mistake in {"true log": lambda *operation: operation, "one wrong fuse": swap_first}.items():
+    check(f"many outages, {name}", meters=150, misdrawn=100, days=300, mistake=mistake)
