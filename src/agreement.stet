@@ -3,6 +3,7 @@
 // A place is described by its `cuts`: the times that any fuse between it and the substation was
 // open, in any order. Cuts are on the fuse log's clock, and records are on the meter's.
 
+import ./by_time { Timed }
 import ./spans { Span }
 
 // How far a meter's time for an event may be from the fuse log's, in either direction.
@@ -12,6 +13,10 @@ pub type Power = off | on
 
 // A meter says that its power was off, or on, for the whole span. Silence has no record.
 pub data Record { power: Power, span: Span }
+
+pub Record is Timed {
+  fn time(self) -> Span { @span }
+}
 
 pub fn is_near(a: Moment, b: Moment, error: ClockError) -> Bool { -error <= a - b <= error }
 

@@ -183,7 +183,7 @@ pub fn write<E>(
   ids = map.meters_by_transformer()
   for neighbors in ids.chunks_by(id => map.meters[id].drawn_on) {
     if not neighbors.any(id => survey.meters[id].verdict is :elsewhere(_)) { continue }
-    could_be_together = survey.could_be_together(map, log, neighbors, error)
+    could_be_together = survey.could_be_together(log, neighbors, error)
     for id in neighbors {
       found = survey.meters[id]
       :elsewhere(candidates) = found.verdict else continue

@@ -145,23 +145,6 @@ pub fn fits(log: FuseLog, place: FuseId, usable: [Record], error: ClockError) ->
   usable.all(record => log.places[place].agrees(record, error))
 }
 
-pub fn places_that_fit(
-  map: Wiring,
-  log: FuseLog,
-  usable: [Record],
-  error: ClockError,
-) -> SideTable<FuseId, Bool> {
-  claim result.items.size == map.fuses.size
-  claim every place: FuseId {
-    if Int(place) < map.fuses.size { result[place] == agrees_with_all(log, place, usable, error) }
-  }
-
-  var does_fit = SideTable<FuseId, Bool>.filled(map.fuses, false)
-  for place: FuseId, _ in map.fuses { does_fit[place] = fits(log, place, usable, error) }
-
-  does_fit
-}
-
 fn candidates(
   map: Wiring,
   log: FuseLog,
@@ -170,7 +153,7 @@ fn candidates(
 ) -> List<TransformerId> {
   claim are_exact(result, map.transformers, log, usable, error)
 
-  does_fit = places_that_fit(map, log, usable, error)
+  does_fit = log.places_that_fit(usable, error)
   var found = List<TransformerId>()
   for id: TransformerId, transformer in map.transformers {
     if does_fit[transformer.fuse] { found.push(id) }
@@ -294,18 +277,8 @@ pub fn survey(map: Wiring, log: FuseLog, reported: Records, error: ClockError) -
 
 // Whether there's one place where all of these meters fit. If they share a transformer, then what's
 // drawn wrongly may be the transformer and not its meters.
-pub fn Survey.could_be_together(
-  self,
-  map: Wiring,
-  log: FuseLog,
-  ids: [MeterId],
-  error: ClockError,
-) -> Bool {
-  for place: FuseId, _ in map.fuses {
-    if ids.all(id => fits(log, place, @meters[id].usable, error)) { return true }
-  }
-
-  false
+pub fn Survey.could_be_together(self, log: FuseLog, ids: [MeterId], error: ClockError) -> Bool {
+  log.places_that_fit(ids.flat_map(id => copy @meters[id].usable), error).items.has(true)
 }
 
 pub fn Survey.set_aside(self) -> List<SetAside> {

@@ -1,8 +1,7 @@
 // Picks out the records and fuse operations that support an entry on the field check list.
 
 import ./agreement { ClockError, Record }
-import ./diagnosis
-import ./fuse_log { FuseLog, Operation }
+import ./fuse_log { FuseLog, Operation, Place }
 import ./spans { Span }
 import ./wiring { FuseId, Wiring }
 
@@ -21,16 +20,30 @@ pub data Evidence {
   other_fuses: List<Operation>,
 }
 
+fn count_cuts_near(place: Place, span: Span, error: ClockError) -> Int {
+  place.operations_around(span, error)
+    .count(operation => agreement.is_nearby(operation.open, span, error))
+}
+
 // In a storm, far-off fuses match an outage by chance. They're left out once the meter's other
-// records have shown where it could be.
+// records have shown where it could be. Each place that's returned stands for those beyond it that
+// had no other cuts near the outage.
 fn likely_places(
   log: FuseLog,
   outage: Span,
   does_fit: SideTable<FuseId, Bool>,
   error: ClockError,
 ) -> List<FuseId> {
-  explaining = log.places_explaining(outage, error).keys()
-  fitting = explaining.filter(place => does_fit[place])
+  explaining = Set.of(log.stand_ins(outage, error))
+    .keys()
+    .filter(place => log.places[place].agrees(Record { power: :off, span: outage }, error))
+  fitting = explaining.filter(stand_in => {
+    cuts = count_cuts_near(log.places[stand_in], outage, error)
+    log.places[stand_in].beyond.any(place => {
+      does_fit[place] and count_cuts_near(log.places[place], outage, error) == cuts
+    })
+  })
+
   if fitting.is_empty() { explaining } else { fitting }
 }
 
@@ -68,8 +81,8 @@ fn other_fuses(
   powered = usable.filter(record => record.power is :on)
 
   var in_question = SideTable<FuseId, Bool>.filled(map.fuses, false)
-  for place: FuseId, _ in map.fuses {
-    if not diagnosis.fits(log, place, outages, error) { continue }
+  for place, does_fit in log.places_that_fit(outages, error) {
+    if not does_fit { continue }
     for fuse in map.path(place) { in_question[fuse] = true }
   }
 
@@ -102,7 +115,7 @@ pub fn gather(
   }
 
   place = log.places[drawn]
-  does_fit = diagnosis.places_that_fit(map, log, usable, error)
+  does_fit = log.places_that_fit(usable, error)
   var against_map = List<Clue>(), other_outages = List<Clue>()
   by_time = usable.sorted_by(each_one => each_one.span.from)
   for at, record in by_time {

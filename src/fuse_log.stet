@@ -7,12 +7,17 @@ part place_search
 
 import ./agreement { ClockError, Record }
 import ./branches { Branch }
+import ./by_time { Timed }
 import ./rows { BadRow, Cells }
 import ./spans { Span }
 import ./start_time { StartTime }
 import ./wiring { FuseId, Wiring }
 
 pub data Operation { fuse: FuseId, open: Span }
+
+pub Operation is Timed {
+  fn time(self) -> Span { @open }
+}
 
 // Copies of an operation have the same key, whatever offset they're written in.
 fn Operation.key(self) -> (Moment, Moment, FuseId) { (@open.from, @open.to, @fuse) }
@@ -26,21 +31,24 @@ pub type Place {
   longest_cut: Duration = 0s,
   // This place and all those downstream.
   pub readonly beyond: List<FuseId> = [],
+  // The next place upstream.
+  feeder: FuseId? = none,
 }
   claim every later in 0..@cuts.size {
     every earlier in 0..later { @cuts[earlier].from <= @cuts[later].from }
   }
   claim every cut in @cuts { cut.length() <= @longest_cut }
 
+// Operations are added in order of opening.
 fn Place.add(edit self, operation: Operation) {
-  claim @beyond == old @beyond
+  require if @cuts.last() is some(latest) { latest.from <= operation.open.from }
+  claim @beyond == old @beyond and @feeder == old @feeder
   claim every cut: Span {
     @cuts.has(cut) == ((old @cuts).has(cut) or cut == operation.open)
   }
 
-  at = @cuts.partition_point(cut => cut.from <= operation.open.from)
-  @cuts.insert(at, operation.open)
-  @cut_by.insert(at, operation.fuse)
+  @cuts.push(operation.open)
+  @cut_by.push(operation.fuse)
   @longest_cut = max(@longest_cut, operation.open.length())
 }
 
@@ -95,13 +103,16 @@ pub type FuseLog {
   pub readonly places: SideTable<FuseId, Place>,
   pub readonly start: Start?,
   branches: SideTable<FuseId, Branch>,
+  // Every place, each after its feeder.
+  top_down: List<FuseId>,
 }
   claim is_in_order(@operations)
   // Each of a place's cuts is a logged operation of a fuse that the place is beyond.
   claim are_logged(@places.items, @operations)
   // And each such operation is one of its cuts.
   claim are_all_cut(@places, @operations)
-  claim is_tree(@places)
+  claim is_tree(@places) and has_right_feeders(@places)
+  claim every place: FuseId { @top_down.has(place) == (Int(place) < @places.items.size) }
   claim branches.are_of(@branches, @places, @operations)
   claim are_since(@start, @operations)
   claim is_rest_of_whole(@start, @places, @operations)
@@ -174,9 +185,23 @@ spec fn is_tree(places: SideTable<FuseId, Place>) -> Bool {
   }
 }
 
+// A place is fed by its own fuse, and by just the others that its feeder is.
+spec fn has_right_feeders(places: SideTable<FuseId, Place>) -> Bool {
+  opaque
+  every place: FuseId {
+    if places.get(place) is some(there) and there.feeder is some(feeder) {
+      Int(feeder) < places.items.size and every other: FuseId {
+        feeds(places, other, place) == (other == place or feeds(places, other, feeder))
+      }
+    }
+  }
+}
+
 pub spec fn are_wired_alike(a: SideTable<FuseId, Place>, b: SideTable<FuseId, Place>) -> Bool {
   a.items.size == b.items.size and every place: FuseId {
-    if Int(place) < a.items.size { a[place].beyond == b[place].beyond }
+    if Int(place) < a.items.size {
+      a[place].beyond == b[place].beyond and a[place].feeder == b[place].feeder
+    }
   }
 }
 
@@ -233,9 +258,10 @@ fn lay_out(map: Wiring) -> SideTable<FuseId, Place> {
     }
   }
 
-  claim is_tree(result)
+  claim is_tree(result) and has_right_feeders(result)
 
-  var places = SideTable<FuseId, Place>.filled(map.fuses, Place {})
+  var places =
+    SideTable<FuseId, Place>.filled_by(map.fuses, fuse => Place { feeder: fuse.upstream })
   for place: FuseId, _ in map.fuses {
     invariant every upstream: FuseId {
       every done: FuseId {
@@ -268,6 +294,18 @@ fn lay_out(map: Wiring) -> SideTable<FuseId, Place> {
   } by {
     if feeds(places, feeder, place) and Int(other) < map.fuses.size {
       wiring.feeders_are_in_line(map, map.path(place), map.path(feeder), map.path(other))
+    }
+  }
+
+  prove every place: FuseId {
+    if places.get(place) is some(there) and there.feeder is some(feeder) {
+      Int(feeder) < places.items.size and every other: FuseId {
+        feeds(places, other, place) == (other == place or feeds(places, other, feeder))
+      }
+    }
+  } by {
+    if places[place].feeder is some(feeder) {
+      wiring.path_goes_on_from_feeder(map, map.path(place), map.path(feeder))
     }
   }
 
@@ -312,12 +350,22 @@ spec fn is_cut_off(
 ) -> Bool {
   before.items.size == after.items.size and every place: FuseId {
     if Int(place) < before.items.size {
-      after[place].beyond == before[place].beyond and every cut: Span {
-        after[place].cuts.has(cut)
-          == (before[place].cuts.has(cut) or (cut == open and dark.has(place)))
-      }
+      after[place].beyond == before[place].beyond
+        and after[place].feeder == before[place].feeder
+        and every cut: Span {
+          after[place].cuts.has(cut)
+            == (before[place].cuts.has(cut) or (cut == open and dark.has(place)))
+        }
     }
   }
+}
+
+fn from_the_top(places: SideTable<FuseId, Place>) -> List<FuseId> {
+  claim every place: FuseId { result.has(place) == (Int(place) < places.items.size) }
+
+  var ids = List<FuseId>()
+  for id, _ in places { ids.push(id) }
+  ids.sorted_by(id => -places[id].beyond.size)
 }
 
 fn FuseLog.of(
@@ -326,7 +374,7 @@ fn FuseLog.of(
   take start: Start?,
 ) -> FuseLog {
   proved require is_in_order(operations) and is_tree(places) and are_since(start, operations)
-  proved require is_rest_of_whole(start, places, operations)
+  proved require has_right_feeders(places) and is_rest_of_whole(start, places, operations)
   proved require every place in places.items { place.cuts.size == 0 }
   claim result.operations == old operations and are_wired_alike(old places, result.places)
   claim identical(result.start, old start)
@@ -335,18 +383,26 @@ fn FuseLog.of(
   for at, operation in operations {
     invariant every place: FuseId {
       if Int(place) < laid_out.items.size {
-        places[place].beyond == laid_out[place].beyond and every cut: Span {
-          places[place].cuts.has(cut) == any done in operations[..at] {
-            done.open == cut and is_beyond(laid_out.items, Int(place), done.fuse)
+        places[place].beyond == laid_out[place].beyond
+          and places[place].feeder == laid_out[place].feeder
+          and every cut: Span {
+            places[place].cuts.has(cut) == any done in operations[..at] {
+              done.open == cut and is_beyond(laid_out.items, Int(place), done.fuse)
+            }
           }
-        }
       }
     }
 
     cut_off(edit places, operation)
   }
 
-  FuseLog { branches: branches.of(places, operations), operations, places, start }
+  FuseLog {
+    branches: branches.of(places, operations),
+    top_down: from_the_top(places),
+    operations,
+    places,
+    start,
+  }
 }
 
 pub proof fn cuts_are_exact(log: FuseLog, place: FuseId) {
@@ -380,7 +436,10 @@ pub fn FuseLog.new(map: Wiring, take logged: List<Operation>) -> FuseLog {
 }
 
 fn FuseLog.uncut_places(self) -> SideTable<FuseId, Place> {
-  SideTable<FuseId, Place>.filled_by(@places.items, place => Place { beyond: place.beyond })
+  SideTable<FuseId, Place>.filled_by(@places.items, place => Place {
+    beyond: place.beyond,
+    feeder: place.feeder,
+  })
 }
 
 // The result has no start, since it's no longer all that remains of a whole log.
@@ -459,36 +518,6 @@ proof fn one_feeder_is_last(log: FuseLog, place: FuseId, operations: [Operation]
       prove every other in rest { are_in_line(log.places, first, rest[at].fuse, other.fuse) }
     }
   }
-}
-
-// Returns the places whose cuts explain an outage. If there are none, it pairs with nothing.
-pub fn FuseLog.places_explaining(self, outage: Span, error: ClockError) -> Set<FuseId> {
-  claim every place: FuseId { result.has(place) == @explains_at(place, outage, error) }
-
-  // Only a place beyond a fuse that opened as the outage began is worth trying.
-  var places = Set<FuseId>()
-  opened = @opened_near(outage.from, error)
-  for at, operation in opened {
-    invariant every found in places { @explains_at(found, outage, error) }
-    invariant every done in opened[..at] {
-      every tried in @places[done.fuse].beyond {
-        if @explains_at(tried, outage, error) { places.has(tried) }
-      }
-    }
-
-    spec before = places
-    beyond = @places[operation.fuse].beyond
-    for position, place in beyond {
-      invariant every id: FuseId {
-        places.has(id)
-          == (before.has(id) or (beyond[..position].has(id) and @explains_at(id, outage, error)))
-      }
-
-      if @places[place].agrees(Record { power: :off, span: outage }, error) { places.add(place) }
-    }
-  }
-
-  places
 }
 
 // The operations that the office has vouched for.

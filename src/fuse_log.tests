@@ -3,7 +3,13 @@ import ./samples { fuse, log_text, map_text, span, start_at }
 fn places(operations: [(Str, Int, Int)], outage: Span) -> List<Text> {
   map = wiring.read(map_text)
   log = read(log_text(operations), map)
-  log.places_explaining(outage, 5m).map(place => copy map.fuses[place].name).sorted()
+  var names = List<Text>()
+  for place, does_fit in log.places_that_fit([Record { power: :off, span: outage }], 5m) {
+    if does_fit { names.push(map.fuses[place].name) }
+  }
+
+  expect log.explains_anywhere(outage, 5m) == not names.is_empty()
+  names
 }
 
 fn refusal(row: Str) -> Text {

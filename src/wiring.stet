@@ -83,6 +83,14 @@ pub proof fn feeders_are_in_line(map: Wiring, place: [FuseId], feeder: [FuseId],
   if place.find(other[0]) is some(at) { paths_merge(map, place, at, other, 0) }
 }
 
+pub proof fn path_goes_on_from_feeder(map: Wiring, place: [FuseId], feeder: [FuseId]) {
+  require map.is_path(place) and map.is_path(feeder) and map.fuses[place[0]].upstream == feeder[0]
+  claim every fuse: FuseId { place.has(fuse) == (fuse == place[0] or feeder.has(fuse)) }
+
+  paths_merge(map, place, 1, feeder, 0)
+  paths_merge(map, feeder, 0, place, 1)
+}
+
 type Kind = fuse | transformer | meter
 
 // A row of the map, before the name in fed_by has been looked up.

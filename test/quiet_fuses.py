@@ -93,4 +93,4 @@ for name, mistake in MISTAKES.items():
 
 # A listed meter may fit many places, few or none.
 for name, mistake in {"true log": lambda *operation: operation, "one wrong fuse": swap_first}.items():
-    check(f"many outages, {name}", meters=150, misdrawn=100, days=300, mistake=mistake)
+    check(f"many outages, {name}", meters=600, misdrawn=200, days=300, mistake=mistake)
