@@ -80,9 +80,9 @@ fn FuseLog.operated_beyond(self, fuse: FuseId, span: Span, error: ClockError) ->
     }
   }
 
-  @branches[fuse].around(span, error)
-    .filter(operation => agreement.is_nearby(operation.open, span, error))
-    .map(operation => operation.fuse)
+  @branches[fuse].around(span, error).filter_map(operation => {
+    if agreement.is_nearby(operation.open, span, error) { operation.fuse } else { none }
+  })
 }
 
 // Returns the few places that are worth trying for an outage, perhaps with repeats. Each place that
@@ -127,25 +127,69 @@ pub spec fn FuseLog.only_whole_explains_at(
     and not @explains_at(place, outage, error)
 }
 
-proof fn left_out_operation_is_near(log: FuseLog, place: FuseId, outage: Span, error: ClockError) {
+// The fuse operated near the outage, and is at or beyond one whose left-out operation could have
+// had a part in it.
+spec fn Start.is_suspect(self, fuse: FuseId, outage: Span, error: ClockError) -> Bool {
+  (any own in @whole.operations {
+    own.fuse == fuse and agreement.is_nearby(own.open, outage, error)
+  })
+    and any operation in @left_out {
+      agreement.is_nearby(operation.open, outage, error)
+        and not agreement.rules_out(Record { power: :off, span: outage }, operation.open, error)
+        and feeds(@whole.places, operation.fuse, fuse)
+    }
+}
+
+proof fn place_has_suspect(log: FuseLog, place: FuseId, outage: Span, error: ClockError) {
   require log.only_whole_explains_at(place, outage, error)
-  claim log.start is some(start) and any operation in start.left_out {
-    agreement.is_nearby(operation.open, outage, error)
-      and not agreement.rules_out(Record { power: :off, span: outage }, operation.open, error)
+  claim log.start is some(start) and any fuse: FuseId {
+    start.is_suspect(fuse, outage, error) and log.only_whole_explains_at(fuse, outage, error)
   }
 
+  record = Record { power: :off, span: outage }
   if log.start is some(start) {
-    cuts_are_exact(log, place)
-    cuts_are_exact(start.whole, place)
-    cuts = start.whole.places[place].cuts
-    fewer = log.places[place].cuts
-    prove every cut in fewer { cuts.has(cut) }
-    if every cut in cuts {
-      if agreement.is_nearby(cut, outage, error) { fewer.has(cut) }
-    } {
-      agreement.only_nearby_cuts_matter(cuts, fewer, Record { power: :off, span: outage }, error)
+    place_has_stand_in(start.whole, place, outage, error)
+    prove every fuse: FuseId {
+      if start.whole.is_stand_in(fuse, outage, error)
+          and start.whole.are_alike(place, fuse, outage, error)
+          and start.whole.explains_at(fuse, outage, error) {
+        start.is_suspect(fuse, outage, error) and log.only_whole_explains_at(fuse, outage, error)
+      }
+    } by {
+      alike_places_agree(log, place, fuse, record, error)
+      cuts_are_exact(log, fuse)
+      cuts_are_exact(start.whole, fuse)
+      cuts = start.whole.places[fuse].cuts
+      fewer = log.places[fuse].cuts
+      prove every cut in fewer { cuts.has(cut) }
+      if every cut in cuts {
+        if agreement.is_nearby(cut, outage, error) { fewer.has(cut) }
+      } {
+        agreement.only_nearby_cuts_matter(cuts, fewer, record, error)
+      }
     }
   }
+}
+
+fn FuseLog.only_whole_explains_beyond(self, fuse: FuseId, outage: Span, error: ClockError) -> Bool {
+  claim if result {
+    any place: FuseId { @only_whole_explains_at(place, outage, error) }
+  }
+
+  claim if not result and @start is some(start) {
+    every own in start.whole.operations {
+      if feeds(start.whole.places, fuse, own.fuse)
+          and agreement.is_nearby(own.open, outage, error) {
+        not @only_whole_explains_at(own.fuse, outage, error)
+      }
+    }
+  }
+
+  start = @start else return false
+  record = Record { power: :off, span: outage }
+  start.whole.operated_beyond(fuse, outage, error).any(place => {
+    not @places[place].agrees(record, error) and start.whole.places[place].agrees(record, error)
+  })
 }
 
 // A fast clock can put an outage after the start time though its fuse opened before it. With that
@@ -157,33 +201,23 @@ pub fn FuseLog.needs_left_out_operation(self, outage: Span, error: ClockError) -
   record = Record { power: :off, span: outage }
   prove every place: FuseId {
     if @only_whole_explains_at(place, outage, error) {
-      any operation in start.left_out {
-        agreement.is_nearby(operation.open, outage, error)
-          and not agreement.rules_out(record, operation.open, error)
+      any fuse: FuseId {
+        start.is_suspect(fuse, outage, error) and @only_whole_explains_at(fuse, outage, error)
       }
     }
   } by {
-    left_out_operation_is_near(self, place, outage, error)
+    place_has_suspect(self, place, outage, error)
   }
 
-  // Most outages are too late for any of those operations to have a part in, which saves the
-  // search.
   first = start.left_out.partition_point(operation => outage.from - operation.open.to > error)
-  near = start.left_out[first..]
-  if near.all(operation => agreement.rules_out(record, operation.open, error)) { return false }
-
-  prove every place: FuseId {
-    every tried: FuseId {
-      if start.whole.are_alike(place, tried, outage, error) {
-        @explains_at(place, outage, error) == @explains_at(tried, outage, error)
-      }
-    }
-  } by {
-    alike_places_agree(self, place, tried, record, error)
+  recent = start.left_out[first..]
+  prove every operation in start.left_out {
+    if agreement.is_nearby(operation.open, outage, error) { recent.has(operation) }
   }
 
-  start.whole.stand_ins(outage, error).any(place => {
-    start.whole.places[place].agrees(record, error) and not @places[place].agrees(record, error)
+  recent.any(operation => {
+    not agreement.rules_out(record, operation.open, error)
+      and @only_whole_explains_beyond(operation.fuse, outage, error)
   })
 }
 
