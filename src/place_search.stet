@@ -57,7 +57,6 @@ proof fn place_has_stand_in(log: FuseLog, place: FuseId, outage: Span, error: Cl
     agreement.is_nearby(operation.open, outage, error) and feeds(log.places, operation.fuse, place)
   })
 
-  cuts_are_exact(log, place)
   prove any first in near { could_have_begun(first, outage, error) }
 
   // The last of those fuses before the place has the same cuts near the outage.
@@ -65,10 +64,7 @@ proof fn place_has_stand_in(log: FuseLog, place: FuseId, outage: Span, error: Cl
   if near.find_where(operation => near.all(other => feeds(log.places, other.fuse, operation.fuse)))
       is some(at) {
     last = near[at].fuse
-    prove every operation in log.operations { are_in_line(log.places, place, last, operation.fuse) }
-    prove log.are_alike(place, last, outage, error)
     alike_places_agree(log, place, last, Record { power: :off, span: outage }, error)
-    prove log.is_stand_in(last, outage, error)
   }
 }
 
@@ -317,7 +313,6 @@ pub fn FuseLog.places_that_fit(
   indexed = by_time.of(copy records)
   var found = SideTable<FuseId, Fit>.filled(@places.items, :unknown)
   for at, place in @top_down {
-    invariant found.items.size == @places.items.size
     invariant every done in @top_down[..at] { found[done] is not :unknown }
     invariant every id: FuseId {
       if @places.get(id) is some(there) { found[id].is_true_of(there.cuts, indexed.items, error) }

@@ -96,6 +96,7 @@ proof fn usable_record_fits(log: FuseLog, record: Record, reported: Reported, er
         :on => truth.true_power_agrees(cuts, reported, error)
       }
 
+      // If the real place needed a left-out operation, the outage would have been set aside.
       prove record.power is :on or not log.only_whole_explains_at(real, record.span, error)
     }
   }
@@ -112,9 +113,6 @@ proof fn true_place_must_fit(
   require log.is_since(whole, time)
   require whole.places.get(real) is some(place) and truth.is_true_of(place.cuts, reported, error)
   claim must_fit(log, real, reported, error)
-
-  fuse_log.cuts_are_exact(log, real)
-  prove every cut in log.places[real].cuts { whole.places[real].cuts.has(cut) }
 }
 
 // Whatever the start time, if a meter's rows are true by the whole log, then it's only listed if
