@@ -28,6 +28,7 @@ None.
     clock error.
 14. If the files are otherwise true and a listed meter was never moved, its real transformer is among
     its candidates, whatever the start time.
+15. A shortcut for speed changes nothing that's printed.
 
 With `--check-log`, rules 2, 3 and 5 go by the undisputed operations and the records that stay usable.
 With `--since`, they go by the operations and records that remain, and rules 8 and 9 compare lists that

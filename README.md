@@ -205,3 +205,6 @@ Only tested:
   thousands of meters on one transformer, take seconds too. With 3% of those operations under the wrong
   fuse, `--check-log` takes about 4 seconds and 210 MB. `--since` takes about as long as a plain run,
   and up to 280 MB if it sets every record aside.
+- With 4,000 fuses behind one breaker, a million outages whose closings were logged late take about a
+  second, and so do 200 listed meters with 300 outages each. If hundreds of the breaker's fuses are open
+  during each of those late outages, or one of them stays open for years, it can take 10 to 20 seconds.
