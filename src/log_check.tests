@@ -1,7 +1,7 @@
 // Whole lists with --check-log, from the real main.
 
-import server/scenarios { CommandResult, run_command, write_file }
-import ./main as program
+import server/scenarios { CommandResult, run_command }
+import ./commands { Files, check_list, with_files, with_headers }
 
 const map_text = """
   kind,id,fed_by
@@ -25,26 +25,9 @@ const map_text = """
   meter,301,T7
   """
 
-fn with_files(map: Str, fuses: Str, meters: Str, scene: fn()) {
-  scenarios.run(program.main, autostart: false, () => {
-    write_file("map", map)
-    write_file("fuses", fuses)
-    write_file("meters", "meter,power,from,to\n{meters}")
-    scene()
-  })
-}
-
-fn check_list(fuses: Str, meters: Str, list: Str, map: Str = map_text, options: Str = "") {
-  with_files(map, fuses, meters, () => {
-    expect run_command("map fuses meters --check-log {options}")
-      == CommandResult { stdout: "{list}\n" }
-  })
-}
-
 test "an operation that's logged under the wrong fuse goes to the office, and its meters wait"
     with scenarios {
   fuses = """
-    fuse,opened,closed
     CREEK,2026-03-02T14:00:00Z,2026-03-02T16:00:00Z
     """
 
@@ -99,13 +82,12 @@ test "an operation that's logged under the wrong fuse goes to the office, and it
       301: Lost power 2026-03-02 14:05:00 to 15:55:00 UTC: it may belong to a disputed operation
     """
 
-  check_list(fuses, meters, list, options: "--details")
+  check_list(with_headers(map_text, fuses, meters), list, "--check-log --details")
 }
 
 test "set-aside records dispute a late closing time, and a misdrawn meter stays on the list"
     with scenarios {
   fuses = """
-    fuse,opened,closed
     CREEK,2026-03-02T14:00:00Z,2026-03-02T16:00:00Z
     CREEK,2026-03-09T06:00:00Z,2026-03-09T07:00:00Z
     """
@@ -153,12 +135,11 @@ test "set-aside records dispute a late closing time, and a misdrawn meter stays 
         3 behind fuse CREEK, such as meter 102: Lost power 2026-03-02 14:01:00 to 15:31:00 UTC
     """
 
-  check_list(fuses, meters, list)
+  check_list(with_headers(map_text, fuses, meters), list, "--check-log")
 }
 
 test "each operation is judged by the whole log, and they're printed in order" with scenarios {
   fuses = """
-    fuse,opened,closed
     CREEK,2026-03-02T14:30:00Z,2026-03-02T16:00:00Z
     MILL,2026-03-02T14:02:00Z,2026-03-02T16:01:00Z
     """
@@ -196,13 +177,12 @@ test "each operation is judged by the whole log, and they're printed in order" w
         3 behind fuse CREEK, such as meter 101: Lost power 2026-03-02 14:00:00 to 16:00:00 UTC
     """
 
-  check_list(fuses, meters, list)
+  check_list(with_headers(map_text, fuses, meters), list, "--check-log")
 }
 
 test "transformers are counted and not meters, and unended or contradicted records aren't"
     with scenarios {
   fuses = """
-    fuse,opened,closed
     MAIN,2026-03-02T14:00:00Z,2026-03-02T16:00:00Z
     """
 
@@ -237,7 +217,8 @@ test "transformers are counted and not meters, and unended or contradicted recor
       because it pairs with no fuse operation: 5
     """
 
-  check_list(fuses, meters, list, map: "{map_text}\nmeter,104,T1\nmeter,105,T3")
+  map = "{map_text}\nmeter,104,T1\nmeter,105,T3"
+  check_list(with_headers(map, fuses, meters), list, "--check-log")
 }
 
 test "a quarter against isn't enough, and a brief outage counts for an operation" with scenarios {
@@ -275,7 +256,6 @@ test "a quarter against isn't enough, and a brief outage counts for an operation
     """
 
   fuses = """
-    fuse,opened,closed
     MAIN,2026-03-02T09:00:00Z,2026-03-02T09:00:03Z
     MAIN,2026-03-02T14:00:00Z,2026-03-02T16:00:00Z
     """
@@ -352,13 +332,12 @@ test "a quarter against isn't enough, and a brief outage counts for an operation
         3 behind fuse CREEK, such as meter 101: Had power 2026-03-02 08:00:00 to 20:00:00 UTC
     """
 
-  check_list(fuses, meters, list, map)
+  check_list(with_headers(map, fuses, meters), list, "--check-log")
 }
 
 test "an outage is set aside only if it's near a disputed operation that could have reached it"
     with scenarios {
   fuses = """
-    fuse,opened,closed
     CREEK,2026-03-02T14:00:00Z,2026-03-02T16:00:00Z
     MAIN,2026-03-02T16:05:00Z,2026-03-02T18:00:00Z
     MILL,2026-03-02T14:30:00Z,2026-03-02T15:30:00Z
@@ -415,7 +394,7 @@ test "an outage is set aside only if it's near a disputed operation that could h
       201: Lost power 2026-03-02 16:05:00 to 18:00:00 UTC: it may belong to a disputed operation
     """
 
-  check_list(fuses, meters, list, options: "--details")
+  check_list(with_headers(map_text, fuses, meters), list, "--check-log --details")
 }
 
 test "an operation with yes on any copy is never disputed" with scenarios {
@@ -427,6 +406,7 @@ test "an operation with yes on any copy is never disputed" with scenarios {
     """
 
   meters = """
+    meter,power,from,to
     101,off,2026-03-02T14:00:00Z,2026-03-02T16:00:00Z
     102,off,2026-03-02T14:00:00Z,2026-03-02T16:00:00Z
     103,off,2026-03-02T14:00:00Z,2026-03-02T16:00:00Z
@@ -473,7 +453,7 @@ test "an operation with yes on any copy is never disputed" with scenarios {
             when fuse MILL was open 2026-03-02 14:00:00 to 16:00:00 UTC
     """
 
-  check_list(fuses, meters, list)
+  check_list(Files { map: map_text, fuses, meters }, list, "--check-log")
 }
 
 test "anything else in the confirmed column is refused with its line" with scenarios {
@@ -484,12 +464,13 @@ test "anything else in the confirmed column is refused with its line" with scena
     """
 
   meters = """
+    meter,power,from,to
     101,off,2026-03-02T14:00:00Z,2026-03-02T16:00:00Z
     102,off,2026-03-02T14:00:00Z,2026-03-02T16:00:00Z
     103,off,2026-03-02T14:00:00Z,2026-03-02T16:00:00Z
     """
 
-  with_files(map_text, fuses, meters, () => {
+  with_files(Files { map: map_text, fuses, meters }, () => {
     expect run_command("map fuses meters --check-log") == CommandResult {
       exit_code: 1,
       stderr: "wrong-branch: fuses: line 3: confirmed is maybe, not yes, no or empty\n",
@@ -539,7 +520,6 @@ const blink_and_outage = """
 
 test "a logged blink doesn't hide an operation that's under the wrong fuse" with scenarios {
   fuses = """
-    fuse,opened,closed
     MAIN,2026-03-02T14:00:00Z,2026-03-02T14:00:02Z
     CREEK,2026-03-02T14:00:00Z,2026-03-02T16:00:00Z
     """
@@ -567,12 +547,11 @@ test "a logged blink doesn't hide an operation that's under the wrong fuse" with
         2 behind fuse RIDGE, such as meter 106: Lost power 2026-03-02 14:00:00 to 16:00:00 UTC
     """
 
-  check_list(fuses, blink_and_outage, list, two_taps)
+  check_list(with_headers(two_taps, fuses, blink_and_outage), list, "--check-log")
 }
 
 test "nor does it dispute one that's under the right fuse" with scenarios {
   fuses = """
-    fuse,opened,closed
     MAIN,2026-03-02T14:00:00Z,2026-03-02T14:00:02Z
     RIDGE,2026-03-02T14:00:00Z,2026-03-02T16:00:00Z
     """
@@ -592,7 +571,7 @@ test "nor does it dispute one that's under the right fuse" with scenarios {
       because it's too brief to pair: 5
     """
 
-  check_list(fuses, blink_and_outage, list, two_taps)
+  check_list(with_headers(two_taps, fuses, blink_and_outage), list, "--check-log")
 }
 
 test "a long outage isn't for an operation that opened as it ended" with scenarios {
@@ -614,7 +593,6 @@ test "a long outage isn't for an operation that opened as it ended" with scenari
     """
 
   fuses = """
-    fuse,opened,closed
     MAIN,2026-03-02T12:00:00Z,2026-03-02T14:00:00Z
     CREEK,2026-03-02T14:02:00Z,2026-03-02T16:00:00Z
     """
@@ -651,5 +629,5 @@ test "a long outage isn't for an operation that opened as it ended" with scenari
         3 behind fuse CREEK, such as meter 101: Had power 2026-03-02 14:00:00 to 20:00:00 UTC
     """
 
-  check_list(fuses, meters, list, map)
+  check_list(with_headers(map, fuses, meters), list, "--check-log")
 }

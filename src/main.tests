@@ -1,25 +1,22 @@
 // These tests run the real main on a simulated machine, with the files in example/.
 import server/scenarios { CommandResult, run_command, write_file }
+import ./commands { Files, with_files }
 import ./samples { log_text, off, on, records_text }
 
-const map_file: [u8] = embed "../example/map.csv"
-const fuses_file: [u8] = embed "../example/fuses.csv"
-const meters_file: [u8] = embed "../example/meters.csv"
+const map_file: Str = embed "../example/map.csv"
+const fuses_file: Str = embed "../example/fuses.csv"
+const meters_file: Str = embed "../example/meters.csv"
 const expected_list: Str = embed "../example/list.txt"
-
-fn with_example(scene: fn()) {
-  files: [(Str, [u8])] = [("map", map_file), ("fuses", fuses_file), ("meters", meters_file)]
-  scenarios.run(main, autostart: false, files: files, scene)
-}
+const example = Files { map: map_file, fuses: fuses_file, meters: meters_file }
 
 test "the example gives its field check list" with scenarios {
-  with_example(() => {
+  with_files(example, () => {
     expect run_command("map fuses meters") == CommandResult { stdout: expected_list }
   })
 }
 
 test "a smaller clock error leaves more outages unpaired" with scenarios {
-  with_example(() => {
+  with_files(example, () => {
     page = run_command("map fuses meters --clock-error 2m").stdout
     expect page.contains("pairs with no fuse operation: 2\n") and not page.contains("Meter 102")
     expect page.contains("Meter 104")
@@ -28,7 +25,7 @@ test "a smaller clock error leaves more outages unpaired" with scenarios {
 }
 
 test "with no records, nobody is listed and nobody is cleared" with scenarios {
-  with_example(() => {
+  with_files(example, () => {
     write_file("meters", "\u{feff}meter,power,from,to\r\n")
     result = run_command("map fuses meters")
     expect result.exit_code == 0 and not result.stdout.contains("[ ]")
@@ -37,7 +34,7 @@ test "with no records, nobody is listed and nobody is cleared" with scenarios {
 }
 
 test "a mistake names its file and line, and no list is written" with scenarios {
-  with_example(() => {
+  with_files(example, () => {
     write_file("bad", "meter,power,from,to\n101,dim,,\n")
     expect run_command("map fuses bad") == CommandResult {
       exit_code: 1,
@@ -51,7 +48,7 @@ test "a mistake names its file and line, and no list is written" with scenarios 
 }
 
 test "--details names what the summary only counts" with scenarios {
-  with_example(() => {
+  with_files(example, () => {
     write_file("more", concat([
       meters_file,
       """
@@ -77,7 +74,7 @@ test "--details names what the summary only counts" with scenarios {
 }
 
 test "a two-second blink that the meter rounds to nothing sends no crew" with scenarios {
-  with_example(() => {
+  with_files(example, () => {
     write_file("fuses", "fuse,opened,closed\nMAIN,2026-04-18T06:12:00Z,2026-04-18T06:12:02Z")
     write_file(
       "meters",
@@ -96,7 +93,7 @@ test "a two-second blink that the meter rounds to nothing sends no crew" with sc
 }
 
 test "an outage whose last row has no end isn't taken to have ended" with scenarios {
-  with_example(() => {
+  with_files(example, () => {
     write_file("fuses", log_text([("CREEK", 100, 400), ("RIDGE", 100, 200)]))
     write_file("meters", records_text("101", [off(100, 200)], unended: [(:off, each(199, 200))]))
     page = run_command("map fuses meters").stdout
@@ -105,7 +102,7 @@ test "an outage whose last row has no end isn't taken to have ended" with scenar
 }
 
 test "a row with no end still contradicts one that runs through its start" with scenarios {
-  with_example(() => {
+  with_files(example, () => {
     write_file("fuses", log_text([("CREEK", 100, 200), ("RIDGE", 100, 400)]))
     write_file(
       "meters",
@@ -120,7 +117,7 @@ test "a row with no end still contradicts one that runs through its start" with 
 }
 
 test "an outage is still used if it was also written before it had ended" with scenarios {
-  with_example(() => {
+  with_files(example, () => {
     write_file("fuses", log_text([("RIDGE", 100, 200)]))
     write_file("meters", records_text("101", [on(0, 100), off(100, 200)], unended: [
       (:off, 100),

@@ -3,9 +3,9 @@
 
 import random
 import server/scenarios { run_command, write_file }
+import ./commands { Files, with_files }
 import ./log_model { LogCheck }
 import ./made_up { Cut, Report, Storm, meter_name, transformer_name }
-import ./main as program
 import ./model { Finding }
 import ./records { Reason }
 import ./samples
@@ -239,7 +239,7 @@ fn run_and_check(storm: Storm, is_log_checked: Bool) -> Text {
 test "the printed list has exactly the model's meters, transformers, records and counts"
     with scenarios {
   set_time_limit(120s)
-  scenarios.run(program.main, autostart: false, () => {
+  with_files(Files {}, () => {
     var rng = random.new(3), pages = ""
     for number in 0..1000 {
       storm = if number % 2 == 0 {
@@ -263,7 +263,7 @@ test "the printed list has exactly the model's meters, transformers, records and
 
 test "so does the list with --check-log, whose evidence has no disputed operation" with scenarios {
   set_time_limit(120s)
-  scenarios.run(program.main, autostart: false, () => {
+  with_files(Files {}, () => {
     var rng = random.new(9), pages = ""
     for _ in 0..300 {
       pages.add(run_and_check(made_up.mislogged_storm(edit rng), is_log_checked: true))
@@ -278,7 +278,7 @@ test "so does the list with --check-log, whose evidence has no disputed operatio
 
 test "so does the list with --since, whose evidence has nothing from before it" with scenarios {
   set_time_limit(120s)
-  scenarios.run(program.main, autostart: false, () => {
+  with_files(Files {}, () => {
     var rng = random.new(14), pages = ""
     for number in 0..400 {
       storm = made_up.mislogged_storm(edit rng).with_start(edit rng)
@@ -302,7 +302,7 @@ test "so does the list with --since, whose evidence has nothing from before it" 
 test "a start time just before everything in the files changes nothing but its two lines"
     with scenarios {
   set_time_limit(120s)
-  scenarios.run(program.main, autostart: false, () => {
+  with_files(Files {}, () => {
     var rng = random.new(15)
     for number in 0..400 {
       var storm = made_up.mislogged_storm(edit rng)

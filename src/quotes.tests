@@ -1,7 +1,7 @@
 // Files that have ditto marks or other quotes in them, through the real main.
 
-import server/scenarios { CommandResult, run_command, write_file }
-import ./main as program
+import server/scenarios { CommandResult }
+import ./commands { Files, check_list, check_run }
 
 const map_text = """
   kind,id,fed_by
@@ -25,15 +25,6 @@ const meters_text = """
   101,off,2026-03-02T14:00:00Z,2026-03-02T16:00:00Z
   """
 
-fn check_run(map: Str, fuses: Str, meters: Str, expected: CommandResult) {
-  scenarios.run(program.main, autostart: false, () => {
-    write_file("map", map)
-    write_file("fuses", fuses)
-    write_file("meters", meters)
-    expect run_command("map fuses meters") == expected
-  })
-}
-
 fn refused(file: Str, line: Int) -> CommandResult {
   problem = "a lone quote, such as a ditto mark, runs this cell on into the next line"
   CommandResult { exit_code: 1, stderr: "wrong-branch: {file}: line {line}: {problem}\n" }
@@ -47,7 +38,7 @@ test "ditto marks in the log are refused, and swallow no operation" with scenari
     CREEK,2026-03-02T14:00:00Z,2026-03-02T16:00:00Z,"
     """
 
-  check_run(map_text, fuses, meters_text, refused("fuses", 3))
+  check_run(Files { map: map_text, fuses, meters: meters_text }, refused("fuses", 3))
 }
 
 test "so are those that would give a meter its neighbor's record" with scenarios {
@@ -58,7 +49,8 @@ test "so are those that would give a meter its neighbor's record" with scenarios
     103," ,on,2026-03-02T08:00:00Z,2026-03-02T20:00:00Z
     """
 
-  check_run("{map_text}\nmeter,102,T1\nmeter,103,T2", fuses_text, meters, refused("meters", 3))
+  map = "{map_text}\nmeter,102,T1\nmeter,103,T2"
+  check_run(Files { map, fuses: fuses_text, meters }, refused("meters", 3))
 }
 
 test "so are those that would take a meter off the map" with scenarios {
@@ -70,7 +62,7 @@ test "so are those that would take a meter off the map" with scenarios {
     meter,101,T1,"
     """
 
-  check_run(map, fuses_text, meters_text, refused("map", 4))
+  check_run(Files { map, fuses: fuses_text, meters: meters_text }, refused("map", 4))
 }
 
 test "a quoted cell may still have a line break, or start with a comma" with scenarios {
@@ -93,5 +85,5 @@ test "a quoted cell may still have a line break, or start with a comma" with sce
     Records set aside: 0
     """
 
-  check_run(map_text, fuses, meters_text, CommandResult { stdout: "{list}\n" })
+  check_list(Files { map: map_text, fuses, meters: meters_text }, list)
 }

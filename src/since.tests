@@ -1,7 +1,7 @@
 // Whole lists with --since, from the real main.
 
-import server/scenarios { CommandResult, run_command, write_file }
-import ./main as program
+import server/scenarios { CommandResult }
+import ./commands { check_list, check_run, with_headers }
 
 const map_text = """
   kind,id,fed_by
@@ -37,19 +37,6 @@ const spring_meters = """
 
 const april = "--since 2026-04-01T00:00:00Z"
 
-fn check_run(fuses: Str, meters: Str, options: Str, expected: CommandResult, map: Str = map_text) {
-  scenarios.run(program.main, autostart: false, () => {
-    write_file("map", map)
-    write_file("fuses", "fuse,opened,closed\n{fuses}")
-    write_file("meters", "meter,power,from,to\n{meters}")
-    expect run_command("map fuses meters {options}") == expected
-  })
-}
-
-fn check_list(fuses: Str, meters: Str, options: Str, list: Str, map: Str = map_text) {
-  check_run(fuses, meters, options, CommandResult { stdout: "{list}\n" }, map)
-}
-
 test "records of wiring that's gone list no meter, and rule out no candidate" with scenarios {
   list = """
     FIELD CHECK LIST
@@ -84,7 +71,7 @@ test "records of wiring that's gone list no meter, and rule out no candidate" wi
       103: Had power 2026-03-01 00:00:00 to 2026-03-05 00:00:00 UTC: it's from before the start time
     """
 
-  check_list(spring_fuses, spring_meters, "{april} --details", list)
+  check_list(with_headers(map_text, spring_fuses, spring_meters), list, "{april} --details")
 }
 
 test "a start time before everything only adds its two lines" with scenarios {
@@ -121,7 +108,11 @@ test "a start time before everything only adds its two lines" with scenarios {
             when fuse CREEK was open 2026-03-10 09:00:00 to 11:00:00 UTC
     """
 
-  check_list(spring_fuses, spring_meters, "--since 2026-01-01T00:00:00+05:30", list)
+  check_list(
+    with_headers(map_text, spring_fuses, spring_meters),
+    list,
+    "--since 2026-01-01T00:00:00+05:30",
+  )
 }
 
 test "an operation that opened at the start time is kept, and a repeated one counts once"
@@ -162,7 +153,7 @@ test "an operation that opened at the start time is kept, and a repeated one cou
             though its drawn fuse RIDGE was open 2026-04-01 05:00:00 to 08:00:00 UTC
     """
 
-  check_list(fuses, meters, "--since 2026-04-01T00:00:00-05:00", list)
+  check_list(with_headers(map_text, fuses, meters), list, "--since 2026-04-01T00:00:00-05:00")
 }
 
 test "records are compared with the start time to the second" with scenarios {
@@ -210,7 +201,7 @@ test "records are compared with the start time to the second" with scenarios {
       103: Had power 2026-03-31 00:00:00 to 2026-04-01 00:00:00 UTC: it's from before the start time
     """
 
-  check_list(fuses, meters, "{april} --details", list)
+  check_list(with_headers(map_text, fuses, meters), list, "{april} --details")
 }
 
 test "the start time outranks every reason but no end and not on the map" with scenarios {
@@ -265,7 +256,7 @@ test "the start time outranks every reason but no end and not on the map" with s
       999: Lost power 2026-03-07 10:00:00 to 12:00:00 UTC: the meter isn't on the map
     """
 
-  check_list(fuses, meters, "{april} --details", list)
+  check_list(with_headers(map_text, fuses, meters), list, "{april} --details")
 }
 
 test "an operation that's left out isn't disputed" with scenarios {
@@ -307,7 +298,7 @@ test "an operation that's left out isn't disputed" with scenarios {
         1 behind fuse RIDGE, such as meter 201: Lost power 2026-05-06 18:01:00 to 20:01:00 UTC
     """
 
-  check_list(fuses, meters, "{april} --check-log", list)
+  check_list(with_headers(map_text, fuses, meters), list, "{april} --check-log")
 }
 
 const three_taps = """
@@ -352,7 +343,7 @@ test "an outage is set aside if a fuse elsewhere opened just before the start ti
       101: Lost power 2026-03-03 00:01:00 to 02:03:00 UTC: it's from before the start time
     """
 
-  check_list(fuses, just_after_midnight, "{midnight} --details", list, three_taps)
+  check_list(with_headers(three_taps, fuses, just_after_midnight), list, "{midnight} --details")
 }
 
 test "it's used if that fuse opened a second too early to explain it" with scenarios {
@@ -384,15 +375,18 @@ test "it's used if that fuse opened a second too early to explain it" with scena
             when fuse MILL was open 2026-03-03 00:03:00 to 02:02:00 UTC
     """
 
-  check_list(fuses, just_after_midnight, midnight, list, three_taps)
+  check_list(with_headers(three_taps, fuses, just_after_midnight), list, midnight)
 }
 
 test "a start time without a UTC offset is a wrong option" with scenarios {
-  check_run(spring_fuses, spring_meters, "--since 2026-04-01T00:00:00", CommandResult {
+  refused = CommandResult {
     exit_code: 2,
     stderr: "wrong-branch: --since needs a time with a UTC offset, such as "
       + "2026-03-02T14:05:00-06:00 (see --help)\n",
-  })
+  }
+
+  files = with_headers(map_text, spring_fuses, spring_meters)
+  check_run(files, refused, "--since 2026-04-01T00:00:00")
 }
 
 test "a mistake in a file is refused, however old its row" with scenarios {
@@ -401,20 +395,21 @@ test "a mistake in a file is refused, however old its row" with scenarios {
     MILL,2026-03-02T14:00:00Z,2026-03-02T16:00:00Z
     """
 
-  check_run(fuses, "201,off,2026-05-06T18:00:00Z,2026-05-06T20:00:00Z", april, CommandResult {
+  meters = "201,off,2026-05-06T18:00:00Z,2026-05-06T20:00:00Z"
+  refused = CommandResult {
     exit_code: 1,
     stderr: "wrong-branch: fuses: line 3: the map has no fuse named MILL\n",
-  })
+  }
+
+  check_run(with_headers(map_text, fuses, meters), refused, april)
 }
 
 test "so is a mistake in a meter's old row" with scenarios {
-  check_run(
-    spring_fuses,
-    "201,off,2026-03-06T18:00:00Z,2026-03-06T17:00:00Z",
-    april,
-    CommandResult {
-      exit_code: 1,
-      stderr: "wrong-branch: meters: line 2: it ends before it starts\n",
-    },
-  )
+  meters = "201,off,2026-03-06T18:00:00Z,2026-03-06T17:00:00Z"
+  refused = CommandResult {
+    exit_code: 1,
+    stderr: "wrong-branch: meters: line 2: it ends before it starts\n",
+  }
+
+  check_run(with_headers(map_text, spring_fuses, meters), refused, april)
 }

@@ -1,7 +1,7 @@
-// Whole lists for meters whose outage records are cut or spoiled, from the real main.
+// Whole lists for meters whose outage records are split or spoiled, from the real main.
 
-import server/scenarios { CommandResult, run_command, write_file }
-import ./main as program
+import server/scenarios
+import ./commands { check_list, with_headers }
 
 const map_text = """
   kind,id,fed_by
@@ -16,15 +16,6 @@ const map_text = """
   meter,102,T1
   meter,103,T1
   """
-
-fn check_list(fuses: [Str], meters: [Str], list: Str, options: Str = "") {
-  scenarios.run(program.main, autostart: false, () => {
-    write_file("map", map_text)
-    write_file("fuses", "fuse,opened,closed\n{fuses.join("\n")}")
-    write_file("meters", "meter,power,from,to\n{meters.join("\n")}")
-    expect run_command("map fuses meters {options}") == CommandResult { stdout: "{list}\n" }
-  })
-}
 
 // The top of the list, as far as the count of records that were set aside.
 fn summary(
@@ -61,32 +52,36 @@ fn behind_ridge(meter: Int) -> Text {
 }
 
 // MILL's operation matches the part of CREEK's that's before midnight.
-const overnight: [Str] = [
-  "CREEK,2026-03-02T21:00:00Z,2026-03-03T04:00:00Z",
-  "MILL,2026-03-02T21:02:00Z,2026-03-02T23:57:00Z",
-]
+const overnight = """
+  CREEK,2026-03-02T21:00:00Z,2026-03-03T04:00:00Z
+  MILL,2026-03-02T21:02:00Z,2026-03-02T23:57:00Z
+  """
 
-test "an outage that's cut at midnight is one outage" with scenarios {
-  meters: [Str] = [
-    "101,off,2026-03-02T21:00:00Z,2026-03-02T23:59:59Z",
-    "101,off,2026-03-03T00:00:00Z,2026-03-03T04:00:00Z",
-    "102,off,2026-03-03T00:00:00Z,2026-03-03T04:01:00Z",
-    "102,off,2026-03-02T21:01:00Z,2026-03-02T23:59:59.999Z",
-  ]
+test "an outage that's split at midnight is one outage" with scenarios {
+  meters = """
+    101,off,2026-03-02T21:00:00Z,2026-03-02T23:59:59Z
+    101,off,2026-03-03T00:00:00Z,2026-03-03T04:00:00Z
+    102,off,2026-03-03T00:00:00Z,2026-03-03T04:01:00Z
+    102,off,2026-03-02T21:01:00Z,2026-03-02T23:59:59.999Z
+    """
 
-  check_list(overnight, meters, summary(operations: 2, listed: 0, cleared: 2, set_aside: 0))
+  check_list(
+    with_headers(map_text, overnight, meters),
+    summary(operations: 2, listed: 0, cleared: 2, set_aside: 0),
+  )
 }
 
 test "an outage is joined over several midnights, but not over two seconds" with scenarios {
-  meters: [Str] = [
-    "101,off,2026-03-02T21:00:00Z,2026-03-02T23:59:59Z",
-    "101,off,2026-03-03T00:00:00Z,2026-03-03T23:59:59Z",
-    "101,off,2026-03-04T00:00:00Z,2026-03-04T04:00:00Z",
-    "102,off,2026-03-02T21:00:00Z,2026-03-02T23:59:58Z",
-    "102,off,2026-03-03T00:00:00Z,2026-03-04T04:00:00Z",
-  ]
+  meters = """
+    101,off,2026-03-02T21:00:00Z,2026-03-02T23:59:59Z
+    101,off,2026-03-03T00:00:00Z,2026-03-03T23:59:59Z
+    101,off,2026-03-04T00:00:00Z,2026-03-04T04:00:00Z
+    102,off,2026-03-02T21:00:00Z,2026-03-02T23:59:58Z
+    102,off,2026-03-03T00:00:00Z,2026-03-04T04:00:00Z
+    """
 
-  check_list(["RIDGE,2026-03-02T21:00:00Z,2026-03-04T04:00:00Z"], meters, """
+  fuses = "RIDGE,2026-03-02T21:00:00Z,2026-03-04T04:00:00Z"
+  check_list(with_headers(map_text, fuses, meters), """
     {summary(operations: 1, listed: 1, cleared: 0, set_aside: 2)}
       because it pairs with no fuse operation: 2
 
@@ -97,18 +92,18 @@ test "an outage is joined over several midnights, but not over two seconds" with
 }
 
 test "a second with power keeps two outages apart" with scenarios {
-  fuses: [Str] = [
-    "RIDGE,2026-03-02T14:00:00Z,2026-03-02T15:00:00Z",
-    "RIDGE,2026-03-02T15:00:01Z,2026-03-02T16:00:00Z",
-  ]
+  fuses = """
+    RIDGE,2026-03-02T14:00:00Z,2026-03-02T15:00:00Z
+    RIDGE,2026-03-02T15:00:01Z,2026-03-02T16:00:00Z
+    """
 
-  meters: [Str] = [
-    "101,off,2026-03-02T14:00:00Z,2026-03-02T15:00:00Z",
-    "101,on,2026-03-02T15:00:00Z,2026-03-02T15:00:01Z",
-    "101,off,2026-03-02T15:00:01Z,2026-03-02T16:00:00Z",
-  ]
+  meters = """
+    101,off,2026-03-02T14:00:00Z,2026-03-02T15:00:00Z
+    101,on,2026-03-02T15:00:00Z,2026-03-02T15:00:01Z
+    101,off,2026-03-02T15:00:01Z,2026-03-02T16:00:00Z
+    """
 
-  check_list(fuses, meters, """
+  check_list(with_headers(map_text, fuses, meters), """
     {summary(operations: 2, listed: 1, cleared: 0, set_aside: 0)}
 
     {behind_ridge(101)}
@@ -120,39 +115,40 @@ test "a second with power keeps two outages apart" with scenarios {
 }
 
 test "an outage has no end if its row after midnight has none" with scenarios {
-  meters: [Str] = [
-    "101,off,2026-03-02T21:00:00Z,2026-03-02T23:59:59Z",
-    "101,off,2026-03-03T00:00:00Z,",
-  ]
+  meters = """
+    101,off,2026-03-02T21:00:00Z,2026-03-02T23:59:59Z
+    101,off,2026-03-03T00:00:00Z,
+    """
 
-  check_list(overnight, meters, """
+  check_list(with_headers(map_text, overnight, meters), """
     {summary(operations: 2, listed: 0, cleared: 0, set_aside: 2)}
       because it has no end time: 2
     """)
 }
 
 test "a second between two rows of power isn't taken for power" with scenarios {
-  meters: [Str] = [
-    "101,on,2026-03-02T00:00:00Z,2026-03-02T23:59:59Z",
-    "101,on,2026-03-03T00:00:00Z,2026-03-03T23:59:59Z",
-  ]
+  meters = """
+    101,on,2026-03-02T00:00:00Z,2026-03-02T23:59:59Z
+    101,on,2026-03-03T00:00:00Z,2026-03-03T23:59:59Z
+    """
 
   list = summary(operations: 1, listed: 0, cleared: 1, set_aside: 0, error: "0s")
-  check_list(["CREEK,2026-03-02T23:59:59Z,2026-03-03T00:00:00Z"], meters, list, "--clock-error 0s")
+  fuses = "CREEK,2026-03-02T23:59:59Z,2026-03-03T00:00:00Z"
+  check_list(with_headers(map_text, fuses, meters), list, "--clock-error 0s")
 }
 
 // It really closed at 15:30.
-const closed_late: [Str] = ["CREEK,2026-03-02T14:00:00Z,2026-03-02T16:00:00Z"]
+const closed_late = "CREEK,2026-03-02T14:00:00Z,2026-03-02T16:00:00Z"
 
 test "an outage that's unended or contradicted casts doubt on a late closing time" with scenarios {
-  meters: [Str] = [
-    "101,off,2026-03-02T14:00:00Z,",
-    "101,on,2026-03-02T15:30:00Z,2026-03-02T23:00:00Z",
-    "102,on,2026-03-02T00:00:00Z,2026-03-02T14:00:01Z",
-    "102,off,2026-03-02T14:00:00Z,2026-03-02T15:30:00Z",
-    "102,on,2026-03-02T15:30:00Z,2026-03-02T23:00:00Z",
-    "102,on,2026-03-02T23:00:00Z,2026-03-03T23:00:00Z",
-  ]
+  meters = """
+    101,off,2026-03-02T14:00:00Z,
+    101,on,2026-03-02T15:30:00Z,2026-03-02T23:00:00Z
+    102,on,2026-03-02T00:00:00Z,2026-03-02T14:00:01Z
+    102,off,2026-03-02T14:00:00Z,2026-03-02T15:30:00Z
+    102,on,2026-03-02T15:30:00Z,2026-03-02T23:00:00Z
+    102,on,2026-03-02T23:00:00Z,2026-03-03T23:00:00Z
+    """
 
   list = """
     {summary(operations: 1, listed: 0, cleared: 1, set_aside: 5)}
@@ -172,18 +168,18 @@ test "an outage that's unended or contradicted casts doubt on a late closing tim
       102: Had power 2026-03-02 15:30:00 to 23:00:00 UTC: the meter and the log disagree on an outage's times
     """
 
-  check_list(closed_late, meters, list, "--details")
+  check_list(with_headers(map_text, closed_late, meters), list, "--details")
 }
 
 test "a row with no end casts no doubt from more than the clock error before" with scenarios {
-  meters: [Str] = [
-    "101,off,2026-03-02T13:55:00Z,",
-    "101,on,2026-03-02T15:30:00Z,2026-03-02T23:00:00Z",
-    "102,off,2026-03-02T13:54:59Z,",
-    "102,on,2026-03-02T15:30:00Z,2026-03-02T23:00:00Z",
-  ]
+  meters = """
+    101,off,2026-03-02T13:55:00Z,
+    101,on,2026-03-02T15:30:00Z,2026-03-02T23:00:00Z
+    102,off,2026-03-02T13:54:59Z,
+    102,on,2026-03-02T15:30:00Z,2026-03-02T23:00:00Z
+    """
 
-  check_list(closed_late, meters, """
+  check_list(with_headers(map_text, closed_late, meters), """
     {summary(operations: 1, listed: 1, cleared: 0, set_aside: 3)}
       because it has no end time: 2
       because the meter and the log disagree on an outage's times: 1
@@ -195,16 +191,16 @@ test "a row with no end casts no doubt from more than the clock error before" wi
 }
 
 test "a blink casts no doubt, even if it's contradicted or has an earlier copy" with scenarios {
-  meters: [Str] = [
-    "101,off,2026-03-02T14:00:00Z,",
-    "101,off,2026-03-02T14:00:00Z,2026-03-02T14:00:03Z",
-    "101,on,2026-03-02T14:00:03Z,2026-03-02T23:00:00Z",
-    "102,on,2026-03-02T00:00:00Z,2026-03-02T14:00:01Z",
-    "102,off,2026-03-02T14:00:00Z,2026-03-02T14:00:03Z",
-    "102,on,2026-03-02T14:00:03Z,2026-03-02T23:00:00Z",
-  ]
+  meters = """
+    101,off,2026-03-02T14:00:00Z,
+    101,off,2026-03-02T14:00:00Z,2026-03-02T14:00:03Z
+    101,on,2026-03-02T14:00:03Z,2026-03-02T23:00:00Z
+    102,on,2026-03-02T00:00:00Z,2026-03-02T14:00:01Z
+    102,off,2026-03-02T14:00:00Z,2026-03-02T14:00:03Z
+    102,on,2026-03-02T14:00:03Z,2026-03-02T23:00:00Z
+    """
 
-  check_list(closed_late, meters, """
+  check_list(with_headers(map_text, closed_late, meters), """
     {summary(operations: 1, listed: 2, cleared: 0, set_aside: 4)}
       because it has no end time: 1
       because the meter says both off and on: 2
