@@ -1,7 +1,7 @@
 // Whole lists with --check-log, from the real main.
 
 import server/scenarios { CommandResult, run_command }
-import ./commands { Files, check_list, with_files, with_headers }
+import ./commands { Files, check_list, check_run, with_files, with_headers }
 
 const map_text = """
   kind,id,fed_by
@@ -479,6 +479,122 @@ test "anything else in the confirmed column is refused with its line" with scena
     // Without the option, the column isn't read.
     expect run_command("map fuses meters").stdout.contains("to check in the field: 3\n  with")
   })
+}
+
+const four_homes = """
+  kind,id,fed_by
+  fuse,CREEK,
+  fuse,RIDGE,
+  transformer,T1,CREEK
+  transformer,T2,CREEK
+  transformer,T3,CREEK
+  transformer,T4,RIDGE
+  meter,101,T1
+  meter,102,T2
+  meter,103,T3
+  meter,201,T4
+  """
+
+const check_from_april = "--check-log --since 2026-04-01T00:00:00Z"
+
+test "a copy in another offset confirms an operation after a start time too" with scenarios {
+  fuses = """
+    fuse,opened,closed,confirmed
+    RIDGE,2026-03-02T14:00:00Z,2026-03-02T16:00:00Z,yes
+    CREEK,2026-05-06T18:00:00Z,2026-05-06T20:00:00Z,no
+    CREEK,2026-05-06T13:00:00-05:00,2026-05-06T15:00:00-05:00,YES
+    """
+
+  meters = """
+    meter,power,from,to
+    101,off,2026-05-06T18:00:00Z,2026-05-06T19:00:00Z
+    102,off,2026-05-06T18:00:00Z,2026-05-06T19:00:00Z
+    103,off,2026-05-06T18:00:00Z,2026-05-06T19:00:00Z
+    201,off,2026-03-02T14:00:00Z,2026-03-02T16:00:00Z
+    """
+
+  list = """
+    FIELD CHECK LIST
+
+    Start time: 2026-04-01 00:00:00 UTC
+    Fuse operations: 2
+      before the start time: 1
+      disputed: 0
+    Clock error allowed: 5m0s
+    Meters: 4
+      to check in the field: 0
+      waiting on the log: 0
+      with nothing against the map: 0
+      unchecked, with no usable records: 4
+    Records set aside: 4
+      because it's from before the start time: 1
+      because it pairs with no fuse operation: 3
+
+    WAITING METERS
+
+    UNCHECKED METERS
+      101
+      102
+      103
+      201
+
+    RECORDS SET ASIDE
+      101: Lost power 2026-05-06 18:00:00 to 19:00:00 UTC: it pairs with no fuse operation
+      102: Lost power 2026-05-06 18:00:00 to 19:00:00 UTC: it pairs with no fuse operation
+      103: Lost power 2026-05-06 18:00:00 to 19:00:00 UTC: it pairs with no fuse operation
+      201: Lost power 2026-03-02 14:00:00 to 16:00:00 UTC: it's from before the start time
+    """
+
+  check_list(Files { map: four_homes, fuses, meters }, list, "{check_from_april} --details")
+}
+
+test "a mistake in the confirmed column comes before later ones, however old its row"
+    with scenarios {
+  fuses = """
+    fuse,opened,closed,confirmed
+    CREEK,2026-03-02T14:00:00Z,2026-03-02T16:00:00Z,maybe
+    NORTH,2026-05-06T18:00:00Z,2026-05-06T20:00:00Z,
+    """
+
+  meters = """
+    meter,power,from,to
+    101,dim,2026-05-06T18:00:00Z,2026-05-06T20:00:00Z
+    """
+
+  refused = CommandResult {
+    exit_code: 1,
+    stderr: "wrong-branch: fuses: line 2: confirmed is maybe, not yes, no or empty\n",
+  }
+
+  check_run(Files { map: four_homes, fuses, meters }, refused, check_from_april)
+}
+
+test "without the option, the confirmed column may even be repeated" with scenarios {
+  fuses = """
+    Confirmed,FUSE,opened,closed,confirmed\r
+    maybe, CREEK ,2026-05-06T18:00:00Z,2026-05-06T20:00:00Z,?\r
+    ,,,,\r
+
+    """
+
+  meters = """
+    meter,power,from,to
+    101,OFF,2026-05-06T18:00:00Z,2026-05-06T20:00:00Z
+    """
+
+  list = """
+    FIELD CHECK LIST
+
+    Fuse operations: 1
+    Clock error allowed: 5m0s
+    Meters: 4
+      to check in the field: 0
+      with nothing against the map: 1
+      unchecked, with no usable records: 3
+    Records set aside: 0
+    """
+
+  check_list(Files { map: four_homes, fuses, meters }, list)
 }
 
 const two_taps = """

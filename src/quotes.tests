@@ -65,6 +65,19 @@ test "so are those that would take a meter off the map" with scenarios {
   check_run(Files { map, fuses: fuses_text, meters: meters_text }, refused("map", 4))
 }
 
+test "so are those with a space and a carriage return after them" with scenarios {
+  map = """
+    kind,id,fed_by,location\r
+    fuse,CREEK,,\r
+    transformer,T1,CREEK,Creek Rd\r
+    meter,100,T1," \r
+    meter,101,T1," \r
+
+    """
+
+  check_run(Files { map, fuses: fuses_text, meters: meters_text }, refused("map", 4))
+}
+
 test "a quoted cell may still have a line break, or start with a comma" with scenarios {
   fuses = """
     fuse,opened,closed,cause
