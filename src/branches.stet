@@ -1,7 +1,8 @@
 // Finds the operations at or beyond a fuse that are near a given time, without visiting each place.
 
 import ./by_time { ByTime }
-import ./fuse_log { Operation, Place }
+import ./fuse_log { Place }
+import ./fuse_operations { Operation }
 import ./wiring { FuseId }
 
 // The operations of one fuse and of all those beyond it, in order of opening.

@@ -6,7 +6,8 @@ import ./agreement { ClockError, Record }
 import ./diagnosis { Survey, Verdict }
 import ./disputes { Dispute, Objection }
 import ./evidence { Clue, Evidence }
-import ./fuse_log { FuseLog, Operation, Start }
+import ./fuse_log { FuseLog, Start }
+import ./fuse_operations { Operation }
 import ./records { Reason, SetAside }
 import ./wiring { MeterId, TransformerId, Wiring }
 

@@ -1,8 +1,8 @@
-import ./samples { log_text, map_text, off, records_text }
+import ./samples { log_of, map_text, off, records_text }
 
 fn page(map_rows: Str, operations: [(Str, Int, Int)], reported: Str) -> Text {
   map = wiring.read(map_rows)
-  log = fuse_log.read(log_text(operations), map)
+  log = log_of(map, operations)
   survey = diagnosis.survey(map, log, records.read(reported, map), 5m)
   var text = ""
   write(map, log, none, survey, none, 5m, piece => text.add(piece))

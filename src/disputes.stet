@@ -2,7 +2,9 @@
 
 import ./agreement { ClockError }
 import ./diagnosis { Sifted }
-import ./fuse_log { Confirmed, FuseLog, Operation }
+import ./fuse_log { FuseLog }
+import ./fuse_operations { Operation }
+import ./log_file { Confirmed }
 import ./records { Records }
 import ./votes { Vote }
 import ./wiring { FuseId, MeterId, Wiring }

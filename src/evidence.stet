@@ -1,7 +1,8 @@
 // Picks out the records and fuse operations that support an entry on the field check list.
 
 import ./agreement { ClockError, Record }
-import ./fuse_log { FuseLog, Operation, Place }
+import ./fuse_log { FuseLog, Place }
+import ./fuse_operations { Operation }
 import ./spans { Span }
 import ./wiring { FuseId, Wiring }
 
@@ -67,7 +68,7 @@ fn paired_operations(
     }))
   }
 
-  fuse_log.in_order(paired)
+  fuse_operations.in_order(paired)
 }
 
 fn other_fuses(

@@ -1,8 +1,8 @@
-import ./samples { fuse, log_text, map_text, off, on, span }
+import ./samples { fuse, log_of, map_text, off, on, span }
 
 fn evidence_at(drawn: Str, operations: [(Str, Int, Int)], usable: [Record]) -> Evidence {
   map = wiring.read(map_text)
-  gather(map, fuse_log.read(log_text(operations), map), fuse(map, drawn), usable, 5m)
+  gather(map, log_of(map, operations), fuse(map, drawn), usable, 5m)
 }
 
 fn operation(name: Str, opened: Int, closed: Int) -> Operation {

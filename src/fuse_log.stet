@@ -7,20 +7,10 @@ part place_search
 
 import ./agreement { ClockError, Record }
 import ./branches { Branch }
-import ./by_time { Timed }
-import ./rows { BadRow, Cells }
+import ./fuse_operations { Operation }
 import ./spans { Span }
 import ./start_time { StartTime }
 import ./wiring { FuseId, Wiring }
-
-pub data Operation { fuse: FuseId, open: Span }
-
-pub Operation is Timed {
-  fn time(self) -> Span { @open }
-}
-
-// Copies of an operation have the same key, whatever offset they're written in.
-fn Operation.key(self) -> (Moment, Moment, FuseId) { (@open.from, @open.to, @fuse) }
 
 // Each list of operations is in order of opening.
 pub type Place {
@@ -106,7 +96,7 @@ pub type FuseLog {
   // Every place, each after its feeder.
   top_down: List<FuseId>,
 }
-  claim is_in_order(@operations)
+  claim fuse_operations.is_in_order(@operations)
   // Each of a place's cuts is a logged operation of a fuse that the place is beyond.
   claim are_logged(@places.items, @operations)
   // And each such operation is one of its cuts.
@@ -205,12 +195,6 @@ pub spec fn are_wired_alike(a: SideTable<FuseId, Place>, b: SideTable<FuseId, Pl
   }
 }
 
-pub spec fn is_in_order(operations: [Operation]) -> Bool {
-  every later in 0..operations.size {
-    every earlier in 0..later { operations[earlier].open.from <= operations[later].open.from }
-  }
-}
-
 spec fn is_beyond(places: [Place], position: Int, fuse: FuseId) -> Bool {
   places.get(Int(fuse)) is some(upstream) and any id in upstream.beyond { Int(id) == position }
 }
@@ -223,27 +207,6 @@ spec fn are_logged(places: [Place], operations: [Operation]) -> Bool {
       }
     }
   }
-}
-
-// The offset that a time was written in makes no difference.
-spec fn is_same_time(a: Span, b: Span) -> Bool { a.from == b.from and a.to == b.to }
-
-spec fn has_the_same(operations: [Operation], logged: [Operation]) -> Bool {
-  (every kept in operations { logged.has(kept) }) and every operation in logged {
-    any kept in operations {
-      kept.fuse == operation.fuse and is_same_time(kept.open, operation.open)
-    }
-  }
-}
-
-// Sorts operations by when they opened, and keeps one of any that's repeated.
-pub fn in_order(take operations: List<Operation>) -> List<Operation> {
-  claim is_in_order(result)
-  claim has_the_same(result, old operations)
-
-  operations.sort_by(operation => operation.key())
-  operations.dedup_by(operation => operation.key())
-  operations
 }
 
 // Returns the places with no cuts yet.
@@ -320,7 +283,7 @@ spec fn are_cuts_of(cuts: [Span], fuses: [FuseId], logged: [Operation]) -> Bool 
   })
     and every operation in logged {
       if fuses.has(operation.fuse) {
-        any cut in cuts { is_same_time(cut, operation.open) }
+        any cut in cuts { fuse_operations.is_same_time(cut, operation.open) }
       }
     }
 }
@@ -331,7 +294,7 @@ proof fn repeats_make_no_difference(
   operations: [Operation],
   logged: [Operation],
 ) {
-  require are_cuts_of(cuts, fuses, operations) and has_the_same(operations, logged)
+  require are_cuts_of(cuts, fuses, operations) and fuse_operations.has_the_same(operations, logged)
   claim are_cuts_of(cuts, fuses, logged)
 }
 
@@ -373,7 +336,9 @@ fn FuseLog.of(
   take operations: List<Operation>,
   take start: Start?,
 ) -> FuseLog {
-  proved require is_in_order(operations) and is_tree(places) and are_since(start, operations)
+  proved require fuse_operations.is_in_order(operations)
+    and is_tree(places)
+    and are_since(start, operations)
   proved require has_right_feeders(places) and is_rest_of_whole(start, places, operations)
   proved require every place in places.items { place.cuts.size == 0 }
   claim result.operations == old operations and are_wired_alike(old places, result.places)
@@ -421,7 +386,7 @@ pub fn FuseLog.new(map: Wiring, take logged: List<Operation>) -> FuseLog {
     }
   }
 
-  log = FuseLog.of(lay_out(map), in_order(logged), none)
+  log = FuseLog.of(lay_out(map), fuse_operations.in_order(logged), none)
   prove every place: FuseId {
     if Int(place) < map.fuses.size {
       are_cuts_of(log.places[place].cuts, map.path(place), old logged)
@@ -518,47 +483,4 @@ proof fn one_feeder_is_last(log: FuseLog, place: FuseId, operations: [Operation]
       prove every other in rest { are_in_line(log.places, first, rest[at].fuse, other.fuse) }
     }
   }
-}
-
-// The operations that the office has vouched for.
-pub type Confirmed { keys: Set<(Moment, Moment, FuseId)> }
-
-pub fn Confirmed.has(self, operation: Operation) -> Bool { @keys.has(operation.key()) }
-
-const columns: [Str] = ["fuse", "opened", "closed"]
-
-// An operation that can't be placed is refused and not skipped, because without it a correctly
-// drawn meter's outage could pair with some other fuse.
-fn parse_operation(row: Cells, map: Wiring) -> Operation {
-  name = rows.filled_cell(row, "fuse")
-  fuse = map.find_fuse(name)
-    else fail BadRow { line: row.line, problem: "the map has no fuse named {name}" }
-  Operation { fuse, open: rows.span_cells(row, "opened", "closed") }
-}
-
-fn parse_confirmed(row: Cells) -> Bool {
-  word = rows.cell(row, "confirmed")
-  match word.lower_ascii() {
-    "yes" => true
-    "no" | "" => false
-    else => fail BadRow { line: row.line, problem: "confirmed is {word}, not yes, no or empty" }
-  }
-}
-
-pub fn read(text: Str, map: Wiring) -> FuseLog {
-  var operations = List<Operation>()
-  rows.for_each(text, columns, row => operations.push(parse_operation(row, map)))
-  FuseLog(map, operations)
-}
-
-// Reads the `confirmed` column too, which `read` ignores like any other.
-pub fn read_with_confirmed(text: Str, map: Wiring) -> (FuseLog, Confirmed) {
-  var operations = List<Operation>(), confirmed = Confirmed { keys: Set() }
-  rows.for_each(text, columns, row => {
-    operation = parse_operation(row, map)
-    operations.push(operation)
-    if parse_confirmed(row) { confirmed.keys.add(operation.key()) }
-  })
-
-  (FuseLog(map, operations), confirmed)
 }

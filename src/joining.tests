@@ -1,4 +1,4 @@
-import ./samples { log_text, map_text, off, on }
+import ./samples { log_of, map_text, off, on }
 import ./wiring
 
 // Returns the records that were kept, and those that were set aside as contradictions.
@@ -6,7 +6,7 @@ fn reconciled(
   reported: [Record],
   operations: [(Str, Int, Int)] = [],
 ) -> (List<Record>, List<Record>) {
-  log = fuse_log.read(log_text(operations), wiring.read(map_text))
+  log = log_of(wiring.read(map_text), operations)
   joined = reconcile("ann", Reported { ended: reported })
   expect joined.set_aside.all(aside => aside.meter == "ann" and aside.reason is :contradicted)
   (join_power(log, joined.kept, 5m), joined.set_aside.map(aside => aside.record))

@@ -5,7 +5,9 @@ part log_check_rules
 import ./agreement { ClockError, Record }
 import ./diagnosis { Diagnosis, Sifted, Survey, Verdict }
 import ./disputes { Dispute }
-import ./fuse_log { Confirmed, FuseLog }
+import ./fuse_log { FuseLog }
+import ./fuse_operations { Operation }
+import ./log_file { Confirmed }
 import ./records { Records, SetAside }
 import ./spans { Span }
 import ./wiring { FuseId, MeterId, Wiring }

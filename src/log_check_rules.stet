@@ -4,7 +4,8 @@ part of log_check
 
 import ./agreement { ClockError, Record }
 import ./diagnosis { Diagnosis, Sifted, Verdict, agrees_with_all }
-import ./fuse_log { FuseLog, Operation }
+import ./fuse_log { FuseLog }
+import ./fuse_operations { Operation }
 import ./spans { Span }
 import ./wiring { FuseId, Wiring }
 

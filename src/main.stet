@@ -8,6 +8,7 @@ import ./diagnosis { Survey }
 import ./disputes { Dispute }
 import ./fuse_log { FuseLog, Start }
 import ./log_check
+import ./log_file
 import ./records
 import ./rows { BadRow }
 import ./start_time { StartTime }
@@ -64,15 +65,13 @@ fn print(
 
 fn run(options: Options) {
   map = load(options.map, text => wiring.read(text))
+  file = load(options.fuses, text => log_file.read(text, map, reads_confirmed: options.check_log))
+  log = FuseLog(map, file.operations).since(options.since)
+  reported = load(options.meters, text => records.read(text, map))
   if options.check_log {
-    (whole, confirmed) = load(options.fuses, text => fuse_log.read_with_confirmed(text, map))
-    log = whole.since(options.since)
-    reported = load(options.meters, text => records.read(text, map))
-    checked = log_check.survey(map, log, confirmed, reported, options.clock_error)
+    checked = log_check.survey(map, log, file.confirmed, reported, options.clock_error)
     print(options, map, checked.undisputed, log.start, checked.survey, checked.disputes)
   } else {
-    log = load(options.fuses, text => fuse_log.read(text, map)).since(options.since)
-    reported = load(options.meters, text => records.read(text, map))
     survey = diagnosis.survey(map, log, reported, options.clock_error)
     print(options, map, log, log.start, survey, none)
   }

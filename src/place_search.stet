@@ -5,6 +5,7 @@ part of fuse_log
 
 import ./agreement { ClockError, Record }
 import ./by_time { ByTime }
+import ./fuse_operations { Operation }
 import ./spans { Span }
 import ./wiring { FuseId }
 

@@ -1,6 +1,8 @@
 // Short ways to write the values that several modules' tests use.
 
 import ./agreement { Power, Record }
+import ./fuse_log { FuseLog }
+import ./fuse_operations { Operation }
 import ./spans { Span }
 import ./start_time { StartTime }
 import ./wiring { FuseId, MeterId, Wiring }
@@ -35,6 +37,13 @@ pub const map_text = """
   """
 
 pub fn fuse(map: Wiring, name: Str) -> FuseId { map.find_fuse(name) else panic("no such fuse") }
+
+pub fn log_of(map: Wiring, operations: [(Str, Int, Int)]) -> FuseLog {
+  FuseLog(map, operations.map(((name, opened, closed)) => Operation {
+    fuse: fuse(map, name),
+    open: span(opened, closed),
+  }))
+}
 
 pub fn log_text(operations: [(Str, Int, Int)]) -> Text {
   var text = "fuse,opened,closed\n"

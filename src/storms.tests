@@ -4,8 +4,9 @@ import random
 import ./agreement { Record }
 import ./diagnosis { Survey }
 import ./disputes { Dispute }
-import ./fuse_log
+import ./fuse_log { FuseLog }
 import ./log_check
+import ./log_file
 import ./log_model { LogCheck, Line }
 import ./made_up { Cut, Report, Storm, meter_count }
 import ./model { Answer, Aside, Finding }
@@ -48,7 +49,8 @@ fn start_of(storm: Storm) -> StartTime? {
 
 fn program_findings(storm: Storm) -> List<Finding> {
   map = wiring.read(storm.map_text())
-  log = fuse_log.read(storm.log_text(), map).since(start_of(storm))
+  file = log_file.read(storm.log_text(), map, reads_confirmed: false)
+  log = FuseLog(map, file.operations).since(start_of(storm))
   reported = records.read(storm.records_text(), map)
   as_findings(diagnosis.survey(map, log, reported, storm.error * storm.tick), storm.tick)
 }
@@ -151,10 +153,10 @@ fn as_log_check(dispute: Dispute, tick: Duration) -> LogCheck {
 fn checked_findings(storm: Storm) -> (List<LogCheck>, List<Finding>) {
   tick = storm.tick
   map = wiring.read(storm.map_text())
-  (whole, confirmed) = fuse_log.read_with_confirmed(storm.log_text(), map)
-  log = whole.since(start_of(storm))
+  file = log_file.read(storm.log_text(), map, reads_confirmed: true)
+  log = FuseLog(map, file.operations).since(start_of(storm))
   reported = records.read(storm.records_text(), map)
-  checked = log_check.survey(map, log, confirmed, reported, storm.error * tick)
+  checked = log_check.survey(map, log, file.confirmed, reported, storm.error * tick)
   (checked.disputes.map(dispute => as_log_check(dispute, tick)), as_findings(checked.survey, tick))
 }
 

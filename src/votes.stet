@@ -2,7 +2,8 @@
 
 import ./agreement { ClockError, Record }
 import ./diagnosis { Sifted }
-import ./fuse_log { FuseLog, Operation }
+import ./fuse_log { FuseLog }
+import ./fuse_operations { Operation }
 import ./joining
 import ./records { Reported, SetAside }
 import ./spans { Span }

@@ -1,12 +1,12 @@
 import ./agreement { Power }
-import ./samples { log_text, map_text, off, on, records_text }
+import ./samples { log_of, map_text, off, on, records_text }
 
 // Ann is drawn behind WEST, which MAIN feeds. Returns the fuses that she's for and against.
 fn ann(operations: [(Str, Int, Int)], ended: [Record], unended: [(Power, Int)] = []) -> Text {
   map = wiring.read(map_text)
   id = samples.meter(map, "ann")
   reported = records.read(records_text("ann", ended, unended), map).by_meter[id]
-  log = fuse_log.read(log_text(operations), map)
+  log = log_of(map, operations)
   votes = of_meter(map, log, id, reported, diagnosis.sift(map, log, id, reported, 5m), 5m)
   sides = votes.map(vote => {
     "{if vote.is_for { "for" } else { "against" }} {map.fuses[vote.operation.fuse].name}"
