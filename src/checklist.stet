@@ -6,9 +6,10 @@ import ./agreement { ClockError, Record }
 import ./diagnosis { Survey, Verdict }
 import ./disputes { Dispute, Objection }
 import ./evidence { Clue, Evidence }
-import ./fuse_log { FuseLog, Start }
+import ./fuse_log { FuseLog }
 import ./fuse_operations { Operation }
 import ./records { Reason, SetAside }
+import ./trimmed_log { Start }
 import ./wiring { MeterId, TransformerId, Wiring }
 
 // A longer list of candidates is written without their locations, several to a line.

@@ -1,11 +1,12 @@
 import ./samples { log_of, map_text, off, records_text }
+import ./trimmed_log { TrimmedLog }
 
 fn page(map_rows: Str, operations: [(Str, Int, Int)], reported: Str) -> Text {
   map = wiring.read(map_rows)
-  log = log_of(map, operations)
+  log = TrimmedLog(log_of(map, operations), none)
   survey = diagnosis.survey(map, log, records.read(reported, map), 5m)
   var text = ""
-  write(map, log, none, survey, none, 5m, piece => text.add(piece))
+  write(map, log.remaining, none, survey, none, 5m, piece => text.add(piece))
   text
 }
 

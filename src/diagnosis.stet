@@ -7,6 +7,7 @@ import ./fuse_log { FuseLog }
 import ./joining { Reconciled }
 import ./records { Reason, Records, Reported, SetAside }
 import ./spans { Span }
+import ./trimmed_log { TrimmedLog }
 import ./wiring { FuseId, MeterId, TransformerId, Wiring }
 
 pub type Verdict =
@@ -40,37 +41,29 @@ pub fn carries_on(unended: Record, outage: Span) -> Bool {
   unended.power is :off and outage.from < unended.span.from <= outage.to
 }
 
-fn is_before_start(log: FuseLog, record: Record) -> Bool {
-  start = log.start else return false
-  match record.power {
-    :off => record.span.from < start.time.moment
-    :on => record.span.to <= start.time.moment
-  }
-}
-
 // The start time outranks a contradiction, but a row with no end keeps its reason.
-fn with_start_first(log: FuseLog, aside: SetAside) -> SetAside {
-  is_old = aside.reason is :contradicted and is_before_start(log, aside.record)
+fn with_start_first(log: TrimmedLog, aside: SetAside) -> SetAside {
+  is_old = aside.reason is :contradicted and log.is_before_start(aside.record)
   SetAside { ..aside, reason: if is_old { :before_start } else { aside.reason } }
 }
 
 fn why_outage_is_unusable(
-  log: FuseLog,
+  log: TrimmedLog,
   drawn: FuseId,
   unended: [Record],
   outage: Span,
   error: ClockError,
 ) -> Reason? {
-  if is_before_start(log, Record { power: :off, span: outage }) { return :before_start }
+  if log.is_before_start(Record { power: :off, span: outage }) { return :before_start }
   if agreement.is_too_brief(outage, error) { return :too_brief }
-  if is_unpaired(log, drawn, outage, error) { return :unpaired }
+  if is_unpaired(log.remaining, drawn, outage, error) { return :unpaired }
   if unended.any(row => carries_on(row, outage)) { return :no_end }
   if log.needs_left_out_operation(outage, error) { return :before_start }
   none
 }
 
 fn why_unusable(
-  log: FuseLog,
+  log: TrimmedLog,
   drawn: FuseId,
   mistimed: [Span],
   unended: [Record],
@@ -79,7 +72,7 @@ fn why_unusable(
 ) -> Reason? {
   match record.power {
     :off => why_outage_is_unusable(log, drawn, unended, record.span, error)
-    :on if is_before_start(log, record) => :before_start
+    :on if log.is_before_start(record) => :before_start
     :on if mistimed.any(cut => agreement.rules_out(record, cut, error)) => :mistimed
     :on => none
   }
@@ -87,7 +80,7 @@ fn why_unusable(
 
 // Returns the outages that are set aside for any reason, apart from blinks.
 fn spoiled_outages(
-  log: FuseLog,
+  log: TrimmedLog,
   drawn: FuseId,
   joined: Reconciled,
   reported: Reported,
@@ -117,7 +110,7 @@ fn spoiled_outages(
 // be used. Power during one of them points to a late entry in the log or a bad clock, more than to
 // the map.
 fn mistimed_cuts(
-  log: FuseLog,
+  log: TrimmedLog,
   drawn: FuseId,
   joined: Reconciled,
   reported: Reported,
@@ -125,7 +118,8 @@ fn mistimed_cuts(
 ) -> List<Span> {
   proved require joining.lists_outages(joined, reported)
   claim every cut: Span {
-    result.has(cut) == (log.places[drawn].cuts.has(cut) and is_mistimed(cut, log, reported, error))
+    result.has(cut)
+      == (log.remaining.places[drawn].cuts.has(cut) and is_mistimed(cut, log, reported, error))
   }
 
   spoiled = spoiled_outages(log, drawn, joined, reported, error)
@@ -133,7 +127,7 @@ fn mistimed_cuts(
     row.power is :off and not joined.outages.any(outage => outage.from == row.span.from)
   })
 
-  log.places[drawn].cuts.filter(cut => {
+  log.remaining.places[drawn].cuts.filter(cut => {
     spoiled.any(outage => outage.overlaps(cut))
       or unended.any(row => row.span.from < cut.to and cut.from - row.span.from <= error)
   })
@@ -179,13 +173,16 @@ pub fn judge(
 // Joins a meter's rows into records, and sets aside those that can't be used.
 pub fn sift(
   map: Wiring,
-  log: FuseLog,
+  log: TrimmedLog,
   id: MeterId,
   reported: Reported,
   error: ClockError,
 ) -> Sifted {
   claim result.keeps_silence(reported)
-  claim every record in result.usable { joining.is_faithful(log, record, reported, error) }
+  claim every record in result.usable {
+    joining.is_faithful(log.remaining, record, reported, error)
+  }
+
   claim is_complete(result.usable, result.set_aside, map, log, id, reported, error)
   claim is_forgiving(result.usable, map, log, id, reported, error)
   claim starts_afresh(result.usable, result.set_aside, log, reported)
@@ -207,19 +204,19 @@ pub fn sift(
       some(reason) => set_aside.push(SetAside { meter: meter.name, record, reason })
       none => {
         // A record that passes agrees with the places that the meter's rows are true of.
-        proof joining.whole_record_is_faithful(log, record, reported, error)
+        proof joining.whole_record_is_faithful(log.remaining, record, reported, error)
         proof usable_record_fits(log, record, reported, error)
         passed.push(record)
       }
     }
   }
 
-  Sifted { usable: joining.join_power(log, passed, error), set_aside }
+  Sifted { usable: joining.join_power(log.remaining, passed, error), set_aside }
 }
 
 pub fn sift_all(
   map: Wiring,
-  log: FuseLog,
+  log: TrimmedLog,
   reported: Records,
   error: ClockError,
 ) -> SideTable<MeterId, Sifted> {
@@ -241,7 +238,7 @@ pub fn sift_all(
 
 fn diagnose(
   map: Wiring,
-  log: FuseLog,
+  log: TrimmedLog,
   id: MeterId,
   reported: Reported,
   error: ClockError,
@@ -250,12 +247,12 @@ fn diagnose(
   claim result.rests_on(sift(map, log, id, reported, error))
 
   Sifted { usable, set_aside } = sift(map, log, id, reported, error)
-  verdict = judge(map, log, map.drawn_place(id), usable, error)
-  proof right_verdict_is_fair(verdict, map, log, id, usable, reported, error)
+  verdict = judge(map, log.remaining, map.drawn_place(id), usable, error)
+  proof right_verdict_is_fair(verdict, map, log.remaining, id, usable, reported, error)
   Diagnosis { usable, set_aside, verdict }
 }
 
-pub fn survey(map: Wiring, log: FuseLog, reported: Records, error: ClockError) -> Survey {
+pub fn survey(map: Wiring, log: TrimmedLog, reported: Records, error: ClockError) -> Survey {
   claim every id: MeterId {
     if Int(id) < map.meters.size {
       keeps_the_rules(result.meters[id], map, log, id, reported.by_meter[id], error)

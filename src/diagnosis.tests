@@ -3,7 +3,7 @@ import ./samples { log_of, map_text, off, on, records_text }
 // Ann is drawn on W1, behind WEST. Returns her verdict, and why any records were set aside.
 fn ann(operations: [(Str, Int, Int)], reported: [Record], since: Int? = none) -> Text {
   map = wiring.read(map_text)
-  log = log_of(map, operations).since(since.map(samples.start_at))
+  log = TrimmedLog(log_of(map, operations), since.map(samples.start_at))
   all = survey(map, log, records.read(records_text("ann", reported), map), 5m)
   expect all.meters[samples.meter(map, "bob")].verdict is :unchecked
 

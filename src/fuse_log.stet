@@ -9,7 +9,6 @@ import ./agreement { ClockError, Record }
 import ./branches { Branch }
 import ./fuse_operations { Operation }
 import ./spans { Span }
-import ./start_time { StartTime }
 import ./wiring { FuseId, Wiring }
 
 // Each list of operations is in order of opening.
@@ -79,19 +78,9 @@ pub fn Place.operations_around(self, span: Span, error: ClockError) -> List<Oper
   List.filled_by(end - start, n => Operation { fuse: @cut_by[start + n], open: @cuts[start + n] })
 }
 
-// Where a log was cut short.
-pub data Start {
-  time: StartTime,
-  // The operations that opened before that time, in order of closing.
-  left_out: List<Operation>,
-  // The log as it was before they were left out.
-  whole: Frozen<FuseLog>,
-}
-
 pub type FuseLog {
   pub readonly operations: List<Operation>,
   pub readonly places: SideTable<FuseId, Place>,
-  pub readonly start: Start?,
   branches: SideTable<FuseId, Branch>,
   // Every place, each after its feeder.
   top_down: List<FuseId>,
@@ -104,34 +93,6 @@ pub type FuseLog {
   claim is_tree(@places) and has_right_feeders(@places)
   claim every place: FuseId { @top_down.has(place) == (Int(place) < @places.items.size) }
   claim branches.are_of(@branches, @places, @operations)
-  claim are_since(@start, @operations)
-  claim is_rest_of_whole(@start, @places, @operations)
-
-spec fn are_since(start: Start?, operations: [Operation]) -> Bool {
-  if start is some(given) {
-    every operation in operations { given.time.moment <= operation.open.from }
-  }
-}
-
-// The whole log has the same wiring, and its only other operations are those that were left out.
-spec fn is_rest_of_whole(
-  start: Start?,
-  places: SideTable<FuseId, Place>,
-  operations: [Operation],
-) -> Bool {
-  opaque
-  given = start else return true
-  are_wired_alike(given.whole.places, places)
-    and (every operation in operations { given.whole.operations.has(operation) })
-    and (every operation in given.whole.operations {
-      operations.has(operation) or given.left_out.has(operation)
-    })
-    and every later in 0..given.left_out.size {
-      every earlier in 0..later {
-        given.left_out[earlier].open.to <= given.left_out[later].open.to
-      }
-    }
-}
 
 pub spec fn feeds(places: SideTable<FuseId, Place>, fuse: FuseId, place: FuseId) -> Bool {
   places.get(fuse) is some(upstream) and upstream.beyond.has(place)
@@ -331,18 +292,11 @@ fn from_the_top(places: SideTable<FuseId, Place>) -> List<FuseId> {
   ids.sorted_by(id => -places[id].beyond.size)
 }
 
-fn FuseLog.of(
-  take places: SideTable<FuseId, Place>,
-  take operations: List<Operation>,
-  take start: Start?,
-) -> FuseLog {
-  proved require fuse_operations.is_in_order(operations)
-    and is_tree(places)
-    and are_since(start, operations)
-  proved require has_right_feeders(places) and is_rest_of_whole(start, places, operations)
+fn FuseLog.of(take places: SideTable<FuseId, Place>, take operations: List<Operation>) -> FuseLog {
+  proved require fuse_operations.is_in_order(operations) and is_tree(places)
+  proved require has_right_feeders(places)
   proved require every place in places.items { place.cuts.size == 0 }
   claim result.operations == old operations and are_wired_alike(old places, result.places)
-  claim identical(result.start, old start)
 
   spec laid_out = places
   for at, operation in operations {
@@ -366,7 +320,6 @@ fn FuseLog.of(
     top_down: from_the_top(places),
     operations,
     places,
-    start,
   }
 }
 
@@ -386,7 +339,7 @@ pub fn FuseLog.new(map: Wiring, take logged: List<Operation>) -> FuseLog {
     }
   }
 
-  log = FuseLog.of(lay_out(map), fuse_operations.in_order(logged), none)
+  log = FuseLog.of(lay_out(map), fuse_operations.in_order(logged))
   prove every place: FuseId {
     if Int(place) < map.fuses.size {
       are_cuts_of(log.places[place].cuts, map.path(place), old logged)
@@ -407,7 +360,6 @@ fn FuseLog.uncut_places(self) -> SideTable<FuseId, Place> {
   })
 }
 
-// The result has no start, since it's no longer all that remains of a whole log.
 pub fn FuseLog.without(self, dropped: [Operation]) -> FuseLog {
   claim are_wired_alike(@places, result.places)
   claim every operation: Operation {
@@ -416,37 +368,7 @@ pub fn FuseLog.without(self, dropped: [Operation]) -> FuseLog {
 
   is_dropped = Set.of(dropped)
   kept = @operations.filter(operation => not is_dropped.has(operation))
-  FuseLog.of(@uncut_places(), kept, none)
-}
-
-pub spec fn FuseLog.is_since(self, whole: FuseLog, time: StartTime) -> Bool {
-  are_wired_alike(whole.places, @places)
-    and @start is some(start)
-    and start.time == time
-    and start.left_out.size
-      == whole.operations.count(operation => operation.open.from < time.moment)
-    and identical(start.whole.places.items, whole.places.items)
-    and every operation: Operation {
-      @operations.has(operation)
-        == (whole.operations.has(operation) and time.moment <= operation.open.from)
-    }
-}
-
-// Leaves out the operations that opened before the start time, if there is one.
-pub fn FuseLog.since(take self, start_time: StartTime?) -> FuseLog {
-  claim if start_time is some(given) {
-    result.is_since(old self, given)
-  } else {
-    identical(result, old self)
-  }
-
-  time = start_time else return self
-  kept = @operations.filter(operation => operation.open.from >= time.moment)
-  left_out = @operations
-    .filter(operation => operation.open.from < time.moment)
-    .sorted_by(operation => operation.open.to)
-  places = @uncut_places()
-  FuseLog.of(places, kept, Start { time, left_out, whole: Frozen.of(self) })
+  FuseLog.of(@uncut_places(), kept)
 }
 
 // Returns the operations that opened within the clock error of the moment.

@@ -1,4 +1,4 @@
-import ./samples { fuse, log_of, map_text, span, start_at }
+import ./samples { fuse, log_of, map_text, span }
 
 fn places(operations: [(Str, Int, Int)], outage: Span) -> List<Text> {
   map = wiring.read(map_text)
@@ -18,17 +18,6 @@ test "a fuse cuts off every place beyond it" {
   expect log.operations.size == 2
   expect log.places[fuse(map, each("EAST", "TAP"))].cuts == [span(100, 200), span(300, 400)]
   expect log.places[fuse(map, each("MAIN", "WEST"))].cuts == [span(100, 200)]
-}
-
-test "an operation is left out if it opened before the start time, and a repeated one counts once" {
-  map = wiring.read(map_text)
-  whole = log_of(map, [("MAIN", 99, 200), ("EAST", 100, 150), ("MAIN", 99, 200)])
-  log = whole.since(start_at(100))
-  expect log.operations == [Operation { fuse: fuse(map, "EAST"), open: span(100, 150) }]
-  expect log.places[fuse(map, "TAP")].cuts == [span(100, 150)]
-  expect log.start?.left_out.size == 1
-
-  expect whole.since(none).operations == whole.operations and whole.since(none).start is none
 }
 
 test "an outage pairs with the places beyond the fuse" {

@@ -10,6 +10,7 @@ import ./fuse_operations { Operation }
 import ./log_file { Confirmed }
 import ./records { Records, SetAside }
 import ./spans { Span }
+import ./trimmed_log { TrimmedLog }
 import ./wiring { FuseId, MeterId, Wiring }
 
 // The survey's verdicts go by the undisputed operations, so its evidence has to as well.
@@ -129,7 +130,7 @@ fn diagnose(map: Wiring, logs: Logs, id: MeterId, sifted: Sifted, error: ClockEr
 
 pub fn survey(
   map: Wiring,
-  log: FuseLog,
+  log: TrimmedLog,
   confirmed: Confirmed,
   reported: Records,
   error: ClockError,
@@ -148,7 +149,7 @@ pub fn survey(
         result.survey.meters[id],
         diagnosis.sift(map, log, id, reported.by_meter[id], error),
         map,
-        log,
+        log.remaining,
         result.undisputed,
         map.drawn_place(id),
         error,
@@ -162,7 +163,7 @@ pub fn survey(
 
   claim every operation: Operation {
     result.undisputed.operations.has(operation)
-      == (log.operations.has(operation)
+      == (log.remaining.operations.has(operation)
         and not any dispute in result.disputes { dispute.operation == operation })
   }
 
@@ -171,14 +172,14 @@ pub fn survey(
   // The plain survey isn't made first, since a wrong log can give most meters a long list of
   // candidates.
   sifted = diagnosis.sift_all(map, log, reported, error)
-  found = disputes.find(map, log, confirmed, reported, sifted, error)
-  undisputed = log.without(found.map(dispute => dispute.operation))
-  disputed = log.without(undisputed.operations)
+  found = disputes.find(map, log.remaining, confirmed, reported, sifted, error)
+  undisputed = log.remaining.without(found.map(dispute => dispute.operation))
+  disputed = log.remaining.without(undisputed.operations)
   prove if disputed.operations.size > 0 {
     disputed.operations.has(disputed.operations[0]) and found.size > 0
   }
 
-  logs = Logs { whole: log, disputed, undisputed }
+  logs = Logs { whole: log.remaining, disputed, undisputed }
 
   nothing = Diagnosis { usable: [], set_aside: [], verdict: :unchecked }
   var meters = SideTable<MeterId, Diagnosis>.filled(map.meters, nothing)
@@ -189,7 +190,7 @@ pub fn survey(
           meters[done],
           sifted[done],
           map,
-          log,
+          log.remaining,
           undisputed,
           map.drawn_place(done),
           error,
@@ -203,7 +204,7 @@ pub fn survey(
             and diagnosis.is_right(
               before,
               map,
-              log,
+              log.remaining,
               map.drawn_place(done),
               sifted[done].usable,
               error,

@@ -6,12 +6,13 @@ import ./agreement { ClockError }
 import ./checklist
 import ./diagnosis { Survey }
 import ./disputes { Dispute }
-import ./fuse_log { FuseLog, Start }
+import ./fuse_log { FuseLog }
 import ./log_check
 import ./log_file
 import ./records
 import ./rows { BadRow }
 import ./start_time { StartTime }
+import ./trimmed_log { Start, TrimmedLog }
 import ./wiring { Wiring }
 
 // Lists the meters whose outages show that they aren't connected where the map draws them.
@@ -66,14 +67,14 @@ fn print(
 fn run(options: Options) {
   map = load(options.map, text => wiring.read(text))
   file = load(options.fuses, text => log_file.read(text, map, reads_confirmed: options.check_log))
-  log = FuseLog(map, file.operations).since(options.since)
+  log = TrimmedLog(FuseLog(map, file.operations), options.since)
   reported = load(options.meters, text => records.read(text, map))
   if options.check_log {
     checked = log_check.survey(map, log, file.confirmed, reported, options.clock_error)
     print(options, map, checked.undisputed, log.start, checked.survey, checked.disputes)
   } else {
     survey = diagnosis.survey(map, log, reported, options.clock_error)
-    print(options, map, log, log.start, survey, none)
+    print(options, map, log.remaining, log.start, survey, none)
   }
 }
 

@@ -18,7 +18,13 @@ pub spec fn FuseLog.are_alike(self, a: FuseId, b: FuseId, span: Span, error: Clo
   }
 }
 
-proof fn alike_places_agree(log: FuseLog, a: FuseId, b: FuseId, record: Record, error: ClockError) {
+pub proof fn alike_places_agree(
+  log: FuseLog,
+  a: FuseId,
+  b: FuseId,
+  record: Record,
+  error: ClockError,
+) {
   require log.are_alike(a, b, record.span, error)
   claim agreement.agrees(log.places[a].cuts, record, error)
     == agreement.agrees(log.places[b].cuts, record, error)
@@ -37,7 +43,7 @@ fn could_have_begun(operation: Operation, outage: Span, error: ClockError) -> Bo
 }
 
 // The fuse operated near the outage, and is at or beyond one that could have begun it.
-spec fn FuseLog.is_stand_in(self, fuse: FuseId, outage: Span, error: ClockError) -> Bool {
+pub spec fn FuseLog.is_stand_in(self, fuse: FuseId, outage: Span, error: ClockError) -> Bool {
   (any own in @operations {
     own.fuse == fuse and agreement.is_nearby(own.open, outage, error)
   })
@@ -46,7 +52,7 @@ spec fn FuseLog.is_stand_in(self, fuse: FuseId, outage: Span, error: ClockError)
     }
 }
 
-proof fn place_has_stand_in(log: FuseLog, place: FuseId, outage: Span, error: ClockError) {
+pub proof fn place_has_stand_in(log: FuseLog, place: FuseId, outage: Span, error: ClockError) {
   require log.explains_at(place, outage, error)
   claim any last: FuseId {
     log.is_stand_in(last, outage, error)
@@ -70,7 +76,7 @@ proof fn place_has_stand_in(log: FuseLog, place: FuseId, outage: Span, error: Cl
 }
 
 // Returns the fuses at or beyond this one that operated near the span.
-fn FuseLog.operated_beyond(self, fuse: FuseId, span: Span, error: ClockError) -> List<FuseId> {
+pub fn FuseLog.operated_beyond(self, fuse: FuseId, span: Span, error: ClockError) -> List<FuseId> {
   claim every operation in @operations {
     if feeds(@places, fuse, operation.fuse) and agreement.is_nearby(operation.open, span, error) {
       result.has(operation.fuse)
@@ -110,112 +116,6 @@ pub fn FuseLog.explains_anywhere(self, outage: Span, error: ClockError) -> Bool 
 
   record = Record { power: :off, span: outage }
   @stand_ins(outage, error).any(place => @places[place].agrees(record, error))
-}
-
-// The place explains the outage, but only with an operation that was left out.
-pub spec fn FuseLog.only_whole_explains_at(
-  self,
-  place: FuseId,
-  outage: Span,
-  error: ClockError,
-) -> Bool {
-  @start is some(start)
-    and start.whole.explains_at(place, outage, error)
-    and not @explains_at(place, outage, error)
-}
-
-// The fuse operated near the outage, and is at or beyond one whose left-out operation could have
-// had a part in it.
-spec fn Start.is_suspect(self, fuse: FuseId, outage: Span, error: ClockError) -> Bool {
-  (any own in @whole.operations {
-    own.fuse == fuse and agreement.is_nearby(own.open, outage, error)
-  })
-    and any operation in @left_out {
-      agreement.is_nearby(operation.open, outage, error)
-        and not agreement.rules_out(Record { power: :off, span: outage }, operation.open, error)
-        and feeds(@whole.places, operation.fuse, fuse)
-    }
-}
-
-proof fn place_has_suspect(log: FuseLog, place: FuseId, outage: Span, error: ClockError) {
-  require log.only_whole_explains_at(place, outage, error)
-  claim log.start is some(start) and any fuse: FuseId {
-    start.is_suspect(fuse, outage, error) and log.only_whole_explains_at(fuse, outage, error)
-  }
-
-  record = Record { power: :off, span: outage }
-  if log.start is some(start) {
-    place_has_stand_in(start.whole, place, outage, error)
-    prove every fuse: FuseId {
-      if start.whole.is_stand_in(fuse, outage, error)
-          and start.whole.are_alike(place, fuse, outage, error)
-          and start.whole.explains_at(fuse, outage, error) {
-        start.is_suspect(fuse, outage, error) and log.only_whole_explains_at(fuse, outage, error)
-      }
-    } by {
-      alike_places_agree(log, place, fuse, record, error)
-      cuts_are_exact(log, fuse)
-      cuts_are_exact(start.whole, fuse)
-      cuts = start.whole.places[fuse].cuts
-      fewer = log.places[fuse].cuts
-      prove every cut in fewer { cuts.has(cut) }
-      if every cut in cuts {
-        if agreement.is_nearby(cut, outage, error) { fewer.has(cut) }
-      } {
-        agreement.only_nearby_cuts_matter(cuts, fewer, record, error)
-      }
-    }
-  }
-}
-
-fn FuseLog.only_whole_explains_beyond(self, fuse: FuseId, outage: Span, error: ClockError) -> Bool {
-  claim if result {
-    any place: FuseId { @only_whole_explains_at(place, outage, error) }
-  }
-
-  claim if not result and @start is some(start) {
-    every own in start.whole.operations {
-      if feeds(start.whole.places, fuse, own.fuse)
-          and agreement.is_nearby(own.open, outage, error) {
-        not @only_whole_explains_at(own.fuse, outage, error)
-      }
-    }
-  }
-
-  start = @start else return false
-  record = Record { power: :off, span: outage }
-  start.whole.operated_beyond(fuse, outage, error).any(place => {
-    not @places[place].agrees(record, error) and start.whole.places[place].agrees(record, error)
-  })
-}
-
-// A fast clock can put an outage after the start time though its fuse opened before it. With that
-// operation left out, the outage could pair with some other fuse, and rule out its real place.
-pub fn FuseLog.needs_left_out_operation(self, outage: Span, error: ClockError) -> Bool {
-  claim result == any place: FuseId { @only_whole_explains_at(place, outage, error) }
-
-  start = @start else return false
-  record = Record { power: :off, span: outage }
-  prove every place: FuseId {
-    if @only_whole_explains_at(place, outage, error) {
-      any fuse: FuseId {
-        start.is_suspect(fuse, outage, error) and @only_whole_explains_at(fuse, outage, error)
-      }
-    }
-  } by {
-    place_has_suspect(self, place, outage, error)
-  }
-
-  first = start.left_out.partition_point(operation => outage.from - operation.open.to > error)
-  recent = start.left_out[first..]
-  prove every operation in start.left_out {
-    if agreement.is_nearby(operation.open, outage, error) { recent.has(operation) }
-  }
-
-  recent.any(operation => {
-    not agreement.rules_out(record, operation.open, error)
-      and @only_whole_explains_beyond(operation.fuse, outage, error)
-  })
 }
 
 // How a meter's records compare with one place. It takes just one of them to rule the place out.

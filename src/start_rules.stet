@@ -8,10 +8,11 @@ import ./joining
 import ./records { Records, Reported, SetAside }
 import ./spans { Span }
 import ./start_time { StartTime }
+import ./trimmed_log { TrimmedLog }
 import ./truth
 import ./wiring { FuseId, MeterId, TransformerId, Wiring }
 
-spec fn is_old(record: Record, log: FuseLog) -> Bool {
+spec fn is_old(record: Record, log: TrimmedLog) -> Bool {
   log.start is some(start)
     and if record.power is :off {
       record.span.from < start.time.moment
@@ -21,7 +22,7 @@ spec fn is_old(record: Record, log: FuseLog) -> Bool {
 }
 
 // Some place explains the outage, but only with an operation that was left out.
-spec fn may_be_old(outage: Span, log: FuseLog, error: ClockError) -> Bool {
+spec fn may_be_old(outage: Span, log: TrimmedLog, error: ClockError) -> Bool {
   any place: FuseId { log.only_whole_explains_at(place, outage, error) }
 }
 
@@ -29,7 +30,7 @@ spec fn may_be_old(outage: Span, log: FuseLog, error: ClockError) -> Bool {
 spec fn starts_afresh(
   usable: [Record],
   set_aside: [SetAside],
-  log: FuseLog,
+  log: TrimmedLog,
   reported: Reported,
 ) -> Bool {
   (every record in usable { not is_old(record, log) }) and every aside in set_aside {
@@ -41,23 +42,23 @@ spec fn starts_afresh(
 }
 
 // The rows are true of the place by the whole log.
-spec fn must_fit(log: FuseLog, real: FuseId, reported: Reported, error: ClockError) -> Bool {
+spec fn must_fit(log: TrimmedLog, real: FuseId, reported: Reported, error: ClockError) -> Bool {
   opaque
   log.start is some(start)
     and start.whole.places.get(real) is some(whole)
-    and log.places.get(real) is some(place)
+    and log.remaining.places.get(real) is some(place)
     and truth.is_true_of(whole.cuts, reported, error)
     and every cut in place.cuts { whole.cuts.has(cut) }
 }
 
 spec fn fits_where_it_must(
   usable: [Record],
-  log: FuseLog,
+  log: TrimmedLog,
   reported: Reported,
   error: ClockError,
 ) -> Bool {
   every real: FuseId {
-    if must_fit(log, real, reported, error) { agrees_with_all(log, real, usable, error) }
+    if must_fit(log, real, reported, error) { agrees_with_all(log.remaining, real, usable, error) }
   }
 }
 
@@ -65,7 +66,7 @@ spec fn fits_where_it_must(
 spec fn is_fair_from_start(
   verdict: Verdict,
   map: Wiring,
-  log: FuseLog,
+  log: TrimmedLog,
   id: MeterId,
   reported: Reported,
   error: ClockError,
@@ -80,13 +81,18 @@ spec fn is_fair_from_start(
     }
 }
 
-proof fn usable_record_fits(log: FuseLog, record: Record, reported: Reported, error: ClockError) {
+proof fn usable_record_fits(
+  log: TrimmedLog,
+  record: Record,
+  reported: Reported,
+  error: ClockError,
+) {
   require joining.is_as_reported(record, reported) and not is_old(record, log)
   require record.power is :on
     or not (truth.is_left_open(record.span, reported) or may_be_old(record.span, log, error))
   claim every real: FuseId {
     if must_fit(log, real, reported, error) {
-      log.places.get(real) is some(place) and agreement.agrees(place.cuts, record, error)
+      log.remaining.places.get(real) is some(place) and agreement.agrees(place.cuts, record, error)
     }
   } by {
     if log.start is some(start) {
@@ -103,7 +109,7 @@ proof fn usable_record_fits(log: FuseLog, record: Record, reported: Reported, er
 }
 
 proof fn true_place_must_fit(
-  log: FuseLog,
+  log: TrimmedLog,
   whole: FuseLog,
   time: StartTime,
   real: FuseId,
@@ -119,7 +125,7 @@ proof fn true_place_must_fit(
 // it's drawn wrongly, and its real transformer is a candidate.
 pub proof fn start_time_is_fair(
   map: Wiring,
-  log: FuseLog,
+  log: TrimmedLog,
   whole: FuseLog,
   time: StartTime,
   reported: Records,

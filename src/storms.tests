@@ -12,6 +12,7 @@ import ./made_up { Cut, Report, Storm, meter_count }
 import ./model { Answer, Aside, Finding }
 import ./records { Reason, SetAside }
 import ./start_time { StartTime }
+import ./trimmed_log { TrimmedLog }
 import ./wiring
 
 fn as_report(record: Record, tick: Duration) -> Report {
@@ -50,7 +51,7 @@ fn start_of(storm: Storm) -> StartTime? {
 fn program_findings(storm: Storm) -> List<Finding> {
   map = wiring.read(storm.map_text())
   file = log_file.read(storm.log_text(), map, reads_confirmed: false)
-  log = FuseLog(map, file.operations).since(start_of(storm))
+  log = TrimmedLog(FuseLog(map, file.operations), start_of(storm))
   reported = records.read(storm.records_text(), map)
   as_findings(diagnosis.survey(map, log, reported, storm.error * storm.tick), storm.tick)
 }
@@ -154,7 +155,7 @@ fn checked_findings(storm: Storm) -> (List<LogCheck>, List<Finding>) {
   tick = storm.tick
   map = wiring.read(storm.map_text())
   file = log_file.read(storm.log_text(), map, reads_confirmed: true)
-  log = FuseLog(map, file.operations).since(start_of(storm))
+  log = TrimmedLog(FuseLog(map, file.operations), start_of(storm))
   reported = records.read(storm.records_text(), map)
   checked = log_check.survey(map, log, file.confirmed, reported, storm.error * tick)
   (checked.disputes.map(dispute => as_log_check(dispute, tick)), as_findings(checked.survey, tick))

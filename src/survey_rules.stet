@@ -7,6 +7,7 @@ import ./fuse_log { FuseLog }
 import ./joining
 import ./records { Records, Reported, SetAside }
 import ./spans { Span }
+import ./trimmed_log { TrimmedLog }
 import ./truth
 import ./wiring { FuseId, MeterId, Transformer, TransformerId, Wiring }
 
@@ -14,14 +15,14 @@ import ./wiring { FuseId, MeterId, Transformer, TransformerId, Wiring }
 spec fn keeps_the_rules(
   found: Diagnosis,
   map: Wiring,
-  log: FuseLog,
+  log: TrimmedLog,
   id: MeterId,
   reported: Reported,
   error: ClockError,
 ) -> Bool {
   opaque
-  is_sound(found, map, log, id, reported, error)
-    and is_fair(found.verdict, map, log, id, reported, error)
+  is_sound(found, map, log.remaining, id, reported, error)
+    and is_fair(found.verdict, map, log.remaining, id, reported, error)
     and is_complete(found.usable, found.set_aside, map, log, id, reported, error)
     and is_forgiving(found.usable, map, log, id, reported, error)
     and starts_afresh(found.usable, found.set_aside, log, reported)
@@ -150,7 +151,7 @@ spec fn is_complete(
   usable: [Record],
   set_aside: [SetAside],
   map: Wiring,
-  log: FuseLog,
+  log: TrimmedLog,
   id: MeterId,
   reported: Reported,
   error: ClockError,
@@ -172,14 +173,14 @@ spec fn is_complete(
 spec fn is_forgiving(
   usable: [Record],
   map: Wiring,
-  log: FuseLog,
+  log: TrimmedLog,
   id: MeterId,
   reported: Reported,
   error: ClockError,
 ) -> Bool {
   map.meters.get(Int(id)) is some(meter)
     and map.transformers.get(Int(meter.drawn_on)) is some(drawn)
-    and log.places.get(drawn.fuse) is some(place)
+    and log.remaining.places.get(drawn.fuse) is some(place)
     and every cut in place.cuts {
       if is_mistimed(cut, log, reported, error) { joining.shows_no_power(usable, cut, error) }
     }
@@ -188,7 +189,7 @@ spec fn is_forgiving(
 // The reason that's given for setting a record aside is true.
 spec fn is_excused(
   aside: SetAside,
-  log: FuseLog,
+  log: TrimmedLog,
   drawn: FuseId,
   reported: Reported,
   error: ClockError,
@@ -205,10 +206,10 @@ spec fn is_excused(
       reported.unended.has(record) or (is_outage and truth.is_left_open(record.span, reported))
     :contradicted => joining.is_contradicted(record, reported)
     :too_brief => is_outage and is_blink(record.span, error)
-    :unpaired => is_outage and pairs_nowhere(log, record.span, error)
+    :unpaired => is_outage and pairs_nowhere(log.remaining, record.span, error)
     :mistimed => record.power is :on
       and reported.ended.has(record)
-      and log.places.get(drawn) is some(place)
+      and log.remaining.places.get(drawn) is some(place)
       and any cut in place.cuts {
         agreement.rules_out(record, cut, error) and is_mistimed(cut, log, reported, error)
       }
@@ -223,11 +224,11 @@ spec fn pairs_nowhere(log: FuseLog, outage: Span, error: ClockError) -> Bool {
   every place: FuseId { not log.explains_at(place, outage, error) }
 }
 
-spec fn is_spoiled(outage: Span, log: FuseLog, reported: Reported, error: ClockError) -> Bool {
+spec fn is_spoiled(outage: Span, log: TrimmedLog, reported: Reported, error: ClockError) -> Bool {
   opaque
   is_old(Record { power: :off, span: outage }, log)
     or may_be_old(outage, log, error)
-    or pairs_nowhere(log, outage, error)
+    or pairs_nowhere(log.remaining, outage, error)
     or truth.is_left_open(outage, reported)
     or joining.is_contradicted(Record { power: :off, span: outage }, reported)
 }
@@ -240,7 +241,7 @@ spec fn is_earlier_copy(row: Record, reported: Reported) -> Bool {
 
 // The meter lost power during the cut, in an outage that can't be used and is more than a blink, or
 // in a row with no end.
-spec fn is_mistimed(cut: Span, log: FuseLog, reported: Reported, error: ClockError) -> Bool {
+spec fn is_mistimed(cut: Span, log: TrimmedLog, reported: Reported, error: ClockError) -> Bool {
   opaque
   (any outage: Span {
     truth.is_joined_outage(outage, reported)

@@ -1,13 +1,15 @@
 import ./agreement { Power }
 import ./samples { log_of, map_text, off, on, records_text }
+import ./trimmed_log { TrimmedLog }
 
 // Ann is drawn behind WEST, which MAIN feeds. Returns the fuses that she's for and against.
 fn ann(operations: [(Str, Int, Int)], ended: [Record], unended: [(Power, Int)] = []) -> Text {
   map = wiring.read(map_text)
   id = samples.meter(map, "ann")
   reported = records.read(records_text("ann", ended, unended), map).by_meter[id]
-  log = log_of(map, operations)
-  votes = of_meter(map, log, id, reported, diagnosis.sift(map, log, id, reported, 5m), 5m)
+  log = TrimmedLog(log_of(map, operations), none)
+  sifted = diagnosis.sift(map, log, id, reported, 5m)
+  votes = of_meter(map, log.remaining, id, reported, sifted, 5m)
   sides = votes.map(vote => {
     "{if vote.is_for { "for" } else { "against" }} {map.fuses[vote.operation.fuse].name}"
   })
