@@ -6,10 +6,9 @@ import ./agreement { ClockError, Record }
 import ./diagnosis { Survey, Verdict }
 import ./disputes { Dispute, Objection }
 import ./evidence { Clue, Evidence }
-import ./fuse_log { FuseLog }
+import ./field_check { Findings }
 import ./fuse_operations { Operation }
 import ./records { Reason, SetAside }
-import ./trimmed_log { Start }
 import ./wiring { MeterId, TransformerId, Wiring }
 
 // A longer list of candidates is written without their locations, several to a line.
@@ -31,14 +30,8 @@ fn describe_transformer(map: Wiring, id: TransformerId) -> Text {
   "{located(transformer.name, transformer.location)}, behind fuse {map.fuses[transformer.fuse].name}"
 }
 
-fn add_summary(
-  edit page: Text,
-  log: FuseLog,
-  start: Start?,
-  survey: Survey,
-  disputed: [Dispute]?,
-  error: ClockError,
-) {
+fn add_summary(edit page: Text, findings: Findings, error: ClockError) {
+  Findings { log, checked, survey } = findings
   var listed = 0, waiting = 0, consistent = 0, unchecked = 0
   for meter in survey.meters {
     match meter.verdict {
@@ -52,16 +45,15 @@ fn add_summary(
   set_aside = survey.set_aside()
   add_line(edit page, "FIELD CHECK LIST")
   add_line(edit page, "")
-  if start is some(given) { add_line(edit page, "Start time: {given.time.describe()}") }
-  left_out = start?.left_out.size else 0
-  disputed_count = disputed?.size else 0
-  add_line(edit page, "Fuse operations: {log.operations.size + left_out + disputed_count}")
-  if start is not none { add_line(edit page, "  before the start time: {left_out}") }
-  if disputed is not none { add_line(edit page, "  disputed: {disputed_count}") }
+  if log.start is some(start) { add_line(edit page, "Start time: {start.time.describe()}") }
+  left_out = log.start?.left_out.size else 0
+  add_line(edit page, "Fuse operations: {log.remaining.operations.size + left_out}")
+  if log.start is not none { add_line(edit page, "  before the start time: {left_out}") }
+  if checked is some(found) { add_line(edit page, "  disputed: {found.disputes.size}") }
   add_line(edit page, "Clock error allowed: {time.format_duration(error)}")
   add_line(edit page, "Meters: {listed + waiting + consistent + unchecked}")
   add_line(edit page, "  to check in the field: {listed}")
-  if disputed is not none { add_line(edit page, "  waiting on the log: {waiting}") }
+  if checked is not none { add_line(edit page, "  waiting on the log: {waiting}") }
   add_line(edit page, "  with nothing against the map: {consistent}")
   add_line(edit page, "  unchecked, with no usable records: {unchecked}")
   add_line(edit page, "Records set aside: {set_aside.size}")
@@ -165,20 +157,12 @@ fn log_check_entry(map: Wiring, dispute: Dispute) -> Text {
   page
 }
 
-// Passes on one entry at a time, since bad input can put nearly every meter on the list. The log
-// leaves out the operations from before the start, and the disputed ones, which are none if it
-// wasn't checked.
-pub fn write<E>(
-  map: Wiring,
-  log: FuseLog,
-  start: Start?,
-  survey: Survey,
-  disputed: [Dispute]?,
-  error: ClockError,
-  emit: fn(Str) fails E,
-) {
+// Passes on one entry at a time, since bad input can put nearly every meter on the list.
+pub fn write<E>(map: Wiring, findings: Findings, error: ClockError, emit: fn(Str) fails E) {
+  survey = findings.survey
+  log = findings.used_log()
   var page = ""
-  add_summary(edit page, log, start, survey, disputed, error)
+  add_summary(edit page, findings, error)
   emit(page)
 
   // Meters that are drawn near each other are listed together, so that one trip can cover them.
@@ -208,7 +192,7 @@ pub fn write<E>(
     }
   }
 
-  checks = disputed else return
+  checks = findings.checked?.disputes else return
   if not checks.is_empty() { emit("\nLOG CHECKS\n") }
   for dispute in checks { emit(log_check_entry(map, dispute)) }
 }
@@ -223,9 +207,10 @@ fn add_meters(edit page: Text, map: Wiring, survey: Survey, heading: Str, verdic
 }
 
 // Names the meters and the records that the summary only counts.
-pub fn write_details(map: Wiring, survey: Survey, is_log_checked: Bool) -> Text {
+pub fn write_details(map: Wiring, findings: Findings) -> Text {
+  survey = findings.survey
   var page = ""
-  if is_log_checked {
+  if findings.checked is not none {
     add_meters(edit page, map, survey, "WAITING METERS", :waiting)
   }
 

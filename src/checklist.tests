@@ -1,12 +1,13 @@
-import ./samples { log_of, map_text, off, records_text }
-import ./trimmed_log { TrimmedLog }
+import ./field_check { Settings }
+import ./log_file
+import ./samples { log_text, map_text, off, records_text }
 
 fn page(map_rows: Str, operations: [(Str, Int, Int)], reported: Str) -> Text {
   map = wiring.read(map_rows)
-  log = TrimmedLog(log_of(map, operations), none)
-  survey = diagnosis.survey(map, log, records.read(reported, map), 5m)
+  file = log_file.read(log_text(operations), map, reads_confirmed: false)
+  findings = field_check.run(map, file, records.read(reported, map), Settings { clock_error: 5m })
   var text = ""
-  write(map, log.remaining, none, survey, none, 5m, piece => text.add(piece))
+  write(map, findings, 5m, piece => text.add(piece))
   text
 }
 

@@ -13,9 +13,12 @@ import ./spans { Span }
 import ./trimmed_log { TrimmedLog }
 import ./wiring { FuseId, MeterId, Wiring }
 
-// The survey's verdicts go by the undisputed operations, so its evidence has to as well.
-pub data Checked { disputes: List<Dispute>, undisputed: FuseLog, survey: Survey }
+// Each operation of the log that was checked is in a dispute, or else in the undisputed log.
+pub data CheckedLog { disputes: List<Dispute>, undisputed: FuseLog }
 
+pub data Checked { log: CheckedLog, survey: Survey }
+
+// With a start time, the whole log here is all that remains from it.
 data Logs { whole: read FuseLog, disputed: read FuseLog, undisputed: read FuseLog }
 
 fn has_dispute_near(logs: Logs, place: FuseId, outage: Span, error: ClockError) -> Bool {
@@ -150,7 +153,7 @@ pub fn survey(
         diagnosis.sift(map, log, id, reported.by_meter[id], error),
         map,
         log.remaining,
-        result.undisputed,
+        result.log.undisputed,
         map.drawn_place(id),
         error,
       )
@@ -158,13 +161,13 @@ pub fn survey(
   }
 
   claim every meter in result.survey.meters.items {
-    if meter.verdict is :waiting { result.disputes.size > 0 }
+    if meter.verdict is :waiting { result.log.disputes.size > 0 }
   }
 
   claim every operation: Operation {
-    result.undisputed.operations.has(operation)
+    result.log.undisputed.operations.has(operation)
       == (log.remaining.operations.has(operation)
-        and not any dispute in result.disputes { dispute.operation == operation })
+        and not any dispute in result.log.disputes { dispute.operation == operation })
   }
 
   claim result.survey.strays == reported.strays
@@ -221,5 +224,8 @@ pub fn survey(
     meters[id] = diagnose(map, logs, id, sifted[id], error)
   }
 
-  Checked { disputes: found, undisputed, survey: Survey { meters, strays: reported.strays } }
+  Checked {
+    log: CheckedLog { disputes: found, undisputed },
+    survey: Survey { meters, strays: reported.strays },
+  }
 }

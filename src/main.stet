@@ -4,15 +4,11 @@ import cli
 import io
 import ./agreement { ClockError }
 import ./checklist
-import ./diagnosis { Survey }
-import ./disputes { Dispute }
-import ./fuse_log { FuseLog }
-import ./log_check
+import ./field_check { Findings, Settings }
 import ./log_file
 import ./records
 import ./rows { BadRow }
 import ./start_time { StartTime }
-import ./trimmed_log { Start, TrimmedLog }
 import ./wiring { Wiring }
 
 // Lists the meters whose outages show that they aren't connected where the map draws them.
@@ -48,34 +44,22 @@ fn load<T: Owned>(file: cli.File, parse: fn(Str) -> T fails BadRow) -> T {
   }
 }
 
-fn print(
-  options: Options,
-  map: Wiring,
-  log: FuseLog,
-  start: Start?,
-  survey: Survey,
-  disputed: [Dispute]?,
-) {
+fn print(options: Options, map: Wiring, findings: Findings) {
   io.with_stdout(add => {
-    checklist.write(map, log, start, survey, disputed, options.clock_error, text => add(text))
-    if options.details { add(checklist.write_details(map, survey, options.check_log)) }
+    checklist.write(map, findings, options.clock_error, text => add(text))
+    if options.details { add(checklist.write_details(map, findings)) }
   }) catch e {
     fail Failure { problem: :output_lost, message: "the list wasn't written: {e}" }
   }
 }
 
 fn run(options: Options) {
+  Options { clock_error, since, check_log, .. } = options
   map = load(options.map, text => wiring.read(text))
-  file = load(options.fuses, text => log_file.read(text, map, reads_confirmed: options.check_log))
-  log = TrimmedLog(FuseLog(map, file.operations), options.since)
+  file = load(options.fuses, text => log_file.read(text, map, reads_confirmed: check_log))
   reported = load(options.meters, text => records.read(text, map))
-  if options.check_log {
-    checked = log_check.survey(map, log, file.confirmed, reported, options.clock_error)
-    print(options, map, checked.undisputed, log.start, checked.survey, checked.disputes)
-  } else {
-    survey = diagnosis.survey(map, log, reported, options.clock_error)
-    print(options, map, log.remaining, log.start, survey, none)
-  }
+  findings = field_check.run(map, file, reported, Settings { clock_error, since, check_log })
+  print(options, map, findings)
 }
 
 fn main() -> u8 {

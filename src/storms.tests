@@ -4,15 +4,13 @@ import random
 import ./agreement { Record }
 import ./diagnosis { Survey }
 import ./disputes { Dispute }
-import ./fuse_log { FuseLog }
-import ./log_check
+import ./field_check { Findings, Settings }
 import ./log_file
 import ./log_model { LogCheck, Line }
 import ./made_up { Cut, Report, Storm, meter_count }
 import ./model { Answer, Aside, Finding }
 import ./records { Reason, SetAside }
 import ./start_time { StartTime }
-import ./trimmed_log { TrimmedLog }
 import ./wiring
 
 fn as_report(record: Record, tick: Duration) -> Report {
@@ -44,16 +42,18 @@ fn as_findings(survey: Survey, tick: Duration) -> List<Finding> {
   on_map + [Finding { answer: :unchecked, usable: [], set_aside: as_asides(survey.strays, tick) }]
 }
 
-fn start_of(storm: Storm) -> StartTime? {
-  storm.since.map(since => StartTime { moment: Moment.epoch() + since * storm.tick })
+fn run_program(storm: Storm, check_log: Bool) -> Findings {
+  map = wiring.read(storm.map_text())
+  file = log_file.read(storm.log_text(), map, reads_confirmed: check_log)
+  field_check.run(map, file, records.read(storm.records_text(), map), Settings {
+    clock_error: storm.error * storm.tick,
+    since: storm.since.map(since => StartTime { moment: Moment.epoch() + since * storm.tick }),
+    check_log,
+  })
 }
 
 fn program_findings(storm: Storm) -> List<Finding> {
-  map = wiring.read(storm.map_text())
-  file = log_file.read(storm.log_text(), map, reads_confirmed: false)
-  log = TrimmedLog(FuseLog(map, file.operations), start_of(storm))
-  reported = records.read(storm.records_text(), map)
-  as_findings(diagnosis.survey(map, log, reported, storm.error * storm.tick), storm.tick)
+  as_findings(run_program(storm, check_log: false).survey, storm.tick)
 }
 
 test "a correctly drawn meter is never listed, and a listed one's real transformer is named" {
@@ -152,13 +152,10 @@ fn as_log_check(dispute: Dispute, tick: Duration) -> LogCheck {
 
 // What the program finds with --check-log.
 fn checked_findings(storm: Storm) -> (List<LogCheck>, List<Finding>) {
-  tick = storm.tick
-  map = wiring.read(storm.map_text())
-  file = log_file.read(storm.log_text(), map, reads_confirmed: true)
-  log = TrimmedLog(FuseLog(map, file.operations), start_of(storm))
-  reported = records.read(storm.records_text(), map)
-  checked = log_check.survey(map, log, file.confirmed, reported, storm.error * tick)
-  (checked.disputes.map(dispute => as_log_check(dispute, tick)), as_findings(checked.survey, tick))
+  found = run_program(storm, check_log: true)
+  checked = found.checked else panic("the log wasn't checked")
+  checks = checked.disputes.map(dispute => as_log_check(dispute, storm.tick))
+  (checks, as_findings(found.survey, storm.tick))
 }
 
 test "the disputed operations, and the survey without them, match the model" {
