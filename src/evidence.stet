@@ -40,7 +40,7 @@ fn likely_places(
     .filter(place => log.places[place].agrees(Record { power: :off, span: outage }, error))
   fitting = explaining.filter(stand_in => {
     cuts = count_cuts_near(log.places[stand_in], outage, error)
-    log.places[stand_in].beyond.any(place => {
+    log.tree.nodes[stand_in].beyond.any(place => {
       does_fit[place] and count_cuts_near(log.places[place], outage, error) == cuts
     })
   })

@@ -1,13 +1,11 @@
 // The recorded fuse operations, arranged by the places that each one cut off.
-//
-// The outages can't tell apart two transformers that are directly behind the same fuse, so a
-// place is named by that fuse.
 
 part place_search
 
 import ./agreement { ClockError, Record }
 import ./branches { Branch }
 import ./fuse_operations { Operation }
+import ./fuse_tree { FuseTree }
 import ./spans { Span }
 import ./wiring { FuseId, Wiring }
 
@@ -18,10 +16,6 @@ pub type Place {
   // The fuse that made each of the cuts.
   cut_by: List<FuseId> = [],
   longest_cut: Duration = 0s,
-  // This place and all those downstream.
-  pub readonly beyond: List<FuseId> = [],
-  // The next place upstream.
-  feeder: FuseId? = none,
 }
   claim every later in 0..@cuts.size {
     every earlier in 0..later { @cuts[earlier].from <= @cuts[later].from }
@@ -31,7 +25,6 @@ pub type Place {
 // Operations are added in order of opening.
 fn Place.add(edit self, operation: Operation) {
   require if @cuts.last() is some(latest) { latest.from <= operation.open.from }
-  claim @beyond == old @beyond and @feeder == old @feeder
   claim every cut: Span {
     @cuts.has(cut) == ((old @cuts).has(cut) or cut == operation.open)
   }
@@ -79,161 +72,49 @@ pub fn Place.operations_around(self, span: Span, error: ClockError) -> List<Oper
 }
 
 pub type FuseLog {
+  // The logs that are made from this one share its tree.
+  pub readonly tree: Frozen<FuseTree>,
   pub readonly operations: List<Operation>,
   pub readonly places: SideTable<FuseId, Place>,
   branches: SideTable<FuseId, Branch>,
-  // Every place, each after its feeder.
-  top_down: List<FuseId>,
 }
   claim fuse_operations.is_in_order(@operations)
+  claim @places.items.size == @tree.nodes.items.size
   // Each of a place's cuts is a logged operation of a fuse that the place is beyond.
-  claim are_logged(@places.items, @operations)
+  claim are_logged(@tree, @places.items, @operations)
   // And each such operation is one of its cuts.
-  claim are_all_cut(@places, @operations)
-  claim is_tree(@places) and has_right_feeders(@places)
-  claim every place: FuseId { @top_down.has(place) == (Int(place) < @places.items.size) }
-  claim branches.are_of(@branches, @places, @operations)
-
-pub spec fn feeds(places: SideTable<FuseId, Place>, fuse: FuseId, place: FuseId) -> Bool {
-  places.get(fuse) is some(upstream) and upstream.beyond.has(place)
-}
+  claim are_all_cut(@tree, @places, @operations)
+  claim branches.are_of(@branches, @tree, @operations)
 
 pub spec fn is_cut(places: SideTable<FuseId, Place>, place: FuseId, cut: Span) -> Bool {
   places.get(place) is some(there) and there.cuts.has(cut)
 }
 
-spec fn are_all_cut(places: SideTable<FuseId, Place>, operations: [Operation]) -> Bool {
+spec fn are_all_cut(
+  tree: FuseTree,
+  places: SideTable<FuseId, Place>,
+  operations: [Operation],
+) -> Bool {
   opaque
   every operation in operations {
     every place: FuseId {
-      if feeds(places, operation.fuse, place) { is_cut(places, place, operation.open) }
+      if tree.feeds(operation.fuse, place) { is_cut(places, place, operation.open) }
     }
   }
 }
 
-pub spec fn are_in_line(
-  places: SideTable<FuseId, Place>,
-  place: FuseId,
-  feeder: FuseId,
-  other: FuseId,
-) -> Bool {
-  if feeds(places, feeder, place) {
-    Int(place) < places.items.size
-      and (if feeds(places, other, feeder) { feeds(places, other, place) })
-      and if feeds(places, other, place) {
-        feeds(places, other, feeder) or feeds(places, feeder, other)
-      }
-  }
+spec fn is_beyond(tree: FuseTree, position: Int, fuse: FuseId) -> Bool {
+  tree.nodes.get(fuse) is some(upstream) and any id in upstream.beyond { Int(id) == position }
 }
 
-// The limit on its size says that every place has an id.
-spec fn is_tree(places: SideTable<FuseId, Place>) -> Bool {
-  opaque
-  places.items.size <= 1 << 32 and every place: FuseId {
-    every feeder: FuseId {
-      every other: FuseId { are_in_line(places, place, feeder, other) }
-    }
-  }
-}
-
-// A place is fed by its own fuse, and by just the others that its feeder is.
-spec fn has_right_feeders(places: SideTable<FuseId, Place>) -> Bool {
-  opaque
-  every place: FuseId {
-    if places.get(place) is some(there) and there.feeder is some(feeder) {
-      Int(feeder) < places.items.size and every other: FuseId {
-        feeds(places, other, place) == (other == place or feeds(places, other, feeder))
-      }
-    }
-  }
-}
-
-pub spec fn are_wired_alike(a: SideTable<FuseId, Place>, b: SideTable<FuseId, Place>) -> Bool {
-  a.items.size == b.items.size and every place: FuseId {
-    if Int(place) < a.items.size {
-      a[place].beyond == b[place].beyond and a[place].feeder == b[place].feeder
-    }
-  }
-}
-
-spec fn is_beyond(places: [Place], position: Int, fuse: FuseId) -> Bool {
-  places.get(Int(fuse)) is some(upstream) and any id in upstream.beyond { Int(id) == position }
-}
-
-spec fn are_logged(places: [Place], operations: [Operation]) -> Bool {
+spec fn are_logged(tree: FuseTree, places: [Place], operations: [Operation]) -> Bool {
   every position, place in places {
     every cut in place.cuts {
       any operation in operations {
-        operation.open == cut and is_beyond(places, position, operation.fuse)
+        operation.open == cut and is_beyond(tree, position, operation.fuse)
       }
     }
   }
-}
-
-// Returns the places with no cuts yet.
-fn lay_out(map: Wiring) -> SideTable<FuseId, Place> {
-  claim result.items.size == map.fuses.size
-  claim every place in result.items { place.cuts.size == 0 }
-  claim every fuse: FuseId {
-    every place: FuseId {
-      if Int(fuse) < map.fuses.size and Int(place) < map.fuses.size {
-        result[fuse].beyond.has(place) == map.path(place).has(fuse)
-      }
-    }
-  }
-
-  claim is_tree(result) and has_right_feeders(result)
-
-  var places =
-    SideTable<FuseId, Place>.filled_by(map.fuses, fuse => Place { feeder: fuse.upstream })
-  for place: FuseId, _ in map.fuses {
-    invariant every upstream: FuseId {
-      every done: FuseId {
-        if Int(upstream) < map.fuses.size {
-          places[upstream].beyond.has(done) == (Int(done) < place and map.path(done).has(upstream))
-        }
-      }
-    }
-
-    spec before = places
-    path = map.path(place)
-    for at, fuse in path {
-      invariant every upstream: FuseId {
-        every id: FuseId {
-          if Int(upstream) < map.fuses.size {
-            places[upstream].beyond.has(id)
-              == (before[upstream].beyond.has(id) or (id == place and path[..at].has(upstream)))
-          }
-        }
-      }
-
-      places[fuse].beyond.push(place)
-    }
-  }
-
-  prove every place: FuseId {
-    every feeder: FuseId {
-      every other: FuseId { are_in_line(places, place, feeder, other) }
-    }
-  } by {
-    if feeds(places, feeder, place) and Int(other) < map.fuses.size {
-      wiring.feeders_are_in_line(map, map.path(place), map.path(feeder), map.path(other))
-    }
-  }
-
-  prove every place: FuseId {
-    if places.get(place) is some(there) and there.feeder is some(feeder) {
-      Int(feeder) < places.items.size and every other: FuseId {
-        feeds(places, other, place) == (other == place or feeds(places, other, feeder))
-      }
-    }
-  } by {
-    if places[place].feeder is some(feeder) {
-      wiring.path_goes_on_from_feeder(map, map.path(place), map.path(feeder))
-    }
-  }
-
-  places
 }
 
 // The cuts are the operations of these fuses: all of them, and no others.
@@ -259,11 +140,10 @@ proof fn repeats_make_no_difference(
   claim are_cuts_of(cuts, fuses, logged)
 }
 
-fn cut_off(edit places: SideTable<FuseId, Place>, operation: Operation) {
-  claim is_cut_off(old places, places, (old places)[operation.fuse].beyond, operation.open)
+fn cut_off(edit places: SideTable<FuseId, Place>, dark: [FuseId], operation: Operation) {
+  claim is_cut_off(old places, places, dark, operation.open)
 
-  beyond = copy places[operation.fuse].beyond
-  for place in beyond { places[place].add(operation) }
+  for place in dark { places[place].add(operation) }
 }
 
 spec fn is_cut_off(
@@ -274,59 +154,40 @@ spec fn is_cut_off(
 ) -> Bool {
   before.items.size == after.items.size and every place: FuseId {
     if Int(place) < before.items.size {
-      after[place].beyond == before[place].beyond
-        and after[place].feeder == before[place].feeder
-        and every cut: Span {
-          after[place].cuts.has(cut)
-            == (before[place].cuts.has(cut) or (cut == open and dark.has(place)))
-        }
+      every cut: Span {
+        after[place].cuts.has(cut)
+          == (before[place].cuts.has(cut) or (cut == open and dark.has(place)))
+      }
     }
   }
 }
 
-fn from_the_top(places: SideTable<FuseId, Place>) -> List<FuseId> {
-  claim every place: FuseId { result.has(place) == (Int(place) < places.items.size) }
+fn FuseLog.of(take tree: Frozen<FuseTree>, take operations: List<Operation>) -> FuseLog {
+  proved require fuse_operations.is_in_order(operations)
+  claim result.operations == old operations and identical(result.tree, old tree)
 
-  var ids = List<FuseId>()
-  for id, _ in places { ids.push(id) }
-  ids.sorted_by(id => -places[id].beyond.size)
-}
-
-fn FuseLog.of(take places: SideTable<FuseId, Place>, take operations: List<Operation>) -> FuseLog {
-  proved require fuse_operations.is_in_order(operations) and is_tree(places)
-  proved require has_right_feeders(places)
-  proved require every place in places.items { place.cuts.size == 0 }
-  claim result.operations == old operations and are_wired_alike(old places, result.places)
-
-  spec laid_out = places
+  var places = SideTable<FuseId, Place>.filled(tree.nodes.items, Place {})
   for at, operation in operations {
     invariant every place: FuseId {
-      if Int(place) < laid_out.items.size {
-        places[place].beyond == laid_out[place].beyond
-          and places[place].feeder == laid_out[place].feeder
-          and every cut: Span {
-            places[place].cuts.has(cut) == any done in operations[..at] {
-              done.open == cut and is_beyond(laid_out.items, Int(place), done.fuse)
-            }
+      if Int(place) < tree.nodes.items.size {
+        every cut: Span {
+          places[place].cuts.has(cut) == any done in operations[..at] {
+            done.open == cut and is_beyond(tree, Int(place), done.fuse)
           }
+        }
       }
     }
 
-    cut_off(edit places, operation)
+    cut_off(edit places, tree.nodes[operation.fuse].beyond, operation)
   }
 
-  FuseLog {
-    branches: branches.of(places, operations),
-    top_down: from_the_top(places),
-    operations,
-    places,
-  }
+  FuseLog { branches: branches.of(tree, operations), tree, operations, places }
 }
 
 pub proof fn cuts_are_exact(log: FuseLog, place: FuseId) {
   claim every cut: Span {
     is_cut(log.places, place, cut) == any operation in log.operations {
-      operation.open == cut and feeds(log.places, operation.fuse, place)
+      operation.open == cut and log.tree.feeds(operation.fuse, place)
     }
   }
 }
@@ -339,7 +200,7 @@ pub fn FuseLog.new(map: Wiring, take logged: List<Operation>) -> FuseLog {
     }
   }
 
-  log = FuseLog.of(lay_out(map), fuse_operations.in_order(logged))
+  log = FuseLog.of(Frozen.of(FuseTree(map)), fuse_operations.in_order(logged))
   prove every place: FuseId {
     if Int(place) < map.fuses.size {
       are_cuts_of(log.places[place].cuts, map.path(place), old logged)
@@ -353,22 +214,15 @@ pub fn FuseLog.new(map: Wiring, take logged: List<Operation>) -> FuseLog {
   log
 }
 
-fn FuseLog.uncut_places(self) -> SideTable<FuseId, Place> {
-  SideTable<FuseId, Place>.filled_by(@places.items, place => Place {
-    beyond: place.beyond,
-    feeder: place.feeder,
-  })
-}
-
 pub fn FuseLog.without(self, dropped: [Operation]) -> FuseLog {
-  claim are_wired_alike(@places, result.places)
+  claim identical(result.tree, @tree)
   claim every operation: Operation {
     result.operations.has(operation) == (@operations.has(operation) and not dropped.has(operation))
   }
 
   is_dropped = Set.of(dropped)
   kept = @operations.filter(operation => not is_dropped.has(operation))
-  FuseLog.of(@uncut_places(), kept)
+  FuseLog.of(@tree, kept)
 }
 
 // Returns the operations that opened within the clock error of the moment.
@@ -389,20 +243,22 @@ pub spec fn FuseLog.explains_at(self, place: FuseId, outage: Span, error: ClockE
 // Of some operations that cut a place off, there's one whose fuse all of the others feed.
 proof fn one_feeder_is_last(log: FuseLog, place: FuseId, operations: [Operation]) {
   require operations.size > 0
-  require every operation in operations { feeds(log.places, operation.fuse, place) }
+  require every operation in operations { log.tree.feeds(operation.fuse, place) }
   claim any last in operations {
-    every other in operations { feeds(log.places, other.fuse, last.fuse) }
+    every other in operations { log.tree.feeds(other.fuse, last.fuse) }
   }
 
   first = operations[0].fuse
   rest = operations[1..]
-  prove are_in_line(log.places, place, first, first)
+  prove fuse_tree.are_in_line(log.tree.nodes, place, first, first)
   if rest.size > 0 {
     one_feeder_is_last(log, place, rest)
-    if rest.find_where(last => rest.all(other => feeds(log.places, other.fuse, last.fuse)))
+    if rest.find_where(last => rest.all(other => log.tree.feeds(other.fuse, last.fuse)))
         is some(at) {
-      prove are_in_line(log.places, place, first, rest[at].fuse)
-      prove every other in rest { are_in_line(log.places, first, rest[at].fuse, other.fuse) }
+      prove fuse_tree.are_in_line(log.tree.nodes, place, first, rest[at].fuse)
+      prove every other in rest {
+        fuse_tree.are_in_line(log.tree.nodes, first, rest[at].fuse, other.fuse)
+      }
     }
   }
 }

@@ -32,7 +32,7 @@ spec fn may_belong(
     not undisputed.operations.has(operation)
       and agreement.is_nearby(operation.open, record.span, error)
       and any place: FuseId {
-        fuse_log.feeds(log.places, operation.fuse, place)
+        log.tree.feeds(operation.fuse, place)
           and (place == drawn or log.explains_at(place, record.span, error))
       }
   }
@@ -67,8 +67,8 @@ spec fn is_judged_again(
 
 // Each of the whole log's operations is in just one of the other two.
 spec fn Logs.is_split(self) -> Bool {
-  fuse_log.are_wired_alike(@whole.places, @disputed.places)
-    and fuse_log.are_wired_alike(@whole.places, @undisputed.places)
+  identical(@whole.tree, @disputed.tree)
+    and identical(@whole.tree, @undisputed.tree)
     and (every operation in @undisputed.operations { @whole.operations.has(operation) })
     and every operation: Operation {
       @disputed.operations.has(operation)
@@ -78,8 +78,7 @@ spec fn Logs.is_split(self) -> Bool {
 
 spec fn Logs.is_disputed_at(self, place: FuseId, outage: Span, error: ClockError) -> Bool {
   any operation in @disputed.operations {
-    agreement.is_nearby(operation.open, outage, error)
-      and fuse_log.feeds(@whole.places, operation.fuse, place)
+    agreement.is_nearby(operation.open, outage, error) and @whole.tree.feeds(operation.fuse, place)
   }
 }
 

@@ -13,7 +13,7 @@ import ./wiring { FuseId }
 pub spec fn FuseLog.are_alike(self, a: FuseId, b: FuseId, span: Span, error: ClockError) -> Bool {
   Int(a) < @places.items.size and Int(b) < @places.items.size and every operation in @operations {
     if agreement.is_nearby(operation.open, span, error) {
-      feeds(@places, operation.fuse, a) == feeds(@places, operation.fuse, b)
+      @tree.feeds(operation.fuse, a) == @tree.feeds(operation.fuse, b)
     }
   }
 }
@@ -48,7 +48,7 @@ pub spec fn FuseLog.is_stand_in(self, fuse: FuseId, outage: Span, error: ClockEr
     own.fuse == fuse and agreement.is_nearby(own.open, outage, error)
   })
     and any first in @operations {
-      could_have_begun(first, outage, error) and feeds(@places, first.fuse, fuse)
+      could_have_begun(first, outage, error) and @tree.feeds(first.fuse, fuse)
     }
 }
 
@@ -61,14 +61,14 @@ pub proof fn place_has_stand_in(log: FuseLog, place: FuseId, outage: Span, error
   }
 
   near = log.operations.filter(operation => {
-    agreement.is_nearby(operation.open, outage, error) and feeds(log.places, operation.fuse, place)
+    agreement.is_nearby(operation.open, outage, error) and log.tree.feeds(operation.fuse, place)
   })
 
   prove any first in near { could_have_begun(first, outage, error) }
 
   // The last of those fuses before the place has the same cuts near the outage.
   one_feeder_is_last(log, place, near)
-  if near.find_where(operation => near.all(other => feeds(log.places, other.fuse, operation.fuse)))
+  if near.find_where(operation => near.all(other => log.tree.feeds(other.fuse, operation.fuse)))
       is some(at) {
     last = near[at].fuse
     alike_places_agree(log, place, last, Record { power: :off, span: outage }, error)
@@ -78,7 +78,7 @@ pub proof fn place_has_stand_in(log: FuseLog, place: FuseId, outage: Span, error
 // Returns the fuses at or beyond this one that operated near the span.
 pub fn FuseLog.operated_beyond(self, fuse: FuseId, span: Span, error: ClockError) -> List<FuseId> {
   claim every operation in @operations {
-    if feeds(@places, fuse, operation.fuse) and agreement.is_nearby(operation.open, span, error) {
+    if @tree.feeds(fuse, operation.fuse) and agreement.is_nearby(operation.open, span, error) {
       result.has(operation.fuse)
     }
   }
@@ -140,7 +140,7 @@ fn Place.fit(self, records: [Record], error: ClockError) -> Fit {
 proof fn place_follows_feeder(log: FuseLog, place: FuseId, error: ClockError) {
   require Int(place) < log.places.items.size
   claim every record: Record {
-    if log.places[place].feeder is some(feeder)
+    if log.tree.nodes[place].feeder is some(feeder)
         and not (any own in log.operations {
           own.fuse == place and agreement.is_nearby(own.open, record.span, error)
         }) {
@@ -148,7 +148,7 @@ proof fn place_follows_feeder(log: FuseLog, place: FuseId, error: ClockError) {
         == agreement.agrees(log.places[feeder].cuts, record, error)
     }
   } by {
-    if log.places[place].feeder is some(feeder) {
+    if log.tree.nodes[place].feeder is some(feeder) {
       alike_places_agree(log, place, feeder, record, error)
     }
   }
@@ -164,7 +164,7 @@ fn FuseLog.fit_at(
 ) -> Fit {
   proved require Int(place) < @places.items.size
   proved require at_feeder is :unknown
-    or (@places[place].feeder is some(feeder)
+    or (@tree.nodes[place].feeder is some(feeder)
       and @places.get(feeder) is some(there)
       and at_feeder.is_true_of(there.cuts, records.items, error))
   claim result is not :unknown and result.is_true_of(@places[place].cuts, records.items, error)
@@ -213,13 +213,18 @@ pub fn FuseLog.places_that_fit(
 
   indexed = by_time.of(copy records)
   var found = SideTable<FuseId, Fit>.filled(@places.items, :unknown)
-  for at, place in @top_down {
-    invariant every done in @top_down[..at] { found[done] is not :unknown }
+  for at, place in @tree.top_down {
+    invariant every done in @tree.top_down[..at] { found[done] is not :unknown }
     invariant every id: FuseId {
       if @places.get(id) is some(there) { found[id].is_true_of(there.cuts, indexed.items, error) }
     }
 
-    at_feeder: Fit = if @places[place].feeder is some(feeder) { found[feeder] } else { :unknown }
+    at_feeder: Fit = if @tree.nodes[place].feeder is some(feeder) {
+      found[feeder]
+    } else {
+      :unknown
+    }
+
     found[place] = @fit_at(place, at_feeder, indexed, error)
   }
 

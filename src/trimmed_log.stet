@@ -31,7 +31,7 @@ spec fn are_since(start: Start?, operations: [Operation]) -> Bool {
 spec fn is_rest_of_whole(start: Start?, remaining: FuseLog) -> Bool {
   opaque
   given = start else return true
-  fuse_log.are_wired_alike(given.whole.places, remaining.places)
+  identical(given.whole.tree, remaining.tree)
     and (every operation in remaining.operations { given.whole.operations.has(operation) })
     and (every operation in given.whole.operations {
       remaining.operations.has(operation) or given.left_out.has(operation)
@@ -44,7 +44,7 @@ spec fn is_rest_of_whole(start: Start?, remaining: FuseLog) -> Bool {
 }
 
 pub spec fn TrimmedLog.is_since(self, whole: FuseLog, time: StartTime) -> Bool {
-  fuse_log.are_wired_alike(whole.places, @remaining.places)
+  identical(whole.tree, @remaining.tree)
     and @start is some(start)
     and start.time == time
     and start.left_out.size
@@ -102,7 +102,7 @@ spec fn Start.is_suspect(self, fuse: FuseId, outage: Span, error: ClockError) ->
     and any operation in @left_out {
       agreement.is_nearby(operation.open, outage, error)
         and not agreement.rules_out(Record { power: :off, span: outage }, operation.open, error)
-        and fuse_log.feeds(@whole.places, operation.fuse, fuse)
+        and @whole.tree.feeds(operation.fuse, fuse)
     }
 }
 
@@ -149,8 +149,7 @@ fn TrimmedLog.only_whole_explains_beyond(
 
   claim if not result and @start is some(start) {
     every own in start.whole.operations {
-      if fuse_log.feeds(start.whole.places, fuse, own.fuse)
-          and agreement.is_nearby(own.open, outage, error) {
+      if start.whole.tree.feeds(fuse, own.fuse) and agreement.is_nearby(own.open, outage, error) {
         not @only_whole_explains_at(own.fuse, outage, error)
       }
     }
