@@ -1,6 +1,6 @@
 // The recorded fuse operations, arranged by the places that each one cut off.
 
-part place_search
+part fitting_places, stand_ins
 
 import ./agreement { ClockError, Record }
 import ./branches { Branch }
@@ -238,27 +238,4 @@ pub fn FuseLog.opened_near(self, moment: Moment, error: ClockError) -> [Operatio
 
 pub spec fn FuseLog.explains_at(self, place: FuseId, outage: Span, error: ClockError) -> Bool {
   @places.get(place) is some(there) and agreement.explains(there.cuts, outage, error)
-}
-
-// Of some operations that cut a place off, there's one whose fuse all of the others feed.
-proof fn one_feeder_is_last(log: FuseLog, place: FuseId, operations: [Operation]) {
-  require operations.size > 0
-  require every operation in operations { log.tree.feeds(operation.fuse, place) }
-  claim any last in operations {
-    every other in operations { log.tree.feeds(other.fuse, last.fuse) }
-  }
-
-  first = operations[0].fuse
-  rest = operations[1..]
-  prove fuse_tree.are_in_line(log.tree.nodes, place, first, first)
-  if rest.size > 0 {
-    one_feeder_is_last(log, place, rest)
-    if rest.find_where(last => rest.all(other => log.tree.feeds(other.fuse, last.fuse)))
-        is some(at) {
-      prove fuse_tree.are_in_line(log.tree.nodes, place, first, rest[at].fuse)
-      prove every other in rest {
-        fuse_tree.are_in_line(log.tree.nodes, first, rest[at].fuse, other.fuse)
-      }
-    }
-  }
 }

@@ -1,11 +1,12 @@
-// Finds the places that records agree with, without trying every record at every place. A breaker
-// may feed thousands of places, but at any one time most of them see the same operations.
+// Finds the places that could explain an outage, without trying each one. A breaker may feed
+// thousands of places, but at any one time most of them see the same operations, so a few can stand
+// in for the rest.
 
 part of fuse_log
 
 import ./agreement { ClockError, Record }
-import ./by_time { ByTime }
 import ./fuse_operations { Operation }
+import ./fuse_tree
 import ./spans { Span }
 import ./wiring { FuseId }
 
@@ -50,6 +51,29 @@ pub spec fn FuseLog.is_stand_in(self, fuse: FuseId, outage: Span, error: ClockEr
     and any first in @operations {
       could_have_begun(first, outage, error) and @tree.feeds(first.fuse, fuse)
     }
+}
+
+// Of some operations that cut a place off, there's one whose fuse all of the others feed.
+proof fn one_feeder_is_last(log: FuseLog, place: FuseId, operations: [Operation]) {
+  require operations.size > 0
+  require every operation in operations { log.tree.feeds(operation.fuse, place) }
+  claim any last in operations {
+    every other in operations { log.tree.feeds(other.fuse, last.fuse) }
+  }
+
+  first = operations[0].fuse
+  rest = operations[1..]
+  prove fuse_tree.are_in_line(log.tree.nodes, place, first, first)
+  if rest.size > 0 {
+    one_feeder_is_last(log, place, rest)
+    if rest.find_where(last => rest.all(other => log.tree.feeds(other.fuse, last.fuse)))
+        is some(at) {
+      prove fuse_tree.are_in_line(log.tree.nodes, place, first, rest[at].fuse)
+      prove every other in rest {
+        fuse_tree.are_in_line(log.tree.nodes, first, rest[at].fuse, other.fuse)
+      }
+    }
+  }
 }
 
 pub proof fn place_has_stand_in(log: FuseLog, place: FuseId, outage: Span, error: ClockError) {
@@ -116,117 +140,4 @@ pub fn FuseLog.explains_anywhere(self, outage: Span, error: ClockError) -> Bool 
 
   record = Record { power: :off, span: outage }
   @stand_ins(outage, error).any(place => @places[place].agrees(record, error))
-}
-
-// How a meter's records compare with one place. It takes just one of them to rule the place out.
-type Fit = unknown | fits | ruled_out(Record)
-
-spec fn Fit.is_true_of(self, cuts: [Span], records: [Record], error: ClockError) -> Bool {
-  match self {
-    :unknown => true
-    :fits => every record in records { agreement.agrees(cuts, record, error) }
-    :ruled_out(record) => records.has(record) and not agreement.agrees(cuts, record, error)
-  }
-}
-
-fn Place.fit(self, records: [Record], error: ClockError) -> Fit {
-  claim result is not :unknown and result.is_true_of(@cuts, records, error)
-
-  against = records.first_where(record => not @agrees(record, error)) else return :fits
-  :ruled_out(against)
-}
-
-// A place only differs from its feeder over a record that its own fuse operated near.
-proof fn place_follows_feeder(log: FuseLog, place: FuseId, error: ClockError) {
-  require Int(place) < log.places.items.size
-  claim every record: Record {
-    if log.tree.nodes[place].feeder is some(feeder)
-        and not (any own in log.operations {
-          own.fuse == place and agreement.is_nearby(own.open, record.span, error)
-        }) {
-      agreement.agrees(log.places[place].cuts, record, error)
-        == agreement.agrees(log.places[feeder].cuts, record, error)
-    }
-  } by {
-    if log.tree.nodes[place].feeder is some(feeder) {
-      alike_places_agree(log, place, feeder, record, error)
-    }
-  }
-}
-
-// Skips the records whose answer is known from the feeder.
-fn FuseLog.fit_at(
-  self,
-  place: FuseId,
-  at_feeder: Fit,
-  records: ByTime<Record>,
-  error: ClockError,
-) -> Fit {
-  proved require Int(place) < @places.items.size
-  proved require at_feeder is :unknown
-    or (@tree.nodes[place].feeder is some(feeder)
-      and @places.get(feeder) is some(there)
-      and at_feeder.is_true_of(there.cuts, records.items, error))
-  claim result is not :unknown and result.is_true_of(@places[place].cuts, records.items, error)
-
-  proof place_follows_feeder(self, place, error)
-  here = @places[place]
-  branch = @branches[place]
-  prove every own in @operations {
-    if at_feeder is not :unknown and own.fuse == place { branch.items.has(own) }
-  }
-
-  match at_feeder {
-    :fits => {
-      for operation in branch.items {
-        if operation.fuse != place { continue }
-        fit = here.fit(records.around(operation.open, error), error)
-        if fit is not :fits { return fit }
-      }
-
-      :fits
-    }
-    :ruled_out(record) => {
-      could_differ = branch.around(record.span, error).any(operation => operation.fuse == place)
-      if could_differ and here.agrees(record, error) {
-        here.fit(records.items, error)
-      } else {
-        at_feeder
-      }
-    }
-    :unknown => here.fit(records.items, error)
-  }
-}
-
-// Returns, for each place, whether it agrees with all of the records.
-pub fn FuseLog.places_that_fit(
-  self,
-  records: [Record],
-  error: ClockError,
-) -> SideTable<FuseId, Bool> {
-  claim result.items.size == @places.items.size
-  claim every place: FuseId {
-    if @places.get(place) is some(there) {
-      result[place] == every record in records { agreement.agrees(there.cuts, record, error) }
-    }
-  }
-
-  indexed = by_time.of(copy records)
-  var found = SideTable<FuseId, Fit>.filled(@places.items, :unknown)
-  for at, place in @tree.top_down {
-    invariant every done in @tree.top_down[..at] { found[done] is not :unknown }
-    invariant every id: FuseId {
-      if @places.get(id) is some(there) { found[id].is_true_of(there.cuts, indexed.items, error) }
-    }
-
-    at_feeder: Fit = if @tree.nodes[place].feeder is some(feeder) {
-      found[feeder]
-    } else {
-      :unknown
-    }
-
-    found[place] = @fit_at(place, at_feeder, indexed, error)
-  }
-
-  SideTable<FuseId, Bool>.filled_by(found.items, fit => fit is :fits)
 }
