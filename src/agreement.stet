@@ -18,7 +18,8 @@ pub Record is Timed {
   fn time(self) -> Span { @span }
 }
 
-pub fn is_near(a: Moment, b: Moment, error: ClockError) -> Bool { -error <= a - b <= error }
+// Whether they could be one event's times, on the two clocks.
+pub fn could_coincide(a: Moment, b: Moment, error: ClockError) -> Bool { -error <= a - b <= error }
 
 // A blink this short could pass for the start or the end of any operation near it.
 pub fn is_too_brief(outage: Span, error: ClockError) -> Bool { outage.length() <= error * 2 }
@@ -50,8 +51,8 @@ fn is_unbroken(cuts: [Span], outage: Span, error: ClockError) -> Bool {
 
 // Whether the cuts account for the whole outage. In a storm that may take several of them.
 pub fn explains(cuts: [Span], outage: Span, error: ClockError) -> Bool {
-  cuts.any(cut => is_near(cut.from, outage.from, error))
-    and cuts.any(cut => is_near(cut.to, outage.to, error))
+  cuts.any(cut => could_coincide(cut.from, outage.from, error))
+    and cuts.any(cut => could_coincide(cut.to, outage.to, error))
     and not cuts.any(cut => rules_out(Record { power: :off, span: outage }, cut, error))
     and is_unbroken(cuts, outage, error)
 }
@@ -63,20 +64,15 @@ pub fn agrees(cuts: [Span], record: Record, error: ClockError) -> Bool {
   }
 }
 
-// Whether they overlap, or are at most the clock error apart.
-pub fn is_nearby(cut: Span, span: Span, error: ClockError) -> Bool {
+// Whether they overlap, or are at most the clock error apart. This is what README.md calls near.
+pub fn is_near(cut: Span, span: Span, error: ClockError) -> Bool {
   span.from - cut.to <= error and cut.from - span.to <= error
 }
 
-pub proof fn only_nearby_cuts_matter(
-  cuts: [Span],
-  fewer: [Span],
-  record: Record,
-  error: ClockError,
-) {
+pub proof fn only_near_cuts_matter(cuts: [Span], fewer: [Span], record: Record, error: ClockError) {
   require every cut in fewer { cuts.has(cut) }
   require every cut in cuts {
-    if is_nearby(cut, record.span, error) { fewer.has(cut) }
+    if is_near(cut, record.span, error) { fewer.has(cut) }
   }
 
   claim agrees(fewer, record, error) == agrees(cuts, record, error)
@@ -148,7 +144,7 @@ pub proof fn live_place_is_refused(
   claim not agrees(cuts, record, error)
 
   if agrees(cuts, record, error) {
-    if cuts.find_where(cut => is_near(cut.from, record.span.from, error)) is some(first) {
+    if cuts.find_where(cut => could_coincide(cut.from, record.span.from, error)) is some(first) {
       chain_reaches(cuts, record.span, first, moment, error)
     }
   }

@@ -23,7 +23,7 @@ pub fn of<T: Timed + Plain + Equal>(take items: List<T>) -> ByTime<T> {
 // Returns the items within the clock error of the span, and perhaps some earlier ones.
 pub fn ByTime.around(self, span: Span, error: ClockError) -> [T] {
   claim every item in @items {
-    if agreement.is_nearby(item.time(), span, error) { result.has(item) }
+    if agreement.is_near(item.time(), span, error) { result.has(item) }
   }
 
   claim every item in result { @items.has(item) }

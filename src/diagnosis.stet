@@ -97,7 +97,7 @@ fn spoiled_outages(
   var spoiled = List<Span>()
   for at, span in joined.outages {
     if agreement.is_too_brief(span, error) { continue }
-    if joined.is_disputed[at]
+    if joined.is_contradicted[at]
         or why_outage_is_unusable(log, drawn, reported.unended, span, error) is not none {
       spoiled.push(span)
     }

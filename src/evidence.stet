@@ -23,7 +23,7 @@ pub data Evidence {
 
 fn count_cuts_near(place: Place, span: Span, error: ClockError) -> Int {
   place.operations_around(span, error)
-    .count(operation => agreement.is_nearby(operation.open, span, error))
+    .count(operation => agreement.is_near(operation.open, span, error))
 }
 
 // In a storm, far-off fuses match an outage by chance. They're left out once the meter's other

@@ -32,7 +32,7 @@ proof fn place_follows_feeder(log: FuseLog, place: FuseId, error: ClockError) {
   claim every record: Record {
     if log.tree.nodes[place].feeder is some(feeder)
         and not (any own in log.operations {
-          own.fuse == place and agreement.is_nearby(own.open, record.span, error)
+          own.fuse == place and agreement.is_near(own.open, record.span, error)
         }) {
       agreement.agrees(log.places[place].cuts, record, error)
         == agreement.agrees(log.places[feeder].cuts, record, error)

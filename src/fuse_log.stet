@@ -38,7 +38,7 @@ fn Place.add(edit self, operation: Operation) {
 fn Place.cuts_around(self, span: Span, error: ClockError) -> (Int, Int) {
   claim 0 <= result.0 <= result.1 <= @cuts.size
   claim every at, cut in @cuts {
-    if agreement.is_nearby(cut, span, error) { result.0 <= at < result.1 }
+    if agreement.is_near(cut, span, error) { result.0 <= at < result.1 }
   }
 
   end = @cuts.partition_point(cut => cut.from - span.to <= error)
@@ -53,15 +53,15 @@ pub fn Place.agrees(self, record: Record, error: ClockError) -> Bool {
   (start, end) = @cuts_around(record.span, error)
 
   // A cut that's further off than the clock error can neither explain a record nor contradict it.
-  proof agreement.only_nearby_cuts_matter(@cuts, @cuts[start..end], record, error)
+  proof agreement.only_near_cuts_matter(@cuts, @cuts[start..end], record, error)
   agreement.agrees(@cuts[start..end], record, error)
 }
 
 pub fn Place.is_cut_near(self, span: Span, error: ClockError) -> Bool {
-  claim result == any cut in @cuts { agreement.is_nearby(cut, span, error) }
+  claim result == any cut in @cuts { agreement.is_near(cut, span, error) }
 
   (start, end) = @cuts_around(span, error)
-  @cuts[start..end].any(cut => agreement.is_nearby(cut, span, error))
+  @cuts[start..end].any(cut => agreement.is_near(cut, span, error))
 }
 
 // Returns the operations that cut this place off within the clock error of the span, and perhaps
@@ -226,9 +226,9 @@ pub fn FuseLog.without(self, dropped: [Operation]) -> FuseLog {
 }
 
 // Returns the operations that opened within the clock error of the moment.
-pub fn FuseLog.opened_near(self, moment: Moment, error: ClockError) -> [Operation] {
+pub fn FuseLog.opened_about(self, moment: Moment, error: ClockError) -> [Operation] {
   claim every operation in @operations {
-    if agreement.is_near(operation.open.from, moment, error) { result.has(operation) }
+    if agreement.could_coincide(operation.open.from, moment, error) { result.has(operation) }
   }
 
   first = @operations.partition_point(operation => moment - operation.open.from > error)

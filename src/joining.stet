@@ -71,7 +71,7 @@ fn could_hide_blink(log: FuseLog, first: Span, second: Span, error: ClockError) 
   }
 
   both = Span { ..first, to: max(first.to, second.to) }
-  log.opened_near(first.to, error).any(operation => {
+  log.opened_about(first.to, error).any(operation => {
     shows_power(both, operation.open, error)
       and not shows_power(first, operation.open, error)
       and not shows_power(second, operation.open, error)
@@ -185,12 +185,12 @@ fn short_gaps(reported: Reported) -> List<Span> {
 
   ended = spans_of(reported.ended, :off)
   starting = ended + spans_of(reported.unended, :off)
-  near = spans.gaps_before(starting, ended, max_gap)
+  short = spans.gaps_before(starting, ended, max_gap)
 
   prove every from: Moment {
     every to: Moment {
       if truth.is_short_gap(from, to, reported) {
-        any gap in near { gap.from == from and gap.to == to }
+        any gap in short { gap.from == from and gap.to == to }
       }
     }
   } by {
@@ -199,7 +199,7 @@ fn short_gaps(reported: Reported) -> List<Span> {
   }
 
   // An unended `off` row in the gap doesn't keep the outage from being judged whole.
-  spans.clear_of(near, reported.ended.map(row => row.span) + spans_of(reported.unended, :on))
+  spans.clear_of(short, reported.ended.map(row => row.span) + spans_of(reported.unended, :on))
 }
 
 spec fn has_every_outage(outages: [Span], reported: Reported) -> Bool {
@@ -324,16 +324,16 @@ pub data Reconciled {
   set_aside: List<SetAside>,
   // Each of the meter's outages, and whether it was set aside as contradicted.
   outages: List<Span>,
-  is_disputed: List<Bool>,
+  is_contradicted: List<Bool>,
 }
 
 // It has all of the outages that the rows describe and no others, and says which are contradicted.
 pub spec fn lists_outages(joined: Reconciled, reported: Reported) -> Bool {
   opaque
-  joined.is_disputed.size == joined.outages.size
+  joined.is_contradicted.size == joined.outages.size
     and (every at, span in joined.outages {
       truth.is_joined_outage(span, reported)
-        and joined.is_disputed[at] == is_contradicted(Record { power: :off, span }, reported)
+        and joined.is_contradicted[at] == is_contradicted(Record { power: :off, span }, reported)
     })
     and has_every_outage(joined.outages, reported)
 }
@@ -360,7 +360,7 @@ pub fn reconcile(meter: Str, reported: Reported) -> Reconciled {
 
   outages = join_outages(reported)
   unended_outages = unended_starts(reported)
-  is_disputed = overlapped_by_power(outages, reported)
+  has_power = overlapped_by_power(outages, reported)
 
   var kept = List<Record>()
   var set_aside = reported.unended.map(record => SetAside { meter, record, reason: :no_end })
@@ -372,7 +372,7 @@ pub fn reconcile(meter: Str, reported: Reported) -> Reconciled {
     }
 
     record = Record { power: :off, span }
-    if is_disputed[at] {
+    if has_power[at] {
       set_aside.push(SetAside { meter, record, reason: :contradicted })
     } else {
       kept.push(record)
@@ -392,5 +392,5 @@ pub fn reconcile(meter: Str, reported: Reported) -> Reconciled {
     }
   }
 
-  Reconciled { kept, set_aside, outages: outages.spans, is_disputed }
+  Reconciled { kept, set_aside, outages: outages.spans, is_contradicted: has_power }
 }

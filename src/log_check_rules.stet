@@ -30,7 +30,7 @@ spec fn may_belong(
   opaque
   record.power is :off and any operation in log.operations {
     not undisputed.operations.has(operation)
-      and agreement.is_nearby(operation.open, record.span, error)
+      and agreement.is_near(operation.open, record.span, error)
       and any place: FuseId {
         log.tree.feeds(operation.fuse, place)
           and (place == drawn or log.explains_at(place, record.span, error))
@@ -78,7 +78,7 @@ spec fn Logs.is_split(self) -> Bool {
 
 spec fn Logs.is_disputed_at(self, place: FuseId, outage: Span, error: ClockError) -> Bool {
   any operation in @disputed.operations {
-    agreement.is_nearby(operation.open, outage, error) and @whole.tree.feeds(operation.fuse, place)
+    agreement.is_near(operation.open, outage, error) and @whole.tree.feeds(operation.fuse, place)
   }
 }
 
@@ -103,7 +103,7 @@ proof fn kept_record_agrees(
   if record.power is :off {
     // Since the outage agrees here, a disputed cut near it would have set it aside.
     prove logs.whole.explains_at(place, record.span, error)
-    agreement.only_nearby_cuts_matter(cuts, fewer, record, error)
+    agreement.only_near_cuts_matter(cuts, fewer, record, error)
   }
 }
 
@@ -116,6 +116,6 @@ proof fn no_dispute_changes_nothing(logs: Logs, drawn: FuseId, record: Record, e
   }
 
   if logs.undisputed.places.get(drawn) is some(there) {
-    agreement.only_nearby_cuts_matter(logs.whole.places[drawn].cuts, there.cuts, record, error)
+    agreement.only_near_cuts_matter(logs.whole.places[drawn].cuts, there.cuts, record, error)
   }
 }

@@ -141,8 +141,8 @@ fn Storm.add_rows(edit self, edit rng: Rng, meter: Int, reports: [Report], max_g
   rng.shuffle(edit @rows)
 }
 
-// Cuts each ended `off` row in two with up to a second missing, unless an `on` row is there.
-pub fn Storm.with_outages_cut(self, edit rng: Rng) -> Storm {
+// Splits each ended `off` row in two with up to a second missing, unless an `on` row is there.
+pub fn Storm.with_outages_split(self, edit rng: Rng) -> Storm {
   var rows = List<Row>()
   for row in @rows {
     stop = rng.between(row.report.from, row.report.to)

@@ -145,7 +145,7 @@ pub fn finding(whole: Storm, meter: Int) -> Finding {
       or went_dark.any(row => cut.from - storm.error <= row.from < cut.to)
   })
 
-  var undisputed = List<Report>()
+  var usable_power = List<Report>()
   for report in powered.sorted() {
     if storm.since is some(since) and report.to <= since {
       set_aside.push(Aside { report, reason: :before_start })
@@ -154,11 +154,11 @@ pub fn finding(whole: Storm, meter: Int) -> Finding {
     } else if not agrees(mistimed, report, storm.error) {
       set_aside.push(Aside { report, reason: :mistimed })
     } else {
-      undisputed.push(report)
+      usable_power.push(report)
     }
   }
 
-  usable.append(join_power(storm, undisputed))
+  usable.append(join_power(storm, usable_power))
   answer = answer_for(storm, drawn, usable)
   Finding { answer, usable: usable.sorted(), set_aside: in_order(set_aside) }
 }

@@ -13,7 +13,7 @@ import ./wiring { FuseId }
 // Each operation near the span cut off both places, or neither.
 pub spec fn FuseLog.are_alike(self, a: FuseId, b: FuseId, span: Span, error: ClockError) -> Bool {
   Int(a) < @places.items.size and Int(b) < @places.items.size and every operation in @operations {
-    if agreement.is_nearby(operation.open, span, error) {
+    if agreement.is_near(operation.open, span, error) {
       @tree.feeds(operation.fuse, a) == @tree.feeds(operation.fuse, b)
     }
   }
@@ -32,21 +32,21 @@ pub proof fn alike_places_agree(
 
   cuts_are_exact(log, a)
   cuts_are_exact(log, b)
-  near = log.places[a].cuts.filter(cut => agreement.is_nearby(cut, record.span, error))
-  agreement.only_nearby_cuts_matter(log.places[a].cuts, near, record, error)
-  agreement.only_nearby_cuts_matter(log.places[b].cuts, near, record, error)
+  near = log.places[a].cuts.filter(cut => agreement.is_near(cut, record.span, error))
+  agreement.only_near_cuts_matter(log.places[a].cuts, near, record, error)
+  agreement.only_near_cuts_matter(log.places[b].cuts, near, record, error)
 }
 
 // A place can only explain an outage if it's beyond such an operation's fuse.
 fn could_have_begun(operation: Operation, outage: Span, error: ClockError) -> Bool {
-  agreement.is_near(operation.open.from, outage.from, error)
+  agreement.could_coincide(operation.open.from, outage.from, error)
     and not agreement.rules_out(Record { power: :off, span: outage }, operation.open, error)
 }
 
 // The fuse operated near the outage, and is at or beyond one that could have begun it.
 pub spec fn FuseLog.is_stand_in(self, fuse: FuseId, outage: Span, error: ClockError) -> Bool {
   (any own in @operations {
-    own.fuse == fuse and agreement.is_nearby(own.open, outage, error)
+    own.fuse == fuse and agreement.is_near(own.open, outage, error)
   })
     and any first in @operations {
       could_have_begun(first, outage, error) and @tree.feeds(first.fuse, fuse)
@@ -85,7 +85,7 @@ pub proof fn place_has_stand_in(log: FuseLog, place: FuseId, outage: Span, error
   }
 
   near = log.operations.filter(operation => {
-    agreement.is_nearby(operation.open, outage, error) and log.tree.feeds(operation.fuse, place)
+    agreement.is_near(operation.open, outage, error) and log.tree.feeds(operation.fuse, place)
   })
 
   prove any first in near { could_have_begun(first, outage, error) }
@@ -102,13 +102,13 @@ pub proof fn place_has_stand_in(log: FuseLog, place: FuseId, outage: Span, error
 // Returns the fuses at or beyond this one that operated near the span.
 pub fn FuseLog.operated_beyond(self, fuse: FuseId, span: Span, error: ClockError) -> List<FuseId> {
   claim every operation in @operations {
-    if @tree.feeds(fuse, operation.fuse) and agreement.is_nearby(operation.open, span, error) {
+    if @tree.feeds(fuse, operation.fuse) and agreement.is_near(operation.open, span, error) {
       result.has(operation.fuse)
     }
   }
 
   @branches[fuse].around(span, error).filter_map(operation => {
-    if agreement.is_nearby(operation.open, span, error) { operation.fuse } else { none }
+    if agreement.is_near(operation.open, span, error) { operation.fuse } else { none }
   })
 }
 
@@ -125,7 +125,7 @@ pub fn FuseLog.stand_ins(self, outage: Span, error: ClockError) -> List<FuseId> 
     place_has_stand_in(self, place, outage, error)
   }
 
-  found = @opened_near(outage.from, error)
+  found = @opened_about(outage.from, error)
     .filter(first => could_have_begun(first, outage, error))
     .flat_map(first => @operated_beyond(first.fuse, outage, error))
   prove every fuse: FuseId {

@@ -75,13 +75,13 @@ test "a correctly drawn meter is never listed, and a listed one's real transform
   expect listed > 600
 }
 
-test "that holds for outages that are cut too, if the clock error has a second to spare" {
+test "that holds for outages that are split too, if the clock error has a second to spare" {
   set_time_limit(120s)
   tick = each(1s, 500ms)
   var rng = random.new(4), listed = 0
   for _ in 0..1000 {
     (whole, really_on) = made_up.honest_storm(edit rng, tick)
-    storm = Storm { ..whole.with_outages_cut(edit rng), error: whole.error + whole.second() }
+    storm = Storm { ..whole.with_outages_split(edit rng), error: whole.error + whole.second() }
     findings = program_findings(storm)
     for meter, real in really_on {
       if findings[meter].answer is :elsewhere(candidates) {
@@ -94,16 +94,16 @@ test "that holds for outages that are cut too, if the clock error has a second t
   expect listed > 200
 }
 
-test "cutting up to a second out of an outage's rows changes nothing that's found" {
+test "splitting an outage's rows, with up to a second missing, changes nothing that's found" {
   set_time_limit(120s)
   tick = each(1s, 500ms)
   var rng = random.new(5)
   for _ in 0..1000 {
     storm = made_up.wild_storm(edit rng, tick)
-    cut = storm.with_outages_cut(edit rng)
+    split = storm.with_outages_split(edit rng)
 
     // The rows of a meter that isn't on the map are never joined.
-    expect program_findings(cut)[..meter_count] == program_findings(storm)[..meter_count]
+    expect program_findings(split)[..meter_count] == program_findings(storm)[..meter_count]
   }
 }
 
@@ -205,15 +205,15 @@ test "checking the log lists nobody new and drops no candidate, and those that i
   expect waiting > 1000 and widened > 100 and untouched > 1000
 }
 
-test "cutting an outage's rows changes nothing that checking the log finds either" {
+test "splitting an outage's rows changes nothing that checking the log finds either" {
   set_time_limit(120s)
   var rng = random.new(8)
   for _ in 0..500 {
     storm = made_up.mislogged_storm(edit rng, 500ms)
     (checks, findings) = checked_findings(storm)
-    (cut_checks, cut_findings) = checked_findings(storm.with_outages_cut(edit rng))
+    (split_checks, split_findings) = checked_findings(storm.with_outages_split(edit rng))
     on_map = storm.drawn_on.size
-    expect cut_checks == checks and cut_findings[..on_map] == findings[..on_map]
+    expect split_checks == checks and split_findings[..on_map] == findings[..on_map]
   }
 }
 
@@ -250,13 +250,13 @@ test "so do the disputed operations from a start time, and the survey without th
   expect disputed > 100
 }
 
-test "cutting an outage's rows changes nothing, even if the start time is between the pieces" {
+test "splitting an outage's rows changes nothing, even if the start time is between the pieces" {
   set_time_limit(120s)
   var rng = random.new(12)
   for _ in 0..1000 {
     storm = made_up.wild_storm(edit rng, 500ms).with_start(edit rng)
-    cut = storm.with_outages_cut(edit rng)
-    expect program_findings(cut)[..meter_count] == program_findings(storm)[..meter_count]
+    split = storm.with_outages_split(edit rng)
+    expect program_findings(split)[..meter_count] == program_findings(storm)[..meter_count]
   }
 }
 

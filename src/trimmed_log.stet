@@ -97,10 +97,10 @@ pub spec fn TrimmedLog.only_whole_explains_at(
 // had a part in it.
 spec fn Start.is_suspect(self, fuse: FuseId, outage: Span, error: ClockError) -> Bool {
   (any own in @whole.operations {
-    own.fuse == fuse and agreement.is_nearby(own.open, outage, error)
+    own.fuse == fuse and agreement.is_near(own.open, outage, error)
   })
     and any operation in @left_out {
-      agreement.is_nearby(operation.open, outage, error)
+      agreement.is_near(operation.open, outage, error)
         and not agreement.rules_out(Record { power: :off, span: outage }, operation.open, error)
         and @whole.tree.feeds(operation.fuse, fuse)
     }
@@ -129,9 +129,9 @@ proof fn place_has_suspect(log: TrimmedLog, place: FuseId, outage: Span, error: 
       fewer = log.remaining.places[fuse].cuts
       prove every cut in fewer { cuts.has(cut) }
       if every cut in cuts {
-        if agreement.is_nearby(cut, outage, error) { fewer.has(cut) }
+        if agreement.is_near(cut, outage, error) { fewer.has(cut) }
       } {
-        agreement.only_nearby_cuts_matter(cuts, fewer, record, error)
+        agreement.only_near_cuts_matter(cuts, fewer, record, error)
       }
     }
   }
@@ -149,7 +149,7 @@ fn TrimmedLog.only_whole_explains_beyond(
 
   claim if not result and @start is some(start) {
     every own in start.whole.operations {
-      if start.whole.tree.feeds(fuse, own.fuse) and agreement.is_nearby(own.open, outage, error) {
+      if start.whole.tree.feeds(fuse, own.fuse) and agreement.is_near(own.open, outage, error) {
         not @only_whole_explains_at(own.fuse, outage, error)
       }
     }
@@ -183,7 +183,7 @@ pub fn TrimmedLog.needs_left_out_operation(self, outage: Span, error: ClockError
   first = start.left_out.partition_point(operation => outage.from - operation.open.to > error)
   recent = start.left_out[first..]
   prove every operation in start.left_out {
-    if agreement.is_nearby(operation.open, outage, error) { recent.has(operation) }
+    if agreement.is_near(operation.open, outage, error) { recent.has(operation) }
   }
 
   recent.any(operation => {

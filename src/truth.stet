@@ -103,7 +103,7 @@ pub proof fn rounded_blink_is_true(before: Span, blink: Span, after: Span, error
 }
 
 // So does one whose export stops an outage at 23:59:59, and goes on with it at 00:00:00.
-pub proof fn cut_outage_is_true(before: Span, after: Span, error: ClockError) {
+pub proof fn split_outage_is_true(before: Span, after: Span, error: ClockError) {
   require 0s < after.from - before.to <= 1s
   claim is_true_of(
     [Span { from: before.from, to: after.to }],

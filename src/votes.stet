@@ -15,7 +15,7 @@ pub data Vote { operation: Operation, is_for: Bool, meter: MeterId, record: Reco
 // them.
 pub spec fn Vote.rests_on(self, reported: Reported, error: ClockError) -> Bool {
   opaque
-  agreement.is_nearby(@operation.open, @record.span, error)
+  agreement.is_near(@operation.open, @record.span, error)
     and joining.keeps_silence(@record, reported)
 }
 
@@ -39,8 +39,8 @@ fn still_counts(aside: SetAside, unended: [Record]) -> Bool {
 
 // Returns the operations, of any fuse, that opened as the outage began and closed as it ended.
 fn matching(log: FuseLog, outage: Span, error: ClockError) -> List<Operation> {
-  log.opened_near(outage.from, error)
-    .filter(operation => agreement.is_near(operation.open.to, outage.to, error))
+  log.opened_about(outage.from, error)
+    .filter(operation => agreement.could_coincide(operation.open.to, outage.to, error))
 }
 
 // A blink as a fuse opens, or an outage that ends just before, says nothing of that operation.
@@ -58,14 +58,14 @@ fn of_record(
   claim every vote in result {
     vote.meter == meter
       and vote.record == record
-      and agreement.is_nearby(vote.operation.open, record.span, error)
+      and agreement.is_near(vote.operation.open, record.span, error)
       and vote.is_borne_out(error)
   }
 
   span = record.span
   is_for = log.places[drawn].agrees(record, error)
   near = log.places[drawn].operations_around(span, error)
-    .filter(operation => agreement.is_nearby(operation.open, span, error))
+    .filter(operation => agreement.is_near(operation.open, span, error))
   operations: List<Operation> = match record.power {
     :on => near.filter(operation => agreement.rules_out(record, operation.open, error))
     :off if is_for => near.filter(operation => lasts_through(span, operation.open, error))
