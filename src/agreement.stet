@@ -1,7 +1,8 @@
 // Decides whether one of a meter's records could have been made at a given place.
 //
 // A place is described by its `cuts`: the times that any fuse between it and the substation was
-// open, in any order. Cuts are on the fuse log's clock, and records are on the meter's.
+// open, in any order. They may be given as the operations themselves. Cuts are on the fuse log's
+// clock, and records are on the meter's.
 
 import ./by_time { Timed }
 import ./spans { Span }
@@ -42,25 +43,27 @@ pub fn rules_out(record: Record, cut: Span, error: ClockError) -> Bool {
 
 // Whether each cut that ends partway through the outage has another to take over from it. The end
 // of one and the start of the next may each be out by the error.
-fn is_unbroken(cuts: [Span], outage: Span, error: ClockError) -> Bool {
+fn is_unbroken(cuts: [any Timed], outage: Span, error: ClockError) -> Bool {
   cuts.all(cut => {
-    ends_partway = outage.from - cut.to <= error and outage.to - cut.to > error
-    not ends_partway or cuts.any(next => next.to > cut.to and next.from - cut.to <= error * 2)
+    end = cut.time().to
+    ends_partway = outage.from - end <= error and outage.to - end > error
+    not ends_partway
+      or cuts.any(next => next.time().to > end and next.time().from - end <= error * 2)
   })
 }
 
 // Whether the cuts account for the whole outage. In a storm that may take several of them.
-pub fn explains(cuts: [Span], outage: Span, error: ClockError) -> Bool {
-  cuts.any(cut => could_coincide(cut.from, outage.from, error))
-    and cuts.any(cut => could_coincide(cut.to, outage.to, error))
-    and not cuts.any(cut => rules_out(Record { power: :off, span: outage }, cut, error))
+pub fn explains(cuts: [any Timed], outage: Span, error: ClockError) -> Bool {
+  cuts.any(cut => could_coincide(cut.time().from, outage.from, error))
+    and cuts.any(cut => could_coincide(cut.time().to, outage.to, error))
+    and not cuts.any(cut => rules_out(Record { power: :off, span: outage }, cut.time(), error))
     and is_unbroken(cuts, outage, error)
 }
 
-pub fn agrees(cuts: [Span], record: Record, error: ClockError) -> Bool {
+pub fn agrees(cuts: [any Timed], record: Record, error: ClockError) -> Bool {
   match record.power {
     :off => explains(cuts, record.span, error)
-    :on => not cuts.any(cut => rules_out(record, cut, error))
+    :on => not cuts.any(cut => rules_out(record, cut.time(), error))
   }
 }
 

@@ -13,8 +13,9 @@ test "with no clock error the times have to be exact" {
 }
 
 test "a place that was never cut off explains no outage" {
-  expect not agrees([], off(100, 200), 5m)
-  expect agrees([], on(100, 200), 5m)
+  cuts = List<Span>()
+  expect not agrees(cuts, off(100, 200), 5m)
+  expect agrees(cuts, on(100, 200), 5m)
 }
 
 test "overlapping cuts make one long outage" {

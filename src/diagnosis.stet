@@ -119,7 +119,7 @@ fn mistimed_cuts(
   proved require joining.lists_outages(joined, reported)
   claim every cut: Span {
     result.has(cut)
-      == (log.remaining.places[drawn].cuts.has(cut) and is_mistimed(cut, log, reported, error))
+      == (log.remaining.places[drawn].cuts().has(cut) and is_mistimed(cut, log, reported, error))
   }
 
   spoiled = spoiled_outages(log, drawn, joined, reported, error)
@@ -127,10 +127,13 @@ fn mistimed_cuts(
     row.power is :off and not joined.outages.any(outage => outage.from == row.span.from)
   })
 
-  log.remaining.places[drawn].cuts.filter(cut => {
+  in_doubt = log.remaining.places[drawn].operations.items.filter(operation => {
+    cut = operation.open
     spoiled.any(outage => outage.overlaps(cut))
       or unended.any(row => row.span.from < cut.to and cut.from - row.span.from <= error)
   })
+
+  in_doubt.map(operation => operation.open)
 }
 
 pub fn fits(log: FuseLog, place: FuseId, usable: [Record], error: ClockError) -> Bool {

@@ -1,7 +1,7 @@
 // Picks out the records and fuse operations that support an entry on the field check list.
 
 import ./agreement { ClockError, Record }
-import ./fuse_log { FuseLog, Place }
+import ./fuse_log { FuseLog }
 import ./fuse_operations { Operation }
 import ./spans { Span }
 import ./wiring { FuseId, Wiring }
@@ -21,9 +21,20 @@ pub data Evidence {
   other_fuses: List<Operation>,
 }
 
-fn count_cuts_near(place: Place, span: Span, error: ClockError) -> Int {
-  place.operations_around(span, error)
-    .count(operation => agreement.is_near(operation.open, span, error))
+// Whether some place that fits the meter saw the same operations near the outage as the stand-in.
+// Whatever cuts a place off also cuts off all those beyond it. So a place beyond the stand-in has
+// all of the stand-in's operations, and if it has just as many, it has no others.
+fn stands_for_a_fit(
+  log: FuseLog,
+  stand_in: FuseId,
+  outage: Span,
+  does_fit: SideTable<FuseId, Bool>,
+  error: ClockError,
+) -> Bool {
+  seen = log.places[stand_in].operations.near(outage, error).size
+  log.tree.nodes[stand_in].beyond.any(place => {
+    does_fit[place] and log.places[place].operations.near(outage, error).size == seen
+  })
 }
 
 // In a storm, far-off fuses match an outage by chance. They're left out once the meter's other
@@ -38,12 +49,7 @@ fn likely_places(
   explaining = Set.of(log.stand_ins(outage, error))
     .keys()
     .filter(place => log.places[place].agrees(Record { power: :off, span: outage }, error))
-  fitting = explaining.filter(stand_in => {
-    cuts = count_cuts_near(log.places[stand_in], outage, error)
-    log.tree.nodes[stand_in].beyond.any(place => {
-      does_fit[place] and count_cuts_near(log.places[place], outage, error) == cuts
-    })
-  })
+  fitting = explaining.filter(place => stands_for_a_fit(log, place, outage, does_fit, error))
 
   if fitting.is_empty() { explaining } else { fitting }
 }
@@ -59,7 +65,7 @@ fn paired_operations(
   padded = Span { from: outage.from - error, to: outage.to + error }
   var paired = List<Operation>()
   for place in likely_places(log, outage, does_fit, error) {
-    during = log.places[place].operations_around(outage, error)
+    during = log.places[place].operations.near(outage, error)
       .filter(operation => padded.covers(operation.open))
 
     // A fuse that opened and closed while the line was already dead caused nothing.
@@ -112,7 +118,7 @@ pub fn gather(
   // Every usable record that contradicts the map is shown as against it, and no other is.
   claim every record: Record {
     (any clue in result.against_map { clue.record == record })
-      == (usable.has(record) and not agreement.agrees(log.places[drawn].cuts, record, error))
+      == (usable.has(record) and not agreement.agrees(log.places[drawn].cuts(), record, error))
   }
 
   place = log.places[drawn]
@@ -121,17 +127,18 @@ pub fn gather(
   by_time = usable.sorted_by(each_one => each_one.span.from)
   for at, record in by_time {
     invariant every shown in against_map {
-      usable.has(shown.record) and not agreement.agrees(place.cuts, shown.record, error)
+      usable.has(shown.record) and not agreement.agrees(place.cuts(), shown.record, error)
     }
 
     invariant every done in by_time[..at] {
-      agreement.agrees(place.cuts, done, error) or any shown in against_map { shown.record == done }
+      agreement.agrees(place.cuts(), done, error)
+        or any shown in against_map { shown.record == done }
     }
 
     clue = Clue {
       record,
       paired_with: paired_operations(log, record, does_fit, error),
-      in_spite_of: place.operations_around(record.span, error)
+      in_spite_of: place.operations.near(record.span, error)
         .filter(operation => agreement.rules_out(record, operation.open, error)),
     }
 

@@ -20,7 +20,7 @@ spec fn Fit.is_true_of(self, cuts: [Span], records: [Record], error: ClockError)
 }
 
 fn Place.fit(self, records: [Record], error: ClockError) -> Fit {
-  claim result is not :unknown and result.is_true_of(@cuts, records, error)
+  claim result is not :unknown and result.is_true_of(@cuts(), records, error)
 
   against = records.first_where(record => not @agrees(record, error)) else return :fits
   :ruled_out(against)
@@ -34,8 +34,8 @@ proof fn place_follows_feeder(log: FuseLog, place: FuseId, error: ClockError) {
         and not (any own in log.operations {
           own.fuse == place and agreement.is_near(own.open, record.span, error)
         }) {
-      agreement.agrees(log.places[place].cuts, record, error)
-        == agreement.agrees(log.places[feeder].cuts, record, error)
+      agreement.agrees(log.places[place].cuts(), record, error)
+        == agreement.agrees(log.places[feeder].cuts(), record, error)
     }
   } by {
     if log.tree.nodes[place].feeder is some(feeder) {
@@ -56,8 +56,8 @@ fn FuseLog.fit_at(
   proved require at_feeder is :unknown
     or (@tree.nodes[place].feeder is some(feeder)
       and @places.get(feeder) is some(there)
-      and at_feeder.is_true_of(there.cuts, records.items, error))
-  claim result is not :unknown and result.is_true_of(@places[place].cuts, records.items, error)
+      and at_feeder.is_true_of(there.cuts(), records.items, error))
+  claim result is not :unknown and result.is_true_of(@places[place].cuts(), records.items, error)
 
   proof place_follows_feeder(self, place, error)
   here = @places[place]
@@ -77,7 +77,7 @@ fn FuseLog.fit_at(
       :fits
     }
     :ruled_out(record) => {
-      could_differ = branch.around(record.span, error).any(operation => operation.fuse == place)
+      could_differ = branch.any_near(record.span, error, operation => operation.fuse == place)
       if could_differ and here.agrees(record, error) {
         here.fit(records.items, error)
       } else {
@@ -97,7 +97,7 @@ pub fn FuseLog.places_that_fit(
   claim result.items.size == @places.items.size
   claim every place: FuseId {
     if @places.get(place) is some(there) {
-      result[place] == every record in records { agreement.agrees(there.cuts, record, error) }
+      result[place] == every record in records { agreement.agrees(there.cuts(), record, error) }
     }
   }
 
@@ -106,7 +106,7 @@ pub fn FuseLog.places_that_fit(
   for at, place in @tree.top_down {
     invariant every done in @tree.top_down[..at] { found[done] is not :unknown }
     invariant every id: FuseId {
-      if @places.get(id) is some(there) { found[id].is_true_of(there.cuts, indexed.items, error) }
+      if @places.get(id) is some(there) { found[id].is_true_of(there.cuts(), indexed.items, error) }
     }
 
     at_feeder: Fit = if @tree.nodes[place].feeder is some(feeder) {

@@ -4,71 +4,28 @@ part fitting_places, stand_ins
 
 import ./agreement { ClockError, Record }
 import ./branches { Branch }
+import ./by_time { ByTime }
 import ./fuse_operations { Operation }
 import ./fuse_tree { FuseTree }
 import ./spans { Span }
 import ./wiring { FuseId, Wiring }
 
-// Each list of operations is in order of opening.
-pub type Place {
-  // The operations of the place's own fuse and of those upstream.
-  pub readonly cuts: List<Span> = [],
-  // The fuse that made each of the cuts.
-  cut_by: List<FuseId> = [],
-  longest_cut: Duration = 0s,
-}
-  claim every later in 0..@cuts.size {
-    every earlier in 0..later { @cuts[earlier].from <= @cuts[later].from }
-  }
-  claim every cut in @cuts { cut.length() <= @longest_cut }
+// It has the operations of the place's own fuse and of those upstream.
+pub data Place { operations: ByTime<Operation> }
 
-// Operations are added in order of opening.
-fn Place.add(edit self, operation: Operation) {
-  require if @cuts.last() is some(latest) { latest.from <= operation.open.from }
-  claim every cut: Span {
-    @cuts.has(cut) == ((old @cuts).has(cut) or cut == operation.open)
-  }
-
-  @cuts.push(operation.open)
-  @cut_by.push(operation.fuse)
-  @longest_cut = max(@longest_cut, operation.open.length())
-}
-
-// Returns the start and end of a run of cuts that has all those within the clock error of the span.
-fn Place.cuts_around(self, span: Span, error: ClockError) -> (Int, Int) {
-  claim 0 <= result.0 <= result.1 <= @cuts.size
-  claim every at, cut in @cuts {
-    if agreement.is_near(cut, span, error) { result.0 <= at < result.1 }
-  }
-
-  end = @cuts.partition_point(cut => cut.from - span.to <= error)
-  start = @cuts[..end].partition_point(cut => span.from - cut.from - @longest_cut > error)
-  (start, end)
-}
+// The times that the place was cut off.
+pub spec fn Place.cuts(self) -> [Span] { @operations.items.map(operation => operation.open) }
 
 // This takes little longer for a place with years of cuts, as it only reads those near the record.
 pub fn Place.agrees(self, record: Record, error: ClockError) -> Bool {
-  claim result == agreement.agrees(@cuts, record, error)
+  claim result == agreement.agrees(@cuts(), record, error)
 
-  (start, end) = @cuts_around(record.span, error)
+  around = @operations.around(record.span, error)
 
   // A cut that's further off than the clock error can neither explain a record nor contradict it.
-  proof agreement.only_near_cuts_matter(@cuts, @cuts[start..end], record, error)
-  agreement.agrees(@cuts[start..end], record, error)
-}
-
-pub fn Place.is_cut_near(self, span: Span, error: ClockError) -> Bool {
-  claim result == any cut in @cuts { agreement.is_near(cut, span, error) }
-
-  (start, end) = @cuts_around(span, error)
-  @cuts[start..end].any(cut => agreement.is_near(cut, span, error))
-}
-
-// Returns the operations that cut this place off within the clock error of the span, and perhaps
-// some earlier ones.
-pub fn Place.operations_around(self, span: Span, error: ClockError) -> List<Operation> {
-  (start, end) = @cuts_around(span, error)
-  List.filled_by(end - start, n => Operation { fuse: @cut_by[start + n], open: @cuts[start + n] })
+  spec fewer = around.map(operation => operation.open)
+  proof agreement.only_near_cuts_matter(@cuts(), fewer, record, error)
+  agreement.agrees(around, record, error)
 }
 
 pub type FuseLog {
@@ -87,7 +44,7 @@ pub type FuseLog {
   claim branches.are_of(@branches, @tree, @operations)
 
 pub spec fn is_cut(places: SideTable<FuseId, Place>, place: FuseId, cut: Span) -> Bool {
-  places.get(place) is some(there) and there.cuts.has(cut)
+  places.get(place) is some(there) and there.cuts().has(cut)
 }
 
 spec fn are_all_cut(
@@ -109,7 +66,7 @@ spec fn is_beyond(tree: FuseTree, position: Int, fuse: FuseId) -> Bool {
 
 spec fn are_logged(tree: FuseTree, places: [Place], operations: [Operation]) -> Bool {
   every position, place in places {
-    every cut in place.cuts {
+    every cut in place.cuts() {
       any operation in operations {
         operation.open == cut and is_beyond(tree, position, operation.fuse)
       }
@@ -143,7 +100,7 @@ proof fn repeats_make_no_difference(
 fn cut_off(edit places: SideTable<FuseId, Place>, dark: [FuseId], operation: Operation) {
   claim is_cut_off(old places, places, dark, operation.open)
 
-  for place in dark { places[place].add(operation) }
+  for place in dark { places[place].operations.add(operation) }
 }
 
 spec fn is_cut_off(
@@ -155,23 +112,39 @@ spec fn is_cut_off(
   before.items.size == after.items.size and every place: FuseId {
     if Int(place) < before.items.size {
       every cut: Span {
-        after[place].cuts.has(cut)
-          == (before[place].cuts.has(cut) or (cut == open and dark.has(place)))
+        after[place].cuts().has(cut)
+          == (before[place].cuts().has(cut) or (cut == open and dark.has(place)))
       }
     }
   }
+}
+
+// Each place has room for just its own share of the operations. Behind a busy breaker, lists that
+// were left to grow would take far more memory.
+fn empty_places(tree: FuseTree, operations: [Operation]) -> SideTable<FuseId, Place> {
+  claim result.items.size == tree.nodes.items.size
+  claim every place in result.items { place.operations.items.size == 0 }
+
+  var counts = SideTable<FuseId, Size>.filled(tree.nodes.items, 0)
+  for operation in operations {
+    for place in tree.nodes[operation.fuse].beyond { counts[place] += 1 }
+  }
+
+  SideTable<FuseId, Place>.filled_by(counts.items, count => {
+    Place { operations: by_time.with_room(count) }
+  })
 }
 
 fn FuseLog.of(take tree: Frozen<FuseTree>, take operations: List<Operation>) -> FuseLog {
   proved require fuse_operations.is_in_order(operations)
   claim result.operations == old operations and identical(result.tree, old tree)
 
-  var places = SideTable<FuseId, Place>.filled(tree.nodes.items, Place {})
+  var places = empty_places(tree, operations)
   for at, operation in operations {
     invariant every place: FuseId {
       if Int(place) < tree.nodes.items.size {
         every cut: Span {
-          places[place].cuts.has(cut) == any done in operations[..at] {
+          places[place].cuts().has(cut) == any done in operations[..at] {
             done.open == cut and is_beyond(tree, Int(place), done.fuse)
           }
         }
@@ -196,19 +169,24 @@ pub fn FuseLog.new(map: Wiring, take logged: List<Operation>) -> FuseLog {
   // A place is cut off by just the fuses between it and the substation.
   claim every place: FuseId {
     if Int(place) < map.fuses.size {
-      are_cuts_of(result.places[place].cuts, map.path(place), old logged)
+      are_cuts_of(result.places[place].cuts(), map.path(place), old logged)
     }
   }
 
   log = FuseLog.of(Frozen.of(FuseTree(map)), fuse_operations.in_order(logged))
   prove every place: FuseId {
     if Int(place) < map.fuses.size {
-      are_cuts_of(log.places[place].cuts, map.path(place), old logged)
+      are_cuts_of(log.places[place].cuts(), map.path(place), old logged)
     }
   } by {
     cuts_are_exact(log, place)
 
-    repeats_make_no_difference(log.places[place].cuts, map.path(place), log.operations, old logged)
+    repeats_make_no_difference(
+      log.places[place].cuts(),
+      map.path(place),
+      log.operations,
+      old logged,
+    )
   }
 
   log
@@ -237,5 +215,5 @@ pub fn FuseLog.opened_about(self, moment: Moment, error: ClockError) -> [Operati
 }
 
 pub spec fn FuseLog.explains_at(self, place: FuseId, outage: Span, error: ClockError) -> Bool {
-  @places.get(place) is some(there) and agreement.explains(there.cuts, outage, error)
+  @places.get(place) is some(there) and agreement.explains(there.cuts(), outage, error)
 }

@@ -1,4 +1,4 @@
-import ./samples { fuse, log_of, map_text, span }
+import ./samples { cuts_at, fuse, log_of, map_text, span }
 
 fn places(operations: [(Str, Int, Int)], outage: Span) -> List<Text> {
   map = wiring.read(map_text)
@@ -16,8 +16,8 @@ test "a fuse cuts off every place beyond it" {
   map = wiring.read(map_text)
   log = log_of(map, [("EAST", 300, 400), ("MAIN", 100, 200), ("EAST", 300, 400)])
   expect log.operations.size == 2
-  expect log.places[fuse(map, each("EAST", "TAP"))].cuts == [span(100, 200), span(300, 400)]
-  expect log.places[fuse(map, each("MAIN", "WEST"))].cuts == [span(100, 200)]
+  expect cuts_at(log, fuse(map, each("EAST", "TAP"))) == [span(100, 200), span(300, 400)]
+  expect cuts_at(log, fuse(map, each("MAIN", "WEST"))) == [span(100, 200)]
 }
 
 test "an outage pairs with the places beyond the fuse" {

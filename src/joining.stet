@@ -145,13 +145,13 @@ pub fn join_power(log: FuseLog, judged: [Record], error: ClockError) -> List<Rec
 
   // Joining rules out no place that the rows allow.
   claim every place in log.places.items {
-    if every row in judged { agreement.agrees(place.cuts, row, error) } {
-      every record in result { agreement.agrees(place.cuts, record, error) }
+    if every row in judged { agreement.agrees(place.cuts(), row, error) } {
+      every record in result { agreement.agrees(place.cuts(), record, error) }
     }
   }
 
   claim every place in log.places.items {
-    every cut in place.cuts {
+    every cut in place.cuts() {
       if shows_no_power(judged, cut, error) { shows_no_power(result, cut, error) }
     }
   }
@@ -162,9 +162,9 @@ pub fn join_power(log: FuseLog, judged: [Record], error: ClockError) -> List<Rec
   // Each cut is a logged operation that no row rules out, so the joined rows don't either.
   prove every piece in pieces { judged.has(Record { power: :on, span: piece }) }
   prove every place in log.places.items {
-    if every row in judged { agreement.agrees(place.cuts, row, error) } {
+    if every row in judged { agreement.agrees(place.cuts(), row, error) } {
       every span in powered {
-        every cut in place.cuts { not shows_power(span, cut, error) }
+        every cut in place.cuts() { not shows_power(span, cut, error) }
       }
     }
   }
@@ -259,7 +259,9 @@ pub spec fn is_faithful(
 ) -> Bool {
   opaque
   every place in log.places.items {
-    if truth.is_true_of(place.cuts, reported, error) { agreement.agrees(place.cuts, record, error) }
+    if truth.is_true_of(place.cuts(), reported, error) {
+      agreement.agrees(place.cuts(), record, error)
+    }
   }
 }
 
@@ -282,11 +284,13 @@ pub proof fn whole_record_is_faithful(
   claim is_faithful(log, record, reported, error)
 
   prove every place in log.places.items {
-    if truth.is_true_of(place.cuts, reported, error) { agreement.agrees(place.cuts, record, error) }
+    if truth.is_true_of(place.cuts(), reported, error) {
+      agreement.agrees(place.cuts(), record, error)
+    }
   } by {
     match record.power {
-      :off => truth.joined_outage_agrees(place.cuts, reported, record.span, error)
-      :on => truth.true_power_agrees(place.cuts, reported, error)
+      :off => truth.joined_outage_agrees(place.cuts(), reported, record.span, error)
+      :on => truth.true_power_agrees(place.cuts(), reported, error)
     }
   }
 }

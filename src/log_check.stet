@@ -25,7 +25,7 @@ fn has_dispute_near(logs: Logs, place: FuseId, outage: Span, error: ClockError) 
   proved require logs.is_split()
   claim result == logs.is_disputed_at(place, outage, error)
 
-  logs.disputed.places[place].is_cut_near(outage, error)
+  logs.disputed.places[place].operations.any_near(outage, error, _ => true)
 }
 
 // Whether the outage agrees with some place that a disputed operation cut off near that time.
@@ -97,7 +97,7 @@ fn diagnose(map: Wiring, logs: Logs, id: MeterId, sifted: Sifted, error: ClockEr
   } by {
     prove every record in usable {
       logs.undisputed.places.get(place) is some(there)
-        and agreement.agrees(there.cuts, record, error)
+        and agreement.agrees(there.cuts(), record, error)
     } by {
       kept_record_agrees(logs, drawn, place, record, error)
     }
@@ -122,7 +122,7 @@ fn diagnose(map: Wiring, logs: Logs, id: MeterId, sifted: Sifted, error: ClockEr
   prove every record in sifted.usable {
     if logs.disputed.operations.size == 0
         and agrees_with_all(logs.undisputed, drawn, usable, error) {
-      logs.whole.places.get(drawn) is some(there) and agreement.agrees(there.cuts, record, error)
+      logs.whole.places.get(drawn) is some(there) and agreement.agrees(there.cuts(), record, error)
     }
   } by {
     no_dispute_changes_nothing(logs, drawn, record, error)

@@ -92,13 +92,13 @@ proof fn kept_record_agrees(
 ) {
   require logs.is_split() and not may_belong(record, logs.whole, logs.undisputed, drawn, error)
   require logs.whole.places.get(place) is some(there)
-    and agreement.agrees(there.cuts, record, error)
+    and agreement.agrees(there.cuts(), record, error)
   claim logs.undisputed.places.get(place) is some(there)
-    and agreement.agrees(there.cuts, record, error)
+    and agreement.agrees(there.cuts(), record, error)
 
   fuse_log.cuts_are_exact(logs.whole, place)
-  cuts = logs.whole.places[place].cuts
-  fewer = logs.undisputed.places[place].cuts
+  cuts = logs.whole.places[place].cuts()
+  fewer = logs.undisputed.places[place].cuts()
   prove every cut in fewer { cuts.has(cut) }
   if record.power is :off {
     // Since the outage agrees here, a disputed cut near it would have set it aside.
@@ -111,11 +111,11 @@ proof fn no_dispute_changes_nothing(logs: Logs, drawn: FuseId, record: Record, e
   require logs.is_split() and logs.disputed.operations.size == 0
   claim not may_belong(record, logs.whole, logs.undisputed, drawn, error)
   claim if logs.undisputed.places.get(drawn) is some(there)
-      and agreement.agrees(there.cuts, record, error) {
-    agreement.agrees(logs.whole.places[drawn].cuts, record, error)
+      and agreement.agrees(there.cuts(), record, error) {
+    agreement.agrees(logs.whole.places[drawn].cuts(), record, error)
   }
 
   if logs.undisputed.places.get(drawn) is some(there) {
-    agreement.only_near_cuts_matter(logs.whole.places[drawn].cuts, there.cuts, record, error)
+    agreement.only_near_cuts_matter(logs.whole.places[drawn].cuts(), there.cuts(), record, error)
   }
 }

@@ -45,6 +45,10 @@ pub fn log_of(map: Wiring, operations: [(Str, Int, Int)]) -> FuseLog {
   }))
 }
 
+pub fn cuts_at(log: FuseLog, place: FuseId) -> List<Span> {
+  log.places[place].operations.items.map(operation => operation.open)
+}
+
 pub fn log_text(operations: [(Str, Int, Int)]) -> Text {
   var text = "fuse,opened,closed\n"
   for (name, opened, closed) in operations { text.add("{name},{cells(opened, closed)}\n") }

@@ -27,14 +27,14 @@ pub proof fn alike_places_agree(
   error: ClockError,
 ) {
   require log.are_alike(a, b, record.span, error)
-  claim agreement.agrees(log.places[a].cuts, record, error)
-    == agreement.agrees(log.places[b].cuts, record, error)
+  claim agreement.agrees(log.places[a].cuts(), record, error)
+    == agreement.agrees(log.places[b].cuts(), record, error)
 
   cuts_are_exact(log, a)
   cuts_are_exact(log, b)
-  near = log.places[a].cuts.filter(cut => agreement.is_near(cut, record.span, error))
-  agreement.only_near_cuts_matter(log.places[a].cuts, near, record, error)
-  agreement.only_near_cuts_matter(log.places[b].cuts, near, record, error)
+  near = log.places[a].cuts().filter(cut => agreement.is_near(cut, record.span, error))
+  agreement.only_near_cuts_matter(log.places[a].cuts(), near, record, error)
+  agreement.only_near_cuts_matter(log.places[b].cuts(), near, record, error)
 }
 
 // A place can only explain an outage if it's beyond such an operation's fuse.
@@ -107,9 +107,7 @@ pub fn FuseLog.operated_beyond(self, fuse: FuseId, span: Span, error: ClockError
     }
   }
 
-  @branches[fuse].around(span, error).filter_map(operation => {
-    if agreement.is_near(operation.open, span, error) { operation.fuse } else { none }
-  })
+  @branches[fuse].map_near(span, error, operation => operation.fuse)
 }
 
 // Returns the few places that are worth trying for an outage, perhaps with repeats. Each place that

@@ -47,8 +47,8 @@ spec fn must_fit(log: TrimmedLog, real: FuseId, reported: Reported, error: Clock
   log.start is some(start)
     and start.whole.places.get(real) is some(whole)
     and log.remaining.places.get(real) is some(place)
-    and truth.is_true_of(whole.cuts, reported, error)
-    and every cut in place.cuts { whole.cuts.has(cut) }
+    and truth.is_true_of(whole.cuts(), reported, error)
+    and every cut in place.cuts() { whole.cuts().has(cut) }
 }
 
 spec fn fits_where_it_must(
@@ -92,11 +92,12 @@ proof fn usable_record_fits(
     or not (truth.is_left_open(record.span, reported) or may_be_old(record.span, log, error))
   claim every real: FuseId {
     if must_fit(log, real, reported, error) {
-      log.remaining.places.get(real) is some(place) and agreement.agrees(place.cuts, record, error)
+      log.remaining.places.get(real) is some(place)
+        and agreement.agrees(place.cuts(), record, error)
     }
   } by {
     if log.start is some(start) {
-      cuts = start.whole.places[real].cuts
+      cuts = start.whole.places[real].cuts()
       match record.power {
         :off => truth.joined_outage_agrees(cuts, reported, record.span, error)
         :on => truth.true_power_agrees(cuts, reported, error)
@@ -117,7 +118,7 @@ proof fn true_place_must_fit(
   error: ClockError,
 ) {
   require log.is_since(whole, time)
-  require whole.places.get(real) is some(place) and truth.is_true_of(place.cuts, reported, error)
+  require whole.places.get(real) is some(place) and truth.is_true_of(place.cuts(), reported, error)
   claim must_fit(log, real, reported, error)
 }
 
@@ -137,7 +138,7 @@ pub proof fn start_time_is_fair(
   require map.transformers.get(Int(real)) is some(transformer)
     and whole.places.get(transformer.fuse) is some(place)
     and reported.by_meter.get(id) is some(rows)
-    and truth.is_true_of(place.cuts, rows, error)
+    and truth.is_true_of(place.cuts(), rows, error)
   claim if survey(map, log, reported, error) returns surveyed
       and surveyed.meters[id].verdict is :elsewhere(found) {
     real != map.meters[id].drawn_on and found.has(real)

@@ -104,7 +104,7 @@ pub spec fn agrees_with_all(
   error: ClockError,
 ) -> Bool {
   every record in usable {
-    log.places.get(place) is some(there) and agreement.agrees(there.cuts, record, error)
+    log.places.get(place) is some(there) and agreement.agrees(there.cuts(), record, error)
   }
 }
 
@@ -121,7 +121,8 @@ spec fn is_fair(
   opaque
   :elsewhere(found) = verdict else return true
   every position, real in map.transformers {
-    if log.places.get(real.fuse) is some(place) and truth.is_true_of(place.cuts, reported, error) {
+    if log.places.get(real.fuse) is some(place)
+        and truth.is_true_of(place.cuts(), reported, error) {
       (any candidate in found { Int(candidate) == position })
         and map.meters.get(Int(id)) is some(meter)
         and Int(meter.drawn_on) != position
@@ -181,7 +182,7 @@ spec fn is_forgiving(
   map.meters.get(Int(id)) is some(meter)
     and map.transformers.get(Int(meter.drawn_on)) is some(drawn)
     and log.remaining.places.get(drawn.fuse) is some(place)
-    and every cut in place.cuts {
+    and every cut in place.cuts() {
       if is_mistimed(cut, log, reported, error) { joining.shows_no_power(usable, cut, error) }
     }
 }
@@ -210,7 +211,7 @@ spec fn is_excused(
     :mistimed => record.power is :on
       and reported.ended.has(record)
       and log.remaining.places.get(drawn) is some(place)
-      and any cut in place.cuts {
+      and any cut in place.cuts() {
         agreement.rules_out(record, cut, error) and is_mistimed(cut, log, reported, error)
       }
   }

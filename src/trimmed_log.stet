@@ -125,8 +125,8 @@ proof fn place_has_suspect(log: TrimmedLog, place: FuseId, outage: Span, error: 
       fuse_log.alike_places_agree(log.remaining, place, fuse, record, error)
       fuse_log.cuts_are_exact(log.remaining, fuse)
       fuse_log.cuts_are_exact(start.whole, fuse)
-      cuts = start.whole.places[fuse].cuts
-      fewer = log.remaining.places[fuse].cuts
+      cuts = start.whole.places[fuse].cuts()
+      fewer = log.remaining.places[fuse].cuts()
       prove every cut in fewer { cuts.has(cut) }
       if every cut in cuts {
         if agreement.is_near(cut, outage, error) { fewer.has(cut) }

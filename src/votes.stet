@@ -64,8 +64,7 @@ fn of_record(
 
   span = record.span
   is_for = log.places[drawn].agrees(record, error)
-  near = log.places[drawn].operations_around(span, error)
-    .filter(operation => agreement.is_near(operation.open, span, error))
+  near = log.places[drawn].operations.near(span, error)
   operations: List<Operation> = match record.power {
     :on => near.filter(operation => agreement.rules_out(record, operation.open, error))
     :off if is_for => near.filter(operation => lasts_through(span, operation.open, error))
