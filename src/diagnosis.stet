@@ -1,6 +1,6 @@
 // Compares each meter with the map, and narrows down where the inconsistent ones could be.
 
-part start_rules, survey_rules
+part fairness_rules, start_rules, survey_rules
 
 import ./agreement { ClockError, Record }
 import ./fuse_log { FuseLog }
@@ -182,10 +182,6 @@ pub fn sift(
   error: ClockError,
 ) -> Sifted {
   claim result.keeps_silence(reported)
-  claim every record in result.usable {
-    joining.is_faithful(log.remaining, record, reported, error)
-  }
-
   claim is_complete(result.usable, result.set_aside, map, log, id, reported, error)
   claim is_forgiving(result.usable, map, log, id, reported, error)
   claim starts_afresh(result.usable, result.set_aside, log, reported)
@@ -207,7 +203,6 @@ pub fn sift(
       some(reason) => set_aside.push(SetAside { meter: meter.name, record, reason })
       none => {
         // A record that passes agrees with the places that the meter's rows are true of.
-        proof joining.whole_record_is_faithful(log.remaining, record, reported, error)
         proof usable_record_fits(log, record, reported, error)
         passed.push(record)
       }
@@ -251,7 +246,6 @@ fn diagnose(
 
   Sifted { usable, set_aside } = sift(map, log, id, reported, error)
   verdict = judge(map, log.remaining, map.drawn_place(id), usable, error)
-  proof right_verdict_is_fair(verdict, map, log.remaining, id, usable, reported, error)
   Diagnosis { usable, set_aside, verdict }
 }
 

@@ -250,48 +250,11 @@ fn unended_starts(reported: Reported) -> Timeline {
   Timeline(spans_of(reported.unended, :off).map(span => Span { ..span, to: span.from }))
 }
 
-// If the rows are true of a place, then the record agrees with that place.
-pub spec fn is_faithful(
-  log: FuseLog,
-  record: Record,
-  reported: Reported,
-  error: ClockError,
-) -> Bool {
-  opaque
-  every place in log.places.items {
-    if truth.is_true_of(place.cuts(), reported, error) {
-      agreement.agrees(place.cuts(), record, error)
-    }
-  }
-}
-
 // The record is one of the meter's rows of power, or the whole of one of its outages.
 pub spec fn is_as_reported(record: Record, reported: Reported) -> Bool {
   match record.power {
     :off => truth.is_joined_outage(record.span, reported)
     :on => reported.ended.has(record)
-  }
-}
-
-pub proof fn whole_record_is_faithful(
-  log: FuseLog,
-  record: Record,
-  reported: Reported,
-  error: ClockError,
-) {
-  require is_as_reported(record, reported)
-  require record.power is :on or not truth.is_left_open(record.span, reported)
-  claim is_faithful(log, record, reported, error)
-
-  prove every place in log.places.items {
-    if truth.is_true_of(place.cuts(), reported, error) {
-      agreement.agrees(place.cuts(), record, error)
-    }
-  } by {
-    match record.power {
-      :off => truth.joined_outage_agrees(place.cuts(), reported, record.span, error)
-      :on => truth.true_power_agrees(place.cuts(), reported, error)
-    }
   }
 }
 

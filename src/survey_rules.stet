@@ -22,11 +22,10 @@ spec fn keeps_the_rules(
 ) -> Bool {
   opaque
   is_sound(found, map, log.remaining, id, reported, error)
-    and is_fair(found.verdict, map, log.remaining, id, reported, error)
+    and is_fair(found.verdict, map, log, id, reported, error)
     and is_complete(found.usable, found.set_aside, map, log, id, reported, error)
     and is_forgiving(found.usable, map, log, id, reported, error)
     and starts_afresh(found.usable, found.set_aside, log, reported)
-    and is_fair_from_start(found.verdict, map, log, id, reported, error)
 }
 
 pub spec fn Diagnosis.rests_on(self, sifted: Sifted) -> Bool {
@@ -106,44 +105,6 @@ pub spec fn agrees_with_all(
   every record in usable {
     log.places.get(place) is some(there) and agreement.agrees(there.cuts(), record, error)
   }
-}
-
-// A correctly drawn meter isn't listed, and a listed meter's real transformer is a candidate, if
-// its rows are true of that transformer.
-spec fn is_fair(
-  verdict: Verdict,
-  map: Wiring,
-  log: FuseLog,
-  id: MeterId,
-  reported: Reported,
-  error: ClockError,
-) -> Bool {
-  opaque
-  :elsewhere(found) = verdict else return true
-  every position, real in map.transformers {
-    if log.places.get(real.fuse) is some(place)
-        and truth.is_true_of(place.cuts(), reported, error) {
-      (any candidate in found { Int(candidate) == position })
-        and map.meters.get(Int(id)) is some(meter)
-        and Int(meter.drawn_on) != position
-    }
-  }
-}
-
-proof fn right_verdict_is_fair(
-  verdict: Verdict,
-  map: Wiring,
-  log: FuseLog,
-  id: MeterId,
-  usable: [Record],
-  reported: Reported,
-  error: ClockError,
-) {
-  require every record in usable { joining.is_faithful(log, record, reported, error) }
-  require map.meters.get(Int(id)) is some(meter)
-    and map.transformers.get(Int(meter.drawn_on)) is some(drawn)
-    and is_right(verdict, map, log, drawn.fuse, usable, error)
-  claim is_fair(verdict, map, log, id, reported, error)
 }
 
 // Nothing is dropped quietly: each row is used, or else is set aside for a true reason. An outage

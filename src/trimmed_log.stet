@@ -72,6 +72,16 @@ pub fn TrimmedLog.new(take whole: FuseLog, start_time: StartTime?) -> TrimmedLog
   TrimmedLog { remaining, start: Start { time, left_out, whole } }
 }
 
+pub proof fn trimming_adds_no_cut(log: TrimmedLog, place: FuseId) {
+  claim if log.start is some(start) and start.whole.places.get(place) is some(whole) {
+    log.remaining.places.get(place) is some(there)
+      and every cut in there.cuts() { whole.cuts().has(cut) }
+  } by {
+    fuse_log.cuts_are_exact(log.remaining, place)
+    if log.start is some(start) { fuse_log.cuts_are_exact(start.whole, place) }
+  }
+}
+
 // An outage goes by when it began, and a record of power by when it ended.
 pub fn TrimmedLog.is_before_start(self, record: Record) -> Bool {
   start = @start else return false
