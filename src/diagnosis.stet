@@ -106,6 +106,11 @@ fn spoiled_outages(
   spoiled
 }
 
+fn is_in_doubt(cut: Span, spoiled: [Span], unended: [Record], error: ClockError) -> Bool {
+  spoiled.any(outage => outage.overlaps(cut))
+    or unended.any(row => row.span.from < cut.to and cut.from - row.span.from <= error)
+}
+
 // Returns the drawn place's cuts during which the meter did lose power, but in a record that can't
 // be used. Power during one of them points to a late entry in the log or a bad clock, more than to
 // the map.
@@ -127,11 +132,18 @@ fn mistimed_cuts(
     row.power is :off and not joined.outages.any(outage => outage.from == row.span.from)
   })
 
-  in_doubt = log.remaining.places[drawn].operations.items.filter(operation => {
-    cut = operation.open
-    spoiled.any(outage => outage.overlaps(cut))
-      or unended.any(row => row.span.from < cut.to and cut.from - row.span.from <= error)
-  })
+  prove every row: Record {
+    unended.has(row)
+      == (reported.unended.has(row) and row.power is :off and not is_earlier_copy(row, reported))
+  }
+
+  prove every cut: Span {
+    is_in_doubt(cut, spoiled, unended, error) == is_mistimed(cut, log, reported, error)
+  }
+
+  in_doubt = log.remaining.places[drawn].operations.items.filter(
+    operation => is_in_doubt(operation.open, spoiled, unended, error)
+  )
 
   in_doubt.map(operation => operation.open)
 }
