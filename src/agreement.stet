@@ -81,40 +81,8 @@ pub proof fn only_near_cuts_matter(cuts: [Span], fewer: [Span], record: Record, 
   claim agrees(fewer, record, error) == agrees(cuts, record, error)
 }
 
-// The rest checks those rules from the homeowner's side, against what really happened.
-
-// The meter's record of the span, with each end out by no more than the error.
-spec fn is_reported_as(real: Span, reported: Span, error: ClockError) -> Bool {
-  (reported.from.micros() - real.from.micros()).abs() <= error.micros()
-    and (reported.to.micros() - real.to.micros()).abs() <= error.micros()
-}
-
-// The place went dark at the start of the span, and stayed dark until its end.
-pub spec fn is_blackout(cuts: [Span], real: Span) -> Bool {
-  (any cut in cuts { cut.from == real.from })
-    and (any cut in cuts { cut.to == real.to })
-    and every cut in cuts {
-      cut.to < real.from
-        or real.to < cut.from
-        or (real.from <= cut.from
-          and cut.to <= real.to
-          and (cut.to == real.to or any next in cuts { next.from <= cut.to < next.to }))
-    }
-}
-
-// A meter's real outage agrees with its real place, however many fuses had a part in it.
-pub proof fn real_outage_agrees(cuts: [Span], real: Span, record: Record, error: ClockError) {
-  require is_blackout(cuts, real)
-  require record.power is :off and is_reported_as(real, record.span, error)
-  claim agrees(cuts, record, error)
-}
-
-// So does a time when it really had power.
-pub proof fn real_power_agrees(cuts: [Span], real: Span, record: Record, error: ClockError) {
-  require every cut in cuts { cut.to <= real.from or real.to <= cut.from }
-  require record.power is :on and is_reported_as(real, record.span, error)
-  claim agrees(cuts, record, error)
-}
+// The rest checks that those rules refuse what can't have happened. The lemmas in truth.stet show
+// that they accept what did.
 
 // No place agrees with a meter that had power while the place was dark, by more than the error.
 pub proof fn dark_place_is_refused(

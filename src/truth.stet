@@ -54,13 +54,26 @@ spec fn is_piece_of(piece: Span, real: Span, rows: Reported, error: ClockError) 
       })
 }
 
+// The place went dark at the start of the span, and stayed dark until its end.
+spec fn is_blackout(cuts: [Span], real: Span) -> Bool {
+  (any cut in cuts { cut.from == real.from })
+    and (any cut in cuts { cut.to == real.to })
+    and every cut in cuts {
+      cut.to < real.from
+        or real.to < cut.from
+        or (real.from <= cut.from
+          and cut.to <= real.to
+          and (cut.to == real.to or any next in cuts { next.from <= cut.to < next.to }))
+    }
+}
+
 spec fn is_live(cuts: [Span], real: Span) -> Bool {
   every cut in cuts { cut.to <= real.from or real.to <= cut.from }
 }
 
 spec fn was_dark(cuts: [Span], piece: Span, rows: Reported, error: ClockError) -> Bool {
   any real: Span {
-    agreement.is_blackout(cuts, real) and is_piece_of(piece, real, rows, error)
+    is_blackout(cuts, real) and is_piece_of(piece, real, rows, error)
   }
 }
 
@@ -95,7 +108,7 @@ pub proof fn rounded_blink_is_true(before: Span, blink: Span, after: Span, error
     error,
   )
 
-  prove agreement.is_blackout([blink], blink)
+  prove is_blackout([blink], blink)
   prove is_live([blink], before) and is_within(before, before, error)
 
   restored = Span { from: blink.to, to: after.to }
@@ -169,6 +182,7 @@ proof fn outage_covers(a: Span, b: Span, rows: Reported) {
   }
 }
 
+// A true row of power agrees with the place.
 pub proof fn true_power_agrees(cuts: [Span], rows: Reported, error: ClockError) {
   require is_true_of(cuts, rows, error)
   claim every row in rows.ended {
@@ -178,7 +192,7 @@ pub proof fn true_power_agrees(cuts: [Span], rows: Reported, error: ClockError) 
   }
 }
 
-// That holds even if the clock error has run several real outages together.
+// So does a true outage, even if the clock error has run several real outages together.
 pub proof fn joined_outage_agrees(cuts: [Span], rows: Reported, outage: Span, error: ClockError) {
   require is_true_of(cuts, rows, error) and is_joined_outage(outage, rows)
   require not is_left_open(outage, rows)
