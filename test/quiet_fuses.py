@@ -2,14 +2,11 @@
 # A fuse that never operates sees just what its feeder sees. So adding thousands of them, with no
 # transformers, mustn't change the list, and should hardly slow it. This draws busy cooperatives whose
 # logs have each kind of mistake, and so catches any code that tries every place for every record.
-import os
 import random
-import resource
-import subprocess
-import time
+
+from common import DAY, HOUR, MINUTE, cells, run, save, stamp
 
 FUSES, BREAKERS, QUIET_FUSES = 20, 2, 10_000
-MINUTE, HOUR, DAY = 60, 3600, 86_400
 rng = random.Random(1)
 
 # How a breaker's operation is logged.
@@ -23,15 +20,6 @@ MISTAKES = {
 
 def swap_first(fuse, opened, closed):
     return (fuse + (opened < DAY)) % BREAKERS, opened, closed
-
-
-def stamp(seconds):
-    return time.strftime("%Y-%m-%dT%H:%M:%SZ", time.gmtime(1_500_000_000 + seconds))
-
-
-def save(name, *lines):
-    with open(name, "w") as out:
-        out.writelines(f"{line}\n" for line in lines)
 
 
 # Each day the breakers blink and then open for an hour or two. Later, one other fuse opens.
@@ -58,7 +46,7 @@ def write_files(meters, misdrawn, days, mistake):
             logged += [(fuse, start - MINUTE, start - MINUTE + 2), mistake(*happened[-1])]
         happened.append((rng.randrange(BREAKERS, FUSES), start + 5 * HOUR, start + 6 * HOUR))
         logged.append(happened[-1])
-    save("fuses", "fuse,opened,closed", *(f"F{n},{stamp(a)},{stamp(b)}" for n, a, b in logged))
+    save("fuses", "fuse,opened,closed", *(f"F{n},{cells(a, b)}" for n, a, b in logged))
 
     rows = []
     for meter, place in enumerate(real):
@@ -66,23 +54,15 @@ def write_files(meters, misdrawn, days, mistake):
         for fuse, opened, closed in happened:
             power = "off" if fuse in paths[place] else "on"
             if power == "off" or (fuse >= BREAKERS and meter % 2):
-                rows.append(f"M{meter},{power},{stamp(opened + shift)},{stamp(closed + shift)}")
+                rows.append(f"M{meter},{power},{cells(opened + shift, closed + shift)}")
     save("meters", "meter,power,from,to", *rows)
-
-
-# Returns the page, and the processor time that it took.
-def run(wiring, options):
-    before = resource.getrusage(resource.RUSAGE_CHILDREN).ru_utime
-    command = [os.environ["PROGRAM"], wiring, "fuses", "meters", *options]
-    page = subprocess.check_output(command, timeout=30)
-    return page, resource.getrusage(resource.RUSAGE_CHILDREN).ru_utime - before
 
 
 def check(title, **shape):
     write_files(**shape)
     for options in [], ["--check-log"], ["--since", stamp(0)]:
-        narrow_page, narrow = run("narrow", options)
-        wide_page, wide = run("wide", options)
+        narrow_page, narrow = run("narrow", "fuses", "meters", *options)
+        wide_page, wide = run("wide", "fuses", "meters", *options)
         assert wide_page == narrow_page, f"{title} {options}: quiet fuses changed the list"
         assert wide < 4 * narrow + 1, f"{title} {options}: {narrow:.1f} s became {wide:.1f} s"
     print(f"{title}: {narrow:.1f} s, and {wide:.1f} s with quiet fuses")
