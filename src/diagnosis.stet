@@ -12,7 +12,7 @@ import ./wiring { FuseId, MeterId, TransformerId, Wiring }
 
 pub type Verdict =
   | unchecked                                   // It has no usable records.
-  | consistent                                  // Nothing that it reported is against the map.
+  | consistent                                  // No usable record is against the map.
   | elsewhere(candidates: List<TransformerId>)  // There may be several of these, or none.
   | waiting                                     // Checking the log took it off the list.
 

@@ -93,7 +93,7 @@ fn other_fuses(
     for fuse in map.path(place) { in_question[fuse] = true }
   }
 
-  // The drawn fuses' operations are already shown as being against the map.
+  // A drawn fuse's operation that's ruled out is already shown against the map.
   for fuse in map.path(drawn) { in_question[fuse] = false }
 
   var found = List<Operation>()

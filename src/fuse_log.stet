@@ -16,7 +16,8 @@ pub data Place { operations: ByTime<Operation> }
 // The times that the place was cut off.
 pub spec fn Place.cuts(self) -> [Span] { @operations.items.map(operation => operation.open) }
 
-// This takes little longer for a place with years of cuts, as it only reads those near the record.
+// This takes little longer for a place with years of cuts, as it only reads those around the
+// record.
 pub fn Place.agrees(self, record: Record, error: ClockError) -> Bool {
   claim result == agreement.agrees(@cuts(), record, error)
 

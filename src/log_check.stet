@@ -1,4 +1,5 @@
-// Surveys the meters as if the disputed operations, and their outages, had never been recorded.
+// Judges the meters without the disputed operations, and the outages that may belong to them. The
+// other records stay as they were joined and sifted before any operation was disputed.
 
 part log_check_rules
 

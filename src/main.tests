@@ -1,4 +1,5 @@
-// These tests run the real main on a simulated machine, with the files in example/.
+// These tests run the real main, starting from the files in example/.
+
 import server/scenarios { CommandResult, run_command, write_file }
 import ./commands { Files, with_files }
 import ./samples { log_text, off, on, records_text }

@@ -1,4 +1,5 @@
-// What's claimed of a survey that has a start time. Nothing here is built into the program.
+// The terms that the claims about old records are written in. Nothing here is built into the
+// program.
 
 part of diagnosis
 
