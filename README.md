@@ -1,35 +1,79 @@
 # wrong-branch
 
-Compares an electric cooperative's wiring map with its meters' outage records, and prints a field
-check list of the homes that aren't connected where they're drawn. Each entry names every
-transformer that the meter could really be on, with the outages that show it.
+An electric cooperative's map shows which transformer and fuse feed each home, but storm repairs leave
+errors in it. When a fuse opens, every meter beyond it should lose power. This command compares the log
+of fuse operations with the outages that the meters remember, and prints a field check list of the homes
+that aren't connected where they're drawn. Each entry names every transformer that the meter could
+really be on, with the records that show it.
+
+## An example
+
+Build the program from the top of the project.
 
     stet release -o out/wrong-branch
-    out/wrong-branch example/map.csv example/fuses.csv example/meters.csv
 
-That prints [example/list.txt](example/list.txt): a summary, and then entries like this one.
+Save the wiring map as `map.csv`. It draws meters 101 and 102 behind the fuse CREEK.
+
+    kind,id,fed_by,location
+    fuse,CREEK,,
+    fuse,RIDGE,,
+    transformer,T1,CREEK,Creek Rd pole 4
+    transformer,T2,RIDGE,Ridge Rd pole 2
+    meter,101,T1,8 Creek Rd
+    meter,102,T1,10 Creek Rd
+
+Save the log of fuse operations as `fuses.csv`.
+
+    fuse,opened,closed
+    RIDGE,2026-03-02T14:05:00-06:00,2026-03-02T16:40:00-06:00
+    CREEK,2026-04-18T06:12:00-05:00,2026-04-18T07:30:00-05:00
+
+Save the meters' records as `meters.csv`.
+
+    meter,power,from,to
+    101,off,2026-04-18T06:12:40-05:00,2026-04-18T07:30:40-05:00
+    102,off,2026-03-02T14:02:10-06:00,2026-03-02T16:37:10-06:00
+    102,on,2026-04-01T00:00:00-05:00,2026-05-01T00:00:00-05:00
+
+Then run the program on the three files.
+
+    out/wrong-branch map.csv fuses.csv meters.csv
+
+Meter 102 went dark with RIDGE, and kept its power while CREEK was open, so it's on the list.
+
+    FIELD CHECK LIST
+
+    Fuse operations: 2
+    Clock error allowed: 5m0s
+    Meters: 2
+      to check in the field: 1
+      with nothing against the map: 1
+      unchecked, with no usable records: 0
+    Records set aside: 0
 
     [ ] Meter 102 (10 Creek Rd)
         Drawn on T1 (Creek Rd pole 4), behind fuse CREEK
-        These 2 transformers fit equally well:
-          T3 (Ridge Rd pole 2), behind fuse RIDGE
-          T4 (Ridge Rd pole 9), behind fuse RIDGE
+        Only this transformer fits:
+          T2 (Ridge Rd pole 2), behind fuse RIDGE
         Against the map:
           Lost power 2026-03-02 14:02:10 to 16:37:10 UTC-06:00
             when fuse RIDGE was open 2026-03-02 14:05:00 to 16:40:00 UTC-06:00
-        Other fuses are ruled out, because it had power while:
-          fuse MILL was open 2026-06-09 22:47:00 to 2026-06-10 01:15:00 UTC-05:00
+          Had power 2026-04-01 00:00:00 to 2026-05-01 00:00:00 UTC-05:00
+            though its drawn fuse CREEK was open 2026-04-18 06:12:00 to 07:30:00 UTC-05:00
 
-- `--clock-error 2m` says how far a meter's times may be from the fuse log's. It's 5m by default. If
-  many outages pair with nothing, it's probably too small, and the list will have good homes on it.
+The folder [example/](example/) has a larger set of files, and the list that they give.
+
+## Options and exit codes
+
+- `--clock-error 2m` says how far a meter's times may be from the fuse log's. It's 5m by default.
 - `--since 2026-04-01T00:00:00-05:00` starts the check from that time, which needs a UTC offset. See
   [Starting from a given time](#starting-from-a-given-time).
 - `--check-log` sends logged operations that the records dispute to the office, and sends no crew
   because of them. See [Checking the log](#checking-the-log).
 - `--details` also names each waiting or unchecked meter, and each record that was set aside.
 
-It exits with 0 whether or not any meter is listed, 1 for a mistake in a file, 2 for a wrong option
-or a file that can't be read, and 3 if the list couldn't be written.
+The program exits with 0 whether or not any meter is listed, 1 for a mistake in a file, 2 for a wrong
+option or a file that can't be read, and 3 if the list couldn't be written.
 
 ## The three files
 
@@ -50,20 +94,16 @@ from spaces, by a comma or the line's end. **Other stray quotes can still pair u
 
 ## How it decides
 
+A *record* is one of a meter's rows, or several that were joined. `off` rows that are at most a second
+apart are one outage, unless an `on` row overlaps the gap. So an export may stop at 23:59:59 and go on at
+00:00:00. A record is *usable* unless it's set aside, and the summary counts each reason for that.
+
 An outage agrees with a transformer if fuses upstream of it opened as the outage began, closed as it
 ended, and kept it dark in between, all within the clock error. An `on` row agrees if none of those
 fuses was open. An outage that agrees with no place on the map is set aside. If a meter went dark with
 a drawn fuse but that record can't be used, the log may have closed the fuse late, so the `on` rows
 that contradict the operation are set aside too. A meter is listed if a usable record disagrees with
 its drawn transformer. NOTES.md has the finer rules.
-
-`off` rows that are at most a second apart are one outage, unless an `on` row overlaps the gap. So an
-export may stop at 23:59:59 and go on at 00:00:00. The rows can't show whether the power really came
-back for that second, so **it counts against the clock error:** by default, a meter that has such a
-gap between two real outages is only sure to be judged fairly if its times are within 4m59s.
-
-Outages can't tell apart transformers that are directly behind the same fuse. And an outage with an
-unlogged cause can match some other fuse by chance, so an entry with one outage is the weakest.
 
 ## Starting from a given time
 
@@ -114,97 +154,79 @@ check each one, and then correct it, or put `yes` in its `confirmed` column, and
 A confirmed operation is never disputed. A wrong entry that too few transformers speak against is still
 used, and can still put good homes on the list.
 
+## Limits
+
+These can put a good home on the list:
+
+- **The clock error has to be about right.** If many outages pair with nothing, it's probably too small.
+  Too large a `--clock-error` can list good homes too, since an outage that's no longer than twice the
+  clock error is too brief to cast doubt on a late closing time.
+- **A gap that's filled between two `off` rows counts against the clock error,** since the rows can't show
+  whether the power came back. By default, a meter that has such a gap between two real outages is only
+  sure to be judged fairly if its times are within 4m59s.
+- **Export whole outages, since a part of one can pair with the wrong fuse.** An outage is taken to show
+  power just before and just after it, even if the export only cut it short. A row with no end covers
+  only the moment that it starts, so it doesn't lead on to the next day's row. With `--since`, an outage
+  whose early part is missing can count as new.
+- **A late closing time in the log can still list a good home,** because the doubt that it raises only
+  sets aside `on` rows, and the meter's other outages are still used.
+- **An entry with one outage is the weakest,** since an outage whose cause wasn't logged can match some
+  other fuse by chance.
+- **A map file that was cut short isn't always noticed.** If its last row, `meter,302,T12`, is cut to
+  `meter,302,T1`, that meter is judged as if it were drawn on T1. Check that the whole file was copied.
+
+These can hide a wrongly drawn home, or leave it with more candidates:
+
+- **An `on` row that overlaps an outage by even a second loses that outage,** since both are set aside.
+  Have each `on` row stop no later than the outage starts, and start no earlier than it ends.
+- Outages can't tell apart transformers that are directly behind the same fuse.
+- Where two operations overlap only briefly, a transformer behind both can agree with a meter whose power
+  came back between them.
+- With `--since`, an old outage can still keep a meter off the list, by getting its `on` row set aside.
+
+A run with 100,000 meters, 10,000 operations and 1.5 million records takes about 3 seconds and 160 MB.
+`--check-log` takes about 4 seconds and 210 MB if 3% of those operations are under the wrong fuse, and
+`--since` takes up to 280 MB. A file with quotes in it is held in memory twice. Two things are slower:
+
+- **Without `--check-log`, a wrong log can give a slow run and a huge list.** One false operation of a
+  breaker can list thousands of meters, each with thousands of candidates. Use that option first on a
+  log that nobody has checked.
+- If a breaker's closings were logged late, a million outages behind it can take 10 to 20 seconds. That
+  needs hundreds of its fuses to be open during each outage, or one to stay open for years.
+
 ## What's proved and what's tested
 
-The proofs start from the parsed map, operations and rows. They end at the verdicts and the evidence
-that the list is printed from. They cover every run that finishes, but don't show that it will.
-[src/survey_rules.stet](src/survey_rules.stet) has the exact rules for a verdict.
+The proofs start from the parsed files, and end at the verdicts and the evidence that the list is printed
+from. They cover every run that finishes, but don't show that it will. With `--since`, they go by the
+operations that remain, unless they say otherwise.
 
-A *record* is a meter's row, or several that were joined. It's *usable* unless it was set aside.
-
-Proved, of the list without `--check-log`. With `--since`, the log here is the operations that remain.
+These are proved of the list without `--check-log`:
 
 - **If the files are otherwise true, a correctly drawn meter is never listed, and a listed meter's real
-  transformer is among its candidates.** That needs all of these ([src/truth.stet](src/truth.stet)):
-  - The map's fuses and transformers are right. So is the log, and it has the cause of every outage.
-    Any number of fuses may be open at once.
-  - The meter's rows are true, with each end within the clock error. They may be repeated or split, and
-    `on` rows and whole outages may be missing.
-  - No outage is reported only in part, since a part can pair with the wrong fuse. Its rows run without
-    a break from its start, either to its end or to a later row that has no end. A row with no end
-    covers only the moment that it starts, so it doesn't lead on to the next day's row.
-  - A gap of up to a second isn't a break, if no `on` row is there. The row before it is read as running
-    on through the gap, and still has to be within the clock error.
-- **A meter is listed exactly when one of its usable records disagrees with where it's drawn.** Its
-  candidates are all of the transformers that agree with every usable record, and no others. With no
-  usable records it's unchecked. Its evidence against the map is exactly the records that disagree.
-- **Silence never turns into a record of power.** Each moment of a usable record is in one of that
-  meter's own rows, of the same kind, or in one of those gaps of up to a second within an outage. But an
-  outage is taken to show power just before and just after it, even if the export only cut it short.
-- **No meter's row is dropped.** All of it is in a usable record, or in one that was set aside, and the
-  rule for the reason that's given does apply to it. An `on` row is never lost because of the `on` rows
-  next to it.
-- **An `on` row isn't used against a drawn fuse's operation whose times are in doubt.** A set-aside outage
-  of that meter casts doubt if it overlaps the operation, and is longer than twice the clock error. So
-  does an `off` row with no end that starts during the operation or within the clock error before it,
-  unless an ended outage starts at the same moment. The meter's other outages are still used, so a late
-  closing time can still list a good home.
-- **A transformer is judged by the logged operations of the fuses between it and the substation:** all
-  of them, and no others.
-- **A transformer never agrees with a record of power while it was dark, or with an outage while it had
-  power.** That covers the moments that are more than the clock error from any operation's start or
-  end. So where two operations overlap only briefly, it can agree with a meter whose power came back
-  between them.
+  transformer is among its candidates.** The map's fuses and transformers have to be right, and so does
+  the log, which has to have the cause of every outage. The meter's rows have to be true within the clock
+  error, counting any gap that's filled, and no outage may be reported only in part
+  ([src/truth.stet](src/truth.stet)). If the meter was never moved and the whole files are true, old rows
+  included, this holds whatever the start time.
+- A meter is listed exactly when a usable record disagrees with where it's drawn, and those records are
+  its evidence against the map. Its candidates are exactly the transformers that agree with every usable
+  record, each judged by the operations of just the fuses upstream of it.
+- Silence never turns into a record of power. Each row of a meter that's on the map is used, or is set
+  aside for a reason that does apply to it.
+- No meter is listed because of an operation or an outage that began before the start time, going by the
+  times in the files.
 
-Proved with `--check-log` ([src/log_check_rules.stet](src/log_check_rules.stet)):
+These are proved with `--check-log`:
 
-- **Checking the log never adds a meter to the list, or takes a candidate from one that stays on it.**
-- **The waiting meters are exactly those that it takes off the list,** and there are none unless an
-  operation is disputed.
-- The records that stop being usable are exactly the outages that may belong to a disputed operation.
-  Each is set aside for that reason, and those already set aside keep theirs. Who's listed, and their
-  candidates, then follow exactly from the remaining records and the undisputed operations.
-- **A silent meter never counts for or against an operation.** A meter only counts through a record
-  that's near the operation, and is made of its own rows, apart from the gaps of up to a second above.
-- **A meter never counts for an operation unless one of its outages spans it.** The rest of choosing a
-  side, grouping meters by transformer and adding up are only tested.
-- A confirmed operation is never disputed.
+- Checking the log never adds a meter to the list, or takes a candidate from one that stays on it. The
+  waiting meters are exactly those that it takes off, and there are none unless an operation is disputed.
+- A silent meter never counts for or against an operation, and a meter only counts for one that its outage
+  spans. A confirmed operation is never disputed.
 
-Proved with `--since` ([src/start_rules.stet](src/start_rules.stet)):
+[src/survey_rules.stet](src/survey_rules.stet) and the other files named `_rules` have the exact terms.
 
-- **No meter is listed because of an operation or an outage that began before the start time,** or a
-  record of power that ended by then. That goes by the times in the files, so an outage whose early
-  part is missing can count as new. An old outage can still keep a wrongly drawn meter off the list, by
-  getting its `on` row set aside.
-- The operations that are left out, and counted, are exactly those that opened before the start time.
-  Old records are set aside as from before it, except for a row with no end or a meter that isn't on
-  the map.
-- **No start time lists a correctly drawn meter that was never moved,** if the files are true as above,
-  old rows included. On the same terms, **a listed meter's real transformer is among its candidates,
-  whatever the start time.** For a meter that was moved before the start time, which is what the option
-  is for, both are only tested.
-
-Only tested:
-
-- Parsing the files, looking up names, refusing mistakes, and passing each step's result to the next.
-- That every other record which should be set aside is, that rows are set aside as not on the map only
-  when they aren't on it, and that `on` rows are joined wherever they may be. The whole survey is
-  compared with a slow model in 8,000 made-up storms, and with the truth in 4,000. They have several
-  meters and transformers, blinks, and split, cut, repeated, contradictory, unended and zero-length rows.
-- That cutting up to a second out of an outage's rows changes nothing that's found, in 2,000 storms.
-- The printed list. For 1,000 more storms it's read back, and has to have exactly the model's meters,
-  transformers, records and counts, and the operations that it shows as evidence.
-- Which operations are disputed, with their counts and examples. They and the survey that follows are
-  compared with a slow model in 2,000 storms whose logs have mistakes, and the printed list is read
-  back in 300. In 500 more, cutting an outage's rows changes nothing.
-- That a start time before everything changes only its two lines, in 400 storms. That a record from
-  before the start time has no vote, and the rest of `--since`: it's compared with the slow model in
-  7,000 storms, many with meters that were moved, and the printed list is read back in 400.
-- Size: 100,000 meters, 10,000 operations and 1.5 million records take about 3 seconds and 160 MB.
-  A file with quotes in it is held in memory twice. Hundreds of outages behind one breaker, or
-  thousands of meters on one transformer, take seconds too. With 3% of those operations under the wrong
-  fuse, `--check-log` takes about 4 seconds and 210 MB. `--since` takes about as long as a plain run,
-  and up to 280 MB if it sets every record aside.
-- With 4,000 fuses behind one breaker, a million outages whose closings were logged late take about a
-  second, and so do 200 listed meters with 300 outages each. If hundreds of the breaker's fuses are open
-  during each of those late outages, or one of them stays open for years, it can take 10 to 20 seconds.
+The rest is only tested. That includes reading the files, looking up names, refusing mistakes, passing
+each step's result to the next, and printing the list. It also includes that every record which should be
+set aside is, that splitting an outage's row changes nothing, how votes are added up into a dispute, and
+what `--since` finds for a meter that was moved. The tests compare the program with a slow model in
+thousands of made-up storms, and the scripts in test/ run it on inputs of up to 100,000 meters.
