@@ -84,6 +84,8 @@ proof fn usable_record_fits(
     if is_true_at(log.remaining, real, reported, error) {
       true_record_agrees(log.remaining.places[real].cuts(), record, reported, error)
     } else if log.start is some(start) {
+      // The record agrees with the place by the whole log, and leaving out a cut can't contradict
+      // it.
       true_record_agrees(start.whole.places[real].cuts(), record, reported, error)
       trimmed_log.trimming_adds_no_cut(log, real)
 
@@ -114,6 +116,4 @@ pub proof fn start_time_is_fair(
       and surveyed.meters[id].verdict is :elsewhere(found) {
     real != map.meters[id].drawn_on and found.has(real)
   }
-
-  prove must_fit(log, map.transformers[real].fuse, reported.by_meter[id], error)
 }

@@ -76,9 +76,6 @@ pub proof fn trimming_adds_no_cut(log: TrimmedLog, place: FuseId) {
   claim if log.start is some(start) and start.whole.places.get(place) is some(whole) {
     log.remaining.places.get(place) is some(there)
       and every cut in there.cuts() { whole.cuts().has(cut) }
-  } by {
-    fuse_log.cuts_are_exact(log.remaining, place)
-    if log.start is some(start) { fuse_log.cuts_are_exact(start.whole, place) }
   }
 }
 
@@ -192,10 +189,6 @@ pub fn TrimmedLog.needs_left_out_operation(self, outage: Span, error: ClockError
 
   first = start.left_out.partition_point(operation => outage.from - operation.open.to > error)
   recent = start.left_out[first..]
-  prove every operation in start.left_out {
-    if agreement.is_near(operation.open, outage, error) { recent.has(operation) }
-  }
-
   recent.any(operation => {
     not agreement.rules_out(record, operation.open, error)
       and @only_whole_explains_beyond(operation.fuse, outage, error)
